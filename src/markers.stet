@@ -1,0 +1,76 @@
+// Works out a reference marker's height on a date from the revisions that were published for it.
+import json { Json }
+import time
+import ./units { Height }
+
+// A survey measures the marker, which may really have moved since the one before. A clerical
+// correction measures nothing: it replaces the figure that was written down for a survey.
+pub type Kind = survey | clerical
+
+// `surveyed` is the day of the survey that gave the height, even in a correction. When a revision
+// was published is left out on purpose, since a height that changed on that day would look like
+// movement.
+pub data Revision { number: Int, kind: Kind, surveyed: time.Date, height: Height }
+pub Revision is Json { height as "height_mm" }
+
+pub type Marker { pub readonly revisions: List<Revision> }
+  claim are_consistent(@revisions)
+
+spec fn are_consistent(revisions: [Revision]) -> Bool {
+  every revision in revisions {
+    (every other in revisions { other.number != revision.number or other == revision })
+      and any other in revisions {
+        other.kind == :survey and other.surveyed == revision.surveyed
+      }
+  }
+}
+
+// Returns none if two different revisions share a number, or if one corrects a survey that was
+// never published. Such a correction would act as a survey, and move every pier from its date on.
+pub fn Marker.of(revisions: [Revision]) -> Marker? {
+  claim (result is not none) == are_consistent(revisions)
+  claim if result is some(marker) { marker.revisions == revisions }
+
+  is_consistent = revisions.all(revision => {
+    revisions.all(other => other.number != revision.number or other == revision)
+      and revisions.any(other => other.kind == :survey and other.surveyed == revision.surveyed)
+  })
+
+  if is_consistent { Marker { revisions } } else { none }
+}
+
+// Whether this is the newest figure for the last survey on or before the date.
+spec fn Marker.is_in_force(self, revision: Revision, date: time.Date) -> Bool {
+  revision.surveyed <= date and every other in @revisions {
+    if other.surveyed <= date {
+      other.surveyed < revision.surveyed
+        or (other.surveyed == revision.surveyed and other.number <= revision.number)
+    }
+  }
+}
+
+// Returns none if the marker hadn't been surveyed by then.
+pub fn Marker.height_on(self, date: time.Date) -> Height? {
+  claim (result is none) == every revision in @revisions { date < revision.surveyed }
+  claim if result is some(height) {
+    any revision in @revisions { @is_in_force(revision, date) and revision.height == height }
+  }
+
+  in_force = try @revisions
+    .filter(revision => revision.surveyed <= date)
+    .max_by(revision => (revision.surveyed, revision.number))
+  in_force.height
+}
+
+// Whether the marker was surveyed by both dates or by neither, for each of its surveys.
+pub spec fn Marker.has_no_survey_between(self, a: time.Date, b: time.Date) -> Bool {
+  every revision in @revisions {
+    if revision.kind == :survey { (revision.surveyed <= a) == (revision.surveyed <= b) }
+  }
+}
+
+// Whatever corrections are published, a marker's height changes only on the day of a survey.
+pub proof fn only_a_survey_moves_a_marker(marker: Marker, a: time.Date, b: time.Date) {
+  require marker.has_no_survey_between(a, b)
+  claim marker.height_on(a) == marker.height_on(b)
+}
