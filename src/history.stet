@@ -1,0 +1,61 @@
+// Turns a pier's readings, which are relative to markers, into a history of how far it has sunk.
+import time
+import ./markers { Marker, only_a_survey_moves_a_marker }
+import ./units { Height, Millimeters, Name }
+
+// What an adjusted loop says of a point on it. It holds no marker's height, so it can't go stale.
+pub data Reading { date: time.Date, loop_id: Name, marker: Name, above_marker: Millimeters }
+
+// `sunk` is how far the pier is below its first observation.
+pub data Observation { reading: Reading, height: Millimeters, sunk: Millimeters }
+
+pub fn Observation.date(self) -> time.Date { @reading.date }
+
+// A pier's observations, oldest first. A day may have several.
+pub type History { pub readonly observations: List<Observation> }
+  claim every j in 0..@observations.size {
+    every i in 0..j { @observations[i].date() <= @observations[j].date() }
+  }
+
+// Whether both were read from the same marker, with no survey of that marker in between.
+spec fn share_a_reference(a: Reading, b: Reading, markers: Map<Name, Marker>) -> Bool {
+  a.marker == b.marker
+    and markers.get(a.marker) is some(marker)
+    and marker.has_no_survey_between(a.date, b.date)
+}
+
+// Each reading's marker must have a height on its date.
+pub fn History.of(readings: [Reading], markers: Map<Name, Marker>) -> History {
+  claim is_permutation(result.observations.map(each => each.reading), readings)
+  claim every each in result.observations {
+    markers[each.reading.marker].height_on(each.date()) is some(marker_height)
+      and each.height == marker_height + each.reading.above_marker
+      and each.sunk == result.observations[0].height - each.height
+  }
+
+  // **No false movement.** Between two surveys of a marker, a pier moves by just what the
+  // surveyors measured, whatever corrections have been published.
+  claim every a in result.observations {
+    every b in result.observations {
+      if share_a_reference(a.reading, b.reading, markers) {
+        b.sunk - a.sunk == a.reading.above_marker - b.reading.above_marker
+      }
+    }
+  }
+
+  in_order = readings.sorted_by(reading => (reading.date, reading.loop_id[..]))
+  first = in_order.first() else return History { observations: [] }
+  baseline = height_of(first, markers)
+  History {
+    observations: in_order.map(reading => {
+      height = height_of(reading, markers)
+      Observation { reading, height, sunk: baseline - height }
+    }),
+  }
+}
+
+fn height_of(reading: Reading, markers: Map<Name, Marker>) -> Millimeters {
+  marker_height = markers[reading.marker].height_on(reading.date)
+    else panic("a loop is only accepted if its marker has a height")
+  marker_height + reading.above_marker
+}
