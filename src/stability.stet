@@ -1,0 +1,126 @@
+// Decides whether a pier has stopped moving.
+import time { Date, days_between }
+import ./history { History, Observation }
+import ./units { Millimeters }
+
+// It takes two days' observations to see any movement.
+pub type Observations = Int where it >= 2
+pub type Days = Int where it >= 0
+pub type Movement = Millimeters where it >= 0
+
+pub data Criteria {
+  min_observations: Observations,  // on different days, since the latest load
+  min_days: Days,                  // from the first of those to the last
+  steady_days: Days,               // the recent period, up to the last of them
+  max_movement: Movement,          // from the highest reading in that period to the lowest
+  max_age: Days,                   // of the last observation
+}
+
+pub type Verdict = stable | too_few_observations | watched_too_briefly | moving | overdue
+
+pub data Assessment {
+  verdict: Verdict,
+  days_observed: List<Date>,  // since the latest load
+  recent: List<Observation>,
+  movement: Millimeters?,  // among the recent observations
+}
+
+spec fn is_after_every_load(date: Date, loads: [Date]) -> Bool {
+  every load in loads { load < date }
+}
+
+// Whether these are the days on which the pier was observed after all of its loads, each once.
+spec fn lists_days_observed(days: [Date], history: History, loads: [Date]) -> Bool {
+  (every j in 0..days.size {
+    every i in 0..j { days[i] < days[j] }
+  })
+    and (every day in days {
+      is_after_every_load(day, loads) and any each in history.observations { each.date() == day }
+    })
+    and every each in history.observations {
+      if is_after_every_load(each.date(), loads) { days.has(each.date()) }
+    }
+}
+
+pub fn assess(history: History, loads: [Date], today: Date, criteria: Criteria) -> Assessment {
+  // **Enough observations.** A stable pier was observed on enough days after every one of its
+  // loads, for long enough, and lately.
+  spec days = result.days_observed
+  claim lists_days_observed(days, history, loads)
+  claim (result.verdict == :too_few_observations) == (days.size < criteria.min_observations)
+  claim if result.verdict == :stable {
+    days_between(days[0], days[days.size - 1]) >= criteria.min_days
+      and days_between(days[0], days[days.size - 1]) >= criteria.steady_days
+      and days_between(days[days.size - 1], today) <= criteria.max_age
+  }
+
+  // **Not moving.** No two of a stable pier's recent observations are far apart.
+  claim if result.verdict == :stable {
+    every a in history.observations {
+      every b in history.observations {
+        if days_between(a.date(), days[days.size - 1]) <= criteria.steady_days
+            and days_between(b.date(), days[days.size - 1]) <= criteria.steady_days {
+          a.sunk - b.sunk <= criteria.max_movement
+        }
+      }
+    }
+  }
+
+  days_observed = days_since_loads(history, loads)
+  start = start_of_recent(days_observed, criteria.steady_days) else return Assessment {
+    verdict: :too_few_observations,
+    days_observed,
+    recent: [],
+    movement: none,
+  }
+
+  recent = history.observations.filter(each => each.date() >= start)
+  movement = movement_among(recent)
+  verdict = judge(days_observed, movement, today, criteria)
+  Assessment { verdict, days_observed, recent, movement }
+}
+
+fn judge(days: [Date], movement: Millimeters, today: Date, criteria: Criteria) -> Verdict {
+  if days.size < criteria.min_observations { return :too_few_observations }
+
+  last = days[days.size - 1]
+  if days_between(days[0], last) < max(criteria.min_days, criteria.steady_days) {
+    return :watched_too_briefly
+  }
+
+  if movement > criteria.max_movement { return :moving }
+  if days_between(last, today) > criteria.max_age { return :overdue }
+  :stable
+}
+
+// An observation on the day of a load may have come before it, so it doesn't count.
+fn days_since_loads(history: History, loads: [Date]) -> List<Date> {
+  claim lists_days_observed(result, history, loads)
+
+  var days = List<Date>()
+  for each in history.observations {
+    if loads.all(load => load < each.date()) and days.last() != each.date() {
+      days.push(each.date())
+    }
+  }
+
+  days
+}
+
+// The recent period reaches back to an observation that's at least `steady_days` before the last,
+// so that a pier can't look steady just because nobody measured it for most of that time.
+fn start_of_recent(days: [Date], steady_days: Days) -> Date? {
+  last = try days.last()
+  days[..days.size - 1].last_where(day => days_between(day, last) >= steady_days) else days[0]
+}
+
+fn movement_among(observations: [Observation]) -> Millimeters {
+  require observations.size > 0
+  claim every a in observations {
+    every b in observations { a.sunk - b.sunk <= result }
+  }
+
+  sinking = observations.map(each => each.sunk)
+  (some(least), some(most)) = (sinking.min(), sinking.max()) else panic("there's an observation")
+  most - least
+}
