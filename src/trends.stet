@@ -1,0 +1,62 @@
+// The figures that describe a history: how fast a pier is sinking, and how it compares with
+// another.
+import time { Date, days_between }
+import ./history { History, Observation }
+import ./units { Millimeters }
+
+// Returns the sinking in 30 days, along the least-squares line through the observations. It's
+// negative for a pier that's rising, and none unless they're from at least two days.
+pub fn rate(observations: [Observation]) -> Millimeters? {
+  first = try observations.first()
+  var sum_x: i128 = 0, sum_y: i128 = 0, sum_xx: i128 = 0, sum_xy: i128 = 0
+  for each in observations {
+    x = i128(days_between(first.date(), each.date()))
+    y = i128(each.sunk.units)
+    sum_x += x
+    sum_y += y
+    sum_xx += x * x
+    sum_xy += x * y
+  }
+
+  count = i128(observations.size)
+  variance = count * sum_xx - sum_x * sum_x
+  if variance == 0 { return none }
+  rounded((count * sum_xy - sum_x * sum_y) * 30, variance)
+}
+
+// Returns how far the pier had sunk by its latest day.
+pub fn settlement(history: History) -> Millimeters? {
+  sunk_on(history, (try history.observations.last()).date())
+}
+
+// Returns how much more a pier sank than its neighbor, over the time that both were being watched.
+// Their totals can't be compared, since one may have been watched for much longer.
+pub fn difference(pier: History, neighbor: History) -> Millimeters? {
+  start = max((try pier.observations.first()).date(), (try neighbor.observations.first()).date())
+  end = min((try pier.observations.last()).date(), (try neighbor.observations.last()).date())
+  if start >= end { return none }
+
+  (sunk_on(pier, end) - sunk_on(pier, start)) - (sunk_on(neighbor, end) - sunk_on(neighbor, start))
+}
+
+// The date must be within the history. A day's first observation stands for it, and a day with
+// none is on the straight line between those on either side.
+fn sunk_on(history: History, date: Date) -> Millimeters {
+  at = history.observations.partition_point(each => each.date() < date)
+  after = history.observations[at]
+  if after.date() == date { return after.sunk }
+
+  before = history.observations[at - 1]
+  change = i128((after.sunk - before.sunk).units)
+  elapsed = days_between(before.date(), date)
+  before.sunk + rounded(change * elapsed, days_between(before.date(), after.date()))
+}
+
+// Divides to the nearest unit. A half goes away from zero, so rising and sinking round alike.
+fn rounded(units: i128, divisor: i128) -> Millimeters {
+  require divisor > 0
+  claim -divisor <= 2 * (result.units * divisor - units) <= divisor
+
+  half = if units < 0 { -divisor } else { divisor }
+  Millimeters.units(Int((2 * units + half) / (2 * divisor)))
+}
