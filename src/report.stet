@@ -1,0 +1,176 @@
+// Puts the surveys and the markers together, into a report on every pier of a viaduct.
+import json { Json }
+import time { Date }
+import ./history { History, Reading }
+import ./leveling { Fault, Loop, Tolerance }
+import ./markers { Marker }
+import ./stability { Assessment, Criteria }
+import ./trends
+import ./units { Millimeters, Name }
+
+// `loads` has no default, since a pier whose loads were left out could pass for a stable one.
+pub data Pier { id: Name, loads: List<Date> }
+pub Pier is Json
+
+// What the survey server holds. The piers are in their order along the line.
+pub data Surveys { piers: List<Pier>, loops: List<Loop>, unreadable: List<Rejection> = [] }
+
+pub type Reason =
+  | unreadable(why: Text)
+  | conflicting_uploads
+  | after_report_date
+  | no_marker_height(marker: Name)
+  | faulty(Fault)
+
+pub data Rejection { loop_id: Name?, reason: Reason }
+
+pub data PierReport {
+  id: Name,
+  latest_load: Date?,
+  history: History,
+  assessment: Assessment,
+  settlement: Millimeters?,
+  rate: Millimeters?,
+  versus_previous: Millimeters?,
+  versus_next: Millimeters?,
+}
+
+pub data Report {
+  date: Date,
+  piers: List<PierReport>,
+  accepted_loops: Size,
+  rejections: List<Rejection>,
+  unknown_points: List<Name>,  // these are neither piers nor markers, so they may be typing errors
+}
+
+pub fn Report.stable_piers(self) -> Size {
+  @piers.count(pier => pier.assessment.verdict == :stable)
+}
+
+// `markers` must have the marker of every loop.
+pub fn build(
+  surveys: Surveys,
+  markers: Map<Name, Marker>,
+  date: Date,
+  tolerance: Tolerance,
+  criteria: Criteria,
+) -> Report {
+  // Each pier is judged by its own loads, and by the history that's reported for it.
+  claim result.piers.size == surveys.piers.size
+  claim every i, pier in surveys.piers {
+    result.piers[i].id == pier.id
+      and result.piers[i].assessment
+        == stability.assess(result.piers[i].history, pier.loads, date, criteria)
+  }
+
+  sorted = sort_out(surveys.loops, markers, date, tolerance)
+  histories = surveys.piers.map(pier => History.of(sorted.readings_of(pier.id), markers))
+  pier_ids = Set.of(surveys.piers.map(pier => pier.id))
+  Report {
+    date,
+    piers: List.filled_by(
+      surveys.piers.size,
+      at => report_on(surveys.piers[at], at, histories, date, criteria),
+    ),
+    accepted_loops: sorted.accepted,
+    rejections: surveys.unreadable + sorted.rejections,
+    unknown_points: sorted.readings.keys()
+      .filter(point => not pier_ids.has(point) and not markers.has(point))
+      .sorted(),
+  }
+}
+
+fn report_on(
+  pier: Pier,
+  at: Size,
+  histories: [History],
+  date: Date,
+  criteria: Criteria,
+) -> PierReport {
+  history = histories[at]
+  assessment = stability.assess(history, pier.loads, date, criteria)
+  PierReport {
+    id: pier.id,
+    latest_load: pier.loads.max(),
+    history,
+    assessment,
+    settlement: trends.settlement(history),
+    rate: trends.rate(assessment.recent),
+    versus_previous: if at > 0 { trends.difference(history, histories[at - 1]) } else { none },
+    versus_next: if at + 1 < histories.size {
+      trends.difference(history, histories[at + 1])
+    } else {
+      none
+    },
+  }
+}
+
+type SortedLoops {
+  readings: Map<Name, List<Reading>> = Map(),  // by point
+  accepted: Size = 0,
+  rejections: List<Rejection> = [],
+}
+
+fn SortedLoops.readings_of(self, point: Name) -> [Reading] {
+  if @readings.get(point) is some(readings) { readings } else { [] }
+}
+
+fn sort_out(
+  loops: [Loop],
+  markers: Map<Name, Marker>,
+  date: Date,
+  tolerance: Tolerance,
+) -> SortedLoops {
+  var sorted = SortedLoops {}
+  for loop_id, uploads in loops.group_by(survey => survey.id) {
+    points = accept(uploads, markers, date, tolerance) catch reason {
+      sorted.rejections.push(Rejection { loop_id, reason })
+      continue
+    }
+
+    sorted.accepted += 1
+    for (point, reading) in take points { sorted.readings.get_or_insert(point, []).push(reading) }
+  }
+
+  sorted
+}
+
+// Returns the readings that the uploads with one id give, or fails with the reason to reject them.
+fn accept(
+  uploads: [Loop],
+  markers: Map<Name, Marker>,
+  date: Date,
+  tolerance: Tolerance,
+) -> List<(Name, Reading)> {
+  require uploads.size > 0
+  claim if succeeds {
+    every upload in uploads { leveling.closes(upload, tolerance) }
+  }
+
+  survey = uploads[0]
+  if uploads.any(other => other != survey) { fail Reason.conflicting_uploads }
+  if survey.date > date { fail Reason.after_report_date }
+  rises = survey.adjust(tolerance) catch fault { fail Reason.faulty(fault) }
+  if markers[survey.marker].height_on(survey.date) is none {
+    fail Reason.no_marker_height(survey.marker)
+  }
+
+  var points = List<(Name, Reading)>(), above_marker: Millimeters = 0
+  for at, leg in survey.legs {
+    above_marker += rises[at]
+
+    // A pier that serves as the loop's marker isn't observed by it, and would never seem to move.
+    if leg.to is some(point) and point != survey.marker {
+      reading = Reading {
+        date: survey.date,
+        loop_id: survey.id,
+        marker: survey.marker,
+        above_marker,
+      }
+
+      points.push((point, reading))
+    }
+  }
+
+  points
+}
