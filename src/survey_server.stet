@@ -1,0 +1,54 @@
+// The server that holds a viaduct's piers, and the loops that its surveyors have uploaded.
+import error
+import json { Json, RawJson }
+import web
+import ./leveling { Loop }
+import ./report { Pier, Rejection, Surveys }
+import ./units { Name }
+
+pub data SurveyServer { api: web.Client }
+
+data PierList is Json { piers: List<Pier> }
+
+// Each loop is decoded by itself, so that one surveyor's bad upload can't hold up the report.
+data LoopPage is Json { loops: List<RawJson>, next: Name? }
+data Identified is Json { id: Name }
+
+pub fn SurveyServer.fetch(self, viaduct: Str) -> Surveys {
+  var surveys = Surveys { piers: [], loops: [] }
+  @for_each_upload(viaduct, upload => {
+    surveys.loops.push(upload.decode<Loop>()) catch e {
+      loop_id = json.try_decode<Identified>(upload.text())?.id
+      surveys.unreadable.push(Rejection { loop_id, reason: :unreadable("{e}") })
+    }
+  })
+
+  // The piers come last, so that a load that's recorded while the pages are read isn't missed.
+  surveys.piers = @piers(viaduct)
+  surveys
+}
+
+fn SurveyServer.for_each_upload(self, viaduct: Str, handle: fn(RawJson)) {
+  var page = @api.get_json<LoopPage>("/viaducts/{viaduct}/loops"), cursors = Set<Name>()
+  loop {
+    for upload in page.loops { handle(upload) }
+    cursor = page.next else return
+    if not cursors.add(cursor) { fail error.other("the pages of loops go round in a circle") }
+    page = @api.get_json<LoopPage>("/viaducts/{viaduct}/loops?cursor={cursor}")
+  }
+}
+
+fn SurveyServer.piers(self, viaduct: Str) -> List<Pier> {
+  piers = @api.get_json<PierList>("/viaducts/{viaduct}/piers").piers
+
+  // Otherwise every pier would be stable.
+  if piers.is_empty() { fail error.other("the viaduct has no piers") }
+
+  // Each entry would be judged without the other's loads.
+  var seen = Set<Name>()
+  for pier in piers {
+    if not seen.add(pier.id) { fail error.other("pier {pier.id} is listed twice") }
+  }
+
+  piers
+}
