@@ -1,0 +1,83 @@
+// Lays a report out for people to read.
+import printf { replace_control_chars }
+import unicode
+import ./report { PierReport, Reason, Report }
+import ./stability { Verdict }
+import ./units { Millimeters }
+
+pub fn summary(report: Report) -> Text {
+  var text = "{report.stable_piers()} of {report.piers.size.with_noun("pier", "piers")} stable on "
+  text += "{report.date}. Loops: {report.accepted_loops} accepted, {report.rejections.size} rejected.\n"
+  text += "Figures are in mm, and sinking is positive.\n\n"
+  text += pier_table(report.piers)
+
+  if not report.rejections.is_empty() {
+    rows: List<List<Text>> =
+      report.rejections.map(each => [each.loop_id else "(no id)", explain(each.reason)])
+    text += "\nRejected loops:\n{unicode.format_table(rows, [])}"
+  }
+
+  if not report.unknown_points.is_empty() {
+    text += "\nIgnored points that aren't piers: {replace_control_chars(report.unknown_points.join(", "))}\n"
+  }
+
+  text
+}
+
+fn pier_table(piers: [PierReport]) -> Text {
+  var rows: List<List<Text>> = [
+    [
+      "Pier", "Verdict", "Last load", "Surveys", "Last survey", "Sunk", "Range", "Per 30d",
+      "Vs prev", "Vs next",
+    ],
+  ]
+  for pier in piers {
+    rows.push([
+      pier.id,
+      describe(pier.assessment.verdict),
+      pier.latest_load.map(date => date.text()) else "-",
+      "{pier.assessment.days_observed.size}",
+      pier.history.observations.last().map(last => last.date().text()) else "-",
+      figure(pier.settlement),
+      figure(pier.assessment.movement),
+      figure(pier.rate),
+      figure(pier.versus_previous),
+      figure(pier.versus_next),
+    ])
+  }
+
+  unicode.format_table(rows, [
+    :left,
+    :left,
+    :left,
+    :right,
+    :left,
+    :right,
+    :right,
+    :right,
+    :right,
+    :right,
+  ])
+}
+
+fn figure(amount: Millimeters?) -> Text { amount.map(known => known.text()) else "-" }
+
+table describe(verdict: Verdict) -> Str {
+  :stable               => "stable"
+  :too_few_observations => "too few surveys"
+  :watched_too_briefly  => "watched too briefly"
+  :moving               => "moving"
+  :overdue              => "survey overdue"
+}
+
+pub fn explain(reason: Reason) -> Text {
+  match reason {
+    :unreadable(why) => "can't be read: {why}"
+    :conflicting_uploads => "different loops were uploaded with this id"
+    :after_report_date => "is dated after the report"
+    :no_marker_height(marker) => "marker {marker} has no published height for that date"
+    :faulty(:not_a_loop) => "doesn't go out and back to its marker"
+    :faulty(:misclosed(error, allowed)) =>
+      "misses its starting height by {error} mm, and {allowed} mm is allowed"
+  }
+}
