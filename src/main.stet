@@ -9,6 +9,7 @@ import io
 import settings
 import time { Date }
 import web
+import ./json_report
 import ./leveling { Tolerance }
 import ./marker_server { MarkerServer }
 import ./report { Report }
@@ -20,6 +21,8 @@ import ./units { Name }
 // Reports how a viaduct's piers are sinking, and which have stopped. Set SURVEY_URL and MARKER_URL.
 data Options {
   viaduct: Name,
+  history: Bool,                  // list each pier's observations too
+  json: Bool,                     // print JSON, which always has the observations
   date: Date?,                    // the report's date, if it isn't today in China
   tolerance: Tolerance = 4,       // the error that's allowed in a loop of 1 km
   min_surveys: Observations = 6,  // days of observations needed since the latest load
@@ -83,6 +86,12 @@ fn make_report(options: Options) -> Report {
   report.build(surveys, markers, options.date else today(), options.tolerance, options.criteria())
 }
 
+fn render(findings: Report, options: Options) -> Text {
+  if options.json { return json_report.encode(findings) }
+  summary = text_report.summary(findings)
+  if options.history { summary + text_report.histories(findings) } else { summary }
+}
+
 fn main() -> u8 {
   // **No partial report.** Nothing is reported until both servers' data has been fetched.
   claim before io.write_stdout(_) {
@@ -97,7 +106,7 @@ fn main() -> u8 {
     }
   }
 
-  io.write_stdout(text_report.summary(findings)) catch e {
+  io.write_stdout(render(findings, options)) catch e {
     return io.report(3, "settlement: the report is incomplete: {e}")
   }
 

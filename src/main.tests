@@ -138,6 +138,46 @@ test "rejected loops and unknown points are listed, and change no figure" {
   })
 }
 
+test "--history lists each pier's observations" {
+  with_servers(() => {
+    Peers.loops = [round(210, 0), round(240, 1, error: 0.5)]
+    histories = """
+
+      History of P1:
+      Date        Loop  Marker   Height  Sunk
+      2026-07-30  L210  BM1     9800.00  0.00
+      2026-08-29  L240  BM1     9799.80  0.20
+
+      History of P2:
+      Date        Loop  Marker   Height  Sunk
+      2026-07-30  L210  BM1     9850.00  0.00
+      2026-08-29  L240  BM1     9848.70  1.30
+
+      """
+    expect run_command("V1 --history").stdout == run_command("V1").stdout + histories
+  })
+}
+
+test "--json has every figure" {
+  with_servers(() => {
+    Peers.loops.push(round(421, 7, error: 9))
+    run = run_command("V1 --json")
+    expect run.exit_code == 1
+    expect run.stdout.starts_with(`{"date":"2027-03-01","piers":[{"id":"P1","verdict":"stable",`)
+    expect run.stdout.contains(
+      `{"id":"P2","verdict":"moving","last_load":"2026-07-20","surveys_since_load":8,`
+        + `"sunk_mm":7.00,"range_mm":3.00,"per_30_days_mm":1.00,`
+        + `"versus_previous_mm":7.00,"versus_next_mm":null,"history":[`
+    )
+    expect run.stdout.ends_with(
+      `{"date":"2027-02-25","loop_id":"L420","marker":"BM1","height_mm":9843.00,"sunk_mm":7.00}]}],`
+        + `"accepted_loops":8,"rejected_loops":[{"id":"L421","reason":`
+        + `"misses its starting height by 9.00 mm, and 2.00 mm is allowed"}],"unknown_points":[]}`
+        + "\n"
+    )
+  })
+}
+
 test "the day changes at midnight in China" {
   with_servers(() => {
     wait(6h + 59m)

@@ -60,6 +60,29 @@ fn pier_table(piers: [PierReport]) -> Text {
   ])
 }
 
+// Lists every observation, a pier at a time.
+pub fn histories(report: Report) -> Text {
+  var text = ""
+  for pier in report.piers {
+    var rows: List<List<Text>> = [["Date", "Loop", "Marker", "Height", "Sunk"]]
+    for each in pier.history.observations {
+      reading = each.reading
+      rows.push([
+        reading.date.text(),
+        reading.loop_id,
+        reading.marker,
+        each.height.text(),
+        each.sunk.text(),
+      ])
+    }
+
+    text += "\nHistory of {replace_control_chars(pier.id)}:\n"
+    text += unicode.format_table(rows, [:left, :left, :left, :right, :right])
+  }
+
+  text
+}
+
 fn figure(amount: Millimeters?) -> Text { amount.map(known => known.text()) else "-" }
 
 table describe(verdict: Verdict) -> Str {
