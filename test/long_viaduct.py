@@ -1,0 +1,204 @@
+#!/usr/bin/env python3
+# Runs the built program, $PROGRAM, over a real socket on a viaduct as long as any in China: 5,000
+# piers, surveyed weekly for two years. Every figure is compared with a slow model in exact
+# fractions, which is written from README.md. Heights here are in units of 0.01 mm.
+import collections
+import datetime
+import fractions
+import http.server
+import json
+import math
+import os
+import random
+import subprocess
+import threading
+import time
+import urllib.parse
+
+PIERS, WEEKS, PIERS_PER_LOOP, PAGE = 5000, 104, 20, 500
+TODAY = WEEKS * 7
+Fraction = fractions.Fraction
+rng = random.Random(1)
+
+
+def date(day):
+    return str(datetime.date(2025, 1, 1) + datetime.timedelta(days=day))
+
+
+# ## The viaduct
+
+loads = [[0, rng.randrange(TODAY)] for _ in range(PIERS)]
+sections = range(PIERS // PIERS_PER_LOOP)
+
+# Each marker's true height from the day of each survey. Every tenth marker sinks.
+surveys = [{0: 500_000 + n, 350: 500_000 + n - (300 if n % 10 == 0 else 0)} for n in range(len(sections) + 1)]
+
+
+def marker_height(marker, day):
+    return surveys[marker][350 if day >= 350 else 0]
+
+
+def pier_height(pier, day):
+    return 600_000 + pier - round(sum(500 * (1 - math.exp((load - day) / 80)) for load in loads[pier] if load < day))
+
+
+def revisions(marker):
+    # Every height is published wrongly at first, and corrected later.
+    wrong = [("survey", day, height + 1000 * marker + day) for day, height in surveys[marker].items()]
+    right = [("clerical", day, height) for day, height in surveys[marker].items()]
+    return [
+        {"number": number, "kind": kind, "surveyed": date(day), "height_mm": height / 100}
+        for number, (kind, day, height) in enumerate(wrong + right)
+    ]
+
+
+def measure(section, day):
+    marker = section + rng.randrange(2)
+    piers = range(section * PIERS_PER_LOOP, (section + 1) * PIERS_PER_LOOP)
+    heights = [marker_height(marker, day)] + [pier_height(pier, day) for pier in piers] + [marker_height(marker, day)]
+    rises = [after - before + round(rng.gauss(0, 8)) for before, after in zip(heights, heights[1:])]
+    rises[3] += rng.choice([0] * 30 + [-400, 350, 10_000])
+    legs = [(pier, rise, rng.randrange(20, 60)) for pier, rise in zip([*piers, None], rises)]
+    return f"L{section}-{day}", day, marker, legs
+
+
+# Some sections are taken up late, and some are given up early.
+loops = [
+    measure(section, week * 7 + section % 3)
+    for section in sections
+    for week in range(30 * (section % 17 == 0), WEEKS - 8 * (section % 19 == 0))
+]
+rng.shuffle(loops)
+
+
+def upload(name, day, marker, legs):
+    return {
+        "id": name,
+        "date": date(day),
+        "marker": f"BM {marker}",
+        "legs": [
+            {"to": f"BM {marker}" if pier is None else f"P{pier}", "rise_mm": rise / 100, "length_m": length}
+            for pier, rise, length in legs
+        ],
+    }
+
+
+# ## The model
+
+histories, rejected = collections.defaultdict(list), set()
+for name, day, marker, legs in loops:
+    error, length = sum(leg[1] for leg in legs), sum(leg[2] for leg in legs)
+    if error**2 > 400**2 * Fraction(length, 1000):
+        rejected.add(name)
+        continue
+    height, walked = marker_height(marker, day), 0
+    for pier, rise, meters in legs[:-1]:
+        height, walked = height + rise, walked + meters
+        histories[pier].append((day, height - math.floor(Fraction(error * walked, length) + Fraction(1, 2))))
+for history in histories.values():
+    history.sort()
+
+
+def nearest(amount):
+    return math.floor(abs(amount) + Fraction(1, 2)) * (1 if amount > 0 else -1)
+
+
+def height_on(history, day):
+    for (start, first), (end, last) in zip(history, history[1:]):
+        if start <= day <= end:
+            return first + nearest(Fraction((last - first) * (day - start), end - start))
+
+
+def difference(pier, neighbor):
+    if not 0 <= neighbor < PIERS:
+        return None
+    a, b = histories[pier], histories[neighbor]
+    start, end = max(a[0][0], b[0][0]), min(a[-1][0], b[-1][0])
+    return (height_on(a, start) - height_on(a, end) - height_on(b, start) + height_on(b, end)) / 100
+
+
+def rate(points):
+    mean = Fraction(sum(day for day, _ in points), len(points))
+    slope = sum((day - mean) * height for day, height in points) / sum((day - mean) ** 2 for day, _ in points)
+    return nearest(-30 * slope) / 100
+
+
+def expected(pier):
+    history = histories[pier]
+    since = [(day, height) for day, height in history if day > max(loads[pier])]
+    last = history[-1][0]
+    start = max((day for day, _ in since if last - day >= 90), default=0)
+    recent = [(day, height) for day, height in since if day >= start]
+    movement = max(h for _, h in recent) - min(h for _, h in recent) if recent else None
+    if len(since) < 6:
+        verdict = "too_few_observations"
+    elif last - since[0][0] < 180:
+        verdict = "watched_too_briefly"
+    elif movement > 150:
+        verdict = "moving"
+    else:
+        verdict = "overdue" if TODAY - last > 30 else "stable"
+    return {
+        "id": f"P{pier}",
+        "verdict": verdict,
+        "last_load": date(max(loads[pier])),
+        "surveys_since_load": len(since),
+        "sunk_mm": (history[0][1] - history[-1][1]) / 100,
+        "range_mm": movement / 100 if recent else None,
+        "per_30_days_mm": rate(recent) if len(recent) > 1 else None,
+        "versus_previous_mm": difference(pier, pier - 1),
+        "versus_next_mm": difference(pier, pier + 1),
+        "history": [(date(day), height / 100, (history[0][1] - height) / 100) for day, height in history],
+    }
+
+
+# ## The run
+
+
+class Servers(http.server.BaseHTTPRequestHandler):
+    def do_GET(self):
+        url = urllib.parse.urlsplit(self.path)
+        query = dict(urllib.parse.parse_qsl(url.query))
+        if url.path == "/markers/revisions":
+            answer = {"revisions": revisions(int(query["marker"].removeprefix("BM ")))}
+        elif url.path == "/surveys/viaducts/V1/piers":
+            answer = {"piers": [{"id": f"P{n}", "loads": [date(day) for day in loads[n]]} for n in range(PIERS)]}
+        else:
+            start = int(query.get("cursor", 0))
+            following = str(start + PAGE) if start + PAGE < len(loops) else None
+            answer = {"loops": [upload(*each) for each in loops[start : start + PAGE]], "next": following}
+        body = json.dumps(answer).encode()
+        self.send_response(200)
+        self.send_header("Content-Length", str(len(body)))
+        self.end_headers()
+        self.wfile.write(body)
+
+    def log_message(self, *_):
+        pass
+
+
+http.server.ThreadingHTTPServer.request_queue_size = 32
+server = http.server.ThreadingHTTPServer(("127.0.0.1", int(os.environ["PORT"])), Servers)
+threading.Thread(target=server.serve_forever, daemon=True).start()
+url = f"http://127.0.0.1:{server.server_port}"
+
+began = time.monotonic()
+run = subprocess.run(
+    [os.environ["PROGRAM"], "V1", "--json", "--date", date(TODAY)],
+    env={**os.environ, "SURVEY_URL": f"{url}/surveys", "MARKER_URL": f"{url}/markers"},
+    capture_output=True,
+    timeout=300,
+)
+seconds = time.monotonic() - began
+assert (run.returncode, run.stderr) == (1, b""), (run.returncode, run.stderr)
+
+report = json.loads(run.stdout)
+assert {each["id"] for each in report["rejected_loops"]} == rejected
+assert report["accepted_loops"] == len(loops) - len(rejected) and len(report["piers"]) == PIERS
+for number, pier in enumerate(report["piers"]):
+    pier["history"] = [(each["date"], each["height_mm"], each["sunk_mm"]) for each in pier["history"]]
+    assert pier == expected(number), (pier, expected(number))
+
+verdicts = collections.Counter(pier["verdict"] for pier in report["piers"])
+assert len(verdicts) == 5, verdicts
+print(f"{len(loops)} loops in {seconds:.1f} s, {len(rejected)} rejected: {dict(verdicts)}")
