@@ -1,6 +1,6 @@
 // Turns a pier's readings, which are relative to markers, into a history of how far it has sunk.
 import time
-import ./markers { Marker, only_a_survey_moves_a_marker }
+import ./markers { Marker }
 import ./units { Height, Millimeters, Name }
 
 // What an adjusted loop says of a point on it. It holds no marker's height, so it can't go stale.
@@ -52,6 +52,18 @@ pub fn History.of(readings: [Reading], markers: Map<Name, Marker>) -> History {
       Observation { reading, height, sunk: baseline - height }
     }),
   }
+}
+
+// Returns how far the last observation's marker moved from then until `date`, which can't be
+// earlier.
+pub fn History.marker_shift(self, markers: Map<Name, Marker>, date: time.Date) -> Millimeters {
+  claim if @observations.last() is some(last)
+      and markers[last.reading.marker].has_no_survey_between(last.date(), date) {
+    result == 0
+  }
+
+  last = @observations.last() else return 0
+  height_of(Reading { ..last.reading, date }, markers) - height_of(last.reading, markers)
 }
 
 fn height_of(reading: Reading, markers: Map<Name, Marker>) -> Millimeters {

@@ -110,6 +110,16 @@ test "a clerical correction leaves the report as it was, but a new survey doesn'
   })
 }
 
+test "a pier isn't stable if its marker is found to have sunk since its last loop" {
+  with_servers(() => {
+    Peers.revisions.push(Revision { number: 2, kind: :survey, surveyed: day(422), height: 8997 })
+    expect run_command("V1").stdout.contains("P1    marker moved")
+
+    Peers.revisions.push(Revision { number: 3, kind: :clerical, surveyed: day(422), height: 9000 })
+    expect run_command("V1").stdout == usual_report
+  })
+}
+
 test "a new load starts the count again" {
   with_servers(() => {
     Peers.piers[0].loads.push(day(390))

@@ -59,8 +59,13 @@ pub fn build(
   claim result.piers.size == surveys.piers.size
   claim every i, pier in surveys.piers {
     result.piers[i].id == pier.id
-      and result.piers[i].assessment
-        == stability.assess(result.piers[i].history, pier.loads, date, criteria)
+      and result.piers[i].assessment == stability.assess(
+        result.piers[i].history,
+        pier.loads,
+        result.piers[i].history.marker_shift(markers, date),
+        date,
+        criteria,
+      )
   }
 
   sorted = sort_out(surveys.loops, markers, date, tolerance)
@@ -70,7 +75,7 @@ pub fn build(
     date,
     piers: List.filled_by(
       surveys.piers.size,
-      at => report_on(surveys.piers[at], at, histories, date, criteria),
+      at => report_on(surveys.piers[at], at, histories, markers, date, criteria),
     ),
     accepted_loops: sorted.accepted,
     rejections: surveys.unreadable + sorted.rejections,
@@ -84,11 +89,13 @@ fn report_on(
   pier: Pier,
   at: Size,
   histories: [History],
+  markers: Map<Name, Marker>,
   date: Date,
   criteria: Criteria,
 ) -> PierReport {
   history = histories[at]
-  assessment = stability.assess(history, pier.loads, date, criteria)
+  marker_shift = history.marker_shift(markers, date)
+  assessment = stability.assess(history, pier.loads, marker_shift, date, criteria)
   PierReport {
     id: pier.id,
     latest_load: pier.loads.max(),

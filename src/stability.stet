@@ -16,7 +16,13 @@ pub data Criteria {
   max_age: Days,                   // of the last observation
 }
 
-pub type Verdict = stable | too_few_observations | watched_too_briefly | moving | overdue
+pub type Verdict =
+  | stable
+  | too_few_observations
+  | watched_too_briefly
+  | moving
+  | marker_moved
+  | overdue
 
 pub data Assessment {
   verdict: Verdict,
@@ -42,7 +48,15 @@ spec fn lists_days_observed(days: [Date], history: History, loads: [Date]) -> Bo
     }
 }
 
-pub fn assess(history: History, loads: [Date], today: Date, criteria: Criteria) -> Assessment {
+// `marker_shift` is how far the marker of the last observation has since been found to have moved.
+// The pier may have gone with it, which no observation shows yet.
+pub fn assess(
+  history: History,
+  loads: [Date],
+  marker_shift: Millimeters,
+  today: Date,
+  criteria: Criteria,
+) -> Assessment {
   // **Enough observations.** A stable pier was observed on enough days after every one of its
   // loads, for long enough, and lately.
   spec days = result.days_observed
@@ -54,13 +68,14 @@ pub fn assess(history: History, loads: [Date], today: Date, criteria: Criteria) 
       and days_between(days[days.size - 1], today) <= criteria.max_age
   }
 
-  // **Not moving.** No two of a stable pier's recent observations are far apart.
+  // **Not moving.** No two of a stable pier's recent observations are far apart, even with the
+  // marker's shift added.
   claim if result.verdict == :stable {
     every a in history.observations {
       every b in history.observations {
         if days_between(a.date(), days[days.size - 1]) <= criteria.steady_days
             and days_between(b.date(), days[days.size - 1]) <= criteria.steady_days {
-          a.sunk - b.sunk <= criteria.max_movement
+          a.sunk - b.sunk + marker_shift.abs() <= criteria.max_movement
         }
       }
     }
@@ -76,11 +91,17 @@ pub fn assess(history: History, loads: [Date], today: Date, criteria: Criteria) 
 
   recent = history.observations.filter(each => each.date() >= start)
   movement = movement_among(recent)
-  verdict = judge(days_observed, movement, today, criteria)
+  verdict = judge(days_observed, movement, marker_shift, today, criteria)
   Assessment { verdict, days_observed, recent, movement }
 }
 
-fn judge(days: [Date], movement: Millimeters, today: Date, criteria: Criteria) -> Verdict {
+fn judge(
+  days: [Date],
+  movement: Millimeters,
+  marker_shift: Millimeters,
+  today: Date,
+  criteria: Criteria,
+) -> Verdict {
   if days.size < criteria.min_observations { return :too_few_observations }
 
   last = days[days.size - 1]
@@ -89,6 +110,7 @@ fn judge(days: [Date], movement: Millimeters, today: Date, criteria: Criteria) -
   }
 
   if movement > criteria.max_movement { return :moving }
+  if movement + marker_shift.abs() > criteria.max_movement { return :marker_moved }
   if days_between(last, today) > criteria.max_age { return :overdue }
   :stable
 }

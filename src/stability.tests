@@ -8,8 +8,13 @@ const criteria = Criteria {
   max_age: 2,
 }
 
-fn verdict(sinking: [(Int, Millimeters)], loads: [Int], today: Int) -> Verdict {
-  assess(history_of(sinking), loads.map(load => day(load)), day(today), criteria).verdict
+fn verdict(
+  sinking: [(Int, Millimeters)],
+  loads: [Int],
+  today: Int,
+  shift: Millimeters = 0,
+) -> Verdict {
+  assess(history_of(sinking), loads.map(load => day(load)), shift, day(today), criteria).verdict
 }
 
 const settled: List<(Int, Millimeters)> = [(1, 0), (4, 8), (7, 9)]
@@ -41,6 +46,11 @@ test "rising, swinging back and disagreeing on a day are all movement" {
   expect verdict([(1, 0), (4, 8), (7, 6)], [0], 9) == :moving
   expect verdict([(1, 0), (4, 8), (5, 10), (7, 8)], [0], 9) == :moving
   expect verdict([(1, 0), (4, 8), (7, 6), (7, 10)], [0], 9) == :moving
+}
+
+test "a marker's later shift counts against what the pier has left of its limit" {
+  expect verdict([(1, 0), (4, 8), (7, 8.5)], [0], 9, shift: each(0.5, -0.5)) == :stable
+  expect verdict([(1, 0), (4, 8), (7, 8.5)], [0], 9, shift: each(0.51, -0.51)) == :marker_moved
 }
 
 test "a gap in the surveys doesn't hide movement" {

@@ -90,6 +90,7 @@ table describe(verdict: Verdict) -> Str {
   :too_few_observations => "too few surveys"
   :watched_too_briefly  => "watched too briefly"
   :moving               => "moving"
+  :marker_moved         => "marker moved"
   :overdue              => "survey overdue"
 }
 

@@ -137,6 +137,7 @@ def expected(pier):
     elif movement > 150:
         verdict = "moving"
     else:
+        # No marker is surveyed after a pier's last loop, so none is "marker_moved".
         verdict = "overdue" if TODAY - last > 30 else "stable"
     return {
         "id": f"P{pier}",
