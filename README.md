@@ -38,7 +38,7 @@ A pier gets the first of these verdicts that applies. **The defaults are this pr
 | too few surveys | `too_few_observations` | It has fewer than 6 surveys since its latest load | `--min-surveys` |
 | watched too briefly | `watched_too_briefly` | They span less than 180 days, or than the recent period's 90 | `--min-days`, `--steady-days` |
 | moving | `moving` | Its range is over 1.5 mm | `--max-movement` |
-| marker moved | `marker_moved` | It would be, with what the marker of its last loop has since been found to move | |
+| marker moved | `marker_moved` | The marker of its last loop has since been found to have moved, by enough to take the range over that limit | |
 | survey overdue | `overdue` | Its last survey is more than 30 days old | `--max-age` |
 | stable | `stable` | Otherwise | |
 
