@@ -244,3 +244,114 @@ test "a wrong option or a missing setting exits with 2" {
     expect run_command("--help").stdout.contains("usage")
   })
 }
+
+// ## A pier that's read twice in a day
+
+// Makes a loop in March 2026 that reads each point at its height above BM1, and closes exactly.
+fn march_loop(id: Name, on: Int, points: [(Name?, Height)]) -> Loop {
+  var legs = List<Leg>(), reached: Height = 0
+  for (to, height) in points {
+    legs.push(Leg { to, rise: height - reached, length: 50 })
+    reached = height
+  }
+
+  legs.push(Leg { to: "BM1", rise: -reached, length: 50 })
+  Loop { id, date: Date { year: 2026, month: 3, day: on }, marker: "BM1", legs }
+}
+
+// B and C both read P1 on the 11th, and P2's last survey falls between that day and P1's next.
+const march_loops: List<Loop> = [
+  march_loop("A", 1, [("P1", 500)]),
+  march_loop("B", 11, [("P1", 499)]),
+  march_loop("C", 11, [("P1", 498)]),
+  march_loop("D", 31, [("P1", 497)]),
+  march_loop("E", 1, [("P2", 600)]),
+  march_loop("F", 21, [("P2", 600)]),
+]
+
+// Serves `march_loops`, less those that are named in `without`, and then the `added` ones.
+fn serve_march(without: [Str] = [], added: [Loop] = []) {
+  Peers.piers = [Pier { id: "P1", loads: [] }, Pier { id: "P2", loads: [] }]
+  Peers.revisions = [Revision { number: 1, kind: :survey, surveyed: day(0), height: 10_000 }]
+  Peers.loops = march_loops.filter(survey => not without.has(survey.id)) + added
+}
+
+fn march_report(options: Str = "") -> Text { run_command("V1 --date 2026-03-31 {options}").stdout }
+
+// Checks P1's difference from P2, and P2's from P1, in the table and in JSON.
+fn expect_difference(amount: units.Millimeters) {
+  [.., p1, p2] = march_report().lines().map(line => line.words().list()) else panic("it has rows")
+  expect p1.last_items(2) == ["-", "{amount}"] and p2.last_items(2) == ["{-amount}", "-"]
+
+  in_json = march_report("--json")
+  expect in_json.contains(`"versus_previous_mm":null,"versus_next_mm":` + "{amount},")
+  expect in_json.contains(`"versus_previous_mm":` + "{-amount}," + `"versus_next_mm":null`)
+}
+
+test "a height between two surveys is interpolated from the earlier day's first reading" {
+  with_servers(() => {
+    serve_march()
+    expect_difference(2)
+  })
+}
+
+test "a day's later reading is still listed, and counts in the range and the trend" {
+  with_servers(() => {
+    serve_march()
+    report = march_report("--history")
+    expect report.contains(
+      "P1    too few surveys  -                3  2026-03-31   3.00   3.00     2.84"
+    )
+    expect report.contains("""
+      History of P1:
+      Date        Loop  Marker    Height  Sunk
+      2026-03-01  A     BM1     10500.00  0.00
+      2026-03-11  B     BM1     10499.00  1.00
+      2026-03-11  C     BM1     10498.00  2.00
+      2026-03-31  D     BM1     10497.00  3.00
+
+      """)
+  })
+}
+
+test "of two readings in one loop, the earlier along it is first" {
+  with_servers(() => {
+    serve_march(["B", "C"], [march_loop("B", 11, [("P1", 499), (none, 520), ("P1", 498)])])
+    expect_difference(2)
+  })
+}
+
+test "the first reading also stands for its day where the shared time starts" {
+  with_servers(() => {
+    serve_march(
+      ["E", "F"],
+      [march_loop("E", 21, [("P2", 600)]), march_loop("F", 31, [("P2", 600)])],
+    )
+    expect_difference(1)
+  })
+}
+
+test "of two loops on one day, the id that sorts first is first, however they're listed" {
+  with_servers(() => {
+    serve_march(
+      ["B", "C"],
+      [march_loop("C", 11, [("P1", 499)]), march_loop("B", 11, [("P1", 498)])],
+    )
+    expect_difference(2.5)
+  })
+}
+
+test "a later reading on the last day counts in the range, but not in Sunk or the difference" {
+  with_servers(() => {
+    serve_march(["C"], [march_loop("G", 31, [("P1", 495)])])
+    expect_difference(2)
+    expect march_report("--json").contains(`"sunk_mm":3.00,"range_mm":5.00,`)
+  })
+}
+
+test "the shared time may end on a day with two readings" {
+  with_servers(() => {
+    serve_march(["F"], [march_loop("F", 11, [("P2", 600)])])
+    expect_difference(1)
+  })
+}
