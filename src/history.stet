@@ -17,6 +17,11 @@ pub type History { pub readonly observations: List<Observation> }
     every i in 0..j { @observations[i].date() <= @observations[j].date() }
   }
 
+// How far the pier had sunk according to the day's first reading, or none if it wasn't read then.
+pub spec fn History.first_on(self, date: time.Date) -> Millimeters? {
+  @observations.first_where(each => each.date() == date)?.sunk
+}
+
 // Whether both were read from the same marker, with no survey of that marker in between.
 spec fn share_a_reference(a: Reading, b: Reading, markers: Map<Name, Marker>) -> Bool {
   a.marker == b.marker
@@ -27,6 +32,16 @@ spec fn share_a_reference(a: Reading, b: Reading, markers: Map<Name, Marker>) ->
 // Each reading's marker must have a height on its date.
 pub fn History.of(readings: [Reading], markers: Map<Name, Marker>) -> History {
   claim is_permutation(result.observations.map(each => each.reading), readings)
+
+  // A day's first reading is from the loop whose id sorts first.
+  claim every j in 0..result.observations.size {
+    every i in 0..j {
+      a = result.observations[i].reading
+      b = result.observations[j].reading
+      if a.date == b.date { a.loop_id <= b.loop_id }
+    }
+  }
+
   claim every each in result.observations {
     markers[each.reading.marker].height_on(each.date()) is some(marker_height)
       and each.height == marker_height + each.reading.above_marker

@@ -68,6 +68,11 @@ pub fn build(
       )
   }
 
+  // **Neighbors agree.** Each shows the same difference as the other, with the opposite sign.
+  claim every i in 1..result.piers.size {
+    trends.are_opposite(result.piers[i - 1].versus_next, result.piers[i].versus_previous)
+  }
+
   sorted = sort_out(surveys.loops, markers, date, tolerance)
   histories = surveys.piers.map(pier => History.of(sorted.readings_of(pier.id), markers))
   pier_ids = Set.of(surveys.piers.map(pier => pier.id))

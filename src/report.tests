@@ -89,3 +89,68 @@ test "a pier isn't observed by a loop that uses it as the marker" {
   report = report_of([Loop { id: "L1", date: day(0), marker: "P1", legs }])
   expect heights(report.piers[0]).is_empty() and heights(report.piers[1]) == [5050]
 }
+
+// With so few days and crews, a pier is often read twice in a day, by one loop or by two.
+type SmallDay = Int where 0 <= it <= 6
+type Crew = a | b | c
+type Point = p1 | p2 | turning
+
+// A loop that closes exactly. Each stop is so many units above BM1.
+data Outing { on: SmallDay, crew: Crew, stops: [(Point, i16); 3] }
+
+fn Outing.to_loop(self, number: Int) -> Loop {
+  var legs = List<Leg>(), reached = 0
+  for (point, units) in @stops {
+    to: Name? = match point {
+      :p1 => "P1"
+      :p2 => "P2"
+      :turning => none
+    }
+
+    legs.push(Leg { to, rise: Millimeters.units(Int(units) - reached), length: 50 })
+    reached = units
+  }
+
+  legs.push(Leg { to: "BM1", rise: Millimeters.units(-reached), length: 50 })
+  Loop { id: "{@crew.name}{number}", date: day(@on), marker: "BM1", legs }
+}
+
+// The model's heights, by day. There are fewer than ten loops, so ids sort by crew and then number.
+fn first_heights(outings: [Outing], pier: Point) -> Map<Int, Int> {
+  var firsts = Map<Int, Int>()
+  for crew in Crew.all {
+    for outing in outings.filter(each => each.crew == crew) {
+      for (point, units) in outing.stops {
+        if point == pier and not firsts.has(outing.on) { firsts[outing.on] = units }
+      }
+    }
+  }
+
+  firsts
+}
+
+fn model_height(firsts: Map<Int, Int>, on: Int) -> Int {
+  if firsts.has(on) { return firsts[on] }
+  before = firsts.keys().filter(other => other < on).max() else panic("it was read before")
+  after = firsts.keys().filter(other => other > on).min() else panic("it was read after")
+  change = F64((firsts[after] - firsts[before]) * (on - before)) / F64(after - before)
+  firsts[before] + (change.round().to_int() else panic("it's small"))
+}
+
+fn model_difference(pier: Map<Int, Int>, neighbor: Map<Int, Int>) -> Millimeters? {
+  start = max(try pier.keys().min(), try neighbor.keys().min())
+  end = min(try pier.keys().max(), try neighbor.keys().max())
+  if start >= end { return none }
+
+  pier_sank = model_height(pier, start) - model_height(pier, end)
+  neighbor_sank = model_height(neighbor, start) - model_height(neighbor, end)
+  Millimeters.units(pier_sank - neighbor_sank)
+}
+
+test "differences match a model that has only each day's first reading" (drawn: [Outing?; 8]) {
+  outings = drawn.filter_map(each => each)
+  report = report_of(List.filled_by(outings.size, at => outings[at].to_loop(at)))
+  (p1, p2) = (first_heights(outings, :p1), first_heights(outings, :p2))
+  expect report.piers[0].versus_next == model_difference(p1, p2)
+  expect report.piers[1].versus_previous == model_difference(p2, p1)
+}

@@ -60,3 +60,32 @@ fn rounded(units: i128, divisor: i128) -> Millimeters {
   half = if units < 0 { -divisor } else { divisor }
   Millimeters.units(Int((2 * units + half) / (2 * divisor)))
 }
+
+// ## Rules about the difference
+
+spec fn have_same_first_readings(a: History, b: History) -> Bool {
+  every date: Date { a.first_on(date) == b.first_on(date) }
+}
+
+// **Only first readings count.** The same first readings give the same difference, whatever else
+// was read on those days.
+pub proof fn later_readings_change_no_difference(
+  pier: History,
+  reread: History,
+  neighbor: History,
+) {
+  require have_same_first_readings(pier, reread)
+  claim if difference(pier, neighbor) returns a {
+    if difference(reread, neighbor) returns b { a == b }
+  }
+}
+
+pub spec fn are_opposite(a: Millimeters?, b: Millimeters?) -> Bool {
+  if a is some(x) and b is some(y) { x.units == -y.units } else { a is none and b is none }
+}
+
+pub proof fn neighbors_see_opposite_differences(pier: History, neighbor: History) {
+  claim if difference(pier, neighbor) returns ours {
+    if difference(neighbor, pier) returns theirs { are_opposite(ours, theirs) }
+  }
+}

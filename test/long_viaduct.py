@@ -6,6 +6,7 @@ import collections
 import datetime
 import fractions
 import http.server
+import itertools
 import json
 import math
 import os
@@ -52,21 +53,24 @@ def revisions(marker):
     ]
 
 
-def measure(section, day):
+def measure(section, day, crew):
     marker = section + rng.randrange(2)
-    piers = range(section * PIERS_PER_LOOP, (section + 1) * PIERS_PER_LOOP)
+    piers = [*range(section * PIERS_PER_LOOP, (section + 1) * PIERS_PER_LOOP)]
+    if section % 4:  # Most loops read their piers again on the way back.
+        piers += piers[-2::-1]
     heights = [marker_height(marker, day)] + [pier_height(pier, day) for pier in piers] + [marker_height(marker, day)]
     rises = [after - before + round(rng.gauss(0, 8)) for before, after in zip(heights, heights[1:])]
     rises[3] += rng.choice([0] * 30 + [-400, 350, 10_000])
     legs = [(pier, rise, rng.randrange(20, 60)) for pier, rise in zip([*piers, None], rises)]
-    return f"L{section}-{day}", day, marker, legs
+    return f"{crew}{section}-{day}", day, marker, legs
 
 
-# Some sections are taken up late, and some are given up early.
+# Some sections are taken up late, some are given up early, and some have two loops a day.
 loops = [
-    measure(section, week * 7 + section % 3)
+    measure(section, week * 7 + section % 3, crew)
     for section in sections
     for week in range(30 * (section % 17 == 0), WEEKS - 8 * (section % 19 == 0))
+    for crew in ("LM" if section % 7 == 0 else "L")
 ]
 rng.shuffle(loops)
 
@@ -86,7 +90,7 @@ def upload(name, day, marker, legs):
 # ## The model
 
 histories, rejected = collections.defaultdict(list), set()
-for name, day, marker, legs in loops:
+for name, day, marker, legs in sorted(loops, key=lambda loop: (loop[1], loop[0])):
     error, length = sum(leg[1] for leg in legs), sum(leg[2] for leg in legs)
     if error**2 > 400**2 * Fraction(length, 1000):
         rejected.add(name)
@@ -95,8 +99,12 @@ for name, day, marker, legs in loops:
     for pier, rise, meters in legs[:-1]:
         height, walked = height + rise, walked + meters
         histories[pier].append((day, height - math.floor(Fraction(error * walked, length) + Fraction(1, 2))))
-for history in histories.values():
-    history.sort()
+
+# Each day's first reading: by loop id, and then along the loop.
+firsts = {
+    pier: [next(readings) for _, readings in itertools.groupby(history, key=lambda reading: reading[0])]
+    for pier, history in histories.items()
+}
 
 
 def nearest(amount):
@@ -112,7 +120,7 @@ def height_on(history, day):
 def difference(pier, neighbor):
     if not 0 <= neighbor < PIERS:
         return None
-    a, b = histories[pier], histories[neighbor]
+    a, b = firsts[pier], firsts[neighbor]
     start, end = max(a[0][0], b[0][0]), min(a[-1][0], b[-1][0])
     return (height_on(a, start) - height_on(a, end) - height_on(b, start) + height_on(b, end)) / 100
 
@@ -130,7 +138,8 @@ def expected(pier):
     start = max((day for day, _ in since if last - day >= 90), default=0)
     recent = [(day, height) for day, height in since if day >= start]
     movement = max(h for _, h in recent) - min(h for _, h in recent) if recent else None
-    if len(since) < 6:
+    days = len({day for day, _ in since})
+    if days < 6:
         verdict = "too_few_observations"
     elif last - since[0][0] < 180:
         verdict = "watched_too_briefly"
@@ -143,10 +152,10 @@ def expected(pier):
         "id": f"P{pier}",
         "verdict": verdict,
         "last_load": date(max(loads[pier])),
-        "surveys_since_load": len(since),
-        "sunk_mm": (history[0][1] - history[-1][1]) / 100,
+        "surveys_since_load": days,
+        "sunk_mm": (history[0][1] - firsts[pier][-1][1]) / 100,
         "range_mm": movement / 100 if recent else None,
-        "per_30_days_mm": rate(recent) if len(recent) > 1 else None,
+        "per_30_days_mm": rate(recent) if len({day for day, _ in recent}) > 1 else None,
         "versus_previous_mm": difference(pier, pier - 1),
         "versus_next_mm": difference(pier, pier + 1),
         "history": [(date(day), height / 100, (history[0][1] - height) / 100) for day, height in history],
