@@ -42,14 +42,20 @@ pub fn difference(pier: History, neighbor: History) -> Millimeters? {
 // The date must be within the history. A day's first observation stands for it, and a day with
 // none is on the straight line between those on either side.
 fn sunk_on(history: History, date: Date) -> Millimeters {
-  at = history.observations.partition_point(each => each.date() < date)
+  at = first_from(history, date)
   after = history.observations[at]
   if after.date() == date { return after.sunk }
 
-  before = history.observations[at - 1]
+  day_before = history.observations[at - 1].date()
+  before = history.observations[first_from(history, day_before)]
   change = i128((after.sunk - before.sunk).units)
   elapsed = days_between(before.date(), date)
   before.sunk + rounded(change * elapsed, days_between(before.date(), after.date()))
+}
+
+// Returns the position of the first observation that's on or after the date.
+fn first_from(history: History, date: Date) -> Size {
+  history.observations.partition_point(each => each.date() < date)
 }
 
 // Divides to the nearest unit. A half goes away from zero, so rising and sinking round alike.
@@ -77,6 +83,57 @@ pub proof fn later_readings_change_no_difference(
   require have_same_first_readings(pier, reread)
   claim if difference(pier, neighbor) returns a {
     if difference(reread, neighbor) returns b { a == b }
+  }
+
+  same_span(pier, reread)
+  same_span(reread, pier)
+  prove pier.observations.first()?.date() == reread.observations.first()?.date()
+  prove pier.observations.last()?.date() == reread.observations.last()?.date()
+  if pier.observations.size > 0 and neighbor.observations.size > 0 {
+    start = max(pier.observations[0].date(), neighbor.observations[0].date())
+    end = min(
+      pier.observations[pier.observations.size - 1].date(),
+      neighbor.observations[neighbor.observations.size - 1].date(),
+    )
+    if start < end {
+      same_sinking(pier, reread, start)
+      same_sinking(pier, reread, end)
+    }
+  }
+}
+
+proof fn same_span(a: History, b: History) {
+  require have_same_first_readings(a, b)
+  claim every each in a.observations {
+    any other in b.observations { other.date() == each.date() }
+  }
+
+  prove every each in a.observations {
+    any other in b.observations { other.date() == each.date() }
+  } by {
+    prove a.first_on(each.date()) is not none
+    prove b.first_on(each.date()) is not none
+  }
+}
+
+proof fn same_sinking(a: History, b: History, date: Date) {
+  require have_same_first_readings(a, b)
+  require a.observations.size > 0
+    and a.observations[0].date() <= date <= a.observations[a.observations.size - 1].date()
+  claim sunk_on(a, date) == sunk_on(b, date)
+
+  same_span(a, b)
+  same_span(b, a)
+  i = first_from(a, date)
+  j = first_from(b, date)
+  prove a.observations[i].date() == b.observations[j].date()
+  prove a.first_on(a.observations[i].date()) == a.observations[i].sunk
+  prove b.first_on(b.observations[j].date()) == b.observations[j].sunk
+  if a.observations[i].date() != date {
+    prove a.observations[i - 1].date() == b.observations[j - 1].date()
+    day = a.observations[i - 1].date()
+    prove a.first_on(day) == a.observations[first_from(a, day)].sunk
+    prove b.first_on(day) == b.observations[first_from(b, day)].sunk
   }
 }
 
