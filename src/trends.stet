@@ -85,53 +85,47 @@ pub proof fn later_readings_change_no_difference(
     if difference(reread, neighbor) returns b { a == b }
   }
 
-  same_span(pier, reread)
-  same_span(reread, pier)
+  // Both histories cover the same time, and agree on every date in it.
   prove pier.observations.first()?.date() == reread.observations.first()?.date()
   prove pier.observations.last()?.date() == reread.observations.last()?.date()
-  if pier.observations.size > 0 and neighbor.observations.size > 0 {
-    start = max(pier.observations[0].date(), neighbor.observations[0].date())
-    end = min(
-      pier.observations[pier.observations.size - 1].date(),
-      neighbor.observations[neighbor.observations.size - 1].date(),
-    )
-    if start < end {
-      same_sinking(pier, reread, start)
-      same_sinking(pier, reread, end)
-    }
+  prove every date: Date {
+    if is_within(pier, date) { sunk_on(pier, date) == sunk_on(reread, date) }
+  } by {
+    same_sinking(pier, reread, date)
   }
 }
 
-proof fn same_span(a: History, b: History) {
+spec fn is_within(history: History, date: Date) -> Bool {
+  history.observations.first() is some(first)
+    and history.observations.last() is some(last)
+    and first.date() <= date <= last.date()
+}
+
+proof fn was_read_on_same_days(a: History, b: History) {
   require have_same_first_readings(a, b)
   claim every each in a.observations {
     any other in b.observations { other.date() == each.date() }
   }
-
-  prove every each in a.observations {
-    any other in b.observations { other.date() == each.date() }
-  } by {
-    prove a.first_on(each.date()) is not none
-    prove b.first_on(each.date()) is not none
-  }
 }
 
 proof fn same_sinking(a: History, b: History, date: Date) {
-  require have_same_first_readings(a, b)
-  require a.observations.size > 0
-    and a.observations[0].date() <= date <= a.observations[a.observations.size - 1].date()
+  require have_same_first_readings(a, b) and is_within(a, date)
   claim sunk_on(a, date) == sunk_on(b, date)
 
-  same_span(a, b)
-  same_span(b, a)
+  was_read_on_same_days(a, b)
+  was_read_on_same_days(b, a)
+
+  // Both find the same day on or after the date, and take its first reading.
   i = first_from(a, date)
   j = first_from(b, date)
   prove a.observations[i].date() == b.observations[j].date()
   prove a.first_on(a.observations[i].date()) == a.observations[i].sunk
   prove b.first_on(b.observations[j].date()) == b.observations[j].sunk
+
+  // The same goes for the day before, if the height is interpolated.
   if a.observations[i].date() != date {
-    prove a.observations[i - 1].date() == b.observations[j - 1].date()
     day = a.observations[i - 1].date()
+    prove day == b.observations[j - 1].date()
     prove a.first_on(day) == a.observations[first_from(a, day)].sunk
     prove b.first_on(day) == b.observations[first_from(b, day)].sunk
   }
