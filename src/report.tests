@@ -11,6 +11,8 @@ const criteria = Criteria {
   max_age: 10,
 }
 
+const piers: List<Pier> = [Pier { id: "P1", loads: [] }, Pier { id: "P2", loads: [] }]
+
 // Makes a loop from BM1 to P1, to P2 and back, which is 750 m long.
 fn round(id: Name, on: Int, rises: [Height; 3]) -> Loop {
   legs: List<Leg> = [
@@ -25,7 +27,6 @@ fn round(id: Name, on: Int, rises: [Height; 3]) -> Loop {
 fn report_of(loops: [Loop]) -> Report {
   marker = Marker.of([Revision { number: 1, kind: :survey, surveyed: day(0), height: 5000 }])
     else panic("one survey is consistent")
-  piers: List<Pier> = [Pier { id: "P1", loads: [] }, Pier { id: "P2", loads: [] }]
   build(
     Surveys { piers, loops },
     Map.of(loops, each => (each.marker, marker)),
@@ -88,6 +89,31 @@ test "a pier isn't observed by a loop that uses it as the marker" {
   ]
   report = report_of([Loop { id: "L1", date: day(0), marker: "P1", legs }])
   expect heights(report.piers[0]).is_empty() and heights(report.piers[1]) == [5050]
+}
+
+// P1 and P2 are measured from each of BM1's two surveys, and once from BM2.
+fn report_with(bm1: [Revision]) -> Report {
+  var from_bm2 = Loop { ..round("L2", 5, [200, 50, -250]), marker: "BM2" }
+  from_bm2.legs[2].to = "BM2"
+  loops: List<Loop> = [round("L1", 0, [100, 50, -150]), from_bm2, round("L3", 15, [100, 49, -149])]
+  bm2 = Revision { number: 1, kind: :survey, surveyed: day(0), height: 4900 }
+  var markers = Map<Name, Marker>()
+  markers["BM1"] = Marker.of(bm1) else panic("the revisions are consistent")
+  markers["BM2"] = Marker.of([bm2]) else panic("one survey is consistent")
+  build(Surveys { piers, loops }, markers, day(20), 4, criteria)
+}
+
+test "a correction gives the report that the right figure would have" (heights: [Height; 3]) {
+  right: List<Revision> = [
+    Revision { number: 1, kind: :survey, surveyed: day(0), height: heights[0] },
+    Revision { number: 2, kind: :survey, surveyed: day(10), height: heights[1] },
+  ]
+  mistyped = each(0, 1)
+  var corrected = right + [Revision { ..right[mistyped], number: 3, kind: :clerical }]
+  corrected[mistyped].height = heights[2]
+
+  expect report_with(right).accepted_loops == 3
+  expect report_with(corrected) == report_with(right)
 }
 
 // With so few days and crews, a pier is often read twice in a day, by one loop or by two.
