@@ -29,7 +29,9 @@ It exits with 0 if every pier is stable, 1 if any isn't, 2 for a wrong option or
 - **Surveys** counts the days on which the pier was observed after its latest load.
 - **Sunk** is measured from the pier's first observation.
 - **Range** (highest reading less lowest) and **Per 30d** (the least-squares trend) cover the recent period. That ends at the last observation, and starts at the latest one that's 90 days or more before it, or else at the first since the load.
-- **Vs prev** and **Vs next** say how much more the pier sank than that neighbor, over the time that both were watched. A height between two observations is interpolated.
+- **Vs prev** and **Vs next** say how much more the pier sank than that neighbor, over the time that both were watched. A height between two surveys is interpolated.
+
+If a pier is read more than once in a day, the first reading stands for that day in Sunk, Vs prev and Vs next. That's the one from the loop whose id sorts first, and the earlier along that loop if it reads the pier twice.
 
 A pier gets the first of these verdicts that applies. **The defaults are this program's own, so have your engineer confirm them.**
 
@@ -62,11 +64,15 @@ A revision has a `number`, a `kind`, the date that the marker was `surveyed`, an
 - A marker's height on a date is the newest figure for its last survey by then. Whatever corrections are published, it changes only on the day of a survey.
 - Between two observations from one marker, with no survey of that marker in between, a pier's history moves by just the difference of its adjusted readings. So no clerical correction appears there as movement.
 - A pier is called stable only if its history has enough different days after every one of its loads, over a long enough time, the last of them is recent, and its recent readings are within the limit of each other.
+- A pier's difference from a neighbor depends only on the first reading of each day in their histories. A history lists a day's readings in the order of their loops' ids.
+- In the report's figures, two neighbors have the same difference with opposite signs, or neither has one.
 - The report isn't written unless fetching from both servers has succeeded.
 
 ## What's only tested
 - That fetching reads every page, and that each pier's history gets the right readings from the accepted loops, and no others.
 - That a pier which meets the criteria is called stable, and which other verdict it gets if not.
-- Trends, differences from neighbors, the printed report and the exit codes.
+- That of one loop's two readings of a pier, the earlier along the loop comes first.
+- That after a clerical correction, the whole report is what the right figure would have given.
+- Trends, the amount of a difference from a neighbor, the printed report and the exit codes.
 
-The tests run the command against fake servers that fail at random. test/long_viaduct.py compares the built program's figures with a separate model's, for 5,000 piers surveyed weekly for two years. That run takes a few seconds and about 270 MB. Overflow is checked at run time.
+The tests run the command against fake servers that fail at random. test/long_viaduct.py compares the built program's figures with a separate model's, for 5,000 piers surveyed weekly for two years, most of them twice or more in a day. That run takes a few seconds and about 500 MB. Overflow is checked at run time.
