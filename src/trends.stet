@@ -121,6 +121,7 @@ proof fn same_sinking(a: History, b: History, date: Date) {
   prove a.observations[i].date() == b.observations[j].date()
   prove a.first_on(a.observations[i].date()) == a.observations[i].sunk
   prove b.first_on(b.observations[j].date()) == b.observations[j].sunk
+  prove a.observations[i].sunk == b.observations[j].sunk
 
   // The same goes for the day before, if the height is interpolated.
   if a.observations[i].date() != date {
@@ -128,6 +129,9 @@ proof fn same_sinking(a: History, b: History, date: Date) {
     prove day == b.observations[j - 1].date()
     prove a.first_on(day) == a.observations[first_from(a, day)].sunk
     prove b.first_on(day) == b.observations[first_from(b, day)].sunk
+    prove a.observations[first_from(a, day)].date() == day
+    prove b.observations[first_from(b, day)].date() == day
+    prove a.observations[first_from(a, day)].sunk == b.observations[first_from(b, day)].sunk
   }
 }
 
