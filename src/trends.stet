@@ -120,7 +120,7 @@ proof fn same_sinking(a: History, b: History, date: Date) {
   j = first_from(b, date)
   prove a.observations[i].date() == b.observations[j].date()
   prove a.first_on(a.observations[i].date()) == a.observations[i].sunk
-  prove b.first_on(b.observations[j].date()) == b.observations[j].sunk
+  prove b.first_on(b.observations[j].date()) == b.observations[j].sunk  // and likewise for b
   prove a.observations[i].sunk == b.observations[j].sunk
 
   // The same goes for the day before, if the height is interpolated.
