@@ -22,7 +22,7 @@
 - A difference from a neighbor doesn't affect whether a pier is stable.
 - A marker can really move, and only a new survey of it says so.
 - A loop is also rejected if it can't be read, if it's dated after the report, or if its marker had no height by its date. A rejected loop changes no verdict or exit code by itself.
-- A loop that's uploaded twice is used once. If different loops have one id, all of them are rejected.
+- A loop that's uploaded twice is used once. If different loops have one id, all of them are rejected, even if only one of them can be read.
 - Names are compared exactly. A named point that's neither a pier nor any loop's marker is ignored, and listed in the report.
 - A loop doesn't observe its own marker, even if that's a pier.
 - There's no report if the viaduct has no piers or lists one twice, or if a marker has two revisions with one number or a correction to a survey that isn't listed.

@@ -30,6 +30,7 @@ fn round(on: Int, sunk: Int, error: Height = 0) -> Loop {
 shared type Servers {
   piers: List<Pier> = [Pier { id: "P1", loads: [day(200)] }, Pier { id: "P2", loads: [day(200)] }],
   loops: List<Loop> = List.filled_by(8, month => round(210 + 30 * month, month)),
+  garbled: List<Text> = [],  // uploads that aren't loops, which come on a page of their own
   revisions: List<Revision> = [
     Revision { number: 1, kind: :survey, surveyed: day(0), height: 9000 },
   ],
@@ -42,10 +43,18 @@ Servers is Peers {
 
     match request.route {
       ["GET", "viaducts", "V1", "piers"] => answer(json.object().put("piers", @piers).finish())
+      ["GET", "viaducts", "V1", "loops"] if request.query.get("cursor") == "garbled" => {
+        answer("\{\"loops\": [{@garbled.join(",")}]\}")
+      }
       ["GET", "viaducts", "V1", "loops"] => {
         start = request.query.get("cursor")?.to_int() else 0
         var page = json.object().put("loops", copy @loops[start..].first_items(3))
-        if start + 3 < @loops.size { page = page.put("next", "{start + 3}") }
+        if start + 3 < @loops.size {
+          page = page.put("next", "{start + 3}")
+        } else if not @garbled.is_empty() {
+          page = page.put("next", "garbled")
+        }
+
         answer(page.finish())
       }
       ["GET", "revisions"] if request.query.get("marker") == "BM1" => {
@@ -145,6 +154,16 @@ test "rejected loops and unknown points are listed, and change no figure" {
     expect run_command("V1").stdout
       == usual_report.replace("8 accepted, 0 rejected", "9 accepted, 2 rejected") + notes
     expect run_command("V1 --tolerance 4.02").stdout.contains("10 accepted, 1 rejected")
+  })
+}
+
+test "a loop isn't used if an upload that can't be read has its id" {
+  with_servers(() => {
+    Peers.garbled.push(json.encode(round(420, 7)).replace("800.00", "800.001"))
+    [.., unreadable, conflicting] = run_command("V1").stdout.lines() else panic("it has lines")
+    expect not run_command("V1 --history").stdout.contains("2027-02-25")
+    expect unreadable.starts_with("L420  can't be read: ")
+    expect conflicting == "L420  different loops were uploaded with this id"
   })
 }
 

@@ -73,7 +73,7 @@ pub fn build(
     trends.are_opposite(result.piers[i - 1].versus_next, result.piers[i].versus_previous)
   }
 
-  sorted = sort_out(surveys.loops, markers, date, tolerance)
+  sorted = sort_out(surveys, markers, date, tolerance)
   histories = surveys.piers.map(pier => History.of(sorted.readings_of(pier.id), markers))
   pier_ids = Set.of(surveys.piers.map(pier => pier.id))
   Report {
@@ -128,14 +128,15 @@ fn SortedLoops.readings_of(self, point: Name) -> [Reading] {
 }
 
 fn sort_out(
-  loops: [Loop],
+  surveys: Surveys,
   markers: Map<Name, Marker>,
   date: Date,
   tolerance: Tolerance,
 ) -> SortedLoops {
+  unreadable_ids = Set.of(surveys.unreadable.filter_map(each => each.loop_id))
   var sorted = SortedLoops {}
-  for loop_id, uploads in loops.group_by(survey => survey.id) {
-    points = accept(uploads, markers, date, tolerance) catch reason {
+  for loop_id, uploads in surveys.loops.group_by(survey => survey.id) {
+    points = accept(uploads, unreadable_ids, markers, date, tolerance) catch reason {
       sorted.rejections.push(Rejection { loop_id, reason })
       continue
     }
@@ -150,6 +151,7 @@ fn sort_out(
 // Returns the readings that the uploads with one id give, or fails with the reason to reject them.
 fn accept(
   uploads: [Loop],
+  unreadable_ids: Set<Name>,
   markers: Map<Name, Marker>,
   date: Date,
   tolerance: Tolerance,
@@ -160,7 +162,10 @@ fn accept(
   }
 
   survey = uploads[0]
-  if uploads.any(other => other != survey) { fail Reason.conflicting_uploads }
+  if uploads.any(other => other != survey) or unreadable_ids.has(survey.id) {
+    fail Reason.conflicting_uploads
+  }
+
   if survey.date > date { fail Reason.after_report_date }
   rises = survey.adjust(tolerance) catch fault { fail Reason.faulty(fault) }
   if markers[survey.marker].height_on(survey.date) is none {
