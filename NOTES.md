@@ -17,6 +17,7 @@
 ## Other rules
 - An observation on the day of a load doesn't count, since it may have come before the load. A pier with no loads counts all of its observations.
 - Several readings of a pier on one day count as one survey. All of them go into its range and its trend.
+- With `--steady-days 0`, the recent period still reaches back to the survey before the last.
 - Loop ids sort as text, so L10 comes before L9.
 - A load that's dated in the future counts as the latest load, so the pier isn't stable.
 - A difference from a neighbor doesn't affect whether a pier is stable.

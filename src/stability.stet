@@ -48,6 +48,54 @@ spec fn lists_days_observed(days: [Date], history: History, loads: [Date]) -> Bo
     }
 }
 
+// Whether they cover the time that a pier has to be watched for, and a whole recent period.
+spec fn span_long_enough(days: [Date], criteria: Criteria) -> Bool {
+  days.size > 0
+    and days_between(days[0], days[days.size - 1]) >= criteria.min_days
+    and days_between(days[0], days[days.size - 1]) >= criteria.steady_days
+}
+
+// Whether the readings are within `limit` units of each other, from one of the days that's a whole
+// recent period before the last.
+spec fn holds_still(history: History, days: [Date], steady_days: Days, limit: Int) -> Bool {
+  any i in 0..days.size - 1 {
+    days_between(days[i], days[days.size - 1]) >= steady_days
+      and is_within_limit_since(history, days[i], limit)
+  }
+}
+
+spec fn is_within_limit_since(history: History, start: Date, limit: Int) -> Bool {
+  every a in history.observations {
+    every b in history.observations {
+      if a.date() >= start and b.date() >= start { a.sunk.units - b.sunk.units <= limit }
+    }
+  }
+}
+
+// README.md's table of verdicts, for a pier that was observed on these days since its latest load.
+spec fn verdict_due(
+  history: History,
+  days: [Date],
+  marker_shift: Millimeters,
+  today: Date,
+  criteria: Criteria,
+) -> Verdict {
+  limit = criteria.max_movement.units
+  if days.size < criteria.min_observations {
+    :too_few_observations
+  } else if not span_long_enough(days, criteria) {
+    :watched_too_briefly
+  } else if not holds_still(history, days, criteria.steady_days, limit) {
+    :moving
+  } else if not holds_still(history, days, criteria.steady_days, limit - marker_shift.units.abs()) {
+    :marker_moved
+  } else if days_between(days[days.size - 1], today) > criteria.max_age {
+    :overdue
+  } else {
+    :stable
+  }
+}
+
 // `marker_shift` is how far the marker of the last observation has since been found to have moved.
 // The pier may have gone with it, which no observation shows yet.
 pub fn assess(
@@ -80,6 +128,9 @@ pub fn assess(
       }
     }
   }
+
+  // **The right verdict.** So a pier that meets every criterion is called stable.
+  claim result.verdict == verdict_due(history, days, marker_shift, today, criteria)
 
   days_observed = days_since_loads(history, loads)
   start = start_of_recent(days_observed, criteria.steady_days) else return Assessment {
@@ -140,6 +191,10 @@ fn movement_among(observations: [Observation]) -> Millimeters {
   require observations.size > 0
   claim every a in observations {
     every b in observations { a.sunk - b.sunk <= result }
+  }
+
+  claim any a in observations {
+    any b in observations { a.sunk - b.sunk == result }
   }
 
   sinking = observations.map(each => each.sunk)

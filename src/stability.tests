@@ -57,6 +57,12 @@ test "a gap in the surveys doesn't hide movement" {
   expect verdict([(1, 0), (6, 8), (7, 8)], [0], 9) == :moving
 }
 
+test "a recent period of no days still reaches back to the survey before the last" {
+  at_once = Criteria { ..criteria, steady_days: 0 }
+  expect assess(history_of(settled), [], 0, day(9), at_once).verdict == :stable
+  expect assess(history_of([(1, 0), (4, 8), (7, 9.01)]), [], 0, day(9), at_once).verdict == :moving
+}
+
 type SmallDay = Int where 0 <= it <= 12
 type SmallStep = Int where 0 <= it <= 2
 
