@@ -22,6 +22,17 @@ pub spec fn History.first_on(self, date: time.Date) -> Millimeters? {
   @observations.first_where(each => each.date() == date)?.sunk
 }
 
+// Whether each height is its reading above the marker's height on that day, and each `sunk` is how
+// far that is below the first.
+pub spec fn History.is_measured_from(self, markers: Map<Name, Marker>) -> Bool {
+  every each in @observations {
+    markers.get(each.reading.marker) is some(marker)
+      and marker.height_on(each.date()) is some(marker_height)
+      and each.height.units == marker_height.units + each.reading.above_marker.units
+      and each.sunk.units == @observations[0].height.units - each.height.units
+  }
+}
+
 // Whether both were read from the same marker, with no survey of that marker in between.
 spec fn share_a_reference(a: Reading, b: Reading, markers: Map<Name, Marker>) -> Bool {
   a.marker == b.marker
@@ -42,11 +53,7 @@ pub fn History.of(readings: [Reading], markers: Map<Name, Marker>) -> History {
     }
   }
 
-  claim every each in result.observations {
-    markers[each.reading.marker].height_on(each.date()) is some(marker_height)
-      and each.height == marker_height + each.reading.above_marker
-      and each.sunk == result.observations[0].height - each.height
-  }
+  claim result.is_measured_from(markers)
 
   // **No false movement.** Between two surveys of a marker, a pier moves by just what the
   // surveyors measured, whatever corrections have been published.
@@ -72,6 +79,15 @@ pub fn History.of(readings: [Reading], markers: Map<Name, Marker>) -> History {
 // Returns how far the last observation's marker moved from then until `date`, which can't be
 // earlier.
 pub fn History.marker_shift(self, markers: Map<Name, Marker>, date: time.Date) -> Millimeters {
+  claim if @observations.last() is some(last) {
+    markers[last.reading.marker].height_on(last.date()) is some(then)
+      and markers[last.reading.marker].height_on(date) is some(now)
+      and result == now - then
+  } else {
+    result == 0
+  }
+
+  // So a clerical correction alone is no shift.
   claim if @observations.last() is some(last)
       and markers[last.reading.marker].has_no_survey_between(last.date(), date) {
     result == 0

@@ -40,3 +40,15 @@ test "a correction takes away the false step that a mistyped height put in" {
   expect sinking(readings, [(:survey, 0, 509)]) == [0, 9]
   expect sinking(readings, [(:survey, 0, 509), (:clerical, 0, 500)]) == [0, 0]
 }
+
+test "a marker's shift is how far it moved after the last reading, up to the date" {
+  bm1 = marker_of([(:survey, 0, 500), (:survey, 5, 499), (:survey, 15, 496), (:survey, 25, 501)])
+  known = Map.of_pairs([(Name("BM1"), bm1), (Name("BM2"), marker_of([(:survey, 0, 900)]))])
+  from_bm1 = History.of([reading(0, "BM2", -300), reading(10, "BM1", 100)], known)
+  expect [10, 14, 15, 24, 25].map(on => from_bm1.marker_shift(known, day(on))) == [0, 0, -3, -3, 2]
+
+  // A later loop from another marker has shown where the pier is.
+  expect History.of([reading(10, "BM1", 100), reading(11, "BM2", -301)], known)
+      .marker_shift(known, day(20))
+    == 0
+}

@@ -47,6 +47,23 @@ pub fn Report.stable_piers(self) -> Size {
   @piers.count(pier => pier.assessment.verdict == :stable)
 }
 
+spec fn stays_within_limit_with_marker(
+  history: History,
+  markers: Map<Name, Marker>,
+  date: Date,
+  criteria: Criteria,
+) -> Bool {
+  history.observations.last() is some(last)
+    and markers.get(last.reading.marker) is some(marker)
+    and marker.height_on(date) is some(marker_height)
+    and every each in history.observations {
+      if time.days_between(each.date(), last.date()) <= criteria.steady_days {
+        (marker_height.units + last.reading.above_marker.units - each.height.units).abs()
+          <= criteria.max_movement.units
+      }
+    }
+}
+
 // `markers` must have the marker of every loop.
 pub fn build(
   surveys: Surveys,
@@ -66,6 +83,14 @@ pub fn build(
         date,
         criteria,
       )
+  }
+
+  // **No sinking along with a marker.** Had a stable pier gone with its marker since its last loop,
+  // it would still be within the limit of every recent observation.
+  claim every pier in result.piers {
+    if pier.assessment.verdict == :stable {
+      stays_within_limit_with_marker(pier.history, markers, date, criteria)
+    }
   }
 
   // **Neighbors agree.** Each shows the same difference as the other, with the opposite sign.
@@ -98,9 +123,20 @@ fn report_on(
   date: Date,
   criteria: Criteria,
 ) -> PierReport {
+  proved require at < histories.size and histories[at].is_measured_from(markers)
+  claim if result.assessment.verdict == :stable {
+    stays_within_limit_with_marker(result.history, markers, date, criteria)
+  }
+
   history = histories[at]
   marker_shift = history.marker_shift(markers, date)
   assessment = stability.assess(history, pier.loads, marker_shift, date, criteria)
+
+  // A stable pier's last observation is on the last of the days that it was judged by.
+  prove if assessment.verdict == :stable {
+    history.observations.last()?.date() == assessment.days_observed.last()
+  }
+
   PierReport {
     id: pier.id,
     latest_load: pier.loads.max(),
