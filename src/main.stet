@@ -74,6 +74,27 @@ fn client_for(url: Url) -> web.Client {
 }
 
 fn make_report(options: Options) -> Report {
+  // The report is made from just what the servers sent, by the limits that were asked for.
+  claim before report.build(loops_and_piers, known_markers, date, tolerance, criteria) {
+    (any SurveyServer.fetch(_, viaduct) returned fetched {
+      viaduct == options.viaduct and fetched == loops_and_piers
+    })
+      and (any MarkerServer.fetch(_, loops) returned fetched {
+        loops == loops_and_piers.loops and identical(fetched, known_markers)
+      })
+      and (options.date is none or options.date == date)
+      and tolerance == options.tolerance
+      and criteria.min_observations == options.min_surveys
+      and criteria.min_days == options.min_days
+      and criteria.steady_days == options.steady_days
+      and criteria.max_movement == options.max_movement
+      and criteria.max_age == options.max_age
+  }
+
+  claim if succeeds {
+    any report.build(_, _, _, _, _) returned built { result == built }
+  }
+
   (survey_server, marker_server) = connect() catch e { fail Failure.bad_setting("{e}") }
   surveys = survey_server.fetch(options.viaduct) catch e {
     fail Failure.no_report("can't get the surveys: {e}")
@@ -92,11 +113,29 @@ fn render(findings: Report, options: Options) -> Text {
   if options.history { summary + text_report.histories(findings) } else { summary }
 }
 
+spec fn are_all_stable(findings: Report) -> Bool {
+  every pier in findings.piers { pier.assessment.verdict == :stable }
+}
+
 fn main() -> u8 {
   // **No partial report.** Nothing is reported until both servers' data has been fetched.
   claim before io.write_stdout(_) {
     SurveyServer.fetch returned _ and MarkerServer.fetch returned _
   }
+
+  // What's written is the one report that was made, laid out as the options ask.
+  claim make_report.calls.size <= 1
+  claim before io.write_stdout(text) {
+    any make_report(asked) returned made { text == render(made, asked).bytes }
+  }
+
+  // **Exit codes.** Once the report is written, it's 0 if every pier is stable, and otherwise 1.
+  // If the options are valid and there's no report, it's neither.
+  claim not io.write_stdout returned _ or any make_report(_) returned made {
+    result == if are_all_stable(made) { 0 } else { 1 }
+  }
+
+  claim io.write_stdout returned _ or cli.read<Options> failed _ or result == 2 or result == 3
 
   options = cli.read<Options>("settlement") catch e { return cli.report(e) }
   findings = make_report(options) catch failure {

@@ -109,6 +109,24 @@ test "each criterion is an option" {
   })
 }
 
+test "with one pier, it exits with 0 only for the verdict stable" {
+  with_servers(() => {
+    Peers.piers.truncate(1)
+    Peers.revisions.push(Revision { number: 2, kind: :survey, surveyed: day(422), height: 8999 })
+    cases: [(Str, Str, Int)] = [
+      ("", "stable", 0),
+      ("--min-surveys 9", "too_few_observations", 1),
+      ("--min-days 211", "watched_too_briefly", 1),
+      ("--max-movement 0.99", "marker_moved", 1),
+      ("--max-age 3", "overdue", 1),
+    ]
+    for (options, verdict, exit_code) in cases {
+      run = run_command("V1 --json {options}")
+      expect run.stdout.contains("\"verdict\":\"{verdict}\"") and run.exit_code == exit_code
+    }
+  })
+}
+
 test "a clerical correction leaves the report as it was, but a new survey doesn't" {
   with_servers(() => {
     Peers.revisions.push(Revision { number: 2, kind: :clerical, surveyed: day(0), height: 9100 })
@@ -258,6 +276,8 @@ test "a wrong option or a missing setting exits with 2" {
   scenarios.run(main, autostart: false, () => {
     expect run_command("V1")
       == CommandResult { exit_code: 2, stderr: "settlement: SURVEY_URL isn't set\n" }
+    expect run_command("SURVEY_URL=https://survey.example V1")
+      == CommandResult { exit_code: 2, stderr: "settlement: MARKER_URL isn't set\n" }
     expect run_command("V1 --min-surveys 1").stderr.contains("--min-surveys")
     expect run_command("V1 --tolerance 0.001").exit_code == 2
     expect run_command("--help").stdout.contains("usage")

@@ -1,5 +1,6 @@
 #!/usr/bin/env python3
 # Runs README.md's example against demo/, and checks that it prints what README.md shows.
+# Then runs it with nowhere to write the report.
 import functools
 import http.server
 import os
@@ -13,12 +14,29 @@ server = http.server.ThreadingHTTPServer(("127.0.0.1", int(os.environ["PORT"])),
 threading.Thread(target=server.serve_forever, daemon=True).start()
 
 url = f"http://127.0.0.1:{server.server_port}"
-run = subprocess.run(
-    [os.environ["PROGRAM"], "V1", "--date", "2026-12-10"],
-    env={**os.environ, "SURVEY_URL": url, "MARKER_URL": url},
-    capture_output=True,
-    text=True,
-    timeout=60,
-)
+
+
+def settlement(*options, stdout=subprocess.PIPE):
+    return subprocess.run(
+        [os.environ["PROGRAM"], "V1", "--date", "2026-12-10", *options],
+        env={**os.environ, "SURVEY_URL": url, "MARKER_URL": url},
+        stdout=stdout,
+        stderr=subprocess.PIPE,
+        text=True,
+        timeout=60,
+    )
+
+
+run = settlement()
 shown = (project / "README.md").read_text().split("```\n")[1]
 assert (run.returncode, run.stdout) == (1, shown), run
+
+# By these limits every pier is stable, but a report that nobody got mustn't say so.
+lenient = "--min-surveys 2 --min-days 0 --steady-days 0 --max-movement 10".split()
+run = settlement(*lenient)
+assert run.returncode == 0, run
+
+reader, writer = os.pipe()
+os.close(reader)
+run = settlement(*lenient, stdout=writer)
+assert run.returncode == 3 and "the report is incomplete" in run.stderr, run
