@@ -38,6 +38,25 @@ spec fn takes_its_share(leg: Leg, adjusted: Millimeters, error: Int, length: Int
   -length < (leg.rise.units - adjusted.units) * length - error * leg.length < length
 }
 
+// How many units above the marker the loop is after `count` legs, once the share of the error for
+// the distance walked has been taken out. That share is rounded to the nearest unit, and a half up.
+pub spec fn height_after(legs: [Leg], count: Int) -> Int {
+  opaque
+  length = length_of(legs)
+  if not (0 <= count <= legs.size and length > 0) { return 0 }
+  walked = legs[..count]
+  error_of(walked) - (error_of(legs) * length_of(walked) + length / 2).floor_div(length)
+}
+
+// Each point is moved by its exact share of the error, to within half a unit.
+pub proof fn a_point_takes_only_its_share(legs: [Leg], count: Int) {
+  require 0 < count <= legs.size
+
+  spec moved = error_of(legs[..count]) - height_after(legs, count)
+  spec length = length_of(legs)
+  claim -length <= 2 * (moved * length - error_of(legs) * length_of(legs[..count])) <= length
+}
+
 // Returns each leg's adjusted rise, or fails with the reason to reject the loop.
 pub fn Loop.adjust(self, tolerance: Tolerance) -> List<Millimeters> {
   claim succeeds == closes(self, tolerance)
@@ -48,6 +67,14 @@ pub fn Loop.adjust(self, tolerance: Tolerance) -> List<Millimeters> {
   claim if succeeds {
     every i, leg in @legs {
       takes_its_share(leg, result[i], error_of(@legs), length_of(@legs))
+    }
+  }
+
+  // **No error is dumped on one pier.** Each point is moved only by its share, however many legs
+  // were rounded on the way to it.
+  claim if succeeds {
+    every count in 0..=@legs.size {
+      result[..count].sum(rise => rise.units) == height_after(@legs, count)
     }
   }
 
@@ -79,6 +106,9 @@ fn spread(legs: [Leg], error: Int, length: Int) -> List<Millimeters> {
   proved require error == error_of(legs) and length == length_of(legs) and length > 0
   claim result.size == legs.size and result.sum(rise => rise.units) == 0
   claim every i, leg in legs { takes_its_share(leg, result[i], error, length) }
+  claim every count in 0..=legs.size {
+    result[..count].sum(rise => rise.units) == height_after(legs, count)
+  }
 
   var rises = List<Millimeters>(), carry = length / 2
   for at, leg in legs {
@@ -86,10 +116,18 @@ fn spread(legs: [Leg], error: Int, length: Int) -> List<Millimeters> {
     invariant (error_of(legs[..at]) - rises.sum(rise => rise.units)) * length + carry
       == error * length_of(legs[..at]) + length / 2
     invariant every i in 0..at { takes_its_share(legs[i], rises[i], error, length) }
+    invariant every count in 0..=at {
+      rises[..count].sum(rise => rise.units) == height_after(legs, count)
+    }
 
     due = error * leg.length + carry
     rises.push(Millimeters.units(leg.rise.units - due.floor_div(length)))
     carry = due.floor_mod(length)
+
+    spec taken_out = error_of(legs[..at + 1]) - rises.sum(rise => rise.units)
+    prove taken_out * length + carry == error * length_of(legs[..at + 1]) + length / 2
+    prove taken_out == (error * length_of(legs[..at + 1]) + length / 2).floor_div(length)
+    prove rises.sum(rise => rise.units) == height_after(legs, at + 1)
   }
 
   rises
