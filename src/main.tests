@@ -8,7 +8,7 @@ import server/scenarios {
 import ./fixtures { day }
 import ./leveling { Leg, Loop }
 import ./markers { Revision }
-import ./report { Pier }
+import ./screening { Pier }
 import ./units { Height }
 
 with scenarios

@@ -1,5 +1,5 @@
 import ./fixtures { day }
-import ./leveling { Leg }
+import ./leveling { Leg, Loop }
 import ./markers { Revision }
 import ./units { Height }
 

@@ -3,7 +3,7 @@ import error
 import json { Json, RawJson }
 import web
 import ./leveling { Loop }
-import ./report { Pier, Rejection, Surveys }
+import ./screening { Pier, Rejection, Surveys }
 import ./units { Name }
 
 pub data SurveyServer { api: web.Client }

@@ -1,7 +1,8 @@
 // Lays a report out for people to read.
 import printf { replace_control_chars }
 import unicode
-import ./report { PierReport, Reason, Report }
+import ./report { PierReport, Report }
+import ./screening { Reason }
 import ./stability { Verdict }
 import ./units { Millimeters }
 
