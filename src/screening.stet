@@ -1,4 +1,6 @@
 // Decides which of the uploaded loops can be used, and turns those into readings of each point.
+part screening_proofs
+
 import json { Json }
 import time { Date }
 import ./history { Reading }
@@ -32,25 +34,162 @@ pub fn SortedLoops.readings_of(self, point: Name) -> [Reading] {
   if @readings.get(point) is some(readings) { readings } else { [] }
 }
 
+// Whether the loop is to be used in a report for this date.
+pub spec fn Surveys.accepts(
+  self,
+  survey: Loop,
+  markers: Map<Name, Marker>,
+  date: Date,
+  tolerance: Tolerance,
+) -> Bool {
+  opaque
+  (every other in @loops { other.id != survey.id or other == survey })
+    and (every other in @unreadable { other.loop_id != survey.id })
+    and survey.date <= date
+    and leveling.closes(survey, tolerance)
+    and markers.get(survey.marker) is some(marker)
+    and marker.height_on(survey.date) is not none
+}
+
+// A reading whose height has no limit, so that a claim can work one out.
+pub spec data Sighting { date: Date, loop_id: Name, marker: Name, above_marker: Int }
+
+pub spec fn sighting(reading: Reading) -> Sighting {
+  Sighting {
+    date: reading.date,
+    loop_id: reading.loop_id,
+    marker: reading.marker,
+    above_marker: reading.above_marker.units,
+  }
+}
+
+// What the loop's first `count` legs say of a point, in order, once they're adjusted. They say
+// nothing of the loop's own marker.
+pub spec fn sightings(survey: Loop, point: Name, count: Int) -> [Sighting] {
+  claim every each in result {
+    each.date == survey.date and each.loop_id == survey.id and each.marker == survey.marker
+  }
+
+  if not 0 < count <= survey.legs.size or point == survey.marker { return [] }
+  earlier = sightings(survey, point, count - 1)
+  if survey.legs[count - 1].to != point { return earlier }
+  above_marker = leveling.height_after(survey.legs, count)
+  earlier
+    + [Sighting { date: survey.date, loop_id: survey.id, marker: survey.marker, above_marker }]
+}
+
+// The readings that came from the loop with this id, in order.
+pub spec fn from_loop(readings: [Reading], id: Name) -> [Sighting] {
+  readings.filter(reading => reading.loop_id == id).map(reading => sighting(reading))
+}
+
+// Whether these are all that the accepted loops say of the point, each once, and nothing else.
+pub spec fn Surveys.give_readings(
+  self,
+  readings: [Reading],
+  point: Name,
+  markers: Map<Name, Marker>,
+  date: Date,
+  tolerance: Tolerance,
+) -> Bool {
+  (every reading in readings {
+    any survey in @loops {
+      survey.id == reading.loop_id and @accepts(survey, markers, date, tolerance)
+    }
+  })
+    and every survey in @loops {
+      if @accepts(survey, markers, date, tolerance) {
+        from_loop(readings, survey.id) == sightings(survey, point, survey.legs.size)
+      }
+    }
+}
+
+// `markers` must have the marker of every loop.
 pub fn sort_out(
   surveys: Surveys,
   markers: Map<Name, Marker>,
   date: Date,
   tolerance: Tolerance,
 ) -> SortedLoops {
+  // Every point gets just the accepted loops' readings, and just the other loops are rejected.
+  claim every point: Name {
+    surveys.give_readings(result.readings_of(point), point, markers, date, tolerance)
+  }
+
+  claim every survey in surveys.loops {
+    result.rejections.any(each => each.loop_id == survey.id)
+      == not surveys.accepts(survey, markers, date, tolerance)
+  }
+
   unreadable_ids = Set.of(surveys.unreadable.filter_map(each => each.loop_id))
   var sorted = SortedLoops {}
-  for loop_id, uploads in surveys.loops.group_by(survey => survey.id) {
+  by_id = surveys.loops.group_by(survey => survey.id)
+  for loop_id, uploads in by_id {
+    // The claims hold of the ids that are done, and the others have left no trace.
+    invariant every survey in surveys.loops {
+      sorted.rejections.any(each => each.loop_id == survey.id)
+        == (not _rest.has(survey.id) and not surveys.accepts(survey, markers, date, tolerance))
+    }
+
+    invariant every point: Name {
+      every reading in sorted.readings_of(point) {
+        not _rest.has(reading.loop_id) and any survey in surveys.loops {
+          survey.id == reading.loop_id and surveys.accepts(survey, markers, date, tolerance)
+        }
+      }
+    }
+
+    invariant every point: Name {
+      every survey in surveys.loops {
+        if not _rest.has(survey.id) and surveys.accepts(survey, markers, date, tolerance) {
+          from_loop(sorted.readings_of(point), survey.id)
+            == sightings(survey, point, survey.legs.size)
+        }
+      }
+    }
+
+    prove uploads[0].id == loop_id and surveys.loops.has(uploads[0])
+    prove every survey in surveys.loops {
+      if survey.id == loop_id {
+        surveys.accepts(survey, markers, date, tolerance)
+          == are_usable(uploads, unreadable_ids, markers, date, tolerance)
+      }
+    } by {
+      uploads_stand_for_their_id(surveys, survey, uploads, unreadable_ids, markers, date, tolerance)
+    }
+
     points = accept(uploads, unreadable_ids, markers, date, tolerance) catch reason {
       sorted.rejections.push(Rejection { loop_id, reason })
       continue
     }
 
-    sorted.accepted += 1
-    for (point, reading) in take points { sorted.readings.get_or_insert(point, []).push(reading) }
+    spec before = sorted
+    spec added = points
+    sorted.add_loop(points)
+    prove every point: Name {
+      is_extended(sorted.readings_of(point), before.readings_of(point), uploads[0], point)
+    } by {
+      adding_a_loop(before.readings_of(point), readings_at(added, point), uploads[0], point)
+    }
   }
 
   sorted
+}
+
+fn SortedLoops.add_loop(edit self, take points: List<(Name, Reading)>) {
+  claim @accepted == old @accepted + 1 and @rejections == old @rejections
+  claim every point: Name {
+    @readings_of(point) == (old self).readings_of(point) + readings_at(old points, point)
+  }
+
+  @accepted += 1
+  for at, (point, reading) in take points {
+    invariant every other: Name {
+      @readings_of(other) == (old self).readings_of(other) + readings_at((old points)[..at], other)
+    }
+
+    @readings.get_or_insert(point, []).push(reading)
+  }
 }
 
 // Returns the readings that the uploads with one id give, or fails with the reason to reject them.
@@ -66,6 +205,9 @@ fn accept(
     every upload in uploads { leveling.closes(upload, tolerance) }
   }
 
+  claim succeeds == are_usable(uploads, unreadable_ids, markers, date, tolerance)
+  claim if succeeds { are_readings_of(result, uploads[0], uploads[0].legs.size) }
+
   survey = uploads[0]
   if uploads.any(other => other != survey) or unreadable_ids.has(survey.id) {
     fail Reason.conflicting_uploads
@@ -77,8 +219,22 @@ fn accept(
     fail Reason.no_marker_height(survey.marker)
   }
 
+  readings_along(survey, rises)
+}
+
+fn readings_along(survey: Loop, rises: [Millimeters]) -> List<(Name, Reading)> {
+  proved require rises.size == survey.legs.size
+  proved require every count in 0..=rises.size {
+    rises[..count].sum(rise => rise.units) == leveling.height_after(survey.legs, count)
+  }
+
+  claim are_readings_of(result, survey, survey.legs.size)
+
   var points = List<(Name, Reading)>(), above_marker: Millimeters = 0
   for at, leg in survey.legs {
+    invariant above_marker.units == rises[..at].sum(rise => rise.units)
+    invariant are_readings_of(points, survey, at)
+
     above_marker += rises[at]
 
     // A pier that serves as the loop's marker isn't observed by it, and would never seem to move.
