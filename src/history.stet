@@ -1,4 +1,6 @@
 // Turns a pier's readings, which are relative to markers, into a history of how far it has sunk.
+part history_proofs
+
 import time
 import ./markers { Marker }
 import ./units { Height, Millimeters, Name }
@@ -40,6 +42,10 @@ spec fn share_a_reference(a: Reading, b: Reading, markers: Map<Name, Marker>) ->
     and marker.has_no_survey_between(a.date, b.date)
 }
 
+pub spec fn taken_by(readings: [Reading], date: time.Date, id: Name) -> [Reading] {
+  readings.filter(reading => reading.date == date and reading.loop_id == id)
+}
+
 // Each reading's marker must have a height on its date.
 pub fn History.of(readings: [Reading], markers: Map<Name, Marker>) -> History {
   claim is_permutation(result.observations.map(each => each.reading), readings)
@@ -50,6 +56,14 @@ pub fn History.of(readings: [Reading], markers: Map<Name, Marker>) -> History {
       a = result.observations[i].reading
       b = result.observations[j].reading
       if a.date == b.date { a.loop_id <= b.loop_id }
+    }
+  }
+
+  // One loop's readings stay in the order that they were taken in.
+  claim every date: time.Date {
+    every id: Name {
+      taken_by(result.observations.map(each => each.reading), date, id)
+        == taken_by(readings, date, id)
     }
   }
 
@@ -66,14 +80,21 @@ pub fn History.of(readings: [Reading], markers: Map<Name, Marker>) -> History {
   }
 
   in_order = readings.sorted_by(reading => (reading.date, reading.loop_id[..]))
+  prove every date: time.Date {
+    every id: Name { taken_by(in_order, date, id) == taken_by(readings, date, id) }
+  } by {
+    sorting_keeps_a_loop_in_order(in_order, readings, date, id)
+  }
+
   first = in_order.first() else return History { observations: [] }
   baseline = height_of(first, markers)
-  History {
-    observations: in_order.map(reading => {
-      height = height_of(reading, markers)
-      Observation { reading, height, sunk: baseline - height }
-    }),
-  }
+  observations = in_order.map(reading => {
+    height = height_of(reading, markers)
+    Observation { reading, height, sunk: baseline - height }
+  })
+
+  prove observations.map(each => each.reading) == in_order
+  History { observations }
 }
 
 // Returns how far the last observation's marker moved from then until `date`, which can't be
