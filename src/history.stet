@@ -19,6 +19,8 @@ pub type History { pub readonly observations: List<Observation> }
     every i in 0..j { @observations[i].date() <= @observations[j].date() }
   }
 
+pub spec fn History.readings(self) -> [Reading] { @observations.map(each => each.reading) }
+
 // How far the pier had sunk according to the day's first reading, or none if it wasn't read then.
 pub spec fn History.first_on(self, date: time.Date) -> Millimeters? {
   @observations.first_where(each => each.date() == date)?.sunk
@@ -48,7 +50,7 @@ pub spec fn taken_by(readings: [Reading], date: time.Date, id: Name) -> [Reading
 
 // Each reading's marker must have a height on its date.
 pub fn History.of(readings: [Reading], markers: Map<Name, Marker>) -> History {
-  claim is_permutation(result.observations.map(each => each.reading), readings)
+  claim is_permutation(result.readings(), readings)
 
   // A day's first reading is from the loop whose id sorts first.
   claim every j in 0..result.observations.size {
@@ -62,8 +64,7 @@ pub fn History.of(readings: [Reading], markers: Map<Name, Marker>) -> History {
   // One loop's readings stay in the order that they were taken in.
   claim every date: time.Date {
     every id: Name {
-      taken_by(result.observations.map(each => each.reading), date, id)
-        == taken_by(readings, date, id)
+      taken_by(result.readings(), date, id) == taken_by(readings, date, id)
     }
   }
 

@@ -1,6 +1,8 @@
 // Puts the surveys and the markers together, into a report on every pier of a viaduct.
+part report_proofs
+
 import time { Date }
-import ./history { History }
+import ./history { History, Reading }
 import ./leveling { Tolerance }
 import ./markers { Marker }
 import ./screening { Pier, Rejection, Surveys }
@@ -56,6 +58,21 @@ pub fn build(
   tolerance: Tolerance,
   criteria: Criteria,
 ) -> Report {
+  // **The right readings.** A pier's history has each adjusted reading of it from the accepted
+  // loops, once, and nothing else.
+  claim every pier in result.piers {
+    surveys.give_readings(pier.history.readings(), pier.id, markers, date, tolerance)
+      and pier.history.is_measured_from(markers)
+  }
+
+  // **No loop goes missing.** Every other upload is listed as rejected, and no accepted one is.
+  claim every survey in surveys.loops {
+    result.rejections.any(each => each.loop_id == survey.id)
+      == not surveys.accepts(survey, markers, date, tolerance)
+  }
+
+  claim every upload in surveys.unreadable { result.rejections.has(upload) }
+
   // Each pier is judged by its own loads, and by the history that's reported for it.
   claim result.piers.size == surveys.piers.size
   claim every i, pier in surveys.piers {
@@ -84,6 +101,20 @@ pub fn build(
 
   sorted = screening.sort_out(surveys, markers, date, tolerance)
   histories = surveys.piers.map(pier => History.of(sorted.readings_of(pier.id), markers))
+  prove every i, pier in surveys.piers {
+    surveys.give_readings(histories[i].readings(), pier.id, markers, date, tolerance)
+  } by {
+    sorting_keeps_the_readings(
+      surveys,
+      sorted.readings_of(pier.id),
+      histories[i].readings(),
+      pier.id,
+      markers,
+      date,
+      tolerance,
+    )
+  }
+
   pier_ids = Set.of(surveys.piers.map(pier => pier.id))
   Report {
     date,
