@@ -3,7 +3,7 @@ part report_proofs
 
 import time { Date }
 import ./history { History, Reading }
-import ./leveling { Tolerance }
+import ./leveling { Loop, Tolerance }
 import ./markers { Marker }
 import ./screening { Pier, Rejection, Surveys }
 import ./stability { Assessment, Criteria }
@@ -31,6 +31,31 @@ pub data Report {
 
 pub fn Report.stable_piers(self) -> Size {
   @piers.count(pier => pier.assessment.verdict == :stable)
+}
+
+spec fn was_surveyed_enough(
+  pier: Pier,
+  days: [Date],
+  loops: [Loop],
+  date: Date,
+  tolerance: Tolerance,
+  criteria: Criteria,
+) -> Bool {
+  opaque
+  days.size >= criteria.min_observations
+    and days.strictly_sorted((a, b) => a < b)
+    and time.days_between(days[days.size - 1], date) <= criteria.max_age
+    and every day in days {
+      day <= date
+        and (every load in pier.loads { load < day })
+        and any survey in loops { survey.date == day and measures(survey, pier.id, tolerance) }
+    }
+}
+
+spec fn measures(survey: Loop, pier: Name, tolerance: Tolerance) -> Bool {
+  leveling.closes(survey, tolerance)
+    and survey.marker != pier
+    and any leg in survey.legs { leg.to == pier }
 }
 
 spec fn stays_within_limit_with_marker(
@@ -86,6 +111,21 @@ pub fn build(
       )
   }
 
+  // **Really surveyed.** Going by the uploads alone, a stable pier was visited by loops that closed
+  // on enough days between its latest load and the report, and lately.
+  claim every i, pier in surveys.piers {
+    if result.piers[i].assessment.verdict == :stable {
+      was_surveyed_enough(
+        pier,
+        result.piers[i].assessment.days_observed,
+        surveys.loops,
+        date,
+        tolerance,
+        criteria,
+      )
+    }
+  }
+
   // **No sinking along with a marker.** Had a stable pier gone with its marker since its last loop,
   // it would still be within the limit of every recent observation.
   claim every pier in result.piers {
@@ -115,13 +155,29 @@ pub fn build(
     )
   }
 
+  piers = List.filled_by(
+    surveys.piers.size,
+    at => report_on(surveys.piers[at], at, histories, markers, date, criteria),
+  )
+  prove every i, pier in surveys.piers {
+    if piers[i].assessment.verdict == :stable {
+      was_surveyed_enough(
+        pier,
+        piers[i].assessment.days_observed,
+        surveys.loops,
+        date,
+        tolerance,
+        criteria,
+      )
+    }
+  } by {
+    a_stable_pier_was_surveyed(surveys, pier, piers[i], markers, date, tolerance, criteria)
+  }
+
   pier_ids = Set.of(surveys.piers.map(pier => pier.id))
   Report {
     date,
-    piers: List.filled_by(
-      surveys.piers.size,
-      at => report_on(surveys.piers[at], at, histories, markers, date, criteria),
-    ),
+    piers,
     accepted_loops: sorted.accepted,
     rejections: surveys.unreadable + sorted.rejections,
     unknown_points: sorted.readings.keys()
@@ -139,6 +195,11 @@ fn report_on(
   criteria: Criteria,
 ) -> PierReport {
   proved require at < histories.size and histories[at].is_measured_from(markers)
+  claim result.history == histories[at]
+  claim if result.assessment.verdict == :stable {
+    was_observed_enough(result, pier.loads, date, criteria)
+  }
+
   claim if result.assessment.verdict == :stable {
     stays_within_limit_with_marker(result.history, markers, date, criteria)
   }

@@ -49,3 +49,57 @@ proof fn a_loop_has_one_date(readings: [Reading], day: Date, id: Name) {
 
   claim readings.filter(reading => reading.loop_id == id) == history.taken_by(readings, day, id)
 }
+
+proof fn every_observation_was_measured(
+  surveys: Surveys,
+  history: History,
+  pier: Name,
+  markers: Map<Name, Marker>,
+  date: Date,
+  tolerance: Tolerance,
+) {
+  require surveys.give_readings(history.readings(), pier, markers, date, tolerance)
+  claim every each in history.observations {
+    each.date() <= date and any survey in surveys.loops {
+      survey.date == each.date() and measures(survey, pier, tolerance)
+    }
+  } by {
+    is_among_its_loops(history.readings(), each.reading)
+  }
+}
+
+// Like `was_surveyed_enough`, but going by the pier's history.
+spec fn was_observed_enough(
+  found: PierReport,
+  loads: [Date],
+  date: Date,
+  criteria: Criteria,
+) -> Bool {
+  opaque
+  days = found.assessment.days_observed
+  days.size >= criteria.min_observations
+    and days.strictly_sorted((a, b) => a < b)
+    and time.days_between(days[days.size - 1], date) <= criteria.max_age
+    and every day in days {
+      (every load in loads { load < day })
+        and any each in found.history.observations { each.date() == day }
+    }
+}
+
+proof fn a_stable_pier_was_surveyed(
+  surveys: Surveys,
+  pier: Pier,
+  found: PierReport,
+  markers: Map<Name, Marker>,
+  date: Date,
+  tolerance: Tolerance,
+  criteria: Criteria,
+) {
+  require surveys.give_readings(found.history.readings(), pier.id, markers, date, tolerance)
+  require was_observed_enough(found, pier.loads, date, criteria)
+  claim was_surveyed_enough(
+    pier, found.assessment.days_observed, surveys.loops, date, tolerance, criteria,
+  )
+
+  every_observation_was_measured(surveys, found.history, pier.id, markers, date, tolerance)
+}

@@ -70,6 +70,10 @@ pub spec fn sightings(survey: Loop, point: Name, count: Int) -> [Sighting] {
     each.date == survey.date and each.loop_id == survey.id and each.marker == survey.marker
   }
 
+  claim if result.size > 0 {
+    point != survey.marker and any leg in survey.legs { leg.to == point }
+  }
+
   if not 0 < count <= survey.legs.size or point == survey.marker { return [] }
   earlier = sightings(survey, point, count - 1)
   if survey.legs[count - 1].to != point { return earlier }
