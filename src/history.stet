@@ -2,7 +2,7 @@
 part history_proofs
 
 import time
-import ./markers { Marker }
+import ./markers { Marker, have_same_heights }
 import ./units { Height, Millimeters, Name }
 
 // What an adjusted loop says of a point on it. It holds no marker's height, so it can't go stale.
@@ -123,4 +123,16 @@ fn height_of(reading: Reading, markers: Map<Name, Marker>) -> Millimeters {
   marker_height = markers[reading.marker].height_on(reading.date)
     else panic("a loop is only accepted if its marker has a height")
   marker_height + reading.above_marker
+}
+
+// A history depends on nothing about a marker but its heights.
+pub proof fn same_heights_give_same_history(
+  readings: [Reading],
+  a: Map<Name, Marker>,
+  b: Map<Name, Marker>,
+) {
+  require have_same_heights(a, b)
+  claim if History.of(readings, a) returns from_a {
+    if History.of(readings, b) returns from_b { from_a == from_b }
+  }
 }

@@ -1,7 +1,7 @@
 // Works out a reference marker's height on a date from the revisions that were published for it.
 import json { Json }
 import time
-import ./units { Height }
+import ./units { Height, Name }
 
 // A survey measures the marker, which may really have moved since the one before. A clerical
 // correction measures nothing: it replaces the figure that was written down for a survey.
@@ -73,4 +73,42 @@ pub spec fn Marker.has_no_survey_between(self, a: time.Date, b: time.Date) -> Bo
 pub proof fn only_a_survey_moves_a_marker(marker: Marker, a: time.Date, b: time.Date) {
   require marker.has_no_survey_between(a, b)
   claim marker.height_on(a) == marker.height_on(b)
+}
+
+// Whether this is a clerical correction, and the newest figure for its survey.
+pub spec fn Marker.is_corrected_by(self, correction: Revision) -> Bool {
+  correction.kind == :clerical and @revisions.has(correction) and every other in @revisions {
+    if other.surveyed == correction.surveyed { other.number <= correction.number }
+  }
+}
+
+// What would have been published had that survey's figure been right from the start.
+pub spec fn Marker.revisions_if_right(self, correction: Revision) -> [Revision] {
+  @revisions.filter(each => each != correction).map(each => {
+    if each.surveyed == correction.surveyed {
+      Revision { ..each, height: correction.height }
+    } else {
+      each
+    }
+  })
+}
+
+pub proof fn a_correction_gives_the_right_heights(
+  corrected: Marker,
+  right: Marker,
+  correction: Revision,
+  date: time.Date,
+) {
+  require corrected.is_corrected_by(correction)
+  require right.revisions == corrected.revisions_if_right(correction)
+  claim corrected.height_on(date) == right.height_on(date)
+}
+
+// Whether both have the same markers, with the same heights on every date.
+pub spec fn have_same_heights(a: Map<Name, Marker>, b: Map<Name, Marker>) -> Bool {
+  every name: Name {
+    a.has(name) == b.has(name) and every date: time.Date {
+      if a.has(name) { a[name].height_on(date) == b[name].height_on(date) }
+    }
+  }
 }

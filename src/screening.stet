@@ -5,7 +5,7 @@ import json { Json }
 import time { Date }
 import ./history { Reading }
 import ./leveling { Fault, Loop, Tolerance }
-import ./markers { Marker }
+import ./markers { Marker, have_same_heights }
 import ./units { Millimeters, Name }
 
 // `loads` has no default, since a pier whose loads were left out could pass for a stable one.
@@ -255,4 +255,20 @@ fn readings_along(survey: Loop, rises: [Millimeters]) -> List<(Name, Reading)> {
   }
 
   points
+}
+
+// Screening depends on nothing about a marker but its heights.
+pub proof fn same_heights_give_same_screening(
+  surveys: Surveys,
+  a: Map<Name, Marker>,
+  b: Map<Name, Marker>,
+  date: Date,
+  tolerance: Tolerance,
+) {
+  require have_same_heights(a, b)
+  claim if sort_out(surveys, a, date, tolerance) returns by_a {
+    if sort_out(surveys, b, date, tolerance) returns by_b { identical(by_a, by_b) }
+  }
+
+  passes_agree(surveys, a, b, date, tolerance, sort_out.given(surveys, a, date, tolerance).passes())
 }

@@ -66,3 +66,62 @@ proof fn adding_a_loop(before: [Reading], added: [Reading], survey: Loop, point:
 
   prove every reading in added { reading.loop_id == survey.id }
 }
+
+proof fn accepts_alike(
+  uploads: [Loop],
+  unreadable_ids: Set<Name>,
+  a: Map<Name, Marker>,
+  b: Map<Name, Marker>,
+  date: Date,
+  tolerance: Tolerance,
+) {
+  require have_same_heights(a, b) and uploads.size > 0
+  claim if accept(uploads, unreadable_ids, a, date, tolerance) returns points {
+    accept(uploads, unreadable_ids, b, date, tolerance) returns others and identical(points, others)
+  }
+
+  claim if accept(uploads, unreadable_ids, a, date, tolerance) fails reason {
+    accept(uploads, unreadable_ids, b, date, tolerance) fails other and identical(reason, other)
+  }
+}
+
+// With the same heights, two runs of `sort_out` agree after each pass of its loop.
+proof fn passes_agree(
+  surveys: Surveys,
+  a: Map<Name, Marker>,
+  b: Map<Name, Marker>,
+  date: Date,
+  tolerance: Tolerance,
+  passes: Int,
+) {
+  require have_same_heights(a, b)
+  claim if sort_out.given(surveys, a, date, tolerance).reaches(passes)
+      and sort_out.given(surveys, b, date, tolerance).reaches(passes) {
+    identical(
+      sort_out.given(surveys, a, date, tolerance).after(passes).sorted,
+      sort_out.given(surveys, b, date, tolerance).after(passes).sorted,
+    )
+  }
+
+  prove every uploads: List<Loop> {
+    every ids: Set<Name> {
+      if uploads.size > 0 and accept(uploads, ids, a, date, tolerance) returns points {
+        accept(uploads, ids, b, date, tolerance) returns others and identical(points, others)
+      }
+    }
+  } by {
+    accepts_alike(uploads, ids, a, b, date, tolerance)
+  }
+
+  prove every uploads: List<Loop> {
+    every ids: Set<Name> {
+      if uploads.size > 0 and accept(uploads, ids, a, date, tolerance) fails reason {
+        accept(uploads, ids, b, date, tolerance) fails other and identical(reason, other)
+      }
+    }
+  } by {
+    accepts_alike(uploads, ids, a, b, date, tolerance)
+  }
+
+  if passes > 0 { passes_agree(surveys, a, b, date, tolerance, passes - 1) }
+}
