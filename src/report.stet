@@ -4,8 +4,8 @@ part report_proofs
 import time { Date }
 import ./history { History, Reading }
 import ./leveling { Loop, Tolerance }
-import ./markers { Marker }
-import ./screening { Pier, Rejection, Surveys }
+import ./markers { Marker, Revision, a_correction_gives_the_right_heights, have_same_heights }
+import ./screening { Pier, Rejection, SortedLoops, Surveys }
 import ./stability { Assessment, Criteria }
 import ./trends
 import ./units { Millimeters, Name }
@@ -134,6 +134,27 @@ pub fn build(
     }
   }
 
+  // Markers reach the report only through the screening, the histories and the verdicts, and by
+  // their names.
+  claim result.date == date
+    and screening.sort_out(surveys, markers, date, tolerance) returns _
+    and result.is_made_from(screening.sort_out(surveys, markers, date, tolerance), surveys, markers)
+
+  // The other figures come from the reported histories, so the rules in trends.stet hold of them.
+  claim every i, pier in result.piers {
+    pier.latest_load == surveys.piers[i].loads.max()
+      and pier.settlement == trends.settlement(pier.history)
+      and pier.rate == trends.rate(pier.assessment.recent)
+      and pier.versus_previous
+        == (if i > 0 { trends.difference(pier.history, result.piers[i - 1].history) } else { none })
+      and pier.versus_next
+        == (if i + 1 < result.piers.size {
+          trends.difference(pier.history, result.piers[i + 1].history)
+        } else {
+          none
+        })
+  }
+
   // **Neighbors agree.** Each shows the same difference as the other, with the opposite sign.
   claim every i in 1..result.piers.size {
     trends.are_opposite(result.piers[i - 1].versus_next, result.piers[i].versus_previous)
@@ -174,16 +195,20 @@ pub fn build(
     a_stable_pier_was_surveyed(surveys, pier, piers[i], markers, date, tolerance, criteria)
   }
 
-  pier_ids = Set.of(surveys.piers.map(pier => pier.id))
   Report {
     date,
     piers,
     accepted_loops: sorted.accepted,
     rejections: surveys.unreadable + sorted.rejections,
-    unknown_points: sorted.readings.keys()
-      .filter(point => not pier_ids.has(point) and not markers.has(point))
-      .sorted(),
+    unknown_points: unknown_points(sorted, surveys.piers, markers),
   }
+}
+
+fn unknown_points(sorted: SortedLoops, piers: [Pier], markers: Map<Name, Marker>) -> List<Name> {
+  pier_ids = Set.of(piers.map(pier => pier.id))
+  sorted.readings.keys()
+    .filter(point => not pier_ids.has(point) and not markers.has(point))
+    .sorted()
 }
 
 fn report_on(
@@ -227,4 +252,33 @@ fn report_on(
       none
     },
   }
+}
+
+// **A correction is never movement.** The whole report is what it would have been had the corrected
+// survey's figure been right from the start.
+pub proof fn a_correction_gives_the_right_report(
+  surveys: Surveys,
+  corrected: Map<Name, Marker>,
+  right: Map<Name, Marker>,
+  name: Name,
+  correction: Revision,
+  date: Date,
+  tolerance: Tolerance,
+  criteria: Criteria,
+) {
+  require corrected.has(name) and corrected[name].is_corrected_by(correction)
+  require right.has(name)
+    and right[name].revisions == corrected[name].revisions_if_right(correction)
+  require every other: Name { other == name or right.get(other) == corrected.get(other) }
+  claim if build(surveys, corrected, date, tolerance, criteria) returns report {
+    if build(surveys, right, date, tolerance, criteria) returns right_report {
+      report == right_report
+    }
+  }
+
+  prove every day: Date { corrected[name].height_on(day) == right[name].height_on(day) } by {
+    a_correction_gives_the_right_heights(corrected[name], right[name], correction, day)
+  }
+
+  same_heights_give_same_report(surveys, corrected, right, date, tolerance, criteria)
 }

@@ -103,3 +103,92 @@ proof fn a_stable_pier_was_surveyed(
 
   every_observation_was_measured(surveys, found.history, pier.id, markers, date, tolerance)
 }
+
+spec fn Report.is_made_from(
+  self,
+  screened: SortedLoops,
+  surveys: Surveys,
+  markers: Map<Name, Marker>,
+) -> Bool {
+  opaque
+  @accepted_loops == screened.accepted
+    and @rejections == surveys.unreadable + screened.rejections
+    and unknown_points(screened, surveys.piers, markers) returns _
+    and @unknown_points == unknown_points(screened, surveys.piers, markers)
+    and @piers.size == surveys.piers.size
+    and every i, pier in surveys.piers {
+      History.of(screened.readings_of(pier.id), markers) returns _
+        and @piers[i].history == History.of(screened.readings_of(pier.id), markers)
+    }
+}
+
+proof fn same_names_give_same_unknown_points(
+  screened: SortedLoops,
+  piers: [Pier],
+  a: Map<Name, Marker>,
+  b: Map<Name, Marker>,
+) {
+  require every name: Name { a.has(name) == b.has(name) }
+  claim if unknown_points(screened, piers, a) returns by_a {
+    if unknown_points(screened, piers, b) returns by_b { by_a == by_b }
+  }
+
+  if Set.of(piers.map(pier => pier.id)) returns pier_ids {
+    filter_same(
+      screened.readings.keys(),
+      point => not pier_ids.has(point) and not a.has(point),
+      point => not pier_ids.has(point) and not b.has(point),
+    )
+  }
+}
+
+proof fn same_heights_give_same_parts(
+  by_a: Report,
+  by_b: Report,
+  screened: SortedLoops,
+  surveys: Surveys,
+  a: Map<Name, Marker>,
+  b: Map<Name, Marker>,
+) {
+  require have_same_heights(a, b)
+  require by_a.is_made_from(screened, surveys, a) and by_b.is_made_from(screened, surveys, b)
+  claim by_a.accepted_loops == by_b.accepted_loops and by_a.rejections == by_b.rejections
+  claim by_a.unknown_points == by_b.unknown_points by {
+    same_names_give_same_unknown_points(screened, surveys.piers, a, b)
+  }
+
+  claim every i, pier in surveys.piers { by_a.piers[i].history == by_b.piers[i].history } by {
+    history.same_heights_give_same_history(screened.readings_of(pier.id), a, b)
+  }
+}
+
+proof fn same_heights_give_same_report(
+  surveys: Surveys,
+  a: Map<Name, Marker>,
+  b: Map<Name, Marker>,
+  date: Date,
+  tolerance: Tolerance,
+  criteria: Criteria,
+) {
+  require have_same_heights(a, b)
+  claim if build(surveys, a, date, tolerance, criteria) returns by_a {
+    if build(surveys, b, date, tolerance, criteria) returns by_b { by_a == by_b }
+  }
+
+  if build(surveys, a, date, tolerance, criteria) returns by_a {
+    if build(surveys, b, date, tolerance, criteria) returns by_b {
+      screening.same_heights_give_same_screening(surveys, a, b, date, tolerance)
+      screened = screening.sort_out(surveys, a, date, tolerance)
+      same_heights_give_same_parts(by_a, by_b, screened, surveys, a, b)
+      prove every i in 0..surveys.piers.size {
+        by_a.piers[i].history.marker_shift(a, date) == by_a.piers[i].history.marker_shift(b, date)
+      }
+
+      prove every i in 0..surveys.piers.size {
+        by_a.piers[i].assessment == by_b.piers[i].assessment
+      }
+
+      prove every i in 0..surveys.piers.size { by_a.piers[i] == by_b.piers[i] }
+    }
+  }
+}
