@@ -114,7 +114,7 @@ fn render(findings: Report, options: Options) -> Text {
 }
 
 spec fn are_all_stable(findings: Report) -> Bool {
-  every pier in findings.piers { pier.assessment.verdict == :stable }
+  findings.piers.size > 0 and every pier in findings.piers { pier.assessment.verdict == :stable }
 }
 
 fn main() -> u8 {
@@ -122,6 +122,8 @@ fn main() -> u8 {
   claim before io.write_stdout(_) {
     SurveyServer.fetch returned _ and MarkerServer.fetch returned _
   }
+
+  claim never uses Stdout except [io.write_stdout, cli.read, cli.report]
 
   // What's written is the one report that was made, laid out as the options ask.
   claim make_report.calls.size <= 1

@@ -31,6 +31,7 @@ shared type Servers {
   piers: List<Pier> = [Pier { id: "P1", loads: [day(200)] }, Pier { id: "P2", loads: [day(200)] }],
   loops: List<Loop> = List.filled_by(8, month => round(210 + 30 * month, month)),
   garbled: List<Text> = [],  // uploads that aren't loops, which come on a page of their own
+  lost: Text = "",  // the last part of a path, a cursor or a marker whose answers are cut short
   revisions: List<Revision> = [
     Revision { number: 1, kind: :survey, surveyed: day(0), height: 9000 },
   ],
@@ -40,6 +41,10 @@ Servers is Peers {
   fn respond(edit self, request: PeerRequest) -> FakeResponse {
     // Neither server ever gets the other's token.
     expect request.header("authorization") == "Bearer {request.peer}-token"
+
+    if request.route.last() == @lost or request.query.any((_, value) => value == @lost) {
+      return answer(`{"piers": [], "loops": [], "revisions": []`)
+    }
 
     match request.route {
       ["GET", "viaducts", "V1", "piers"] => answer(json.object().put("piers", @piers).finish())
@@ -250,6 +255,17 @@ test "a server that fails gives no report" {
     run = run_command("V1")
     expect run.exit_code == 3 and run.stdout == ""
     expect run.stderr.contains("can't get the {server}s")
+  })
+}
+
+test "one answer that's cut short gives no report, though all the others came" {
+  with_servers(() => {
+    Peers.loops.push(Loop { ..round(421, 7), marker: "BM2" })
+    expect run_command("V1").exit_code == 1
+
+    Peers.lost = each("3", "6", "piers", "BM1", "BM2")
+    run = run_command("V1")
+    expect run.exit_code == 3 and run.stdout == ""
   })
 }
 

@@ -14,6 +14,8 @@ data RevisionList is Json { revisions: List<Revision> }
 // Returns the marker of every loop. Each is fetched just once, so that a correction that's
 // published meanwhile applies to all of its loops or to none.
 pub fn MarkerServer.fetch(self, loops: [Loop]) -> Map<Name, Marker> {
+  claim if succeeds { web.Client.get_json never failed }
+
   names = Set.of(loops.map(survey => survey.marker)).keys()
   Map.of_pairs(tasks.map(names, max_tasks: 8, name => (name, @marker(name))))
 }
@@ -21,6 +23,10 @@ pub fn MarkerServer.fetch(self, loops: [Loop]) -> Map<Name, Marker> {
 // The name is in the query, where it can be anything that a surveyor typed. A marker that the
 // server doesn't know has no revisions, so a 404 is a failure like any other.
 fn MarkerServer.marker(self, name: Name) -> Marker {
+  claim if succeeds {
+    any web.Client.get_json<RevisionList>(_, _) returned sent { result.revisions == sent.revisions }
+  }
+
   revisions = @api.get_json<RevisionList>("/revisions?marker={name}").revisions
   Marker.of(revisions) else fail error.other(
     "marker {name} has two revisions with one number, or a correction to a survey that isn't listed"

@@ -14,7 +14,23 @@ data PierList is Json { piers: List<Pier> }
 data LoopPage is Json { loops: List<RawJson>, next: Name? }
 data Identified is Json { id: Name }
 
+spec fn are_fit_to_judge(piers: [Pier]) -> Bool {
+  piers.size > 0 and piers.all_distinct(pier => pier.id)
+}
+
 pub fn SurveyServer.fetch(self, viaduct: Str) -> Surveys {
+  // **Fetched in full.** No call failed, and the pages were read until one had no next.
+  claim if succeeds { web.Client.get_json never failed }
+  claim if succeeds {
+    any web.Client.get_json<LoopPage>(_, _) returned page { page.next is none }
+  }
+
+  claim if succeeds {
+    any web.Client.get_json<PierList>(_, _) returned sent { result.piers == sent.piers }
+  }
+
+  claim if succeeds { are_fit_to_judge(result.piers) }
+
   var surveys = Surveys { piers: [], loops: [] }
   @for_each_upload(viaduct, upload => {
     surveys.loops.push(upload.decode<Loop>()) catch e {
@@ -29,8 +45,14 @@ pub fn SurveyServer.fetch(self, viaduct: Str) -> Surveys {
 }
 
 fn SurveyServer.for_each_upload(self, viaduct: Str, handle: fn(RawJson)) {
+  claim if succeeds {
+    any web.Client.get_json<LoopPage>(_, _) returned sent { sent.next is none }
+  }
+
   var page = @api.get_json<LoopPage>("/viaducts/{viaduct}/loops"), cursors = Set<Name>()
   loop {
+    invariant any web.Client.get_json<LoopPage>(_, _) returned sent { sent.next == page.next }
+
     for upload in page.loops { handle(upload) }
     cursor = page.next else return
     if not cursors.add(cursor) { fail error.other("the pages of loops go round in a circle") }
@@ -39,6 +61,8 @@ fn SurveyServer.for_each_upload(self, viaduct: Str, handle: fn(RawJson)) {
 }
 
 fn SurveyServer.piers(self, viaduct: Str) -> List<Pier> {
+  claim if succeeds { are_fit_to_judge(result) }
+
   piers = @api.get_json<PierList>("/viaducts/{viaduct}/piers").piers
 
   // Otherwise every pier would be stable.
