@@ -180,6 +180,23 @@ test "rejected loops and unknown points are listed, and change no figure" {
   })
 }
 
+test "every kind of rejection is explained, and piers with no usable loop aren't stable" {
+  with_servers(() => {
+    Peers.loops = [round(-1, 0), round(425, 0), round(210, 0), round(210, 1)]
+    Peers.garbled.push("7")
+    run = run_command("V1")
+    [totals, _, _, _, p1, _, _, _, unreadable, early, late, twice] =
+      run.stdout.lines() else panic("it has two piers and four rejections")
+    expect run.exit_code == 1
+    expect totals == "0 of 2 piers stable on 2027-03-01. Loops: 0 accepted, 4 rejected."
+    expect p1.words().list().join(" ") == "P1 too few surveys 2026-07-20 0 - - - - - -"
+    expect unreadable.starts_with("(no id)  can't be read: ")
+    expect early == "L-1      marker BM1 has no published height for that date"
+    expect late == "L425     is dated after the report"
+    expect twice == "L210     different loops were uploaded with this id"
+  })
+}
+
 test "a loop isn't used if an upload that can't be read has its id" {
   with_servers(() => {
     Peers.garbled.push(json.encode(round(420, 7)).replace("800.00", "800.001"))

@@ -24,11 +24,11 @@ fn round(id: Name, on: Int, rises: [Height; 3]) -> Loop {
 }
 
 // Reports on day 20. Every marker was surveyed on day 0, and the piers have no loads.
-fn report_of(loops: [Loop]) -> Report {
+fn report_of(loops: [Loop], unreadable: [Rejection] = []) -> Report {
   marker = Marker.of([Revision { number: 1, kind: :survey, surveyed: day(0), height: 5000 }])
     else panic("one survey is consistent")
   build(
-    Surveys { piers, loops },
+    Surveys { piers, loops, unreadable },
     Map.of(loops, each => (each.marker, marker)),
     day(20),
     4,
@@ -179,4 +179,59 @@ test "differences match a model that has only each day's first reading" (drawn: 
   (p1, p2) = (first_heights(outings, :p1), first_heights(outings, :p2))
   expect report.piers[0].versus_next == model_difference(p1, p2)
   expect report.piers[1].versus_previous == model_difference(p2, p1)
+}
+
+// ## Uploads that may be rejected
+
+type Flaw = sound | misclosed | open_ended | too_early | too_late | unreadable
+
+// There are few ids and heights, so uploads often share an id, and some of those are the same.
+data Upload { crew: Crew, flaw: Flaw, is_higher: Bool }
+
+fn Upload.to_loop(self) -> Loop {
+  rise: Height = if @is_higher { 101 } else { 100 }
+  var survey = round("{@crew.name}", 20, [rise, 50, -50 - rise])
+  match @flaw {
+    :sound | :unreadable => {}
+    :misclosed => survey.legs[2].rise += 10
+    :open_ended => survey.legs[2].to = none
+    :too_early => survey.date = day(-1)
+    :too_late => survey.date = day(21)
+  }
+
+  survey
+}
+
+table reason_for(flaw: Flaw) -> screening.Reason? {
+  :sound or :unreadable => none
+  :misclosed            => :faulty(:misclosed(10, 3.46))
+  :open_ended           => :faulty(:not_a_loop)
+  :too_early            => :no_marker_height("BM1")
+  :too_late             => :after_report_date
+}
+
+test "each id is counted once, and is rejected for the right reason" (drawn: [Upload?; 5]) {
+  uploads = drawn.filter_map(each => each)
+  loops = uploads.filter(each => each.flaw != :unreadable).map(each => each.to_loop())
+  unreadable = uploads
+    .filter(each => each.flaw == :unreadable)
+    .map(each => Rejection { loop_id: "{each.crew.name}", reason: :unreadable("") })
+  report = report_of(loops, unreadable)
+
+  var rejections = copy unreadable, used = List<Millimeters>()
+  for crew in Crew.all {
+    with_id = uploads.filter(each => each.crew == crew)
+    upload = with_id.first_where(each => each.flaw != :unreadable) else continue
+    if with_id.any(other => other != upload) {
+      rejections.push(Rejection { loop_id: "{crew.name}", reason: :conflicting_uploads })
+    } else if reason_for(upload.flaw) is some(reason) {
+      rejections.push(Rejection { loop_id: "{crew.name}", reason })
+    } else {
+      used.push(if upload.is_higher { 5101 } else { 5100 })
+    }
+  }
+
+  expect report.rejections.sorted_by(each => each.loop_id else "?")
+    == rejections.sorted_by(each => each.loop_id else "?")
+  expect report.accepted_loops == used.size and heights(report.piers[0]) == used
 }
