@@ -26,12 +26,34 @@ pub fn rate(observations: [Observation]) -> Millimeters? {
 
 // Returns how far the pier had sunk by its latest day.
 pub fn settlement(history: History) -> Millimeters? {
+  claim if history.observations.last() is some(last) {
+    result == history.first_on(last.date())
+  } else {
+    result is none
+  }
+
   sunk_on(history, (try history.observations.last()).date())
 }
 
 // Returns how much more a pier sank than its neighbor, over the time that both were being watched.
 // Their totals can't be compared, since one may have been watched for much longer.
 pub fn difference(pier: History, neighbor: History) -> Millimeters? {
+  // There's one just when that time covers two days or more.
+  claim (result is not none) == any start: Date {
+    any end: Date { is_shared_time(pier, neighbor, start, end) }
+  }
+
+  // If both were read on its first and last days, it's just what those readings say.
+  claim every start: Date {
+    every end: Date {
+      if is_shared_time(pier, neighbor, start, end)
+          and sank_between(pier, start, end) is some(ours)
+          and sank_between(neighbor, start, end) is some(theirs) {
+        result is some(amount) and amount.units == ours - theirs
+      }
+    }
+  }
+
   start = max((try pier.observations.first()).date(), (try neighbor.observations.first()).date())
   end = min((try pier.observations.last()).date(), (try neighbor.observations.last()).date())
   if start >= end { return none }
@@ -42,6 +64,8 @@ pub fn difference(pier: History, neighbor: History) -> Millimeters? {
 // The date must be within the history. A day's first observation stands for it, and a day with
 // none is on the straight line between those on either side.
 fn sunk_on(history: History, date: Date) -> Millimeters {
+  claim if history.first_on(date) is some(sunk) { result == sunk }
+
   at = first_from(history, date)
   after = history.observations[at]
   if after.date() == date { return after.sunk }
@@ -93,6 +117,18 @@ pub proof fn later_readings_change_no_difference(
   } by {
     same_sinking(pier, reread, date)
   }
+}
+
+// Whether both were being watched from `start` to `end`, and at no other time.
+spec fn is_shared_time(pier: History, neighbor: History, start: Date, end: Date) -> Bool {
+  start < end and every date: Date {
+    (is_within(pier, date) and is_within(neighbor, date)) == (start <= date <= end)
+  }
+}
+
+// In units, by each day's first reading. It's none unless the pier was read on both days.
+spec fn sank_between(history: History, start: Date, end: Date) -> Int? {
+  (try history.first_on(end)).units - (try history.first_on(start)).units
 }
 
 spec fn is_within(history: History, date: Date) -> Bool {
