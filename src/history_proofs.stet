@@ -17,7 +17,6 @@ fn sorted_positions(readings: [Reading]) -> List<Int> {
   }
 
   positions = List.filled_by(readings.size, at => at)
-  prove positions == range_list(0, readings.size)
   positions.sorted_by(at => (readings[at].date, readings[at].loop_id[..], at))
 }
 
@@ -59,8 +58,6 @@ proof fn sorting_keeps_a_loop_in_order(
   sources = sorted_positions(readings)
   gathered = sources.map(at => readings[at])
   prove every at in 0..readings.size { positions.count_of(at) == 1 }
-  prove sources.size == readings.size and every at in sources { 0 <= at < readings.size }
-  prove is_gathered(gathered, readings, sources)
   keeps_ties_by_indexes(gathered, readings, sources, (a, b) => comes_before(a, b))
   stable_sorts_agree(in_order, gathered, readings, (a, b) => comes_before(a, b))
 
@@ -71,6 +68,6 @@ proof fn sorting_keeps_a_loop_in_order(
   filter_ascends(positions, at => is_taken_by(readings, at, date, id))
   same_members_sorted(after, before, (a, b) => a < b)
   filter_by_positions(readings, sources, date, id)
-  filter_by_positions(readings, positions, date, id)
+  filter_by_positions(readings, positions, date, id)  // and likewise before the sort
   prove positions.map(at => readings[at]) == readings
 }

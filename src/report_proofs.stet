@@ -26,12 +26,6 @@ proof fn sorting_keeps_the_readings(
       screening.from_loop(in_order, survey.id) == screening.from_loop(readings, survey.id)
     }
   } by {
-    prove every reading in readings {
-      if reading.loop_id == survey.id { reading.date == survey.date }
-    } by {
-      is_among_its_loops(readings, reading)
-    }
-
     a_loop_has_one_date(readings, survey.date, survey.id)
     a_loop_has_one_date(in_order, survey.date, survey.id)
   }
@@ -132,14 +126,6 @@ proof fn same_names_give_same_unknown_points(
   claim if unknown_points(screened, piers, a) returns by_a {
     if unknown_points(screened, piers, b) returns by_b { by_a == by_b }
   }
-
-  if Set.of(piers.map(pier => pier.id)) returns pier_ids {
-    filter_same(
-      screened.readings.keys(),
-      point => not pier_ids.has(point) and not a.has(point),
-      point => not pier_ids.has(point) and not b.has(point),
-    )
-  }
 }
 
 proof fn same_heights_give_same_parts(
@@ -187,8 +173,6 @@ proof fn same_heights_give_same_report(
       prove every i in 0..surveys.piers.size {
         by_a.piers[i].assessment == by_b.piers[i].assessment
       }
-
-      prove every i in 0..surveys.piers.size { by_a.piers[i] == by_b.piers[i] }
     }
   }
 }

@@ -51,8 +51,6 @@ fn SurveyServer.for_each_upload(self, viaduct: Str, handle: fn(RawJson)) {
 
   var page = @api.get_json<LoopPage>("/viaducts/{viaduct}/loops"), cursors = Set<Name>()
   loop {
-    invariant any web.Client.get_json<LoopPage>(_, _) returned sent { sent.next == page.next }
-
     for upload in page.loops { handle(upload) }
     cursor = page.next else return
     if not cursors.add(cursor) { fail error.other("the pages of loops go round in a circle") }

@@ -148,14 +148,14 @@ proof fn same_sinking(a: History, b: History, date: Date) {
   require have_same_first_readings(a, b) and is_within(a, date)
   claim sunk_on(a, date) == sunk_on(b, date)
 
-  was_read_on_same_days(a, b)
-  was_read_on_same_days(b, a)
+  was_read_on_same_days(a, b)  // b has every day that a has
+  was_read_on_same_days(b, a)  // and no others
 
   // Both find the same day on or after the date, and take its first reading.
   i = first_from(a, date)
   j = first_from(b, date)
   prove a.observations[i].date() == b.observations[j].date()
-  prove a.first_on(a.observations[i].date()) == a.observations[i].sunk
+  prove a.first_on(a.observations[i].date()) == a.observations[i].sunk  // for a
   prove b.first_on(b.observations[j].date()) == b.observations[j].sunk  // and likewise for b
   prove a.observations[i].sunk == b.observations[j].sunk
 
