@@ -2,6 +2,7 @@
 
 ## Open questions
 - **Is an error on a loop's way back a "later reading"?** We suppose not. Rule 8 is about readings once their loop is adjusted. Every leg counts toward the loop's error, so by rules 2 and 3 a bad leg on the way back can still shift the loop's first readings, or have it rejected.
+- **Which markers count for "marker moved", if a pier's last day has loops from several?** We suppose only that of the last loop, which is the one whose id sorts last. So the pier can be stable though the marker of another loop that day has since moved. Counting them all would be the more cautious rule.
 
 ## Rules that must always hold
 1. The adjusted differences around an accepted loop add up to exactly zero, in whole units of 0.01 mm.

@@ -52,3 +52,14 @@ test "a marker's shift is how far it moved after the last reading, up to the dat
       .marker_shift(known, day(20))
     == 0
 }
+
+test "of two loops on the last day, only the marker of the one whose id sorts last counts" {
+  bm1 = marker_of([(:survey, 0, 500), (:survey, 15, 496)])
+  known = Map.of_pairs([(Name("BM1"), bm1), (Name("BM2"), marker_of([(:survey, 0, 900)]))])
+  shifts = [Name("A"), Name("Z")].map(loop_id => {
+    readings = [Reading { ..reading(10, "BM1", 100), loop_id }, reading(10, "BM2", -300)]
+    History.of(readings, known).marker_shift(known, day(20))
+  })
+
+  expect shifts == [0, -4]
+}
