@@ -60,19 +60,40 @@ A loop has an `id`, a `date`, a `marker` and `legs`. Each leg has a `rise_mm`, a
 A revision has a `number`, a `kind`, the date that the marker was `surveyed`, and a `height_mm`. The kind `survey` is a new measurement, which holds from that date on. The kind `clerical` replaces the figure for the survey of that date. Of the revisions for one date, the highest number wins.
 
 ## What's proved
-- A loop is adjusted exactly when it has two legs or more, ends at its marker and closes within the tolerance. Its adjusted differences then add up to exactly zero, in units of 0.01 mm, and each leg takes its share of the error to within a unit.
+The proofs about figures start from the loops, piers and revisions once they've been read from JSON, and end at the report before it's laid out as a table or as JSON. They cover the runs that don't panic.
+
+**Loops**
+- A loop is accepted exactly when it has two legs or more, ends at its marker, closes within the tolerance, isn't dated after the report, has a marker with a height by its date, and shares its id with no different upload. Every other upload is listed as rejected, and no accepted one is.
+- An accepted loop's adjusted differences add up to exactly zero, in units of 0.01 mm. Each point is moved by its share of the error, by distance, to the nearest unit.
+- A pier's history holds each of its adjusted readings from the accepted loops once, added to the marker's height on that day, and nothing else. They're in order of date, then loop id, and then along the loop.
+
+**Markers**
 - A marker's height on a date is the newest figure for its last survey by then. Whatever corrections are published, it changes only on the day of a survey.
-- Between two observations from one marker, with no survey of that marker in between, a pier's history moves by just the difference of its adjusted readings. So no clerical correction appears there as movement.
-- A pier is called stable only if its history has enough different days after every one of its loads, over a long enough time, the last of them is recent, and its recent readings are within the limit of each other.
-- A pier's difference from a neighbor depends only on the first reading of each day in their histories. A history lists a day's readings in the order of their loops' ids.
-- In the report's figures, two neighbors have the same difference with opposite signs, or neither has one.
-- The report isn't written unless fetching from both servers has succeeded.
+- After a clerical correction that's the newest figure for its survey, the whole report is what it would have been had that figure been right from the start, whichever markers and surveys the piers were measured from.
+- Between two observations from one marker, with no survey of that marker in between, a pier's history moves by just the difference of its adjusted readings.
+
+**Verdicts**
+- Each pier gets just the verdict that the table above gives, so one that meets every criterion is called stable.
+- A stable pier was visited by loops that closed, on enough different days after every one of its loads and by the report's date, and the last of those days is recent.
+- A stable pier's recent readings are within the limit of each other. They'd still be if it had moved along with the marker of its last loop, by all that the marker's height has changed since.
+
+**Figures**
+- Sunk comes from the first reading of the pier's last day.
+- Two neighbors have a difference exactly when the time that both were watched covers two days or more. They show the same one, with opposite signs, and it depends only on the first reading of each day in their histories.
+- If both were read on the first and last days of that time, the difference is just what those readings say.
+
+**The command**
+- The report isn't written unless every call to both servers succeeded in the end, a page of loops with no `next` was reached, and the viaduct has piers, each listed once. It's made from what those fetches returned, by the limits in the options.
+- Once the report is written, the exit code is 0 if every pier in it is stable, and otherwise 1. If the options are valid and it isn't written in full, the code is 2 or 3.
 
 ## What's only tested
-- That fetching reads every page, and that each pier's history gets the right readings from the accepted loops, and no others.
-- That a pier which meets the criteria is called stable, and which other verdict it gets if not.
-- That of one loop's two readings of a pier, the earlier along the loop comes first.
-- That after a clerical correction, the whole report is what the right figure would have given.
-- Trends, the amount of a difference from a neighbor, the printed report and the exit codes.
+- That the right addresses are asked for, that the JSON is read correctly, that no page or upload is skipped on the way to the last page, and that each marker gets its own revisions.
+- That working servers do give a report, and that today's date is China's.
+- The reason that's given for a rejection, the counts of loops, and the list of ignored points.
+- The figures Range and Per 30d, and the amount of a difference that needs an interpolated height.
+- The table and the JSON that are printed, which of 2 and 3 a failure exits with, and the exit code for a wrong option.
 
-The tests run the command against fake servers that fail at random. test/long_viaduct.py compares the built program's figures with a separate model's, for 5,000 piers surveyed weekly for two years, most of them twice or more in a day. That run takes a few seconds and about 500 MB. Overflow is checked at run time.
+The tests run the command against fake servers that fail at random. test/long_viaduct.py compares the built program's figures with a separate model's, for 5,000 piers surveyed weekly for two years, most of them twice or more in a day. That run takes a few seconds and about 500 MB.
+
+## What's checked at run time
+Overflow, indexes, and that every loop's marker was fetched. If one of those checks fails, the command panics with exit code 101 and prints no report.
