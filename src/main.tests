@@ -29,6 +29,7 @@ fn round(on: Int, sunk: Int, error: Height = 0) -> Loop {
 // P1 holds still, and P2 sinks by 1 mm every 30 days. The last round is on 2027-02-25.
 shared type Servers {
   piers: List<Pier> = [Pier { id: "P1", loads: [day(200)] }, Pier { id: "P2", loads: [day(200)] }],
+  first_pier_id: Text = `"P1"`,  // how the list of piers spells P1 in JSON
   loops: List<Loop> = List.filled_by(8, month => round(210 + 30 * month, month)),
   garbled: List<Text> = [],  // uploads that aren't loops, which come on a page of their own
   lost: Text = "",  // the last part of a path, a cursor or a marker whose answers are cut short
@@ -47,7 +48,9 @@ Servers is Peers {
     }
 
     match request.route {
-      ["GET", "viaducts", "V1", "piers"] => answer(json.object().put("piers", @piers).finish())
+      ["GET", "viaducts", "V1", "piers"] => {
+        answer(json.object().put("piers", @piers).finish().replace(`"P1"`, @first_pier_id))
+      }
       ["GET", "viaducts", "V1", "loops"] if request.query.get("cursor") == "garbled" => {
         answer("\{\"loops\": [{@garbled.join(",")}]\}")
       }
@@ -204,6 +207,20 @@ test "a loop isn't used if an upload that can't be read has its id" {
     expect not run_command("V1 --history").stdout.contains("2027-02-25")
     expect unreadable.starts_with("L420  can't be read: ")
     expect conflicting == "L420  different loops were uploaded with this id"
+  })
+}
+
+test "a pier doesn't get the readings of a point whose name is garbled differently" {
+  with_servers(() => {
+    // 左1 and 右1, left and right, as Python passes them on from a file in GBK.
+    (left, right) = (`"\udcd7\udcf31"`, `"\udcd3\udcd21"`)
+    Peers.garbled = Peers.loops.map(survey => json.encode(survey).replace(`"P1"`, right))
+    Peers.loops = []
+    Peers.piers = [Pier { id: "P1", loads: [] }]
+    Peers.first_pier_id = left
+    run = run_command("V1")
+    expect (run.exit_code, run.stdout) == (3, "")
+    expect run.stderr.contains("piers[0].id")
   })
 }
 
