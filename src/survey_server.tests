@@ -47,3 +47,60 @@ test "a list of piers that could give a false verdict is refused" {
   expect failure_from([no_loops, `{"piers": [{"id": "P1"}]}`]).contains("loads")
   expect failure_from([no_loops, one_pier.replace("01-05", "02-30")]).contains("loads")
 }
+
+// ## Names are read exactly
+
+// A piece of a name as it's spelled in JSON, and the UTF-16 unit that it stands for.
+const pieces: List<(Text, Int)> = [
+  ("P", 0x50),
+  ("p", 0x70),
+  ("墩", 0x58a9),
+  (`\u58a9`, 0x58a9),
+  (`\ud840`, 0xd840),
+  (`\udcd3`, 0xdcd3),
+  (`\udcd7`, 0xdcd7),
+  ("\u{fffd}", 0xfffd),
+]
+
+// Whether two units are characters, or the halves of one, and neither marks a character as lost.
+fn are_whole(first: Int, second: Int) -> Bool {
+  (first < 0xd800 and second < 0xd800) or (first is 0xd800..=0xdbff and second is 0xdc00..=0xdfff)
+}
+
+type Place = pier | loop_id | unreadable_id | marker | point
+
+// Returns the name that's read when the server sends this spelling, or none if it's refused.
+fn name_read(place: Place, spelling: Str) -> Name? {
+  sent = match place {
+    :pier => upload("L1", "1")
+    :loop_id => upload(spelling, "1")
+    :unreadable_id => upload(spelling, "null")
+    :marker => upload("L1", "1").replace("BM1", spelling)
+    :point => upload("L1", "1, \"to\": \"{spelling}\"")
+  }
+
+  piers = one_pier.replace("P1", if place == :pier { spelling } else { "P1" })
+  surveys = fetch_from(["\{\"loops\": [{sent}]\}", piers]) catch _ { return none }
+  match place {
+    :pier => surveys.piers[0].id
+    :loop_id => surveys.loops.first()?.id
+    :unreadable_id => surveys.unreadable[0].loop_id
+    :marker => surveys.loops.first()?.marker
+    :point => (try surveys.loops.first()).legs[0].to
+  }
+}
+
+test "two names read alike just when they were sent alike, and a whole one is never refused" {
+  var seen = Map<Name, (Int, Int)>()
+  place = each(Place.all)
+  for (first_spelling, first) in pieces {
+    for (second_spelling, second) in pieces {
+      if name_read(place, first_spelling + second_spelling) is some(name) {
+        if not seen.has(name) { seen[name] = (first, second) }
+        expect seen.all((other, units) => (other == name) == (units == (first, second)))
+      } else {
+        expect not are_whole(first, second)
+      }
+    }
+  }
+}
