@@ -26,6 +26,7 @@
 - A loop is also rejected if it can't be read, if it's dated after the report, or if its marker had no height by its date. A rejected loop changes no verdict or exit code by itself.
 - A loop that's uploaded twice is used once. If different loops have one id, all of them are rejected, even if only one of them can be read.
 - Names are compared exactly. A named point that's neither a pier nor any loop's marker is ignored, and listed in the report.
+- A name can't be read if it has a garbled character: U+FFFD, or half a surrogate pair. A loop with such a name in it is rejected, and if it's a pier's id or a page's `next`, there's no report.
 - A loop doesn't observe its own marker, even if that's a pier.
 - There's no report if the viaduct has no piers or lists one twice, or if a marker has two revisions with one number or a correction to a survey that isn't listed.
 - `--date` uses all the corrections and loads that are known today, so it doesn't reproduce a report that was printed on that date.

@@ -104,3 +104,7 @@ test "two names read alike just when they were sent alike, and a whole one is ne
     }
   }
 }
+
+test "a garbled cursor isn't followed, since it would ask for some other page" {
+  expect failure_from([`{"loops": [], "next": "a\ud83d"}`]).contains("has a garbled character")
+}

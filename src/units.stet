@@ -7,4 +7,7 @@ pub type Millimeters = Decimal(2)
 pub type Height = Millimeters where -10_000_000 <= it <= 10_000_000
 
 // The name of a pier, a marker or a loop. Names are compared exactly as they're spelled.
-pub type Name = Text where not it.is_empty(), "can't be empty"
+// U+FFFD stands for any character that was lost, and JSON's reader puts it for half a surrogate
+// pair, so two different names that have it could read alike.
+pub type Name = Text
+  where not it.is_empty(), "can't be empty", not it.contains("\u{fffd}"), "has a garbled character"
