@@ -2,7 +2,7 @@
 part history_proofs
 
 import time
-import ./markers { Marker, have_same_heights }
+import ./markers { Marker, have_same_heights, only_a_survey_moves_a_marker }
 import ./units { Height, Millimeters, Name }
 
 // What an adjusted loop says of a point on it. It holds no marker's height, so it can't go stale.
@@ -95,6 +95,19 @@ pub fn History.of(readings: [Reading], markers: Map<Name, Marker>) -> History {
   })
 
   prove observations.map(each => each.reading) == in_order
+
+  // The marker drops out of a difference between two such readings. This spares a long search.
+  prove every a in observations {
+    every b in observations {
+      if share_a_reference(a.reading, b.reading, markers) {
+        markers[a.reading.marker].height_on(a.date())
+          == markers[b.reading.marker].height_on(b.date())
+      }
+    }
+  } by {
+    only_a_survey_moves_a_marker(markers[a.reading.marker], a.date(), b.date())
+  }
+
   History { observations }
 }
 
