@@ -127,6 +127,10 @@ fn main() -> u8 {
 
   // What's written is the one report that was made, laid out as the options ask.
   claim make_report.calls.size <= 1
+  claim before make_report(asked) {
+    any cli.read<Options>(_) returned given { asked == given }
+  }
+
   claim before io.write_stdout(text) {
     any make_report(asked) returned made { text == render(made, asked).bytes }
   }
