@@ -31,3 +31,9 @@ test "a revision that can't be placed is refused" {
     ..,
   }
 }
+
+test "a revision that lacks a field is refused, and nothing is made up for it" {
+  field = each("number", "kind", "surveyed", "height_mm")
+  lacking = corrected.replace("\"{field}\"", `"other"`)
+  expect fetch_from("BM1", [surveyed, lacking]) fails error.Error { .. }
+}

@@ -35,6 +35,19 @@ test "an upload that can't be read is rejected by itself" {
   expect surveys.unreadable.map(each => each.loop_id) == [Name("L1"), none]
 }
 
+test "an upload that lacks a field is rejected, and nothing is made up for it" {
+  field = each("id", "date", "marker", "legs", "rise_mm", "length_m")
+  lacking = upload("L1", "1").replace("\"{field}\"", `"other"`)
+  surveys = fetch_from(["\{\"loops\": [{lacking}]\}", one_pier])
+  expect surveys.loops.is_empty()
+  expect surveys.unreadable[0].reason is :unreadable(why) and why.contains(field)
+}
+
+test "an answer with no list of loops isn't taken for the last page" {
+  answer = each(`{"error": "busy"}`, `{"loops": null}`)
+  expect failure_from([`{"loops": [], "next": "a"}`, answer, one_pier]).contains("loops")
+}
+
 test "pages that never end are refused" {
   a = `{"loops": [], "next": "a"}`
   expect failure_from([a, `{"loops": [], "next": "b"}`, a]).contains("in a circle")
