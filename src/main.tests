@@ -33,6 +33,7 @@ shared type Servers {
   loops: List<Loop> = List.filled_by(8, month => round(210 + 30 * month, month)),
   garbled: List<Text> = [],  // uploads that aren't loops, which come on a page of their own
   lost: Text = "",  // the last part of a path, a cursor or a marker whose answers are cut short
+  tokenless: Text = "",  // a server that needs no token
   revisions: List<Revision> = [
     Revision { number: 1, kind: :survey, surveyed: day(0), height: 9000 },
   ],
@@ -41,7 +42,11 @@ shared type Servers {
 Servers is Peers {
   fn respond(edit self, request: PeerRequest) -> FakeResponse {
     // Neither server ever gets the other's token.
-    expect request.header("authorization") == "Bearer {request.peer}-token"
+    if request.peer == @tokenless {
+      expect request.header("authorization") is none
+    } else {
+      expect request.header("authorization") == "Bearer {request.peer}-token"
+    }
 
     if request.route.last() == @lost or request.query.any((_, value) => value == @lost) {
       return answer(`{"piers": [], "loops": [], "revisions": []`)
@@ -319,6 +324,13 @@ test "whatever calls fail, the report is whole or there's none" {
     run = simulate(only: [], () => run_command("V1"))
     expect (run.exit_code, run.stdout) == (1, usual_report)
       or (run.exit_code, run.stdout) == (3, "")
+  })
+}
+
+test "one server may need a token though the other doesn't" {
+  with_servers(() => {
+    Peers.tokenless = each("survey", "marker")
+    expect run_command("{Peers.tokenless.upper_ascii()}_TOKEN= V1").stdout == usual_report
   })
 }
 

@@ -82,6 +82,15 @@ test "a turning point is passed over, and a point with an unknown name is listed
   expect report.unknown_points == survey.legs[..1].filter_map(leg => leg.to)
 }
 
+test "a loop may pass another loop's marker, which isn't an unknown point" {
+  var passing = round("L1", 0, [100, 50, -150]), from_bm2 = round("L2", 0, [100, 50, -150])
+  passing.legs[0].to = "BM2"
+  from_bm2.marker = "BM2"
+  from_bm2.legs[2].to = "BM2"
+  expect report_of([passing]).unknown_points == ["BM2"]
+  expect report_of([passing, from_bm2]).unknown_points.is_empty()
+}
+
 test "a pier isn't observed by a loop that uses it as the marker" {
   legs: List<Leg> = [
     Leg { to: "P2", rise: 50, length: 33 },
