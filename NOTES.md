@@ -1,8 +1,11 @@
 # Notes
 
 ## Open questions
+- **May a pier be stable when a later loop that visited it was rejected?** We suppose so, until its last accepted survey is overdue. But say that a loop shows a 5 mm drop, and is then sent again under its id, with one figure changed or garbled. Both are rejected, so the pier goes from moving to stable, and the exit code from 1 to 0. The more cautious rule would hold back "stable" until a newer loop is accepted.
+- **Should a marker be trusted when the loops show that it's sinking?** We suppose that only the marker server says where a marker is. Say that P1 sinks 7 mm by loops from BM1, and P2 is measured only from P1 and sinks with it. Then P2 is stable, and the two show a difference of 7 mm, though the loops between them measured none. The more cautious rule would call P2 "marker moved".
 - **Is an error on a loop's way back a "later reading"?** We suppose not. Rule 8 is about readings once their loop is adjusted. Every leg counts toward the loop's error, so by rules 2 and 3 a bad leg on the way back can still shift the loop's first readings, or have it rejected.
-- **Which markers count for "marker moved", if a pier's last day has loops from several?** We suppose only that of the last loop, which is the one whose id sorts last. So the pier can be stable though the marker of another loop that day has since moved. Counting them all would be the more cautious rule.
+- **Which of a marker's moves count for "marker moved"?** We suppose only the net move of the last loop's marker, and of a day's loops the last is the one whose id sorts last. Say that BM1 is found to have sunk 4 mm after a pier's last day. The pier is "marker moved" if that day has L8 from BM2 and L9 from BM1, but stable if they're L9 and L10. It's stable too if a still later survey finds BM1 back where it was. Counting every marker of the recent period, at the furthest that it moved, would be the more cautious rule.
+- **Should one marker's bad data stop the whole report, even if only a rejected loop names it?** We suppose so, by rule 7. The alternative is to reject just that marker's loops.
 
 ## Rules that must always hold
 1. The adjusted differences around an accepted loop add up to exactly zero, in whole units of 0.01 mm.
@@ -23,7 +26,7 @@
 - A load that's dated in the future counts as the latest load, so the pier isn't stable.
 - A difference from a neighbor doesn't affect whether a pier is stable.
 - A marker can really move, and only a new survey of it says so.
-- A loop is also rejected if it can't be read, if it's dated after the report, or if its marker had no height by its date. A rejected loop changes no verdict or exit code by itself.
+- A loop is also rejected if it can't be read, if it's dated after the report, or if its marker had no height by its date. A rejected loop gives no readings, and doesn't keep a pier from being stable.
 - A loop that's uploaded twice is used once. If different loops have one id, all of them are rejected, even if only one of them can be read.
 - Names are compared exactly. A named point that's neither a pier nor any loop's marker is ignored, and listed in the report.
 - A name can't be read if it has a garbled character: U+FFFD, or half a surrogate pair. A loop with such a name in it is rejected, and if it's a pier's id or a page's `next`, there's no report.

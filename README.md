@@ -40,9 +40,11 @@ A pier gets the first of these verdicts that applies. **The defaults are this pr
 | too few surveys | `too_few_observations` | It has fewer than 6 surveys since its latest load | `--min-surveys` |
 | watched too briefly | `watched_too_briefly` | They span less than 180 days, or than the recent period's 90 | `--min-days`, `--steady-days` |
 | moving | `moving` | Its range is over 1.5 mm | `--max-movement` |
-| marker moved | `marker_moved` | The marker of its last loop has since been found to have moved, by enough to take the range over that limit | |
+| marker moved | `marker_moved` | Its range is over that limit once you add how far the marker of its last loop moved, up or down, from that day to the report's | |
 | survey overdue | `overdue` | Its last survey is more than 30 days old | `--max-age` |
 | stable | `stable` | Otherwise | |
+
+**Read the rejected loops before you act on "stable".** A verdict uses only the accepted loops, even if a later one that was rejected shows the pier sinking. It also trusts the markers' published heights, even if the loops show a marker sinking.
 
 A loop may miss its starting height by 4 mm times the square root of its length in km (`--tolerance`). That error is taken out of its legs in proportion to their lengths.
 
