@@ -65,9 +65,9 @@ proof fn sorting_keeps_a_loop_in_order(
   after = sources.filter(at => is_taken_by(readings, at, date, id))
   before = positions.filter(at => is_taken_by(readings, at, date, id))
   filter_ascends(sources, at => is_taken_by(readings, at, date, id))
-  filter_ascends(positions, at => is_taken_by(readings, at, date, id))
+  filter_ascends(positions, at => is_taken_by(readings, at, date, id))  // and before the sort
   same_members_sorted(after, before, (a, b) => a < b)
   filter_by_positions(readings, sources, date, id)
-  filter_by_positions(readings, positions, date, id)  // and likewise before the sort
-  prove positions.map(at => readings[at]) == readings
+  filter_by_positions(readings, positions, date, id)   // and likewise before the sort
+  prove positions.map(at => readings[at]) == readings  // which is the list that was given
 }
