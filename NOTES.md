@@ -2,10 +2,7 @@
 
 ## Open questions
 - **May a pier be stable when a later loop that visited it was rejected?** We suppose so, until its last accepted survey is overdue. But say that a loop shows a 5 mm drop, and is then sent again under its id, with one figure changed or garbled. Both are rejected, so the pier goes from moving to stable, and the exit code from 1 to 0. The more cautious rule would hold back "stable" until a newer loop is accepted.
-- **Should a marker be trusted when the loops show that it's sinking?** We suppose that only the marker server says where a marker is. Say that P1 sinks 7 mm by loops from BM1, and P2 is measured only from P1 and sinks with it. Then P2 is stable, and the two show a difference of 7 mm, though the loops between them measured none. The more cautious rule would call P2 "marker moved".
-- **Is an error on a loop's way back a "later reading"?** We suppose not. Rule 8 is about readings once their loop is adjusted. Every leg counts toward the loop's error, so by rules 2 and 3 a bad leg on the way back can still shift the loop's first readings, or have it rejected.
 - **Which of a marker's moves count for "marker moved"?** We suppose only the net move of the last loop's marker, and of a day's loops the last is the one whose id sorts last. Say that BM1 is found to have sunk 4 mm after a pier's last day. The pier is "marker moved" if that day has L8 from BM2 and L9 from BM1, but stable if they're L9 and L10. It's stable too if a still later survey finds BM1 back where it was. Counting every marker of the recent period, at the furthest that it moved, would be the more cautious rule.
-- **Should one marker's bad data stop the whole report, even if only a rejected loop names it?** We suppose so, by rule 7. The alternative is to reject just that marker's loops.
 
 ## Rules that must always hold
 1. The adjusted differences around an accepted loop add up to exactly zero, in whole units of 0.01 mm.
@@ -14,8 +11,8 @@
 4. A clerical correction to a marker never appears as pier movement: the report is exactly what it would have been had that survey's figure been right from the start. That holds too for a pier that's measured from two markers, or from two surveys of one.
 5. No pier is called stable without enough observations since its latest added load.
 6. No pier is called stable while it's still moving, or when nobody has measured it lately.
-7. If either server's data can't be fetched in full, there's no report.
-8. A pier's later readings on a day never change any difference between neighbors.
+7. If either server's data can't be fetched in full, there's no report. One marker's bad data is enough, even if only a rejected loop names it.
+8. A pier's later readings on a day never change any difference between neighbors. That's about readings once their loop is adjusted, so an error on the way back may still shift the whole loop.
 9. Two neighbors always show the same difference, with opposite signs.
 
 ## Other rules
@@ -25,7 +22,7 @@
 - Loop ids sort as text, so L10 comes before L9.
 - A load that's dated in the future counts as the latest load, so the pier isn't stable.
 - A difference from a neighbor doesn't affect whether a pier is stable.
-- A marker can really move, and only a new survey of it says so.
+- A marker can really move, and only a new survey of it on the marker server says so, even if a loop that passes through it disagrees.
 - A loop is also rejected if it can't be read, if it's dated after the report, or if its marker had no height by its date. A rejected loop gives no readings, and doesn't keep a pier from being stable.
 - A loop that's uploaded twice is used once. If different loops have one id, all of them are rejected, even if only one of them can be read.
 - Names are compared exactly. A named point that's neither a pier nor any loop's marker is ignored, and listed in the report.
