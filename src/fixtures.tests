@@ -1,8 +1,9 @@
 // Helpers that the tests of several modules share.
 import time
 import ./history { History, Reading }
+import ./leveling { Leg, Loop }
 import ./markers { Marker, Revision }
-import ./units { Millimeters, Name }
+import ./units { Height, Millimeters, Name }
 
 // Returns the date that's this many days after 2026-01-01.
 pub fn day(number: Int) -> time.Date {
@@ -18,4 +19,16 @@ pub fn history_of(sinking: [(Int, Millimeters)]) -> History {
   })
 
   History.of(readings, Map.of_pairs([(Name("BM1"), marker)]))
+}
+
+// Makes a loop that reads each point at its height above the marker, and closes exactly.
+pub fn closed_loop(id: Name, date: time.Date, marker: Name, points: [(Name?, Height)]) -> Loop {
+  var legs = List<Leg>(), reached: Height = 0
+  for (to, height) in points {
+    legs.push(Leg { to, rise: height - reached, length: 50 })
+    reached = height
+  }
+
+  legs.push(Leg { to: marker, rise: -reached, length: 50 })
+  Loop { id, date, marker, legs }
 }

@@ -5,7 +5,7 @@ import server/scenarios {
   Behavior, CommandResult, FakeResponse, PeerRequest, Peers, checkpoint, peer_address, run_command,
   set_peer, set_peer_behavior, wait,
 }
-import ./fixtures { day }
+import ./fixtures { closed_loop, day }
 import ./leveling { Leg, Loop }
 import ./markers { Revision }
 import ./screening { Pier }
@@ -92,6 +92,8 @@ fn with_servers(scene: fn()) {
   ]
   scenarios.run(main, autostart: false, settings: variables, scene)
 }
+
+fn in_2026(month: Int, on: Int) -> Date { Date { year: 2026, month, day: on } }
 
 // ## Tests
 
@@ -348,16 +350,8 @@ test "a wrong option or a missing setting exits with 2" {
 
 // ## A pier that's read twice in a day
 
-// Makes a loop in March 2026 that reads each point at its height above BM1, and closes exactly.
 fn march_loop(id: Name, on: Int, points: [(Name?, Height)]) -> Loop {
-  var legs = List<Leg>(), reached: Height = 0
-  for (to, height) in points {
-    legs.push(Leg { to, rise: height - reached, length: 50 })
-    reached = height
-  }
-
-  legs.push(Leg { to: "BM1", rise: -reached, length: 50 })
-  Loop { id, date: Date { year: 2026, month: 3, day: on }, marker: "BM1", legs }
+  closed_loop(id, in_2026(3, on), "BM1", points)
 }
 
 // B and C both read P1 on the 11th, and P2's last survey falls between that day and P1's next.
@@ -454,5 +448,99 @@ test "the shared time may end on a day with two readings" {
   with_servers(() => {
     serve_march(["F"], [march_loop("F", 11, [("P2", 600)])])
     expect_difference(1)
+  })
+}
+
+// ## A viaduct that's surveyed monthly
+
+fn monthly_loop(id: Name, month: Int, marker: Name) -> Loop {
+  closed_loop(id, in_2026(month, 1), marker, [("P1", 500), ("P2", 600)])
+}
+
+// L1 to L7 find both piers still from January to July, so the recent period starts on 1 April.
+fn serve_monthly() {
+  Peers.piers = [Pier { id: "P1", loads: [] }, Pier { id: "P2", loads: [] }]
+  Peers.revisions = [Revision { number: 1, kind: :survey, surveyed: day(0), height: 10_000 }]
+  Peers.loops = List.filled_by(7, at => monthly_loop("L{at + 1}", at + 1, "BM1"))
+}
+
+// Checks both verdicts in the table, and the exit code.
+fn expect_verdicts(p1: Str, p2: Str, date: Str = "2026-07-20") {
+  run = run_command("V1 --date {date}")
+  expect run.stdout.contains("\nP1    {p1}  ") and run.stdout.contains("\nP2    {p2}  ")
+  expect run.exit_code == if p1 == "stable" and p2 == "stable" { 0 } else { 1 }
+}
+
+// Makes a loop in July that reads only P1, and misses its starting height by `error`.
+fn july_loop(id: Name, on: Int, height: Height, error: Height = 0) -> Loop {
+  var survey = closed_loop(id, in_2026(7, on), "BM1", [("P1", height)])
+  survey.legs[1].rise += error
+  survey
+}
+
+fn unreadable_l8() -> Text {
+  json.encode(july_loop("L8", 10, 495)).replace(":495.00", `:"x"`)
+}
+
+test "a moving pier doesn't become stable when its loop is sent again, changed or garbled" {
+  with_servers(() => {
+    serve_monthly()
+    Peers.loops.push(july_loop("L8", 10, 495))
+    expect_verdicts("moving", "stable")
+
+    Peers.garbled.push(each(json.encode(july_loop("L8", 10, 495.01)), unreadable_l8()))
+    expect_verdicts("resurvey needed", "stable")
+    expect run_command("V1 --date 2026-07-20 --json").stdout
+      .contains(`{"id":"P1","verdict":"resurvey_needed",`)
+  })
+}
+
+test "an upload that can't be read holds back no pier by itself" {
+  with_servers(() => {
+    serve_monthly()
+    Peers.garbled.push(unreadable_l8())
+    expect_verdicts("stable", "stable")
+  })
+}
+
+test "a pier needs a resurvey after a loop that didn't close, until it's overdue" {
+  with_servers(() => {
+    serve_monthly()
+    Peers.loops.push(july_loop("L8", each(2, 10, 20), 500, error: 9))
+    expect_verdicts("resurvey needed", "stable")
+    expect_verdicts("survey overdue", "survey overdue", "2026-08-01")
+  })
+}
+
+test "an accepted loop on the day of a rejected one clears it" {
+  with_servers(() => {
+    serve_monthly()
+    Peers.loops.append([july_loop("L8", 10, 500, error: 9), july_loop("L9", 10, 500)])
+    expect_verdicts("stable", "stable")
+  })
+}
+
+test "a rejected loop doesn't count if it's no newer than the last survey, or after the report" {
+  with_servers(() => {
+    serve_monthly()
+    Peers.loops.push(july_loop("L8", each(1, 21), 500, error: 9))
+    expect_verdicts("stable", "stable")
+  })
+}
+
+test "uploads with one id each count by their own date and legs" {
+  with_servers(() => {
+    serve_monthly()
+    Peers.loops.push(monthly_loop("L8", each(6, 8), "BM1"))
+    Peers.loops.insert(each(7, 8), july_loop("L8", 10, 500))
+    expect_verdicts("resurvey needed", "stable")
+  })
+}
+
+test "a rejected loop doesn't hold back its own marker" {
+  with_servers(() => {
+    serve_monthly()
+    Peers.loops.push(closed_loop("L8", in_2026(7, 10), "P1", [("P2", 100)]))
+    expect_verdicts("stable", "resurvey needed")
   })
 }
