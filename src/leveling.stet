@@ -16,6 +16,11 @@ pub Leg is Json {
 pub data Loop { id: Name, date: time.Date, marker: Name, legs: List<Leg> }
 pub Loop is Json
 
+// Whether a leg goes to the point. A loop doesn't measure its own marker.
+pub spec fn Loop.visits(self, point: Name) -> Bool {
+  point != @marker and any leg in @legs { leg.to == point }
+}
+
 // The error that's allowed in a loop of 1 km. It grows with the square root of the length.
 pub type Tolerance = Millimeters where 0 <= it <= 100
 

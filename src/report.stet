@@ -53,9 +53,13 @@ spec fn was_surveyed_enough(
 }
 
 spec fn measures(survey: Loop, pier: Name, tolerance: Tolerance) -> Bool {
-  leveling.closes(survey, tolerance)
-    and survey.marker != pier
-    and any leg in survey.legs { leg.to == pier }
+  leveling.closes(survey, tolerance) and survey.visits(pier)
+}
+
+spec fn is_up_to_date(pier: PierReport, loops: [Loop], date: Date) -> Bool {
+  pier.history.observations.last() is some(last) and every survey in loops {
+    if survey.date <= date and survey.visits(pier.id) { survey.date <= last.date() }
+  }
 }
 
 spec fn stays_within_limit_with_marker(
@@ -124,6 +128,12 @@ pub fn build(
         criteria,
       )
     }
+  }
+
+  // **No failed survey is forgotten.** Every loop that went to a stable pier by the report's date,
+  // whether it was accepted or not, is no newer than the pier's last observation.
+  claim every pier in result.piers {
+    if pier.assessment.verdict == :stable { is_up_to_date(pier, surveys.loops, date) }
   }
 
   // **No sinking along with a marker.** Had a stable pier gone with its marker since its last loop,
