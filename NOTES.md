@@ -1,7 +1,6 @@
 # Notes
 
 ## Open questions
-- **May a pier be stable when a later loop that visited it was rejected?** We suppose so, until its last accepted survey is overdue. But say that a loop shows a 5 mm drop, and is then sent again under its id, with one figure changed or garbled. Both are rejected, so the pier goes from moving to stable, and the exit code from 1 to 0. The more cautious rule would hold back "stable" until a newer loop is accepted.
 - **Which of a marker's moves count for "marker moved"?** We suppose only the net move of the last loop's marker, and of a day's loops the last is the one whose id sorts last. Say that BM1 is found to have sunk 4 mm after a pier's last day. The pier is "marker moved" if that day has L8 from BM2 and L9 from BM1, but stable if they're L9 and L10. It's stable too if a still later survey finds BM1 back where it was. Counting every marker of the recent period, at the furthest that it moved, would be the more cautious rule.
 
 ## Rules that must always hold
@@ -14,6 +13,7 @@
 7. If either server's data can't be fetched in full, there's no report. One marker's bad data is enough, even if only a rejected loop names it.
 8. A pier's later readings on a day never change any difference between neighbors. That's about readings once their loop is adjusted, so an error on the way back may still shift the whole loop.
 9. Two neighbors always show the same difference, with opposite signs.
+10. No pier is called stable while a rejected loop that measured it, by the report's date, is newer than its last observation. An upload that can't be read measured nothing.
 
 ## Other rules
 - An observation on the day of a load doesn't count, since it may have come before the load. A pier with no loads counts all of its observations.
@@ -23,7 +23,7 @@
 - A load that's dated in the future counts as the latest load, so the pier isn't stable.
 - A difference from a neighbor doesn't affect whether a pier is stable.
 - A marker can really move, and only a new survey of it on the marker server says so, even if a loop that passes through it disagrees.
-- A loop is also rejected if it can't be read, if it's dated after the report, or if its marker had no height by its date. A rejected loop gives no readings, and doesn't keep a pier from being stable.
+- A loop is also rejected if it can't be read, if it's dated after the report, or if its marker had no height by its date. A rejected loop gives no readings.
 - A loop that's uploaded twice is used once. If different loops have one id, all of them are rejected, even if only one of them can be read.
 - Names are compared exactly. A named point that's neither a pier nor any loop's marker is ignored, and listed in the report.
 - A name can't be read if it has a garbled character: U+FFFD, or half a surrogate pair. A loop with such a name in it is rejected, and if it's a pier's id or a page's `next`, there's no report.

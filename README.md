@@ -9,11 +9,11 @@ A command that says which of a viaduct's piers have stopped sinking. It fetches 
     tmp/main V1 --date 2026-12-10
 
 ```
-1 of 3 piers stable on 2026-12-10. Loops: 8 accepted, 1 rejected.
+0 of 3 piers stable on 2026-12-10. Loops: 8 accepted, 1 rejected.
 Figures are in mm, and sinking is positive.
 
 Pier  Verdict          Last load   Surveys  Last survey  Sunk  Range  Per 30d  Vs prev  Vs next
-P1    stable           2026-04-20        8  2026-11-30   4.02   0.24     0.07        -    -5.16
+P1    resurvey needed  2026-04-20        8  2026-11-30   4.02   0.24     0.07        -    -5.16
 P2    moving           2026-04-22        8  2026-11-30   9.18   2.46     0.82     5.16     2.75
 P3    too few surveys  2026-10-15        2  2026-11-30   6.43   1.06     1.06    -2.75        -
 
@@ -42,9 +42,12 @@ A pier gets the first of these verdicts that applies. **The defaults are this pr
 | moving | `moving` | Its range is over 1.5 mm | `--max-movement` |
 | marker moved | `marker_moved` | Its range is over that limit once you add how far the marker of its last loop moved, up or down, from that day to the report's | |
 | survey overdue | `overdue` | Its last survey is more than 30 days old | `--max-age` |
+| resurvey needed | `resurvey_needed` | A rejected loop has a leg to it, and is dated after its last survey and no later than the report | |
 | stable | `stable` | Otherwise | |
 
-**Read the rejected loops before you act on "stable".** A verdict uses only the accepted loops, even if a later one that was rejected shows the pier sinking. It also trusts the markers' published heights, even if the loops show a marker sinking.
+For "resurvey needed", it doesn't matter why the loop was rejected, and an accepted loop on the same day clears it. Different uploads with one id each count, by their own date and legs. A loop never holds back its own marker.
+
+**Before you act on "stable", look for uploads that can't be read.** One of those holds back no pier by itself, whatever it measured. A verdict also trusts the markers' published heights, even if the loops show a marker sinking.
 
 A loop may miss its starting height by 4 mm times the square root of its length in km (`--tolerance`). That error is taken out of its legs in proportion to their lengths.
 

@@ -175,7 +175,13 @@ test "rejected loops and unknown points are listed, and change no figure" {
     stray.legs[0].to = "p1"
     stray.legs[1].to = "\u{1b}[2J"
     Peers.loops.append([round(422, 0, error: 2.01), Loop { ..round(423, 0), marker: ".." }, stray])
-    notes = """
+    expect run_command("V1").stdout == """
+      0 of 2 piers stable on 2027-03-01. Loops: 9 accepted, 2 rejected.
+      Figures are in mm, and sinking is positive.
+
+      Pier  Verdict          Last load   Surveys  Last survey  Sunk  Range  Per 30d  Vs prev  Vs next
+      P1    resurvey needed  2026-07-20        8  2027-02-25   0.00   0.00     0.00        -    -7.00
+      P2    moving           2026-07-20        8  2027-02-25   7.00   3.00     1.00     7.00        -
 
       Rejected loops:
       L422  misses its starting height by 2.01 mm, and 2.00 mm is allowed
@@ -184,8 +190,6 @@ test "rejected loops and unknown points are listed, and change no figure" {
       Ignored points that aren't piers: \u{fffd}[2J, p1
 
       """
-    expect run_command("V1").stdout
-      == usual_report.replace("8 accepted, 0 rejected", "9 accepted, 2 rejected") + notes
     expect run_command("V1 --tolerance 4.02").stdout.contains("10 accepted, 1 rejected")
   })
 }
@@ -256,7 +260,9 @@ test "--json has every figure" {
     Peers.loops.push(round(421, 7, error: 9))
     run = run_command("V1 --json")
     expect run.exit_code == 1
-    expect run.stdout.starts_with(`{"date":"2027-03-01","piers":[{"id":"P1","verdict":"stable",`)
+    expect run.stdout.starts_with(
+      `{"date":"2027-03-01","piers":[{"id":"P1","verdict":"resurvey_needed",`
+    )
     expect run.stdout.contains(
       `{"id":"P2","verdict":"moving","last_load":"2026-07-20","surveys_since_load":8,`
         + `"sunk_mm":7.00,"range_mm":3.00,"per_30_days_mm":1.00,`

@@ -102,13 +102,15 @@ pub fn build(
 
   claim every upload in surveys.unreadable { result.rejections.has(upload) }
 
-  // Each pier is judged by its own loads, and by the history that's reported for it.
+  // Each pier is judged by its own loads and rejected loops, and by the history that's reported for
+  // it.
   claim result.piers.size == surveys.piers.size
   claim every i, pier in surveys.piers {
     result.piers[i].id == pier.id
       and result.piers[i].assessment == stability.assess(
         result.piers[i].history,
         pier.loads,
+        screening.sort_out(surveys, markers, date, tolerance).rejected_visits_to(pier.id),
         result.piers[i].history.marker_shift(markers, date),
         date,
         criteria,
@@ -188,7 +190,7 @@ pub fn build(
 
   piers = List.filled_by(
     surveys.piers.size,
-    at => report_on(surveys.piers[at], at, histories, markers, date, criteria),
+    at => report_on(surveys.piers[at], at, histories, sorted, markers, date, criteria),
   )
   prove every i, pier in surveys.piers {
     if piers[i].assessment.verdict == :stable {
@@ -225,6 +227,7 @@ fn report_on(
   pier: Pier,
   at: Size,
   histories: [History],
+  sorted: SortedLoops,
   markers: Map<Name, Marker>,
   date: Date,
   criteria: Criteria,
@@ -241,7 +244,8 @@ fn report_on(
 
   history = histories[at]
   marker_shift = history.marker_shift(markers, date)
-  assessment = stability.assess(history, pier.loads, marker_shift, date, criteria)
+  rejected_visits = sorted.rejected_visits_to(pier.id)
+  assessment = stability.assess(history, pier.loads, rejected_visits, marker_shift, date, criteria)
 
   // A stable pier's last observation is on the last of the days that it was judged by.
   prove if assessment.verdict == :stable {

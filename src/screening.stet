@@ -28,10 +28,16 @@ pub type SortedLoops {
   pub readonly readings: Map<Name, List<Reading>> = Map(),  // by point
   pub readonly accepted: Size = 0,
   pub readonly rejections: List<Rejection> = [],
+  rejected_visits: Map<Name, List<Date>> = Map(),  // by point
 }
 
 pub fn SortedLoops.readings_of(self, point: Name) -> [Reading] {
   if @readings.get(point) is some(readings) { readings } else { [] }
+}
+
+// Returns the dates of the rejected loops that went to the point.
+pub fn SortedLoops.rejected_visits_to(self, point: Name) -> [Date] {
+  if @rejected_visits.get(point) is some(dates) { dates } else { [] }
 }
 
 // Whether the loop is to be used in a report for this date.
@@ -164,6 +170,7 @@ pub fn sort_out(
 
     points = accept(uploads, unreadable_ids, markers, date, tolerance) catch reason {
       sorted.rejections.push(Rejection { loop_id, reason })
+      sorted.add_rejected_visits(uploads)
       continue
     }
 
@@ -193,6 +200,16 @@ fn SortedLoops.add_loop(edit self, take points: List<(Name, Reading)>) {
     }
 
     @readings.get_or_insert(point, []).push(reading)
+  }
+}
+
+fn SortedLoops.add_rejected_visits(edit self, uploads: [Loop]) {
+  for survey in uploads {
+    for leg in survey.legs {
+      if leg.to is some(point) and point != survey.marker {
+        @rejected_visits.get_or_insert(point, []).push(survey.date)
+      }
+    }
   }
 }
 

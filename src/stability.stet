@@ -23,6 +23,7 @@ pub type Verdict =
   | moving
   | marker_moved
   | overdue
+  | resurvey_needed
 
 pub data Assessment {
   verdict: Verdict,
@@ -76,6 +77,7 @@ spec fn is_within_limit_since(history: History, start: Date, limit: Int) -> Bool
 spec fn verdict_due(
   history: History,
   days: [Date],
+  rejected_visits: [Date],
   marker_shift: Millimeters,
   today: Date,
   criteria: Criteria,
@@ -91,16 +93,20 @@ spec fn verdict_due(
     :marker_moved
   } else if days_between(days[days.size - 1], today) > criteria.max_age {
     :overdue
+  } else if any visit in rejected_visits { days[days.size - 1] < visit <= today } {
+    :resurvey_needed
   } else {
     :stable
   }
 }
 
+// `rejected_visits` are the dates of the rejected loops that went to the pier.
 // `marker_shift` is how far the marker of the last observation has since been found to have moved.
 // The pier may have gone with it, which no observation shows yet.
 pub fn assess(
   history: History,
   loads: [Date],
+  rejected_visits: [Date],
   marker_shift: Millimeters,
   today: Date,
   criteria: Criteria,
@@ -130,7 +136,7 @@ pub fn assess(
   }
 
   // **The right verdict.** So a pier that meets every criterion is called stable.
-  claim result.verdict == verdict_due(history, days, marker_shift, today, criteria)
+  claim result.verdict == verdict_due(history, days, rejected_visits, marker_shift, today, criteria)
 
   days_observed = days_since_loads(history, loads)
   start = start_of_recent(days_observed, criteria.steady_days) else return Assessment {
@@ -142,13 +148,14 @@ pub fn assess(
 
   recent = history.observations.filter(each => each.date() >= start)
   movement = movement_among(recent)
-  verdict = judge(days_observed, movement, marker_shift, today, criteria)
+  verdict = judge(days_observed, movement, rejected_visits, marker_shift, today, criteria)
   Assessment { verdict, days_observed, recent, movement }
 }
 
 fn judge(
   days: [Date],
   movement: Millimeters,
+  rejected_visits: [Date],
   marker_shift: Millimeters,
   today: Date,
   criteria: Criteria,
@@ -163,6 +170,7 @@ fn judge(
   if movement > criteria.max_movement { return :moving }
   if movement + marker_shift.abs() > criteria.max_movement { return :marker_moved }
   if days_between(last, today) > criteria.max_age { return :overdue }
+  if rejected_visits.any(visit => last < visit <= today) { return :resurvey_needed }
   :stable
 }
 

@@ -14,7 +14,7 @@ fn verdict(
   today: Int,
   shift: Millimeters = 0,
 ) -> Verdict {
-  assess(history_of(sinking), loads.map(load => day(load)), shift, day(today), criteria).verdict
+  assess(history_of(sinking), loads.map(load => day(load)), [], shift, day(today), criteria).verdict
 }
 
 const settled: List<(Int, Millimeters)> = [(1, 0), (4, 8), (7, 9)]
@@ -59,8 +59,9 @@ test "a gap in the surveys doesn't hide movement" {
 
 test "a recent period of no days still reaches back to the survey before the last" {
   at_once = Criteria { ..criteria, steady_days: 0 }
-  expect assess(history_of(settled), [], 0, day(9), at_once).verdict == :stable
-  expect assess(history_of([(1, 0), (4, 8), (7, 9.01)]), [], 0, day(9), at_once).verdict == :moving
+  expect assess(history_of(settled), [], [], 0, day(9), at_once).verdict == :stable
+  expect assess(history_of([(1, 0), (4, 8), (7, 9.01)]), [], [], 0, day(9), at_once).verdict
+    == :moving
 }
 
 type SmallDay = Int where 0 <= it <= 12

@@ -93,6 +93,7 @@ table describe(verdict: Verdict) -> Str {
   :moving               => "moving"
   :marker_moved         => "marker moved"
   :overdue              => "survey overdue"
+  :resurvey_needed      => "resurvey needed"
 }
 
 pub fn explain(reason: Reason) -> Text {

@@ -16,9 +16,9 @@ threading.Thread(target=server.serve_forever, daemon=True).start()
 url = f"http://127.0.0.1:{server.server_port}"
 
 
-def settlement(*options, stdout=subprocess.PIPE):
+def settlement(date, *options, stdout=subprocess.PIPE):
     return subprocess.run(
-        [os.environ["PROGRAM"], "V1", "--date", "2026-12-10", *options],
+        [os.environ["PROGRAM"], "V1", "--date", date, *options],
         env={**os.environ, "SURVEY_URL": url, "MARKER_URL": url},
         stdout=stdout,
         stderr=subprocess.PIPE,
@@ -27,16 +27,17 @@ def settlement(*options, stdout=subprocess.PIPE):
     )
 
 
-run = settlement()
+run = settlement("2026-12-10")
 shown = (project / "README.md").read_text().split("```\n")[1]
 assert (run.returncode, run.stdout) == (1, shown), run
 
-# By these limits every pier is stable, but a report that nobody got mustn't say so.
+# Before the rejected loop and by these limits, every pier is stable. But a report that nobody got
+# mustn't say so.
 lenient = "--min-surveys 2 --min-days 0 --steady-days 0 --max-movement 10".split()
-run = settlement(*lenient)
+run = settlement("2026-12-06", *lenient)
 assert run.returncode == 0, run
 
 reader, writer = os.pipe()
 os.close(reader)
-run = settlement(*lenient, stdout=writer)
+run = settlement("2026-12-06", *lenient, stdout=writer)
 assert run.returncode == 3 and "the report is incomplete" in run.stderr, run

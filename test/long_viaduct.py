@@ -89,11 +89,12 @@ def upload(name, day, marker, legs):
 
 # ## The model
 
-histories, rejected = collections.defaultdict(list), set()
+histories, rejected, last_rejected = collections.defaultdict(list), set(), {}
 for name, day, marker, legs in sorted(loops, key=lambda loop: (loop[1], loop[0])):
     error, length = sum(leg[1] for leg in legs), sum(leg[2] for leg in legs)
     if error**2 > 400**2 * Fraction(length, 1000):
         rejected.add(name)
+        last_rejected.update((pier, day) for pier, _, _ in legs[:-1])
         continue
     height, walked = marker_height(marker, day), 0
     for pier, rise, meters in legs[:-1]:
@@ -145,9 +146,11 @@ def expected(pier):
         verdict = "watched_too_briefly"
     elif movement > 150:
         verdict = "moving"
+    # No marker is surveyed after a pier's last loop, so none is "marker_moved".
+    elif TODAY - last > 30:
+        verdict = "overdue"
     else:
-        # No marker is surveyed after a pier's last loop, so none is "marker_moved".
-        verdict = "overdue" if TODAY - last > 30 else "stable"
+        verdict = "resurvey_needed" if last < last_rejected.get(pier, last) <= TODAY else "stable"
     return {
         "id": f"P{pier}",
         "verdict": verdict,
@@ -210,5 +213,5 @@ for number, pier in enumerate(report["piers"]):
     assert pier == expected(number), (pier, expected(number))
 
 verdicts = collections.Counter(pier["verdict"] for pier in report["piers"])
-assert len(verdicts) == 5, verdicts
+assert len(verdicts) == 6, verdicts
 print(f"{len(loops)} loops in {seconds:.1f} s, {len(rejected)} rejected: {dict(verdicts)}")
