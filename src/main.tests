@@ -37,6 +37,7 @@ shared type Servers {
   revisions: List<Revision> = [
     Revision { number: 1, kind: :survey, surveyed: day(0), height: 9000 },
   ],
+  other_markers: Map<Text, List<Revision>> = Map(),  // `revisions` are BM1's
 }
 
 Servers is Peers {
@@ -73,7 +74,10 @@ Servers is Peers {
       ["GET", "revisions"] if request.query.get("marker") == "BM1" => {
         answer(json.object().put("revisions", @revisions).finish())
       }
-      ["GET", "revisions"] => answer(`{"revisions": []}`)
+      ["GET", "revisions"] => {
+        name = request.query.get("marker") else panic("a marker is asked for by name")
+        answer(json.object().put("revisions", @other_markers.get(name) else []).finish())
+      }
       else => FakeResponse { status: 404 }
     }
   }
@@ -467,6 +471,7 @@ fn monthly_loop(id: Name, month: Int, marker: Name) -> Loop {
 fn serve_monthly() {
   Peers.piers = [Pier { id: "P1", loads: [] }, Pier { id: "P2", loads: [] }]
   Peers.revisions = [Revision { number: 1, kind: :survey, surveyed: day(0), height: 10_000 }]
+  Peers.other_markers["BM2"] = Peers.revisions
   Peers.loops = List.filled_by(7, at => monthly_loop("L{at + 1}", at + 1, "BM1"))
 }
 
@@ -548,5 +553,77 @@ test "a rejected loop doesn't hold back its own marker" {
     serve_monthly()
     Peers.loops.push(closed_loop("L8", in_2026(7, 10), "P1", [("P2", 100)]))
     expect_verdicts("stable", "resurvey needed")
+  })
+}
+
+// Publishes a figure for the marker's survey on that date, under the next number.
+fn publish(marker: Str, surveyed: Date, height: Height, kind: markers.Kind = :survey) {
+  if marker == "BM1" {
+    Peers.revisions.push(Revision { number: Peers.revisions.size + 1, kind, surveyed, height })
+  } else {
+    number = Peers.other_markers[marker].size + 1
+    Peers.other_markers[marker].push(Revision { number, kind, surveyed, height })
+  }
+}
+
+test "both markers of a pier's last day count, whatever their loops are called" {
+  with_servers(() => {
+    serve_monthly()
+    publish("BM2", in_2026(7, 15), 9996)
+    Peers.loops.push(monthly_loop(Name(each("L8", "L10")), 7, "BM2"))
+    expect_verdicts("marker moved", "marker moved")
+  })
+}
+
+test "a marker counts if it was used in the recent period, and not if only before" {
+  with_servers(() => {
+    serve_monthly()
+    publish("BM2", in_2026(7, 15), 9996)
+    Peers.loops[2] = monthly_loop("L3", 3, "BM2")
+    expect_verdicts("stable", "stable")
+
+    Peers.loops[2] = monthly_loop("L3", 3, "BM1")
+    Peers.loops[3] = monthly_loop("L4", 4, "BM2")
+    expect_verdicts("marker moved", "marker moved")
+  })
+}
+
+test "a marker that moves and comes back counts at its furthest, unless that's corrected" {
+  with_servers(() => {
+    serve_monthly()
+    publish("BM1", in_2026(7, 5), each(9996, 9998.49, 10_001.51))
+    publish("BM1", in_2026(7, 15), 10_000)
+    expect_verdicts("marker moved", "marker moved")
+
+    publish("BM1", in_2026(7, 5), 10_000, :clerical)
+    expect_verdicts("stable", "stable")
+  })
+}
+
+test "a marker may move by just the limit" {
+  with_servers(() => {
+    serve_monthly()
+    publish("BM1", in_2026(7, 5), 9998.5)
+    publish("BM1", in_2026(7, 15), 10_000)
+    expect_verdicts("stable", "stable")
+  })
+}
+
+test "two markers' moves aren't added together" {
+  with_servers(() => {
+    serve_monthly()
+    Peers.loops[3] = monthly_loop("L4", 4, "BM2")
+    publish("BM1", in_2026(7, 15), 9999)
+    publish("BM2", in_2026(7, 15), 9999)
+    expect_verdicts("stable", "stable")
+  })
+}
+
+test "a marker's move that's in the readings already isn't added to them" {
+  with_servers(() => {
+    serve_monthly()
+    publish("BM1", in_2026(5, 15), 9999)
+    expect_verdicts("stable", "stable")
+    expect run_command("V1 --date 2026-07-20 --json").stdout.count(`"range_mm":1.00,`) == 2
   })
 }
