@@ -26,6 +26,13 @@ pub spec fn History.first_on(self, date: time.Date) -> Millimeters? {
   @observations.first_where(each => each.date() == date)?.sunk
 }
 
+// Whether the pier wasn't read from this observation's marker on any later day.
+pub spec fn History.is_last_from_its_marker(self, last: Observation) -> Bool {
+  every each in @observations {
+    if each.reading.marker == last.reading.marker { each.date() <= last.date() }
+  }
+}
+
 // Whether each height is its reading above the marker's height on that day, and each `sunk` is how
 // far that is below the first.
 pub spec fn History.is_measured_from(self, markers: Map<Name, Marker>) -> Bool {

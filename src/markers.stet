@@ -62,6 +62,11 @@ pub fn Marker.height_on(self, date: time.Date) -> Height? {
   in_force.height
 }
 
+// How many units apart its heights on two dates are, or none unless it has both.
+pub spec fn Marker.move_between(self, a: time.Date, b: time.Date) -> Int? {
+  ((try @height_on(b)).units - (try @height_on(a)).units).abs()
+}
+
 // Whether the marker was surveyed by both dates or by neither, for each of its surveys.
 pub spec fn Marker.has_no_survey_between(self, a: time.Date, b: time.Date) -> Bool {
   every revision in @revisions {

@@ -2,7 +2,7 @@
 part report_proofs
 
 import time { Date }
-import ./history { History, Reading }
+import ./history { History, Observation, Reading }
 import ./leveling { Loop, Tolerance }
 import ./markers { Marker, Revision, a_correction_gives_the_right_heights, have_same_heights }
 import ./screening { Pier, Rejection, SortedLoops, Surveys }
@@ -62,21 +62,44 @@ spec fn is_up_to_date(pier: PierReport, loops: [Loop], date: Date) -> Bool {
   }
 }
 
-spec fn stays_within_limit_with_marker(
+// Whether the pier's recent readings stay within the limit of each other once you add the move of
+// any marker that they came from, between the pier's last reading from it and any day up to `date`.
+spec fn stays_within_limit_with_markers(
   history: History,
   markers: Map<Name, Marker>,
   date: Date,
   criteria: Criteria,
 ) -> Bool {
-  history.observations.last() is some(last)
-    and markers.get(last.reading.marker) is some(marker)
-    and marker.height_on(date) is some(marker_height)
-    and every each in history.observations {
-      if time.days_between(each.date(), last.date()) <= criteria.steady_days {
-        (marker_height.units + last.reading.above_marker.units - each.height.units).abs()
-          <= criteria.max_movement.units
+  every last in history.observations {
+    every day: Date {
+      if is_recent(last, history, criteria)
+          and history.is_last_from_its_marker(last)
+          and last.date() <= day <= date {
+        markers.get(last.reading.marker) is some(marker)
+          and marker.move_between(last.date(), day) is some(move)
+          and has_recent_range_within(history, criteria, criteria.max_movement.units - move)
       }
     }
+  }
+}
+
+spec fn has_recent_range_within(history: History, criteria: Criteria, limit: Int) -> Bool {
+  every a in history.observations {
+    every b in history.observations {
+      if is_recent(a, history, criteria) and is_recent(b, history, criteria) {
+        a.height.units - b.height.units <= limit
+      }
+    }
+  }
+}
+
+// An observation is recent unless a later one is already a whole recent period before the last.
+spec fn is_recent(each: Observation, history: History, criteria: Criteria) -> Bool {
+  history.observations.last() is some(last) and every later in history.observations {
+    if each.date() < later.date() < last.date() {
+      time.days_between(later.date(), last.date()) < criteria.steady_days
+    }
+  }
 }
 
 // `markers` must have the marker of every loop.
@@ -138,11 +161,11 @@ pub fn build(
     if pier.assessment.verdict == :stable { is_up_to_date(pier, surveys.loops, date) }
   }
 
-  // **No sinking along with a marker.** Had a stable pier gone with its marker since its last loop,
-  // it would still be within the limit of every recent observation.
+  // **No sinking along with a marker.** A stable pier's range is still within the limit once you
+  // add any move of any marker that it was read from in the recent period.
   claim every pier in result.piers {
     if pier.assessment.verdict == :stable {
-      stays_within_limit_with_marker(pier.history, markers, date, criteria)
+      stays_within_limit_with_markers(pier.history, markers, date, criteria)
     }
   }
 
@@ -239,7 +262,7 @@ fn report_on(
   }
 
   claim if result.assessment.verdict == :stable {
-    stays_within_limit_with_marker(result.history, markers, date, criteria)
+    stays_within_limit_with_markers(result.history, markers, date, criteria)
   }
 
   history = histories[at]

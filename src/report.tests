@@ -1,4 +1,4 @@
-import ./fixtures { day }
+import ./fixtures { closed_loop, day }
 import ./leveling { Leg, Loop }
 import ./markers { Revision }
 import ./units { Height }
@@ -243,4 +243,64 @@ test "each id is counted once, and is rejected for the right reason" (drawn: [Up
   expect report.rejections.sorted_by(each => each.loop_id else "?")
     == rejections.sorted_by(each => each.loop_id else "?")
   expect report.accepted_loops == used.size and heights(report.piers[0]) == used
+}
+
+// ## Verdicts on a small viaduct
+
+// Dates are 5 days apart and heights 0.5 mm, so that ties are common, and so is every verdict.
+type Fifth = Int where 0 <= it <= 5
+type Halves = Int where 0 <= it <= 3
+type LoopNumber = Int where 0 <= it <= 5
+type Station = bm1 | bm2
+
+// A loop that finds each pier that it reads to have sunk by so much.
+data Trip { number: LoopNumber, on: Fifth, from: Station, sunk: [Halves?; 2], is_misclosed: Bool }
+
+// Each station's surveys after day 0 find it to have sunk by so much.
+data Viaduct { trips: [Trip?; 4], surveys: [[Halves?; 5]; 2] }
+
+fn below(height: Height, halves: Halves) -> Height { height - Millimeters.units(50 * halves) }
+
+fn Station.id(self) -> Name { "{@name.upper_ascii()}" }
+
+fn Trip.to_loop(self, id: Name) -> Loop {
+  var points = List<(Name?, Height)>()
+  for at, sunk in @sunk {
+    if sunk is some(halves) { points.push((piers[at].id, below(100, halves))) }
+  }
+
+  var survey = closed_loop(id, day(5 * @on), @from.id(), points)
+  if @is_misclosed { survey.legs[0].rise += 10 }
+  survey
+}
+
+// Both piers are also read on days 0 and 10, which by itself makes them stable.
+fn Viaduct.report(self, id_of: fn(LoopNumber) -> Name) -> Report {
+  first = Trip { number: 0, on: 0, from: :bm1, sunk: [0, 0], is_misclosed: false }
+  trips = [first, Trip { ..first, number: 1, on: 2 }] + @trips.filter_map(each => each)
+  var markers = Map<Name, Marker>()
+  for station in Station.all {
+    var revisions: List<Revision> = [
+      Revision { number: 0, kind: :survey, surveyed: day(0), height: 5000 },
+    ]
+    for at, sunk in @surveys[Int(station)] {
+      height = below(5000, sunk else continue)
+      revisions.push(Revision { number: at + 1, kind: :survey, surveyed: day(5 * at + 5), height })
+    }
+
+    markers[station.id()] = Marker.of(revisions) else panic("the revisions are consistent")
+  }
+
+  loops = trips.map(trip => trip.to_loop(id_of(trip.number)))
+  build(Surveys { piers, loops }, markers, day(20), 4, criteria)
+}
+
+fn verdicts(report: Report) -> List<stability.Verdict> {
+  report.piers.map(pier => pier.assessment.verdict)
+}
+
+test "renaming loops changes no verdict" (viaduct: Viaduct, prefixes: [Crew; 6]) {
+  named = verdicts(viaduct.report(number => "L{number}"))
+  expect verdicts(viaduct.report(number => "L{9 - number}")) == named
+  expect verdicts(viaduct.report(number => "{prefixes[number].name}{number}")) == named
 }
