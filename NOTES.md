@@ -1,7 +1,7 @@
 # Notes
 
 ## Open questions
-- **Which of a marker's moves count for "marker moved"?** We suppose only the net move of the last loop's marker, and of a day's loops the last is the one whose id sorts last. Say that BM1 is found to have sunk 4 mm after a pier's last day. The pier is "marker moved" if that day has L8 from BM2 and L9 from BM1, but stable if they're L9 and L10. It's stable too if a still later survey finds BM1 back where it was. Counting every marker of the recent period, at the furthest that it moved, would be the more cautious rule.
+None.
 
 ## Rules that must always hold
 1. The adjusted differences around an accepted loop add up to exactly zero, in whole units of 0.01 mm.
@@ -14,6 +14,8 @@
 8. A pier's later readings on a day never change any difference between neighbors. That's about readings once their loop is adjusted, so an error on the way back may still shift the whole loop.
 9. Two neighbors always show the same difference, with opposite signs.
 10. No pier is called stable while a rejected loop that measured it, by the report's date, is newer than its last observation. An upload that can't be read measured nothing.
+11. No pier is called stable if its range, plus the move of any marker that it was read from in the recent period, is over the limit.
+12. Renaming loops never changes a verdict, so long as the same uploads share an id.
 
 ## Other rules
 - An observation on the day of a load doesn't count, since it may have come before the load. A pier with no loads counts all of its observations.

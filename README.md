@@ -40,10 +40,12 @@ A pier gets the first of these verdicts that applies. **The defaults are this pr
 | too few surveys | `too_few_observations` | It has fewer than 6 surveys since its latest load | `--min-surveys` |
 | watched too briefly | `watched_too_briefly` | They span less than 180 days, or than the recent period's 90 | `--min-days`, `--steady-days` |
 | moving | `moving` | Its range is over 1.5 mm | `--max-movement` |
-| marker moved | `marker_moved` | Its range is over that limit once you add how far the marker of its last loop moved, up or down, from that day to the report's | |
+| marker moved | `marker_moved` | Its range is over that limit once you add the greatest move of any marker that it was read from in the recent period | |
 | survey overdue | `overdue` | Its last survey is more than 30 days old | `--max-age` |
 | resurvey needed | `resurvey_needed` | A rejected loop has a leg to it, and is dated after its last survey and no later than the report | |
 | stable | `stable` | Otherwise | |
+
+A marker's move starts from its height on the last day that the pier was read from it. It's the furthest that its corrected height has been from that, up or down, through the report's date.
 
 For "resurvey needed", it doesn't matter why the loop was rejected, and an accepted loop on the same day clears it. Different uploads with one id each count, by their own date and legs. A loop never holds back its own marker.
 

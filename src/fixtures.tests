@@ -10,15 +10,21 @@ pub fn day(number: Int) -> time.Date {
   time.Date { year: 2026, month: 1, day: 1 }.plus_days(number) else panic("that's a date")
 }
 
+// Makes the one marker, BM1, which is at height 0 until it's found to have moved by `shift`.
+pub fn bm1(shift: Height = 0, on: Int = 0) -> Map<Name, Marker> {
+  first = Revision { number: 1, kind: :survey, surveyed: day(0), height: 0 }
+  marker = Marker.of([first, Revision { ..first, number: 2, surveyed: day(on), height: shift }])
+    else panic("the surveys are consistent")
+  Map.of_pairs([(Name("BM1"), marker)])
+}
+
 // Makes the history of a pier that had sunk by each amount on each day.
 pub fn history_of(sinking: [(Int, Millimeters)]) -> History {
-  marker = Marker.of([Revision { number: 1, kind: :survey, surveyed: day(0), height: 0 }])
-    else panic("one survey is consistent")
   readings = sinking.map(((on, sunk)) => {
     Reading { date: day(on), loop_id: "L1", marker: "BM1", above_marker: -sunk }
   })
 
-  History.of(readings, Map.of_pairs([(Name("BM1"), marker)]))
+  History.of(readings, bm1())
 }
 
 // Makes a loop that reads each point at its height above the marker, and closes exactly.

@@ -33,6 +33,24 @@ pub spec fn History.is_last_from_its_marker(self, last: Observation) -> Bool {
   }
 }
 
+// Whether a marker that the pier was read from since `start` has been this many units from where it
+// was at the last such reading, on some day from then through `today`.
+pub spec fn History.has_marker_move(
+  self,
+  markers: Map<Name, Marker>,
+  start: time.Date,
+  today: time.Date,
+  move: Int,
+) -> Bool {
+  any last in @observations {
+    last.date() >= start and @is_last_from_its_marker(last) and any day: time.Date {
+      last.date() <= day <= today
+        and markers.get(last.reading.marker) is some(marker)
+        and marker.move_between(last.date(), day) == move
+    }
+  }
+}
+
 // Whether each height is its reading above the marker's height on that day, and each `sunk` is how
 // far that is below the first.
 pub spec fn History.is_measured_from(self, markers: Map<Name, Marker>) -> Bool {
@@ -118,25 +136,31 @@ pub fn History.of(readings: [Reading], markers: Map<Name, Marker>) -> History {
   History { observations }
 }
 
-// Returns how far the last observation's marker moved from then until `date`, which can't be
-// earlier.
-pub fn History.marker_shift(self, markers: Map<Name, Marker>, date: time.Date) -> Millimeters {
-  claim if @observations.last() is some(last) {
-    markers[last.reading.marker].height_on(last.date()) is some(then)
-      and markers[last.reading.marker].height_on(date) is some(now)
-      and result == now - then
-  } else {
-    result == 0
+// Of the markers that the pier was read from since `start`, returns the furthest that one has moved
+// between the pier's last reading from it and `today`. Earlier moves are in the readings already.
+pub fn History.marker_move(
+  self,
+  markers: Map<Name, Marker>,
+  start: time.Date,
+  today: time.Date,
+) -> Millimeters {
+  claim every move: Int {
+    if @has_marker_move(markers, start, today, move) { move <= result.units }
   }
 
-  // So a clerical correction alone is no shift.
-  claim if @observations.last() is some(last)
-      and markers[last.reading.marker].has_no_survey_between(last.date(), date) {
-    result == 0
+  claim result == 0 or @has_marker_move(markers, start, today, result.units)
+
+  var last_read = Map<Name, time.Date>()
+  for each in @observations {
+    if each.date() >= start { last_read[each.reading.marker] = each.date() }
   }
 
-  last = @observations.last() else return 0
-  height_of(Reading { ..last.reading, date }, markers) - height_of(last.reading, markers)
+  var furthest: Millimeters = 0
+  for name, date in last_read {
+    furthest = max(furthest, markers[name].furthest_move(date, today))
+  }
+
+  furthest
 }
 
 fn height_of(reading: Reading, markers: Map<Name, Marker>) -> Millimeters {

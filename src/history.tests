@@ -41,25 +41,25 @@ test "a correction takes away the false step that a mistyped height put in" {
   expect sinking(readings, [(:survey, 0, 509), (:clerical, 0, 500)]) == [0, 0]
 }
 
-test "a marker's shift is how far it moved after the last reading, up to the date" {
-  bm1 = marker_of([(:survey, 0, 500), (:survey, 5, 499), (:survey, 15, 496), (:survey, 25, 501)])
+test "a marker's move is the furthest that it went after the last reading from it, up to the date" {
+  bm1 = marker_of([(:survey, 0, 500), (:survey, 5, 499), (:survey, 15, 496), (:survey, 25, 503)])
   known = Map.of_pairs([(Name("BM1"), bm1), (Name("BM2"), marker_of([(:survey, 0, 900)]))])
-  from_bm1 = History.of([reading(0, "BM2", -300), reading(10, "BM1", 100)], known)
-  expect [10, 14, 15, 24, 25].map(on => from_bm1.marker_shift(known, day(on))) == [0, 0, -3, -3, 2]
+  from_bm1 = History.of([reading(0, "BM1", 100), reading(10, "BM1", 100)], known)
+  expect [10, 14, 15, 24, 25].map(on => from_bm1.marker_move(known, day(0), day(on)))
+    == [0, 0, 3, 3, 4]
 
-  // A later loop from another marker has shown where the pier is.
-  expect History.of([reading(10, "BM1", 100), reading(11, "BM2", -301)], known)
-      .marker_shift(known, day(20))
-    == 0
+  // A later loop from another marker doesn't clear it, until its own loop is before the start.
+  from_both = History.of([reading(10, "BM1", 100), reading(11, "BM2", -301)], known)
+  expect [10, 11].map(start => from_both.marker_move(known, day(start), day(20))) == [3, 0]
 }
 
-test "of two loops on the last day, only the marker of the one whose id sorts last counts" {
+test "of two loops on the last day, both markers count, whichever id sorts last" {
   bm1 = marker_of([(:survey, 0, 500), (:survey, 15, 496)])
   known = Map.of_pairs([(Name("BM1"), bm1), (Name("BM2"), marker_of([(:survey, 0, 900)]))])
-  shifts = [Name("A"), Name("Z")].map(loop_id => {
+  moves = [Name("A"), Name("Z")].map(loop_id => {
     readings = [Reading { ..reading(10, "BM1", 100), loop_id }, reading(10, "BM2", -300)]
-    History.of(readings, known).marker_shift(known, day(20))
+    History.of(readings, known).marker_move(known, day(0), day(20))
   })
 
-  expect shifts == [0, -4]
+  expect moves == [4, 4]
 }

@@ -1,7 +1,7 @@
 // Works out a reference marker's height on a date from the revisions that were published for it.
 import json { Json }
 import time
-import ./units { Height, Name }
+import ./units { Height, Millimeters, Name }
 
 // A survey measures the marker, which may really have moved since the one before. A clerical
 // correction measures nothing: it replaces the figure that was written down for a survey.
@@ -65,6 +65,30 @@ pub fn Marker.height_on(self, date: time.Date) -> Height? {
 // How many units apart its heights on two dates are, or none unless it has both.
 pub spec fn Marker.move_between(self, a: time.Date, b: time.Date) -> Int? {
   ((try @height_on(b)).units - (try @height_on(a)).units).abs()
+}
+
+// Returns the furthest that the marker has been, up or down, from its height on `start`, through
+// `end`. It must have a height on `start`.
+pub fn Marker.furthest_move(self, start: time.Date, end: time.Date) -> Millimeters {
+  claim every day: time.Date {
+    if start <= day <= end {
+      @move_between(start, day) is some(move) and move <= result.units
+    }
+  }
+
+  claim result == 0 or any day: time.Date {
+    start <= day <= end and @move_between(start, day) == result.units
+  }
+
+  from = @height_on(start) else panic("the marker has a height at the start")
+  later = @revisions.filter(revision => start < revision.surveyed <= end)
+  var furthest: Millimeters = 0
+  for _, figures in later.group_by(revision => revision.surveyed) {
+    newest = figures.max_by(revision => revision.number) else panic("a survey has a figure")
+    furthest = max(furthest, (newest.height - from).abs())
+  }
+
+  furthest
 }
 
 // Whether the marker was surveyed by both dates or by neither, for each of its surveys.

@@ -134,7 +134,7 @@ pub fn build(
         result.piers[i].history,
         pier.loads,
         screening.sort_out(surveys, markers, date, tolerance).rejected_visits_to(pier.id),
-        result.piers[i].history.marker_shift(markers, date),
+        markers,
         date,
         criteria,
       )
@@ -266,9 +266,8 @@ fn report_on(
   }
 
   history = histories[at]
-  marker_shift = history.marker_shift(markers, date)
   rejected_visits = sorted.rejected_visits_to(pier.id)
-  assessment = stability.assess(history, pier.loads, rejected_visits, marker_shift, date, criteria)
+  assessment = stability.assess(history, pier.loads, rejected_visits, markers, date, criteria)
 
   // A stable pier's last observation is on the last of the days that it was judged by.
   prove if assessment.verdict == :stable {

@@ -167,10 +167,6 @@ proof fn same_heights_give_same_report(
       screened = screening.sort_out(surveys, a, date, tolerance)
       same_heights_give_same_parts(by_a, by_b, screened, surveys, a, b)
       prove every i in 0..surveys.piers.size {
-        by_a.piers[i].history.marker_shift(a, date) == by_a.piers[i].history.marker_shift(b, date)
-      }
-
-      prove every i in 0..surveys.piers.size {
         by_a.piers[i].assessment == by_b.piers[i].assessment
       }
     }

@@ -1,7 +1,8 @@
 // Decides whether a pier has stopped moving.
 import time { Date, days_between }
 import ./history { History, Observation }
-import ./units { Millimeters }
+import ./markers { Marker }
+import ./units { Millimeters, Name }
 
 // It takes two days' observations to see any movement.
 pub type Observations = Int where it >= 2
@@ -65,6 +66,24 @@ spec fn holds_still(history: History, days: [Date], steady_days: Days, limit: In
   }
 }
 
+// Likewise, once you add the move of any marker that those readings came from, between the pier's
+// last reading from it and any day up to `today`.
+spec fn holds_still_with_markers(
+  history: History,
+  days: [Date],
+  markers: Map<Name, Marker>,
+  today: Date,
+  criteria: Criteria,
+) -> Bool {
+  any i in 0..days.size - 1 {
+    days_between(days[i], days[days.size - 1]) >= criteria.steady_days and every move: Int {
+      if history.has_marker_move(markers, days[i], today, move) {
+        is_within_limit_since(history, days[i], criteria.max_movement.units - move)
+      }
+    }
+  }
+}
+
 spec fn is_within_limit_since(history: History, start: Date, limit: Int) -> Bool {
   every a in history.observations {
     every b in history.observations {
@@ -78,7 +97,7 @@ spec fn verdict_due(
   history: History,
   days: [Date],
   rejected_visits: [Date],
-  marker_shift: Millimeters,
+  markers: Map<Name, Marker>,
   today: Date,
   criteria: Criteria,
 ) -> Verdict {
@@ -89,7 +108,7 @@ spec fn verdict_due(
     :watched_too_briefly
   } else if not holds_still(history, days, criteria.steady_days, limit) {
     :moving
-  } else if not holds_still(history, days, criteria.steady_days, limit - marker_shift.units.abs()) {
+  } else if not holds_still_with_markers(history, days, markers, today, criteria) {
     :marker_moved
   } else if days_between(days[days.size - 1], today) > criteria.max_age {
     :overdue
@@ -101,13 +120,12 @@ spec fn verdict_due(
 }
 
 // `rejected_visits` are the dates of the rejected loops that went to the pier.
-// `marker_shift` is how far the marker of the last observation has since been found to have moved.
-// The pier may have gone with it, which no observation shows yet.
+// `markers` must have the marker of every observation.
 pub fn assess(
   history: History,
   loads: [Date],
   rejected_visits: [Date],
-  marker_shift: Millimeters,
+  markers: Map<Name, Marker>,
   today: Date,
   criteria: Criteria,
 ) -> Assessment {
@@ -122,21 +140,25 @@ pub fn assess(
       and days_between(days[days.size - 1], today) <= criteria.max_age
   }
 
-  // **Not moving.** No two of a stable pier's recent observations are far apart, even with the
-  // marker's shift added.
+  // **Not moving.** No two of a stable pier's recent observations are far apart, even with a
+  // marker's move added.
   claim if result.verdict == :stable {
     every a in history.observations {
       every b in history.observations {
         if days_between(a.date(), days[days.size - 1]) <= criteria.steady_days
             and days_between(b.date(), days[days.size - 1]) <= criteria.steady_days {
-          a.sunk - b.sunk + marker_shift.abs() <= criteria.max_movement
+          a.sunk - b.sunk <= criteria.max_movement and every move: Int {
+            if history.has_marker_move(markers, result.recent[0].date(), today, move) {
+              a.sunk.units - b.sunk.units + move <= criteria.max_movement.units
+            }
+          }
         }
       }
     }
   }
 
   // **The right verdict.** So a pier that meets every criterion is called stable.
-  claim result.verdict == verdict_due(history, days, rejected_visits, marker_shift, today, criteria)
+  claim result.verdict == verdict_due(history, days, rejected_visits, markers, today, criteria)
 
   days_observed = days_since_loads(history, loads)
   start = start_of_recent(days_observed, criteria.steady_days) else return Assessment {
@@ -148,15 +170,16 @@ pub fn assess(
 
   recent = history.observations.filter(each => each.date() >= start)
   movement = movement_among(recent)
-  verdict = judge(days_observed, movement, rejected_visits, marker_shift, today, criteria)
+  marker_move = history.marker_move(markers, start, today)
+  verdict = judge(days_observed, movement, marker_move, rejected_visits, today, criteria)
   Assessment { verdict, days_observed, recent, movement }
 }
 
 fn judge(
   days: [Date],
   movement: Millimeters,
+  marker_move: Millimeters,
   rejected_visits: [Date],
-  marker_shift: Millimeters,
   today: Date,
   criteria: Criteria,
 ) -> Verdict {
@@ -168,7 +191,9 @@ fn judge(
   }
 
   if movement > criteria.max_movement { return :moving }
-  if movement + marker_shift.abs() > criteria.max_movement { return :marker_moved }
+
+  // The pier may have gone with a marker, which no observation shows yet.
+  if movement + marker_move > criteria.max_movement { return :marker_moved }
   if days_between(last, today) > criteria.max_age { return :overdue }
   if rejected_visits.any(visit => last < visit <= today) { return :resurvey_needed }
   :stable

@@ -1,4 +1,4 @@
-import ./fixtures { day, history_of }
+import ./fixtures { bm1, day, history_of }
 
 const criteria = Criteria {
   min_observations: 3,
@@ -14,7 +14,15 @@ fn verdict(
   today: Int,
   shift: Millimeters = 0,
 ) -> Verdict {
-  assess(history_of(sinking), loads.map(load => day(load)), [], shift, day(today), criteria).verdict
+  markers = bm1(shift, today)
+  assess(
+    history_of(sinking),
+    loads.map(load => day(load)),
+    [],
+    markers,
+    day(today),
+    criteria,
+  ).verdict
 }
 
 const settled: List<(Int, Millimeters)> = [(1, 0), (4, 8), (7, 9)]
@@ -59,8 +67,8 @@ test "a gap in the surveys doesn't hide movement" {
 
 test "a recent period of no days still reaches back to the survey before the last" {
   at_once = Criteria { ..criteria, steady_days: 0 }
-  expect assess(history_of(settled), [], [], 0, day(9), at_once).verdict == :stable
-  expect assess(history_of([(1, 0), (4, 8), (7, 9.01)]), [], [], 0, day(9), at_once).verdict
+  expect assess(history_of(settled), [], [], bm1(), day(9), at_once).verdict == :stable
+  expect assess(history_of([(1, 0), (4, 8), (7, 9.01)]), [], [], bm1(), day(9), at_once).verdict
     == :moving
 }
 

@@ -31,12 +31,16 @@ def date(day):
 loads = [[0, rng.randrange(TODAY)] for _ in range(PIERS)]
 sections = range(PIERS // PIERS_PER_LOOP)
 
-# Each marker's true height from the day of each survey. Every tenth marker sinks.
+# Each marker's true height from the day of each survey. Every tenth marker sinks. Every ninth
+# moves a little after the last loops, comes back, and then sinks after the report.
 surveys = [{0: 500_000 + n, 350: 500_000 + n - (300 if n % 10 == 0 else 0)} for n in range(len(sections) + 1)]
+for heights in surveys[::9]:
+    settled = heights[350]
+    heights.update({TODAY - 3: settled + rng.randrange(-160, 160), TODAY - 1: settled, TODAY + 1: settled - 900})
 
 
 def marker_height(marker, day):
-    return surveys[marker][350 if day >= 350 else 0]
+    return surveys[marker][max(surveyed for surveyed in surveys[marker] if surveyed <= day)]
 
 
 def pier_height(pier, day):
@@ -90,6 +94,7 @@ def upload(name, day, marker, legs):
 # ## The model
 
 histories, rejected, last_rejected = collections.defaultdict(list), set(), {}
+last_read = collections.defaultdict(dict)  # by pier, and then by marker
 for name, day, marker, legs in sorted(loops, key=lambda loop: (loop[1], loop[0])):
     error, length = sum(leg[1] for leg in legs), sum(leg[2] for leg in legs)
     if error**2 > 400**2 * Fraction(length, 1000):
@@ -100,6 +105,7 @@ for name, day, marker, legs in sorted(loops, key=lambda loop: (loop[1], loop[0])
     for pier, rise, meters in legs[:-1]:
         height, walked = height + rise, walked + meters
         histories[pier].append((day, height - math.floor(Fraction(error * walked, length) + Fraction(1, 2))))
+        last_read[pier][marker] = day
 
 # Each day's first reading: by loop id, and then along the loop.
 firsts = {
@@ -132,6 +138,15 @@ def rate(points):
     return nearest(-30 * slope) / 100
 
 
+def marker_move(pier, start):
+    return max(
+        abs(marker_height(marker, day) - marker_height(marker, read))
+        for marker, read in last_read[pier].items()
+        if read >= start
+        for day in range(read, TODAY + 1)
+    )
+
+
 def expected(pier):
     history = histories[pier]
     since = [(day, height) for day, height in history if day > max(loads[pier])]
@@ -146,7 +161,8 @@ def expected(pier):
         verdict = "watched_too_briefly"
     elif movement > 150:
         verdict = "moving"
-    # No marker is surveyed after a pier's last loop, so none is "marker_moved".
+    elif movement + marker_move(pier, start) > 150:
+        verdict = "marker_moved"
     elif TODAY - last > 30:
         verdict = "overdue"
     else:
@@ -213,5 +229,5 @@ for number, pier in enumerate(report["piers"]):
     assert pier == expected(number), (pier, expected(number))
 
 verdicts = collections.Counter(pier["verdict"] for pier in report["piers"])
-assert len(verdicts) == 6, verdicts
+assert len(verdicts) == 7, verdicts
 print(f"{len(loops)} loops in {seconds:.1f} s, {len(rejected)} rejected: {dict(verdicts)}")
