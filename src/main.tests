@@ -627,3 +627,37 @@ test "a marker's move that's in the readings already isn't added to them" {
     expect run_command("V1 --date 2026-07-20 --json").stdout.count(`"range_mm":1.00,`) == 2
   })
 }
+
+// P1 sinks by 1 mm a month. M1 to M7 measure P2 only from P1, and find no change.
+fn serve_p1_as_marker() {
+  serve_monthly()
+  Peers.other_markers["P1"] = [
+    Revision { number: 1, kind: :survey, surveyed: day(0), height: 10_500 },
+  ]
+  Peers.loops = []
+  for month in 1..=7 {
+    p1 = units.Millimeters.units((501 - month) * 100)
+    Peers.loops.push(closed_loop("L{month}", in_2026(month, 1), "BM1", [("P1", p1)]))
+    Peers.loops.push(closed_loop("M{month}", in_2026(month, 1), "P1", [("P2", 100)]))
+  }
+}
+
+test "a pier that's measured only from another pier isn't stable, and they have no difference" {
+  with_servers(() => {
+    serve_p1_as_marker()
+    report = """
+      0 of 2 piers stable on 2026-07-20. Loops: 7 accepted, 7 rejected.
+      Figures are in mm, and sinking is positive.
+
+      Pier  Verdict          Last load  Surveys  Last survey  Sunk  Range  Per 30d  Vs prev  Vs next
+      P1    moving           -                7  2026-07-01   6.00   3.00     0.99        -        -
+      P2    too few surveys  -                0  -               -      -        -        -        -
+
+      Rejected loops:
+
+      """
+    rejections = List.filled_by(7, at => "M{at + 1}  its marker P1 is one of the piers\n")
+    expect run_command("V1 --date 2026-07-20")
+      == CommandResult { exit_code: 1, stdout: report + rejections.join("") }
+  })
+}
