@@ -56,6 +56,12 @@ spec fn measures(survey: Loop, pier: Name, tolerance: Tolerance) -> Bool {
   leveling.closes(survey, tolerance) and survey.visits(pier)
 }
 
+spec fn has_no_reading_from(history: History, piers: [Pier]) -> Bool {
+  every each in history.observations {
+    every pier in piers { each.reading.marker != pier.id }
+  }
+}
+
 spec fn is_up_to_date(pier: PierReport, loops: [Loop], date: Date) -> Bool {
   pier.history.observations.last() is some(last) and every survey in loops {
     if survey.date <= date and survey.visits(pier.id) { survey.date <= last.date() }
@@ -116,6 +122,9 @@ pub fn build(
     surveys.give_readings(pier.history.readings(), pier.id, markers, date, tolerance)
       and pier.history.is_measured_from(markers)
   }
+
+  // **No pier is a reference.** No height in the report rests on one of the piers holding still.
+  claim every pier in result.piers { has_no_reading_from(pier.history, surveys.piers) }
 
   // **No loop goes missing.** Every other upload is listed as rejected, and no accepted one is.
   claim every survey in surveys.loops {
