@@ -16,6 +16,7 @@ None.
 10. No pier is called stable while a rejected loop that measured it, by the report's date, is newer than its last observation. An upload that can't be read measured nothing.
 11. No pier is called stable if its range, plus the move of any marker that it was read from in the recent period, is over the limit.
 12. Renaming loops never changes a verdict, so long as the same uploads share an id.
+13. No pier serves as a marker: a loop from one is never used.
 
 ## Other rules
 - An observation on the day of a load doesn't count, since it may have come before the load. A pier with no loads counts all of its observations.
@@ -29,7 +30,7 @@ None.
 - A loop that's uploaded twice is used once. If different loops have one id, all of them are rejected, even if only one of them can be read.
 - Names are compared exactly. A named point that's neither a pier nor any loop's marker is ignored, and listed in the report.
 - A name can't be read if it has a garbled character: U+FFFD, or half a surrogate pair. A loop with such a name in it is rejected, and if it's a pier's id or a page's `next`, there's no report.
-- A loop doesn't observe its own marker, even if that's a pier.
+- A loop is only said to have a pier for its marker if there's no other reason to reject it. So the marker server is asked for that pier too.
 - There's no report if the viaduct has no piers or lists one twice, or if a marker has two revisions with one number or a correction to a survey that isn't listed.
 - `--date` uses all the corrections and loads that are known today, so it doesn't reproduce a report that was printed on that date.
 - A call has 30 s, and is tried up to three times if it's lost or the server is busy.

@@ -51,7 +51,7 @@ For "resurvey needed", it doesn't matter why the loop was rejected, and an accep
 
 **Before you act on "stable", look for uploads that can't be read.** One of those holds back no pier by itself, whatever it measured. A verdict also trusts the markers' published heights, even if the loops show a marker sinking.
 
-A loop may miss its starting height by 4 mm times the square root of its length in km (`--tolerance`). That error is taken out of its legs in proportion to their lengths.
+A loop may miss its starting height by 4 mm times the square root of its length in km (`--tolerance`). That error is taken out of its legs in proportion to their lengths. A loop is rejected if its marker is one of the viaduct's piers, since a pier is what's being tested.
 
 ## What the servers send
 Each answer is JSON, of up to 16 MiB, and demo/ has samples. Heights are in mm, with at most two places, and within 10 km of zero.

@@ -553,6 +553,10 @@ test "a rejected loop doesn't hold back its own marker" {
     serve_monthly()
     Peers.loops.push(closed_loop("L8", in_2026(7, 10), "P1", [("P2", 100)]))
     expect_verdicts("stable", "resurvey needed")
+
+    // It's still rejected once P1 has a height, since P1 is a pier.
+    Peers.other_markers["P1"] = Peers.revisions
+    expect_verdicts("stable", "resurvey needed")
   })
 }
 

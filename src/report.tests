@@ -91,13 +91,14 @@ test "a loop may pass another loop's marker, which isn't an unknown point" {
   expect report_of([passing, from_bm2]).unknown_points.is_empty()
 }
 
-test "a pier isn't observed by a loop that uses it as the marker" {
+test "no pier is observed by a loop that uses one as the marker" {
   legs: List<Leg> = [
     Leg { to: "P2", rise: 50, length: 33 },
     Leg { to: "P1", rise: -50, length: 33 },
   ]
   report = report_of([Loop { id: "L1", date: day(0), marker: "P1", legs }])
-  expect heights(report.piers[0]).is_empty() and heights(report.piers[1]) == [5050]
+  expect report.piers.all(pier => heights(pier).is_empty())
+  expect report.rejections == [Rejection { loop_id: "L1", reason: :marker_is_a_pier("P1") }]
 }
 
 // P1 and P2 are measured from each of BM1's two surveys, and once from BM2.
@@ -195,11 +196,17 @@ test "differences match a model that has only each day's first reading" (drawn: 
 type Flaw = sound | misclosed | open_ended | too_early | too_late | unreadable
 
 // There are few ids and heights, so uploads often share an id, and some of those are the same.
-data Upload { crew: Crew, flaw: Flaw, is_higher: Bool }
+data Upload { crew: Crew, flaw: Flaw, is_higher: Bool, is_from_a_pier: Bool }
+
+fn Upload.marker(self) -> Name {
+  if @is_from_a_pier { "P2" } else { "BM1" }
+}
 
 fn Upload.to_loop(self) -> Loop {
   rise: Height = if @is_higher { 101 } else { 100 }
   var survey = round("{@crew.name}", 20, [rise, 50, -50 - rise])
+  survey.marker = @marker()
+  survey.legs[2].to = @marker()
   match @flaw {
     :sound | :unreadable => {}
     :misclosed => survey.legs[2].rise += 10
@@ -211,12 +218,13 @@ fn Upload.to_loop(self) -> Loop {
   survey
 }
 
-table reason_for(flaw: Flaw) -> screening.Reason? {
-  :sound or :unreadable => none
-  :misclosed            => :faulty(:misclosed(10, 3.46))
-  :open_ended           => :faulty(:not_a_loop)
-  :too_early            => :no_marker_height("BM1")
-  :too_late             => :after_report_date
+table reason_for(flaw: Flaw, marker: Str) -> screening.Reason? {
+  :sound or :unreadable | "P2" => :marker_is_a_pier("P2")
+  :sound or :unreadable | _    => none
+  :misclosed            | _    => :faulty(:misclosed(10, 3.46))
+  :open_ended           | _    => :faulty(:not_a_loop)
+  :too_early            | _    => :no_marker_height(Name(marker))
+  :too_late             | _    => :after_report_date
 }
 
 test "each id is counted once, and is rejected for the right reason" (drawn: [Upload?; 5]) {
@@ -233,7 +241,7 @@ test "each id is counted once, and is rejected for the right reason" (drawn: [Up
     upload = with_id.first_where(each => each.flaw != :unreadable) else continue
     if with_id.any(other => other != upload) {
       rejections.push(Rejection { loop_id: "{crew.name}", reason: :conflicting_uploads })
-    } else if reason_for(upload.flaw) is some(reason) {
+    } else if reason_for(upload.flaw, upload.marker()) is some(reason) {
       rejections.push(Rejection { loop_id: "{crew.name}", reason })
     } else {
       used.push(if upload.is_higher { 5101 } else { 5100 })
@@ -251,13 +259,13 @@ test "each id is counted once, and is rejected for the right reason" (drawn: [Up
 type Fifth = Int where 0 <= it <= 5
 type Halves = Int where 0 <= it <= 3
 type LoopNumber = Int where 0 <= it <= 5
-type Station = bm1 | bm2
+type Station = bm1 | bm2 | p1
 
 // A loop that finds each pier that it reads to have sunk by so much.
 data Trip { number: LoopNumber, on: Fifth, from: Station, sunk: [Halves?; 2], is_misclosed: Bool }
 
 // Each station's surveys after day 0 find it to have sunk by so much.
-data Viaduct { trips: [Trip?; 4], surveys: [[Halves?; 5]; 2] }
+data Viaduct { trips: [Trip?; 4], surveys: [[Halves?; 5]; 3] }
 
 fn below(height: Height, halves: Halves) -> Height { height - Millimeters.units(50 * halves) }
 

@@ -20,6 +20,7 @@ pub type Reason =
   | conflicting_uploads
   | after_report_date
   | no_marker_height(marker: Name)
+  | marker_is_a_pier(marker: Name)
   | faulty(Fault)
 
 pub data Rejection { loop_id: Name?, reason: Reason }
@@ -55,6 +56,7 @@ pub spec fn Surveys.accepts(
     and leveling.closes(survey, tolerance)
     and markers.get(survey.marker) is some(marker)
     and marker.height_on(survey.date) is not none
+    and every pier in @piers { pier.id != survey.marker }
 }
 
 // A reading whose height has no limit, so that a claim can work one out.
@@ -132,6 +134,7 @@ pub fn sort_out(
   }
 
   unreadable_ids = Set.of(surveys.unreadable.filter_map(each => each.loop_id))
+  pier_ids = Set.of(surveys.piers.map(pier => pier.id))
   var sorted = SortedLoops {}
   by_id = surveys.loops.group_by(survey => survey.id)
   for loop_id, uploads in by_id {
@@ -162,13 +165,15 @@ pub fn sort_out(
     prove every survey in surveys.loops {
       if survey.id == loop_id {
         surveys.accepts(survey, markers, date, tolerance)
-          == are_usable(uploads, unreadable_ids, markers, date, tolerance)
+          == are_usable(uploads, unreadable_ids, pier_ids, markers, date, tolerance)
       }
     } by {
-      uploads_stand_for_their_id(surveys, survey, uploads, unreadable_ids, markers, date, tolerance)
+      uploads_stand_for_their_id(
+        surveys, survey, uploads, unreadable_ids, pier_ids, markers, date, tolerance,
+      )
     }
 
-    points = accept(uploads, unreadable_ids, markers, date, tolerance) catch reason {
+    points = accept(uploads, unreadable_ids, pier_ids, markers, date, tolerance) catch reason {
       sorted.rejections.push(Rejection { loop_id, reason })
       sorted.add_rejected_visits(uploads)
       continue
@@ -217,6 +222,7 @@ fn SortedLoops.add_rejected_visits(edit self, uploads: [Loop]) {
 fn accept(
   uploads: [Loop],
   unreadable_ids: Set<Name>,
+  pier_ids: Set<Name>,
   markers: Map<Name, Marker>,
   date: Date,
   tolerance: Tolerance,
@@ -226,7 +232,7 @@ fn accept(
     every upload in uploads { leveling.closes(upload, tolerance) }
   }
 
-  claim succeeds == are_usable(uploads, unreadable_ids, markers, date, tolerance)
+  claim succeeds == are_usable(uploads, unreadable_ids, pier_ids, markers, date, tolerance)
   claim if succeeds { are_readings_of(result, uploads[0], uploads[0].legs.size) }
 
   survey = uploads[0]
@@ -239,6 +245,9 @@ fn accept(
   if markers[survey.marker].height_on(survey.date) is none {
     fail Reason.no_marker_height(survey.marker)
   }
+
+  // A pier is what's being tested, so it can't be the reference.
+  if pier_ids.has(survey.marker) { fail Reason.marker_is_a_pier(survey.marker) }
 
   readings_along(survey, rises)
 }
@@ -257,8 +266,6 @@ fn readings_along(survey: Loop, rises: [Millimeters]) -> List<(Name, Reading)> {
     invariant are_readings_of(points, survey, at)
 
     above_marker += rises[at]
-
-    // A pier that serves as the loop's marker isn't observed by it, and would never seem to move.
     if leg.to is some(point) and point != survey.marker {
       reading = Reading {
         date: survey.date,

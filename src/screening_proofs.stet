@@ -5,6 +5,7 @@ part of screening
 spec fn are_usable(
   uploads: [Loop],
   unreadable_ids: Set<Name>,
+  pier_ids: Set<Name>,
   markers: Map<Name, Marker>,
   date: Date,
   tolerance: Tolerance,
@@ -17,6 +18,7 @@ spec fn are_usable(
     and leveling.closes(survey, tolerance)
     and markers.get(survey.marker) is some(marker)
     and marker.height_on(survey.date) is not none
+    and not pier_ids.has(survey.marker)
 }
 
 proof fn uploads_stand_for_their_id(
@@ -24,6 +26,7 @@ proof fn uploads_stand_for_their_id(
   survey: Loop,
   uploads: [Loop],
   unreadable_ids: Set<Name>,
+  pier_ids: Set<Name>,
   markers: Map<Name, Marker>,
   date: Date,
   tolerance: Tolerance,
@@ -31,8 +34,9 @@ proof fn uploads_stand_for_their_id(
   require surveys.loops.has(survey)
   require uploads == surveys.loops.filter(other => other.id == survey.id)
   require unreadable_ids.has(survey.id) == surveys.unreadable.any(each => each.loop_id == survey.id)
+  require pier_ids.has(survey.marker) == surveys.piers.any(pier => pier.id == survey.marker)
   claim surveys.accepts(survey, markers, date, tolerance)
-    == are_usable(uploads, unreadable_ids, markers, date, tolerance)
+    == are_usable(uploads, unreadable_ids, pier_ids, markers, date, tolerance)
 }
 
 spec fn readings_at(points: [(Name, Reading)], point: Name) -> [Reading] {
@@ -70,18 +74,21 @@ proof fn adding_a_loop(before: [Reading], added: [Reading], survey: Loop, point:
 proof fn accepts_alike(
   uploads: [Loop],
   unreadable_ids: Set<Name>,
+  pier_ids: Set<Name>,
   a: Map<Name, Marker>,
   b: Map<Name, Marker>,
   date: Date,
   tolerance: Tolerance,
 ) {
   require have_same_heights(a, b) and uploads.size > 0
-  claim if accept(uploads, unreadable_ids, a, date, tolerance) returns points {
-    accept(uploads, unreadable_ids, b, date, tolerance) returns others and identical(points, others)
+  claim if accept(uploads, unreadable_ids, pier_ids, a, date, tolerance) returns points {
+    accept(uploads, unreadable_ids, pier_ids, b, date, tolerance) returns others
+      and identical(points, others)
   }
 
-  claim if accept(uploads, unreadable_ids, a, date, tolerance) fails reason {
-    accept(uploads, unreadable_ids, b, date, tolerance) fails other and identical(reason, other)
+  claim if accept(uploads, unreadable_ids, pier_ids, a, date, tolerance) fails reason {
+    accept(uploads, unreadable_ids, pier_ids, b, date, tolerance) fails other
+      and identical(reason, other)
   }
 }
 
@@ -105,22 +112,28 @@ proof fn passes_agree(
 
   prove every uploads: List<Loop> {
     every ids: Set<Name> {
-      if uploads.size > 0 and accept(uploads, ids, a, date, tolerance) returns points {
-        accept(uploads, ids, b, date, tolerance) returns others and identical(points, others)
+      every pier_ids: Set<Name> {
+        if uploads.size > 0 and accept(uploads, ids, pier_ids, a, date, tolerance) returns points {
+          accept(uploads, ids, pier_ids, b, date, tolerance) returns others
+            and identical(points, others)
+        }
       }
     }
   } by {
-    accepts_alike(uploads, ids, a, b, date, tolerance)
+    accepts_alike(uploads, ids, pier_ids, a, b, date, tolerance)
   }
 
   prove every uploads: List<Loop> {
     every ids: Set<Name> {
-      if uploads.size > 0 and accept(uploads, ids, a, date, tolerance) fails reason {
-        accept(uploads, ids, b, date, tolerance) fails other and identical(reason, other)
+      every pier_ids: Set<Name> {
+        if uploads.size > 0 and accept(uploads, ids, pier_ids, a, date, tolerance) fails reason {
+          accept(uploads, ids, pier_ids, b, date, tolerance) fails other
+            and identical(reason, other)
+        }
       }
     }
   } by {
-    accepts_alike(uploads, ids, a, b, date, tolerance)
+    accepts_alike(uploads, ids, pier_ids, a, b, date, tolerance)
   }
 
   if passes > 0 { passes_agree(surveys, a, b, date, tolerance, passes - 1) }

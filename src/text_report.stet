@@ -102,6 +102,7 @@ pub fn explain(reason: Reason) -> Text {
     :conflicting_uploads => "different loops were uploaded with this id"
     :after_report_date => "is dated after the report"
     :no_marker_height(marker) => "marker {marker} has no published height for that date"
+    :marker_is_a_pier(marker) => "its marker {marker} is one of the piers"
     :faulty(:not_a_loop) => "doesn't go out and back to its marker"
     :faulty(:misclosed(error, allowed)) =>
       "misses its starting height by {error} mm, and {allowed} mm is allowed"
