@@ -38,6 +38,7 @@ shared type Servers {
     Revision { number: 1, kind: :survey, surveyed: day(0), height: 9000 },
   ],
   other_markers: Map<Text, List<Revision>> = Map(),  // `revisions` are BM1's
+  bad_answers: Map<Text, FakeResponse> = Map(),      // by marker
 }
 
 Servers is Peers {
@@ -76,6 +77,7 @@ Servers is Peers {
       }
       ["GET", "revisions"] => {
         name = request.query.get("marker") else panic("a marker is asked for by name")
+        if @bad_answers.get(name) is some(bad) { return bad }
         answer(json.object().put("revisions", @other_markers.get(name) else []).finish())
       }
       else => FakeResponse { status: 404 }
@@ -663,5 +665,22 @@ test "a pier that's measured only from another pier isn't stable, and they have 
     rejections = List.filled_by(7, at => "M{at + 1}  its marker P1 is one of the piers\n")
     expect run_command("V1 --date 2026-07-20")
       == CommandResult { exit_code: 1, stdout: report + rejections.join("") }
+  })
+}
+
+test "a failure at the marker server names the marker and the cause" {
+  with_servers(() => {
+    serve_monthly()
+    Peers.loops[3] = monthly_loop("L4", 4, "BM2")
+    no_kind = `{"revisions": [{"number": 1, "surveyed": "2026-01-01", "height_mm": 10000}]}`
+    (bad, cause) = each(
+      (FakeResponse { status: 404 }, "404"),
+      (answer("<html>"), "JSON"),
+      (answer(no_kind), "kind"),
+    )
+    Peers.bad_answers["BM2"] = bad
+    run = run_command("V1 --date 2026-07-20")
+    expect (run.exit_code, run.stdout) == (3, "")
+    expect run.stderr.contains("BM2") and run.stderr.contains(cause)
   })
 }
