@@ -38,7 +38,7 @@ shared type Servers {
     Revision { number: 1, kind: :survey, surveyed: day(0), height: 9000 },
   ],
   other_markers: Map<Text, List<Revision>> = Map(),  // `revisions` are BM1's
-  bad_answers: Map<Text, FakeResponse> = Map(),      // by marker
+  marker_answers: Map<Text, FakeResponse> = Map(),   // by marker
 }
 
 Servers is Peers {
@@ -77,7 +77,7 @@ Servers is Peers {
       }
       ["GET", "revisions"] => {
         name = request.query.get("marker") else panic("a marker is asked for by name")
-        if @bad_answers.get(name) is some(bad) { return bad }
+        if @marker_answers.get(name) is some(sent) { return sent }
         answer(json.object().put("revisions", @other_markers.get(name) else []).finish())
       }
       else => FakeResponse { status: 404 }
@@ -678,9 +678,46 @@ test "a failure at the marker server names the marker and the cause" {
       (answer("<html>"), "JSON"),
       (answer(no_kind), "kind"),
     )
-    Peers.bad_answers["BM2"] = bad
+    Peers.marker_answers["BM2"] = bad
     run = run_command("V1 --date 2026-07-20")
     expect (run.exit_code, run.stdout) == (3, "")
     expect run.stderr.contains("BM2") and run.stderr.contains(cause)
+  })
+}
+
+// ## Whichever marker fails, and however
+
+const stray_correction =
+  `{"revisions": [{"number": 1, "kind": "clerical", "surveyed": "2026-01-01", "height_mm": 1}]}`
+
+// Each way that an answer can be bad, and some words of its cause.
+const marker_failures: List<(FakeResponse, Text)> = [
+  (FakeResponse { status: 401 }, "401"),
+  (FakeResponse { status: 503 }, "503"),
+  (FakeResponse { status: 302 }, "302"),
+  (FakeResponse { status: 0 }, "connection"),
+  (FakeResponse { delay_ms: 60_000 }, "time"),
+  (answer(`{"revisions": [`), "JSON"),
+  (answer(`{"revisions": [7]}`), "revisions[0]"),
+  (answer(stray_correction), "a correction to a survey that isn't listed"),
+]
+
+// There are more markers than are fetched at once, and the others are slow, so some are canceled.
+// Only rejected loops name them.
+test "the marker that's named is one that failed" {
+  with_servers(() => {
+    names: List<Text> = ["水准点 1"] + List.filled_by(11, at => "M{at + 10}") + ["B".repeat(500)]
+    for name in names {
+      Peers.loops.push(Loop { ..round(420, 0), id: "from {name}", marker: name })
+      Peers.marker_answers[name] = FakeResponse { body: `{"revisions": []}`, delay_ms: 20_000 }
+    }
+
+    failed = names[each(0, 5, 12)]
+    (bad, cause) = marker_failures[each(0..marker_failures.size)]
+    Peers.marker_answers[failed] = bad
+    run = run_command("V1")
+    message = run.stderr.lines().last() else panic("it says why")
+    expect (run.exit_code, run.stdout) == (3, "")
+    expect names.filter(name => message.contains(name)) == [failed] and message.contains(cause)
   })
 }
