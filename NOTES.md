@@ -33,4 +33,5 @@ None.
 - A loop is only said to have a pier for its marker if there's no other reason to reject it. So the marker server is asked for that pier too.
 - There's no report if the viaduct has no piers or lists one twice, or if a marker has two revisions with one number or a correction to a survey that isn't listed.
 - `--date` uses all the corrections and loads that are known today, so it doesn't reproduce a report that was printed on that date.
+- If a marker's revisions can't be fetched or read, the message names the marker and the cause. If several fail, it names one of them.
 - A call has 30 s, and is tried up to three times if it's lost or the server is busy.

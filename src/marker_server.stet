@@ -27,8 +27,11 @@ fn MarkerServer.marker(self, name: Name) -> Marker {
     any web.Client.get_json<RevisionList>(_, _) returned sent { result.revisions == sent.revisions }
   }
 
-  revisions = @api.get_json<RevisionList>("/revisions?marker={name}").revisions
-  Marker.of(revisions) else fail error.other(
+  list = @api.get_json<RevisionList>("/revisions?marker={name}") catch e {
+    fail error.with_context(e, "marker {name}")
+  }
+
+  Marker.of(list.revisions) else fail error.other(
     "marker {name} has two revisions with one number, or a correction to a survey that isn't listed"
   )
 }
