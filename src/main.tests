@@ -685,6 +685,24 @@ test "a failure at the marker server names the marker and the cause" {
   })
 }
 
+test "the summary writes a thousand piers without a comma" {
+  with_servers(() => {
+    serve_monthly()
+    Peers.piers = List.filled_by(1000, at => Pier { id: "P{at + 1}", loads: [] })
+    points: List<(Name?, Height)> = Peers.piers.map(pier => (pier.id, 500))
+    Peers.loops = Peers.loops.map(survey => closed_loop(survey.id, survey.date, "BM1", points))
+    expect run_command("V1 --date 2026-07-20").stdout.lines()[0]
+      == "1000 of 1000 piers stable on 2026-07-20. Loops: 7 accepted, 0 rejected."
+  })
+}
+
+test "the summary of one pier is in the singular" {
+  with_servers(() => {
+    Peers.piers.truncate(1)
+    expect run_command("V1").stdout.starts_with("1 of 1 pier stable on ")
+  })
+}
+
 // ## Whichever marker fails, and however
 
 const stray_correction =
