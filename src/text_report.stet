@@ -7,7 +7,8 @@ import ./stability { Verdict }
 import ./units { Millimeters }
 
 pub fn summary(report: Report) -> Text {
-  var text = "{report.stable_piers()} of {report.piers.size.with_noun("pier", "piers")} stable on "
+  noun = if report.piers.size == 1 { "pier" } else { "piers" }
+  var text = "{report.stable_piers()} of {report.piers.size} {noun} stable on "
   text += "{report.date}. Loops: {report.accepted_loops} accepted, {report.rejections.size} rejected.\n"
   text += "Figures are in mm, and sinking is positive.\n\n"
   text += pier_table(report.piers)
