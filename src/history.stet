@@ -42,6 +42,7 @@ pub spec fn History.has_marker_move(
   today: time.Date,
   move: Int,
 ) -> Bool {
+  opaque
   any last in @observations {
     last.date() >= start and @is_last_from_its_marker(last) and any day: time.Date {
       last.date() <= day <= today
@@ -148,15 +149,47 @@ pub fn History.marker_move(
     if @has_marker_move(markers, start, today, move) { move <= result.units }
   }
 
+  claim result >= 0
   claim result == 0 or @has_marker_move(markers, start, today, result.units)
 
   var last_read = Map<Name, time.Date>()
-  for each in @observations {
+  for at, each in @observations {
+    invariant every name, date in last_read {
+      date >= start and any i in 0..at {
+        @observations[i].reading.marker == name and @observations[i].date() == date
+      }
+    }
+
+    invariant every i in 0..at {
+      if @observations[i].date() >= start {
+        last_read.get(@observations[i].reading.marker) is some(date)
+          and @observations[i].date() <= date
+      }
+    }
+
     if each.date() >= start { last_read[each.reading.marker] = each.date() }
+  }
+
+  prove every last in @observations {
+    if last.date() >= start {
+      @is_last_from_its_marker(last) == (last_read.get(last.reading.marker) == last.date())
+    }
   }
 
   var furthest: Millimeters = 0
   for name, date in last_read {
+    invariant furthest >= 0
+    invariant furthest == 0 or @has_marker_move(markers, start, today, furthest.units)
+    invariant every done, read_on in last_read {
+      every day: time.Date {
+        if not _rest.has(done) and read_on <= day <= today {
+          markers.get(done) is some(marker)
+            and marker.move_between(read_on, day) is some(move)
+            and move <= furthest.units
+        }
+      }
+    }
+
     furthest = max(furthest, markers[name].furthest_move(date, today))
   }
 

@@ -18,6 +18,7 @@ pub Loop is Json
 
 // Whether a leg goes to the point. A loop doesn't measure its own marker.
 pub spec fn Loop.visits(self, point: Name) -> Bool {
+  opaque
   point != @marker and any leg in @legs { leg.to == point }
 }
 

@@ -76,19 +76,50 @@ pub fn Marker.furthest_move(self, start: time.Date, end: time.Date) -> Millimete
     }
   }
 
+  claim result >= 0
   claim result == 0 or any day: time.Date {
     start <= day <= end and @move_between(start, day) == result.units
   }
 
   from = @height_on(start) else panic("the marker has a height at the start")
   later = @revisions.filter(revision => start < revision.surveyed <= end)
+  by_survey = later.group_by(revision => revision.surveyed)
   var furthest: Millimeters = 0
-  for _, figures in later.group_by(revision => revision.surveyed) {
+  for surveyed, figures in by_survey {
+    invariant furthest >= 0 and every revision in later {
+      if not _rest.has(revision.surveyed) {
+        @move_between(start, revision.surveyed) is some(move) and move <= furthest.units
+      }
+    }
+
+    invariant furthest == 0
+      or any revision in later { @move_between(start, revision.surveyed) == furthest.units }
+
     newest = figures.max_by(revision => revision.number) else panic("a survey has a figure")
+    prove later.has(newest) and newest.surveyed == surveyed
+    prove @is_in_force(newest, surveyed)
+    prove @height_on(surveyed) == newest.height
     furthest = max(furthest, (newest.height - from).abs())
   }
 
+  prove every day: time.Date {
+    if start <= day <= end {
+      @height_on(day) == from
+        or any revision in later { @height_on(day) == @height_on(revision.surveyed) }
+    }
+  } by {
+    a_height_comes_from_a_survey(self, start, day)
+  }
+
   furthest
+}
+
+proof fn a_height_comes_from_a_survey(marker: Marker, start: time.Date, day: time.Date) {
+  require start <= day
+  claim marker.height_on(day) == marker.height_on(start) or any revision in marker.revisions {
+    start < revision.surveyed <= day
+      and marker.height_on(day) == marker.height_on(revision.surveyed)
+  }
 }
 
 // Whether the marker was surveyed by both dates or by neither, for each of its surveys.

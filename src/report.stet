@@ -57,12 +57,14 @@ spec fn measures(survey: Loop, pier: Name, tolerance: Tolerance) -> Bool {
 }
 
 spec fn has_no_reading_from(history: History, piers: [Pier]) -> Bool {
+  opaque
   every each in history.observations {
     every pier in piers { each.reading.marker != pier.id }
   }
 }
 
 spec fn is_up_to_date(pier: PierReport, loops: [Loop], date: Date) -> Bool {
+  opaque
   pier.history.observations.last() is some(last) and every survey in loops {
     if survey.date <= date and survey.visits(pier.id) { survey.date <= last.date() }
   }
@@ -76,6 +78,7 @@ spec fn stays_within_limit_with_markers(
   date: Date,
   criteria: Criteria,
 ) -> Bool {
+  opaque
   every last in history.observations {
     every day: Date {
       if is_recent(last, history, criteria)
@@ -101,6 +104,7 @@ spec fn has_recent_range_within(history: History, criteria: Criteria, limit: Int
 
 // An observation is recent unless a later one is already a whole recent period before the last.
 spec fn is_recent(each: Observation, history: History, criteria: Criteria) -> Bool {
+  opaque
   history.observations.last() is some(last) and every later in history.observations {
     if each.date() < later.date() < last.date() {
       time.days_between(later.date(), last.date()) < criteria.steady_days
@@ -138,15 +142,12 @@ pub fn build(
   // it.
   claim result.piers.size == surveys.piers.size
   claim every i, pier in surveys.piers {
-    result.piers[i].id == pier.id
-      and result.piers[i].assessment == stability.assess(
-        result.piers[i].history,
-        pier.loads,
-        screening.sort_out(surveys, markers, date, tolerance).rejected_visits_to(pier.id),
-        markers,
-        date,
-        criteria,
-      )
+    found = result.piers[i]
+    visits = screening.sort_out(surveys, markers, date, tolerance).rejected_visits_to(pier.id)
+    found.id == pier.id
+      and stability.assess(found.history, pier.loads, visits, markers, date, criteria) returns _
+      and found.assessment
+        == stability.assess(found.history, pier.loads, visits, markers, date, criteria)
   }
 
   // **Really surveyed.** Going by the uploads alone, a stable pier was visited by loops that closed
@@ -239,6 +240,23 @@ pub fn build(
     a_stable_pier_was_surveyed(surveys, pier, piers[i], markers, date, tolerance, criteria)
   }
 
+  prove every i, pier in surveys.piers { has_no_reading_from(piers[i].history, surveys.piers) } by {
+    no_reading_is_from_a_pier(surveys, piers[i].history, pier.id, markers, date, tolerance)
+  }
+
+  prove every i, pier in surveys.piers {
+    if piers[i].assessment.verdict == :stable { is_up_to_date(piers[i], surveys.loops, date) }
+  } by {
+    no_loop_is_newer(
+      surveys,
+      piers[i],
+      sorted.rejected_visits_to(pier.id),
+      markers,
+      date,
+      tolerance,
+    )
+  }
+
   Report {
     date,
     piers,
@@ -271,6 +289,10 @@ fn report_on(
   }
 
   claim if result.assessment.verdict == :stable {
+    has_no_later_visit(result.history, sorted.rejected_visits_to(pier.id), date)
+  }
+
+  claim if result.assessment.verdict == :stable {
     stays_within_limit_with_markers(result.history, markers, date, criteria)
   }
 
@@ -281,6 +303,12 @@ fn report_on(
   // A stable pier's last observation is on the last of the days that it was judged by.
   prove if assessment.verdict == :stable {
     history.observations.last()?.date() == assessment.days_observed.last()
+  }
+
+  prove if assessment.verdict == :stable {
+    stays_within_limit_with_markers(history, markers, date, criteria)
+  } by {
+    recent_markers_were_counted(history, assessment.days_observed, markers, date, criteria)
   }
 
   PierReport {

@@ -98,6 +98,107 @@ proof fn a_stable_pier_was_surveyed(
   every_observation_was_measured(surveys, found.history, pier.id, markers, date, tolerance)
 }
 
+proof fn no_reading_is_from_a_pier(
+  surveys: Surveys,
+  history: History,
+  pier: Name,
+  markers: Map<Name, Marker>,
+  date: Date,
+  tolerance: Tolerance,
+) {
+  require surveys.give_readings(history.readings(), pier, markers, date, tolerance)
+  claim has_no_reading_from(history, surveys.piers)
+
+  prove every each in history.observations {
+    every other in surveys.piers { each.reading.marker != other.id }
+  } by {
+    is_among_its_loops(history.readings(), each.reading)
+  }
+}
+
+spec fn has_no_later_visit(history: History, visits: [Date], date: Date) -> Bool {
+  opaque
+  history.observations.last() is some(last)
+    and every day in visits { not last.date() < day <= date }
+}
+
+// A loop that went to the pier either gave it a reading, or is among its rejected visits.
+proof fn no_loop_is_newer(
+  surveys: Surveys,
+  pier: PierReport,
+  rejected_visits: [Date],
+  markers: Map<Name, Marker>,
+  date: Date,
+  tolerance: Tolerance,
+) {
+  require surveys.give_readings(pier.history.readings(), pier.id, markers, date, tolerance)
+  require every survey in surveys.loops {
+    if survey.visits(pier.id) and not surveys.accepts(survey, markers, date, tolerance) {
+      rejected_visits.has(survey.date)
+    }
+  }
+
+  require has_no_later_visit(pier.history, rejected_visits, date)
+  claim is_up_to_date(pier, surveys.loops, date)
+
+  prove every survey in surveys.loops {
+    if survey.visits(pier.id) and surveys.accepts(survey, markers, date, tolerance) {
+      any each in pier.history.observations { each.date() == survey.date }
+    }
+  } by {
+    a_visit_gives_a_reading(pier.history, survey, pier.id)
+  }
+}
+
+proof fn a_visit_gives_a_reading(history: History, survey: Loop, pier: Name) {
+  require survey.visits(pier)
+  require screening.from_loop(history.readings(), survey.id)
+    == screening.sightings(survey, pier, survey.legs.size)
+  claim any each in history.observations { each.date() == survey.date }
+
+  prove screening.sightings(survey, pier, survey.legs.size).size > 0
+  prove screening.from_loop(history.readings(), survey.id)[0].date == survey.date
+}
+
+proof fn recent_markers_were_counted(
+  history: History,
+  days: [Date],
+  markers: Map<Name, Marker>,
+  date: Date,
+  criteria: Criteria,
+) {
+  require history.is_measured_from(markers)
+  require days.strictly_sorted((a, b) => a < b)
+    and history.observations.last()?.date() == days.last()
+  require every day in days {
+    any each in history.observations { each.date() == day }
+  }
+
+  require stability.holds_still_with_markers(history, days, markers, date, criteria)
+  claim stays_within_limit_with_markers(history, markers, date, criteria)
+
+  prove every i in 0..days.size - 1 {
+    every each in history.observations {
+      if time.days_between(days[i], days[days.size - 1]) >= criteria.steady_days
+          and is_recent(each, history, criteria) {
+        each.date() >= days[i]
+      }
+    }
+  }
+
+  prove every last in history.observations {
+    every day: Date {
+      if history.is_last_from_its_marker(last) and last.date() <= day <= date {
+        markers.get(last.reading.marker) is some(marker)
+          and marker.move_between(last.date(), day) is some(move)
+          and every start in days {
+            if start <= last.date() { history.has_marker_move(markers, start, date, move) }
+          }
+      }
+    }
+  }
+}
+
 spec fn Report.is_made_from(
   self,
   screened: SortedLoops,
@@ -168,6 +269,16 @@ proof fn same_heights_give_same_report(
       same_heights_give_same_parts(by_a, by_b, screened, surveys, a, b)
       prove every i in 0..surveys.piers.size {
         by_a.piers[i].assessment == by_b.piers[i].assessment
+      } by {
+        stability.same_heights_give_same_assessment(
+          by_a.piers[i].history,
+          surveys.piers[i].loads,
+          screened.rejected_visits_to(surveys.piers[i].id),
+          a,
+          b,
+          date,
+          criteria,
+        )
       }
     }
   }

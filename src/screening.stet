@@ -82,6 +82,10 @@ pub spec fn sightings(survey: Loop, point: Name, count: Int) -> [Sighting] {
     point != survey.marker and any leg in survey.legs { leg.to == point }
   }
 
+  claim if 0 <= count <= survey.legs.size and point != survey.marker {
+    every at in 0..count { survey.legs[at].to != point or result.size > 0 }
+  }
+
   if not 0 < count <= survey.legs.size or point == survey.marker { return [] }
   earlier = sightings(survey, point, count - 1)
   if survey.legs[count - 1].to != point { return earlier }
@@ -133,8 +137,23 @@ pub fn sort_out(
       == not surveys.accepts(survey, markers, date, tolerance)
   }
 
+  // A point's rejected visits are the dates of just those other loops that went to it.
+  claim every point: Name {
+    every day: Date {
+      result.rejected_visits_to(point).has(day) == any survey in surveys.loops {
+        survey.date == day
+          and survey.visits(point)
+          and not surveys.accepts(survey, markers, date, tolerance)
+      }
+    }
+  }
+
   unreadable_ids = Set.of(surveys.unreadable.filter_map(each => each.loop_id))
   pier_ids = Set.of(surveys.piers.map(pier => pier.id))
+  prove every name: Name {
+    pier_ids.has(name) == surveys.piers.any(pier => pier.id == name)
+  }
+
   var sorted = SortedLoops {}
   by_id = surveys.loops.group_by(survey => survey.id)
   for loop_id, uploads in by_id {
@@ -161,6 +180,26 @@ pub fn sort_out(
       }
     }
 
+    invariant every point: Name {
+      every day in sorted.rejected_visits_to(point) {
+        any survey in surveys.loops {
+          survey.date == day
+            and survey.visits(point)
+            and not surveys.accepts(survey, markers, date, tolerance)
+        }
+      }
+    }
+
+    invariant every point: Name {
+      every survey in surveys.loops {
+        if not _rest.has(survey.id)
+            and survey.visits(point)
+            and not surveys.accepts(survey, markers, date, tolerance) {
+          sorted.rejected_visits_to(point).has(survey.date)
+        }
+      }
+    }
+
     prove uploads[0].id == loop_id and surveys.loops.has(uploads[0])
     prove every survey in surveys.loops {
       if survey.id == loop_id {
@@ -174,6 +213,11 @@ pub fn sort_out(
     }
 
     points = accept(uploads, unreadable_ids, pier_ids, markers, date, tolerance) catch reason {
+      prove every survey in uploads {
+        surveys.loops.has(survey) and not surveys.accepts(survey, markers, date, tolerance)
+      }
+
+      prove every survey in surveys.loops { survey.id != loop_id or uploads.has(survey) }
       sorted.rejections.push(Rejection { loop_id, reason })
       sorted.add_rejected_visits(uploads)
       continue
@@ -194,6 +238,7 @@ pub fn sort_out(
 
 fn SortedLoops.add_loop(edit self, take points: List<(Name, Reading)>) {
   claim @accepted == old @accepted + 1 and @rejections == old @rejections
+  claim identical(@rejected_visits, old @rejected_visits)
   claim every point: Name {
     @readings_of(point) == (old self).readings_of(point) + readings_at(old points, point)
   }
@@ -209,8 +254,35 @@ fn SortedLoops.add_loop(edit self, take points: List<(Name, Reading)>) {
 }
 
 fn SortedLoops.add_rejected_visits(edit self, uploads: [Loop]) {
-  for survey in uploads {
-    for leg in survey.legs {
+  claim identical(self, SortedLoops { ..old self, rejected_visits: @rejected_visits })
+  claim every point: Name {
+    every day: Date {
+      @rejected_visits_to(point).has(day)
+        == ((old self).rejected_visits_to(point).has(day) or has_visit(uploads, point, day))
+    }
+  }
+
+  for done, survey in uploads {
+    invariant every point: Name {
+      every day: Date {
+        @rejected_visits_to(point).has(day)
+          == ((old self).rejected_visits_to(point).has(day)
+            or has_visit(uploads[..done], point, day))
+      }
+    }
+
+    spec before = self
+    for at, leg in survey.legs {
+      invariant every point: Name {
+        every day: Date {
+          @rejected_visits_to(point).has(day)
+            == (before.rejected_visits_to(point).has(day)
+              or (day == survey.date
+                and point != survey.marker
+                and any i in 0..at { survey.legs[i].to == point }))
+        }
+      }
+
       if leg.to is some(point) and point != survey.marker {
         @rejected_visits.get_or_insert(point, []).push(survey.date)
       }

@@ -39,6 +39,10 @@ proof fn uploads_stand_for_their_id(
     == are_usable(uploads, unreadable_ids, pier_ids, markers, date, tolerance)
 }
 
+spec fn has_visit(loops: [Loop], point: Name, day: Date) -> Bool {
+  any survey in loops { survey.date == day and survey.visits(point) }
+}
+
 spec fn readings_at(points: [(Name, Reading)], point: Name) -> [Reading] {
   points.filter(each => each.0 == point).map(each => each.1)
 }

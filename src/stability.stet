@@ -1,7 +1,9 @@
 // Decides whether a pier has stopped moving.
+part stability_proofs
+
 import time { Date, days_between }
 import ./history { History, Observation }
-import ./markers { Marker }
+import ./markers { Marker, have_same_heights }
 import ./units { Millimeters, Name }
 
 // It takes two days' observations to see any movement.
@@ -68,13 +70,14 @@ spec fn holds_still(history: History, days: [Date], steady_days: Days, limit: In
 
 // Likewise, once you add the move of any marker that those readings came from, between the pier's
 // last reading from it and any day up to `today`.
-spec fn holds_still_with_markers(
+pub spec fn holds_still_with_markers(
   history: History,
   days: [Date],
   markers: Map<Name, Marker>,
   today: Date,
   criteria: Criteria,
 ) -> Bool {
+  opaque
   any i in 0..days.size - 1 {
     days_between(days[i], days[days.size - 1]) >= criteria.steady_days and every move: Int {
       if history.has_marker_move(markers, days[i], today, move) {
@@ -171,6 +174,17 @@ pub fn assess(
   recent = history.observations.filter(each => each.date() >= start)
   movement = movement_among(recent)
   marker_move = history.marker_move(markers, start, today)
+  prove if days_observed.size >= 2
+      and span_long_enough(days_observed, criteria)
+      and movement <= criteria.max_movement {
+    holds_still_with_markers(history, days_observed, markers, today, criteria)
+      == (movement + marker_move <= criteria.max_movement)
+  } by {
+    the_recent_period_decides(
+      history, days_observed, start, movement, marker_move, markers, today, criteria,
+    )
+  }
+
   verdict = judge(days_observed, movement, marker_move, rejected_visits, today, criteria)
   Assessment { verdict, days_observed, recent, movement }
 }
@@ -233,4 +247,27 @@ fn movement_among(observations: [Observation]) -> Millimeters {
   sinking = observations.map(each => each.sunk)
   (some(least), some(most)) = (sinking.min(), sinking.max()) else panic("there's an observation")
   most - least
+}
+
+// An assessment depends on nothing about a marker but its heights.
+pub proof fn same_heights_give_same_assessment(
+  history: History,
+  loads: [Date],
+  rejected_visits: [Date],
+  a: Map<Name, Marker>,
+  b: Map<Name, Marker>,
+  today: Date,
+  criteria: Criteria,
+) {
+  require have_same_heights(a, b)
+  claim if assess(history, loads, rejected_visits, a, today, criteria) returns by_a {
+    if assess(history, loads, rejected_visits, b, today, criteria) returns by_b { by_a == by_b }
+  }
+
+  prove every start: Date {
+    every move: Int {
+      history.has_marker_move(a, start, today, move)
+        == history.has_marker_move(b, start, today, move)
+    }
+  }
 }
