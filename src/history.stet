@@ -52,6 +52,18 @@ pub spec fn History.has_marker_move(
   }
 }
 
+// Whether it has each of the other's readings, under whatever loop id.
+pub spec fn History.has_readings_of(self, other: History) -> Bool {
+  opaque
+  every theirs in other.observations {
+    any ours in @observations {
+      ours.date() == theirs.date()
+        and ours.reading.marker == theirs.reading.marker
+        and ours.reading.above_marker == theirs.reading.above_marker
+    }
+  }
+}
+
 // Whether each height is its reading above the marker's height on that day, and each `sunk` is how
 // far that is below the first.
 pub spec fn History.is_measured_from(self, markers: Map<Name, Marker>) -> Bool {

@@ -1,5 +1,5 @@
 // Puts the surveys and the markers together, into a report on every pier of a viaduct.
-part report_proofs
+part report_proofs, renaming
 
 import time { Date }
 import ./history { History, Observation, Reading }

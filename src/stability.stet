@@ -62,6 +62,7 @@ spec fn span_long_enough(days: [Date], criteria: Criteria) -> Bool {
 // Whether the readings are within `limit` units of each other, from one of the days that's a whole
 // recent period before the last.
 spec fn holds_still(history: History, days: [Date], steady_days: Days, limit: Int) -> Bool {
+  opaque
   any i in 0..days.size - 1 {
     days_between(days[i], days[days.size - 1]) >= steady_days
       and is_within_limit_since(history, days[i], limit)

@@ -35,3 +35,87 @@ proof fn the_recent_period_decides(
     }
   }
 }
+
+// A verdict depends neither on the readings' loop ids nor on their order within a day.
+pub proof fn same_readings_give_same_verdict(
+  a: History,
+  b: History,
+  loads: [Date],
+  a_visits: [Date],
+  b_visits: [Date],
+  markers: Map<Name, Marker>,
+  today: Date,
+  criteria: Criteria,
+) {
+  require a.has_readings_of(b) and b.has_readings_of(a)
+  require a.is_measured_from(markers) and b.is_measured_from(markers)
+  require every day: Date { a_visits.has(day) == b_visits.has(day) }
+  claim if assess(a, loads, a_visits, markers, today, criteria) returns by_a {
+    if assess(b, loads, b_visits, markers, today, criteria) returns by_b {
+      by_a.verdict == by_b.verdict
+    }
+  }
+
+  if assess(a, loads, a_visits, markers, today, criteria) returns by_a {
+    if assess(b, loads, b_visits, markers, today, criteria) returns by_b {
+      same_readings_give_same_days(a, b, loads, by_a.days_observed, by_b.days_observed)
+      same_readings_hold_still_alike(a, b, by_a.days_observed, markers, today, criteria)
+      same_readings_hold_still_alike(b, a, by_a.days_observed, markers, today, criteria)
+      prove verdict_due(a, by_a.days_observed, a_visits, markers, today, criteria)
+        == verdict_due(b, by_a.days_observed, b_visits, markers, today, criteria)
+    }
+  }
+}
+
+proof fn same_readings_give_same_days(
+  a: History,
+  b: History,
+  loads: [Date],
+  a_days: [Date],
+  b_days: [Date],
+) {
+  require a.has_readings_of(b) and b.has_readings_of(a)
+  require lists_days_observed(a_days, a, loads) and lists_days_observed(b_days, b, loads)
+  claim a_days == b_days
+
+  same_members_sorted(a_days, b_days, (x, y) => x < y)
+}
+
+proof fn same_readings_hold_still_alike(
+  a: History,
+  b: History,
+  days: [Date],
+  markers: Map<Name, Marker>,
+  today: Date,
+  criteria: Criteria,
+) {
+  require a.has_readings_of(b) and b.has_readings_of(a)
+  require a.is_measured_from(markers) and b.is_measured_from(markers)
+  claim if holds_still(a, days, criteria.steady_days, criteria.max_movement.units) {
+    holds_still(b, days, criteria.steady_days, criteria.max_movement.units)
+  }
+
+  claim if holds_still_with_markers(a, days, markers, today, criteria) {
+    holds_still_with_markers(b, days, markers, today, criteria)
+  }
+
+  prove every theirs in b.observations {
+    any ours in a.observations {
+      ours.date() == theirs.date() and ours.height == theirs.height
+    }
+  }
+
+  prove every start: Date {
+    every limit: Int {
+      if is_within_limit_since(a, start, limit) { is_within_limit_since(b, start, limit) }
+    }
+  }
+
+  prove every start: Date {
+    every move: Int {
+      if b.has_marker_move(markers, start, today, move) {
+        a.has_marker_move(markers, start, today, move)
+      }
+    }
+  }
+}

@@ -1,0 +1,131 @@
+// Proves that renaming loops changes no verdict. Nothing here is built.
+part of report
+
+// Whether the uploads differ only in their ids, and the same ones share an id.
+spec fn is_renaming(a: Surveys, b: Surveys) -> Bool {
+  a.piers == b.piers and a.loops.size == b.loops.size and every i, survey in a.loops {
+    id = b.loops[i].id
+    b.loops[i] == Loop { ..survey, id }
+      and (every j, other in a.loops { (other.id == survey.id) == (b.loops[j].id == id) })
+      and a.unreadable.any(other => other.loop_id == survey.id)
+        == b.unreadable.any(other => other.loop_id == id)
+  }
+}
+
+pub proof fn renaming_changes_no_verdict(
+  a: Surveys,
+  b: Surveys,
+  markers: Map<Name, Marker>,
+  date: Date,
+  tolerance: Tolerance,
+  criteria: Criteria,
+) {
+  require is_renaming(a, b)
+  claim if build(a, markers, date, tolerance, criteria) returns by_a {
+    if build(b, markers, date, tolerance, criteria) returns by_b {
+      every i, pier in by_a.piers { pier.assessment.verdict == by_b.piers[i].assessment.verdict }
+    }
+  }
+
+  if build(a, markers, date, tolerance, criteria) returns by_a {
+    if build(b, markers, date, tolerance, criteria) returns by_b {
+      prove every i, pier in a.piers {
+        by_a.piers[i].assessment.verdict == by_b.piers[i].assessment.verdict
+      } by {
+        ours = by_a.piers[i].history
+        theirs = by_b.piers[i].history
+        our_visits = screening.sort_out(a, markers, date, tolerance).rejected_visits_to(pier.id)
+        their_visits = screening.sort_out(b, markers, date, tolerance).rejected_visits_to(pier.id)
+        renaming_goes_both_ways(a, b)
+        renaming_keeps_readings(a, b, ours, theirs, pier.id, markers, date, tolerance)
+        renaming_keeps_readings(b, a, theirs, ours, pier.id, markers, date, tolerance)
+        renaming_keeps_rejected_visits(a, b, pier.id, markers, date, tolerance)
+        renaming_keeps_rejected_visits(b, a, pier.id, markers, date, tolerance)
+        stability.same_readings_give_same_verdict(
+          ours, theirs, pier.loads, our_visits, their_visits, markers, date, criteria,
+        )
+      }
+    }
+  }
+}
+
+proof fn renaming_goes_both_ways(a: Surveys, b: Surveys) {
+  require is_renaming(a, b)
+  claim is_renaming(b, a)
+}
+
+proof fn renaming_keeps_acceptance(
+  a: Surveys,
+  b: Surveys,
+  markers: Map<Name, Marker>,
+  date: Date,
+  tolerance: Tolerance,
+) {
+  require is_renaming(a, b)
+  claim every i, survey in a.loops {
+    a.accepts(survey, markers, date, tolerance) == b.accepts(b.loops[i], markers, date, tolerance)
+  }
+}
+
+proof fn renaming_keeps_rejected_visits(
+  a: Surveys,
+  b: Surveys,
+  pier: Name,
+  markers: Map<Name, Marker>,
+  date: Date,
+  tolerance: Tolerance,
+) {
+  require is_renaming(a, b)
+  claim if screening.sort_out(a, markers, date, tolerance) returns by_a {
+    if screening.sort_out(b, markers, date, tolerance) returns by_b {
+      every day in by_a.rejected_visits_to(pier) { by_b.rejected_visits_to(pier).has(day) }
+    }
+  }
+
+  renaming_keeps_acceptance(a, b, markers, date, tolerance)
+  prove every i, survey in a.loops { survey.visits(pier) == b.loops[i].visits(pier) }
+}
+
+proof fn renaming_keeps_sightings(survey: Loop, renamed: Loop, pier: Name, count: Int) {
+  require renamed == Loop { ..survey, id: renamed.id }
+  claim every each in screening.sightings(survey, pier, count) {
+    screening.sightings(renamed, pier, count)
+      .has(screening.Sighting { ..each, loop_id: renamed.id })
+  }
+
+  if count > 0 { renaming_keeps_sightings(survey, renamed, pier, count - 1) }
+}
+
+proof fn renaming_keeps_readings(
+  a: Surveys,
+  b: Surveys,
+  ours: History,
+  theirs: History,
+  pier: Name,
+  markers: Map<Name, Marker>,
+  date: Date,
+  tolerance: Tolerance,
+) {
+  require is_renaming(a, b)
+  require a.give_readings(ours.readings(), pier, markers, date, tolerance)
+  require b.give_readings(theirs.readings(), pier, markers, date, tolerance)
+  claim theirs.has_readings_of(ours)
+
+  renaming_keeps_acceptance(a, b, markers, date, tolerance)
+  prove every each in ours.observations {
+    every i, survey in a.loops {
+      if survey.id == each.reading.loop_id and a.accepts(survey, markers, date, tolerance) {
+        theirs.readings().has(Reading { ..each.reading, loop_id: b.loops[i].id })
+      }
+    }
+  } by {
+    is_among_its_loops(ours.readings(), each.reading)
+    renaming_keeps_sightings(survey, b.loops[i], pier, survey.legs.size)
+    a_sighting_has_a_reading(theirs.readings(), Reading { ..each.reading, loop_id: b.loops[i].id })
+  }
+}
+
+proof fn a_sighting_has_a_reading(readings: [Reading], reading: Reading) {
+  require screening.from_loop(readings, reading.loop_id).has(screening.sighting(reading))
+  claim readings.has(reading)
+}
