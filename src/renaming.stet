@@ -36,7 +36,6 @@ pub proof fn renaming_changes_no_verdict(
         theirs = by_b.piers[i].history
         our_visits = screening.sort_out(a, markers, date, tolerance).rejected_visits_to(pier.id)
         their_visits = screening.sort_out(b, markers, date, tolerance).rejected_visits_to(pier.id)
-        renaming_goes_both_ways(a, b)
         renaming_keeps_readings(a, b, ours, theirs, pier.id, markers, date, tolerance)
         renaming_keeps_readings(b, a, theirs, ours, pier.id, markers, date, tolerance)
         renaming_keeps_rejected_visits(a, b, pier.id, markers, date, tolerance)
@@ -47,11 +46,6 @@ pub proof fn renaming_changes_no_verdict(
       }
     }
   }
-}
-
-proof fn renaming_goes_both_ways(a: Surveys, b: Surveys) {
-  require is_renaming(a, b)
-  claim is_renaming(b, a)
 }
 
 proof fn renaming_keeps_acceptance(
@@ -83,7 +77,6 @@ proof fn renaming_keeps_rejected_visits(
   }
 
   renaming_keeps_acceptance(a, b, markers, date, tolerance)
-  prove every i, survey in a.loops { survey.visits(pier) == b.loops[i].visits(pier) }
 }
 
 proof fn renaming_keeps_sightings(survey: Loop, renamed: Loop, pier: Name, count: Int) {

@@ -155,9 +155,6 @@ proof fn a_visit_gives_a_reading(history: History, survey: Loop, pier: Name) {
   require screening.from_loop(history.readings(), survey.id)
     == screening.sightings(survey, pier, survey.legs.size)
   claim any each in history.observations { each.date() == survey.date }
-
-  prove screening.sightings(survey, pier, survey.legs.size).size > 0
-  prove screening.from_loop(history.readings(), survey.id)[0].date == survey.date
 }
 
 proof fn recent_markers_were_counted(

@@ -137,7 +137,7 @@ proof fn passes_agree(
       }
     }
   } by {
-    accepts_alike(uploads, ids, pier_ids, a, b, date, tolerance)
+    accepts_alike(uploads, ids, pier_ids, a, b, date, tolerance)  // and likewise for a rejection
   }
 
   if passes > 0 { passes_agree(surveys, a, b, date, tolerance, passes - 1) }

@@ -106,12 +106,6 @@ proof fn same_readings_hold_still_alike(
   }
 
   prove every start: Date {
-    every limit: Int {
-      if is_within_limit_since(a, start, limit) { is_within_limit_since(b, start, limit) }
-    }
-  }
-
-  prove every start: Date {
     every move: Int {
       if b.has_marker_move(markers, start, today, move) {
         a.has_marker_move(markers, start, today, move)
