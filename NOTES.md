@@ -13,7 +13,7 @@ None.
 7. If either server's data can't be fetched in full, there's no report. One marker's bad data is enough, even if only a rejected loop names it.
 8. A pier's later readings on a day never change any difference between neighbors. That's about readings once their loop is adjusted, so an error on the way back may still shift the whole loop.
 9. Two neighbors always show the same difference, with opposite signs.
-10. No pier is called stable while a rejected loop that measured it, by the report's date, is newer than its last observation. An upload that can't be read measured nothing.
+10. No pier is called stable while a rejected loop that measured it, by the report's date, is newer than its last observation. An upload that can't be read doesn't count.
 11. No pier is called stable if its range, plus the move of any marker that it was read from in the recent period, is over the limit.
 12. Renaming loops never changes a verdict, so long as the same uploads share an id.
 13. No pier serves as a marker: a loop from one is never used.

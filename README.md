@@ -70,9 +70,9 @@ A revision has a `number`, a `kind`, the date that the marker was `surveyed`, an
 The proofs about figures start from the loops, piers and revisions once they've been read from JSON, and end at the report before it's laid out as a table or as JSON. They cover the runs that don't panic.
 
 **Loops**
-- A loop is accepted exactly when it has two legs or more, ends at its marker, closes within the tolerance, isn't dated after the report, has a marker with a height by its date, and shares its id with no different upload. Every other upload is listed as rejected, and no accepted one is.
+- A loop is accepted exactly when it has two legs or more, ends at its marker, closes within the tolerance, isn't dated after the report, has a marker that isn't a pier and has a height by its date, and shares its id with no different upload. Every other upload is listed as rejected, and no accepted one is.
 - An accepted loop's adjusted differences add up to exactly zero, in units of 0.01 mm. Each point is moved by its share of the error, by distance, to the nearest unit.
-- A pier's history holds each of its adjusted readings from the accepted loops once, added to the marker's height on that day, and nothing else. They're in order of date, then loop id, and then along the loop.
+- A pier's history holds each of its adjusted readings from the accepted loops once, added to the marker's height on that day, and nothing else. They're in order of date, then loop id, and then along the loop. None was measured from a pier.
 
 **Markers**
 - A marker's height on a date is the newest figure for its last survey by then. Whatever corrections are published, it changes only on the day of a survey.
@@ -82,7 +82,9 @@ The proofs about figures start from the loops, piers and revisions once they've 
 **Verdicts**
 - Each pier gets just the verdict that the table above gives, so one that meets every criterion is called stable.
 - A stable pier was visited by loops that closed, on enough different days after every one of its loads and by the report's date, and the last of those days is recent.
-- A stable pier's recent readings are within the limit of each other. They'd still be if it had moved along with the marker of its last loop, by all that the marker's height has changed since.
+- No readable loop that went to a stable pier by the report's date, accepted or rejected, is newer than the pier's last observation. A loop's own marker doesn't count as a point that it went to.
+- A stable pier's recent readings are within the limit of each other. They still are once you add the move of any marker that they came from, between the pier's last reading from it and any day up to the report's.
+- Renaming loops changes no verdict, so long as the same uploads share an id.
 
 **Figures**
 - Sunk comes from the first reading of the pier's last day.
@@ -98,6 +100,7 @@ The proofs about figures start from the loops, piers and revisions once they've 
 - That working servers do give a report, and that today's date is China's.
 - The reason that's given for a rejection, the counts of loops, and the list of ignored points.
 - The figures Range and Per 30d, and the amount of a difference that needs an interpolated height.
+- That a failure at the marker server names the marker and the cause.
 - The table and the JSON that are printed, which of 2 and 3 a failure exits with, and the exit code for a wrong option.
 
 The tests run the command against fake servers that fail at random. test/long_viaduct.py compares the built program's figures with a separate model's, for 5,000 piers surveyed weekly for two years, most of them twice or more in a day. That run takes a few seconds and about 500 MB.
