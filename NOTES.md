@@ -11,20 +11,25 @@ None.
 5. No pier is called stable without enough observations since its latest added load.
 6. No pier is called stable while it's still moving, or when nobody has measured it lately.
 7. If either server's data can't be fetched in full, there's no report. One marker's bad data is enough, even if only a rejected loop names it.
-8. A pier's later readings on a day never change any difference between neighbors. That's about readings once their loop is adjusted, so an error on the way back may still shift the whole loop.
+8. A pier's later readings on a day never change any difference between neighbors (Vs prev and Vs next). That's about readings once their loop is adjusted, so an error on the way back may still shift the whole loop.
 9. Two neighbors always show the same difference, with opposite signs.
 10. No pier is called stable while a rejected loop that measured it, by the report's date, is newer than its last observation. An upload that can't be read doesn't count.
 11. No pier is called stable if its range, plus the move of any marker that it was read from in the recent period, is over the limit.
 12. Renaming loops never changes a verdict, so long as the same uploads share an id.
 13. No pier serves as a marker: a loop from one is never used.
+14. No span is called ready, or lies in a ready stretch, unless both its piers are stable and their forecasts meet every limit.
+15. A forecast depends only on the pier's latest load, and the dates and heights of its readings since. Earlier readings and loops' names never change it.
 
 ## Other rules
 - An observation on the day of a load doesn't count, since it may have come before the load. A pier with no loads counts all of its observations.
-- Several readings of a pier on one day count as one survey. All of them go into its range and its trend.
+- Several readings of a pier on one day count as one survey. All of them go into its range, its trend and its forecast, so a later one can change a span's Apart.
 - With `--steady-days 0`, the recent period still reaches back to the survey before the last.
 - Loop ids sort as text, so L10 comes before L9.
-- A load that's dated in the future counts as the latest load, so the pier isn't stable.
+- A load that's dated in the future counts as the latest load, so the pier isn't stable, and has no forecast.
 - A difference from a neighbor doesn't affect whether a pier is stable.
+- A forecast is fitted in floating point. Two curves tie if their sums of squared misses agree to one part in 10^12, and a figure that's as close to a half is rounded as a half.
+- With `--track`, a viaduct of two piers has "1 of 1 span ready for track.", in the singular. With one pier, the table of spans has just its headings.
+- The spans and the ready stretches come before the rejected loops. Done is printed with no percent sign.
 - A marker can really move, and only a new survey of it on the marker server says so, even if a loop that passes through it disagrees.
 - A loop is also rejected if it can't be read, if it's dated after the report, or if its marker had no height by its date. A rejected loop gives no readings.
 - A loop that's uploaded twice is used once. If different loops have one id, all of them are rejected, even if only one of them can be read.
