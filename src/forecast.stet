@@ -1,0 +1,100 @@
+// Forecasts how much further a pier will sink under its present load, by fitting a curve to its
+// readings: sunk = A + B × t / (t + H), where t is the days since the load.
+import time { Date, days_between }
+import ./history { History }
+import ./units { Millimeters }
+
+const min_surveys = 4
+
+// The choices of H, which is the days that a pier takes to do half of its sinking.
+const half_times: [Int] = [5, 7, 10, 15, 20, 30, 45, 70, 100, 150, 200, 300, 450, 700, 1000]
+
+// Floats are only trusted to this fraction, so that their noise can't break a tie or spoil a half.
+const precision = 1e-12
+
+pub type Percent = Int where 0 <= it <= 100
+
+pub data Forecast {
+  to_come: Millimeters,  // negative for a pier that's rising
+  done: Percent,
+  scatter: Millimeters,
+}
+
+// All that a forecast may know of a reading. It has the height and not `sunk`, which is measured
+// from a reading that may be from before the load.
+type Point = (Date, Millimeters)
+
+// The curve that fits best for one H. Its figures are in units of 0.01 mm.
+data Curve { half_time: Int, to_come: F64, squared_misses: F64 }
+
+// Returns none unless the pier has had four surveys since the load.
+pub fn Forecast.of(history: History, latest_load: Date?) -> Forecast? {
+  // A sum of floats depends on its order, and a day's readings come in the order of their loops'
+  // ids.
+  points = points_since(history, latest_load).sorted()
+  if count_days(points) < min_surveys { return none }
+  fit(points, latest_load else points[0].0)
+}
+
+fn points_since(history: History, load: Date?) -> List<Point> {
+  history.observations
+    .filter(each => is_after(each.date(), load))
+    .map(each => (each.date(), each.height))
+}
+
+// A reading on the day of a load may have come before it.
+fn is_after(date: Date, load: Date?) -> Bool {
+  if load is some(loaded) { loaded < date } else { true }
+}
+
+fn count_days(points: [Point]) -> Size { Set.of(points.map(point => point.0)).size }
+
+// The points are in order, and from several days. `start` is the day on which t is 0.
+fn fit(points: [Point], start: Date) -> Forecast {
+  days = points.map(point => days_between(start, point.0))
+  heights = centered(points.map(point => F64((point.1 - points[0].1).units)))
+  var best = fit_curve(days, heights, half_times[0])
+  for half_time in half_times[1..] {
+    curve = fit_curve(days, heights, half_time)
+    if curve.squared_misses < best.squared_misses * (1 - precision) { best = curve }
+  }
+
+  last = days[days.size - 1]
+  Forecast {
+    to_come: rounded(best.to_come),
+    done: 100 * last / (last + best.half_time),
+    scatter: rounded((best.squared_misses / F64(points.size)).sqrt()),
+  }
+}
+
+// With T as the last day, the curve rearranges to height = C + to_come × (T - t) / (t + H). That's
+// a straight line whose slope is the answer, and it stays accurate long after the load, when
+// t / (t + H) hardly changes. `heights` are measured from their mean.
+fn fit_curve(days: [Int], heights: [F64], half_time: Int) -> Curve {
+  last = days[days.size - 1]
+  xs = centered(days.map(day => F64(last - day) / F64(day + half_time)))
+  var sum_xx = 0.0, sum_xy = 0.0
+  for at, x in xs {
+    sum_xx += x * x
+    sum_xy += x * heights[at]
+  }
+
+  to_come = sum_xy / sum_xx
+  var squared_misses = 0.0
+  for at, x in xs {
+    miss = heights[at] - to_come * x
+    squared_misses += miss * miss
+  }
+
+  Curve { half_time, to_come, squared_misses }
+}
+
+fn centered(values: [F64]) -> List<F64> {
+  mean = values.sum() / F64(values.size)
+  values.map(value => value - mean)
+}
+
+// Rounds to the nearest unit. A half goes away from zero.
+fn rounded(units: F64) -> Millimeters {
+  Millimeters.units((units * (1 + precision)).round().to_int() else panic("a forecast overflowed"))
+}
