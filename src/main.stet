@@ -1,14 +1,15 @@
 // settlement VIADUCT [OPTIONS]
 //
-// Reports how each of a viaduct's piers is sinking, and which have stopped. SURVEY_URL and
-// MARKER_URL say where the two servers are, and SURVEY_TOKEN and MARKER_TOKEN are their tokens, if
-// they need any.
+// Reports how each of a viaduct's piers is sinking, which have stopped, and with --track, which
+// spans are ready for track. SURVEY_URL and MARKER_URL say where the two servers are, and
+// SURVEY_TOKEN and MARKER_TOKEN are their tokens, if they need any.
 import cli
 import error
 import io
 import settings
 import time { Date }
 import web
+import ./forecast { Percent }
 import ./json_report
 import ./leveling { Tolerance }
 import ./marker_server { MarkerServer }
@@ -16,24 +17,39 @@ import ./report { Report }
 import ./stability { Criteria, Days, Movement, Observations }
 import ./survey_server { SurveyServer }
 import ./text_report
+import ./track { Limits, Track }
 import ./units { Name }
 
 // Reports how a viaduct's piers are sinking, and which have stopped. Set SURVEY_URL and MARKER_URL.
 data Options {
   viaduct: Name,
-  history: Bool,                  // list each pier's observations too
-  json: Bool,                     // print JSON, which always has the observations
-  date: Date?,                    // the report's date, if it isn't today in China
-  tolerance: Tolerance = 4,       // the error that's allowed in a loop of 1 km
+  history: Bool,  // list each pier's observations too
+  json: Bool,  // print JSON, which always has the observations
+  date: Date?,  // the report's date, if it isn't today in China
+  tolerance: Tolerance = 4,  // the error that's allowed in a loop of 1 km
   min_surveys: Observations = 6,  // days of observations needed since the latest load
-  min_days: Days = 180,           // days needed from the first of those to the last
-  steady_days: Days = 90,         // the recent period, in which a pier must hold still
-  max_movement: Movement = 1.5,   // the range of heights that's allowed in that period
-  max_age: Days = 30,             // days allowed since the last observation
+  min_days: Days = 180,  // days needed from the first of those to the last
+  steady_days: Days = 90,  // the recent period, in which a pier must hold still
+  max_movement: Movement = 1.5,  // the range of heights that's allowed in that period
+  max_age: Days = 30,  // days allowed since the last observation
+  track: Bool,  // forecast the sinking, and say which spans are ready for track
+  max_scatter: Movement?,  // with --track, the scatter that's allowed (1.00 by default)
+  min_done: Percent?,  // with --track, the percent that must be done (75 by default)
+  max_to_come: Movement?,  // with --track, the most that a pier may have to come (15.00 by default)
+  max_apart: Movement?,  // with --track, how far neighbors may differ in that (5.00 by default)
 }
+  where track or max_scatter is none, "--max-scatter needs --track",
+    track or min_done is none, "--min-done needs --track",
+    track or max_to_come is none, "--max-to-come needs --track",
+    track or max_apart is none, "--max-apart needs --track"
 
 Options is cli.Cli {
-  viaduct as "VIADUCT", tolerance as "--tolerance MM", max_movement as "--max-movement MM"
+  viaduct as "VIADUCT",
+  tolerance as "--tolerance MM",
+  max_movement as "--max-movement MM",
+  max_scatter as "--max-scatter MM",
+  max_to_come as "--max-to-come MM",
+  max_apart as "--max-apart MM"
 }
 
 fn Options.criteria(self) -> Criteria {
@@ -43,6 +59,16 @@ fn Options.criteria(self) -> Criteria {
     steady_days: @steady_days,
     max_movement: @max_movement,
     max_age: @max_age,
+  }
+}
+
+// The defaults are here, since `Options` has to tell whether a limit was given.
+fn Options.limits(self) -> Limits {
+  Limits {
+    max_scatter: @max_scatter else 1,
+    min_done: @min_done else 75,
+    max_to_come: @max_to_come else 15,
+    max_apart: @max_apart else 5,
   }
 }
 
@@ -107,14 +133,22 @@ fn make_report(options: Options) -> Report {
   report.build(surveys, markers, options.date else today(), options.tolerance, options.criteria())
 }
 
-fn render(findings: Report, options: Options) -> Text {
+fn plan_track(findings: Report, options: Options) -> Track? {
+  if options.track { Track.of(findings.piers, options.limits()) } else { none }
+}
+
+fn render(findings: Report, track: Track?, options: Options) -> Text {
   if options.json { return json_report.encode(findings) }
-  summary = text_report.summary(findings)
+  summary = text_report.summary(findings, track)
   if options.history { summary + text_report.histories(findings) } else { summary }
 }
 
 spec fn are_all_stable(findings: Report) -> Bool {
   findings.piers.size > 0 and every pier in findings.piers { pier.assessment.verdict == :stable }
+}
+
+spec fn are_all_ready(track: Track) -> Bool {
+  track.spans.size > 0 and every span in track.spans { span.verdict == :ready }
 }
 
 fn main() -> u8 {
@@ -132,13 +166,20 @@ fn main() -> u8 {
   }
 
   claim before io.write_stdout(text) {
-    any make_report(asked) returned made { text == render(made, asked).bytes }
+    any make_report(asked) returned made {
+      text == render(made, plan_track(made, asked), asked).bytes
+    }
   }
 
   // **Exit codes.** Once the report is written, it's 0 if every pier is stable, and otherwise 1.
-  // If the options are valid and there's no report, it's neither.
-  claim not io.write_stdout returned _ or any make_report(_) returned made {
-    result == if are_all_stable(made) { 0 } else { 1 }
+  // With --track, the spans decide instead. If the options are valid and there's no report, it's
+  // neither.
+  claim not io.write_stdout returned _ or any make_report(asked) returned made {
+    if asked.track {
+      result == if are_all_ready(Track.of(made.piers, asked.limits())) { 0 } else { 1 }
+    } else {
+      result == if are_all_stable(made) { 0 } else { 1 }
+    }
   }
 
   claim io.write_stdout returned _ or cli.read<Options> failed _ or result == 2 or result == 3
@@ -151,9 +192,11 @@ fn main() -> u8 {
     }
   }
 
-  io.write_stdout(render(findings, options)) catch e {
+  track = plan_track(findings, options)
+  io.write_stdout(render(findings, track, options)) catch e {
     return io.report(3, "settlement: the report is incomplete: {e}")
   }
 
-  if findings.stable_piers() == findings.piers.size { 0 } else { 1 }
+  has_passed = track?.is_all_ready() else (findings.stable_piers() == findings.piers.size)
+  if has_passed { 0 } else { 1 }
 }

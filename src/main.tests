@@ -739,3 +739,284 @@ test "the marker that's named is one that failed" {
     expect names.filter(name => message.contains(name)) == [failed] and message.contains(cause)
   })
 }
+
+// ## Spans that are ready for track
+
+// How far a pier is below 500 mm above BM1 in each of the loops L1 to L6.
+type Sinking = [units.Millimeters; 6]
+
+const flat: Sinking = [0; 6]
+const settling: Sinking = [2, 5, 6, 7.5, 8, 8.4]
+const settling_more: Sinking = [5, 12.5, 15, 18.75, 20, 21]
+const settling_most: Sinking = [7.2, 18, 21.6, 27, 28.8, 30.24]
+
+// Returns the date that's this many days after 2025-01-01, when every pier was loaded.
+fn after_load(days: Int) -> Date { day(days - 365) }
+
+fn serve_sinking(piers: [Sinking]) {
+  Peers.piers = List.filled_by(piers.size, at => Pier { id: "P{at + 1}", loads: [after_load(0)] })
+  Peers.revisions = [Revision { number: 1, kind: :survey, surveyed: after_load(0), height: 10_000 }]
+  Peers.loops = []
+  for number, days in [25, 100, 150, 300, 400, 525] {
+    var points = List<(Name?, Height)>()
+    for at, sinking in piers { points.push((Peers.piers[at].id, 500 - sinking[number])) }
+    Peers.loops.push(closed_loop("L{number + 1}", after_load(days), "BM1", points))
+  }
+}
+
+fn run_track(options: Str = "", date: Str = "2026-06-20") -> CommandResult {
+  run_command("V1 --track --date {date} {options}")
+}
+
+// Returns the lines of the report's second part, which is the piers' table, or of a later one.
+// Each has just one space between its words.
+fn part_of(run: CommandResult, at: Int) -> List<Text> {
+  part = run.stdout.split_text("\n\n").get(at) else panic("the report has that part")
+  part.lines()[1..].map(line => line.words().list().join(" "))
+}
+
+fn forecasts(run: CommandResult) -> List<Text> {
+  part_of(run, 1).map(row => row.words().list().last_items(3).join(" "))
+}
+
+// Checks the verdict and the Apart of both spans, and the exit code.
+fn expect_spans(run: CommandResult, first: Str, second: Str) {
+  expect part_of(run, 2) == ["P1 P2 {first}", "P2 P3 {second}"]
+  expect run.exit_code
+    == if first.starts_with("ready") and second.starts_with("ready") { 0 } else { 1 }
+}
+
+const ready_report = """
+  3 of 3 piers stable on 2026-06-20. Loops: 6 accepted, 0 rejected.
+  2 of 2 spans ready for track.
+  Figures are in mm, and sinking is positive.
+
+  Pier  Verdict  Last load   Surveys  Last survey   Sunk  Range  Per 30d  Vs prev  Vs next  To come  Done  Scatter
+  P1    stable   2025-01-01        6  2026-06-10    0.00   0.00     0.00        -    -6.40     0.00    99     0.00
+  P2    stable   2025-01-01        6  2026-06-10    6.40   0.40     0.10     6.40    -9.60     1.60    84     0.00
+  P3    stable   2025-01-01        6  2026-06-10   16.00   1.00     0.24     9.60        -     4.00    84     0.00
+
+  From  To  Verdict  Apart
+  P1    P2  ready    -1.60
+  P2    P3  ready    -2.40
+
+  Ready stretches:
+  P1 to P3
+
+  """
+
+test "--track adds forecasts, spans and stretches, and exits with 0 if every span is ready" {
+  with_servers(() => {
+    serve_sinking([flat, settling, settling_more])
+    expect run_track() == CommandResult { exit_code: 0, stdout: ready_report }
+    expect run_track(date: "2026-07-10")
+      == CommandResult { exit_code: 0, stdout: ready_report.replace("2026-06-20", "2026-07-10") }
+  })
+}
+
+test "overdue piers keep their forecasts, but have no ready span" {
+  with_servers(() => {
+    serve_sinking([flat, settling, settling_more])
+    run = run_track(date: "2026-07-11")
+    expect forecasts(run) == forecasts(run_track()) and run.stdout.count("survey overdue") == 3
+    expect_spans(run, "pier not stable -1.60", "pier not stable -2.40")
+    expect not run.stdout.contains("Ready stretches")
+  })
+}
+
+test "a span between stable piers may be uneven, which only matters with --track" {
+  with_servers(() => {
+    serve_sinking([flat, settling_most, settling_more])
+    run = run_track()
+    expect forecasts(run)[1] == "5.76 84 0.00" and part_of(run, 3) == ["P2 to P3"]
+    expect_spans(run, "uneven -5.76", "ready 1.76")
+
+    report = """
+      3 of 3 piers stable on 2026-06-20. Loops: 6 accepted, 0 rejected.
+      Figures are in mm, and sinking is positive.
+
+      Pier  Verdict  Last load   Surveys  Last survey   Sunk  Range  Per 30d  Vs prev  Vs next
+      P1    stable   2025-01-01        6  2026-06-10    0.00   0.00     0.00        -   -23.04
+      P2    stable   2025-01-01        6  2026-06-10   23.04   1.44     0.35    23.04     7.04
+      P3    stable   2025-01-01        6  2026-06-10   16.00   1.00     0.24    -7.04        -
+
+      """
+    expect run_command("V1 --date 2026-06-20") == CommandResult { exit_code: 0, stdout: report }
+  })
+}
+
+test "each of a span's limits is an option" {
+  with_servers(() => {
+    serve_sinking([flat, settling_most, settling_more])
+    expect_spans(run_track("--max-apart 5.76"), "ready -5.76", "ready 1.76")
+    expect_spans(run_track("--max-to-come 5.75"), "too much to come -5.76", "too much to come 1.76")
+    expect_spans(run_track("--min-done 85"), "too early -5.76", "too early 1.76")
+    expect run_track(each("--max-to-come 5.76", "--min-done 84")) == run_track()
+  })
+}
+
+test "it's too early for a stable pier that creeps up or down, unless that's very slow" {
+  with_servers(() => {
+    serve_sinking([flat, [0.25, 1, 1.5, 3, 4, 5.25], flat])
+    expect forecasts(run_track())[1] == "10.19 34 0.19"
+    expect_spans(run_track(), "too early -10.19", "too early 10.19")
+
+    serve_sinking([flat, [-0.25, -1, -1.5, -3, -4, -5.25], flat])
+    expect forecasts(run_track())[1] == "-10.19 34 0.19"
+    expect_spans(run_track(), "too early 10.19", "too early -10.19")
+
+    serve_sinking([flat, [0.02, 0.08, 0.12, 0.24, 0.32, 0.42], flat])
+    expect forecasts(run_track())[1].starts_with("0.82 34 ")
+    expect_spans(run_track(), "ready -0.82", "ready 0.82")
+  })
+}
+
+test "a stray reading makes a poor fit, by the rounded scatter" {
+  with_servers(() => {
+    serve_sinking([flat, [0, 0, 4, 0, 0, 0], flat])
+    expect forecasts(run_track())[1] == "-1.88 34 1.46"
+    expect_spans(run_track(each("", "--max-scatter 1.45")), "poor fit 1.88", "poor fit -1.88")
+    expect_spans(run_track("--max-scatter 1.46"), "ready 1.88", "ready -1.88")
+  })
+}
+
+test "a loop on the day of the load changes no forecast and no span" {
+  with_servers(() => {
+    serve_sinking([flat, settling, settling_more])
+    before = run_track()
+    Peers.loops.push(closed_loop("L0", after_load(0), "BM1", [
+      ("P1", 520),
+      ("P2", 520),
+      ("P3", 520),
+    ]))
+    expect forecasts(run_track()) == forecasts(before)
+    expect_spans(run_track(), "ready -1.60", "ready -2.40")
+  })
+}
+
+test "a forecast starts from the latest load, or with none, from the first reading" {
+  with_servers(() => {
+    serve_sinking([flat, settling, settling_more])
+    Peers.piers[1].loads = [after_load(100), after_load(0)]
+    expect forecasts(run_track())[1] == "1.60 68 0.00"
+    expect_spans(run_track(), "pier not stable -1.60", "pier not stable -2.40")
+
+    Peers.piers[1].loads = [after_load(0), after_load(150)]
+    expect forecasts(run_track())[1] == "- - -"
+    expect_spans(run_track(), "pier not stable -", "pier not stable -")
+    expect_spans(run_track("--min-surveys 3"), "poor fit -", "poor fit -")
+
+    Peers.piers[1].loads = []
+    expect forecasts(run_track())[1] == "1.91 76 0.09"
+    expect_spans(run_track(), "ready -1.91", "ready -2.09")
+  })
+}
+
+test "a second reading on a day counts in the forecast, whatever its loop is called" {
+  with_servers(() => {
+    serve_sinking([flat, settling, settling_more])
+    Peers.loops.push(closed_loop(Name(each("L0", "L7")), after_load(525), "BM1", [("P2", 491.2)]))
+    expect forecasts(run_track())[1] == "1.64 84 0.13"
+  })
+}
+
+test "a marker's new survey changes the forecasts, and its correction changes them back" {
+  with_servers(() => {
+    serve_sinking([flat, settling, settling_more])
+    publish("BM1", after_load(300), 9997)
+    expect forecasts(run_track()) == ["8.04 34 0.60", "6.55 63 0.52", "6.87 77 0.51"]
+    expect_spans(run_track(), "too early 1.49", "too early -0.32")
+
+    publish("BM1", after_load(300), 10_000, :clerical)
+    expect run_track() == CommandResult { exit_code: 0, stdout: ready_report }
+  })
+}
+
+// P3 needs a resurvey, and the other five piers are stable.
+fn serve_six_piers() {
+  serve_sinking([flat; 6])
+  var survey = closed_loop("L7", in_2026(6, 15), "BM1", [("P3", 500)])
+  survey.legs[1].rise += 9
+  Peers.loops.push(survey)
+}
+
+test "a pier that isn't stable breaks a stretch in two" {
+  with_servers(() => {
+    serve_six_piers()
+    run = run_track()
+    expect run.exit_code == 1 and run.stdout.lines()[1] == "3 of 5 spans ready for track."
+    expect part_of(run, 1)[2].starts_with("P3 resurvey needed ")
+    expect run.stdout.ends_with("""
+
+      From  To  Verdict          Apart
+      P1    P2  ready             0.00
+      P2    P3  pier not stable   0.00
+      P3    P4  pier not stable   0.00
+      P4    P5  ready             0.00
+      P5    P6  ready             0.00
+
+      Ready stretches:
+      P1 to P2
+      P4 to P6
+
+      Rejected loops:
+      L7  misses its starting height by 9.00 mm, and 1.26 mm is allowed
+
+      """)
+    expect run_track("--history").stdout.starts_with(run.stdout + "\nHistory of P1:\n")
+  })
+}
+
+test "one pier has no span, so --track exits with 1" {
+  with_servers(() => {
+    serve_sinking([flat])
+    run = run_track()
+    expect run.exit_code == 1 and run.stdout.starts_with("1 of 1 pier stable ")
+    expect run.stdout.lines()[1] == "0 of 0 spans ready for track."
+    expect run.stdout.ends_with("\n\nFrom  To  Verdict  Apart\n")
+  })
+}
+
+test "one span is in the singular, and a stretch's names can't control the terminal" {
+  with_servers(() => {
+    serve_sinking([flat, flat])
+    Peers.piers[1].id = "\u{1b}[2J"
+    for edit survey in Peers.loops { survey.legs[1].to = "\u{1b}[2J" }
+    run = run_track()
+    expect run.stdout.lines()[1] == "1 of 1 span ready for track."
+    expect part_of(run, 3) == ["P1 to \u{fffd}[2J"] and not run.stdout.contains("\u{1b}")
+  })
+}
+
+test "a wrong limit, or any limit without --track, exits with 2" {
+  with_servers(() => {
+    serve_sinking([flat])
+    option = each("--max-scatter", "--min-done", "--max-to-come", "--max-apart")
+    for run in [
+      run_command("V1 {option} 5"),
+      run_track("{option} -1"),
+      run_track("{option} 1.001"),
+      run_track("{option} x"),
+    ] {
+      expect (run.exit_code, run.stdout) == (2, "") and run.stderr.contains(option)
+    }
+
+    expect run_track("{option} 0").exit_code == 1 and run_track("{option} 100").exit_code == 1
+    run = run_track("--min-done 101")
+    expect (run.exit_code, run.stdout) == (2, "")
+  })
+}
+
+test "the limits' defaults are 1 mm of scatter, 75% done, 15 mm to come and 5 mm apart" {
+  expect Options {
+    viaduct: "V1",
+    history: false,
+    json: false,
+    track: true,
+    date: none,
+    max_scatter: none,
+    min_done: none,
+    max_to_come: none,
+    max_apart: none,
+  }.limits() == Limits { max_scatter: 1, min_done: 75, max_to_come: 15, max_apart: 5 }
+}

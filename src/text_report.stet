@@ -1,17 +1,23 @@
 // Lays a report out for people to read.
 import printf { replace_control_chars }
 import unicode
+import ./forecast { Forecast }
 import ./report { PierReport, Report }
 import ./screening { Reason }
 import ./stability { Verdict }
+import ./track { SpanVerdict, Track }
 import ./units { Millimeters }
 
-pub fn summary(report: Report) -> Text {
+pub fn summary(report: Report, track: Track?) -> Text {
   noun = if report.piers.size == 1 { "pier" } else { "piers" }
   var text = "{report.stable_piers()} of {report.piers.size} {noun} stable on "
   text += "{report.date}. Loops: {report.accepted_loops} accepted, {report.rejections.size} rejected.\n"
+  if track is some(plan) { text += span_count(plan) }
   text += "Figures are in mm, and sinking is positive.\n\n"
-  text += pier_table(report.piers)
+  text += pier_table(report.piers, track)
+  if track is some(plan) {
+    text += span_table(plan) + ready_stretches(plan, report.piers)
+  }
 
   if not report.rejections.is_empty() {
     rows: List<List<Text>> =
@@ -26,7 +32,7 @@ pub fn summary(report: Report) -> Text {
   text
 }
 
-fn pier_table(piers: [PierReport]) -> Text {
+fn pier_table(piers: [PierReport], track: Track?) -> Text {
   var rows: List<List<Text>> = [
     [
       "Pier", "Verdict", "Last load", "Surveys", "Last survey", "Sunk", "Range", "Per 30d",
@@ -48,6 +54,11 @@ fn pier_table(piers: [PierReport]) -> Text {
     ])
   }
 
+  if track is some(plan) {
+    rows[0].append(["To come", "Done", "Scatter"])
+    for at, forecast in plan.forecasts { rows[at + 1].append(forecast_cells(forecast)) }
+  }
+
   unicode.format_table(rows, [
     :left,
     :left,
@@ -59,7 +70,39 @@ fn pier_table(piers: [PierReport]) -> Text {
     :right,
     :right,
     :right,
+    :right,
+    :right,
+    :right,
   ])
+}
+
+fn forecast_cells(forecast: Forecast?) -> List<Text> {
+  known = forecast else return ["-", "-", "-"]
+  [known.to_come.text(), "{known.done}", known.scatter.text()]
+}
+
+fn span_count(track: Track) -> Text {
+  noun = if track.spans.size == 1 { "span" } else { "spans" }
+  "{track.ready_spans()} of {track.spans.size} {noun} ready for track.\n"
+}
+
+fn span_table(track: Track) -> Text {
+  var rows: List<List<Text>> = [["From", "To", "Verdict", "Apart"]]
+  for span in track.spans {
+    rows.push([span.from, span.to, describe_span(span.verdict), figure(span.apart)])
+  }
+
+  "\n" + unicode.format_table(rows, [:left, :left, :left, :right])
+}
+
+fn ready_stretches(track: Track, piers: [PierReport]) -> Text {
+  if track.ready_stretches.is_empty() { return "" }
+  var text = "\nReady stretches:\n"
+  for stretch in track.ready_stretches {
+    text += replace_control_chars("{piers[stretch.first].id} to {piers[stretch.last].id}") + "\n"
+  }
+
+  text
 }
 
 // Lists every observation, a pier at a time.
@@ -95,6 +138,15 @@ table describe(verdict: Verdict) -> Str {
   :marker_moved         => "marker moved"
   :overdue              => "survey overdue"
   :resurvey_needed      => "resurvey needed"
+}
+
+table describe_span(verdict: SpanVerdict) -> Str {
+  :ready            => "ready"
+  :pier_not_stable  => "pier not stable"
+  :poor_fit         => "poor fit"
+  :too_early        => "too early"
+  :too_much_to_come => "too much to come"
+  :uneven           => "uneven"
 }
 
 pub fn explain(reason: Reason) -> Text {
