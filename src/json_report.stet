@@ -1,15 +1,19 @@
 // Writes a report for other programs to read. These types fix its shape.
 import json { Json }
 import time { Date }
+import ./forecast { Forecast }
 import ./history { Observation }
 import ./report { PierReport, Report }
 import ./stability { Verdict }
 import ./text_report
+import ./track { Span, SpanVerdict, Track }
 import ./units { Millimeters, Name }
 
 data ReportJson {
   date: Date,
   piers: List<PierJson>,
+  spans: List<SpanJson>?,  // this and the next are left out without --track
+  ready_stretches: List<StretchJson>?,
   accepted_loops: Int,
   rejected_loops: List<RejectionJson>,
   unknown_points: List<Name>,
@@ -27,6 +31,9 @@ data PierJson {
   per_30_days_mm: Millimeters?,
   versus_previous_mm: Millimeters?,
   versus_next_mm: Millimeters?,
+  to_come_mm: Millimeters??,  // this and the next two are left out without --track
+  done_percent: Int??,
+  scatter_mm: Millimeters??,
   history: List<ObservationJson>,
 }
 
@@ -40,13 +47,26 @@ data ObservationJson is Json {
   sunk_mm: Millimeters,
 }
 
+data SpanJson { from: Name, to: Name, verdict: SpanVerdict, apart_mm: Millimeters? }
+SpanJson is Json { writes_null = true }
+
+data StretchJson is Json { from: Name, to: Name }
+
 data RejectionJson { id: Name?, reason: Text }
 RejectionJson is Json { writes_null = true }
 
-pub fn encode(report: Report) -> Text {
+pub fn encode(report: Report, track: Track?) -> Text {
   json.encode(ReportJson {
     date: report.date,
-    piers: report.piers.map(pier_json),
+    piers: List.filled_by(
+      report.piers.size,
+      at => pier_json(report.piers[at], track.map(plan => plan.forecasts[at])),
+    ),
+    spans: track.map(plan => plan.spans.map(span_json)),
+    ready_stretches: track.map(plan => plan.ready_stretches.map(each => StretchJson {
+      from: report.piers[each.first].id,
+      to: report.piers[each.last].id,
+    })),
     accepted_loops: report.accepted_loops,
     rejected_loops: report.rejections.map(each => RejectionJson {
       id: each.loop_id,
@@ -56,7 +76,8 @@ pub fn encode(report: Report) -> Text {
   }) + "\n"
 }
 
-fn pier_json(pier: PierReport) -> PierJson {
+// `forecast` is none without --track, and holds none for a pier that has no forecast.
+fn pier_json(pier: PierReport, forecast: Forecast??) -> PierJson {
   PierJson {
     id: pier.id,
     verdict: pier.assessment.verdict,
@@ -67,8 +88,15 @@ fn pier_json(pier: PierReport) -> PierJson {
     per_30_days_mm: pier.rate,
     versus_previous_mm: pier.versus_previous,
     versus_next_mm: pier.versus_next,
+    to_come_mm: forecast.map(asked => asked?.to_come),
+    done_percent: forecast.map(asked => asked?.done),
+    scatter_mm: forecast.map(asked => asked?.scatter),
     history: pier.history.observations.map(observation_json),
   }
+}
+
+fn span_json(span: Span) -> SpanJson {
+  SpanJson { from: span.from, to: span.to, verdict: span.verdict, apart_mm: span.apart }
 }
 
 fn observation_json(observation: Observation) -> ObservationJson {

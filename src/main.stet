@@ -138,7 +138,7 @@ fn plan_track(findings: Report, options: Options) -> Track? {
 }
 
 fn render(findings: Report, track: Track?, options: Options) -> Text {
-  if options.json { return json_report.encode(findings) }
+  if options.json { return json_report.encode(findings, track) }
   summary = text_report.summary(findings, track)
   if options.history { summary + text_report.histories(findings) } else { summary }
 }

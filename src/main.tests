@@ -1020,3 +1020,36 @@ test "the limits' defaults are 1 mm of scatter, 75% done, 15 mm to come and 5 mm
     max_apart: none,
   }.limits() == Limits { max_scatter: 1, min_done: 75, max_to_come: 15, max_apart: 5 }
 }
+
+test "--track adds forecasts, spans and stretches to the JSON, and changes nothing else there" {
+  with_servers(() => {
+    serve_sinking([flat, settling_most, settling_more, flat])
+    Peers.piers[3].loads.push(after_load(150))
+    run = run_track("--json")
+    var rest = copy run.stdout
+    added = [
+      `"to_come_mm":0.00,"done_percent":99,"scatter_mm":0.00,`,
+      `"to_come_mm":5.76,"done_percent":84,"scatter_mm":0.00,`,
+      `"to_come_mm":4.00,"done_percent":84,"scatter_mm":0.00,`,
+      `"to_come_mm":null,"done_percent":null,"scatter_mm":null,`,
+      `"spans":[{"from":"P1","to":"P2","verdict":"uneven","apart_mm":-5.76},`,
+      `{"from":"P2","to":"P3","verdict":"ready","apart_mm":1.76},`,
+      `{"from":"P3","to":"P4","verdict":"pier_not_stable","apart_mm":null}],`,
+      `"ready_stretches":[{"from":"P2","to":"P3"}],`,
+    ]
+    for part in added {
+      expect rest.count(part) == 1
+      rest = rest.replace(part, "")
+    }
+
+    expect run.exit_code == 1 and rest == run_command("V1 --json --date 2026-06-20").stdout
+  })
+}
+
+test "with one pier, the JSON has empty lists of spans and stretches" {
+  with_servers(() => {
+    serve_sinking([flat])
+    run = run_track("--json")
+    expect run.exit_code == 1 and run.stdout.contains(`"spans":[],"ready_stretches":[],`)
+  })
+}
