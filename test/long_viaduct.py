@@ -1,14 +1,17 @@
 #!/usr/bin/env python3
 # Runs the built program, $PROGRAM, over a real socket on a viaduct as long as any in China: 5,000
 # piers, surveyed weekly for two years. Every figure is compared with a slow model in exact
-# fractions, which is written from README.md. Heights here are in units of 0.01 mm.
+# fractions, which is written from README.md, except that its forecasts have 40 places. Heights here
+# are in units of 0.01 mm.
 import collections
 import datetime
 import fractions
+import functools
 import http.server
 import itertools
 import json
 import math
+import operator
 import os
 import random
 import subprocess
@@ -181,6 +184,66 @@ def expected(pier):
     }
 
 
+# ## The model of --track
+
+HALF_TIMES = [5, 7, 10, 15, 20, 30, 45, 70, 100, 150, 200, 300, 450, 700, 1000]
+SCALE = 10**40
+SHARES = {h: [SCALE * t // (t + h) for t in range(TODAY + 1)] for h in HALF_TIMES}
+
+# These are tight enough to give every verdict.
+MAX_SCATTER, MIN_DONE, MAX_TO_COME, MAX_APART = 30, 75, 100, 50
+
+
+def dot(a, b):
+    return sum(map(operator.mul, a, b))
+
+
+@functools.cache
+def forecast(pier):
+    load = max(loads[pier])
+    ts = [day - load for day, _ in histories[pier] if day > load]
+    ys = [-height for day, height in histories[pier] if day > load]
+    if len(set(ts)) < 4:
+        return None
+    n, curves = len(ts), []
+    for h in HALF_TIMES:
+        xs = [SHARES[h][t] for t in ts]
+        xx, xy, yy = (n * dot(a, b) - sum(a) * sum(b) for a, b in [(xs, xs), (xs, ys), (ys, ys)])
+        curves.append((Fraction(yy * xx - xy * xy, n * xx), h, Fraction(SCALE * xy, xx)))
+    misses, h, b = min(curves)
+    scatter = (math.isqrt(math.floor(4 * misses / n)) + 1) // 2
+    return nearest(b * h / (ts[-1] + h)), 100 * ts[-1] // (ts[-1] + h), scatter
+
+
+def expected_forecast(pier):
+    if not forecast(pier):
+        return {"to_come_mm": None, "done_percent": None, "scatter_mm": None}
+    to_come, done, scatter = forecast(pier)
+    return {"to_come_mm": to_come / 100, "done_percent": done, "scatter_mm": scatter / 100}
+
+
+def expected_span(pier, verdicts):
+    both = [forecast(pier), forecast(pier + 1)]
+    apart = both[0][0] - both[1][0] if all(both) else None
+    if verdicts[pier : pier + 2] != ["stable", "stable"]:
+        verdict = "pier_not_stable"
+    elif not all(both) or any(scatter > MAX_SCATTER for _, _, scatter in both):
+        verdict = "poor_fit"
+    elif any(abs(to_come) > 200 and done < MIN_DONE for to_come, done, _ in both):
+        verdict = "too_early"
+    elif any(abs(to_come) > MAX_TO_COME for to_come, _, _ in both):
+        verdict = "too_much_to_come"
+    else:
+        verdict = "uneven" if abs(apart) > MAX_APART else "ready"
+    apart_mm = None if apart is None else apart / 100
+    return {"from": f"P{pier}", "to": f"P{pier + 1}", "verdict": verdict, "apart_mm": apart_mm}
+
+
+def expected_stretches(spans):
+    runs = [[*run] for ready, run in itertools.groupby(spans, key=lambda span: span["verdict"] == "ready") if ready]
+    return [{"from": run[0]["from"], "to": run[-1]["to"]} for run in runs]
+
+
 # ## The run
 
 
@@ -211,23 +274,47 @@ server = http.server.ThreadingHTTPServer(("127.0.0.1", int(os.environ["PORT"])),
 threading.Thread(target=server.serve_forever, daemon=True).start()
 url = f"http://127.0.0.1:{server.server_port}"
 
-began = time.monotonic()
-run = subprocess.run(
-    [os.environ["PROGRAM"], "V1", "--json", "--date", date(TODAY)],
-    env={**os.environ, "SURVEY_URL": f"{url}/surveys", "MARKER_URL": f"{url}/markers"},
-    capture_output=True,
-    timeout=300,
-)
-seconds = time.monotonic() - began
-assert (run.returncode, run.stderr) == (1, b""), (run.returncode, run.stderr)
 
-report = json.loads(run.stdout)
+def settlement(*options):
+    began = time.monotonic()
+    run = subprocess.run(
+        [os.environ["PROGRAM"], "V1", "--json", "--date", date(TODAY), *options],
+        env={**os.environ, "SURVEY_URL": f"{url}/surveys", "MARKER_URL": f"{url}/markers"},
+        capture_output=True,
+        timeout=300,
+    )
+    seconds = time.monotonic() - began
+    assert (run.returncode, run.stderr) == (1, b""), (run.returncode, run.stderr)
+    report = json.loads(run.stdout)
+    for pier in report["piers"]:
+        pier["history"] = [(each["date"], each["height_mm"], each["sunk_mm"]) for each in pier["history"]]
+    return report, seconds
+
+
+report, seconds = settlement()
 assert {each["id"] for each in report["rejected_loops"]} == rejected
 assert report["accepted_loops"] == len(loops) - len(rejected) and len(report["piers"]) == PIERS
 for number, pier in enumerate(report["piers"]):
-    pier["history"] = [(each["date"], each["height_mm"], each["sunk_mm"]) for each in pier["history"]]
     assert pier == expected(number), (pier, expected(number))
 
 verdicts = collections.Counter(pier["verdict"] for pier in report["piers"])
 assert len(verdicts) == 7, verdicts
 print(f"{len(loops)} loops in {seconds:.1f} s, {len(rejected)} rejected: {dict(verdicts)}")
+
+tracked, seconds = settlement(
+    "--track",
+    f"--max-scatter={MAX_SCATTER / 100}",
+    f"--min-done={MIN_DONE}",
+    f"--max-to-come={MAX_TO_COME / 100}",
+    f"--max-apart={MAX_APART / 100}",
+)
+for number, (pier, before) in enumerate(zip(tracked.pop("piers"), report["piers"], strict=True)):
+    assert pier == before | expected_forecast(number), (pier, expected_forecast(number))
+
+pier_verdicts = [pier["verdict"] for pier in report.pop("piers")]
+spans = [expected_span(pier, pier_verdicts) for pier in range(PIERS - 1)]
+assert tracked == report | {"spans": spans, "ready_stretches": expected_stretches(spans)}
+
+verdicts = collections.Counter(span["verdict"] for span in spans)
+assert len(verdicts) == 6, verdicts
+print(f"With --track, {seconds:.1f} s: {dict(verdicts)}")
