@@ -23,20 +23,20 @@ import ./units { Name }
 // Reports how a viaduct's piers are sinking, and which have stopped. Set SURVEY_URL and MARKER_URL.
 data Options {
   viaduct: Name,
-  history: Bool,  // list each pier's observations too
-  json: Bool,  // print JSON, which always has the observations
-  date: Date?,  // the report's date, if it isn't today in China
-  tolerance: Tolerance = 4,  // the error that's allowed in a loop of 1 km
+  history: Bool,                  // list each pier's observations too
+  json: Bool,                     // print JSON, which always has the observations
+  date: Date?,                    // the report's date, if it isn't today in China
+  tolerance: Tolerance = 4,       // the error that's allowed in a loop of 1 km
   min_surveys: Observations = 6,  // days of observations needed since the latest load
-  min_days: Days = 180,  // days needed from the first of those to the last
-  steady_days: Days = 90,  // the recent period, in which a pier must hold still
-  max_movement: Movement = 1.5,  // the range of heights that's allowed in that period
-  max_age: Days = 30,  // days allowed since the last observation
-  track: Bool,  // forecast the sinking, and say which spans are ready for track
-  max_scatter: Movement?,  // with --track, the scatter that's allowed (1.00 by default)
-  min_done: Percent?,  // with --track, the percent that must be done (75 by default)
-  max_to_come: Movement?,  // with --track, the most that a pier may have to come (15.00 by default)
-  max_apart: Movement?,  // with --track, how far neighbors may differ in that (5.00 by default)
+  min_days: Days = 180,           // days needed from the first of those to the last
+  steady_days: Days = 90,         // the recent period, in which a pier must hold still
+  max_movement: Movement = 1.5,   // the range of heights that's allowed in that period
+  max_age: Days = 30,             // days allowed since the last observation
+  track: Bool,                    // forecast sinking, and say which spans are ready for track
+  max_scatter: Movement?,         // for --track, a forecast's scatter (1.00 by default)
+  min_done: Percent?,             // for --track, the percent of sinking done (75 by default)
+  max_to_come: Movement?,         // for --track, a pier's sinking to come (15.00 by default)
+  max_apart: Movement?,           // for --track, neighbors' difference in that (5.00 by default)
 }
   where track or max_scatter is none, "--max-scatter needs --track",
     track or min_done is none, "--min-done needs --track",
