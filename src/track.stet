@@ -34,13 +34,113 @@ pub fn Track.is_all_ready(self) -> Bool {
   not @spans.is_empty() and @spans.all(span => span.verdict == :ready)
 }
 
+spec fn size_of(units: Int) -> Int { max(units, -units) }
+
+// README.md's table of verdicts for spans.
+spec fn verdict_due(
+  from: PierReport,
+  to: PierReport,
+  first: Forecast?,
+  second: Forecast?,
+  limits: Limits,
+) -> SpanVerdict {
+  if from.assessment.verdict != :stable or to.assessment.verdict != :stable {
+    return :pier_not_stable
+  }
+
+  (some(a), some(b)) = (first, second) else return :poor_fit
+  if any each in [a, b] { each.scatter > limits.max_scatter } {
+    :poor_fit
+  } else if any each in [a, b] {
+    size_of(each.to_come.units) > 200 and each.done < limits.min_done
+  } {
+    :too_early
+  } else if any each in [a, b] { size_of(each.to_come.units) > limits.max_to_come.units } {
+    :too_much_to_come
+  } else if size_of(a.to_come.units - b.to_come.units) > limits.max_apart.units {
+    :uneven
+  } else {
+    :ready
+  }
+}
+
+spec fn can_carry_track(pier: PierReport, forecast: Forecast?, limits: Limits) -> Bool {
+  pier.assessment.verdict == :stable
+    and forecast is some(known)
+    and known.scatter <= limits.max_scatter
+    and (-200 <= known.to_come.units <= 200 or known.done >= limits.min_done)
+    and -limits.max_to_come.units <= known.to_come.units <= limits.max_to_come.units
+}
+
+// Whether track can safely go from the pier at this position to the next.
+spec fn is_safe_span(piers: [PierReport], forecasts: [Forecast?], at: Int, limits: Limits) -> Bool {
+  0 <= at < piers.size - 1
+    and forecasts.get(at) is some(some(a))
+    and forecasts.get(at + 1) is some(some(b))
+    and can_carry_track(piers[at], a, limits)
+    and can_carry_track(piers[at + 1], b, limits)
+    and -limits.max_apart.units <= a.to_come.units - b.to_come.units <= limits.max_apart.units
+}
+
+spec fn is_ready(spans: [Span], at: Int) -> Bool {
+  0 <= at < spans.size and spans[at].verdict == :ready
+}
+
+// Whether every span in it is ready, and neither of those beside it is.
+spec fn is_whole_run(stretch: Stretch, spans: [Span]) -> Bool {
+  stretch.first < stretch.last
+    and (every at in stretch.first..stretch.last { is_ready(spans, at) })
+    and not is_ready(spans, stretch.first - 1)
+    and not is_ready(spans, stretch.last)
+}
+
+// Whether these are the unbroken runs of ready spans, each once and in order.
+spec fn lists_ready_runs(stretches: [Stretch], spans: [Span]) -> Bool {
+  (every stretch in stretches { is_whole_run(stretch, spans) })
+    and (every i in 1..stretches.size { stretches[i - 1].last < stretches[i].first })
+    and every at in 0..spans.size {
+      if is_ready(spans, at) {
+        any stretch in stretches { stretch.first <= at < stretch.last }
+      }
+    }
+}
+
 // The piers are in their order along the line.
 pub fn Track.of(piers: [PierReport], limits: Limits) -> Track {
-  forecasts = piers.map(pier => Forecast.of(pier.history, pier.latest_load))
-  var spans = List<Span>()
-  for at in 1..piers.size {
-    spans.push(span_between(piers[at - 1], piers[at], forecasts[at - 1], forecasts[at], limits))
+  // Each pier has its own forecast, and each two neighbors have a span.
+  claim result.forecasts.size == piers.size and result.spans.size == max(piers.size - 1, 0)
+  claim every at, pier in piers {
+    result.forecasts[at] == Forecast.of(pier.history, pier.latest_load)
   }
+
+  // **The right verdict.** So a span that meets every limit is called ready.
+  claim every at, span in result.spans {
+    (first, second) = (result.forecasts[at], result.forecasts[at + 1])
+    span.from == piers[at].id
+      and span.to == piers[at + 1].id
+      and span.verdict == verdict_due(piers[at], piers[at + 1], first, second, limits)
+      and if first is some(a) and second is some(b) {
+        span.apart is some(apart) and apart.units == a.to_come.units - b.to_come.units
+      } else {
+        span.apart is none
+      }
+  }
+
+  claim lists_ready_runs(result.ready_stretches, result.spans)
+
+  // **No track on a pier that isn't ready.** That goes for the spans and for the stretches.
+  claim every at, span in result.spans {
+    if span.verdict == :ready { is_safe_span(piers, result.forecasts, at, limits) }
+  }
+
+  claim every stretch in result.ready_stretches {
+    every at in stretch.first..stretch.last { is_safe_span(piers, result.forecasts, at, limits) }
+  }
+
+  forecasts = piers.map(pier => Forecast.of(pier.history, pier.latest_load))
+  spans = List.filled_by(max(piers.size - 1, 0), at => {
+    span_between(piers[at], piers[at + 1], forecasts[at], forecasts[at + 1], limits)
+  })
 
   Track { forecasts, spans, ready_stretches: ready_stretches(spans) }
 }
@@ -76,8 +176,23 @@ fn is_too_early(forecast: Forecast, limits: Limits) -> Bool {
 }
 
 fn ready_stretches(spans: [Span]) -> List<Stretch> {
+  claim lists_ready_runs(result, spans)
+
   var stretches = List<Stretch>(), first: Size = 0
   for at, span in spans {
+    invariant first <= at and not is_ready(spans, first - 1)
+    invariant every i in first..at { is_ready(spans, i) }
+    invariant every stretch in stretches {
+      is_whole_run(stretch, spans) and (stretch.last < first or stretch.last == at)
+    }
+
+    invariant every i in 1..stretches.size { stretches[i - 1].last < stretches[i].first }
+    invariant every i in 0..at {
+      if is_ready(spans, i) and (i < first or not is_ready(spans, at)) {
+        any stretch in stretches { stretch.first <= i < stretch.last }
+      }
+    }
+
     if span.verdict != :ready {
       first = at + 1
     } else if spans.get(at + 1)?.verdict != :ready {
