@@ -27,16 +27,37 @@ type Point = (Date, Millimeters)
 // The curve that fits best for one H. Its figures are in units of 0.01 mm.
 data Curve { half_time: Int, to_come: F64, squared_misses: F64 }
 
-// Returns none unless the pier has had four surveys since the load.
+// The dates and heights of the readings that are dated after the load, or of all if there's none.
+pub spec fn readings_since(history: History, load: Date?) -> [(Date, Millimeters)] {
+  history.observations
+    .filter(each => if load is some(loaded) { each.date() > loaded } else { true })
+    .map(each => (each.date(), each.height))
+}
+
+spec fn covers_four_days(points: [Point]) -> Bool {
+  any a in points {
+    any b in points {
+      any c in points {
+        any d in points { a.0 < b.0 < c.0 < d.0 }
+      }
+    }
+  }
+}
+
 pub fn Forecast.of(history: History, latest_load: Date?) -> Forecast? {
+  // There's one just when the pier has had four surveys since the load.
+  claim (result is not none) == covers_four_days(readings_since(history, latest_load))
+
   // A sum of floats depends on its order, and a day's readings come in the order of their loops'
   // ids.
   points = points_since(history, latest_load).sorted()
-  if count_days(points) < min_surveys { return none }
+  if not has_enough_surveys(points) { return none }
   fit(points, latest_load else points[0].0)
 }
 
 fn points_since(history: History, load: Date?) -> List<Point> {
+  claim result == readings_since(history, load)
+
   history.observations
     .filter(each => is_after(each.date(), load))
     .map(each => (each.date(), each.height))
@@ -47,7 +68,33 @@ fn is_after(date: Date, load: Date?) -> Bool {
   if load is some(loaded) { loaded < date } else { true }
 }
 
-fn count_days(points: [Point]) -> Size { Set.of(points.map(point => point.0)).size }
+// The points are in order.
+fn has_enough_surveys(points: [Point]) -> Bool {
+  proved require points.sorted((a, b) => a.0 < b.0)
+  claim result == covers_four_days(points)
+
+  var days = List<Date>()
+  for at, point in points {
+    invariant days.strictly_sorted((a, b) => a < b)
+    invariant days.last() == (if at > 0 { points[at - 1].0 } else { none })
+    invariant every day in days {
+      any each in points { each.0 == day }
+    }
+
+    invariant every i in 0..at { days.has(points[i].0) }
+
+    if days.last() != point.0 { days.push(point.0) }
+  }
+
+  prove if days.size >= 4 { covers_four_days(points) } by {
+    prove days[0] < days[1] < days[2] < days[3]
+    prove every i in 0..4 {
+      any point in points { point.0 == days[i] }
+    }
+  }
+
+  days.size >= min_surveys
+}
 
 // The points are in order, and from several days. `start` is the day on which t is 0.
 fn fit(points: [Point], start: Date) -> Forecast {
@@ -97,4 +144,19 @@ fn centered(values: [F64]) -> List<F64> {
 // Rounds to the nearest unit. A half goes away from zero.
 fn rounded(units: F64) -> Millimeters {
   Millimeters.units((units * (1 + precision)).round().to_int() else panic("a forecast overflowed"))
+}
+
+// **Only readings since the load count.** The same dates and heights give the same forecast,
+// whatever order they're in, whichever loops they came from and whatever was read before.
+pub proof fn same_readings_give_same_forecast(a: History, b: History, load: Date?) {
+  require is_permutation(readings_since(a, load), readings_since(b, load))
+  claim if Forecast.of(a, load) returns from_a {
+    if Forecast.of(b, load) returns from_b { from_a == from_b }
+  }
+
+  if points_since(a, load) returns ours {
+    if points_since(b, load) returns theirs {
+      permutation_sorted(ours.sorted(), theirs.sorted(), (x, y) => x < y)
+    }
+  }
 }
