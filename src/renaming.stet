@@ -2,7 +2,7 @@
 part of report
 
 // Whether the uploads differ only in their ids, and the same ones share an id.
-spec fn is_renaming(a: Surveys, b: Surveys) -> Bool {
+pub spec fn is_renaming(a: Surveys, b: Surveys) -> Bool {
   a.piers == b.piers and a.loops.size == b.loops.size and every i, survey in a.loops {
     id = b.loops[i].id
     b.loops[i] == Loop { ..survey, id }
@@ -48,7 +48,7 @@ pub proof fn renaming_changes_no_verdict(
   }
 }
 
-proof fn renaming_keeps_acceptance(
+pub proof fn renaming_keeps_acceptance(
   a: Surveys,
   b: Surveys,
   markers: Map<Name, Marker>,

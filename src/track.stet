@@ -1,7 +1,14 @@
 // Decides which spans between a report's piers are ready for track.
-import ./forecast { Forecast, Percent }
+part track_renaming
+
+import time { Date }
+import ./forecast { Forecast, Percent, readings_since, same_readings_give_same_forecast }
+import ./history { History, Observation }
+import ./leveling { Loop, Tolerance }
+import ./markers { Marker }
 import ./report { PierReport }
-import ./stability { Movement }
+import ./screening { Sighting, Surveys }
+import ./stability { Criteria, Movement }
 import ./units { Millimeters, Name }
 
 // A pier with no more than this to come needn't be any percentage done.

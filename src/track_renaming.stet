@@ -1,0 +1,238 @@
+// Proves that renaming loops changes no forecast and no span. Nothing here is built.
+part of track
+
+pub proof fn renaming_changes_no_track(
+  a: Surveys,
+  b: Surveys,
+  markers: Map<Name, Marker>,
+  date: Date,
+  tolerance: Tolerance,
+  criteria: Criteria,
+  limits: Limits,
+) {
+  require report.is_renaming(a, b)
+  claim if report.build(a, markers, date, tolerance, criteria) returns by_a {
+    if report.build(b, markers, date, tolerance, criteria) returns by_b {
+      if Track.of(by_a.piers, limits) returns ours {
+        if Track.of(by_b.piers, limits) returns theirs { ours == theirs }
+      }
+    }
+  }
+
+  if report.build(a, markers, date, tolerance, criteria) returns by_a {
+    if report.build(b, markers, date, tolerance, criteria) returns by_b {
+      report.renaming_changes_no_verdict(a, b, markers, date, tolerance, criteria)
+      prove every i, pier in a.piers { are_alike(by_a.piers[i], by_b.piers[i]) } by {
+        ours = by_a.piers[i].history
+        theirs = by_b.piers[i].history
+        renaming_keeps_each_loop(a, b, ours, theirs, pier.id, markers, date, tolerance)
+        same_loops_give_same_readings(ours, theirs, a.loops, b.loops, by_a.piers[i].latest_load)
+      }
+
+      like_piers_give_same_track(by_a.piers, by_b.piers, limits)
+    }
+  }
+}
+
+// Whether they agree on all that a span depends on.
+spec fn are_alike(a: PierReport, b: PierReport) -> Bool {
+  opaque
+  a.id == b.id
+    and a.assessment.verdict == b.assessment.verdict
+    and a.latest_load == b.latest_load
+    and is_permutation(
+      readings_since(a.history, a.latest_load),
+      readings_since(b.history, a.latest_load),
+    )
+}
+
+proof fn like_piers_give_same_track(a: [PierReport], b: [PierReport], limits: Limits) {
+  require a.size == b.size and every i, pier in a { are_alike(pier, b[i]) }
+  claim if Track.of(a, limits) returns ours {
+    if Track.of(b, limits) returns theirs { ours == theirs }
+  }
+
+  if Track.of(a, limits) returns ours {
+    if Track.of(b, limits) returns theirs {
+      prove every i, pier in a { ours.forecasts[i] == theirs.forecasts[i] } by {
+        same_readings_give_same_forecast(pier.history, b[i].history, pier.latest_load)
+      }
+
+      prove ours.forecasts == theirs.forecasts
+      prove ours.spans == theirs.spans
+    }
+  }
+}
+
+spec fn point_of(each: Observation) -> (Date, Millimeters) { (each.date(), each.height) }
+
+spec fn taken_in(history: History, id: Name) -> [Observation] {
+  history.observations.filter(each => each.reading.loop_id == id)
+}
+
+// Whether each loop gave the first history the same dates and heights as its renamed twin gave the
+// second, and they have no others.
+spec fn match_by_loop(ours: History, theirs: History, a: [Loop], b: [Loop]) -> Bool {
+  a.size == b.size
+    and (every i in 0..a.size {
+      every j in 0..a.size { (a[j].id == a[i].id) == (b[j].id == b[i].id) }
+    })
+    and (every each in ours.observations { is_from_first(each, a, a.size) })
+    and (every each in theirs.observations { is_from_first(each, b, b.size) })
+    and every i in 0..a.size {
+      taken_in(ours, a[i].id).map(each => point_of(each))
+        == taken_in(theirs, b[i].id).map(each => point_of(each))
+    }
+}
+
+spec fn is_from_first(each: Observation, loops: [Loop], count: Int) -> Bool {
+  any i, survey in loops { i < count and survey.id == each.reading.loop_id }
+}
+
+proof fn renaming_keeps_each_loop(
+  a: Surveys,
+  b: Surveys,
+  ours: History,
+  theirs: History,
+  pier: Name,
+  markers: Map<Name, Marker>,
+  date: Date,
+  tolerance: Tolerance,
+) {
+  require report.is_renaming(a, b)
+  require a.give_readings(ours.readings(), pier, markers, date, tolerance)
+  require b.give_readings(theirs.readings(), pier, markers, date, tolerance)
+  require ours.is_measured_from(markers) and theirs.is_measured_from(markers)
+  claim match_by_loop(ours, theirs, a.loops, b.loops)
+
+  report.renaming_keeps_acceptance(a, b, markers, date, tolerance)
+  prove every i, survey in a.loops {
+    taken_in(ours, survey.id).map(each => point_of(each))
+      == taken_in(theirs, b.loops[i].id).map(each => point_of(each))
+  } by {
+    if a.accepts(survey, markers, date, tolerance) {
+      renaming_only_renames_sightings(survey, b.loops[i], pier, survey.legs.size)
+      same_sightings_give_same_points(ours, theirs, survey.id, b.loops[i].id, markers)
+    } else {
+      prove taken_in(ours, survey.id).size == 0
+      prove taken_in(theirs, b.loops[i].id).size == 0
+    }
+  }
+}
+
+spec fn differ_only_in_id(a: [Sighting], b: [Sighting]) -> Bool {
+  a.size == b.size and every i, each in a { b[i] == Sighting { ..each, loop_id: b[i].loop_id } }
+}
+
+proof fn renaming_only_renames_sightings(survey: Loop, renamed: Loop, pier: Name, count: Int) {
+  require renamed == Loop { ..survey, id: renamed.id }
+  claim differ_only_in_id(
+    screening.sightings(survey, pier, count),
+    screening.sightings(renamed, pier, count),
+  )
+
+  if count > 0 {
+    renaming_only_renames_sightings(survey, renamed, pier, count - 1)
+  }
+}
+
+proof fn sightings_are_observations(observations: [Observation], id: Name) {
+  claim screening.from_loop(observations.map(each => each.reading), id)
+    == observations
+      .filter(each => each.reading.loop_id == id)
+      .map(each => screening.sighting(each.reading))
+
+  if observations.size > 0 {
+    sightings_are_observations(observations[..observations.size - 1], id)
+  }
+}
+
+proof fn same_sightings_give_same_points(
+  ours: History,
+  theirs: History,
+  our_id: Name,
+  their_id: Name,
+  markers: Map<Name, Marker>,
+) {
+  require ours.is_measured_from(markers) and theirs.is_measured_from(markers)
+  require differ_only_in_id(
+    screening.from_loop(ours.readings(), our_id),
+    screening.from_loop(theirs.readings(), their_id),
+  )
+  claim taken_in(ours, our_id).map(each => point_of(each))
+    == taken_in(theirs, their_id).map(each => point_of(each))
+
+  sightings_are_observations(ours.observations, our_id)
+  sightings_are_observations(theirs.observations, their_id)
+  prove every i, each in taken_in(ours, our_id) {
+    point_of(each) == point_of(taken_in(theirs, their_id)[i])
+  }
+}
+
+// How often the first `count` loops gave this date and height.
+spec fn times_read(history: History, loops: [Loop], count: Int, point: (Date, Millimeters)) -> Int {
+  history.observations.count(each => point_of(each) == point and is_from_first(each, loops, count))
+}
+
+proof fn one_more_loop(history: History, loops: [Loop], at: Int, point: (Date, Millimeters)) {
+  require 0 <= at < loops.size
+  claim times_read(history, loops, at + 1, point)
+    == times_read(history, loops, at, point)
+      + if any i in 0..at { loops[i].id == loops[at].id } {
+        0
+      } else {
+        taken_in(history, loops[at].id).map(each => point_of(each)).count_of(point)
+      }
+}
+
+proof fn same_loops_read_as_often(
+  ours: History,
+  theirs: History,
+  a: [Loop],
+  b: [Loop],
+  count: Int,
+  point: (Date, Millimeters),
+) {
+  require match_by_loop(ours, theirs, a, b) and 0 <= count <= a.size
+  claim times_read(ours, a, count, point) == times_read(theirs, b, count, point)
+
+  if count > 0 {
+    same_loops_read_as_often(ours, theirs, a, b, count - 1, point)
+    one_more_loop(ours, a, count - 1, point)
+    one_more_loop(theirs, b, count - 1, point)
+  }
+}
+
+proof fn all_loops_give_the_readings(
+  history: History,
+  loops: [Loop],
+  load: Date?,
+  point: (Date, Millimeters),
+) {
+  require every each in history.observations { is_from_first(each, loops, loops.size) }
+  claim readings_since(history, load).count_of(point)
+    == if load is some(loaded) and point.0 <= loaded {
+      0
+    } else {
+      times_read(history, loops, loops.size, point)
+    }
+}
+
+proof fn same_loops_give_same_readings(
+  ours: History,
+  theirs: History,
+  a: [Loop],
+  b: [Loop],
+  load: Date?,
+) {
+  require match_by_loop(ours, theirs, a, b)
+  claim is_permutation(readings_since(ours, load), readings_since(theirs, load))
+
+  prove every point: (Date, Millimeters) {
+    readings_since(ours, load).count_of(point) == readings_since(theirs, load).count_of(point)
+  } by {
+    same_loops_read_as_often(ours, theirs, a, b, a.size, point)
+    all_loops_give_the_readings(ours, a, load, point)
+    all_loops_give_the_readings(theirs, b, load, point)
+  }
+}
