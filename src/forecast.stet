@@ -88,9 +88,6 @@ fn has_enough_surveys(points: [Point]) -> Bool {
 
   prove if days.size >= 4 { covers_four_days(points) } by {
     prove days[0] < days[1] < days[2] < days[3]
-    prove every i in 0..4 {
-      any point in points { point.0 == days[i] }
-    }
   }
 
   days.size >= min_surveys

@@ -193,7 +193,6 @@ fn ready_stretches(spans: [Span]) -> List<Stretch> {
       is_whole_run(stretch, spans) and (stretch.last < first or stretch.last == at)
     }
 
-    invariant every i in 1..stretches.size { stretches[i - 1].last < stretches[i].first }
     invariant every i in 0..at {
       if is_ready(spans, i) and (i < first or not is_ready(spans, at)) {
         any stretch in stretches { stretch.first <= i < stretch.last }

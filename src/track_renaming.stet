@@ -113,9 +113,6 @@ proof fn renaming_keeps_each_loop(
     if a.accepts(survey, markers, date, tolerance) {
       renaming_only_renames_sightings(survey, b.loops[i], pier, survey.legs.size)
       same_sightings_give_same_points(ours, theirs, survey.id, b.loops[i].id, markers)
-    } else {
-      prove taken_in(ours, survey.id).size == 0
-      prove taken_in(theirs, b.loops[i].id).size == 0
     }
   }
 }
@@ -164,9 +161,6 @@ proof fn same_sightings_give_same_points(
 
   sightings_are_observations(ours.observations, our_id)
   sightings_are_observations(theirs.observations, their_id)
-  prove every i, each in taken_in(ours, our_id) {
-    point_of(each) == point_of(taken_in(theirs, their_id)[i])
-  }
 }
 
 // How often the first `count` loops gave this date and height.
