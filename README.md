@@ -1,6 +1,6 @@
 # Viaduct Pier Settlement
 
-A command that says which of a viaduct's piers have stopped sinking. It fetches surveyors' loops from one server and the heights of their reference markers from another, rejects the loops that don't close, adjusts the rest, and reports each pier's trend and its difference from its neighbors. It saves nothing.
+A command that says which of a viaduct's piers have stopped sinking. It fetches surveyors' loops from one server and the heights of their reference markers from another, rejects the loops that don't close, adjusts the rest, and reports each pier's trend and its difference from its neighbors. With `--track`, it also forecasts the sinking that's still to come, and says which spans are ready for track. It saves nothing.
 
 ## Running it
 `stet build` writes the program to tmp/main. The folder demo/ stands in for both servers, so serve it in another terminal with `python3 -m http.server -d demo -b 127.0.0.1 8000`, and run:
@@ -23,7 +23,7 @@ L9  misses its starting height by 10.08 mm, and 2.00 mm is allowed
 
 `--history` adds each pier's observations, and `--json` prints everything as JSON. Without `--date`, the report is for today in China. If a server needs a bearer token, set SURVEY_TOKEN or MARKER_TOKEN.
 
-It exits with 0 if every pier is stable, 1 if any isn't, 2 for a wrong option or setting, and 3 if it couldn't make the report.
+It exits with 0 if every pier is stable, 1 if any isn't, 2 for a wrong option or setting, and 3 if it couldn't make the report. With `--track`, a report exits with 0 if there's at least one span and all are ready, and otherwise 1.
 
 ## Reading the report
 - **Surveys** counts the days on which the pier was observed after its latest load.
@@ -53,6 +53,35 @@ For "resurvey needed", it doesn't matter why the loop was rejected, and an accep
 
 A loop may miss its starting height by 4 mm times the square root of its length in km (`--tolerance`). That error is taken out of its legs in proportion to their lengths. A loop is rejected if its marker is one of the viaduct's piers, since a pier is what's being tested.
 
+## Which spans are ready for track
+"Stable" only looks back, so `--track` fits a curve to each pier's readings. The piers' verdicts and other figures stay the same. **A forecast assumes no further load.**
+
+A pier with four or more surveys since its latest load has a forecast, whatever its verdict. It uses every reading that's dated after that load, including several on one day, with t as the days since the load. With no loads, it uses all of the readings, and counts from the first.
+
+The curve is sunk = A + B × t / (t + H). For each H among 5, 7, 10, 15, 20, 30, 45, 70, 100, 150, 200, 300, 450, 700 and 1000, A and B are found by least squares. The curve with the smallest sum of squared misses is kept, and on a tie, the one with the smallest H. With T as the t of the pier's last survey, the piers' table gains:
+- **To come**, which is B × H / (T + H). It's negative for a rising pier.
+- **Done**, which is 100 × T / (T + H), rounded down to a whole percent.
+- **Scatter**, which is the square root of the mean squared miss.
+
+To come and Scatter are rounded to 0.01 mm, with halves away from zero.
+
+A span joins two neighboring piers. Its **Apart** is the first's To come less the second's, if both have one. It gets the first of these verdicts that applies. The limits go by the rounded figures, ignoring their sign.
+
+| Verdict | When | Option |
+|-|-|-|
+| pier not stable | Either pier isn't stable | |
+| poor fit | Either has no forecast, or Scatter over 1.00 mm | `--max-scatter` |
+| too early | Either has both over 2.00 mm to come and Done under 75 | `--min-done` |
+| too much to come | Either has over 15.00 mm to come | `--max-to-come` |
+| uneven | Apart is over 5.00 mm | `--max-apart` |
+| ready | Otherwise | |
+
+`--min-done` takes a whole number from 0 to 100, and the others take mm. All four need `--track`.
+
+The report's second line counts the ready spans. After the piers comes a table of spans, and then "Ready stretches:", if there are any. That lists each unbroken run of ready spans by its first and last piers, as in "P1 to P3". A missing figure is "-".
+
+In JSON, each pier gains `to_come_mm`, `done_percent` and `scatter_mm`. The report gains `spans`, each with `from`, `to`, `verdict` and `apart_mm`, and `ready_stretches`, each with `from` and `to`. A span's verdict has underscores for spaces, and a missing figure is null.
+
 ## What the servers send
 Each answer is JSON, of up to 16 MiB, and demo/ has samples. Heights are in mm, with at most two places, and within 10 km of zero.
 
@@ -80,7 +109,7 @@ The proofs about figures start from the loops, piers and revisions once they've 
 - Between two observations from one marker, with no survey of that marker in between, a pier's history moves by just the difference of its adjusted readings.
 
 **Verdicts**
-- Each pier gets just the verdict that the table above gives, so one that meets every criterion is called stable.
+- Each pier gets just the verdict that the table of piers' verdicts gives, so one that meets every criterion is called stable.
 - A stable pier was visited by loops that closed, on enough different days after every one of its loads and by the report's date, and the last of those days is recent.
 - No readable loop that went to a stable pier by the report's date, accepted or rejected, is newer than the pier's last observation. A loop's own marker doesn't count as a point that it went to.
 - A stable pier's recent readings are within the limit of each other. They still are once you add the move of any marker that they came from, between the pier's last reading from it and any day up to the report's.
@@ -91,19 +120,29 @@ The proofs about figures start from the loops, piers and revisions once they've 
 - Two neighbors have a difference exactly when the time that both were watched covers two days or more. They show the same one, with opposite signs, and it depends only on the first reading of each day in their histories.
 - If both were read on the first and last days of that time, the difference is just what those readings say.
 
+**Forecasts and spans**
+- A pier has a forecast exactly when it was read on four or more days after its latest load.
+- A forecast depends only on that load, and the dates and heights of the readings since, in whatever order. Earlier readings don't change it. That the fit's figures are right is only tested.
+- Each two neighbors have one span, with just the Apart and the verdict that their forecasts and the table of spans' verdicts give.
+- No span is called ready, or lies in a ready stretch, unless both its piers are stable and their forecasts meet every limit.
+- The ready stretches are just the unbroken runs of ready spans, each once and in order.
+- Renaming loops changes no forecast, span or stretch, so long as the same uploads share an id.
+
 **The command**
-- The report isn't written unless every call to both servers succeeded in the end, a page of loops with no `next` was reached, and the viaduct has piers, each listed once. It's made from what those fetches returned, by the limits in the options.
-- Once the report is written, the exit code is 0 if every pier in it is stable, and otherwise 1. If the options are valid and it isn't written in full, the code is 2 or 3.
+- The report isn't written unless every call to both servers succeeded in the end, a page of loops with no `next` was reached, and the viaduct has piers, each listed once. It's made from what those fetches returned, by the limits for loops and piers in the options.
+- Once the report is written, the exit code is 0 if every pier in it is stable, and otherwise 1. With `--track`, it's 0 if there's a span and all are ready, and otherwise 1. If the options are valid and it isn't written in full, the code is 2 or 3.
 
 ## What's only tested
 - That the right addresses are asked for, that the JSON is read correctly, that no page or upload is skipped on the way to the last page, and that each marker gets its own revisions.
 - That working servers do give a report, and that today's date is China's.
-- The reason that's given for a rejection, the counts of loops, and the list of ignored points.
+- The reason that's given for a rejection, the counts of loops and of ready spans, and the list of ignored points.
 - The figures Range and Per 30d, and the amount of a difference that needs an interpolated height.
+- The figures To come, Done and Scatter, which are worked out in floating point.
+- That the spans' four limits come from their options, or else have their defaults.
 - That a failure at the marker server names the marker and the cause.
 - The table and the JSON that are printed, which of 2 and 3 a failure exits with, and the exit code for a wrong option.
 
-The tests run the command against fake servers that fail at random. test/long_viaduct.py compares the built program's figures with a separate model's, for 5,000 piers surveyed weekly for two years, most of them twice or more in a day. That run takes a few seconds and about 500 MB.
+The tests run the command against fake servers that fail at random. test/long_viaduct.py compares the built program's figures with a separate model's, for 5,000 piers surveyed weekly for two years, most of them twice or more in a day. With `--track` or without, that run takes a few seconds and about 500 MB.
 
 ## What's checked at run time
 Overflow, indexes, and that every loop's marker was fetched. If one of those checks fails, the command panics with exit code 101 and prints no report.
