@@ -1,4 +1,3 @@
-import arrays
 import ./fixtures { day, history_of }
 
 // The pier was loaded on day 0, and had sunk by each amount on each day.
@@ -10,9 +9,10 @@ fn figures(forecast: Forecast?) -> (Millimeters, Int, Millimeters)? {
   forecast.map(known => (known.to_come, known.done, known.scatter))
 }
 
+const survey_days = [25, 100, 150, 300, 400, 525]
+
 fn surveyed(sunk: [Millimeters; 6]) -> List<(Int, Millimeters)> {
-  days = [25, 100, 150, 300, 400, 525]
-  List.filled_by(6, at => (days[at], sunk[at]))
+  List.filled_by(6, at => (survey_days[at], sunk[at]))
 }
 
 const settling = surveyed([2, 5, 6, 7.5, 8, 8.4])
@@ -52,7 +52,7 @@ test "equal readings keep the smallest H" (units: i16) {
 }
 
 test "so do days whose readings have equal means" (spreads: [u8; 6]) {
-  above = surveyed(arrays.map(spreads, spread => Millimeters.units(spread)))
+  above = List.filled_by(6, at => (survey_days[at], Millimeters.units(spreads[at])))
   forecast = forecast_of(above + above.map(((on, sunk)) => (on, 0.01 - sunk)))
   expect (forecast?.to_come, forecast?.done) == (0, 99)
 }
