@@ -26,6 +26,7 @@ data Options {
   history: Bool,                  // list each pier's observations too
   json: Bool,                     // print JSON, which always has the observations
   date: Date?,                    // the report's date, if it isn't today in China
+  loaded: Date?,                  // the date of a load on every pier that the server doesn't list
   tolerance: Tolerance = 4,       // the error that's allowed in a loop of 1 km
   min_surveys: Observations = 6,  // days of observations needed since the latest load
   min_days: Days = 180,           // days needed from the first of those to the last
@@ -100,10 +101,11 @@ fn client_for(url: Url) -> web.Client {
 }
 
 fn make_report(options: Options) -> Report {
-  // The report is made from just what the servers sent, by the limits that were asked for.
+  // The report is made from just what the servers sent and any load that was given, by the limits
+  // that were asked for.
   claim before report.build(loops_and_piers, known_markers, date, tolerance, criteria) {
     (any SurveyServer.fetch(_, viaduct) returned fetched {
-      viaduct == options.viaduct and fetched == loops_and_piers
+      viaduct == options.viaduct and fetched.with_load(options.loaded) == loops_and_piers
     })
       and (any MarkerServer.fetch(_, loops) returned fetched {
         loops == loops_and_piers.loops and identical(fetched, known_markers)
@@ -130,7 +132,13 @@ fn make_report(options: Options) -> Report {
     fail Failure.no_report("can't get the markers: {e}")
   }
 
-  report.build(surveys, markers, options.date else today(), options.tolerance, options.criteria())
+  report.build(
+    surveys.with_load(options.loaded),
+    markers,
+    options.date else today(),
+    options.tolerance,
+    options.criteria(),
+  )
 }
 
 fn plan_track(findings: Report, options: Options) -> Track? {

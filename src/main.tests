@@ -1014,6 +1014,7 @@ test "the limits' defaults are 1 mm of scatter, 75% done, 15 mm to come and 5 mm
     json: false,
     track: true,
     date: none,
+    loaded: none,
     max_scatter: none,
     min_done: none,
     max_to_come: none,
@@ -1051,5 +1052,119 @@ test "with one pier, the JSON has empty lists of spans and stretches" {
     serve_sinking([flat])
     run = run_track("--json")
     expect run.exit_code == 1 and run.stdout.contains(`"spans":[],"ready_stretches":[],`)
+  })
+}
+
+// ## A load that's given by hand
+
+fn run_loaded(loaded: Str, options: Str = "") -> CommandResult {
+  run_command("V1 --date 2026-06-20 --loaded {loaded} {options}")
+}
+
+// Checks the Verdict, Last load and Surveys of all three piers, and the figures that no load
+// changes.
+fn expect_piers(run: CommandResult, since_load: Str) {
+  [p1, p2, p3] = part_of(run, 1) else panic("there are three piers")
+  expect p1.starts_with("P1 {since_load} 2026-06-10 0.00 ") and p1.contains(" - -6.40")
+  expect p2.starts_with("P2 {since_load} 2026-06-10 6.40 ") and p2.contains(" 6.40 -9.60")
+  expect p3.starts_with("P3 {since_load} 2026-06-10 16.00 ") and p3.contains(" 9.60 -")
+}
+
+test "--loaded gives every pier its last load, and a forecast counts the days from it" {
+  with_servers(() => {
+    serve_sinking([flat, settling, settling_more])
+    run = run_loaded("2025-01-25")
+    expect_piers(run, "stable 2025-01-25 6")
+    expect run.exit_code == 0
+    expect run_loaded("2025-01-25", "--json").stdout.count(`"last_load":"2025-01-25"`) == 3
+
+    tracked = run_loaded("2025-01-25", "--track")
+    expect forecasts(tracked)[1..] == ["1.93 76 0.10", "4.82 76 0.24"]
+    expect_spans(tracked, "ready -1.93", "ready -2.89")
+  })
+}
+
+test "a reading on the given day doesn't count, but is still in the history" {
+  with_servers(() => {
+    serve_sinking([flat, settling, settling_more])
+    run = run_loaded("2025-01-26", "--history")
+    expect_piers(run, "too few surveys 2025-01-26 5")
+    expect run.exit_code == 1 and run.stdout.count("2025-01-26  L1 ") == 3
+
+    lenient = run_loaded("2025-01-26", "--min-surveys 5")
+    expect_piers(lenient, "stable 2025-01-26 5")
+    expect lenient.exit_code == 0
+  })
+}
+
+test "the time watched, the range and the trend start after the given date" {
+  with_servers(() => {
+    serve_sinking([flat, settling, settling_more])
+    run = run_loaded("2026-02-04", "--min-surveys 2")
+    expect_piers(run, "watched too briefly 2026-02-04 2")
+    expect part_of(run, 1)[2].ends_with(" 16.00 1.00 0.24 9.60 -")
+    expect part_of(run_loaded("2026-02-05"), 1)[2].ends_with(" 16.00 0.00 - 9.60 -")
+  })
+}
+
+test "spans, stretches and the exit code follow from the given date" {
+  with_servers(() => {
+    serve_sinking([flat, settling, settling_more])
+    run = run_loaded("2025-04-11", "--min-surveys 4 --track")
+    expect_piers(run, "stable 2025-04-11 4")
+    expect forecasts(run) == ["0.00 98 0.00", "1.60 68 0.00", "4.00 68 0.00"]
+    expect_spans(run, "ready -1.60", "too early -2.40")
+    expect part_of(run, 3) == ["P1 to P2"]
+
+    later = run_loaded("2025-05-31", "--min-surveys 4 --track")
+    expect forecasts(later) == ["- - -", "- - -", "- - -"]
+    expect_spans(later, "pier not stable -", "pier not stable -")
+  })
+}
+
+test "a pier with no loads gets the given one too" {
+  with_servers(() => {
+    serve_sinking([flat, settling, settling_more])
+    Peers.piers[1].loads = []
+    expect part_of(run_track(), 1)[1].starts_with("P2 stable - 6 ")
+    expect forecasts(run_track())[1] == "1.91 76 0.09"
+
+    run = run_loaded("2025-01-01", "--track")
+    expect_piers(run, "stable 2025-01-01 6")
+    expect forecasts(run)[1] == "1.60 84 0.00"
+  })
+}
+
+test "a load that's given for after the report leaves no surveys since" {
+  with_servers(() => {
+    serve_sinking([flat, settling, settling_more])
+    loaded = each("2026-07-01", "9999-12-31")
+    run = run_loaded(loaded)
+    expect run.exit_code == 1
+      and part_of(run, 1) == [
+        "P1 too few surveys {loaded} 0 2026-06-10 0.00 - - - -6.40",
+        "P2 too few surveys {loaded} 0 2026-06-10 6.40 - - 6.40 -9.60",
+        "P3 too few surveys {loaded} 0 2026-06-10 16.00 - - 9.60 -",
+      ]
+  })
+}
+
+test "a given date doesn't hide a later load on the server" {
+  with_servers(() => {
+    serve_sinking([flat, settling, settling_more])
+    Peers.piers[2].loads = [after_load(150), after_load(0)]
+    run = run_loaded("2025-01-25", "--track")
+    [_, p2, p3] = part_of(run, 1) else panic("there are three piers")
+    expect p2.starts_with("P2 stable 2025-01-25 6 ")
+    expect p3.starts_with("P3 too few surveys 2025-05-31 3 ") and p3 == part_of(run_track(), 1)[2]
+    expect_spans(run, "ready -1.93", "pier not stable -")
+  })
+}
+
+test "a wrong date for --loaded exits with 2" {
+  with_servers(() => {
+    serve_sinking([flat, settling, settling_more])
+    run = run_loaded(each("2025-02-30", "yesterday", ""))
+    expect (run.exit_code, run.stdout) == (2, "") and run.stderr.contains("--loaded")
   })
 }

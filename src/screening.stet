@@ -15,6 +15,12 @@ pub Pier is Json
 // What the survey server holds. The piers are in their order along the line.
 pub data Surveys { piers: List<Pier>, loops: List<Loop>, unreadable: List<Rejection> = [] }
 
+// Adds a load to every pier, if one is given. A pier keeps its own loads, since one may be later.
+pub fn Surveys.with_load(take self, load: Date?) -> Surveys {
+  date = load else return self
+  Surveys { ..self, piers: @piers.map(pier => Pier { ..pier, loads: pier.loads + [date] }) }
+}
+
 pub type Reason =
   | unreadable(why: Text)
   | conflicting_uploads
