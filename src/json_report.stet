@@ -11,6 +11,7 @@ import ./units { Millimeters, Name }
 
 data ReportJson {
   date: Date,
+  loaded: Date?,  // left out without --loaded
   piers: List<PierJson>,
   spans: List<SpanJson>?,  // this and the next are left out without --track
   ready_stretches: List<StretchJson>?,
@@ -55,9 +56,10 @@ data StretchJson is Json { from: Name, to: Name }
 data RejectionJson { id: Name?, reason: Text }
 RejectionJson is Json { writes_null = true }
 
-pub fn encode(report: Report, track: Track?) -> Text {
+pub fn encode(report: Report, track: Track?, loaded: Date?) -> Text {
   json.encode(ReportJson {
     date: report.date,
+    loaded,
     piers: List.filled_by(
       report.piers.size,
       at => pier_json(report.piers[at], track.map(plan => plan.forecasts[at])),

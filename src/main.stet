@@ -146,8 +146,8 @@ fn plan_track(findings: Report, options: Options) -> Track? {
 }
 
 fn render(findings: Report, track: Track?, options: Options) -> Text {
-  if options.json { return json_report.encode(findings, track) }
-  summary = text_report.summary(findings, track)
+  if options.json { return json_report.encode(findings, track, options.loaded) }
+  summary = text_report.summary(findings, track, options.loaded)
   if options.history { summary + text_report.histories(findings) } else { summary }
 }
 

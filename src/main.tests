@@ -1168,3 +1168,45 @@ test "a wrong date for --loaded exits with 2" {
     expect (run.exit_code, run.stdout) == (2, "") and run.stderr.contains("--loaded")
   })
 }
+
+test "the line before the one on figures says that a load was given by hand" {
+  with_servers(() => {
+    serve_sinking([flat, settling, settling_more])
+    report = """
+      3 of 3 piers stable on 2026-06-20. Loops: 6 accepted, 0 rejected.
+      A load on 2025-01-25 was given by hand.
+      Figures are in mm, and sinking is positive.
+
+      Pier  Verdict  Last load   Surveys  Last survey   Sunk  Range  Per 30d  Vs prev  Vs next
+      P1    stable   2025-01-25        6  2026-06-10    0.00   0.00     0.00        -    -6.40
+      P2    stable   2025-01-25        6  2026-06-10    6.40   0.40     0.10     6.40    -9.60
+      P3    stable   2025-01-25        6  2026-06-10   16.00   1.00     0.24     9.60        -
+
+      """
+    expect run_loaded("2025-01-25") == CommandResult { exit_code: 0, stdout: report }
+    expect run_loaded("2025-01-25", "--track").stdout.lines()[2] == report.lines()[1]
+  })
+}
+
+test "the report has the given date even if that's no pier's last load" {
+  with_servers(() => {
+    serve_sinking([flat, settling, settling_more])
+    expect run_loaded("2024-12-31", "--track").stdout
+      == ready_report.replace("Figures", "A load on 2024-12-31 was given by hand.\nFigures")
+    expect run_loaded("2024-12-31", "--track --json").stdout
+      == run_track("--json").stdout.replace(`"piers":`, `"loaded":"2024-12-31","piers":`)
+  })
+}
+
+test "the JSON has `loaded` only with --loaded" {
+  with_servers(() => {
+    serve_sinking([flat, settling, settling_more])
+    options = each("--json", "--json --track")
+    expect run_loaded("2025-01-25", options).stdout
+      .starts_with(`{"date":"2026-06-20","loaded":"2025-01-25","piers":[`)
+
+    Peers.piers[1].loads = []
+    run = run_command("V1 --date 2026-06-20 {options}")
+    expect run.exit_code == 0 and not run.stdout.contains("loaded")
+  })
+}

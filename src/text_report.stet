@@ -1,5 +1,6 @@
 // Lays a report out for people to read.
 import printf { replace_control_chars }
+import time { Date }
 import unicode
 import ./forecast { Forecast }
 import ./report { PierReport, Report }
@@ -8,11 +9,13 @@ import ./stability { Verdict }
 import ./track { SpanVerdict, Track }
 import ./units { Millimeters }
 
-pub fn summary(report: Report, track: Track?) -> Text {
+// `loaded` is the date of a load that was given by hand.
+pub fn summary(report: Report, track: Track?, loaded: Date?) -> Text {
   noun = if report.piers.size == 1 { "pier" } else { "piers" }
   var text = "{report.stable_piers()} of {report.piers.size} {noun} stable on "
   text += "{report.date}. Loops: {report.accepted_loops} accepted, {report.rejections.size} rejected.\n"
   if track is some(plan) { text += span_count(plan) }
+  if loaded is some(date) { text += "A load on {date} was given by hand.\n" }
   text += "Figures are in mm, and sinking is positive.\n\n"
   text += pier_table(report.piers, track)
   if track is some(plan) {
