@@ -150,9 +150,10 @@ def marker_move(pier, start):
     )
 
 
-def expected(pier):
+@functools.cache
+def expected(pier, load):
     history = histories[pier]
-    since = [(day, height) for day, height in history if day > max(loads[pier])]
+    since = [(day, height) for day, height in history if day > load]
     last = history[-1][0]
     start = max((day for day, _ in since if last - day >= 90), default=0)
     recent = [(day, height) for day, height in since if day >= start]
@@ -173,7 +174,7 @@ def expected(pier):
     return {
         "id": f"P{pier}",
         "verdict": verdict,
-        "last_load": date(max(loads[pier])),
+        "last_load": date(load),
         "surveys_since_load": days,
         "sunk_mm": (history[0][1] - firsts[pier][-1][1]) / 100,
         "range_mm": movement / 100 if recent else None,
@@ -199,8 +200,7 @@ def dot(a, b):
 
 
 @functools.cache
-def forecast(pier):
-    load = max(loads[pier])
+def forecast(pier, load):
     ts = [day - load for day, _ in histories[pier] if day > load]
     ys = [-height for day, height in histories[pier] if day > load]
     if len(set(ts)) < 4:
@@ -215,15 +215,15 @@ def forecast(pier):
     return nearest(b * h / (ts[-1] + h)), 100 * ts[-1] // (ts[-1] + h), scatter
 
 
-def expected_forecast(pier):
-    if not forecast(pier):
+def expected_forecast(pier, load):
+    if not forecast(pier, load):
         return {"to_come_mm": None, "done_percent": None, "scatter_mm": None}
-    to_come, done, scatter = forecast(pier)
+    to_come, done, scatter = forecast(pier, load)
     return {"to_come_mm": to_come / 100, "done_percent": done, "scatter_mm": scatter / 100}
 
 
-def expected_span(pier, verdicts):
-    both = [forecast(pier), forecast(pier + 1)]
+def expected_span(pier, verdicts, last_loads):
+    both = [forecast(each, last_loads[each]) for each in (pier, pier + 1)]
     apart = both[0][0] - both[1][0] if all(both) else None
     if verdicts[pier : pier + 2] != ["stable", "stable"]:
         verdict = "pier_not_stable"
@@ -291,30 +291,46 @@ def settlement(*options):
     return report, seconds
 
 
+last_loads = [max(days) for days in loads]
 report, seconds = settlement()
 assert {each["id"] for each in report["rejected_loops"]} == rejected
 assert report["accepted_loops"] == len(loops) - len(rejected) and len(report["piers"]) == PIERS
 for number, pier in enumerate(report["piers"]):
-    assert pier == expected(number), (pier, expected(number))
+    assert pier == expected(number, last_loads[number]), (pier, expected(number, last_loads[number]))
 
 verdicts = collections.Counter(pier["verdict"] for pier in report["piers"])
 assert len(verdicts) == 7, verdicts
 print(f"{len(loops)} loops in {seconds:.1f} s, {len(rejected)} rejected: {dict(verdicts)}")
 
-tracked, seconds = settlement(
+track_options = [
     "--track",
     f"--max-scatter={MAX_SCATTER / 100}",
     f"--min-done={MIN_DONE}",
     f"--max-to-come={MAX_TO_COME / 100}",
     f"--max-apart={MAX_APART / 100}",
-)
+]
+tracked, seconds = settlement(*track_options)
 for number, (pier, before) in enumerate(zip(tracked.pop("piers"), report["piers"], strict=True)):
-    assert pier == before | expected_forecast(number), (pier, expected_forecast(number))
+    added = expected_forecast(number, last_loads[number])
+    assert pier == before | added, (pier, added)
 
 pier_verdicts = [pier["verdict"] for pier in report.pop("piers")]
-spans = [expected_span(pier, pier_verdicts) for pier in range(PIERS - 1)]
+spans = [expected_span(pier, pier_verdicts, last_loads) for pier in range(PIERS - 1)]
 assert tracked == report | {"spans": spans, "ready_stretches": expected_stretches(spans)}
 
 verdicts = collections.Counter(span["verdict"] for span in spans)
 assert len(verdicts) == 6, verdicts
 print(f"With --track, {seconds:.1f} s: {dict(verdicts)}")
+
+# A third of the sections were surveyed on this day, and most piers have a later load, which stays.
+LOADED = 30 * 7
+last_loads = [max(load, LOADED) for load in last_loads]
+loaded, seconds = settlement(*track_options, f"--loaded={date(LOADED)}")
+piers = [expected(pier, load) | expected_forecast(pier, load) for pier, load in enumerate(last_loads)]
+for pier, due in zip(loaded.pop("piers"), piers, strict=True):
+    assert pier == due, (pier, due)
+
+pier_verdicts = [pier["verdict"] for pier in piers]
+spans = [expected_span(pier, pier_verdicts, last_loads) for pier in range(PIERS - 1)]
+assert loaded == report | {"loaded": date(LOADED), "spans": spans, "ready_stretches": expected_stretches(spans)}
+print(f"With --loaded too, {seconds:.1f} s: it's the last load of {last_loads.count(LOADED)} piers")
