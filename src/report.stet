@@ -1,7 +1,8 @@
 // Puts the surveys and the markers together, into a report on every pier of a viaduct.
-part report_proofs, renaming
+part report_proofs, renaming, given_load
 
 import time { Date }
+import ./forecast { readings_since }
 import ./history { History, Observation, Reading }
 import ./leveling { Loop, Tolerance }
 import ./markers { Marker, Revision, a_correction_gives_the_right_heights, have_same_heights }

@@ -15,8 +15,19 @@ pub Pier is Json
 // What the survey server holds. The piers are in their order along the line.
 pub data Surveys { piers: List<Pier>, loops: List<Loop>, unreadable: List<Rejection> = [] }
 
+pub spec fn differ_only_in_loads(a: Surveys, b: Surveys) -> Bool {
+  a.loops == b.loops
+    and a.unreadable == b.unreadable
+    and a.piers.map(pier => pier.id) == b.piers.map(pier => pier.id)
+}
+
 // Adds a load to every pier, if one is given. A pier keeps its own loads, since one may be later.
 pub fn Surveys.with_load(take self, load: Date?) -> Surveys {
+  claim differ_only_in_loads(self, result)
+  claim every i, pier in @piers {
+    result.piers[i].loads == if load is some(given) { pier.loads + [given] } else { pier.loads }
+  }
+
   date = load else return self
   Surveys { ..self, piers: @piers.map(pier => Pier { ..pier, loads: pier.loads + [date] }) }
 }
@@ -373,4 +384,21 @@ pub proof fn same_heights_give_same_screening(
   }
 
   passes_agree(surveys, a, b, date, tolerance, sort_out.given(surveys, a, date, tolerance).passes())
+}
+
+// Nor does it depend on the piers' loads.
+pub proof fn loads_change_no_screening(
+  a: Surveys,
+  b: Surveys,
+  markers: Map<Name, Marker>,
+  date: Date,
+  tolerance: Tolerance,
+) {
+  require differ_only_in_loads(a, b)
+  claim if sort_out(a, markers, date, tolerance) returns by_a {
+    if sort_out(b, markers, date, tolerance) returns by_b { identical(by_a, by_b) }
+  }
+
+  passes = sort_out.given(a, markers, date, tolerance).passes()
+  passes_ignore_loads(a, b, markers, date, tolerance, passes)
 }

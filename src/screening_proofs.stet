@@ -142,3 +142,26 @@ proof fn passes_agree(
 
   if passes > 0 { passes_agree(surveys, a, b, date, tolerance, passes - 1) }
 }
+
+// Likewise if only the loads differ.
+proof fn passes_ignore_loads(
+  a: Surveys,
+  b: Surveys,
+  markers: Map<Name, Marker>,
+  date: Date,
+  tolerance: Tolerance,
+  passes: Int,
+) {
+  require differ_only_in_loads(a, b)
+  claim if sort_out.given(a, markers, date, tolerance).reaches(passes)
+      and sort_out.given(b, markers, date, tolerance).reaches(passes) {
+    identical(
+      sort_out.given(a, markers, date, tolerance).after(passes).sorted,
+      sort_out.given(b, markers, date, tolerance).after(passes).sorted,
+    )
+  }
+
+  if passes > 0 {
+    passes_ignore_loads(a, b, markers, date, tolerance, passes - 1)
+  }
+}

@@ -35,6 +35,18 @@ pub data Assessment {
   movement: Millimeters?,  // among the recent observations
 }
 
+// Whether the movement is the greatest difference between two of the recent observations.
+pub spec fn Assessment.has_range_of_recent(self) -> Bool {
+  opaque
+  range = @movement else return @recent.size == 0
+  (every a in @recent {
+    every b in @recent { a.sunk.units - b.sunk.units <= range.units }
+  })
+    and any a in @recent {
+      any b in @recent { a.sunk.units - b.sunk.units == range.units }
+    }
+}
+
 spec fn is_after_every_load(date: Date, loads: [Date]) -> Bool {
   every load in loads { load < date }
 }
@@ -160,6 +172,10 @@ pub fn assess(
       }
     }
   }
+
+  // The range comes from the recent observations, and none is from before a load.
+  claim every each in result.recent { is_after_every_load(each.date(), loads) }
+  claim result.has_range_of_recent()
 
   // **The right verdict.** So a pier that meets every criterion is called stable.
   claim result.verdict == verdict_due(history, days, rejected_visits, markers, today, criteria)

@@ -1,0 +1,123 @@
+// Proves what a load that's given by hand does to a report. Nothing here is built.
+part of report
+
+// Whether it's the given date, or else a later one of the pier's own loads, and none is later
+// still.
+spec fn is_last_load(last: Date?, pier: Pier, given: Date) -> Bool {
+  last is some(day)
+    and (day == given or pier.loads.has(day))
+    and given <= day
+    and every load in pier.loads { load <= day }
+}
+
+// Whether its surveys, range and trend, and the readings that a forecast may use, are all from
+// after the date.
+spec fn counts_only_after(pier: PierReport, load: Date) -> Bool {
+  (every day in pier.assessment.days_observed { load < day })
+    and (every each in pier.assessment.recent { load < each.date() })
+    and every point in readings_since(pier.history, pier.latest_load) { load < point.0 }
+}
+
+// **Watched afresh.** No reading counts if it's dated on or before the given date, or any of the
+// pier's own loads.
+pub proof fn a_given_load_starts_afresh(
+  surveys: Surveys,
+  given: Date,
+  markers: Map<Name, Marker>,
+  date: Date,
+  tolerance: Tolerance,
+  criteria: Criteria,
+) {
+  claim if surveys.with_load(given) returns loaded {
+    if build(loaded, markers, date, tolerance, criteria) returns report {
+      report.piers.size == surveys.piers.size and every i, pier in surveys.piers {
+        found = report.piers[i]
+        is_last_load(found.latest_load, pier, given)
+          and counts_only_after(found, given)
+          and (every load in pier.loads { counts_only_after(found, load) })
+          and found.assessment.has_range_of_recent()
+          and found.rate == trends.rate(found.assessment.recent)
+      }
+    }
+  }
+
+  if surveys.with_load(given) returns loaded {
+    if build(loaded, markers, date, tolerance, criteria) returns report {
+      prove every i, pier in surveys.piers {
+        every load in pier.loads { loaded.piers[i].loads.has(load) }
+      }
+
+      prove every i, pier in loaded.piers {
+        every load in pier.loads {
+          every day in report.piers[i].assessment.days_observed { load < day }
+        }
+      }
+
+      prove every i, pier in loaded.piers {
+        every load in pier.loads {
+          every each in report.piers[i].assessment.recent { load < each.date() }
+        }
+      }
+
+      prove every i, pier in loaded.piers {
+        every load in pier.loads { counts_only_after(report.piers[i], load) }
+      }
+    }
+  }
+}
+
+spec fn have_same_sinking(a: PierReport, b: PierReport) -> Bool {
+  a.id == b.id
+    and a.history == b.history
+    and a.settlement == b.settlement
+    and a.versus_previous == b.versus_previous
+    and a.versus_next == b.versus_next
+}
+
+// **The past stays as it was.** A given load changes no history, no Sunk, no difference between
+// neighbors and no loop's fate.
+pub proof fn a_given_load_changes_no_sinking(
+  surveys: Surveys,
+  given: Date?,
+  markers: Map<Name, Marker>,
+  date: Date,
+  tolerance: Tolerance,
+  criteria: Criteria,
+) {
+  claim if surveys.with_load(given) returns loaded {
+    if build(surveys, markers, date, tolerance, criteria) returns before {
+      if build(loaded, markers, date, tolerance, criteria) returns after {
+        after.accepted_loops == before.accepted_loops
+          and after.rejections == before.rejections
+          and after.piers.size == before.piers.size
+          and every i, pier in before.piers { have_same_sinking(pier, after.piers[i]) }
+      }
+    }
+  }
+
+  if surveys.with_load(given) returns loaded {
+    if build(surveys, markers, date, tolerance, criteria) returns before {
+      if build(loaded, markers, date, tolerance, criteria) returns after {
+        screening.loads_change_no_screening(surveys, loaded, markers, date, tolerance)
+        screened = screening.sort_out(surveys, markers, date, tolerance)
+        same_screening_gives_same_histories(before, after, screened, surveys, loaded, markers)
+      }
+    }
+  }
+}
+
+proof fn same_screening_gives_same_histories(
+  by_a: Report,
+  by_b: Report,
+  screened: SortedLoops,
+  a: Surveys,
+  b: Surveys,
+  markers: Map<Name, Marker>,
+) {
+  require screening.differ_only_in_loads(a, b)
+  require by_a.is_made_from(screened, a, markers) and by_b.is_made_from(screened, b, markers)
+  claim by_a.accepted_loops == by_b.accepted_loops and by_a.rejections == by_b.rejections
+  claim every i, pier in a.piers { by_a.piers[i].history == by_b.piers[i].history } by {
+    prove b.piers[i].id == pier.id
+  }
+}
