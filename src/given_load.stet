@@ -43,10 +43,6 @@ pub proof fn a_given_load_starts_afresh(
 
   if surveys.with_load(given) returns loaded {
     if build(loaded, markers, date, tolerance, criteria) returns report {
-      prove every i, pier in surveys.piers {
-        every load in pier.loads { loaded.piers[i].loads.has(load) }
-      }
-
       prove every i, pier in loaded.piers {
         every load in pier.loads {
           every day in report.piers[i].assessment.days_observed { load < day }
