@@ -53,6 +53,11 @@ For "resurvey needed", it doesn't matter why the loop was rejected, and an accep
 
 A loop may miss its starting height by 4 mm times the square root of its length in km (`--tolerance`). That error is taken out of its legs in proportion to their lengths. A loop is rejected if its marker is one of the viaduct's piers, since a pier is what's being tested.
 
+## A load that the server doesn't list
+`--loaded DATE` adds a load on that date to every pier, such as for the day that the girder carrier passed. DATE is written as for `--date`, and may be after the report's. It becomes each pier's Last load, so Surveys, Range, Per 30d, the verdict and any forecast go by the readings after that day. **A pier with a later load on the server keeps that as its last.** Sunk, Vs prev, Vs next, Last survey, the histories and the loops' counts stay the same.
+
+The report then has a line such as "A load on 2025-01-25 was given by hand.", and the JSON has the date as `loaded`.
+
 ## Which spans are ready for track
 "Stable" only looks back, so `--track` fits a curve to each pier's readings. The piers' verdicts and other figures stay the same. **A forecast assumes no further load.**
 
@@ -128,8 +133,13 @@ The proofs about figures start from the loops, piers and revisions once they've 
 - The ready stretches are just the unbroken runs of ready spans, each once and in order.
 - Renaming loops changes no forecast, span or stretch, so long as the same uploads share an id.
 
+**A load that's given by hand**
+- Each pier's last load is the latest of the given date and its own loads.
+- No reading that's dated on or before any of those counts as a survey since the load, or goes into a range, a trend or a forecast.
+- Giving a date changes no Sunk, Vs prev, Vs next or history, and no loop is accepted or rejected because of it.
+
 **The command**
-- The report isn't written unless every call to both servers succeeded in the end, a page of loops with no `next` was reached, and the viaduct has piers, each listed once. It's made from what those fetches returned, by the limits for loops and piers in the options.
+- The report isn't written unless every call to both servers succeeded in the end, a page of loops with no `next` was reached, and the viaduct has piers, each listed once. It's made from what those fetches returned and any load that `--loaded` gives, by the limits for loops and piers in the options.
 - Once the report is written, the exit code is 0 if every pier in it is stable, and otherwise 1. With `--track`, it's 0 if there's a span and all are ready, and otherwise 1. If the options are valid and it isn't written in full, the code is 2 or 3.
 
 ## What's only tested
@@ -142,7 +152,7 @@ The proofs about figures start from the loops, piers and revisions once they've 
 - That a failure at the marker server names the marker and the cause.
 - The table and the JSON that are printed, which of 2 and 3 a failure exits with, and the exit code for a wrong option.
 
-The tests run the command against fake servers that fail at random. test/long_viaduct.py compares the built program's figures with a separate model's, for 5,000 piers surveyed weekly for two years, most of them twice or more in a day. With `--track` or without, that run takes a few seconds and about 500 MB.
+The tests run the command against fake servers that fail at random. test/long_viaduct.py compares the built program's figures with a separate model's, for 5,000 piers surveyed weekly for two years, most of them twice or more in a day. With or without `--track` and `--loaded`, a run takes a few seconds and about 500 MB.
 
 ## What's checked at run time
 Overflow, indexes, and that every loop's marker was fetched. If one of those checks fails, the command panics with exit code 101 and prints no report.
