@@ -101,12 +101,17 @@ A loop has an `id`, a `date`, a `marker` and `legs`. Each leg has a `rise_mm`, a
 A revision has a `number`, a `kind`, the date that the marker was `surveyed`, and a `height_mm`. The kind `survey` is a new measurement, which holds from that date on. The kind `clerical` replaces the figure for the survey of that date. Of the revisions for one date, the highest number wins.
 
 ## What's proved
-The proofs about figures start from the loops, piers and revisions once they've been read from JSON, and end at the report before it's laid out as a table or as JSON. They cover the runs that don't panic.
+The proofs start once the options and the servers' JSON have been read, and end before the report is laid out as a table or as JSON. They hold for any limits, and for every run that doesn't panic. That the limits' defaults are the ones given above is only tested.
 
 **Loops**
-- A loop is accepted exactly when it has two legs or more, ends at its marker, closes within the tolerance, isn't dated after the report, has a marker that isn't a pier and has a height by its date, and shares its id with no different upload. Every other upload is listed as rejected, and no accepted one is.
+- A loop is accepted exactly when all of these hold. Every other upload is listed as rejected, and no accepted one is.
+  - It has two legs or more, ends at its marker, and closes within the tolerance.
+  - It isn't dated after the report.
+  - Its marker isn't a pier, and had a height by the loop's date.
+  - No different upload has its id.
 - An accepted loop's adjusted differences add up to exactly zero, in units of 0.01 mm. Each point is moved by its share of the error, by distance, to the nearest unit.
-- A pier's history holds each of its adjusted readings from the accepted loops once, added to the marker's height on that day, and nothing else. They're in order of date, then loop id, and then along the loop. None was measured from a pier.
+- A pier's history holds each of its adjusted readings from the accepted loops once, added to the marker's height on that day, and nothing else. They're in order of date, then loop id, and then along the loop.
+- Renaming loops changes no verdict, forecast, span or stretch, so long as it doesn't change which uploads share an id.
 
 **Markers**
 - A marker's height on a date is the newest figure for its last survey by then. Whatever corrections are published, it changes only on the day of a survey.
@@ -115,10 +120,9 @@ The proofs about figures start from the loops, piers and revisions once they've 
 
 **Verdicts**
 - Each pier gets just the verdict that the table of piers' verdicts gives, so one that meets every criterion is called stable.
-- A stable pier was visited by loops that closed, on enough different days after every one of its loads and by the report's date, and the last of those days is recent.
-- No readable loop that went to a stable pier by the report's date, accepted or rejected, is newer than the pier's last observation. A loop's own marker doesn't count as a point that it went to.
-- A stable pier's recent readings are within the limit of each other. They still are once you add the move of any marker that they came from, between the pier's last reading from it and any day up to the report's.
-- Renaming loops changes no verdict, so long as the same uploads share an id.
+- A stable pier was visited by loops that closed on enough different days, all after its latest load and none after the report. The last of those days is within `--max-age` of the report.
+- No pier is stable if a readable loop went to it after its last observation and by the report's date, even if that loop was rejected. A loop's own marker doesn't count as a point that it went to.
+- A stable pier's recent readings are within the limit of each other. They still are once you add the move of any one marker that they came from.
 
 **Figures**
 - Sunk comes from the first reading of the pier's last day.
@@ -131,15 +135,15 @@ The proofs about figures start from the loops, piers and revisions once they've 
 - Each two neighbors have one span, with just the Apart and the verdict that their forecasts and the table of spans' verdicts give.
 - No span is called ready, or lies in a ready stretch, unless both its piers are stable and their forecasts meet every limit.
 - The ready stretches are just the unbroken runs of ready spans, each once and in order.
-- Renaming loops changes no forecast, span or stretch, so long as the same uploads share an id.
 
 **A load that's given by hand**
 - Each pier's last load is the latest of the given date and its own loads.
-- No reading that's dated on or before any of those counts as a survey since the load, or goes into a range, a trend or a forecast.
+- No reading that's dated on or before that last load counts as a survey since the load, or goes into a range, a trend or a forecast.
 - Giving a date changes no Sunk, Vs prev, Vs next or history, and no loop is accepted or rejected because of it.
 
 **The command**
-- The report isn't written unless every call to both servers succeeded in the end, a page of loops with no `next` was reached, and the viaduct has piers, each listed once. It's made from what those fetches returned and any load that `--loaded` gives, by the limits for loops and piers in the options.
+- The report isn't written unless every call to both servers succeeded in the end, the last page of loops was reached, and the viaduct has piers, each listed once.
+- It's made from what was fetched and any load that `--loaded` gives. It goes by `--date`, if that's given, and by the options' limits for loops and piers.
 - Once the report is written, the exit code is 0 if every pier in it is stable, and otherwise 1. With `--track`, it's 0 if there's a span and all are ready, and otherwise 1. If the options are valid and it isn't written in full, the code is 2 or 3.
 
 ## What's only tested
@@ -148,7 +152,7 @@ The proofs about figures start from the loops, piers and revisions once they've 
 - The reason that's given for a rejection, the counts of loops and of ready spans, and the list of ignored points.
 - The figures Range and Per 30d, and the amount of a difference that needs an interpolated height.
 - The figures To come, Done and Scatter, which are worked out in floating point.
-- That the spans' four limits come from their options, or else have their defaults.
+- That the command line is read correctly, including the date for `--loaded`, and that the spans' four limits come from their options.
 - That a failure at the marker server names the marker and the cause.
 - The table and the JSON that are printed, which of 2 and 3 a failure exits with, and the exit code for a wrong option.
 
