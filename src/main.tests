@@ -1210,3 +1210,48 @@ test "the JSON has `loaded` only with --loaded" {
     expect run.exit_code == 0 and not run.stdout.contains("loaded")
   })
 }
+
+// ## Several loads that are given by hand
+
+// As `serve_monthly`, with a load on both piers before the first loop. Their span is ready.
+fn serve_ready_span() {
+  serve_monthly()
+  for edit pier in Peers.piers { pier.loads = [day(-31)] }
+}
+
+fn run_july(options: Str = "") -> CommandResult { run_track(options, "2026-07-20") }
+
+// Checks how both piers' rows go on after their ids, and the exit code.
+fn expect_both(run: CommandResult, row: Str) {
+  [p1, p2] = part_of(run, 1) else panic("there are two piers")
+  expect p1.starts_with("P1 {row} ") and p2.starts_with("P2 {row} ")
+  expect run.exit_code == if row.starts_with("stable") { 0 } else { 1 }
+}
+
+test "of two dates for --loaded, the later counts, in either order" {
+  with_servers(() => {
+    serve_ready_span()
+    expect_both(run_july(), "stable 2025-12-01 7")
+
+    options = each(
+      "--loaded 2026-06-15 --loaded 2025-12-15",
+      "--loaded 2025-12-15 --loaded 2026-06-15",
+      "--loaded 2026-06-15 --loaded 2026-06-15",
+    )
+    run = run_july(options)
+    expect_both(run, "too few surveys 2026-06-15 1")
+    expect run.stdout.lines().filter(line => line.contains("by hand"))
+      == ["A load on 2026-06-15 was given by hand."]
+    expect run_july("{options} --json").stdout.contains(`"loaded":"2026-06-15",`)
+  })
+}
+
+test "a wrong date for --loaded exits with 2, even beside a right one" {
+  with_servers(() => {
+    serve_ready_span()
+    run = run_july(
+      each("--loaded 2026-02-30 --loaded 2026-06-15", "--loaded 2026-06-15 --loaded 2026-02-30")
+    )
+    expect (run.exit_code, run.stdout) == (2, "") and run.stderr.contains("--loaded")
+  })
+}
