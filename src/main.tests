@@ -1255,3 +1255,21 @@ test "a wrong date for --loaded exits with 2, even beside a right one" {
     expect (run.exit_code, run.stdout) == (2, "") and run.stderr.contains("--loaded")
   })
 }
+
+// Dates are 15 days apart, from before the server's load to after the report. So they often tie.
+type Fortnight = Int where -3 <= it <= 15
+
+test "any loads give the report that the latest alone does" (
+  first: Fortnight,
+  more: [Fortnight?; 3],
+) {
+  given = ([first] + more.filter_map(each => each)).map(each => day(15 * each))
+  latest = given.max() else panic("one is given")
+  with_servers(() => {
+    serve_ready_span()
+    options = given.map(date => "--loaded {date}").join(" ")
+    for format in ["--history", "--json"] {
+      expect run_july("{options} {format}") == run_july("--loaded {latest} {format}")
+    }
+  })
+}
