@@ -1,7 +1,7 @@
 # Notes
 
 ## Open questions
-- What should `--loaded` do to a pier that has a later load on the server? The ticket gives every pier the date as its last load. But readings from before that pier's real last load would then count, against rules 5 and 15. So that pier keeps the server's later date, and the others get the given one.
+None.
 
 ## Rules that must always hold
 1. The adjusted differences around an accepted loop add up to exactly zero, in whole units of 0.01 mm.
@@ -19,12 +19,13 @@
 13. No pier serves as a marker: a loop from one is never used.
 14. No span is called ready, or lies in a ready stretch, unless both its piers are stable and their forecasts meet every limit.
 15. A forecast depends only on the pier's latest load, and the dates and heights of its readings since. Earlier readings and loops' names never change it.
-16. No reading that's dated on or before the date given by `--loaded` counts as a survey since the load, or goes into a range, a trend or a forecast.
+16. No reading that's dated on or before any date given by `--loaded` counts as a survey since the load, or goes into a range, a trend or a forecast.
 17. Giving a date by `--loaded` never changes Sunk, Vs prev, Vs next or a history.
 
 ## Other rules
 - An observation on the day of a load doesn't count, since it may have come before the load. A pier with no loads counts all of its observations, unless `--loaded` gives it one.
 - The report says that a load was given by hand even if every pier has a later one on the server.
+- If an option other than `--loaded` is given twice, only its last value is read.
 - Several readings of a pier on one day count as one survey. All of them go into its range, its trend and its forecast, so a later one can change a span's Apart.
 - With `--steady-days 0`, the recent period still reaches back to the survey before the last.
 - Loop ids sort as text, so L10 comes before L9.

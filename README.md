@@ -56,6 +56,8 @@ A loop may miss its starting height by 4 mm times the square root of its length 
 ## A load that the server doesn't list
 `--loaded DATE` adds a load on that date to every pier, such as for the day that the girder carrier passed. DATE is written as for `--date`, and may be after the report's. It becomes each pier's Last load, so Surveys, Range, Per 30d, the verdict and any forecast go by the readings after that day. **A pier with a later load on the server keeps that as its last.** Sunk, Vs prev, Vs next, Last survey, the histories and the loops' counts stay the same.
 
+Give `--loaded` once for each load, in any order. The report is just what it would be with the latest date alone, but a wrong date among them exits with 2.
+
 The report then has a line such as "A load on 2025-01-25 was given by hand.", and the JSON has the date as `loaded`.
 
 ## Which spans are ready for track
@@ -137,13 +139,13 @@ The proofs start once the options and the servers' JSON have been read, and end 
 - The ready stretches are just the unbroken runs of ready spans, each once and in order.
 
 **A load that's given by hand**
-- Each pier's last load is the latest of the given date and its own loads.
-- No reading that's dated on or before that last load counts as a survey since the load, or goes into a range, a trend or a forecast.
+- Each pier's last load is the latest of the given dates and its own loads.
+- No reading that's dated on or before any of those counts as a survey since the load, or goes into a range, a trend or a forecast.
 - Giving a date changes no Sunk, Vs prev, Vs next or history, and no loop is accepted or rejected because of it.
 
 **The command**
 - The report isn't written unless every call to both servers succeeded in the end, the last page of loops was reached, and the viaduct has piers, each listed once.
-- It's made from what was fetched and any load that `--loaded` gives. It goes by `--date`, if that's given, and by the options' limits for loops and piers.
+- It's made from what was fetched and the latest load that `--loaded` gives. It goes by `--date`, if that's given, and by the options' limits for loops and piers.
 - Once the report is written, the exit code is 0 if every pier in it is stable, and otherwise 1. With `--track`, it's 0 if there's a span and all are ready, and otherwise 1. If the options are valid and it isn't written in full, the code is 2 or 3.
 
 ## What's only tested
@@ -152,7 +154,7 @@ The proofs start once the options and the servers' JSON have been read, and end 
 - The reason that's given for a rejection, the counts of loops and of ready spans, and the list of ignored points.
 - The figures Range and Per 30d, and the amount of a difference that needs an interpolated height.
 - The figures To come, Done and Scatter, which are worked out in floating point.
-- That the command line is read correctly, including the date for `--loaded`, and that the spans' four limits come from their options.
+- That the command line is read correctly, including the dates for `--loaded`, and that the spans' four limits come from their options.
 - That a failure at the marker server names the marker and the cause.
 - The table and the JSON that are printed, which of 2 and 3 a failure exits with, and the exit code for a wrong option.
 

@@ -12,7 +12,7 @@ spec fn is_last_load(last: Date?, pier: Pier, given: Date) -> Bool {
 
 // Whether its surveys, range and trend, and the readings that a forecast may use, are all from
 // after the date.
-spec fn counts_only_after(pier: PierReport, load: Date) -> Bool {
+pub spec fn counts_only_after(pier: PierReport, load: Date) -> Bool {
   (every day in pier.assessment.days_observed { load < day })
     and (every each in pier.assessment.recent { load < each.date() })
     and every point in readings_since(pier.history, pier.latest_load) { load < point.0 }

@@ -26,7 +26,7 @@ data Options {
   history: Bool,                  // list each pier's observations too
   json: Bool,                     // print JSON, which always has the observations
   date: Date?,                    // the report's date, if it isn't today in China
-  loaded: Date?,                  // the date of a load on every pier that the server doesn't list
+  loaded: List<Date>,             // the date of a load on every pier that the server doesn't list
   tolerance: Tolerance = 4,       // the error that's allowed in a loop of 1 km
   min_surveys: Observations = 6,  // days of observations needed since the latest load
   min_days: Days = 180,           // days needed from the first of those to the last
@@ -52,6 +52,9 @@ Options is cli.Cli {
   max_to_come as "--max-to-come MM",
   max_apart as "--max-apart MM"
 }
+
+// A pier is judged from its last load, so the earlier dates would change nothing.
+fn Options.latest_load(self) -> Date? { @loaded.max() }
 
 fn Options.criteria(self) -> Criteria {
   Criteria {
@@ -101,11 +104,11 @@ fn client_for(url: Url) -> web.Client {
 }
 
 fn make_report(options: Options) -> Report {
-  // The report is made from just what the servers sent and any load that was given, by the limits
-  // that were asked for.
+  // The report is made from just what the servers sent and the latest load that was given, by the
+  // limits that were asked for.
   claim before report.build(loops_and_piers, known_markers, date, tolerance, criteria) {
     (any SurveyServer.fetch(_, viaduct) returned fetched {
-      viaduct == options.viaduct and fetched.with_load(options.loaded) == loops_and_piers
+      viaduct == options.viaduct and fetched.with_load(options.latest_load()) == loops_and_piers
     })
       and (any MarkerServer.fetch(_, loops) returned fetched {
         loops == loops_and_piers.loops and identical(fetched, known_markers)
@@ -123,6 +126,13 @@ fn make_report(options: Options) -> Report {
     any report.build(_, _, _, _, _) returned built { result == built }
   }
 
+  // **No given load is forgotten.** No reading counts if it's on or before any of their dates.
+  claim if succeeds {
+    every given in options.loaded {
+      every pier in result.piers { report.counts_only_after(pier, given) }
+    }
+  }
+
   (survey_server, marker_server) = connect() catch e { fail Failure.bad_setting("{e}") }
   surveys = survey_server.fetch(options.viaduct) catch e {
     fail Failure.no_report("can't get the surveys: {e}")
@@ -133,7 +143,7 @@ fn make_report(options: Options) -> Report {
   }
 
   report.build(
-    surveys.with_load(options.loaded),
+    surveys.with_load(options.latest_load()),
     markers,
     options.date else today(),
     options.tolerance,
@@ -146,8 +156,11 @@ fn plan_track(findings: Report, options: Options) -> Track? {
 }
 
 fn render(findings: Report, track: Track?, options: Options) -> Text {
-  if options.json { return json_report.encode(findings, track, options.loaded) }
-  summary = text_report.summary(findings, track, options.loaded)
+  if options.json {
+    return json_report.encode(findings, track, options.latest_load())
+  }
+
+  summary = text_report.summary(findings, track, options.latest_load())
   if options.history { summary + text_report.histories(findings) } else { summary }
 }
 

@@ -1014,7 +1014,7 @@ test "the limits' defaults are 1 mm of scatter, 75% done, 15 mm to come and 5 mm
     json: false,
     track: true,
     date: none,
-    loaded: none,
+    loaded: [],
     max_scatter: none,
     min_done: none,
     max_to_come: none,
