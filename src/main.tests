@@ -1273,3 +1273,41 @@ test "any loads give the report that the latest alone does" (
     }
   })
 }
+
+// ## A loop that passes its marker
+
+// Adds L8, whose legs go to P1, BM1, P2 and BM1.
+fn add_two_runs(rises: [Height; 4]) {
+  points: [Name; 4] = ["P1", "BM1", "P2", "BM1"]
+  legs = List.filled_by(4, at => Leg { to: points[at], rise: rises[at], length: 50 })
+  Peers.loops.push(Loop { id: "L8", date: in_2026(7, 10), marker: "BM1", legs })
+}
+
+const missed_runs: List<([Height; 4], Text)> = [
+  ([500, -490, 590, -600], "10.00 mm at leg 2, and 1.26"),
+  ([500, -510, 610, -600], "-10.00 mm at leg 2, and 1.26"),
+  ([500, -498.73, 598.73, -600], "1.27 mm at leg 2, and 1.26"),
+  ([500, -501, 601, -599], "2.00 mm at leg 4, and 1.26"),
+  ([500, -499, 599, -598], "2.00 mm, and 1.78"),
+]
+
+test "a loop is rejected if it misses its marker on the way, and its piers need a resurvey" {
+  with_servers(() => {
+    serve_ready_span()
+    (rises, figures) = missed_runs[each(0..missed_runs.size)]
+    add_two_runs(rises)
+    reason = "misses its starting height by {figures} mm is allowed"
+    run = run_july()
+    expect_both(run, "resurvey needed 2025-12-01 7")
+    expect run.stdout.ends_with("\nRejected loops:\nL8  {reason}\n")
+    expect run_july("--json").stdout.contains("\"id\":\"L8\",\"reason\":\"{reason}\"")
+  })
+}
+
+test "a loop may miss its marker on the way by just the tolerance" {
+  with_servers(() => {
+    serve_ready_span()
+    add_two_runs([500, -498.74, 598.74, -600])
+    expect_both(run_july(), "stable 2025-12-01 8")
+  })
+}
