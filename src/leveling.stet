@@ -32,11 +32,34 @@ pub spec fn error_of(legs: [Leg]) -> Int { legs.sum(leg => leg.rise.units) }
 pub spec fn length_of(legs: [Leg]) -> Int { legs.sum(leg => leg.length) }
 
 // This is |error| <= tolerance * sqrt(length / 1 km), squared so that it's exact.
+spec fn is_within(legs: [Leg], tolerance: Tolerance) -> Bool {
+  error = error_of(legs)
+  error * error * 1000 <= tolerance.units * tolerance.units * length_of(legs)
+}
+
+// Whether the legs from `first` through `last` start at the marker, and end when they next reach
+// it.
+spec fn is_run(legs: [Leg], marker: Name, first: Int, last: Int) -> Bool {
+  0 <= first <= last < legs.size
+    and (first == 0 or legs[first - 1].to == marker)
+    and legs[last].to == marker
+    and every at in first..last { legs[at].to != marker }
+}
+
+spec fn closes_each_run(legs: [Leg], marker: Name, tolerance: Tolerance) -> Bool {
+  opaque
+  every last in 0..legs.size {
+    every first in 0..=last {
+      if is_run(legs, marker, first, last) { is_within(legs[first..last + 1], tolerance) }
+    }
+  }
+}
+
 pub spec fn closes(survey: Loop, tolerance: Tolerance) -> Bool {
-  error = error_of(survey.legs)
   survey.legs.size >= 2
     and survey.legs[survey.legs.size - 1].to == survey.marker
-    and error * error * 1000 <= tolerance.units * tolerance.units * length_of(survey.legs)
+    and is_within(survey.legs, tolerance)
+    and closes_each_run(survey.legs, survey.marker, tolerance)
 }
 
 // Whether `adjusted` takes the leg's share of the error out of it, to within less than a unit.
