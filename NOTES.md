@@ -5,7 +5,7 @@ None.
 
 ## Rules that must always hold
 1. The adjusted differences around an accepted loop add up to exactly zero, in whole units of 0.01 mm.
-2. A loop that doesn't return to its starting height, within the tolerance, is never used, and the report says so.
+2. A loop is never used unless it returns to its starting height, within the tolerance, both as a whole and each time that it comes back to its marker. The report says if it doesn't.
 3. A loop's small error is spread along it by distance, and never dumped on one pier.
 4. A clerical correction to a marker never appears as pier movement: the report is exactly what it would have been had that survey's figure been right from the start. That holds too for a pier that's measured from two markers, or from two surveys of one.
 5. No pier is called stable without enough observations since its latest added load.
@@ -36,6 +36,7 @@ None.
 - The spans and the ready stretches come before the rejected loops. Done is printed with no percent sign.
 - A marker can really move, and only a new survey of it on the marker server says so, even if a loop that passes through it disagrees.
 - A loop is also rejected if it can't be read, if it's dated after the report, or if its marker had no height by its date. A rejected loop gives no readings.
+- A run is checked by itself, from one visit to the marker to the next, even if it has just one leg. Two runs in a row aren't checked together, unless they're the whole loop.
 - A loop that's uploaded twice is used once. If different loops have one id, all of them are rejected, even if only one of them can be read.
 - Names are compared exactly. A named point that's neither a pier nor any loop's marker is ignored, and listed in the report.
 - A name can't be read if it has a garbled character: U+FFFD, or half a surrogate pair. A loop with such a name in it is rejected, and if it's a pier's id or a page's `next`, there's no report.

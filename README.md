@@ -53,6 +53,8 @@ For "resurvey needed", it doesn't matter why the loop was rejected, and an accep
 
 A loop may miss its starting height by 4 mm times the square root of its length in km (`--tolerance`). That error is taken out of its legs in proportion to their lengths. A loop is rejected if its marker is one of the viaduct's piers, since a pier is what's being tested.
 
+If a loop passes its marker on the way, each run of legs from the marker back to it must close too, within the tolerance for its own length. If the whole loop closes, the first run that misses rejects it, with a reason such as "misses its starting height by 10.00 mm at leg 2, and 1.26 mm is allowed". Those are that run's figures and its last leg, counted from 1 along the whole loop. An accepted loop is still adjusted as a whole.
+
 ## A load that the server doesn't list
 `--loaded DATE` adds a load on that date to every pier, such as for the day that the girder carrier passed. DATE is written as for `--date`, and may be after the report's. It becomes each pier's Last load, so Surveys, Range, Per 30d, the verdict and any forecast go by the readings after that day. **A pier with a later load on the server keeps that as its last.** Sunk, Vs prev, Vs next, Last survey, the histories and the loops' counts stay the same.
 
@@ -108,6 +110,7 @@ The proofs start once the options and the servers' JSON have been read, and end 
 **Loops**
 - A loop is accepted exactly when all of these hold. Every other upload is listed as rejected, and no accepted one is.
   - It has two legs or more, ends at its marker, and closes within the tolerance.
+  - Each run of legs from its marker to its next visit there closes within the tolerance for that run's length.
   - It isn't dated after the report.
   - Its marker isn't a pier, and had a height by the loop's date.
   - No different upload has its id.

@@ -25,7 +25,10 @@ pub spec fn Loop.visits(self, point: Name) -> Bool {
 // The error that's allowed in a loop of 1 km. It grows with the square root of the length.
 pub type Tolerance = Millimeters where 0 <= it <= 100
 
-pub type Fault = not_a_loop | misclosed(error: Millimeters, allowed: Millimeters)
+pub type Fault =
+  | not_a_loop
+  | misclosed(error: Millimeters, allowed: Millimeters)
+  | run_misclosed(error: Millimeters, allowed: Millimeters, last_leg: Int)  // counted from 1
 
 pub spec fn error_of(legs: [Leg]) -> Int { legs.sum(leg => leg.rise.units) }
 
@@ -108,15 +111,44 @@ pub fn Loop.adjust(self, tolerance: Tolerance) -> List<Millimeters> {
   }
 
   if @legs.size < 2 or @legs[@legs.size - 1].to != @marker { fail Fault.not_a_loop }
+  if miss(@legs, tolerance) is some((error, allowed)) { fail Fault.misclosed(error, allowed) }
+  check_runs(@legs, @marker, tolerance)
 
-  error = @legs.sum(leg => leg.rise.units)
-  length = @legs.sum(leg => leg.length)
-  allowed = allowed_error(tolerance, length)
-  if error.abs() > allowed {
-    fail Fault.misclosed(error: Millimeters.units(error), allowed: Millimeters.units(allowed))
+  spread(@legs, @legs.sum(leg => leg.rise.units), @legs.sum(leg => leg.length))
+}
+
+// Fails at the first run that misses. The whole loop's error can't show that, since two runs may
+// miss in opposite directions.
+fn check_runs(legs: [Leg], marker: Name, tolerance: Tolerance) {
+  claim succeeds == closes_each_run(legs, marker, tolerance)
+
+  var start = 0
+  for at, leg in legs {
+    invariant 0 <= start <= at and (start == 0 or legs[start - 1].to == marker)
+    invariant every i in start..at { legs[i].to != marker }
+    invariant every last in 0..at {
+      every first in 0..=last {
+        if is_run(legs, marker, first, last) { is_within(legs[first..last + 1], tolerance) }
+      }
+    }
+
+    if leg.to != marker { continue }
+    prove is_run(legs, marker, start, at)
+    if miss(legs[start..at + 1], tolerance) is some((error, allowed)) {
+      fail Fault.run_misclosed(error, allowed, last_leg: at + 1)
+    }
+
+    start = at + 1
   }
+}
 
-  spread(@legs, error, length)
+// Returns the legs' error and the most that's allowed, if they don't close.
+fn miss(legs: [Leg], tolerance: Tolerance) -> (Millimeters, Millimeters)? {
+  claim (result is none) == is_within(legs, tolerance)
+
+  error = legs.sum(leg => leg.rise.units)
+  allowed = allowed_error(tolerance, legs.sum(leg => leg.length))
+  if error.abs() > allowed { (Millimeters.units(error), Millimeters.units(allowed)) } else { none }
 }
 
 // Returns the largest error, in units, that a loop of this many meters may have.

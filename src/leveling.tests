@@ -1,13 +1,10 @@
 import ./fixtures { day }
 
-// Makes a loop that ends at its marker, from each leg's rise and length.
-fn loop_of(legs: [(Height, Meters)]) -> Loop {
-  Loop {
-    id: "L1",
-    date: day(0),
-    marker: "BM1",
-    legs: legs.map(((rise, length)) => Leg { to: "BM1", rise, length }),
-  }
+// Makes a loop that only reaches its marker at the end, from each leg's rise and length.
+fn loop_of(figures: [(Height, Meters)]) -> Loop {
+  var legs = figures.map(((rise, length)) => Leg { rise, length })
+  if not legs.is_empty() { legs[legs.size - 1].to = "BM1" }
+  Loop { id: "L1", date: day(0), marker: "BM1", legs }
 }
 
 test "the error is spread by distance" {
@@ -51,4 +48,28 @@ test "each point is moved by its share of the error, to the nearest unit" (
     walked += leg.length
     expect (moved * length - error * walked).abs() * 2 <= length
   }
+}
+
+// ## A loop that passes its marker
+
+fn joined(runs: [Loop]) -> Loop { Loop { ..runs[0], legs: runs.flat_map(run => run.legs) } }
+
+test "the first run that misses is reported, with its own figures and its last leg" {
+  long = loop_of([(12, 500), (0, 250), (-9, 250)])
+  short = loop_of([(10, 125), (-12.01, 125)])
+  one_leg = loop_of([(-1.01, 40)])
+  expect joined([long, short, one_leg]).adjust(4) fails :run_misclosed(-2.01, 2, 5)
+  expect joined([long, one_leg, short]).adjust(4) fails :run_misclosed(-1.01, 0.8, 4)
+  expect joined([short, short]).adjust(4) fails :misclosed(-4.02, 2.82)
+}
+
+test "a run starts where the one before it ended, however far out that was" {
+  (high, low) = (loop_of([(12, 125), (-10, 125)]), loop_of([(10, 125), (-12, 125)]))
+  survey = joined([high, high, low, low])
+  expect survey.adjust(4) == survey.legs.map(leg => leg.rise)
+}
+
+test "if every run closes, the error is still spread along the whole loop" {
+  survey = joined([loop_of([(11, 125), (-10, 125)]), loop_of([(5, 125), (-5, 125)])])
+  expect survey.adjust(4) == [10.75, -10.25, 4.75, -5.25]
 }

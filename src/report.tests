@@ -206,6 +206,7 @@ fn Upload.to_loop(self) -> Loop {
   rise: Height = if @is_higher { 101 } else { 100 }
   var survey = round("{@crew.name}", 20, [rise, 50, -50 - rise])
   survey.marker = @marker()
+  if @is_from_a_pier { survey.legs[1].to = none }  // or it would pass its marker 150 mm out
   survey.legs[2].to = @marker()
   match @flaw {
     :sound | :unreadable => {}

@@ -162,5 +162,7 @@ pub fn explain(reason: Reason) -> Text {
     :faulty(:not_a_loop) => "doesn't go out and back to its marker"
     :faulty(:misclosed(error, allowed)) =>
       "misses its starting height by {error} mm, and {allowed} mm is allowed"
+    :faulty(:run_misclosed(error, allowed, last_leg)) =>
+      "misses its starting height by {error} mm at leg {last_leg}, and {allowed} mm is allowed"
   }
 }
