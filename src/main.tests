@@ -38,7 +38,13 @@ shared type Servers {
     Revision { number: 1, kind: :survey, surveyed: day(0), height: 9000 },
   ],
   other_markers: Map<Text, List<Revision>> = Map(),  // `revisions` are BM1's
-  marker_answers: Map<Text, FakeResponse> = Map(),   // by marker
+  marker_answers: Map<Text, FakeResponse> = Map(),  // by marker
+  nexts: Map<Text, Text> = Map(),  // the JSON that's added as `next`, for "piers" or by marker
+}
+
+fn Servers.list_answer(self, name: Str, body: Str) -> FakeResponse {
+  next = @nexts.get(name) else return answer(body)
+  answer("{body.trim_suffix("\}")}, \"next\": {next} \}")
 }
 
 Servers is Peers {
@@ -56,7 +62,8 @@ Servers is Peers {
 
     match request.route {
       ["GET", "viaducts", "V1", "piers"] => {
-        answer(json.object().put("piers", @piers).finish().replace(`"P1"`, @first_pier_id))
+        body = json.object().put("piers", @piers).finish().replace(`"P1"`, @first_pier_id)
+        @list_answer("piers", body)
       }
       ["GET", "viaducts", "V1", "loops"] if request.query.get("cursor") == "garbled" => {
         answer("\{\"loops\": [{@garbled.join(",")}]\}")
@@ -73,12 +80,13 @@ Servers is Peers {
         answer(page.finish())
       }
       ["GET", "revisions"] if request.query.get("marker") == "BM1" => {
-        answer(json.object().put("revisions", @revisions).finish())
+        @list_answer("BM1", json.object().put("revisions", @revisions).finish())
       }
       ["GET", "revisions"] => {
         name = request.query.get("marker") else panic("a marker is asked for by name")
         if @marker_answers.get(name) is some(sent) { return sent }
-        answer(json.object().put("revisions", @other_markers.get(name) else []).finish())
+        revisions = @other_markers.get(name) else []
+        @list_answer(name, json.object().put("revisions", revisions).finish())
       }
       else => FakeResponse { status: 404 }
     }
@@ -1309,5 +1317,22 @@ test "a loop may miss its marker on the way by just the tolerance" {
     serve_ready_span()
     add_two_runs([500, -498.74, 598.74, -600])
     expect_both(run_july(), "stable 2025-12-01 8")
+  })
+}
+
+// ## A list that's cut short
+
+test "there's no report if the piers or a marker's revisions have another page" {
+  with_servers(() => {
+    serve_ready_span()
+    whole = run_july()
+    list = each("piers", "BM1")
+    Peers.nexts[list] = "null"
+    expect run_july() == whole and whole.exit_code == 0
+
+    Peers.nexts[list] = `"2"`
+    run = run_july()
+    expect (run.exit_code, run.stdout) == (3, "")
+    expect run.stderr.contains(list) and run.stderr.contains("another page")
   })
 }
