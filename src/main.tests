@@ -1336,3 +1336,24 @@ test "there's no report if the piers or a marker's revisions have another page" 
     expect run.stderr.contains(list) and run.stderr.contains("another page")
   })
 }
+
+// A list's own faults may only come of its being cut short, so they mustn't hide that. BM2 is named
+// only by a rejected loop.
+test "any `next` but null is another page, whatever the list holds" {
+  with_servers(() => {
+    serve_ready_span()
+    Peers.loops.push(Loop { ..july_loop("L8", 10, 500), marker: "BM2" })
+    list = each("piers", "BM1", "BM2")
+    Peers.nexts[list] = each(`""`, `"null"`, `"\ud83d"`, "2", "0", "false", "[]", `{"page": 2}`)
+    if each(false, true) {
+      match list {
+        "piers" => Peers.piers = []
+        else => publish(list, in_2026(7, 5), 9996, :clerical)
+      }
+    }
+
+    run = run_july()
+    expect (run.exit_code, run.stdout) == (3, "")
+    expect run.stderr.contains(list) and run.stderr.contains("another page")
+  })
+}

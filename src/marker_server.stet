@@ -9,7 +9,8 @@ import ./units { Name }
 
 pub data MarkerServer { api: web.Client }
 
-data RevisionList is Json { revisions: List<Revision> }
+// Any `next` but null means that there's another page, whatever its type.
+data RevisionList is Json { revisions: List<Revision>, next: json.Tree? }
 
 // Returns the marker of every loop. Each is fetched just once, so that a correction that's
 // published meanwhile applies to all of its loops or to none.
@@ -23,8 +24,11 @@ pub fn MarkerServer.fetch(self, loops: [Loop]) -> Map<Name, Marker> {
 // The name is in the query, where it can be anything that a surveyor typed. A marker that the
 // server doesn't know has no revisions, so a 404 is a failure like any other.
 fn MarkerServer.marker(self, name: Name) -> Marker {
+  // The revisions are all of one answer that had no other page.
   claim if succeeds {
-    any web.Client.get_json<RevisionList>(_, _) returned sent { result.revisions == sent.revisions }
+    any web.Client.get_json<RevisionList>(_, _) returned sent {
+      result.revisions == sent.revisions and sent.next is none | some(:null)
+    }
   }
 
   list = @api.get_json<RevisionList>("/revisions?marker={name}") catch e {

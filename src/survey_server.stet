@@ -8,7 +8,8 @@ import ./units { Name }
 
 pub data SurveyServer { api: web.Client }
 
-data PierList is Json { piers: List<Pier> }
+// Any `next` but null means that there's another page, whatever its type.
+data PierList is Json { piers: List<Pier>, next: json.Tree? }
 
 // Each loop is decoded by itself, so that one surveyor's bad upload can't hold up the report.
 data LoopPage is Json { loops: List<RawJson>, next: Name? }
@@ -25,8 +26,11 @@ pub fn SurveyServer.fetch(self, viaduct: Str) -> Surveys {
     any web.Client.get_json<LoopPage>(_, _) returned page { page.next is none }
   }
 
+  // The piers are all of one answer that had no other page.
   claim if succeeds {
-    any web.Client.get_json<PierList>(_, _) returned sent { result.piers == sent.piers }
+    any web.Client.get_json<PierList>(_, _) returned sent {
+      result.piers == sent.piers and sent.next is none | some(:null)
+    }
   }
 
   claim if succeeds { are_fit_to_judge(result.piers) }
