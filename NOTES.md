@@ -10,7 +10,7 @@ None.
 4. A clerical correction to a marker never appears as pier movement: the report is exactly what it would have been had that survey's figure been right from the start. That holds too for a pier that's measured from two markers, or from two surveys of one.
 5. No pier is called stable without enough observations since its latest added load.
 6. No pier is called stable while it's still moving, or when nobody has measured it lately.
-7. If either server's data can't be fetched in full, there's no report. One marker's bad data is enough, even if only a rejected loop names it.
+7. If either server's data can't be fetched in full, there's no report. So none is made from a list that's known to be cut short. One marker's bad data is enough, even if only a rejected loop names it.
 8. A pier's later readings on a day never change any difference between neighbors (Vs prev and Vs next). That's about readings once their loop is adjusted, so an error on the way back may still shift the whole loop.
 9. Two neighbors always show the same difference, with opposite signs.
 10. No pier is called stable while a rejected loop that measured it, by the report's date, is newer than its last observation. An upload that can't be read doesn't count.

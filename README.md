@@ -100,6 +100,8 @@ Each answer is JSON, of up to 16 MiB, and demo/ has samples. Heights are in mm, 
 | survey | `/viaducts/ID/loops` | `loops`, and `next` if there's another page, which is fetched with `?cursor=NEXT` |
 | marker | `/revisions?marker=NAME` | `revisions`, which is empty for an unknown marker |
 
+Only the loops are fetched by pages. If the answer for the piers, or for a marker's revisions, has a `next` that isn't null, there's no report, and the exit code is 3.
+
 A loop has an `id`, a `date`, a `marker` and `legs`. Each leg has a `rise_mm`, a `length_m` in whole meters up to 10,000, and the point that it goes `to`, which a turning point leaves out. The last leg goes to the marker.
 
 A revision has a `number`, a `kind`, the date that the marker was `surveyed`, and a `height_mm`. The kind `survey` is a new measurement, which holds from that date on. The kind `clerical` replaces the figure for the survey of that date. Of the revisions for one date, the highest number wins.
@@ -148,6 +150,7 @@ The proofs start once the options and the servers' JSON have been read, and end 
 
 **The command**
 - The report isn't written unless every call to both servers succeeded in the end, the last page of loops was reached, and the viaduct has piers, each listed once.
+- The piers come from an answer whose `next` is missing or null, and so do the revisions that are fetched for a marker.
 - It's made from what was fetched and the latest load that `--loaded` gives. It goes by `--date`, if that's given, and by the options' limits for loops and piers.
 - Once the report is written, the exit code is 0 if every pier in it is stable, and otherwise 1. With `--track`, it's 0 if there's a span and all are ready, and otherwise 1. If the options are valid and it isn't written in full, the code is 2 or 3.
 
@@ -158,7 +161,7 @@ The proofs start once the options and the servers' JSON have been read, and end 
 - The figures Range and Per 30d, and the amount of a difference that needs an interpolated height.
 - The figures To come, Done and Scatter, which are worked out in floating point.
 - That the command line is read correctly, including the dates for `--loaded`, and that the spans' four limits come from their options.
-- That a failure at the marker server names the marker and the cause.
+- That a failure at the marker server names the marker and the cause, and the message for a list that has another page.
 - The table and the JSON that are printed, which of 2 and 3 a failure exits with, and the exit code for a wrong option.
 
 The tests run the command against fake servers that fail at random. test/long_viaduct.py compares the built program's figures with a separate model's, for 5,000 piers surveyed weekly for two years, most of them twice or more in a day. With or without `--track` and `--loaded`, a run takes a few seconds and about 500 MB.

@@ -35,6 +35,10 @@ fn MarkerServer.marker(self, name: Name) -> Marker {
     fail error.with_context(e, "marker {name}")
   }
 
+  if list.next is not (none | some(:null)) {
+    fail error.other("the list of revisions for marker {name} has another page")
+  }
+
   Marker.of(list.revisions) else fail error.other(
     "marker {name} has two revisions with one number, or a correction to a survey that isn't listed"
   )

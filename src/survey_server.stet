@@ -65,7 +65,8 @@ fn SurveyServer.for_each_upload(self, viaduct: Str, handle: fn(RawJson)) {
 fn SurveyServer.piers(self, viaduct: Str) -> List<Pier> {
   claim if succeeds { are_fit_to_judge(result) }
 
-  piers = @api.get_json<PierList>("/viaducts/{viaduct}/piers").piers
+  PierList { piers, next } = @api.get_json<PierList>("/viaducts/{viaduct}/piers")
+  if next is not (none | some(:null)) { fail error.other("the list of piers has another page") }
 
   // Otherwise every pier would be stable.
   if piers.is_empty() { fail error.other("the viaduct has no piers") }
