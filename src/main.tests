@@ -1357,3 +1357,36 @@ test "any `next` but null is another page, whatever the list holds" {
     expect run.stderr.contains(list) and run.stderr.contains("another page")
   })
 }
+
+// ## A marker that's surveyed after the report
+
+const later_heading = "\nMarkers that were surveyed after the report's date: "
+
+test "a marker's survey with a mistyped year is listed, and changes nothing else" {
+  with_servers(() => {
+    serve_ready_span()
+    (before, json_before) = (run_july(), run_july("--json").stdout)
+    publish("BM1", Date { year: 2062, month: 7, day: 15 }, 9996)
+    if each(false, true) { publish("BM1", in_2026(7, 21), 9996) }
+
+    expect run_july() == CommandResult {
+      exit_code: 0,
+      stdout: before.stdout + later_heading + "BM1 (2062-07-15)\n",
+    }
+
+    expect json_before.contains(`"later_marker_surveys":[]`)
+    expect run_july("--json").stdout == json_before.replace(
+      `"later_marker_surveys":[]`,
+      `"later_marker_surveys":[{"marker":"BM1","surveyed":"2062-07-15"}]`,
+    )
+  })
+}
+
+test "a marker's survey on the report's date counts, and isn't listed" {
+  with_servers(() => {
+    serve_ready_span()
+    publish("BM1", in_2026(7, 20), 9996)
+    expect_both(run_july(), "marker moved")
+    expect not run_july().stdout.contains(later_heading)
+  })
+}
