@@ -62,6 +62,11 @@ pub fn Marker.height_on(self, date: time.Date) -> Height? {
   in_force.height
 }
 
+pub spec fn Marker.was_last_surveyed_on(self, date: time.Date) -> Bool {
+  (any revision in @revisions { revision.kind == :survey and revision.surveyed == date })
+    and every revision in @revisions { revision.surveyed <= date }
+}
+
 // How many units apart its heights on two dates are, or none unless it has both.
 pub spec fn Marker.move_between(self, a: time.Date, b: time.Date) -> Int? {
   ((try @height_on(b)).units - (try @height_on(a)).units).abs()

@@ -22,12 +22,15 @@ pub data PierReport {
   versus_next: Millimeters?,
 }
 
+pub data MarkerSurvey { marker: Name, surveyed: Date }
+
 pub data Report {
   date: Date,
   piers: List<PierReport>,
   accepted_loops: Size,
   rejections: List<Rejection>,
   unknown_points: List<Name>,  // these are neither piers nor markers, so they may be typing errors
+  later_marker_surveys: List<MarkerSurvey>,  // these don't count, but may have mistyped dates
 }
 
 pub fn Report.stable_piers(self) -> Size {
@@ -113,6 +116,30 @@ spec fn is_recent(each: Observation, history: History, criteria: Criteria) -> Bo
   }
 }
 
+// Whether these are just the loops' markers that have a survey after the date, each once with its
+// latest, in order of name.
+spec fn are_later_surveys(
+  listed: [MarkerSurvey],
+  loops: [Loop],
+  markers: Map<Name, Marker>,
+  date: Date,
+) -> Bool {
+  opaque
+  listed.strictly_sorted((a, b) => a.marker < b.marker)
+    and (every each in listed {
+      loops.any(survey => survey.marker == each.marker)
+        and each.surveyed > date
+        and markers.get(each.marker) is some(marker)
+        and marker.was_last_surveyed_on(each.surveyed)
+    })
+    and every survey in loops {
+      if markers.get(survey.marker) is some(marker)
+          and marker.revisions.any(revision => revision.surveyed > date) {
+        listed.any(each => each.marker == survey.marker)
+      }
+    }
+}
+
 // `markers` must have the marker of every loop.
 pub fn build(
   surveys: Surveys,
@@ -138,6 +165,9 @@ pub fn build(
   }
 
   claim every upload in surveys.unreadable { result.rejections.has(upload) }
+
+  // **No marker's survey goes missing.** If one is too late to count, its marker is listed.
+  claim are_later_surveys(result.later_marker_surveys, surveys.loops, markers, date)
 
   // Each pier is judged by its own loads and rejected loops, and by the history that's reported for
   // it.
@@ -264,6 +294,7 @@ pub fn build(
     accepted_loops: sorted.accepted,
     rejections: surveys.unreadable + sorted.rejections,
     unknown_points: unknown_points(sorted, surveys.piers, markers),
+    later_marker_surveys: [],
   }
 }
 
