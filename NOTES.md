@@ -1,7 +1,7 @@
 # Notes
 
 ## Open questions
-None.
+- With `--history`, where does the line on markers that were surveyed after the report's date go? The ticket says to end the report with it, so it comes after the histories.
 
 ## Rules that must always hold
 1. The adjusted differences around an accepted loop add up to exactly zero, in whole units of 0.01 mm.
@@ -21,6 +21,7 @@ None.
 15. A forecast depends only on the pier's latest load, and the dates and heights of its readings since. Earlier readings and loops' names never change it.
 16. No reading that's dated on or before any date given by `--loaded` counts as a survey since the load, or goes into a range, a trend or a forecast.
 17. Giving a date by `--loaded` never changes Sunk, Vs prev, Vs next or a history.
+18. A marker's survey that's dated after the report changes no figure or verdict, but the report lists that marker, if a readable loop starts from it.
 
 ## Other rules
 - An observation on the day of a load doesn't count, since it may have come before the load. A pier with no loads counts all of its observations, unless `--loaded` gives it one.

@@ -55,6 +55,8 @@ A loop may miss its starting height by 4 mm times the square root of its length 
 
 If a loop passes its marker on the way, each run of legs from the marker back to it must close too, within the tolerance for its own length. If the whole loop closes, the first run that misses rejects it, with a reason such as "misses its starting height by 10.00 mm at leg 2, and 1.26 mm is allowed". Those are that run's figures and its last leg, counted from 1 along the whole loop. An accepted loop is still adjusted as a whole.
 
+A marker's survey that's dated after the report changes no figure or verdict. Its year may be mistyped, though, so the report then ends with a line such as "Markers that were surveyed after the report's date: BM1 (2062-07-15), BM2 (2026-07-21)". That has each readable loop's marker with such a survey, once, with its latest date, in order of name. The JSON always has the list, as `later_marker_surveys`, each with `marker` and `surveyed`.
+
 ## A load that the server doesn't list
 `--loaded DATE` adds a load on that date to every pier, such as for the day that the girder carrier passed. DATE is written as for `--date`, and may be after the report's. It becomes each pier's Last load, so Surveys, Range, Per 30d, the verdict and any forecast go by the readings after that day. **A pier with a later load on the server keeps that as its last.** Sunk, Vs prev, Vs next, Last survey, the histories and the loops' counts stay the same.
 
@@ -124,6 +126,7 @@ The proofs start once the options and the servers' JSON have been read, and end 
 - A marker's height on a date is the newest figure for its last survey by then. Whatever corrections are published, it changes only on the day of a survey.
 - After a clerical correction that's the newest figure for its survey, the whole report is what it would have been had that figure been right from the start, whichever markers and surveys the piers were measured from.
 - Between two observations from one marker, with no survey of that marker in between, a pier's history moves by just the difference of its adjusted readings.
+- The report lists just the readable loops' markers that have a survey after its date, each once with its latest date, in order of name. That such a survey changes no figure or verdict is only tested.
 
 **Verdicts**
 - Each pier gets just the verdict that the table of piers' verdicts gives, so one that meets every criterion is called stable.

@@ -18,6 +18,7 @@ data ReportJson {
   accepted_loops: Int,
   rejected_loops: List<RejectionJson>,
   unknown_points: List<Name>,
+  later_marker_surveys: List<MarkerSurveyJson>,
 }
 
 ReportJson is Json
@@ -56,6 +57,8 @@ data StretchJson is Json { from: Name, to: Name }
 data RejectionJson { id: Name?, reason: Text }
 RejectionJson is Json { writes_null = true }
 
+data MarkerSurveyJson is Json { marker: Name, surveyed: Date }
+
 pub fn encode(report: Report, track: Track?, loaded: Date?) -> Text {
   json.encode(ReportJson {
     date: report.date,
@@ -75,6 +78,10 @@ pub fn encode(report: Report, track: Track?, loaded: Date?) -> Text {
       reason: text_report.explain(each.reason),
     }),
     unknown_points: report.unknown_points,
+    later_marker_surveys: report.later_marker_surveys.map(each => MarkerSurveyJson {
+      marker: each.marker,
+      surveyed: each.surveyed,
+    }),
   }) + "\n"
 }
 

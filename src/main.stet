@@ -160,8 +160,9 @@ fn render(findings: Report, track: Track?, options: Options) -> Text {
     return json_report.encode(findings, track, options.latest_load())
   }
 
-  summary = text_report.summary(findings, track, options.latest_load())
-  if options.history { summary + text_report.histories(findings) } else { summary }
+  var text = text_report.summary(findings, track, options.latest_load())
+  if options.history { text += text_report.histories(findings) }
+  text + text_report.later_marker_surveys(findings)
 }
 
 spec fn are_all_stable(findings: Report) -> Bool {

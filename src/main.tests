@@ -285,7 +285,8 @@ test "--json has every figure" {
     expect run.stdout.ends_with(
       `{"date":"2027-02-25","loop_id":"L420","marker":"BM1","height_mm":9843.00,"sunk_mm":7.00}]}],`
         + `"accepted_loops":8,"rejected_loops":[{"id":"L421","reason":`
-        + `"misses its starting height by 9.00 mm, and 2.00 mm is allowed"}],"unknown_points":[]}`
+        + `"misses its starting height by 9.00 mm, and 2.00 mm is allowed"}],"unknown_points":[],`
+        + `"later_marker_surveys":[]}`
         + "\n"
     )
   })
@@ -1388,5 +1389,27 @@ test "a marker's survey on the report's date counts, and isn't listed" {
     publish("BM1", in_2026(7, 20), 9996)
     expect_both(run_july(), "marker moved")
     expect not run_july().stdout.contains(later_heading)
+  })
+}
+
+// Only rejected loops name BM2 and BM10, and only an unreadable upload names BM3.
+test "every readable loop's marker is listed in order of name, on the report's last line" {
+  with_servers(() => {
+    serve_ready_span()
+    for name in ["BM10", "BM3", "\u{1b}[2J"] { Peers.other_markers[name] = Peers.revisions }
+    Peers.loops.append([
+      Loop { ..july_loop("L8", 10, 500), marker: "BM2" },
+      monthly_loop("L9", 8, "BM10"),
+      monthly_loop("L10", 7, "\u{1b}[2J"),
+    ])
+    Peers.garbled.push(unreadable_l8().replace("L8", "L11").replace("BM1", "BM3"))
+    options = each("", "--history")
+    before = run_july(options).stdout
+
+    for name in ["BM3", "BM2", "BM10", "\u{1b}[2J"] { publish(name, in_2026(7, 21), 9996) }
+    publish("BM2", in_2026(9, 1), 9990)
+    publish("BM2", in_2026(7, 21), 9995, :clerical)
+    listed = "\u{fffd}[2J (2026-07-21), BM10 (2026-07-21), BM2 (2026-09-01)\n"
+    expect run_july(options).stdout == before + later_heading + listed
   })
 }

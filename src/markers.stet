@@ -67,6 +67,13 @@ pub spec fn Marker.was_last_surveyed_on(self, date: time.Date) -> Bool {
     and every revision in @revisions { revision.surveyed <= date }
 }
 
+// Returns none if it was never surveyed. A correction has its survey's date, so it adds none.
+pub fn Marker.last_surveyed(self) -> time.Date? {
+  claim if result is some(date) { @was_last_surveyed_on(date) } else { @revisions.is_empty() }
+
+  @revisions.map(revision => revision.surveyed).max()
+}
+
 // How many units apart its heights on two dates are, or none unless it has both.
 pub spec fn Marker.move_between(self, a: time.Date, b: time.Date) -> Int? {
   ((try @height_on(b)).units - (try @height_on(a)).units).abs()
@@ -167,6 +174,28 @@ pub proof fn a_correction_gives_the_right_heights(
   require corrected.is_corrected_by(correction)
   require right.revisions == corrected.revisions_if_right(correction)
   claim corrected.height_on(date) == right.height_on(date)
+}
+
+pub proof fn a_correction_keeps_the_last_survey(
+  corrected: Marker,
+  right: Marker,
+  correction: Revision,
+  date: time.Date,
+) {
+  require corrected.is_corrected_by(correction)
+  require right.revisions == corrected.revisions_if_right(correction)
+  claim corrected.was_last_surveyed_on(date) == right.was_last_surveyed_on(date)
+}
+
+// Whether each marker that both have was last surveyed on the same date in both.
+pub spec fn have_same_last_surveys(a: Map<Name, Marker>, b: Map<Name, Marker>) -> Bool {
+  every name: Name {
+    every date: time.Date {
+      if a.has(name) and b.has(name) {
+        a[name].was_last_surveyed_on(date) == b[name].was_last_surveyed_on(date)
+      }
+    }
+  }
 }
 
 // Whether both have the same markers, with the same heights on every date.

@@ -5,7 +5,9 @@ import time { Date }
 import ./forecast { readings_since }
 import ./history { History, Observation, Reading }
 import ./leveling { Loop, Tolerance }
-import ./markers { Marker, Revision, a_correction_gives_the_right_heights, have_same_heights }
+import ./markers {
+  Marker, Revision, a_correction_gives_the_right_heights, have_same_heights, have_same_last_surveys,
+}
 import ./screening { Pier, Rejection, SortedLoops, Surveys }
 import ./stability { Assessment, Criteria }
 import ./trends
@@ -294,7 +296,7 @@ pub fn build(
     accepted_loops: sorted.accepted,
     rejections: surveys.unreadable + sorted.rejections,
     unknown_points: unknown_points(sorted, surveys.piers, markers),
-    later_marker_surveys: [],
+    later_marker_surveys: later_marker_surveys(surveys.loops, markers, date),
   }
 }
 
@@ -303,6 +305,43 @@ fn unknown_points(sorted: SortedLoops, piers: [Pier], markers: Map<Name, Marker>
   sorted.readings.keys()
     .filter(point => not pier_ids.has(point) and not markers.has(point))
     .sorted()
+}
+
+fn later_marker_surveys(
+  loops: [Loop],
+  markers: Map<Name, Marker>,
+  date: Date,
+) -> List<MarkerSurvey> {
+  claim are_later_surveys(result, loops, markers, date)
+
+  names = Set.of(loops.map(survey => survey.marker)).keys().sorted()
+  prove names.strictly_sorted((a, b) => a < b)
+  prove every survey in loops { names.has(survey.marker) }
+  prove every name in names { loops.any(survey => survey.marker == name) }
+
+  var listed = List<MarkerSurvey>()
+  for at, name in names {
+    invariant listed.strictly_sorted((a, b) => a.marker < b.marker)
+    invariant every each in listed {
+      names[..at].has(each.marker)
+        and each.surveyed > date
+        and markers.get(each.marker) is some(marker)
+        and marker.was_last_surveyed_on(each.surveyed)
+    }
+
+    invariant every done in names[..at] {
+      if markers.get(done) is some(marker)
+          and marker.revisions.any(revision => revision.surveyed > date) {
+        listed.any(each => each.marker == done)
+      }
+    }
+
+    if markers[name].last_surveyed() is some(surveyed) and surveyed > date {
+      listed.push(MarkerSurvey { marker: name, surveyed })
+    }
+  }
+
+  listed
 }
 
 fn report_on(
@@ -383,6 +422,12 @@ pub proof fn a_correction_gives_the_right_report(
 
   prove every day: Date { corrected[name].height_on(day) == right[name].height_on(day) } by {
     a_correction_gives_the_right_heights(corrected[name], right[name], correction, day)
+  }
+
+  prove every day: Date {
+    corrected[name].was_last_surveyed_on(day) == right[name].was_last_surveyed_on(day)
+  } by {
+    markers.a_correction_keeps_the_last_survey(corrected[name], right[name], correction, day)
   }
 
   same_heights_give_same_report(surveys, corrected, right, date, tolerance, criteria)

@@ -246,6 +246,25 @@ proof fn same_heights_give_same_parts(
   }
 }
 
+proof fn same_last_surveys_give_same_list(
+  by_a: [MarkerSurvey],
+  by_b: [MarkerSurvey],
+  loops: [Loop],
+  a: Map<Name, Marker>,
+  b: Map<Name, Marker>,
+  date: Date,
+) {
+  require every name: Name { a.has(name) == b.has(name) }
+  require have_same_last_surveys(a, b)
+  require are_later_surveys(by_a, loops, a, date) and are_later_surveys(by_b, loops, b, date)
+  claim by_a == by_b
+
+  prove every each in by_a { by_b.has(each) }
+  prove every each in by_b { by_a.has(each) }
+
+  same_members_sorted(by_a, by_b, (x, y) => x.marker < y.marker)
+}
+
 proof fn same_heights_give_same_report(
   surveys: Surveys,
   a: Map<Name, Marker>,
@@ -254,7 +273,7 @@ proof fn same_heights_give_same_report(
   tolerance: Tolerance,
   criteria: Criteria,
 ) {
-  require have_same_heights(a, b)
+  require have_same_heights(a, b) and have_same_last_surveys(a, b)
   claim if build(surveys, a, date, tolerance, criteria) returns by_a {
     if build(surveys, b, date, tolerance, criteria) returns by_b { by_a == by_b }
   }
@@ -264,6 +283,9 @@ proof fn same_heights_give_same_report(
       screening.same_heights_give_same_screening(surveys, a, b, date, tolerance)
       screened = screening.sort_out(surveys, a, date, tolerance)
       same_heights_give_same_parts(by_a, by_b, screened, surveys, a, b)
+      same_last_surveys_give_same_list(
+        by_a.later_marker_surveys, by_b.later_marker_surveys, surveys.loops, a, b, date,
+      )
       prove every i in 0..surveys.piers.size {
         by_a.piers[i].assessment == by_b.piers[i].assessment
       } by {

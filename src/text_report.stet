@@ -131,6 +131,13 @@ pub fn histories(report: Report) -> Text {
   text
 }
 
+// The report ends with this, even after the histories.
+pub fn later_marker_surveys(report: Report) -> Text {
+  if report.later_marker_surveys.is_empty() { return "" }
+  listed = report.later_marker_surveys.map(each => "{each.marker} ({each.surveyed})").join(", ")
+  "\nMarkers that were surveyed after the report's date: {replace_control_chars(listed)}\n"
+}
+
 fn figure(amount: Millimeters?) -> Text { amount.map(known => known.text()) else "-" }
 
 table describe(verdict: Verdict) -> Str {
