@@ -1413,3 +1413,22 @@ test "every readable loop's marker is listed in order of name, on the report's l
     expect run_july(options).stdout == before + later_heading + listed
   })
 }
+
+// ## A mistyped pier
+
+test "a mistyped pier is listed though its loop is rejected" {
+  with_servers(() => {
+    serve_ready_span()
+    var survey = each(july_loop("L8", 10, 495, error: 9), july_loop("L8", 21, 495))
+    survey.legs[0].to = "p1"
+    Peers.loops.push(survey)
+    run = run_july()
+    expect_both(run, "stable 2025-12-01 7")
+    expect run.stdout.contains("Loops: 7 accepted, 1 rejected.")
+    expect run.stdout.ends_with("\nIgnored points that aren't piers: p1\n")
+    expect run_july("--json").stdout.contains(`"unknown_points":["p1"]`)
+
+    Peers.loops.push(closed_loop("L9", in_2026(7, 11), "BM1", [("p1", 495), ("X", 700)]))
+    expect run_july().stdout.ends_with("\nIgnored points that aren't piers: X, p1\n")
+  })
+}
