@@ -118,6 +118,18 @@ spec fn is_recent(each: Observation, history: History, criteria: Criteria) -> Bo
   }
 }
 
+// Whether these are just the points that a leg goes to and that are neither piers nor markers, each
+// once and in order.
+spec fn are_unknown_points(listed: [Name], surveys: Surveys, markers: Map<Name, Marker>) -> Bool {
+  opaque
+  listed.strictly_sorted((a, b) => a < b) and every point: Name {
+    listed.has(point)
+      == (surveys.loops.any(survey => survey.legs.any(leg => leg.to == point))
+        and not surveys.piers.any(pier => pier.id == point)
+        and not markers.has(point))
+  }
+}
+
 // Whether these are just the loops' markers that have a survey after the date, each once with its
 // latest, in order of name.
 spec fn are_later_surveys(
@@ -167,6 +179,9 @@ pub fn build(
   }
 
   claim every upload in surveys.unreadable { result.rejections.has(upload) }
+
+  // **No point goes missing.** One that's ignored is listed, even if its loop is rejected.
+  claim are_unknown_points(result.unknown_points, surveys, markers)
 
   // **No marker's survey goes missing.** If one is too late to count, its marker is listed.
   claim are_later_surveys(result.later_marker_surveys, surveys.loops, markers, date)
