@@ -39,7 +39,7 @@
 - A loop is also rejected if it can't be read, if it's dated after the report, or if its marker had no height by its date. A rejected loop gives no readings.
 - A run is checked by itself, from one visit to the marker to the next, even if it has just one leg. Two runs in a row aren't checked together, unless they're the whole loop.
 - A loop that's uploaded twice is used once. If different loops have one id, all of them are rejected, even if only one of them can be read.
-- Names are compared exactly. A named point that's neither a pier nor any loop's marker is ignored, and listed in the report.
+- Names are compared exactly. A named point that's neither a pier nor any loop's marker is ignored. The report lists it if any readable upload has a leg to it, even one that's rejected.
 - A name can't be read if it has a garbled character: U+FFFD, or half a surrogate pair. A loop with such a name in it is rejected, and if it's a pier's id or a page's `next`, there's no report.
 - A loop is only said to have a pier for its marker if there's no other reason to reject it. So the marker server is asked for that pier too.
 - There's no report if the viaduct has no piers or lists one twice, or if a marker has two revisions with one number or a correction to a survey that isn't listed.

@@ -55,6 +55,8 @@ A loop may miss its starting height by 4 mm times the square root of its length 
 
 If a loop passes its marker on the way, each run of legs from the marker back to it must close too, within the tolerance for its own length. If the whole loop closes, the first run that misses rejects it, with a reason such as "misses its starting height by 10.00 mm at leg 2, and 1.26 mm is allowed". Those are that run's figures and its last leg, counted from 1 along the whole loop. An accepted loop is still adjusted as a whole.
 
+A named point that's neither a pier nor a readable loop's marker is ignored, and may be a mistyped pier. So the report lists those of every readable upload, accepted or not, once each and in order of name. In JSON, they're `unknown_points`.
+
 A marker's survey that's dated after the report changes no figure or verdict. Its year may be mistyped, though, so the report then ends with a line such as "Markers that were surveyed after the report's date: BM1 (2062-07-15), BM2 (2026-07-21)". That has each readable loop's marker with such a survey, once, with its latest date, in order of name. The JSON always has the list, as `later_marker_surveys`, each with `marker` and `surveyed`.
 
 ## A load that the server doesn't list
@@ -120,6 +122,7 @@ The proofs start once the options and the servers' JSON have been read, and end 
   - No different upload has its id.
 - An accepted loop's adjusted differences add up to exactly zero, in units of 0.01 mm. Each point is moved by its share of the error, by distance, to the nearest unit.
 - A pier's history holds each of its adjusted readings from the accepted loops once, added to the marker's height on that day, and nothing else. They're in order of date, then loop id, and then along the loop.
+- The ignored points are just those that a readable upload goes to, accepted or not, and that are neither piers nor among the markers that were fetched. Each is listed once, in order of name.
 - Renaming loops changes no verdict, forecast, span or stretch, so long as it doesn't change which uploads share an id.
 
 **Markers**
@@ -158,9 +161,9 @@ The proofs start once the options and the servers' JSON have been read, and end 
 - Once the report is written, the exit code is 0 if every pier in it is stable, and otherwise 1. With `--track`, it's 0 if there's a span and all are ready, and otherwise 1. If the options are valid and it isn't written in full, the code is 2 or 3.
 
 ## What's only tested
-- That the right addresses are asked for, that the JSON is read correctly, that no page or upload is skipped on the way to the last page, and that each marker gets its own revisions.
+- That the right addresses are asked for, that the JSON is read correctly, that no page or upload is skipped on the way to the last page, that just the loops' markers are fetched, and that each gets its own revisions.
 - That working servers do give a report, and that today's date is China's.
-- The reason that's given for a rejection, the counts of loops and of ready spans, and the list of ignored points.
+- The reason that's given for a rejection, and the counts of loops and of ready spans.
 - The figures Range and Per 30d, and the amount of a difference that needs an interpolated height.
 - The figures To come, Done and Scatter, which are worked out in floating point.
 - That the command line is read correctly, including the dates for `--loaded`, and that the spans' four limits come from their options.

@@ -227,8 +227,8 @@ pub fn build(
     }
   }
 
-  // Markers reach the report only through the screening, the histories and the verdicts, and by
-  // their names.
+  // Apart from its two lists of names, markers reach the report only through the screening, the
+  // histories and the verdicts.
   claim result.date == date
     and screening.sort_out(surveys, markers, date, tolerance) returns _
     and result.is_made_from(screening.sort_out(surveys, markers, date, tolerance), surveys, markers)
@@ -310,16 +310,29 @@ pub fn build(
     piers,
     accepted_loops: sorted.accepted,
     rejections: surveys.unreadable + sorted.rejections,
-    unknown_points: unknown_points(sorted, surveys.piers, markers),
+    unknown_points: unknown_points(surveys, markers),
     later_marker_surveys: later_marker_surveys(surveys.loops, markers, date),
   }
 }
 
-fn unknown_points(sorted: SortedLoops, piers: [Pier], markers: Map<Name, Marker>) -> List<Name> {
-  pier_ids = Set.of(piers.map(pier => pier.id))
-  sorted.readings.keys()
-    .filter(point => not pier_ids.has(point) and not markers.has(point))
-    .sorted()
+fn unknown_points(surveys: Surveys, markers: Map<Name, Marker>) -> List<Name> {
+  claim are_unknown_points(result, surveys, markers)
+
+  var points = Set<Name>()
+  for done, survey in surveys.loops {
+    invariant every point: Name {
+      points.has(point) == surveys.loops[..done].any(each => each.legs.any(leg => leg.to == point))
+    }
+
+    points.extend(survey.legs.filter_map(leg => leg.to))
+  }
+
+  pier_ids = Set.of(surveys.piers.map(pier => pier.id))
+  prove every name: Name {
+    pier_ids.has(name) == surveys.piers.any(pier => pier.id == name)
+  }
+
+  points.keys().filter(point => not pier_ids.has(point) and not markers.has(point)).sorted()
 }
 
 fn later_marker_surveys(

@@ -205,8 +205,6 @@ spec fn Report.is_made_from(
   opaque
   @accepted_loops == screened.accepted
     and @rejections == surveys.unreadable + screened.rejections
-    and unknown_points(screened, surveys.piers, markers) returns _
-    and @unknown_points == unknown_points(screened, surveys.piers, markers)
     and @piers.size == surveys.piers.size
     and every i, pier in surveys.piers {
       History.of(screened.readings_of(pier.id), markers) returns _
@@ -215,15 +213,17 @@ spec fn Report.is_made_from(
 }
 
 proof fn same_names_give_same_unknown_points(
-  screened: SortedLoops,
-  piers: [Pier],
+  by_a: [Name],
+  by_b: [Name],
+  surveys: Surveys,
   a: Map<Name, Marker>,
   b: Map<Name, Marker>,
 ) {
   require every name: Name { a.has(name) == b.has(name) }
-  claim if unknown_points(screened, piers, a) returns by_a {
-    if unknown_points(screened, piers, b) returns by_b { by_a == by_b }
-  }
+  require are_unknown_points(by_a, surveys, a) and are_unknown_points(by_b, surveys, b)
+  claim by_a == by_b
+
+  same_members_sorted(by_a, by_b, (x, y) => x < y)
 }
 
 proof fn same_heights_give_same_parts(
@@ -237,10 +237,6 @@ proof fn same_heights_give_same_parts(
   require have_same_heights(a, b)
   require by_a.is_made_from(screened, surveys, a) and by_b.is_made_from(screened, surveys, b)
   claim by_a.accepted_loops == by_b.accepted_loops and by_a.rejections == by_b.rejections
-  claim by_a.unknown_points == by_b.unknown_points by {
-    same_names_give_same_unknown_points(screened, surveys.piers, a, b)
-  }
-
   claim every i, pier in surveys.piers { by_a.piers[i].history == by_b.piers[i].history } by {
     history.same_heights_give_same_history(screened.readings_of(pier.id), a, b)
   }
@@ -283,6 +279,7 @@ proof fn same_heights_give_same_report(
       screening.same_heights_give_same_screening(surveys, a, b, date, tolerance)
       screened = screening.sort_out(surveys, a, date, tolerance)
       same_heights_give_same_parts(by_a, by_b, screened, surveys, a, b)
+      same_names_give_same_unknown_points(by_a.unknown_points, by_b.unknown_points, surveys, a, b)
       same_last_surveys_give_same_list(
         by_a.later_marker_surveys, by_b.later_marker_surveys, surveys.loops, a, b, date,
       )

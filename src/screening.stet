@@ -43,7 +43,7 @@ pub type Reason =
 pub data Rejection { loop_id: Name?, reason: Reason }
 
 pub type SortedLoops {
-  pub readonly readings: Map<Name, List<Reading>> = Map(),  // by point
+  readings: Map<Name, List<Reading>> = Map(),  // by point
   pub readonly accepted: Size = 0,
   pub readonly rejections: List<Rejection> = [],
   rejected_visits: Map<Name, List<Date>> = Map(),  // by point
