@@ -60,14 +60,23 @@ def revisions(marker):
     ]
 
 
+# A leg goes to a pier's number, to None for the loop's marker, or to a name that was mistyped.
 def measure(section, day, crew):
     marker = section + rng.randrange(2)
     piers = [*range(section * PIERS_PER_LOOP, (section + 1) * PIERS_PER_LOOP)]
     if section % 4:  # Most loops read their piers again on the way back.
         piers += piers[-2::-1]
-    heights = [marker_height(marker, day)] + [pier_height(pier, day) for pier in piers] + [marker_height(marker, day)]
+    if section % 5 == 1:  # Some pass their marker twice on the way.
+        piers = [*piers[:6], None, *piers[6:14], None, *piers[14:]]
+    heights = [marker_height(marker, day) if pier is None else pier_height(pier, day) for pier in [None, *piers, None]]
     rises = [after - before + round(rng.gauss(0, 8)) for before, after in zip(heights, heights[1:])]
     rises[3] += rng.choice([0] * 30 + [-400, 350, 10_000])
+    if rng.randrange(10) == 0 and None in piers:  # Two runs miss in opposite directions.
+        slip = rng.randrange(-400, 400)
+        rises[rng.choice([2, 9])] += slip
+        rises[-2] -= slip
+    if rng.randrange(100) == 0:
+        piers[1] = f"p{piers[1]}"
     legs = [(pier, rise, rng.randrange(20, 60)) for pier, rise in zip([*piers, None], rises)]
     return f"{crew}{section}-{day}", day, marker, legs
 
@@ -82,13 +91,17 @@ loops = [
 rng.shuffle(loops)
 
 
+def point_name(point, marker):
+    return f"BM {marker}" if point is None else f"P{point}" if isinstance(point, int) else point
+
+
 def upload(name, day, marker, legs):
     return {
         "id": name,
         "date": date(day),
         "marker": f"BM {marker}",
         "legs": [
-            {"to": f"BM {marker}" if pier is None else f"P{pier}", "rise_mm": rise / 100, "length_m": length}
+            {"to": point_name(pier, marker), "rise_mm": rise / 100, "length_m": length}
             for pier, rise, length in legs
         ],
     }
@@ -96,14 +109,35 @@ def upload(name, day, marker, legs):
 
 # ## The model
 
-histories, rejected, last_rejected = collections.defaultdict(list), set(), {}
-last_read = collections.defaultdict(dict)  # by pier, and then by marker
-for name, day, marker, legs in sorted(loops, key=lambda loop: (loop[1], loop[0])):
+
+def miss(legs, place=""):
     error, length = sum(leg[1] for leg in legs), sum(leg[2] for leg in legs)
     if error**2 > 400**2 * Fraction(length, 1000):
-        rejected.add(name)
+        allowed = math.isqrt(400**2 * length // 1000)
+        return f"misses its starting height by {error / 100:.2f} mm{place}, and {allowed / 100:.2f} mm is allowed"
+
+
+def reason_to_reject(legs):
+    ends = [number for number, leg in enumerate(legs, 1) if leg[0] is None]
+    runs = [miss(legs[start:end], f" at leg {end}") for start, end in zip([0, *ends], ends)]
+    return next(filter(None, [miss(legs), *runs]), None)
+
+
+mistyped = sorted({leg[0] for *_, legs in loops for leg in legs if isinstance(leg[0], str)})
+later_surveys = [
+    {"marker": f"BM {marker}", "surveyed": date(max(surveys[marker]))}
+    for marker in sorted({marker for _, _, marker, _ in loops}, key=str)
+    if max(surveys[marker]) > TODAY
+]
+
+histories, rejected, last_rejected = collections.defaultdict(list), {}, {}
+last_read = collections.defaultdict(dict)  # by pier, and then by marker
+for name, day, marker, legs in sorted(loops, key=lambda loop: (loop[1], loop[0])):
+    if reason := reason_to_reject(legs):
+        rejected[name] = reason
         last_rejected.update((pier, day) for pier, _, _ in legs[:-1])
         continue
+    error, length = sum(leg[1] for leg in legs), sum(leg[2] for leg in legs)
     height, walked = marker_height(marker, day), 0
     for pier, rise, meters in legs[:-1]:
         height, walked = height + rise, walked + meters
@@ -192,7 +226,7 @@ SCALE = 10**40
 SHARES = {h: [SCALE * t // (t + h) for t in range(TODAY + 1)] for h in HALF_TIMES}
 
 # These are tight enough to give every verdict.
-MAX_SCATTER, MIN_DONE, MAX_TO_COME, MAX_APART = 30, 75, 100, 50
+MAX_SCATTER, MIN_DONE, MAX_TO_COME, MAX_APART = 30, 75, 100, 25
 
 
 def dot(a, b):
@@ -293,7 +327,9 @@ def settlement(*options):
 
 last_loads = [max(days) for days in loads]
 report, seconds = settlement()
-assert {each["id"] for each in report["rejected_loops"]} == rejected
+assert {each["id"]: each["reason"] for each in report["rejected_loops"]} == rejected
+assert all(any(f" at leg {end}," in reason for reason in rejected.values()) for end in (7, 16))
+assert report["unknown_points"] == mistyped != [] and report["later_marker_surveys"] == later_surveys != []
 assert report["accepted_loops"] == len(loops) - len(rejected) and len(report["piers"]) == PIERS
 for number, pier in enumerate(report["piers"]):
     assert pier == expected(number, last_loads[number]), (pier, expected(number, last_loads[number]))
@@ -325,7 +361,7 @@ print(f"With --track, {seconds:.1f} s: {dict(verdicts)}")
 # A third of the sections were surveyed on this day, and most piers have a later load, which stays.
 LOADED = 30 * 7
 last_loads = [max(load, LOADED) for load in last_loads]
-loaded, seconds = settlement(*track_options, f"--loaded={date(LOADED)}")
+loaded, seconds = settlement(*track_options, *(f"--loaded={date(day)}" for day in (7, LOADED, 70)))
 piers = [expected(pier, load) | expected_forecast(pier, load) for pier, load in enumerate(last_loads)]
 for pier, due in zip(loaded.pop("piers"), piers, strict=True):
     assert pier == due, (pier, due)
