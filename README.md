@@ -49,7 +49,7 @@ A marker's move starts from its height on the last day that the pier was read fr
 
 For "resurvey needed", it doesn't matter why the loop was rejected, and an accepted loop on the same day clears it. Different uploads with one id each count, by their own date and legs. A loop never holds back its own marker.
 
-**Before you act on "stable", look for uploads that can't be read.** One of those holds back no pier by itself, whatever it measured. A verdict also trusts the markers' published heights, even if the loops show a marker sinking.
+**Before you act on "stable", look for ignored points, and for uploads that can't be read or are dated after the report.** Such an upload holds back no pier by itself, whatever it measured. A verdict also trusts the markers' published heights, even if the loops show a marker sinking.
 
 A loop may miss its starting height by 4 mm times the square root of its length in km (`--tolerance`). That error is taken out of its legs in proportion to their lengths. A loop is rejected if its marker is one of the viaduct's piers, since a pier is what's being tested.
 
@@ -109,6 +109,14 @@ Only the loops are fetched by pages. If the answer for the piers, or for a marke
 A loop has an `id`, a `date`, a `marker` and `legs`. Each leg has a `rise_mm`, a `length_m` in whole meters up to 10,000, and the point that it goes `to`, which a turning point leaves out. The last leg goes to the marker.
 
 A revision has a `number`, a `kind`, the date that the marker was `surveyed`, and a `height_mm`. The kind `survey` is a new measurement, which holds from that date on. The kind `clerical` replaces the figure for the survey of that date. Of the revisions for one date, the highest number wins.
+
+## Limits
+- A later load on the server stays a pier's last, whatever `--loaded` gives.
+- A marker's last survey may be any age, so a pier that has sunk along with its marker since then can pass.
+- Unknown keys are ignored, so a leg whose `to` is misspelled is a turning point.
+- Only the server's list says what's a pier, so a span may cross an ignored point.
+- An upload that's unreadable or dated after the report holds back no pier by itself. It does still get a different loop with its id rejected.
+- A page that isn't valid JSON stops the report, even if just one upload on it is at fault.
 
 ## What's proved
 The proofs start once the options and the servers' JSON have been read, and end before the report is laid out as a table or as JSON. They hold for any limits, and for every run that doesn't panic. That the limits' defaults are the ones given above is only tested.

@@ -1,4 +1,5 @@
 # Reviews
+The owner has since settled all of the questions below. README.md gives today's rules and limits.
 
 ## 2027-01-07, at 8c850e2
 **No bug found.** The built program was run against stand-in servers, on:
