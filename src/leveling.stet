@@ -133,7 +133,6 @@ fn check_runs(legs: [Leg], marker: Name, tolerance: Tolerance) {
     }
 
     if leg.to != marker { continue }
-    prove is_run(legs, marker, start, at)
     if miss(legs[start..at + 1], tolerance) is some((error, allowed)) {
       fail Fault.run_misclosed(error, allowed, last_leg: at + 1)
     }

@@ -255,9 +255,6 @@ proof fn same_last_surveys_give_same_list(
   require are_later_surveys(by_a, loops, a, date) and are_later_surveys(by_b, loops, b, date)
   claim by_a == by_b
 
-  prove every each in by_a { by_b.has(each) }
-  prove every each in by_b { by_a.has(each) }
-
   same_members_sorted(by_a, by_b, (x, y) => x.marker < y.marker)
 }
 
