@@ -54,7 +54,14 @@ Options is cli.Cli {
 }
 
 // A pier is judged from its last load, so the earlier dates would change nothing.
-fn Options.latest_load(self) -> Date? { @loaded.max() }
+fn Options.latest_load(self) -> Date? {
+  claim (result is none) == @loaded.is_empty()
+  claim if result is some(latest) {
+    @loaded.has(latest) and @loaded.all(given => given <= latest)
+  }
+
+  @loaded.max()
+}
 
 fn Options.criteria(self) -> Criteria {
   Criteria {
