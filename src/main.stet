@@ -149,13 +149,28 @@ fn make_report(options: Options) -> Report {
     fail Failure.no_report("can't get the markers: {e}")
   }
 
-  report.build(
-    surveys.with_load(options.latest_load()),
-    markers,
-    options.date else today(),
-    options.tolerance,
-    options.criteria(),
-  )
+  spec as_sent = surveys
+  loaded = surveys.with_load(options.latest_load())
+  date = options.date else today()
+  findings = report.build(loaded, markers, date, options.tolerance, options.criteria())
+
+  // What's after the latest load is after the others too.
+  prove every latest: Date {
+    if options.latest_load() == latest {
+      every pier in findings.piers { report.counts_only_after(pier, latest) }
+    }
+  } by {
+    report.a_given_load_starts_afresh(
+      as_sent,
+      latest,
+      markers,
+      date,
+      options.tolerance,
+      options.criteria(),
+    )
+  }
+
+  findings
 }
 
 fn plan_track(findings: Report, options: Options) -> Track? {
