@@ -26,18 +26,17 @@ fn round(on: Int, sunk: Int, error: Height = 0) -> Loop {
   Loop { id: "L{on}", date: day(on), marker: "BM1", legs }
 }
 
+const first_survey = Revision { number: 1, kind: :survey, surveyed: day(0), height: 9000 }
+
 // P1 holds still, and P2 sinks by 1 mm every 30 days. The last round is on 2027-02-25.
 shared type Servers {
   piers: List<Pier> = [Pier { id: "P1", loads: [day(200)] }, Pier { id: "P2", loads: [day(200)] }],
   first_pier_id: Text = `"P1"`,  // how the list of piers spells P1 in JSON
   loops: List<Loop> = List.filled_by(8, month => round(210 + 30 * month, month)),
-  garbled: List<Text> = [],  // uploads that aren't loops, which come on a page of their own
-  lost: Text = "",  // the last part of a path, a cursor or a marker whose answers are cut short
+  raw_uploads: List<Text> = [],  // JSON that's sent as it is, on a last page of its own
+  cut_short: Text = "",  // the last part of a path, a cursor or a marker whose answers break off
   tokenless: Text = "",  // a server that needs no token
-  revisions: List<Revision> = [
-    Revision { number: 1, kind: :survey, surveyed: day(0), height: 9000 },
-  ],
-  other_markers: Map<Text, List<Revision>> = Map(),  // `revisions` are BM1's
+  revisions: Map<Text, List<Revision>> = Map.of_pairs([("BM1", [first_survey])]),  // by marker
   marker_answers: Map<Text, FakeResponse> = Map(),  // by marker
   nexts: Map<Text, Text> = Map(),  // the JSON that's added as `next`, for "piers" or by marker
 }
@@ -56,7 +55,7 @@ Servers is Peers {
       expect request.header("authorization") == "Bearer {request.peer}-token"
     }
 
-    if request.route.last() == @lost or request.query.any((_, value) => value == @lost) {
+    if request.route.last() == @cut_short or request.query.any((_, value) => value == @cut_short) {
       return answer(`{"piers": [], "loops": [], "revisions": []`)
     }
 
@@ -65,27 +64,24 @@ Servers is Peers {
         body = json.object().put("piers", @piers).finish().replace(`"P1"`, @first_pier_id)
         @list_answer("piers", body)
       }
-      ["GET", "viaducts", "V1", "loops"] if request.query.get("cursor") == "garbled" => {
-        answer("\{\"loops\": [{@garbled.join(",")}]\}")
+      ["GET", "viaducts", "V1", "loops"] if request.query.get("cursor") == "raw" => {
+        answer("\{\"loops\": [{@raw_uploads.join(",")}]\}")
       }
       ["GET", "viaducts", "V1", "loops"] => {
         start = request.query.get("cursor")?.to_int() else 0
         var page = json.object().put("loops", copy @loops[start..].first_items(3))
         if start + 3 < @loops.size {
           page = page.put("next", "{start + 3}")
-        } else if not @garbled.is_empty() {
-          page = page.put("next", "garbled")
+        } else if not @raw_uploads.is_empty() {
+          page = page.put("next", "raw")
         }
 
         answer(page.finish())
       }
-      ["GET", "revisions"] if request.query.get("marker") == "BM1" => {
-        @list_answer("BM1", json.object().put("revisions", @revisions).finish())
-      }
       ["GET", "revisions"] => {
         name = request.query.get("marker") else panic("a marker is asked for by name")
         if @marker_answers.get(name) is some(sent) { return sent }
-        revisions = @other_markers.get(name) else []
+        revisions = @revisions.get(name) else []
         @list_answer(name, json.object().put("revisions", revisions).finish())
       }
       else => FakeResponse { status: 404 }
@@ -105,6 +101,21 @@ fn with_servers(scene: fn()) {
     "MARKER_TOKEN=marker-token",
   ]
   scenarios.run(main, autostart: false, settings: variables, scene)
+}
+
+// Publishes a figure for the marker's survey on that date, under the next number.
+fn publish(marker: Str, surveyed: Date, height: Height, kind: markers.Kind = :survey) {
+  number = (Peers.revisions.get(marker)?.size else 0) + 1
+  Peers.revisions.get_or_insert(marker, []).push(Revision { number, kind, surveyed, height })
+}
+
+// Starts another viaduct, with piers P1 and up that all have these loads, and no loops. BM1 is the
+// only marker, and was surveyed once.
+fn serve_piers(count: Size, loads: [Date], bm1_surveyed: Date = day(0)) {
+  Peers.piers = List.filled_by(count, at => Pier { id: "P{at + 1}", loads })
+  Peers.loops = []
+  Peers.revisions = Map()
+  publish("BM1", bm1_surveyed, 10_000)
 }
 
 fn in_2026(month: Int, on: Int) -> Date { Date { year: 2026, month, day: on } }
@@ -141,7 +152,7 @@ test "each criterion is an option" {
 test "with one pier, it exits with 0 only for the verdict stable" {
   with_servers(() => {
     Peers.piers.truncate(1)
-    Peers.revisions.push(Revision { number: 2, kind: :survey, surveyed: day(422), height: 8999 })
+    publish("BM1", day(422), 8999)
     cases: [(Str, Str, Int)] = [
       ("", "stable", 0),
       ("--min-surveys 9", "too_few_observations", 1),
@@ -158,20 +169,20 @@ test "with one pier, it exits with 0 only for the verdict stable" {
 
 test "a clerical correction leaves the report as it was, but a new survey doesn't" {
   with_servers(() => {
-    Peers.revisions.push(Revision { number: 2, kind: :clerical, surveyed: day(0), height: 9100 })
+    publish("BM1", day(0), 9100, :clerical)
     expect run_command("V1").stdout == usual_report
 
-    Peers.revisions.push(Revision { number: 3, kind: :survey, surveyed: day(400), height: 9097 })
+    publish("BM1", day(400), 9097)
     expect run_command("V1").stdout.contains("P1    moving")
   })
 }
 
 test "a pier isn't stable if its marker is found to have sunk since its last loop" {
   with_servers(() => {
-    Peers.revisions.push(Revision { number: 2, kind: :survey, surveyed: day(422), height: 8997 })
+    publish("BM1", day(422), 8997)
     expect run_command("V1").stdout.contains("P1    marker moved")
 
-    Peers.revisions.push(Revision { number: 3, kind: :clerical, surveyed: day(422), height: 9000 })
+    publish("BM1", day(422), 9000, :clerical)
     expect run_command("V1").stdout == usual_report
   })
 }
@@ -211,7 +222,7 @@ test "rejected loops and unknown points are listed, and change no figure" {
 test "every kind of rejection is explained, and piers with no usable loop aren't stable" {
   with_servers(() => {
     Peers.loops = [round(-1, 0), round(425, 0), round(210, 0), round(210, 1)]
-    Peers.garbled.push("7")
+    Peers.raw_uploads.push("7")
     run = run_command("V1")
     [totals, _, _, _, p1, _, _, _, unreadable, early, late, twice] =
       run.stdout.lines() else panic("it has two piers and four rejections")
@@ -227,7 +238,7 @@ test "every kind of rejection is explained, and piers with no usable loop aren't
 
 test "a loop isn't used if an upload that can't be read has its id" {
   with_servers(() => {
-    Peers.garbled.push(json.encode(round(420, 7)).replace("800.00", "800.001"))
+    Peers.raw_uploads.push(json.encode(round(420, 7)).replace("800.00", "800.001"))
     [.., unreadable, conflicting] = run_command("V1").stdout.lines() else panic("it has lines")
     expect not run_command("V1 --history").stdout.contains("2027-02-25")
     expect unreadable.starts_with("L420  can't be read: ")
@@ -239,7 +250,7 @@ test "a pier doesn't get the readings of a point whose name is garbled different
   with_servers(() => {
     // 左1 and 右1, left and right, as Python passes them on from a file in GBK.
     (left, right) = (`"\udcd7\udcf31"`, `"\udcd3\udcd21"`)
-    Peers.garbled = Peers.loops.map(survey => json.encode(survey).replace(`"P1"`, right))
+    Peers.raw_uploads = Peers.loops.map(survey => json.encode(survey).replace(`"P1"`, right))
     Peers.loops = []
     Peers.piers = [Pier { id: "P1", loads: [] }]
     Peers.first_pier_id = left
@@ -325,7 +336,7 @@ test "one answer that's cut short gives no report, though all the others came" {
     Peers.loops.push(Loop { ..round(421, 7), marker: "BM2" })
     expect run_command("V1").exit_code == 1
 
-    Peers.lost = each("3", "6", "piers", "BM1", "BM2")
+    Peers.cut_short = each("3", "6", "piers", "BM1", "BM2")
     run = run_command("V1")
     expect run.exit_code == 3 and run.stdout == ""
   })
@@ -387,8 +398,7 @@ const march_loops: List<Loop> = [
 
 // Serves `march_loops`, less those that are named in `without`, and then the `added` ones.
 fn serve_march(without: [Str] = [], added: [Loop] = []) {
-  Peers.piers = [Pier { id: "P1", loads: [] }, Pier { id: "P2", loads: [] }]
-  Peers.revisions = [Revision { number: 1, kind: :survey, surveyed: day(0), height: 10_000 }]
+  serve_piers(2, [])
   Peers.loops = march_loops.filter(survey => not without.has(survey.id)) + added
 }
 
@@ -480,9 +490,8 @@ fn monthly_loop(id: Name, month: Int, marker: Name) -> Loop {
 
 // L1 to L7 find both piers still from January to July, so the recent period starts on 1 April.
 fn serve_monthly() {
-  Peers.piers = [Pier { id: "P1", loads: [] }, Pier { id: "P2", loads: [] }]
-  Peers.revisions = [Revision { number: 1, kind: :survey, surveyed: day(0), height: 10_000 }]
-  Peers.other_markers["BM2"] = Peers.revisions
+  serve_piers(2, [])
+  publish("BM2", day(0), 10_000)
   Peers.loops = List.filled_by(7, at => monthly_loop("L{at + 1}", at + 1, "BM1"))
 }
 
@@ -510,7 +519,7 @@ test "a moving pier doesn't become stable when its loop is sent again, changed o
     Peers.loops.push(july_loop("L8", 10, 495))
     expect_verdicts("moving", "stable")
 
-    Peers.garbled.push(each(json.encode(july_loop("L8", 10, 495.01)), unreadable_l8()))
+    Peers.raw_uploads.push(each(json.encode(july_loop("L8", 10, 495.01)), unreadable_l8()))
     expect_verdicts("resurvey needed", "stable")
     expect run_command("V1 --date 2026-07-20 --json").stdout
       .contains(`{"id":"P1","verdict":"resurvey_needed",`)
@@ -520,7 +529,7 @@ test "a moving pier doesn't become stable when its loop is sent again, changed o
 test "an upload that can't be read holds back no pier by itself" {
   with_servers(() => {
     serve_monthly()
-    Peers.garbled.push(unreadable_l8())
+    Peers.raw_uploads.push(unreadable_l8())
     expect_verdicts("stable", "stable")
   })
 }
@@ -566,19 +575,9 @@ test "a rejected loop doesn't hold back its own marker" {
     expect_verdicts("stable", "resurvey needed")
 
     // It's still rejected once P1 has a height, since P1 is a pier.
-    Peers.other_markers["P1"] = Peers.revisions
+    publish("P1", day(0), 10_000)
     expect_verdicts("stable", "resurvey needed")
   })
-}
-
-// Publishes a figure for the marker's survey on that date, under the next number.
-fn publish(marker: Str, surveyed: Date, height: Height, kind: markers.Kind = :survey) {
-  if marker == "BM1" {
-    Peers.revisions.push(Revision { number: Peers.revisions.size + 1, kind, surveyed, height })
-  } else {
-    number = Peers.other_markers[marker].size + 1
-    Peers.other_markers[marker].push(Revision { number, kind, surveyed, height })
-  }
 }
 
 test "both markers of a pier's last day count, whatever their loops are called" {
@@ -646,9 +645,7 @@ test "a marker's move that's in the readings already isn't added to them" {
 // P1 sinks by 1 mm a month. M1 to M7 measure P2 only from P1, and find no change.
 fn serve_p1_as_marker() {
   serve_monthly()
-  Peers.other_markers["P1"] = [
-    Revision { number: 1, kind: :survey, surveyed: day(0), height: 10_500 },
-  ]
+  publish("P1", day(0), 10_500)
   Peers.loops = []
   for month in 1..=7 {
     p1 = units.Millimeters.units((501 - month) * 100)
@@ -763,9 +760,7 @@ const settling_most: Sinking = [7.2, 18, 21.6, 27, 28.8, 30.24]
 fn after_load(days: Int) -> Date { day(days - 365) }
 
 fn serve_sinking(piers: [Sinking]) {
-  Peers.piers = List.filled_by(piers.size, at => Pier { id: "P{at + 1}", loads: [after_load(0)] })
-  Peers.revisions = [Revision { number: 1, kind: :survey, surveyed: after_load(0), height: 10_000 }]
-  Peers.loops = []
+  serve_piers(piers.size, [after_load(0)], bm1_surveyed: after_load(0))
   for number, days in [25, 100, 150, 300, 400, 525] {
     var points = List<(Name?, Height)>()
     for at, sinking in piers { points.push((Peers.piers[at].id, 500 - sinking[number])) }
@@ -1396,13 +1391,13 @@ test "a marker's survey on the report's date counts, and isn't listed" {
 test "every readable loop's marker is listed in order of name, on the report's last line" {
   with_servers(() => {
     serve_ready_span()
-    for name in ["BM10", "BM3", "\u{1b}[2J"] { Peers.other_markers[name] = Peers.revisions }
+    for name in ["BM10", "BM3", "\u{1b}[2J"] { publish(name, day(0), 10_000) }
     Peers.loops.append([
       Loop { ..july_loop("L8", 10, 500), marker: "BM2" },
       monthly_loop("L9", 8, "BM10"),
       monthly_loop("L10", 7, "\u{1b}[2J"),
     ])
-    Peers.garbled.push(unreadable_l8().replace("L8", "L11").replace("BM1", "BM3"))
+    Peers.raw_uploads.push(unreadable_l8().replace("L8", "L11").replace("BM1", "BM3"))
     options = each("", "--history")
     before = run_july(options).stdout
 
