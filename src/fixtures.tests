@@ -38,3 +38,9 @@ pub fn closed_loop(id: Name, date: time.Date, marker: Name, points: [(Name?, Hei
   legs.push(Leg { to: marker, rise: -reached, length: 50 })
   Loop { id, date, marker, legs }
 }
+
+// Makes the loop miss its starting height by `error` more, on its last leg.
+pub fn with_miss(take upload: Loop, error: Height) -> Loop {
+  upload.legs[upload.legs.size - 1].rise += error
+  upload
+}

@@ -5,7 +5,7 @@ import server/scenarios {
   Behavior, CommandResult, FakeResponse, PeerRequest, Peers, checkpoint, peer_address, run_command,
   set_peer, set_peer_behavior, wait,
 }
-import ./fixtures { closed_loop, day }
+import ./fixtures { closed_loop, day, with_miss }
 import ./leveling { Leg, Loop }
 import ./markers { Revision }
 import ./screening { Pier }
@@ -16,23 +16,23 @@ with scenarios
 // ## The fake servers
 
 // Makes a loop from BM1 to P1, to P2 and back, in which P2 has sunk by `sunk`.
-fn round(on: Int, sunk: Int, error: Height = 0) -> Loop {
+fn usual_loop(on: Int, sunk: Int) -> Loop {
   p2_sunk = units.Millimeters.units(sunk * 100)
   legs: List<Leg> = [
     Leg { to: "P1", rise: 800, length: 100 },
     Leg { to: "P2", rise: 50 - p2_sunk, length: 50 },
-    Leg { to: "BM1", rise: p2_sunk - 850 + error, length: 100 },
+    Leg { to: "BM1", rise: p2_sunk - 850, length: 100 },
   ]
   Loop { id: "L{on}", date: day(on), marker: "BM1", legs }
 }
 
 const first_survey = Revision { number: 1, kind: :survey, surveyed: day(0), height: 9000 }
 
-// P1 holds still, and P2 sinks by 1 mm every 30 days. The last round is on 2027-02-25.
+// P1 holds still, and P2 sinks by 1 mm every 30 days. The last loop is on 2027-02-25.
 shared type Servers {
   piers: List<Pier> = [Pier { id: "P1", loads: [day(200)] }, Pier { id: "P2", loads: [day(200)] }],
   first_pier_id: Text = `"P1"`,  // how the list of piers spells P1 in JSON
-  loops: List<Loop> = List.filled_by(8, month => round(210 + 30 * month, month)),
+  loops: List<Loop> = List.filled_by(8, month => usual_loop(210 + 30 * month, month)),
   raw_uploads: List<Text> = [],  // JSON that's sent as it is, on a last page of its own
   cut_short: Text = "",  // the last part of a path, a cursor or a marker whose answers break off
   tokenless: Text = "",  // a server that needs no token
@@ -120,6 +120,42 @@ fn serve_piers(count: Size, loads: [Date], bm1_surveyed: Date = day(0)) {
 
 fn in_2026(month: Int, on: Int) -> Date { Date { year: 2026, month, day: on } }
 
+// The date that each viaduct is usually reported on.
+const march_31 = "2026-03-31"
+const june_20 = "2026-06-20"
+const july_20 = "2026-07-20"
+
+fn run_on(report_date: Str, options: Str = "") -> CommandResult {
+  run_command("V1 --date {report_date} {options}")
+}
+
+// Returns the lines below the heading of one of the report's parts, which blank lines divide. The
+// piers' table is part 1. Each line has just one space between its words.
+fn part_of(run: CommandResult, at: Int) -> List<Text> {
+  part = run.stdout.split_text("\n\n").get(at) else panic("the report has that part")
+  part.lines()[1..].map(line => line.words().list().join(" "))
+}
+
+// Returns each pier's cells under these headings, with one space between them.
+fn columns(run: CommandResult, headings: [Str]) -> List<Text> {
+  piers = run.stdout.split_text("\n\n").get(1) else panic("the report has a table of piers")
+  rows = piers.lines().map(line => line.split_text("  ").filter(cell => not cell.is_blank()))
+  positions = headings.map(heading => {
+    rows[0].find_where(cell => cell.trim() == heading) else panic("the table has that heading")
+  })
+
+  rows[1..].map(cells => positions.map(at => cells[at].trim()).join(" "))
+}
+
+fn forecasts(run: CommandResult) -> List<Text> { columns(run, ["To come", "Done", "Scatter"]) }
+
+// Checks how the rows of P1 and up go on after their ids, and the exit code.
+fn expect_piers(run: CommandResult, starts: [Str], exit_code: Int) {
+  rows = part_of(run, 1)
+  expect rows.size == starts.size and run.exit_code == exit_code
+  for at, start in starts { expect rows[at].starts_with("P{at + 1} {start} ") }
+}
+
 // ## Tests
 
 const usual_report = """
@@ -145,7 +181,7 @@ test "each criterion is an option" {
     expect run_command("V1 --min-surveys 9").stdout.contains("P1    too few surveys")
     expect run_command("V1 --min-days 211").stdout.contains("P1    watched too briefly")
     expect run_command("V1 --max-age 3").stdout.contains("P1    survey overdue")
-    expect run_command("V1 --date 2027-03-28").stdout.contains("P1    survey overdue")
+    expect run_on("2027-03-28").stdout.contains("P1    survey overdue")
   })
 }
 
@@ -196,10 +232,14 @@ test "a new load starts the count again" {
 
 test "rejected loops and unknown points are listed, and change no figure" {
   with_servers(() => {
-    var stray = round(421, 7)
+    var stray = usual_loop(421, 7)
     stray.legs[0].to = "p1"
     stray.legs[1].to = "\u{1b}[2J"
-    Peers.loops.append([round(422, 0, error: 2.01), Loop { ..round(423, 0), marker: ".." }, stray])
+    Peers.loops.append([
+      with_miss(usual_loop(422, 0), 2.01),
+      Loop { ..usual_loop(423, 0), marker: ".." },
+      stray,
+    ])
     expect run_command("V1").stdout == """
       0 of 2 piers stable on 2027-03-01. Loops: 9 accepted, 2 rejected.
       Figures are in mm, and sinking is positive.
@@ -221,7 +261,7 @@ test "rejected loops and unknown points are listed, and change no figure" {
 
 test "every kind of rejection is explained, and piers with no usable loop aren't stable" {
   with_servers(() => {
-    Peers.loops = [round(-1, 0), round(425, 0), round(210, 0), round(210, 1)]
+    Peers.loops = [usual_loop(-1, 0), usual_loop(425, 0), usual_loop(210, 0), usual_loop(210, 1)]
     Peers.raw_uploads.push("7")
     run = run_command("V1")
     [totals, _, _, _, p1, _, _, _, unreadable, early, late, twice] =
@@ -238,7 +278,7 @@ test "every kind of rejection is explained, and piers with no usable loop aren't
 
 test "a loop isn't used if an upload that can't be read has its id" {
   with_servers(() => {
-    Peers.raw_uploads.push(json.encode(round(420, 7)).replace("800.00", "800.001"))
+    Peers.raw_uploads.push(json.encode(usual_loop(420, 7)).replace("800.00", "800.001"))
     [.., unreadable, conflicting] = run_command("V1").stdout.lines() else panic("it has lines")
     expect not run_command("V1 --history").stdout.contains("2027-02-25")
     expect unreadable.starts_with("L420  can't be read: ")
@@ -262,7 +302,7 @@ test "a pier doesn't get the readings of a point whose name is garbled different
 
 test "--history lists each pier's observations" {
   with_servers(() => {
-    Peers.loops = [round(210, 0), round(240, 1, error: 0.5)]
+    Peers.loops = [usual_loop(210, 0), with_miss(usual_loop(240, 1), 0.5)]
     histories = """
 
       History of P1:
@@ -282,7 +322,7 @@ test "--history lists each pier's observations" {
 
 test "--json has every figure" {
   with_servers(() => {
-    Peers.loops.push(round(421, 7, error: 9))
+    Peers.loops.push(with_miss(usual_loop(421, 7), 9))
     run = run_command("V1 --json")
     expect run.exit_code == 1
     expect run.stdout.starts_with(
@@ -333,7 +373,7 @@ test "a server that fails gives no report" {
 
 test "one answer that's cut short gives no report, though all the others came" {
   with_servers(() => {
-    Peers.loops.push(Loop { ..round(421, 7), marker: "BM2" })
+    Peers.loops.push(Loop { ..usual_loop(421, 7), marker: "BM2" })
     expect run_command("V1").exit_code == 1
 
     Peers.cut_short = each("3", "6", "piers", "BM1", "BM2")
@@ -402,14 +442,11 @@ fn serve_march(without: [Str] = [], added: [Loop] = []) {
   Peers.loops = march_loops.filter(survey => not without.has(survey.id)) + added
 }
 
-fn march_report(options: Str = "") -> Text { run_command("V1 --date 2026-03-31 {options}").stdout }
-
 // Checks P1's difference from P2, and P2's from P1, in the table and in JSON.
 fn expect_difference(amount: units.Millimeters) {
-  [.., p1, p2] = march_report().lines().map(line => line.words().list()) else panic("it has rows")
-  expect p1.last_items(2) == ["-", "{amount}"] and p2.last_items(2) == ["{-amount}", "-"]
+  expect columns(run_on(march_31), ["Vs prev", "Vs next"]) == ["- {amount}", "{-amount} -"]
 
-  in_json = march_report("--json")
+  in_json = run_on(march_31, "--json").stdout
   expect in_json.contains(`"versus_previous_mm":null,"versus_next_mm":` + "{amount},")
   expect in_json.contains(`"versus_previous_mm":` + "{-amount}," + `"versus_next_mm":null`)
 }
@@ -424,7 +461,7 @@ test "a height between two surveys is interpolated from the earlier day's first 
 test "a day's later reading is still listed, and counts in the range and the trend" {
   with_servers(() => {
     serve_march()
-    report = march_report("--history")
+    report = run_on(march_31, "--history").stdout
     expect report.contains(
       "P1    too few surveys  -                3  2026-03-31   3.00   3.00     2.84"
     )
@@ -471,7 +508,7 @@ test "a later reading on the last day counts in the range, but not in Sunk or th
   with_servers(() => {
     serve_march(["C"], [march_loop("G", 31, [("P1", 495)])])
     expect_difference(2)
-    expect march_report("--json").contains(`"sunk_mm":3.00,"range_mm":5.00,`)
+    expect run_on(march_31, "--json").stdout.contains(`"sunk_mm":3.00,"range_mm":5.00,`)
   })
 }
 
@@ -495,18 +532,9 @@ fn serve_monthly() {
   Peers.loops = List.filled_by(7, at => monthly_loop("L{at + 1}", at + 1, "BM1"))
 }
 
-// Checks both verdicts in the table, and the exit code.
-fn expect_verdicts(p1: Str, p2: Str, date: Str = "2026-07-20") {
-  run = run_command("V1 --date {date}")
-  expect run.stdout.contains("\nP1    {p1}  ") and run.stdout.contains("\nP2    {p2}  ")
-  expect run.exit_code == if p1 == "stable" and p2 == "stable" { 0 } else { 1 }
-}
-
-// Makes a loop in July that reads only P1, and misses its starting height by `error`.
-fn july_loop(id: Name, on: Int, height: Height, error: Height = 0) -> Loop {
-  var survey = closed_loop(id, in_2026(7, on), "BM1", [("P1", height)])
-  survey.legs[1].rise += error
-  survey
+// Makes a loop in July that reads only P1.
+fn july_loop(id: Name, on: Int, height: Height) -> Loop {
+  closed_loop(id, in_2026(7, on), "BM1", [("P1", height)])
 }
 
 fn unreadable_l8() -> Text {
@@ -517,12 +545,11 @@ test "a moving pier doesn't become stable when its loop is sent again, changed o
   with_servers(() => {
     serve_monthly()
     Peers.loops.push(july_loop("L8", 10, 495))
-    expect_verdicts("moving", "stable")
+    expect_piers(run_on(july_20), ["moving", "stable"], exit_code: 1)
 
     Peers.raw_uploads.push(each(json.encode(july_loop("L8", 10, 495.01)), unreadable_l8()))
-    expect_verdicts("resurvey needed", "stable")
-    expect run_command("V1 --date 2026-07-20 --json").stdout
-      .contains(`{"id":"P1","verdict":"resurvey_needed",`)
+    expect_piers(run_on(july_20), ["resurvey needed", "stable"], exit_code: 1)
+    expect run_on(july_20, "--json").stdout.contains(`{"id":"P1","verdict":"resurvey_needed",`)
   })
 }
 
@@ -530,32 +557,32 @@ test "an upload that can't be read holds back no pier by itself" {
   with_servers(() => {
     serve_monthly()
     Peers.raw_uploads.push(unreadable_l8())
-    expect_verdicts("stable", "stable")
+    expect_piers(run_on(july_20), ["stable"; 2], exit_code: 0)
   })
 }
 
 test "a pier needs a resurvey after a loop that didn't close, until it's overdue" {
   with_servers(() => {
     serve_monthly()
-    Peers.loops.push(july_loop("L8", each(2, 10, 20), 500, error: 9))
-    expect_verdicts("resurvey needed", "stable")
-    expect_verdicts("survey overdue", "survey overdue", "2026-08-01")
+    Peers.loops.push(with_miss(july_loop("L8", each(2, 10, 20), 500), 9))
+    expect_piers(run_on(july_20), ["resurvey needed", "stable"], exit_code: 1)
+    expect_piers(run_on("2026-08-01"), ["survey overdue"; 2], exit_code: 1)
   })
 }
 
 test "an accepted loop on the day of a rejected one clears it" {
   with_servers(() => {
     serve_monthly()
-    Peers.loops.append([july_loop("L8", 10, 500, error: 9), july_loop("L9", 10, 500)])
-    expect_verdicts("stable", "stable")
+    Peers.loops.append([with_miss(july_loop("L8", 10, 500), 9), july_loop("L9", 10, 500)])
+    expect_piers(run_on(july_20), ["stable"; 2], exit_code: 0)
   })
 }
 
 test "a rejected loop doesn't count if it's no newer than the last survey, or after the report" {
   with_servers(() => {
     serve_monthly()
-    Peers.loops.push(july_loop("L8", each(1, 21), 500, error: 9))
-    expect_verdicts("stable", "stable")
+    Peers.loops.push(with_miss(july_loop("L8", each(1, 21), 500), 9))
+    expect_piers(run_on(july_20), ["stable"; 2], exit_code: 0)
   })
 }
 
@@ -564,7 +591,7 @@ test "uploads with one id each count by their own date and legs" {
     serve_monthly()
     Peers.loops.push(monthly_loop("L8", each(6, 8), "BM1"))
     Peers.loops.insert(each(7, 8), july_loop("L8", 10, 500))
-    expect_verdicts("resurvey needed", "stable")
+    expect_piers(run_on(july_20), ["resurvey needed", "stable"], exit_code: 1)
   })
 }
 
@@ -572,11 +599,11 @@ test "a rejected loop doesn't hold back its own marker" {
   with_servers(() => {
     serve_monthly()
     Peers.loops.push(closed_loop("L8", in_2026(7, 10), "P1", [("P2", 100)]))
-    expect_verdicts("stable", "resurvey needed")
+    expect_piers(run_on(july_20), ["stable", "resurvey needed"], exit_code: 1)
 
     // It's still rejected once P1 has a height, since P1 is a pier.
     publish("P1", day(0), 10_000)
-    expect_verdicts("stable", "resurvey needed")
+    expect_piers(run_on(july_20), ["stable", "resurvey needed"], exit_code: 1)
   })
 }
 
@@ -585,7 +612,7 @@ test "both markers of a pier's last day count, whatever their loops are called" 
     serve_monthly()
     publish("BM2", in_2026(7, 15), 9996)
     Peers.loops.push(monthly_loop(Name(each("L8", "L10")), 7, "BM2"))
-    expect_verdicts("marker moved", "marker moved")
+    expect_piers(run_on(july_20), ["marker moved"; 2], exit_code: 1)
   })
 }
 
@@ -594,11 +621,11 @@ test "a marker counts if it was used in the recent period, and not if only befor
     serve_monthly()
     publish("BM2", in_2026(7, 15), 9996)
     Peers.loops[2] = monthly_loop("L3", 3, "BM2")
-    expect_verdicts("stable", "stable")
+    expect_piers(run_on(july_20), ["stable"; 2], exit_code: 0)
 
     Peers.loops[2] = monthly_loop("L3", 3, "BM1")
     Peers.loops[3] = monthly_loop("L4", 4, "BM2")
-    expect_verdicts("marker moved", "marker moved")
+    expect_piers(run_on(july_20), ["marker moved"; 2], exit_code: 1)
   })
 }
 
@@ -607,10 +634,10 @@ test "a marker that moves and comes back counts at its furthest, unless that's c
     serve_monthly()
     publish("BM1", in_2026(7, 5), each(9996, 9998.49, 10_001.51))
     publish("BM1", in_2026(7, 15), 10_000)
-    expect_verdicts("marker moved", "marker moved")
+    expect_piers(run_on(july_20), ["marker moved"; 2], exit_code: 1)
 
     publish("BM1", in_2026(7, 5), 10_000, :clerical)
-    expect_verdicts("stable", "stable")
+    expect_piers(run_on(july_20), ["stable"; 2], exit_code: 0)
   })
 }
 
@@ -619,7 +646,7 @@ test "a marker may move by just the limit" {
     serve_monthly()
     publish("BM1", in_2026(7, 5), 9998.5)
     publish("BM1", in_2026(7, 15), 10_000)
-    expect_verdicts("stable", "stable")
+    expect_piers(run_on(july_20), ["stable"; 2], exit_code: 0)
   })
 }
 
@@ -629,7 +656,7 @@ test "two markers' moves aren't added together" {
     Peers.loops[3] = monthly_loop("L4", 4, "BM2")
     publish("BM1", in_2026(7, 15), 9999)
     publish("BM2", in_2026(7, 15), 9999)
-    expect_verdicts("stable", "stable")
+    expect_piers(run_on(july_20), ["stable"; 2], exit_code: 0)
   })
 }
 
@@ -637,8 +664,8 @@ test "a marker's move that's in the readings already isn't added to them" {
   with_servers(() => {
     serve_monthly()
     publish("BM1", in_2026(5, 15), 9999)
-    expect_verdicts("stable", "stable")
-    expect run_command("V1 --date 2026-07-20 --json").stdout.count(`"range_mm":1.00,`) == 2
+    expect_piers(run_on(july_20), ["stable"; 2], exit_code: 0)
+    expect run_on(july_20, "--json").stdout.count(`"range_mm":1.00,`) == 2
   })
 }
 
@@ -669,8 +696,7 @@ test "a pier that's measured only from another pier isn't stable, and they have 
 
       """
     rejections = List.filled_by(7, at => "M{at + 1}  its marker P1 is one of the piers\n")
-    expect run_command("V1 --date 2026-07-20")
-      == CommandResult { exit_code: 1, stdout: report + rejections.join("") }
+    expect run_on(july_20) == CommandResult { exit_code: 1, stdout: report + rejections.join("") }
   })
 }
 
@@ -685,7 +711,7 @@ test "a failure at the marker server names the marker and the cause" {
       (answer(no_kind), "kind"),
     )
     Peers.marker_answers["BM2"] = bad
-    run = run_command("V1 --date 2026-07-20")
+    run = run_on(july_20)
     expect (run.exit_code, run.stdout) == (3, "")
     expect run.stderr.contains("BM2") and run.stderr.contains(cause)
   })
@@ -697,7 +723,7 @@ test "the summary writes a thousand piers without a comma" {
     Peers.piers = List.filled_by(1000, at => Pier { id: "P{at + 1}", loads: [] })
     points: List<(Name?, Height)> = Peers.piers.map(pier => (pier.id, 500))
     Peers.loops = Peers.loops.map(survey => closed_loop(survey.id, survey.date, "BM1", points))
-    expect run_command("V1 --date 2026-07-20").stdout.lines()[0]
+    expect run_on(july_20).stdout.lines()[0]
       == "1000 of 1000 piers stable on 2026-07-20. Loops: 7 accepted, 0 rejected."
   })
 }
@@ -732,7 +758,7 @@ test "the marker that's named is one that failed" {
   with_servers(() => {
     names: List<Text> = ["水准点 1"] + List.filled_by(11, at => "M{at + 10}") + ["B".repeat(500)]
     for name in names {
-      Peers.loops.push(Loop { ..round(420, 0), id: "from {name}", marker: name })
+      Peers.loops.push(Loop { ..usual_loop(420, 0), id: "from {name}", marker: name })
       Peers.marker_answers[name] = FakeResponse { body: `{"revisions": []}`, delay_ms: 20_000 }
     }
 
@@ -763,24 +789,9 @@ fn serve_sinking(piers: [Sinking]) {
   serve_piers(piers.size, [after_load(0)], bm1_surveyed: after_load(0))
   for number, days in [25, 100, 150, 300, 400, 525] {
     var points = List<(Name?, Height)>()
-    for at, sinking in piers { points.push((Peers.piers[at].id, 500 - sinking[number])) }
+    for at, sunk in piers { points.push((Peers.piers[at].id, 500 - sunk[number])) }
     Peers.loops.push(closed_loop("L{number + 1}", after_load(days), "BM1", points))
   }
-}
-
-fn run_track(options: Str = "", date: Str = "2026-06-20") -> CommandResult {
-  run_command("V1 --track --date {date} {options}")
-}
-
-// Returns the lines of the report's second part, which is the piers' table, or of a later one.
-// Each has just one space between its words.
-fn part_of(run: CommandResult, at: Int) -> List<Text> {
-  part = run.stdout.split_text("\n\n").get(at) else panic("the report has that part")
-  part.lines()[1..].map(line => line.words().list().join(" "))
-}
-
-fn forecasts(run: CommandResult) -> List<Text> {
-  part_of(run, 1).map(row => row.words().list().last_items(3).join(" "))
 }
 
 // Checks the verdict and the Apart of both spans, and the exit code.
@@ -812,8 +823,8 @@ const ready_report = """
 test "--track adds forecasts, spans and stretches, and exits with 0 if every span is ready" {
   with_servers(() => {
     serve_sinking([flat, settling, settling_more])
-    expect run_track() == CommandResult { exit_code: 0, stdout: ready_report }
-    expect run_track(date: "2026-07-10")
+    expect run_on(june_20, "--track") == CommandResult { exit_code: 0, stdout: ready_report }
+    expect run_on("2026-07-10", "--track")
       == CommandResult { exit_code: 0, stdout: ready_report.replace("2026-06-20", "2026-07-10") }
   })
 }
@@ -821,8 +832,9 @@ test "--track adds forecasts, spans and stretches, and exits with 0 if every spa
 test "overdue piers keep their forecasts, but have no ready span" {
   with_servers(() => {
     serve_sinking([flat, settling, settling_more])
-    run = run_track(date: "2026-07-11")
-    expect forecasts(run) == forecasts(run_track()) and run.stdout.count("survey overdue") == 3
+    run = run_on("2026-07-11", "--track")
+    expect forecasts(run) == forecasts(run_on(june_20, "--track"))
+      and run.stdout.count("survey overdue") == 3
     expect_spans(run, "pier not stable -1.60", "pier not stable -2.40")
     expect not run.stdout.contains("Ready stretches")
   })
@@ -831,7 +843,7 @@ test "overdue piers keep their forecasts, but have no ready span" {
 test "a span between stable piers may be uneven, which only matters with --track" {
   with_servers(() => {
     serve_sinking([flat, settling_most, settling_more])
-    run = run_track()
+    run = run_on(june_20, "--track")
     expect forecasts(run)[1] == "5.76 84 0.00" and part_of(run, 3) == ["P2 to P3"]
     expect_spans(run, "uneven -5.76", "ready 1.76")
 
@@ -845,56 +857,63 @@ test "a span between stable piers may be uneven, which only matters with --track
       P3    stable   2025-01-01        6  2026-06-10   16.00   1.00     0.24    -7.04        -
 
       """
-    expect run_command("V1 --date 2026-06-20") == CommandResult { exit_code: 0, stdout: report }
+    expect run_on(june_20) == CommandResult { exit_code: 0, stdout: report }
   })
 }
 
 test "each of a span's limits is an option" {
   with_servers(() => {
     serve_sinking([flat, settling_most, settling_more])
-    expect_spans(run_track("--max-apart 5.76"), "ready -5.76", "ready 1.76")
-    expect_spans(run_track("--max-to-come 5.75"), "too much to come -5.76", "too much to come 1.76")
-    expect_spans(run_track("--min-done 85"), "too early -5.76", "too early 1.76")
-    expect run_track(each("--max-to-come 5.76", "--min-done 84")) == run_track()
+    expect_spans(run_on(june_20, "--track --max-apart 5.76"), "ready -5.76", "ready 1.76")
+    expect_spans(
+      run_on(june_20, "--track --max-to-come 5.75"),
+      "too much to come -5.76",
+      "too much to come 1.76",
+    )
+    expect_spans(run_on(june_20, "--track --min-done 85"), "too early -5.76", "too early 1.76")
+
+    at_limit = each("--max-to-come 5.76", "--min-done 84")
+    expect run_on(june_20, "--track {at_limit}") == run_on(june_20, "--track")
   })
 }
 
 test "it's too early for a stable pier that creeps up or down, unless that's very slow" {
   with_servers(() => {
     serve_sinking([flat, [0.25, 1, 1.5, 3, 4, 5.25], flat])
-    expect forecasts(run_track())[1] == "10.19 34 0.19"
-    expect_spans(run_track(), "too early -10.19", "too early 10.19")
+    expect forecasts(run_on(june_20, "--track"))[1] == "10.19 34 0.19"
+    expect_spans(run_on(june_20, "--track"), "too early -10.19", "too early 10.19")
 
     serve_sinking([flat, [-0.25, -1, -1.5, -3, -4, -5.25], flat])
-    expect forecasts(run_track())[1] == "-10.19 34 0.19"
-    expect_spans(run_track(), "too early 10.19", "too early -10.19")
+    expect forecasts(run_on(june_20, "--track"))[1] == "-10.19 34 0.19"
+    expect_spans(run_on(june_20, "--track"), "too early 10.19", "too early -10.19")
 
     serve_sinking([flat, [0.02, 0.08, 0.12, 0.24, 0.32, 0.42], flat])
-    expect forecasts(run_track())[1].starts_with("0.82 34 ")
-    expect_spans(run_track(), "ready -0.82", "ready 0.82")
+    expect forecasts(run_on(june_20, "--track"))[1].starts_with("0.82 34 ")
+    expect_spans(run_on(june_20, "--track"), "ready -0.82", "ready 0.82")
   })
 }
 
 test "a stray reading makes a poor fit, by the rounded scatter" {
   with_servers(() => {
     serve_sinking([flat, [0, 0, 4, 0, 0, 0], flat])
-    expect forecasts(run_track())[1] == "-1.88 34 1.46"
-    expect_spans(run_track(each("", "--max-scatter 1.45")), "poor fit 1.88", "poor fit -1.88")
-    expect_spans(run_track("--max-scatter 1.46"), "ready 1.88", "ready -1.88")
+    expect forecasts(run_on(june_20, "--track"))[1] == "-1.88 34 1.46"
+    strict = each("", "--max-scatter 1.45")
+    expect_spans(run_on(june_20, "--track {strict}"), "poor fit 1.88", "poor fit -1.88")
+    expect_spans(run_on(june_20, "--track --max-scatter 1.46"), "ready 1.88", "ready -1.88")
   })
 }
 
 test "a loop on the day of the load changes no forecast and no span" {
   with_servers(() => {
     serve_sinking([flat, settling, settling_more])
-    before = run_track()
+    before = run_on(june_20, "--track")
     Peers.loops.push(closed_loop("L0", after_load(0), "BM1", [
       ("P1", 520),
       ("P2", 520),
       ("P3", 520),
     ]))
-    expect forecasts(run_track()) == forecasts(before)
-    expect_spans(run_track(), "ready -1.60", "ready -2.40")
+    expect forecasts(run_on(june_20, "--track")) == forecasts(before)
+    expect_spans(run_on(june_20, "--track"), "ready -1.60", "ready -2.40")
   })
 }
 
@@ -902,17 +921,17 @@ test "a forecast starts from the latest load, or with none, from the first readi
   with_servers(() => {
     serve_sinking([flat, settling, settling_more])
     Peers.piers[1].loads = [after_load(100), after_load(0)]
-    expect forecasts(run_track())[1] == "1.60 68 0.00"
-    expect_spans(run_track(), "pier not stable -1.60", "pier not stable -2.40")
+    expect forecasts(run_on(june_20, "--track"))[1] == "1.60 68 0.00"
+    expect_spans(run_on(june_20, "--track"), "pier not stable -1.60", "pier not stable -2.40")
 
     Peers.piers[1].loads = [after_load(0), after_load(150)]
-    expect forecasts(run_track())[1] == "- - -"
-    expect_spans(run_track(), "pier not stable -", "pier not stable -")
-    expect_spans(run_track("--min-surveys 3"), "poor fit -", "poor fit -")
+    expect forecasts(run_on(june_20, "--track"))[1] == "- - -"
+    expect_spans(run_on(june_20, "--track"), "pier not stable -", "pier not stable -")
+    expect_spans(run_on(june_20, "--track --min-surveys 3"), "poor fit -", "poor fit -")
 
     Peers.piers[1].loads = []
-    expect forecasts(run_track())[1] == "1.91 76 0.09"
-    expect_spans(run_track(), "ready -1.91", "ready -2.09")
+    expect forecasts(run_on(june_20, "--track"))[1] == "1.91 76 0.09"
+    expect_spans(run_on(june_20, "--track"), "ready -1.91", "ready -2.09")
   })
 }
 
@@ -920,7 +939,7 @@ test "a second reading on a day counts in the forecast, whatever its loop is cal
   with_servers(() => {
     serve_sinking([flat, settling, settling_more])
     Peers.loops.push(closed_loop(Name(each("L0", "L7")), after_load(525), "BM1", [("P2", 491.2)]))
-    expect forecasts(run_track())[1] == "1.64 84 0.13"
+    expect forecasts(run_on(june_20, "--track"))[1] == "1.64 84 0.13"
   })
 }
 
@@ -928,26 +947,24 @@ test "a marker's new survey changes the forecasts, and its correction changes th
   with_servers(() => {
     serve_sinking([flat, settling, settling_more])
     publish("BM1", after_load(300), 9997)
-    expect forecasts(run_track()) == ["8.04 34 0.60", "6.55 63 0.52", "6.87 77 0.51"]
-    expect_spans(run_track(), "too early 1.49", "too early -0.32")
+    expect forecasts(run_on(june_20, "--track")) == ["8.04 34 0.60", "6.55 63 0.52", "6.87 77 0.51"]
+    expect_spans(run_on(june_20, "--track"), "too early 1.49", "too early -0.32")
 
     publish("BM1", after_load(300), 10_000, :clerical)
-    expect run_track() == CommandResult { exit_code: 0, stdout: ready_report }
+    expect run_on(june_20, "--track") == CommandResult { exit_code: 0, stdout: ready_report }
   })
 }
 
 // P3 needs a resurvey, and the other five piers are stable.
 fn serve_six_piers() {
   serve_sinking([flat; 6])
-  var survey = closed_loop("L7", in_2026(6, 15), "BM1", [("P3", 500)])
-  survey.legs[1].rise += 9
-  Peers.loops.push(survey)
+  Peers.loops.push(with_miss(closed_loop("L7", in_2026(6, 15), "BM1", [("P3", 500)]), 9))
 }
 
 test "a pier that isn't stable breaks a stretch in two" {
   with_servers(() => {
     serve_six_piers()
-    run = run_track()
+    run = run_on(june_20, "--track")
     expect run.exit_code == 1 and run.stdout.lines()[1] == "3 of 5 spans ready for track."
     expect part_of(run, 1)[2].starts_with("P3 resurvey needed ")
     expect run.stdout.ends_with("""
@@ -967,14 +984,15 @@ test "a pier that isn't stable breaks a stretch in two" {
       L7  misses its starting height by 9.00 mm, and 1.26 mm is allowed
 
       """)
-    expect run_track("--history").stdout.starts_with(run.stdout + "\nHistory of P1:\n")
+    expect run_on(june_20, "--track --history").stdout
+      .starts_with(run.stdout + "\nHistory of P1:\n")
   })
 }
 
 test "one pier has no span, so --track exits with 1" {
   with_servers(() => {
     serve_sinking([flat])
-    run = run_track()
+    run = run_on(june_20, "--track")
     expect run.exit_code == 1 and run.stdout.starts_with("1 of 1 pier stable ")
     expect run.stdout.lines()[1] == "0 of 0 spans ready for track."
     expect run.stdout.ends_with("\n\nFrom  To  Verdict  Apart\n")
@@ -986,7 +1004,7 @@ test "one span is in the singular, and a stretch's names can't control the termi
     serve_sinking([flat, flat])
     Peers.piers[1].id = "\u{1b}[2J"
     for edit survey in Peers.loops { survey.legs[1].to = "\u{1b}[2J" }
-    run = run_track()
+    run = run_on(june_20, "--track")
     expect run.stdout.lines()[1] == "1 of 1 span ready for track."
     expect part_of(run, 3) == ["P1 to \u{fffd}[2J"] and not run.stdout.contains("\u{1b}")
   })
@@ -998,15 +1016,16 @@ test "a wrong limit, or any limit without --track, exits with 2" {
     option = each("--max-scatter", "--min-done", "--max-to-come", "--max-apart")
     for run in [
       run_command("V1 {option} 5"),
-      run_track("{option} -1"),
-      run_track("{option} 1.001"),
-      run_track("{option} x"),
+      run_on(june_20, "--track {option} -1"),
+      run_on(june_20, "--track {option} 1.001"),
+      run_on(june_20, "--track {option} x"),
     ] {
       expect (run.exit_code, run.stdout) == (2, "") and run.stderr.contains(option)
     }
 
-    expect run_track("{option} 0").exit_code == 1 and run_track("{option} 100").exit_code == 1
-    run = run_track("--min-done 101")
+    expect run_on(june_20, "--track {option} 0").exit_code == 1
+      and run_on(june_20, "--track {option} 100").exit_code == 1
+    run = run_on(june_20, "--track --min-done 101")
     expect (run.exit_code, run.stdout) == (2, "")
   })
 }
@@ -1030,7 +1049,7 @@ test "--track adds forecasts, spans and stretches to the JSON, and changes nothi
   with_servers(() => {
     serve_sinking([flat, settling_most, settling_more, flat])
     Peers.piers[3].loads.push(after_load(150))
-    run = run_track("--json")
+    run = run_on(june_20, "--track --json")
     var rest = copy run.stdout
     added = [
       `"to_come_mm":0.00,"done_percent":99,"scatter_mm":0.00,`,
@@ -1047,42 +1066,41 @@ test "--track adds forecasts, spans and stretches to the JSON, and changes nothi
       rest = rest.replace(part, "")
     }
 
-    expect run.exit_code == 1 and rest == run_command("V1 --json --date 2026-06-20").stdout
+    expect run.exit_code == 1 and rest == run_on(june_20, "--json").stdout
   })
 }
 
 test "with one pier, the JSON has empty lists of spans and stretches" {
   with_servers(() => {
     serve_sinking([flat])
-    run = run_track("--json")
+    run = run_on(june_20, "--track --json")
     expect run.exit_code == 1 and run.stdout.contains(`"spans":[],"ready_stretches":[],`)
   })
 }
 
 // ## A load that's given by hand
 
-fn run_loaded(loaded: Str, options: Str = "") -> CommandResult {
-  run_command("V1 --date 2026-06-20 --loaded {loaded} {options}")
+// The figures that no load changes.
+fn sinking(run: CommandResult) -> List<Text> {
+  columns(run, ["Last survey", "Sunk", "Vs prev", "Vs next"])
 }
 
-// Checks the Verdict, Last load and Surveys of all three piers, and the figures that no load
-// changes.
-fn expect_piers(run: CommandResult, since_load: Str) {
-  [p1, p2, p3] = part_of(run, 1) else panic("there are three piers")
-  expect p1.starts_with("P1 {since_load} 2026-06-10 0.00 ") and p1.contains(" - -6.40")
-  expect p2.starts_with("P2 {since_load} 2026-06-10 6.40 ") and p2.contains(" 6.40 -9.60")
-  expect p3.starts_with("P3 {since_load} 2026-06-10 16.00 ") and p3.contains(" 9.60 -")
-}
+const usual_sinking: List<Text> = [
+  "2026-06-10 0.00 - -6.40",
+  "2026-06-10 6.40 6.40 -9.60",
+  "2026-06-10 16.00 9.60 -",
+]
 
 test "--loaded gives every pier its last load, and a forecast counts the days from it" {
   with_servers(() => {
     serve_sinking([flat, settling, settling_more])
-    run = run_loaded("2025-01-25")
-    expect_piers(run, "stable 2025-01-25 6")
-    expect run.exit_code == 0
-    expect run_loaded("2025-01-25", "--json").stdout.count(`"last_load":"2025-01-25"`) == 3
+    run = run_on(june_20, "--loaded 2025-01-25")
+    expect_piers(run, ["stable 2025-01-25 6"; 3], exit_code: 0)
+    expect sinking(run) == usual_sinking
+    expect run_on(june_20, "--loaded 2025-01-25 --json").stdout.count(`"last_load":"2025-01-25"`)
+      == 3
 
-    tracked = run_loaded("2025-01-25", "--track")
+    tracked = run_on(june_20, "--loaded 2025-01-25 --track")
     expect forecasts(tracked)[1..] == ["1.93 76 0.10", "4.82 76 0.24"]
     expect_spans(tracked, "ready -1.93", "ready -2.89")
   })
@@ -1091,36 +1109,39 @@ test "--loaded gives every pier its last load, and a forecast counts the days fr
 test "a reading on the given day doesn't count, but is still in the history" {
   with_servers(() => {
     serve_sinking([flat, settling, settling_more])
-    run = run_loaded("2025-01-26", "--history")
-    expect_piers(run, "too few surveys 2025-01-26 5")
-    expect run.exit_code == 1 and run.stdout.count("2025-01-26  L1 ") == 3
+    run = run_on(june_20, "--loaded 2025-01-26 --history")
+    expect_piers(run, ["too few surveys 2025-01-26 5"; 3], exit_code: 1)
+    expect sinking(run) == usual_sinking
+    expect run.stdout.count("2025-01-26  L1 ") == 3
 
-    lenient = run_loaded("2025-01-26", "--min-surveys 5")
-    expect_piers(lenient, "stable 2025-01-26 5")
-    expect lenient.exit_code == 0
+    lenient = run_on(june_20, "--loaded 2025-01-26 --min-surveys 5")
+    expect_piers(lenient, ["stable 2025-01-26 5"; 3], exit_code: 0)
+    expect sinking(lenient) == usual_sinking
   })
 }
 
 test "the time watched, the range and the trend start after the given date" {
   with_servers(() => {
     serve_sinking([flat, settling, settling_more])
-    run = run_loaded("2026-02-04", "--min-surveys 2")
-    expect_piers(run, "watched too briefly 2026-02-04 2")
+    run = run_on(june_20, "--loaded 2026-02-04 --min-surveys 2")
+    expect_piers(run, ["watched too briefly 2026-02-04 2"; 3], exit_code: 1)
+    expect sinking(run) == usual_sinking
     expect part_of(run, 1)[2].ends_with(" 16.00 1.00 0.24 9.60 -")
-    expect part_of(run_loaded("2026-02-05"), 1)[2].ends_with(" 16.00 0.00 - 9.60 -")
+    expect part_of(run_on(june_20, "--loaded 2026-02-05"), 1)[2].ends_with(" 16.00 0.00 - 9.60 -")
   })
 }
 
 test "spans, stretches and the exit code follow from the given date" {
   with_servers(() => {
     serve_sinking([flat, settling, settling_more])
-    run = run_loaded("2025-04-11", "--min-surveys 4 --track")
-    expect_piers(run, "stable 2025-04-11 4")
+    run = run_on(june_20, "--loaded 2025-04-11 --min-surveys 4 --track")
+    expect_piers(run, ["stable 2025-04-11 4"; 3], exit_code: 1)
+    expect sinking(run) == usual_sinking
     expect forecasts(run) == ["0.00 98 0.00", "1.60 68 0.00", "4.00 68 0.00"]
     expect_spans(run, "ready -1.60", "too early -2.40")
     expect part_of(run, 3) == ["P1 to P2"]
 
-    later = run_loaded("2025-05-31", "--min-surveys 4 --track")
+    later = run_on(june_20, "--loaded 2025-05-31 --min-surveys 4 --track")
     expect forecasts(later) == ["- - -", "- - -", "- - -"]
     expect_spans(later, "pier not stable -", "pier not stable -")
   })
@@ -1130,11 +1151,12 @@ test "a pier with no loads gets the given one too" {
   with_servers(() => {
     serve_sinking([flat, settling, settling_more])
     Peers.piers[1].loads = []
-    expect part_of(run_track(), 1)[1].starts_with("P2 stable - 6 ")
-    expect forecasts(run_track())[1] == "1.91 76 0.09"
+    expect part_of(run_on(june_20, "--track"), 1)[1].starts_with("P2 stable - 6 ")
+    expect forecasts(run_on(june_20, "--track"))[1] == "1.91 76 0.09"
 
-    run = run_loaded("2025-01-01", "--track")
-    expect_piers(run, "stable 2025-01-01 6")
+    run = run_on(june_20, "--loaded 2025-01-01 --track")
+    expect_piers(run, ["stable 2025-01-01 6"; 3], exit_code: 0)
+    expect sinking(run) == usual_sinking
     expect forecasts(run)[1] == "1.60 84 0.00"
   })
 }
@@ -1143,7 +1165,7 @@ test "a load that's given for after the report leaves no surveys since" {
   with_servers(() => {
     serve_sinking([flat, settling, settling_more])
     loaded = each("2026-07-01", "9999-12-31")
-    run = run_loaded(loaded)
+    run = run_on(june_20, "--loaded {loaded}")
     expect run.exit_code == 1
       and part_of(run, 1) == [
         "P1 too few surveys {loaded} 0 2026-06-10 0.00 - - - -6.40",
@@ -1157,10 +1179,11 @@ test "a given date doesn't hide a later load on the server" {
   with_servers(() => {
     serve_sinking([flat, settling, settling_more])
     Peers.piers[2].loads = [after_load(150), after_load(0)]
-    run = run_loaded("2025-01-25", "--track")
+    run = run_on(june_20, "--loaded 2025-01-25 --track")
     [_, p2, p3] = part_of(run, 1) else panic("there are three piers")
     expect p2.starts_with("P2 stable 2025-01-25 6 ")
-    expect p3.starts_with("P3 too few surveys 2025-05-31 3 ") and p3 == part_of(run_track(), 1)[2]
+    expect p3.starts_with("P3 too few surveys 2025-05-31 3 ")
+      and p3 == part_of(run_on(june_20, "--track"), 1)[2]
     expect_spans(run, "ready -1.93", "pier not stable -")
   })
 }
@@ -1168,7 +1191,8 @@ test "a given date doesn't hide a later load on the server" {
 test "a wrong date for --loaded exits with 2" {
   with_servers(() => {
     serve_sinking([flat, settling, settling_more])
-    run = run_loaded(each("2025-02-30", "yesterday", ""))
+    wrong = each("2025-02-30", "yesterday", "")
+    run = run_on(june_20, "--loaded {wrong}")
     expect (run.exit_code, run.stdout) == (2, "") and run.stderr.contains("--loaded")
   })
 }
@@ -1187,18 +1211,19 @@ test "the line before the one on figures says that a load was given by hand" {
       P3    stable   2025-01-25        6  2026-06-10   16.00   1.00     0.24     9.60        -
 
       """
-    expect run_loaded("2025-01-25") == CommandResult { exit_code: 0, stdout: report }
-    expect run_loaded("2025-01-25", "--track").stdout.lines()[2] == report.lines()[1]
+    expect run_on(june_20, "--loaded 2025-01-25") == CommandResult { exit_code: 0, stdout: report }
+    expect run_on(june_20, "--loaded 2025-01-25 --track").stdout.lines()[2] == report.lines()[1]
   })
 }
 
 test "the report has the given date even if that's no pier's last load" {
   with_servers(() => {
     serve_sinking([flat, settling, settling_more])
-    expect run_loaded("2024-12-31", "--track").stdout
+    expect run_on(june_20, "--loaded 2024-12-31 --track").stdout
       == ready_report.replace("Figures", "A load on 2024-12-31 was given by hand.\nFigures")
-    expect run_loaded("2024-12-31", "--track --json").stdout
-      == run_track("--json").stdout.replace(`"piers":`, `"loaded":"2024-12-31","piers":`)
+    expect run_on(june_20, "--loaded 2024-12-31 --track --json").stdout
+      == run_on(june_20, "--track --json").stdout
+        .replace(`"piers":`, `"loaded":"2024-12-31","piers":`)
   })
 }
 
@@ -1206,11 +1231,11 @@ test "the JSON has `loaded` only with --loaded" {
   with_servers(() => {
     serve_sinking([flat, settling, settling_more])
     options = each("--json", "--json --track")
-    expect run_loaded("2025-01-25", options).stdout
+    expect run_on(june_20, "--loaded 2025-01-25 {options}").stdout
       .starts_with(`{"date":"2026-06-20","loaded":"2025-01-25","piers":[`)
 
     Peers.piers[1].loads = []
-    run = run_command("V1 --date 2026-06-20 {options}")
+    run = run_on(june_20, options)
     expect run.exit_code == 0 and not run.stdout.contains("loaded")
   })
 }
@@ -1223,39 +1248,30 @@ fn serve_ready_span() {
   for edit pier in Peers.piers { pier.loads = [day(-31)] }
 }
 
-fn run_july(options: Str = "") -> CommandResult { run_track(options, "2026-07-20") }
-
-// Checks how both piers' rows go on after their ids, and the exit code.
-fn expect_both(run: CommandResult, row: Str) {
-  [p1, p2] = part_of(run, 1) else panic("there are two piers")
-  expect p1.starts_with("P1 {row} ") and p2.starts_with("P2 {row} ")
-  expect run.exit_code == if row.starts_with("stable") { 0 } else { 1 }
-}
-
 test "of two dates for --loaded, the later counts, in either order" {
   with_servers(() => {
     serve_ready_span()
-    expect_both(run_july(), "stable 2025-12-01 7")
+    expect_piers(run_on(july_20, "--track"), ["stable 2025-12-01 7"; 2], exit_code: 0)
 
     options = each(
       "--loaded 2026-06-15 --loaded 2025-12-15",
       "--loaded 2025-12-15 --loaded 2026-06-15",
       "--loaded 2026-06-15 --loaded 2026-06-15",
     )
-    run = run_july(options)
-    expect_both(run, "too few surveys 2026-06-15 1")
+    run = run_on(july_20, "--track {options}")
+    expect_piers(run, ["too few surveys 2026-06-15 1"; 2], exit_code: 1)
     expect run.stdout.lines().filter(line => line.contains("by hand"))
       == ["A load on 2026-06-15 was given by hand."]
-    expect run_july("{options} --json").stdout.contains(`"loaded":"2026-06-15",`)
+    expect run_on(july_20, "--track {options} --json").stdout.contains(`"loaded":"2026-06-15",`)
   })
 }
 
 test "a wrong date for --loaded exits with 2, even beside a right one" {
   with_servers(() => {
     serve_ready_span()
-    run = run_july(
+    options =
       each("--loaded 2026-02-30 --loaded 2026-06-15", "--loaded 2026-06-15 --loaded 2026-02-30")
-    )
+    run = run_on(july_20, "--track {options}")
     expect (run.exit_code, run.stdout) == (2, "") and run.stderr.contains("--loaded")
   })
 }
@@ -1273,7 +1289,8 @@ test "any loads give the report that the latest alone does" (
     serve_ready_span()
     options = given.map(date => "--loaded {date}").join(" ")
     for format in ["--history", "--json"] {
-      expect run_july("{options} {format}") == run_july("--loaded {latest} {format}")
+      expect run_on(july_20, "--track {options} {format}")
+        == run_on(july_20, "--track --loaded {latest} {format}")
     }
   })
 }
@@ -1301,10 +1318,11 @@ test "a loop is rejected if it misses its marker on the way, and its piers need 
     (rises, figures) = missed_runs[each(0..missed_runs.size)]
     add_two_runs(rises)
     reason = "misses its starting height by {figures} mm is allowed"
-    run = run_july()
-    expect_both(run, "resurvey needed 2025-12-01 7")
+    run = run_on(july_20, "--track")
+    expect_piers(run, ["resurvey needed 2025-12-01 7"; 2], exit_code: 1)
     expect run.stdout.ends_with("\nRejected loops:\nL8  {reason}\n")
-    expect run_july("--json").stdout.contains("\"id\":\"L8\",\"reason\":\"{reason}\"")
+    expect run_on(july_20, "--track --json").stdout
+      .contains("\"id\":\"L8\",\"reason\":\"{reason}\"")
   })
 }
 
@@ -1312,7 +1330,7 @@ test "a loop may miss its marker on the way by just the tolerance" {
   with_servers(() => {
     serve_ready_span()
     add_two_runs([500, -498.74, 598.74, -600])
-    expect_both(run_july(), "stable 2025-12-01 8")
+    expect_piers(run_on(july_20, "--track"), ["stable 2025-12-01 8"; 2], exit_code: 0)
   })
 }
 
@@ -1321,13 +1339,13 @@ test "a loop may miss its marker on the way by just the tolerance" {
 test "there's no report if the piers or a marker's revisions have another page" {
   with_servers(() => {
     serve_ready_span()
-    whole = run_july()
+    whole = run_on(july_20, "--track")
     list = each("piers", "BM1")
     Peers.nexts[list] = "null"
-    expect run_july() == whole and whole.exit_code == 0
+    expect run_on(july_20, "--track") == whole and whole.exit_code == 0
 
     Peers.nexts[list] = `"2"`
-    run = run_july()
+    run = run_on(july_20, "--track")
     expect (run.exit_code, run.stdout) == (3, "")
     expect run.stderr.contains(list) and run.stderr.contains("another page")
   })
@@ -1348,7 +1366,7 @@ test "any `next` but null is another page, whatever the list holds" {
       }
     }
 
-    run = run_july()
+    run = run_on(july_20, "--track")
     expect (run.exit_code, run.stdout) == (3, "")
     expect run.stderr.contains(list) and run.stderr.contains("another page")
   })
@@ -1361,17 +1379,17 @@ const later_heading = "\nMarkers that were surveyed after the report's date: "
 test "a marker's survey with a mistyped year is listed, and changes nothing else" {
   with_servers(() => {
     serve_ready_span()
-    (before, json_before) = (run_july(), run_july("--json").stdout)
+    (before, json_before) = (run_on(july_20, "--track"), run_on(july_20, "--track --json").stdout)
     publish("BM1", Date { year: 2062, month: 7, day: 15 }, 9996)
     if each(false, true) { publish("BM1", in_2026(7, 21), 9996) }
 
-    expect run_july() == CommandResult {
+    expect run_on(july_20, "--track") == CommandResult {
       exit_code: 0,
       stdout: before.stdout + later_heading + "BM1 (2062-07-15)\n",
     }
 
     expect json_before.contains(`"later_marker_surveys":[]`)
-    expect run_july("--json").stdout == json_before.replace(
+    expect run_on(july_20, "--track --json").stdout == json_before.replace(
       `"later_marker_surveys":[]`,
       `"later_marker_surveys":[{"marker":"BM1","surveyed":"2062-07-15"}]`,
     )
@@ -1382,8 +1400,8 @@ test "a marker's survey on the report's date counts, and isn't listed" {
   with_servers(() => {
     serve_ready_span()
     publish("BM1", in_2026(7, 20), 9996)
-    expect_both(run_july(), "marker moved")
-    expect not run_july().stdout.contains(later_heading)
+    expect_piers(run_on(july_20, "--track"), ["marker moved"; 2], exit_code: 1)
+    expect not run_on(july_20, "--track").stdout.contains(later_heading)
   })
 }
 
@@ -1399,13 +1417,13 @@ test "every readable loop's marker is listed in order of name, on the report's l
     ])
     Peers.raw_uploads.push(unreadable_l8().replace("L8", "L11").replace("BM1", "BM3"))
     options = each("", "--history")
-    before = run_july(options).stdout
+    before = run_on(july_20, "--track {options}").stdout
 
     for name in ["BM3", "BM2", "BM10", "\u{1b}[2J"] { publish(name, in_2026(7, 21), 9996) }
     publish("BM2", in_2026(9, 1), 9990)
     publish("BM2", in_2026(7, 21), 9995, :clerical)
     listed = "\u{fffd}[2J (2026-07-21), BM10 (2026-07-21), BM2 (2026-09-01)\n"
-    expect run_july(options).stdout == before + later_heading + listed
+    expect run_on(july_20, "--track {options}").stdout == before + later_heading + listed
   })
 }
 
@@ -1414,16 +1432,17 @@ test "every readable loop's marker is listed in order of name, on the report's l
 test "a mistyped pier is listed though its loop is rejected" {
   with_servers(() => {
     serve_ready_span()
-    var survey = each(july_loop("L8", 10, 495, error: 9), july_loop("L8", 21, 495))
+    var survey = each(with_miss(july_loop("L8", 10, 495), 9), july_loop("L8", 21, 495))
     survey.legs[0].to = "p1"
     Peers.loops.push(survey)
-    run = run_july()
-    expect_both(run, "stable 2025-12-01 7")
+    run = run_on(july_20, "--track")
+    expect_piers(run, ["stable 2025-12-01 7"; 2], exit_code: 0)
     expect run.stdout.contains("Loops: 7 accepted, 1 rejected.")
     expect run.stdout.ends_with("\nIgnored points that aren't piers: p1\n")
-    expect run_july("--json").stdout.contains(`"unknown_points":["p1"]`)
+    expect run_on(july_20, "--track --json").stdout.contains(`"unknown_points":["p1"]`)
 
     Peers.loops.push(closed_loop("L9", in_2026(7, 11), "BM1", [("p1", 495), ("X", 700)]))
-    expect run_july().stdout.ends_with("\nIgnored points that aren't piers: X, p1\n")
+    expect run_on(july_20, "--track").stdout
+      .ends_with("\nIgnored points that aren't piers: X, p1\n")
   })
 }

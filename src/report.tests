@@ -131,24 +131,19 @@ type SmallDay = Int where 0 <= it <= 6
 type Crew = a | b | c
 type Point = p1 | p2 | turning
 
+table name_of(point: Point) -> Name? {
+  :p1      => "P1"
+  :p2      => "P2"
+  :turning => none
+}
+
 // A loop that closes exactly. Each stop is so many units above BM1.
 data Outing { on: SmallDay, crew: Crew, stops: [(Point, i16); 3] }
 
 fn Outing.to_loop(self, number: Int) -> Loop {
-  var legs = List<Leg>(), reached = 0
-  for (point, units) in @stops {
-    to: Name? = match point {
-      :p1 => "P1"
-      :p2 => "P2"
-      :turning => none
-    }
-
-    legs.push(Leg { to, rise: Millimeters.units(Int(units) - reached), length: 50 })
-    reached = units
-  }
-
-  legs.push(Leg { to: "BM1", rise: Millimeters.units(-reached), length: 50 })
-  Loop { id: "{@crew.name}{number}", date: day(@on), marker: "BM1", legs }
+  points: List<(Name?, Height)> =
+    @stops.map(((point, units)) => (name_of(point), Millimeters.units(units)))
+  closed_loop("{@crew.name}{number}", day(@on), "BM1", points)
 }
 
 // The model's heights, by day. There are fewer than ten loops, so ids sort by crew and then number.
