@@ -5,95 +5,23 @@ import server/scenarios {
   Behavior, CommandResult, FakeResponse, PeerRequest, Peers, checkpoint, peer_address, run_command,
   set_peer, set_peer_behavior, wait,
 }
+import ./end_to_end/fake_servers { Servers, answer, publish }
+import ./end_to_end/runs { columns, expect_piers, expect_spans, forecasts, part_of, run_on }
+import ./end_to_end/viaducts {
+  after_load, flat, in_2026, july_20, july_loop, june_20, monthly_loop, ready_report, serve_monthly,
+  serve_piers, serve_ready_span, serve_sinking, settling, settling_more, settling_most,
+  unreadable_l8, usual_loop, usual_report,
+}
 import ./fixtures { closed_loop, day, with_miss }
 import ./leveling { Leg, Loop }
-import ./markers { Revision }
 import ./screening { Pier }
 import ./units { Height }
 
 with scenarios
 
-// ## The fake servers
-
-// Makes a loop from BM1 to P1, to P2 and back, in which P2 has sunk by `sunk`.
-fn usual_loop(on: Int, sunk: Int) -> Loop {
-  p2_sunk = units.Millimeters.units(sunk * 100)
-  legs: List<Leg> = [
-    Leg { to: "P1", rise: 800, length: 100 },
-    Leg { to: "P2", rise: 50 - p2_sunk, length: 50 },
-    Leg { to: "BM1", rise: p2_sunk - 850, length: 100 },
-  ]
-  Loop { id: "L{on}", date: day(on), marker: "BM1", legs }
-}
-
-const first_survey = Revision { number: 1, kind: :survey, surveyed: day(0), height: 9000 }
-
-// P1 holds still, and P2 sinks by 1 mm every 30 days. The last loop is on 2027-02-25.
-shared type Servers {
-  piers: List<Pier> = [Pier { id: "P1", loads: [day(200)] }, Pier { id: "P2", loads: [day(200)] }],
-  first_pier_id: Text = `"P1"`,  // how the list of piers spells P1 in JSON
-  loops: List<Loop> = List.filled_by(8, month => usual_loop(210 + 30 * month, month)),
-  raw_uploads: List<Text> = [],  // JSON that's sent as it is, on a last page of its own
-  cut_short: Text = "",  // the last part of a path, a cursor or a marker whose answers break off
-  tokenless: Text = "",  // a server that needs no token
-  revisions: Map<Text, List<Revision>> = Map.of_pairs([("BM1", [first_survey])]),  // by marker
-  marker_answers: Map<Text, FakeResponse> = Map(),  // by marker
-  nexts: Map<Text, Text> = Map(),  // the JSON that's added as `next`, for "piers" or by marker
-}
-
-fn Servers.list_answer(self, name: Str, body: Str) -> FakeResponse {
-  next = @nexts.get(name) else return answer(body)
-  answer("{body.trim_suffix("\}")}, \"next\": {next} \}")
-}
-
-Servers is Peers {
-  fn respond(edit self, request: PeerRequest) -> FakeResponse {
-    // Neither server ever gets the other's token.
-    if request.peer == @tokenless {
-      expect request.header("authorization") is none
-    } else {
-      expect request.header("authorization") == "Bearer {request.peer}-token"
-    }
-
-    if request.route.last() == @cut_short or request.query.any((_, value) => value == @cut_short) {
-      return answer(`{"piers": [], "loops": [], "revisions": []`)
-    }
-
-    match request.route {
-      ["GET", "viaducts", "V1", "piers"] => {
-        body = json.object().put("piers", @piers).finish().replace(`"P1"`, @first_pier_id)
-        @list_answer("piers", body)
-      }
-      ["GET", "viaducts", "V1", "loops"] if request.query.get("cursor") == "raw" => {
-        answer("\{\"loops\": [{@raw_uploads.join(",")}]\}")
-      }
-      ["GET", "viaducts", "V1", "loops"] => {
-        start = request.query.get("cursor")?.to_int() else 0
-        var page = json.object().put("loops", copy @loops[start..].first_items(3))
-        if start + 3 < @loops.size {
-          page = page.put("next", "{start + 3}")
-        } else if not @raw_uploads.is_empty() {
-          page = page.put("next", "raw")
-        }
-
-        answer(page.finish())
-      }
-      ["GET", "revisions"] => {
-        name = request.query.get("marker") else panic("a marker is asked for by name")
-        if @marker_answers.get(name) is some(sent) { return sent }
-        revisions = @revisions.get(name) else []
-        @list_answer(name, json.object().put("revisions", revisions).finish())
-      }
-      else => FakeResponse { status: 404 }
-    }
-  }
-}
-
-fn answer(body: Str) -> FakeResponse { FakeResponse { body } }
-
 with Peers = Servers {}
 
-fn with_servers(scene: fn()) {
+pub fn with_servers(scene: fn()) {
   variables: [Str] = [
     "SURVEY_URL={peer_address("survey")}",
     "SURVEY_TOKEN=survey-token",
@@ -102,71 +30,6 @@ fn with_servers(scene: fn()) {
   ]
   scenarios.run(main, autostart: false, settings: variables, scene)
 }
-
-// Publishes a figure for the marker's survey on that date, under the next number.
-fn publish(marker: Str, surveyed: Date, height: Height, kind: markers.Kind = :survey) {
-  number = (Peers.revisions.get(marker)?.size else 0) + 1
-  Peers.revisions.get_or_insert(marker, []).push(Revision { number, kind, surveyed, height })
-}
-
-// Starts another viaduct, with piers P1 and up that all have these loads, and no loops. BM1 is the
-// only marker, and was surveyed once.
-fn serve_piers(count: Size, loads: [Date], bm1_surveyed: Date = day(0)) {
-  Peers.piers = List.filled_by(count, at => Pier { id: "P{at + 1}", loads })
-  Peers.loops = []
-  Peers.revisions = Map()
-  publish("BM1", bm1_surveyed, 10_000)
-}
-
-fn in_2026(month: Int, on: Int) -> Date { Date { year: 2026, month, day: on } }
-
-// The date that each viaduct is usually reported on.
-const march_31 = "2026-03-31"
-const june_20 = "2026-06-20"
-const july_20 = "2026-07-20"
-
-fn run_on(report_date: Str, options: Str = "") -> CommandResult {
-  run_command("V1 --date {report_date} {options}")
-}
-
-// Returns the lines below the heading of one of the report's parts, which blank lines divide. The
-// piers' table is part 1. Each line has just one space between its words.
-fn part_of(run: CommandResult, at: Int) -> List<Text> {
-  part = run.stdout.split_text("\n\n").get(at) else panic("the report has that part")
-  part.lines()[1..].map(line => line.words().list().join(" "))
-}
-
-// Returns each pier's cells under these headings, with one space between them.
-fn columns(run: CommandResult, headings: [Str]) -> List<Text> {
-  piers = run.stdout.split_text("\n\n").get(1) else panic("the report has a table of piers")
-  rows = piers.lines().map(line => line.split_text("  ").filter(cell => not cell.is_blank()))
-  positions = headings.map(heading => {
-    rows[0].find_where(cell => cell.trim() == heading) else panic("the table has that heading")
-  })
-
-  rows[1..].map(cells => positions.map(at => cells[at].trim()).join(" "))
-}
-
-fn forecasts(run: CommandResult) -> List<Text> { columns(run, ["To come", "Done", "Scatter"]) }
-
-// Checks how the rows of P1 and up go on after their ids, and the exit code.
-fn expect_piers(run: CommandResult, starts: [Str], exit_code: Int) {
-  rows = part_of(run, 1)
-  expect rows.size == starts.size and run.exit_code == exit_code
-  for at, start in starts { expect rows[at].starts_with("P{at + 1} {start} ") }
-}
-
-// ## Tests
-
-const usual_report = """
-  1 of 2 piers stable on 2027-03-01. Loops: 8 accepted, 0 rejected.
-  Figures are in mm, and sinking is positive.
-
-  Pier  Verdict  Last load   Surveys  Last survey  Sunk  Range  Per 30d  Vs prev  Vs next
-  P1    stable   2026-07-20        8  2027-02-25   0.00   0.00     0.00        -    -7.00
-  P2    moving   2026-07-20        8  2027-02-25   7.00   3.00     1.00     7.00        -
-
-  """
 
 test "it reports every pier, and exits with 1 while any isn't stable" {
   with_servers(() => {
@@ -422,6 +285,8 @@ test "a wrong option or a missing setting exits with 2" {
 
 // ## A pier that's read twice in a day
 
+const march_31 = "2026-03-31"
+
 fn march_loop(id: Name, on: Int, points: [(Name?, Height)]) -> Loop {
   closed_loop(id, in_2026(3, on), "BM1", points)
 }
@@ -520,26 +385,6 @@ test "the shared time may end on a day with two readings" {
 }
 
 // ## A viaduct that's surveyed monthly
-
-fn monthly_loop(id: Name, month: Int, marker: Name) -> Loop {
-  closed_loop(id, in_2026(month, 1), marker, [("P1", 500), ("P2", 600)])
-}
-
-// L1 to L7 find both piers still from January to July, so the recent period starts on 1 April.
-fn serve_monthly() {
-  serve_piers(2, [])
-  publish("BM2", day(0), 10_000)
-  Peers.loops = List.filled_by(7, at => monthly_loop("L{at + 1}", at + 1, "BM1"))
-}
-
-// Makes a loop in July that reads only P1.
-fn july_loop(id: Name, on: Int, height: Height) -> Loop {
-  closed_loop(id, in_2026(7, on), "BM1", [("P1", height)])
-}
-
-fn unreadable_l8() -> Text {
-  json.encode(july_loop("L8", 10, 495)).replace(":495.00", `:"x"`)
-}
 
 test "a moving pier doesn't become stable when its loop is sent again, changed or garbled" {
   with_servers(() => {
@@ -773,52 +618,6 @@ test "the marker that's named is one that failed" {
 }
 
 // ## Spans that are ready for track
-
-// How far a pier is below 500 mm above BM1 in each of the loops L1 to L6.
-type Sinking = [units.Millimeters; 6]
-
-const flat: Sinking = [0; 6]
-const settling: Sinking = [2, 5, 6, 7.5, 8, 8.4]
-const settling_more: Sinking = [5, 12.5, 15, 18.75, 20, 21]
-const settling_most: Sinking = [7.2, 18, 21.6, 27, 28.8, 30.24]
-
-// Returns the date that's this many days after 2025-01-01, when every pier was loaded.
-fn after_load(days: Int) -> Date { day(days - 365) }
-
-fn serve_sinking(piers: [Sinking]) {
-  serve_piers(piers.size, [after_load(0)], bm1_surveyed: after_load(0))
-  for number, days in [25, 100, 150, 300, 400, 525] {
-    var points = List<(Name?, Height)>()
-    for at, sunk in piers { points.push((Peers.piers[at].id, 500 - sunk[number])) }
-    Peers.loops.push(closed_loop("L{number + 1}", after_load(days), "BM1", points))
-  }
-}
-
-// Checks the verdict and the Apart of both spans, and the exit code.
-fn expect_spans(run: CommandResult, first: Str, second: Str) {
-  expect part_of(run, 2) == ["P1 P2 {first}", "P2 P3 {second}"]
-  expect run.exit_code
-    == if first.starts_with("ready") and second.starts_with("ready") { 0 } else { 1 }
-}
-
-const ready_report = """
-  3 of 3 piers stable on 2026-06-20. Loops: 6 accepted, 0 rejected.
-  2 of 2 spans ready for track.
-  Figures are in mm, and sinking is positive.
-
-  Pier  Verdict  Last load   Surveys  Last survey   Sunk  Range  Per 30d  Vs prev  Vs next  To come  Done  Scatter
-  P1    stable   2025-01-01        6  2026-06-10    0.00   0.00     0.00        -    -6.40     0.00    99     0.00
-  P2    stable   2025-01-01        6  2026-06-10    6.40   0.40     0.10     6.40    -9.60     1.60    84     0.00
-  P3    stable   2025-01-01        6  2026-06-10   16.00   1.00     0.24     9.60        -     4.00    84     0.00
-
-  From  To  Verdict  Apart
-  P1    P2  ready    -1.60
-  P2    P3  ready    -2.40
-
-  Ready stretches:
-  P1 to P3
-
-  """
 
 test "--track adds forecasts, spans and stretches, and exits with 0 if every span is ready" {
   with_servers(() => {
@@ -1241,12 +1040,6 @@ test "the JSON has `loaded` only with --loaded" {
 }
 
 // ## Several loads that are given by hand
-
-// As `serve_monthly`, with a load on both piers before the first loop. Their span is ready.
-fn serve_ready_span() {
-  serve_monthly()
-  for edit pier in Peers.piers { pier.loads = [day(-31)] }
-}
 
 test "of two dates for --loaded, the later counts, in either order" {
   with_servers(() => {
