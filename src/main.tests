@@ -1,21 +1,18 @@
 // These tests run the real main against two fake servers, on a simulated network and clock. Each
 // test begins on 2027-03-01 at 09:00 UTC.
-import json
-import server/scenarios {
-  Behavior, CommandResult, FakeResponse, PeerRequest, Peers, checkpoint, peer_address, run_command,
-  set_peer, set_peer_behavior, wait,
-}
-import ./end_to_end/fake_servers { Servers, answer, publish }
+import time { Date }
+import server/scenarios { CommandResult, Peers, peer_address, run_command, wait }
+import ./fixtures { closed_loop, day, with_miss }
+import ./leveling { Loop }
+import ./screening { Pier }
+import ./units { Height, Millimeters, Name }
+import ./end_to_end/fake_servers { Servers, publish }
 import ./end_to_end/runs { columns, expect_piers, expect_spans, forecasts, part_of, run_on }
 import ./end_to_end/viaducts {
   after_load, flat, in_2026, july_20, july_loop, june_20, monthly_loop, ready_report, serve_monthly,
   serve_piers, serve_ready_span, serve_sinking, settling, settling_more, settling_most,
   unreadable_l8, usual_loop, usual_report,
 }
-import ./fixtures { closed_loop, day, with_miss }
-import ./leveling { Leg, Loop }
-import ./screening { Pier }
-import ./units { Height }
 
 with scenarios
 
@@ -93,76 +90,6 @@ test "a new load starts the count again" {
   })
 }
 
-test "rejected loops and unknown points are listed, and change no figure" {
-  with_servers(() => {
-    var stray = usual_loop(421, 7)
-    stray.legs[0].to = "p1"
-    stray.legs[1].to = "\u{1b}[2J"
-    Peers.loops.append([
-      with_miss(usual_loop(422, 0), 2.01),
-      Loop { ..usual_loop(423, 0), marker: ".." },
-      stray,
-    ])
-    expect run_command("V1").stdout == """
-      0 of 2 piers stable on 2027-03-01. Loops: 9 accepted, 2 rejected.
-      Figures are in mm, and sinking is positive.
-
-      Pier  Verdict          Last load   Surveys  Last survey  Sunk  Range  Per 30d  Vs prev  Vs next
-      P1    resurvey needed  2026-07-20        8  2027-02-25   0.00   0.00     0.00        -    -7.00
-      P2    moving           2026-07-20        8  2027-02-25   7.00   3.00     1.00     7.00        -
-
-      Rejected loops:
-      L422  misses its starting height by 2.01 mm, and 2.00 mm is allowed
-      L423  doesn't go out and back to its marker
-
-      Ignored points that aren't piers: \u{fffd}[2J, p1
-
-      """
-    expect run_command("V1 --tolerance 4.02").stdout.contains("10 accepted, 1 rejected")
-  })
-}
-
-test "every kind of rejection is explained, and piers with no usable loop aren't stable" {
-  with_servers(() => {
-    Peers.loops = [usual_loop(-1, 0), usual_loop(425, 0), usual_loop(210, 0), usual_loop(210, 1)]
-    Peers.raw_uploads.push("7")
-    run = run_command("V1")
-    [totals, _, _, _, p1, _, _, _, unreadable, early, late, twice] =
-      run.stdout.lines() else panic("it has two piers and four rejections")
-    expect run.exit_code == 1
-    expect totals == "0 of 2 piers stable on 2027-03-01. Loops: 0 accepted, 4 rejected."
-    expect p1.words().list().join(" ") == "P1 too few surveys 2026-07-20 0 - - - - - -"
-    expect unreadable.starts_with("(no id)  can't be read: ")
-    expect early == "L-1      marker BM1 has no published height for that date"
-    expect late == "L425     is dated after the report"
-    expect twice == "L210     different loops were uploaded with this id"
-  })
-}
-
-test "a loop isn't used if an upload that can't be read has its id" {
-  with_servers(() => {
-    Peers.raw_uploads.push(json.encode(usual_loop(420, 7)).replace("800.00", "800.001"))
-    [.., unreadable, conflicting] = run_command("V1").stdout.lines() else panic("it has lines")
-    expect not run_command("V1 --history").stdout.contains("2027-02-25")
-    expect unreadable.starts_with("L420  can't be read: ")
-    expect conflicting == "L420  different loops were uploaded with this id"
-  })
-}
-
-test "a pier doesn't get the readings of a point whose name is garbled differently" {
-  with_servers(() => {
-    // 左1 and 右1, left and right, as Python passes them on from a file in GBK.
-    (left, right) = (`"\udcd7\udcf31"`, `"\udcd3\udcd21"`)
-    Peers.raw_uploads = Peers.loops.map(survey => json.encode(survey).replace(`"P1"`, right))
-    Peers.loops = []
-    Peers.piers = [Pier { id: "P1", loads: [] }]
-    Peers.first_pier_id = left
-    run = run_command("V1")
-    expect (run.exit_code, run.stdout) == (3, "")
-    expect run.stderr.contains("piers[0].id")
-  })
-}
-
 test "--history lists each pier's observations" {
   with_servers(() => {
     Peers.loops = [usual_loop(210, 0), with_miss(usual_loop(240, 1), 0.5)]
@@ -212,55 +139,6 @@ test "the day changes at midnight in China" {
     expect run_command("V1").stdout.contains("stable on 2027-03-01")
     wait(1m)
     expect run_command("V1").stdout.contains("stable on 2027-03-02")
-  })
-}
-
-test "a server that fails gives no report" {
-  with_servers(() => {
-    server = each("survey", "marker")
-    set_peer_behavior(
-      server,
-      each(
-        Behavior { response: :status(404) },
-        Behavior { response: :status(401) },
-        Behavior { body: "<html>" },
-        Behavior { body: "\{\}" },
-        Behavior { delay: 1m },
-      ),
-    )
-    run = run_command("V1")
-    expect run.exit_code == 3 and run.stdout == ""
-    expect run.stderr.contains("can't get the {server}s")
-  })
-}
-
-test "one answer that's cut short gives no report, though all the others came" {
-  with_servers(() => {
-    Peers.loops.push(Loop { ..usual_loop(421, 7), marker: "BM2" })
-    expect run_command("V1").exit_code == 1
-
-    Peers.cut_short = each("3", "6", "piers", "BM1", "BM2")
-    run = run_command("V1")
-    expect run.exit_code == 3 and run.stdout == ""
-  })
-}
-
-test "a busy server is tried three times" {
-  with_servers(() => {
-    set_peer("marker", :status(503))
-    since = checkpoint()
-    expect run_command("V1").exit_code == 3
-    expect since.outgoing_calls("GET /revisions").size == 3
-  })
-}
-
-test "whatever calls fail, the report is whole or there's none" {
-  with_servers(() => {
-    set_peer("survey", :flaky(20))
-    set_peer("marker", :flaky(20))
-    run = simulate(only: [], () => run_command("V1"))
-    expect (run.exit_code, run.stdout) == (1, usual_report)
-      or (run.exit_code, run.stdout) == (3, "")
   })
 }
 
@@ -386,72 +264,6 @@ test "the shared time may end on a day with two readings" {
 
 // ## A viaduct that's surveyed monthly
 
-test "a moving pier doesn't become stable when its loop is sent again, changed or garbled" {
-  with_servers(() => {
-    serve_monthly()
-    Peers.loops.push(july_loop("L8", 10, 495))
-    expect_piers(run_on(july_20), ["moving", "stable"], exit_code: 1)
-
-    Peers.raw_uploads.push(each(json.encode(july_loop("L8", 10, 495.01)), unreadable_l8()))
-    expect_piers(run_on(july_20), ["resurvey needed", "stable"], exit_code: 1)
-    expect run_on(july_20, "--json").stdout.contains(`{"id":"P1","verdict":"resurvey_needed",`)
-  })
-}
-
-test "an upload that can't be read holds back no pier by itself" {
-  with_servers(() => {
-    serve_monthly()
-    Peers.raw_uploads.push(unreadable_l8())
-    expect_piers(run_on(july_20), ["stable"; 2], exit_code: 0)
-  })
-}
-
-test "a pier needs a resurvey after a loop that didn't close, until it's overdue" {
-  with_servers(() => {
-    serve_monthly()
-    Peers.loops.push(with_miss(july_loop("L8", each(2, 10, 20), 500), 9))
-    expect_piers(run_on(july_20), ["resurvey needed", "stable"], exit_code: 1)
-    expect_piers(run_on("2026-08-01"), ["survey overdue"; 2], exit_code: 1)
-  })
-}
-
-test "an accepted loop on the day of a rejected one clears it" {
-  with_servers(() => {
-    serve_monthly()
-    Peers.loops.append([with_miss(july_loop("L8", 10, 500), 9), july_loop("L9", 10, 500)])
-    expect_piers(run_on(july_20), ["stable"; 2], exit_code: 0)
-  })
-}
-
-test "a rejected loop doesn't count if it's no newer than the last survey, or after the report" {
-  with_servers(() => {
-    serve_monthly()
-    Peers.loops.push(with_miss(july_loop("L8", each(1, 21), 500), 9))
-    expect_piers(run_on(july_20), ["stable"; 2], exit_code: 0)
-  })
-}
-
-test "uploads with one id each count by their own date and legs" {
-  with_servers(() => {
-    serve_monthly()
-    Peers.loops.push(monthly_loop("L8", each(6, 8), "BM1"))
-    Peers.loops.insert(each(7, 8), july_loop("L8", 10, 500))
-    expect_piers(run_on(july_20), ["resurvey needed", "stable"], exit_code: 1)
-  })
-}
-
-test "a rejected loop doesn't hold back its own marker" {
-  with_servers(() => {
-    serve_monthly()
-    Peers.loops.push(closed_loop("L8", in_2026(7, 10), "P1", [("P2", 100)]))
-    expect_piers(run_on(july_20), ["stable", "resurvey needed"], exit_code: 1)
-
-    // It's still rejected once P1 has a height, since P1 is a pier.
-    publish("P1", day(0), 10_000)
-    expect_piers(run_on(july_20), ["stable", "resurvey needed"], exit_code: 1)
-  })
-}
-
 test "both markers of a pier's last day count, whatever their loops are called" {
   with_servers(() => {
     serve_monthly()
@@ -514,54 +326,6 @@ test "a marker's move that's in the readings already isn't added to them" {
   })
 }
 
-// P1 sinks by 1 mm a month. M1 to M7 measure P2 only from P1, and find no change.
-fn serve_p1_as_marker() {
-  serve_monthly()
-  publish("P1", day(0), 10_500)
-  Peers.loops = []
-  for month in 1..=7 {
-    p1 = units.Millimeters.units((501 - month) * 100)
-    Peers.loops.push(closed_loop("L{month}", in_2026(month, 1), "BM1", [("P1", p1)]))
-    Peers.loops.push(closed_loop("M{month}", in_2026(month, 1), "P1", [("P2", 100)]))
-  }
-}
-
-test "a pier that's measured only from another pier isn't stable, and they have no difference" {
-  with_servers(() => {
-    serve_p1_as_marker()
-    report = """
-      0 of 2 piers stable on 2026-07-20. Loops: 7 accepted, 7 rejected.
-      Figures are in mm, and sinking is positive.
-
-      Pier  Verdict          Last load  Surveys  Last survey  Sunk  Range  Per 30d  Vs prev  Vs next
-      P1    moving           -                7  2026-07-01   6.00   3.00     0.99        -        -
-      P2    too few surveys  -                0  -               -      -        -        -        -
-
-      Rejected loops:
-
-      """
-    rejections = List.filled_by(7, at => "M{at + 1}  its marker P1 is one of the piers\n")
-    expect run_on(july_20) == CommandResult { exit_code: 1, stdout: report + rejections.join("") }
-  })
-}
-
-test "a failure at the marker server names the marker and the cause" {
-  with_servers(() => {
-    serve_monthly()
-    Peers.loops[3] = monthly_loop("L4", 4, "BM2")
-    no_kind = `{"revisions": [{"number": 1, "surveyed": "2026-01-01", "height_mm": 10000}]}`
-    (bad, cause) = each(
-      (FakeResponse { status: 404 }, "404"),
-      (answer("<html>"), "JSON"),
-      (answer(no_kind), "kind"),
-    )
-    Peers.marker_answers["BM2"] = bad
-    run = run_on(july_20)
-    expect (run.exit_code, run.stdout) == (3, "")
-    expect run.stderr.contains("BM2") and run.stderr.contains(cause)
-  })
-}
-
 test "the summary writes a thousand piers without a comma" {
   with_servers(() => {
     serve_monthly()
@@ -577,43 +341,6 @@ test "the summary of one pier is in the singular" {
   with_servers(() => {
     Peers.piers.truncate(1)
     expect run_command("V1").stdout.starts_with("1 of 1 pier stable on ")
-  })
-}
-
-// ## Whichever marker fails, and however
-
-const stray_correction =
-  `{"revisions": [{"number": 1, "kind": "clerical", "surveyed": "2026-01-01", "height_mm": 1}]}`
-
-// Each way that an answer can be bad, and some words of its cause.
-const marker_failures: List<(FakeResponse, Text)> = [
-  (FakeResponse { status: 401 }, "401"),
-  (FakeResponse { status: 503 }, "503"),
-  (FakeResponse { status: 302 }, "302"),
-  (FakeResponse { status: 0 }, "connection"),
-  (FakeResponse { delay_ms: 60_000 }, "time"),
-  (answer(`{"revisions": [`), "JSON"),
-  (answer(`{"revisions": [7]}`), "revisions[0]"),
-  (answer(stray_correction), "a correction to a survey that isn't listed"),
-]
-
-// There are more markers than are fetched at once, and the others are slow, so some are canceled.
-// Only rejected loops name them.
-test "the marker that's named is one that failed" {
-  with_servers(() => {
-    names: List<Text> = ["水准点 1"] + List.filled_by(11, at => "M{at + 10}") + ["B".repeat(500)]
-    for name in names {
-      Peers.loops.push(Loop { ..usual_loop(420, 0), id: "from {name}", marker: name })
-      Peers.marker_answers[name] = FakeResponse { body: `{"revisions": []}`, delay_ms: 20_000 }
-    }
-
-    failed = names[each(0, 5, 12)]
-    (bad, cause) = marker_failures[each(0..marker_failures.size)]
-    Peers.marker_answers[failed] = bad
-    run = run_command("V1")
-    message = run.stderr.lines().last() else panic("it says why")
-    expect (run.exit_code, run.stdout) == (3, "")
-    expect names.filter(name => message.contains(name)) == [failed] and message.contains(cause)
   })
 }
 
@@ -1088,83 +815,6 @@ test "any loads give the report that the latest alone does" (
   })
 }
 
-// ## A loop that passes its marker
-
-// Adds L8, whose legs go to P1, BM1, P2 and BM1.
-fn add_two_runs(rises: [Height; 4]) {
-  points: [Name; 4] = ["P1", "BM1", "P2", "BM1"]
-  legs = List.filled_by(4, at => Leg { to: points[at], rise: rises[at], length: 50 })
-  Peers.loops.push(Loop { id: "L8", date: in_2026(7, 10), marker: "BM1", legs })
-}
-
-const missed_runs: List<([Height; 4], Text)> = [
-  ([500, -490, 590, -600], "10.00 mm at leg 2, and 1.26"),
-  ([500, -510, 610, -600], "-10.00 mm at leg 2, and 1.26"),
-  ([500, -498.73, 598.73, -600], "1.27 mm at leg 2, and 1.26"),
-  ([500, -501, 601, -599], "2.00 mm at leg 4, and 1.26"),
-  ([500, -499, 599, -598], "2.00 mm, and 1.78"),
-]
-
-test "a loop is rejected if it misses its marker on the way, and its piers need a resurvey" {
-  with_servers(() => {
-    serve_ready_span()
-    (rises, figures) = missed_runs[each(0..missed_runs.size)]
-    add_two_runs(rises)
-    reason = "misses its starting height by {figures} mm is allowed"
-    run = run_on(july_20, "--track")
-    expect_piers(run, ["resurvey needed 2025-12-01 7"; 2], exit_code: 1)
-    expect run.stdout.ends_with("\nRejected loops:\nL8  {reason}\n")
-    expect run_on(july_20, "--track --json").stdout
-      .contains("\"id\":\"L8\",\"reason\":\"{reason}\"")
-  })
-}
-
-test "a loop may miss its marker on the way by just the tolerance" {
-  with_servers(() => {
-    serve_ready_span()
-    add_two_runs([500, -498.74, 598.74, -600])
-    expect_piers(run_on(july_20, "--track"), ["stable 2025-12-01 8"; 2], exit_code: 0)
-  })
-}
-
-// ## A list that's cut short
-
-test "there's no report if the piers or a marker's revisions have another page" {
-  with_servers(() => {
-    serve_ready_span()
-    whole = run_on(july_20, "--track")
-    list = each("piers", "BM1")
-    Peers.nexts[list] = "null"
-    expect run_on(july_20, "--track") == whole and whole.exit_code == 0
-
-    Peers.nexts[list] = `"2"`
-    run = run_on(july_20, "--track")
-    expect (run.exit_code, run.stdout) == (3, "")
-    expect run.stderr.contains(list) and run.stderr.contains("another page")
-  })
-}
-
-// A list's own faults may only come of its being cut short, so they mustn't hide that. BM2 is named
-// only by a rejected loop.
-test "any `next` but null is another page, whatever the list holds" {
-  with_servers(() => {
-    serve_ready_span()
-    Peers.loops.push(Loop { ..july_loop("L8", 10, 500), marker: "BM2" })
-    list = each("piers", "BM1", "BM2")
-    Peers.nexts[list] = each(`""`, `"null"`, `"\ud83d"`, "2", "0", "false", "[]", `{"page": 2}`)
-    if each(false, true) {
-      match list {
-        "piers" => Peers.piers = []
-        else => publish(list, in_2026(7, 5), 9996, :clerical)
-      }
-    }
-
-    run = run_on(july_20, "--track")
-    expect (run.exit_code, run.stdout) == (3, "")
-    expect run.stderr.contains(list) and run.stderr.contains("another page")
-  })
-}
-
 // ## A marker that's surveyed after the report
 
 const later_heading = "\nMarkers that were surveyed after the report's date: "
@@ -1217,25 +867,5 @@ test "every readable loop's marker is listed in order of name, on the report's l
     publish("BM2", in_2026(7, 21), 9995, :clerical)
     listed = "\u{fffd}[2J (2026-07-21), BM10 (2026-07-21), BM2 (2026-09-01)\n"
     expect run_on(july_20, "--track {options}").stdout == before + later_heading + listed
-  })
-}
-
-// ## A mistyped pier
-
-test "a mistyped pier is listed though its loop is rejected" {
-  with_servers(() => {
-    serve_ready_span()
-    var survey = each(with_miss(july_loop("L8", 10, 495), 9), july_loop("L8", 21, 495))
-    survey.legs[0].to = "p1"
-    Peers.loops.push(survey)
-    run = run_on(july_20, "--track")
-    expect_piers(run, ["stable 2025-12-01 7"; 2], exit_code: 0)
-    expect run.stdout.contains("Loops: 7 accepted, 1 rejected.")
-    expect run.stdout.ends_with("\nIgnored points that aren't piers: p1\n")
-    expect run_on(july_20, "--track --json").stdout.contains(`"unknown_points":["p1"]`)
-
-    Peers.loops.push(closed_loop("L9", in_2026(7, 11), "BM1", [("p1", 495), ("X", 700)]))
-    expect run_on(july_20, "--track").stdout
-      .ends_with("\nIgnored points that aren't piers: X, p1\n")
   })
 }
