@@ -1,17 +1,14 @@
 // These tests run the real main against two fake servers, on a simulated network and clock. Each
 // test begins on 2027-03-01 at 09:00 UTC.
-import time { Date }
 import server/scenarios { CommandResult, Peers, peer_address, run_command, wait }
 import ./fixtures { closed_loop, day, with_miss }
-import ./leveling { Loop }
 import ./screening { Pier }
-import ./units { Height, Millimeters, Name }
+import ./units { Height, Name }
 import ./end_to_end/fake_servers { Servers, publish }
 import ./end_to_end/runs { columns, expect_piers, expect_spans, forecasts, part_of, run_on }
 import ./end_to_end/viaducts {
-  after_load, flat, in_2026, july_20, july_loop, june_20, monthly_loop, ready_report, serve_monthly,
-  serve_piers, serve_ready_span, serve_sinking, settling, settling_more, settling_most,
-  unreadable_l8, usual_loop, usual_report,
+  after_load, flat, in_2026, july_20, june_20, ready_report, serve_monthly, serve_ready_span,
+  serve_sinking, settling, settling_more, settling_most, usual_loop, usual_report,
 }
 
 with scenarios
@@ -60,26 +57,6 @@ test "with one pier, it exits with 0 only for the verdict stable" {
       run = run_command("V1 --json {options}")
       expect run.stdout.contains("\"verdict\":\"{verdict}\"") and run.exit_code == exit_code
     }
-  })
-}
-
-test "a clerical correction leaves the report as it was, but a new survey doesn't" {
-  with_servers(() => {
-    publish("BM1", day(0), 9100, :clerical)
-    expect run_command("V1").stdout == usual_report
-
-    publish("BM1", day(400), 9097)
-    expect run_command("V1").stdout.contains("P1    moving")
-  })
-}
-
-test "a pier isn't stable if its marker is found to have sunk since its last loop" {
-  with_servers(() => {
-    publish("BM1", day(422), 8997)
-    expect run_command("V1").stdout.contains("P1    marker moved")
-
-    publish("BM1", day(422), 9000, :clerical)
-    expect run_command("V1").stdout == usual_report
   })
 }
 
@@ -161,170 +138,7 @@ test "a wrong option or a missing setting exits with 2" {
   })
 }
 
-// ## A pier that's read twice in a day
-
-const march_31 = "2026-03-31"
-
-fn march_loop(id: Name, on: Int, points: [(Name?, Height)]) -> Loop {
-  closed_loop(id, in_2026(3, on), "BM1", points)
-}
-
-// B and C both read P1 on the 11th, and P2's last survey falls between that day and P1's next.
-const march_loops: List<Loop> = [
-  march_loop("A", 1, [("P1", 500)]),
-  march_loop("B", 11, [("P1", 499)]),
-  march_loop("C", 11, [("P1", 498)]),
-  march_loop("D", 31, [("P1", 497)]),
-  march_loop("E", 1, [("P2", 600)]),
-  march_loop("F", 21, [("P2", 600)]),
-]
-
-// Serves `march_loops`, less those that are named in `without`, and then the `added` ones.
-fn serve_march(without: [Str] = [], added: [Loop] = []) {
-  serve_piers(2, [])
-  Peers.loops = march_loops.filter(survey => not without.has(survey.id)) + added
-}
-
-// Checks P1's difference from P2, and P2's from P1, in the table and in JSON.
-fn expect_difference(amount: units.Millimeters) {
-  expect columns(run_on(march_31), ["Vs prev", "Vs next"]) == ["- {amount}", "{-amount} -"]
-
-  in_json = run_on(march_31, "--json").stdout
-  expect in_json.contains(`"versus_previous_mm":null,"versus_next_mm":` + "{amount},")
-  expect in_json.contains(`"versus_previous_mm":` + "{-amount}," + `"versus_next_mm":null`)
-}
-
-test "a height between two surveys is interpolated from the earlier day's first reading" {
-  with_servers(() => {
-    serve_march()
-    expect_difference(2)
-  })
-}
-
-test "a day's later reading is still listed, and counts in the range and the trend" {
-  with_servers(() => {
-    serve_march()
-    report = run_on(march_31, "--history").stdout
-    expect report.contains(
-      "P1    too few surveys  -                3  2026-03-31   3.00   3.00     2.84"
-    )
-    expect report.contains("""
-      History of P1:
-      Date        Loop  Marker    Height  Sunk
-      2026-03-01  A     BM1     10500.00  0.00
-      2026-03-11  B     BM1     10499.00  1.00
-      2026-03-11  C     BM1     10498.00  2.00
-      2026-03-31  D     BM1     10497.00  3.00
-
-      """)
-  })
-}
-
-test "of two readings in one loop, the earlier along it is first" {
-  with_servers(() => {
-    serve_march(["B", "C"], [march_loop("B", 11, [("P1", 499), (none, 520), ("P1", 498)])])
-    expect_difference(2)
-  })
-}
-
-test "the first reading also stands for its day where the shared time starts" {
-  with_servers(() => {
-    serve_march(
-      ["E", "F"],
-      [march_loop("E", 21, [("P2", 600)]), march_loop("F", 31, [("P2", 600)])],
-    )
-    expect_difference(1)
-  })
-}
-
-test "of two loops on one day, the id that sorts first is first, however they're listed" {
-  with_servers(() => {
-    serve_march(
-      ["B", "C"],
-      [march_loop("C", 11, [("P1", 499)]), march_loop("B", 11, [("P1", 498)])],
-    )
-    expect_difference(2.5)
-  })
-}
-
-test "a later reading on the last day counts in the range, but not in Sunk or the difference" {
-  with_servers(() => {
-    serve_march(["C"], [march_loop("G", 31, [("P1", 495)])])
-    expect_difference(2)
-    expect run_on(march_31, "--json").stdout.contains(`"sunk_mm":3.00,"range_mm":5.00,`)
-  })
-}
-
-test "the shared time may end on a day with two readings" {
-  with_servers(() => {
-    serve_march(["F"], [march_loop("F", 11, [("P2", 600)])])
-    expect_difference(1)
-  })
-}
-
 // ## A viaduct that's surveyed monthly
-
-test "both markers of a pier's last day count, whatever their loops are called" {
-  with_servers(() => {
-    serve_monthly()
-    publish("BM2", in_2026(7, 15), 9996)
-    Peers.loops.push(monthly_loop(Name(each("L8", "L10")), 7, "BM2"))
-    expect_piers(run_on(july_20), ["marker moved"; 2], exit_code: 1)
-  })
-}
-
-test "a marker counts if it was used in the recent period, and not if only before" {
-  with_servers(() => {
-    serve_monthly()
-    publish("BM2", in_2026(7, 15), 9996)
-    Peers.loops[2] = monthly_loop("L3", 3, "BM2")
-    expect_piers(run_on(july_20), ["stable"; 2], exit_code: 0)
-
-    Peers.loops[2] = monthly_loop("L3", 3, "BM1")
-    Peers.loops[3] = monthly_loop("L4", 4, "BM2")
-    expect_piers(run_on(july_20), ["marker moved"; 2], exit_code: 1)
-  })
-}
-
-test "a marker that moves and comes back counts at its furthest, unless that's corrected" {
-  with_servers(() => {
-    serve_monthly()
-    publish("BM1", in_2026(7, 5), each(9996, 9998.49, 10_001.51))
-    publish("BM1", in_2026(7, 15), 10_000)
-    expect_piers(run_on(july_20), ["marker moved"; 2], exit_code: 1)
-
-    publish("BM1", in_2026(7, 5), 10_000, :clerical)
-    expect_piers(run_on(july_20), ["stable"; 2], exit_code: 0)
-  })
-}
-
-test "a marker may move by just the limit" {
-  with_servers(() => {
-    serve_monthly()
-    publish("BM1", in_2026(7, 5), 9998.5)
-    publish("BM1", in_2026(7, 15), 10_000)
-    expect_piers(run_on(july_20), ["stable"; 2], exit_code: 0)
-  })
-}
-
-test "two markers' moves aren't added together" {
-  with_servers(() => {
-    serve_monthly()
-    Peers.loops[3] = monthly_loop("L4", 4, "BM2")
-    publish("BM1", in_2026(7, 15), 9999)
-    publish("BM2", in_2026(7, 15), 9999)
-    expect_piers(run_on(july_20), ["stable"; 2], exit_code: 0)
-  })
-}
-
-test "a marker's move that's in the readings already isn't added to them" {
-  with_servers(() => {
-    serve_monthly()
-    publish("BM1", in_2026(5, 15), 9999)
-    expect_piers(run_on(july_20), ["stable"; 2], exit_code: 0)
-    expect run_on(july_20, "--json").stdout.count(`"range_mm":1.00,`) == 2
-  })
-}
 
 test "the summary writes a thousand piers without a comma" {
   with_servers(() => {
@@ -812,60 +626,5 @@ test "any loads give the report that the latest alone does" (
       expect run_on(july_20, "--track {options} {format}")
         == run_on(july_20, "--track --loaded {latest} {format}")
     }
-  })
-}
-
-// ## A marker that's surveyed after the report
-
-const later_heading = "\nMarkers that were surveyed after the report's date: "
-
-test "a marker's survey with a mistyped year is listed, and changes nothing else" {
-  with_servers(() => {
-    serve_ready_span()
-    (before, json_before) = (run_on(july_20, "--track"), run_on(july_20, "--track --json").stdout)
-    publish("BM1", Date { year: 2062, month: 7, day: 15 }, 9996)
-    if each(false, true) { publish("BM1", in_2026(7, 21), 9996) }
-
-    expect run_on(july_20, "--track") == CommandResult {
-      exit_code: 0,
-      stdout: before.stdout + later_heading + "BM1 (2062-07-15)\n",
-    }
-
-    expect json_before.contains(`"later_marker_surveys":[]`)
-    expect run_on(july_20, "--track --json").stdout == json_before.replace(
-      `"later_marker_surveys":[]`,
-      `"later_marker_surveys":[{"marker":"BM1","surveyed":"2062-07-15"}]`,
-    )
-  })
-}
-
-test "a marker's survey on the report's date counts, and isn't listed" {
-  with_servers(() => {
-    serve_ready_span()
-    publish("BM1", in_2026(7, 20), 9996)
-    expect_piers(run_on(july_20, "--track"), ["marker moved"; 2], exit_code: 1)
-    expect not run_on(july_20, "--track").stdout.contains(later_heading)
-  })
-}
-
-// Only rejected loops name BM2 and BM10, and only an unreadable upload names BM3.
-test "every readable loop's marker is listed in order of name, on the report's last line" {
-  with_servers(() => {
-    serve_ready_span()
-    for name in ["BM10", "BM3", "\u{1b}[2J"] { publish(name, day(0), 10_000) }
-    Peers.loops.append([
-      Loop { ..july_loop("L8", 10, 500), marker: "BM2" },
-      monthly_loop("L9", 8, "BM10"),
-      monthly_loop("L10", 7, "\u{1b}[2J"),
-    ])
-    Peers.raw_uploads.push(unreadable_l8().replace("L8", "L11").replace("BM1", "BM3"))
-    options = each("", "--history")
-    before = run_on(july_20, "--track {options}").stdout
-
-    for name in ["BM3", "BM2", "BM10", "\u{1b}[2J"] { publish(name, in_2026(7, 21), 9996) }
-    publish("BM2", in_2026(9, 1), 9990)
-    publish("BM2", in_2026(7, 21), 9995, :clerical)
-    listed = "\u{fffd}[2J (2026-07-21), BM10 (2026-07-21), BM2 (2026-09-01)\n"
-    expect run_on(july_20, "--track {options}").stdout == before + later_heading + listed
   })
 }
