@@ -4,8 +4,10 @@
 import server/scenarios { CommandResult, Peers, peer_address, run_command, wait }
 import ./fixtures { day }
 import ./end_to_end/fake_servers { Servers, publish }
-import ./end_to_end/runs { run_on }
-import ./end_to_end/viaducts { flat, june_20, serve_sinking, usual_report }
+import ./end_to_end/runs { expect_piers, run_on }
+import ./end_to_end/viaducts {
+  flat, july_20, june_20, serve_ready_span, serve_sinking, usual_report,
+}
 
 with scenarios, Peers = Servers {}
 
@@ -33,6 +35,17 @@ test "each criterion is an option" {
     expect run_command("V1 --min-days 211").stdout.contains("P1    watched too briefly")
     expect run_command("V1 --max-age 3").stdout.contains("P1    survey overdue")
     expect run_on("2027-03-28").stdout.contains("P1    survey overdue")
+  })
+}
+
+test "of an option that's given twice, the last value is read" {
+  with_servers(() => {
+    serve_ready_span()
+    lenient = run_on(july_20, "--track --max-age 18 --max-age 19")
+    expect_piers(lenient, ["stable 2025-12-01 7"; 2], exit_code: 0)
+
+    strict = run_on(july_20, "--track --max-age 19 --max-age 18")
+    expect_piers(strict, ["survey overdue 2025-12-01 7"; 2], exit_code: 1)
   })
 }
 

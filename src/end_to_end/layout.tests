@@ -6,16 +6,44 @@ import ../leveling { Loop }
 import ../main { with_servers }
 import ../screening { Pier }
 import ../units { Height, Name }
-import ./fake_servers { Servers }
+import ./fake_servers { Servers, publish }
 import ./runs { part_of, run_on }
 import ./viaducts {
-  after_load, flat, july_20, june_20, serve_monthly, serve_sinking, settling_more, settling_most,
-  usual_loop,
+  after_load, flat, in_2026, july_20, june_20, serve_monthly, serve_ready_span, serve_sinking,
+  settling_more, settling_most, usual_loop,
 }
 
 with scenarios, Peers = Servers {}
 
 // ## For people
+
+test "a report with every part has them in this order" {
+  with_servers(() => {
+    serve_ready_span()
+    Peers.loops.push(with_miss(closed_loop("L8", in_2026(7, 10), "BM1", [("p1", 495)]), 9))
+    publish("BM1", Date { year: 2062, month: 7, day: 15 }, 9996)
+    run = run_on(july_20, "--track --history --loaded 2025-12-15")
+    parts = run.stdout.split_text("\n\n").map(part => part.lines())
+    expect run.exit_code == 0
+    expect parts[0] == [
+      "2 of 2 piers stable on 2026-07-20. Loops: 7 accepted, 1 rejected.",
+      "1 of 1 span ready for track.",
+      "A load on 2025-12-15 was given by hand.",
+      "Figures are in mm, and sinking is positive.",
+    ]
+    expect parts[1..].map(lines => lines[0]) == [
+      "Pier  Verdict  Last load   Surveys  Last survey  Sunk  Range  Per 30d  Vs prev  Vs next"
+        + "  To come  Done  Scatter",
+      "From  To  Verdict  Apart",
+      "Ready stretches:",
+      "Rejected loops:",
+      "Ignored points that aren't piers: p1",
+      "History of P1:",
+      "History of P2:",
+      "Markers that were surveyed after the report's date: BM1 (2062-07-15)",
+    ]
+  })
+}
 
 test "the summary writes a thousand piers without a comma" {
   with_servers(() => {

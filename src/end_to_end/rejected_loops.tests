@@ -119,6 +119,28 @@ test "a pier that's measured only from another pier isn't stable, and they have 
   })
 }
 
+test "a loop from a pier is only rejected for that if there's no other reason" {
+  with_servers(() => {
+    serve_ready_span()
+    (on, error, has_height, reason) = each(
+      (21, Height(9), false, "is dated after the report"),
+      (10, Height(9), false, "misses its starting height by 9.00 mm, and 1.26 mm is allowed"),
+      (10, Height(0), false, "marker P1 has no published height for that date"),
+      (10, Height(0), true, "its marker P1 is one of the piers"),
+    )
+    Peers.loops.push(with_miss(closed_loop("L8", in_2026(7, on), "P1", [("P2", 100)]), error))
+    if has_height { publish("P1", day(0), 10_500) }
+
+    run = run_on(july_20, "--track")
+    expect run.stdout.ends_with("\nRejected loops:\nL8  {reason}\n")
+    if on == 21 {
+      expect_piers(run, ["stable"; 2], exit_code: 0)
+    } else {
+      expect_piers(run, ["stable", "resurvey needed"], exit_code: 1)
+    }
+  })
+}
+
 test "a loop is rejected if it misses its marker on the way, and its piers need a resurvey" {
   with_servers(() => {
     serve_ready_span()

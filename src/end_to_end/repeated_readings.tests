@@ -7,8 +7,8 @@ import ../leveling { Loop }
 import ../main { with_servers }
 import ../units { Height, Millimeters, Name }
 import ./fake_servers { Servers }
-import ./runs { columns, run_on }
-import ./viaducts { in_2026, serve_piers }
+import ./runs { columns, expect_piers, part_of, run_on }
+import ./viaducts { in_2026, july_20, july_loop, serve_piers, serve_ready_span }
 
 with scenarios, Peers = Servers {}
 
@@ -93,6 +93,19 @@ test "of two loops on one day, the id that sorts first is first, however they're
       [march_loop("C", 11, [("P1", 499)]), march_loop("B", 11, [("P1", 498)])],
     )
     expect_difference(2.5)
+  })
+}
+
+test "ids sort as text, so L10 is first and L9 only counts in the range and the forecast" {
+  with_servers(() => {
+    serve_ready_span()
+    Peers.loops.append([july_loop("L9", 10, 499), july_loop("L10", 10, 499.5)])
+    run = run_on(july_20, "--track --history")
+    expect_piers(run, ["stable 2025-12-01 8", "stable 2025-12-01 7"], exit_code: 1)
+    expect columns(run, ["Sunk", "Range"])[0] == "0.50 1.00"
+    expect part_of(run, 2)[0].starts_with("P1 P2 too early ")
+    expect part_of(run, 3).last_items(2)
+      == ["2026-07-10 L10 BM1 10499.50 0.50", "2026-07-10 L9 BM1 10499.00 1.00"]
   })
 }
 

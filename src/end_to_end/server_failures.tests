@@ -1,4 +1,5 @@
 // There's no report unless both servers' data was fetched in full.
+import json
 import server/scenarios {
   Behavior, FakeResponse, Peers, checkpoint, run_command, set_peer, set_peer_behavior,
 }
@@ -57,6 +58,17 @@ test "one answer that's cut short gives no report, though all the others came" {
     Peers.cut_short = each("3", "6", "piers", "BM1", "BM2")
     run = run_command("V1")
     expect run.exit_code == 3 and run.stdout == ""
+  })
+}
+
+test "one upload that makes its page invalid JSON gives no report" {
+  with_servers(() => {
+    serve_ready_span()
+    key = each(`"to":"P1"`, `"To":"P1"`)
+    upload = json.encode(july_loop("L8", 10, 495)).replace(`"to":"P1"`, key)
+    Peers.raw_uploads = [upload.replace(":495.00", ":NaN")]
+    run = run_on(july_20, "--track")
+    expect (run.exit_code, run.stdout) == (3, "")
   })
 }
 
