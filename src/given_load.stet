@@ -21,16 +21,16 @@ pub spec fn counts_only_after(pier: PierReport, load: Date) -> Bool {
 // **Watched afresh.** No reading counts if it's dated on or before the given date, or any of the
 // pier's own loads.
 pub proof fn a_given_load_starts_afresh(
-  surveys: Surveys,
+  viaduct: Viaduct,
   given: Date,
   markers: Map<Name, Marker>,
   date: Date,
   tolerance: Tolerance,
   criteria: Criteria,
 ) {
-  claim if surveys.with_load(given) returns loaded {
+  claim if viaduct.with_load(given) returns loaded {
     if build(loaded, markers, date, tolerance, criteria) returns report {
-      report.piers.size == surveys.piers.size and every i, pier in surveys.piers {
+      report.piers.size == viaduct.piers.size and every i, pier in viaduct.piers {
         found = report.piers[i]
         is_last_load(found.latest_load, pier, given)
           and counts_only_after(found, given)
@@ -41,7 +41,7 @@ pub proof fn a_given_load_starts_afresh(
     }
   }
 
-  if surveys.with_load(given) returns loaded {
+  if viaduct.with_load(given) returns loaded {
     if build(loaded, markers, date, tolerance, criteria) returns report {
       prove every i, pier in loaded.piers {
         every load in pier.loads {
@@ -73,15 +73,15 @@ spec fn have_same_sinking(a: PierReport, b: PierReport) -> Bool {
 // **The past stays as it was.** A given load changes no history, no Sunk, no difference between
 // neighbors and no loop's fate.
 pub proof fn a_given_load_changes_no_sinking(
-  surveys: Surveys,
+  viaduct: Viaduct,
   given: Date?,
   markers: Map<Name, Marker>,
   date: Date,
   tolerance: Tolerance,
   criteria: Criteria,
 ) {
-  claim if surveys.with_load(given) returns loaded {
-    if build(surveys, markers, date, tolerance, criteria) returns before {
+  claim if viaduct.with_load(given) returns loaded {
+    if build(viaduct, markers, date, tolerance, criteria) returns before {
       if build(loaded, markers, date, tolerance, criteria) returns after {
         after.accepted_loops == before.accepted_loops
           and after.rejections == before.rejections
@@ -91,12 +91,12 @@ pub proof fn a_given_load_changes_no_sinking(
     }
   }
 
-  if surveys.with_load(given) returns loaded {
-    if build(surveys, markers, date, tolerance, criteria) returns before {
+  if viaduct.with_load(given) returns loaded {
+    if build(viaduct, markers, date, tolerance, criteria) returns before {
       if build(loaded, markers, date, tolerance, criteria) returns after {
-        screening.loads_change_no_screening(surveys, loaded, markers, date, tolerance)
-        screened = screening.sort_out(surveys, markers, date, tolerance)
-        same_screening_gives_same_histories(before, after, screened, surveys, loaded, markers)
+        screening.loads_change_no_screening(viaduct, loaded, markers, date, tolerance)
+        screened = screening.screen(viaduct, markers, date, tolerance)
+        same_screening_gives_same_histories(before, after, screened, viaduct, loaded, markers)
       }
     }
   }
@@ -105,9 +105,9 @@ pub proof fn a_given_load_changes_no_sinking(
 proof fn same_screening_gives_same_histories(
   by_a: Report,
   by_b: Report,
-  screened: SortedLoops,
-  a: Surveys,
-  b: Surveys,
+  screened: ScreenedLoops,
+  a: Viaduct,
+  b: Viaduct,
   markers: Map<Name, Marker>,
 ) {
   require screening.differ_only_in_loads(a, b)

@@ -13,6 +13,7 @@ pub Leg is Json {
   length as "length_m"
 }
 
+// `loop` is a keyword, so a variable that holds one is called `upload`.
 pub data Loop { id: Name, date: time.Date, marker: Name, legs: List<Leg> }
 pub Loop is Json
 
@@ -58,11 +59,11 @@ spec fn closes_each_run(legs: [Leg], marker: Name, tolerance: Tolerance) -> Bool
   }
 }
 
-pub spec fn closes(survey: Loop, tolerance: Tolerance) -> Bool {
-  survey.legs.size >= 2
-    and survey.legs[survey.legs.size - 1].to == survey.marker
-    and is_within(survey.legs, tolerance)
-    and closes_each_run(survey.legs, survey.marker, tolerance)
+pub spec fn closes(upload: Loop, tolerance: Tolerance) -> Bool {
+  upload.legs.size >= 2
+    and upload.legs[upload.legs.size - 1].to == upload.marker
+    and is_within(upload.legs, tolerance)
+    and closes_each_run(upload.legs, upload.marker, tolerance)
 }
 
 // Whether `adjusted` takes the leg's share of the error out of it, to within less than a unit.

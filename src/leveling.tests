@@ -36,14 +36,14 @@ test "each point is moved by its share of the error, to the nearest unit" (
   error: SmallError,
 ) {
   back = outward.reversed().map(((rise, length)) => (Height(-rise), length))
-  survey = loop_of(
+  upload = loop_of(
     [(Height(Millimeters.units(error)), Meters(1))] + outward + back + [(Height(0), Meters(1))]
   )
-  rises = survey.adjust(4)
-  length = survey.legs.sum(leg => leg.length)
+  rises = upload.adjust(4)
+  length = upload.legs.sum(leg => leg.length)
 
   var moved = 0, walked = 0
-  for i, leg in survey.legs {
+  for i, leg in upload.legs {
     moved += leg.rise.units - rises[i].units
     walked += leg.length
     expect (moved * length - error * walked).abs() * 2 <= length
@@ -65,11 +65,11 @@ test "the first run that misses is reported, with its own figures and its last l
 
 test "a run starts where the one before it ended, however far out that was" {
   (high, low) = (loop_of([(12, 125), (-10, 125)]), loop_of([(10, 125), (-12, 125)]))
-  survey = joined([high, high, low, low])
-  expect survey.adjust(4) == survey.legs.map(leg => leg.rise)
+  upload = joined([high, high, low, low])
+  expect upload.adjust(4) == upload.legs.map(leg => leg.rise)
 }
 
 test "if every run closes, the error is still spread along the whole loop" {
-  survey = joined([loop_of([(11, 125), (-10, 125)]), loop_of([(5, 125), (-5, 125)])])
-  expect survey.adjust(4) == [10.75, -10.25, 4.75, -5.25]
+  upload = joined([loop_of([(11, 125), (-10, 125)]), loop_of([(5, 125), (-5, 125)])])
+  expect upload.adjust(4) == [10.75, -10.25, 4.75, -5.25]
 }

@@ -93,16 +93,16 @@ fn connect() -> (SurveyServer, MarkerServer) {
   survey_url = settings.url("SURVEY_URL") else fail error.other("SURVEY_URL isn't set")
   marker_url = settings.url("MARKER_URL") else fail error.other("MARKER_URL isn't set")
 
-  var surveys = client_for(survey_url), markers = client_for(marker_url)
+  var survey_api = client_for(survey_url), marker_api = client_for(marker_url)
   if settings.has("SURVEY_TOKEN") {
-    surveys.auth = web.bearer_from_env("SURVEY_TOKEN", survey_url)
+    survey_api.auth = web.bearer_from_env("SURVEY_TOKEN", survey_url)
   }
 
   if settings.has("MARKER_TOKEN") {
-    markers.auth = web.bearer_from_env("MARKER_TOKEN", marker_url)
+    marker_api.auth = web.bearer_from_env("MARKER_TOKEN", marker_url)
   }
 
-  (SurveyServer { api: surveys }, MarkerServer { api: markers })
+  (SurveyServer { api: survey_api }, MarkerServer { api: marker_api })
 }
 
 // Every call only reads, so one that fails can simply be made again.
@@ -113,12 +113,12 @@ fn client_for(url: Url) -> web.Client {
 fn make_report(options: Options) -> Report {
   // The report is made from just what the servers sent and the latest load that was given, by the
   // limits that were asked for.
-  claim before report.build(loops_and_piers, known_markers, date, tolerance, criteria) {
-    (any SurveyServer.fetch(_, viaduct) returned fetched {
-      viaduct == options.viaduct and fetched.with_load(options.latest_load()) == loops_and_piers
+  claim before report.build(reported_on, known_markers, date, tolerance, criteria) {
+    (any SurveyServer.fetch(_, viaduct_id) returned fetched {
+      viaduct_id == options.viaduct and fetched.with_load(options.latest_load()) == reported_on
     })
       and (any MarkerServer.fetch(_, loops) returned fetched {
-        loops == loops_and_piers.loops and identical(fetched, known_markers)
+        loops == reported_on.loops and identical(fetched, known_markers)
       })
       and (options.date is none or options.date == date)
       and tolerance == options.tolerance
@@ -141,18 +141,18 @@ fn make_report(options: Options) -> Report {
   }
 
   (survey_server, marker_server) = connect() catch e { fail Failure.bad_setting("{e}") }
-  surveys = survey_server.fetch(options.viaduct) catch e {
+  as_sent = survey_server.fetch(options.viaduct) catch e {
     fail Failure.no_report("can't get the surveys: {e}")
   }
 
-  markers = marker_server.fetch(surveys.loops) catch e {
+  markers = marker_server.fetch(as_sent.loops) catch e {
     fail Failure.no_report("can't get the markers: {e}")
   }
 
-  spec as_sent = surveys
-  loaded = surveys.with_load(options.latest_load())
+  spec without_load = as_sent
+  viaduct = as_sent.with_load(options.latest_load())
   date = options.date else today()
-  findings = report.build(loaded, markers, date, options.tolerance, options.criteria())
+  findings = report.build(viaduct, markers, date, options.tolerance, options.criteria())
 
   // What's after the latest load is after the others too.
   prove every latest: Date {
@@ -161,7 +161,7 @@ fn make_report(options: Options) -> Report {
     }
   } by {
     report.a_given_load_starts_afresh(
-      as_sent,
+      without_load,
       latest,
       markers,
       date,

@@ -17,7 +17,7 @@ data RevisionList is Json { revisions: List<Revision>, next: json.Tree? }
 pub fn MarkerServer.fetch(self, loops: [Loop]) -> Map<Name, Marker> {
   claim if succeeds { web.Client.get_json never failed }
 
-  names = Set.of(loops.map(survey => survey.marker)).keys()
+  names = Set.of(loops.map(upload => upload.marker)).keys()
   Map.of_pairs(tasks.map(names, max_tasks: 8, name => (name, @marker(name))))
 }
 

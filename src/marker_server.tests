@@ -10,8 +10,8 @@ fn fetch_from(name: Name, revisions: [Str]) -> Marker {
   }
 
   server = MarkerServer { api: web.Client { site: web.site("https://markers.example") } }
-  survey = Loop { id: "L1", date: day(0), marker: name, legs: [] }
-  found = with Http = edit http { server.fetch([survey, survey]) }
+  upload = Loop { id: "L1", date: day(0), marker: name, legs: [] }
+  found = with Http = edit http { server.fetch([upload, upload]) }
   expect http.sent.size == 1
   found[name]
 }

@@ -2,19 +2,19 @@
 part of report
 
 // Whether the uploads differ only in their ids, and the same ones share an id.
-pub spec fn is_renaming(a: Surveys, b: Surveys) -> Bool {
-  a.piers == b.piers and a.loops.size == b.loops.size and every i, survey in a.loops {
+pub spec fn is_renaming(a: Viaduct, b: Viaduct) -> Bool {
+  a.piers == b.piers and a.loops.size == b.loops.size and every i, upload in a.loops {
     id = b.loops[i].id
-    b.loops[i] == Loop { ..survey, id }
-      and (every j, other in a.loops { (other.id == survey.id) == (b.loops[j].id == id) })
-      and a.unreadable.any(other => other.loop_id == survey.id)
+    b.loops[i] == Loop { ..upload, id }
+      and (every j, other in a.loops { (other.id == upload.id) == (b.loops[j].id == id) })
+      and a.unreadable.any(other => other.loop_id == upload.id)
         == b.unreadable.any(other => other.loop_id == id)
   }
 }
 
 pub proof fn renaming_changes_no_verdict(
-  a: Surveys,
-  b: Surveys,
+  a: Viaduct,
+  b: Viaduct,
   markers: Map<Name, Marker>,
   date: Date,
   tolerance: Tolerance,
@@ -34,8 +34,8 @@ pub proof fn renaming_changes_no_verdict(
       } by {
         ours = by_a.piers[i].history
         theirs = by_b.piers[i].history
-        our_visits = screening.sort_out(a, markers, date, tolerance).rejected_visits_to(pier.id)
-        their_visits = screening.sort_out(b, markers, date, tolerance).rejected_visits_to(pier.id)
+        our_visits = screening.screen(a, markers, date, tolerance).rejected_visits_to(pier.id)
+        their_visits = screening.screen(b, markers, date, tolerance).rejected_visits_to(pier.id)
         renaming_keeps_readings(a, b, ours, theirs, pier.id, markers, date, tolerance)
         renaming_keeps_readings(b, a, theirs, ours, pier.id, markers, date, tolerance)
         renaming_keeps_rejected_visits(a, b, pier.id, markers, date, tolerance)
@@ -49,29 +49,29 @@ pub proof fn renaming_changes_no_verdict(
 }
 
 pub proof fn renaming_keeps_acceptance(
-  a: Surveys,
-  b: Surveys,
+  a: Viaduct,
+  b: Viaduct,
   markers: Map<Name, Marker>,
   date: Date,
   tolerance: Tolerance,
 ) {
   require is_renaming(a, b)
-  claim every i, survey in a.loops {
-    a.accepts(survey, markers, date, tolerance) == b.accepts(b.loops[i], markers, date, tolerance)
+  claim every i, upload in a.loops {
+    a.accepts(upload, markers, date, tolerance) == b.accepts(b.loops[i], markers, date, tolerance)
   }
 }
 
 proof fn renaming_keeps_rejected_visits(
-  a: Surveys,
-  b: Surveys,
+  a: Viaduct,
+  b: Viaduct,
   pier: Name,
   markers: Map<Name, Marker>,
   date: Date,
   tolerance: Tolerance,
 ) {
   require is_renaming(a, b)
-  claim if screening.sort_out(a, markers, date, tolerance) returns by_a {
-    if screening.sort_out(b, markers, date, tolerance) returns by_b {
+  claim if screening.screen(a, markers, date, tolerance) returns by_a {
+    if screening.screen(b, markers, date, tolerance) returns by_b {
       every day in by_a.rejected_visits_to(pier) { by_b.rejected_visits_to(pier).has(day) }
     }
   }
@@ -79,19 +79,19 @@ proof fn renaming_keeps_rejected_visits(
   renaming_keeps_acceptance(a, b, markers, date, tolerance)
 }
 
-proof fn renaming_keeps_sightings(survey: Loop, renamed: Loop, pier: Name, count: Int) {
-  require renamed == Loop { ..survey, id: renamed.id }
-  claim every each in screening.sightings(survey, pier, count) {
+proof fn renaming_keeps_sightings(upload: Loop, renamed: Loop, pier: Name, count: Int) {
+  require renamed == Loop { ..upload, id: renamed.id }
+  claim every each in screening.sightings(upload, pier, count) {
     screening.sightings(renamed, pier, count)
       .has(screening.Sighting { ..each, loop_id: renamed.id })
   }
 
-  if count > 0 { renaming_keeps_sightings(survey, renamed, pier, count - 1) }
+  if count > 0 { renaming_keeps_sightings(upload, renamed, pier, count - 1) }
 }
 
 proof fn renaming_keeps_readings(
-  a: Surveys,
-  b: Surveys,
+  a: Viaduct,
+  b: Viaduct,
   ours: History,
   theirs: History,
   pier: Name,
@@ -106,14 +106,14 @@ proof fn renaming_keeps_readings(
 
   renaming_keeps_acceptance(a, b, markers, date, tolerance)
   prove every each in ours.observations {
-    every i, survey in a.loops {
-      if survey.id == each.reading.loop_id and a.accepts(survey, markers, date, tolerance) {
+    every i, upload in a.loops {
+      if upload.id == each.reading.loop_id and a.accepts(upload, markers, date, tolerance) {
         theirs.readings().has(Reading { ..each.reading, loop_id: b.loops[i].id })
       }
     }
   } by {
     is_among_its_loops(ours.readings(), each.reading)
-    renaming_keeps_sightings(survey, b.loops[i], pier, survey.legs.size)
+    renaming_keeps_sightings(upload, b.loops[i], pier, upload.legs.size)
     a_sighting_has_a_reading(theirs.readings(), Reading { ..each.reading, loop_id: b.loops[i].id })
   }
 }

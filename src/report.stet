@@ -1,4 +1,4 @@
-// Puts the surveys and the markers together, into a report on every pier of a viaduct.
+// Puts a viaduct's loops and the markers together, into a report on every pier.
 part report_proofs, renaming, given_load
 
 import time { Date }
@@ -8,7 +8,7 @@ import ./leveling { Loop, Tolerance }
 import ./markers {
   Marker, Revision, a_correction_gives_the_right_heights, have_same_heights, have_same_last_surveys,
 }
-import ./screening { Pier, Rejection, SortedLoops, Surveys }
+import ./screening { Pier, Rejection, ScreenedLoops, Viaduct }
 import ./stability { Assessment, Criteria }
 import ./trends
 import ./units { Millimeters, Name }
@@ -54,12 +54,12 @@ spec fn was_surveyed_enough(
     and every day in days {
       day <= date
         and (every load in pier.loads { load < day })
-        and any survey in loops { survey.date == day and measures(survey, pier.id, tolerance) }
+        and any upload in loops { upload.date == day and measures(upload, pier.id, tolerance) }
     }
 }
 
-spec fn measures(survey: Loop, pier: Name, tolerance: Tolerance) -> Bool {
-  leveling.closes(survey, tolerance) and survey.visits(pier)
+spec fn measures(upload: Loop, pier: Name, tolerance: Tolerance) -> Bool {
+  leveling.closes(upload, tolerance) and upload.visits(pier)
 }
 
 spec fn has_no_reading_from(history: History, piers: [Pier]) -> Bool {
@@ -71,8 +71,8 @@ spec fn has_no_reading_from(history: History, piers: [Pier]) -> Bool {
 
 spec fn is_up_to_date(pier: PierReport, loops: [Loop], date: Date) -> Bool {
   opaque
-  pier.history.observations.last() is some(last) and every survey in loops {
-    if survey.date <= date and survey.visits(pier.id) { survey.date <= last.date() }
+  pier.history.observations.last() is some(last) and every upload in loops {
+    if upload.date <= date and upload.visits(pier.id) { upload.date <= last.date() }
   }
 }
 
@@ -120,12 +120,12 @@ spec fn is_recent(each: Observation, history: History, criteria: Criteria) -> Bo
 
 // Whether these are just the points that a leg goes to and that are neither piers nor markers, each
 // once and in order.
-spec fn are_unknown_points(listed: [Name], surveys: Surveys, markers: Map<Name, Marker>) -> Bool {
+spec fn are_unknown_points(listed: [Name], viaduct: Viaduct, markers: Map<Name, Marker>) -> Bool {
   opaque
   listed.strictly_sorted((a, b) => a < b) and every point: Name {
     listed.has(point)
-      == (surveys.loops.any(survey => survey.legs.any(leg => leg.to == point))
-        and not surveys.piers.any(pier => pier.id == point)
+      == (viaduct.loops.any(upload => upload.legs.any(leg => leg.to == point))
+        and not viaduct.piers.any(pier => pier.id == point)
         and not markers.has(point))
   }
 }
@@ -141,22 +141,22 @@ spec fn are_later_surveys(
   opaque
   listed.strictly_sorted((a, b) => a.marker < b.marker)
     and (every each in listed {
-      loops.any(survey => survey.marker == each.marker)
+      loops.any(upload => upload.marker == each.marker)
         and each.surveyed > date
         and markers.get(each.marker) is some(marker)
         and marker.was_last_surveyed_on(each.surveyed)
     })
-    and every survey in loops {
-      if markers.get(survey.marker) is some(marker)
+    and every upload in loops {
+      if markers.get(upload.marker) is some(marker)
           and marker.revisions.any(revision => revision.surveyed > date) {
-        listed.any(each => each.marker == survey.marker)
+        listed.any(each => each.marker == upload.marker)
       }
     }
 }
 
 // `markers` must have the marker of every loop.
 pub fn build(
-  surveys: Surveys,
+  viaduct: Viaduct,
   markers: Map<Name, Marker>,
   date: Date,
   tolerance: Tolerance,
@@ -165,33 +165,33 @@ pub fn build(
   // **The right readings.** A pier's history has each adjusted reading of it from the accepted
   // loops, once, and nothing else.
   claim every pier in result.piers {
-    surveys.give_readings(pier.history.readings(), pier.id, markers, date, tolerance)
+    viaduct.give_readings(pier.history.readings(), pier.id, markers, date, tolerance)
       and pier.history.is_measured_from(markers)
   }
 
   // **No pier is a reference.** No height in the report rests on one of the piers holding still.
-  claim every pier in result.piers { has_no_reading_from(pier.history, surveys.piers) }
+  claim every pier in result.piers { has_no_reading_from(pier.history, viaduct.piers) }
 
   // **No loop goes missing.** Every other upload is listed as rejected, and no accepted one is.
-  claim every survey in surveys.loops {
-    result.rejections.any(each => each.loop_id == survey.id)
-      == not surveys.accepts(survey, markers, date, tolerance)
+  claim every upload in viaduct.loops {
+    result.rejections.any(each => each.loop_id == upload.id)
+      == not viaduct.accepts(upload, markers, date, tolerance)
   }
 
-  claim every upload in surveys.unreadable { result.rejections.has(upload) }
+  claim every each in viaduct.unreadable { result.rejections.has(each) }
 
   // **No point goes missing.** One that's ignored is listed, even if its loop is rejected.
-  claim are_unknown_points(result.unknown_points, surveys, markers)
+  claim are_unknown_points(result.unknown_points, viaduct, markers)
 
   // **No marker's survey goes missing.** If one is too late to count, its marker is listed.
-  claim are_later_surveys(result.later_marker_surveys, surveys.loops, markers, date)
+  claim are_later_surveys(result.later_marker_surveys, viaduct.loops, markers, date)
 
   // Each pier is judged by its own loads and rejected loops, and by the history that's reported for
   // it.
-  claim result.piers.size == surveys.piers.size
-  claim every i, pier in surveys.piers {
+  claim result.piers.size == viaduct.piers.size
+  claim every i, pier in viaduct.piers {
     found = result.piers[i]
-    visits = screening.sort_out(surveys, markers, date, tolerance).rejected_visits_to(pier.id)
+    visits = screening.screen(viaduct, markers, date, tolerance).rejected_visits_to(pier.id)
     found.id == pier.id
       and stability.assess(found.history, pier.loads, visits, markers, date, criteria) returns _
       and found.assessment
@@ -200,12 +200,12 @@ pub fn build(
 
   // **Really surveyed.** Going by the uploads alone, a stable pier was visited by loops that closed
   // on enough days between its latest load and the report, and lately.
-  claim every i, pier in surveys.piers {
+  claim every i, pier in viaduct.piers {
     if result.piers[i].assessment.verdict == :stable {
       was_surveyed_enough(
         pier,
         result.piers[i].assessment.days_observed,
-        surveys.loops,
+        viaduct.loops,
         date,
         tolerance,
         criteria,
@@ -216,7 +216,7 @@ pub fn build(
   // **No failed survey is forgotten.** Every loop that went to a stable pier by the report's date,
   // whether it was accepted or not, is no newer than the pier's last observation.
   claim every pier in result.piers {
-    if pier.assessment.verdict == :stable { is_up_to_date(pier, surveys.loops, date) }
+    if pier.assessment.verdict == :stable { is_up_to_date(pier, viaduct.loops, date) }
   }
 
   // **No sinking along with a marker.** A stable pier's range is still within the limit once you
@@ -230,12 +230,12 @@ pub fn build(
   // Apart from its two lists of names, markers reach the report only through the screening, the
   // histories and the verdicts.
   claim result.date == date
-    and screening.sort_out(surveys, markers, date, tolerance) returns _
-    and result.is_made_from(screening.sort_out(surveys, markers, date, tolerance), surveys, markers)
+    and screening.screen(viaduct, markers, date, tolerance) returns _
+    and result.is_made_from(screening.screen(viaduct, markers, date, tolerance), viaduct, markers)
 
   // The other figures come from the reported histories, so the rules in trends.stet hold of them.
   claim every i, pier in result.piers {
-    pier.latest_load == surveys.piers[i].loads.max()
+    pier.latest_load == viaduct.piers[i].loads.max()
       and pier.settlement == trends.settlement(pier.history)
       and pier.rate == trends.rate(pier.assessment.recent)
       and pier.versus_previous
@@ -253,14 +253,14 @@ pub fn build(
     trends.are_opposite(result.piers[i - 1].versus_next, result.piers[i].versus_previous)
   }
 
-  sorted = screening.sort_out(surveys, markers, date, tolerance)
-  histories = surveys.piers.map(pier => History.of(sorted.readings_of(pier.id), markers))
-  prove every i, pier in surveys.piers {
-    surveys.give_readings(histories[i].readings(), pier.id, markers, date, tolerance)
+  screened = screening.screen(viaduct, markers, date, tolerance)
+  histories = viaduct.piers.map(pier => History.of(screened.readings_of(pier.id), markers))
+  prove every i, pier in viaduct.piers {
+    viaduct.give_readings(histories[i].readings(), pier.id, markers, date, tolerance)
   } by {
     sorting_keeps_the_readings(
-      surveys,
-      sorted.readings_of(pier.id),
+      viaduct,
+      screened.readings_of(pier.id),
       histories[i].readings(),
       pier.id,
       markers,
@@ -270,35 +270,35 @@ pub fn build(
   }
 
   piers = List.filled_by(
-    surveys.piers.size,
-    at => report_on(surveys.piers[at], at, histories, sorted, markers, date, criteria),
+    viaduct.piers.size,
+    at => report_on(viaduct.piers[at], at, histories, screened, markers, date, criteria),
   )
-  prove every i, pier in surveys.piers {
+  prove every i, pier in viaduct.piers {
     if piers[i].assessment.verdict == :stable {
       was_surveyed_enough(
         pier,
         piers[i].assessment.days_observed,
-        surveys.loops,
+        viaduct.loops,
         date,
         tolerance,
         criteria,
       )
     }
   } by {
-    a_stable_pier_was_surveyed(surveys, pier, piers[i], markers, date, tolerance, criteria)
+    a_stable_pier_was_surveyed(viaduct, pier, piers[i], markers, date, tolerance, criteria)
   }
 
-  prove every i, pier in surveys.piers { has_no_reading_from(piers[i].history, surveys.piers) } by {
-    no_reading_is_from_a_pier(surveys, piers[i].history, pier.id, markers, date, tolerance)
+  prove every i, pier in viaduct.piers { has_no_reading_from(piers[i].history, viaduct.piers) } by {
+    no_reading_is_from_a_pier(viaduct, piers[i].history, pier.id, markers, date, tolerance)
   }
 
-  prove every i, pier in surveys.piers {
-    if piers[i].assessment.verdict == :stable { is_up_to_date(piers[i], surveys.loops, date) }
+  prove every i, pier in viaduct.piers {
+    if piers[i].assessment.verdict == :stable { is_up_to_date(piers[i], viaduct.loops, date) }
   } by {
     no_loop_is_newer(
-      surveys,
+      viaduct,
       piers[i],
-      sorted.rejected_visits_to(pier.id),
+      screened.rejected_visits_to(pier.id),
       markers,
       date,
       tolerance,
@@ -308,28 +308,28 @@ pub fn build(
   Report {
     date,
     piers,
-    accepted_loops: sorted.accepted,
-    rejections: surveys.unreadable + sorted.rejections,
-    unknown_points: unknown_points(surveys, markers),
-    later_marker_surveys: later_marker_surveys(surveys.loops, markers, date),
+    accepted_loops: screened.accepted,
+    rejections: viaduct.unreadable + screened.rejections,
+    unknown_points: unknown_points(viaduct, markers),
+    later_marker_surveys: later_marker_surveys(viaduct.loops, markers, date),
   }
 }
 
-fn unknown_points(surveys: Surveys, markers: Map<Name, Marker>) -> List<Name> {
-  claim are_unknown_points(result, surveys, markers)
+fn unknown_points(viaduct: Viaduct, markers: Map<Name, Marker>) -> List<Name> {
+  claim are_unknown_points(result, viaduct, markers)
 
   var points = Set<Name>()
-  for done, survey in surveys.loops {
+  for done, upload in viaduct.loops {
     invariant every point: Name {
-      points.has(point) == surveys.loops[..done].any(each => each.legs.any(leg => leg.to == point))
+      points.has(point) == viaduct.loops[..done].any(each => each.legs.any(leg => leg.to == point))
     }
 
-    points.extend(survey.legs.filter_map(leg => leg.to))
+    points.extend(upload.legs.filter_map(leg => leg.to))
   }
 
-  pier_ids = Set.of(surveys.piers.map(pier => pier.id))
+  pier_ids = Set.of(viaduct.piers.map(pier => pier.id))
   prove every name: Name {
-    pier_ids.has(name) == surveys.piers.any(pier => pier.id == name)
+    pier_ids.has(name) == viaduct.piers.any(pier => pier.id == name)
   }
 
   points.keys().filter(point => not pier_ids.has(point) and not markers.has(point)).sorted()
@@ -342,10 +342,10 @@ fn later_marker_surveys(
 ) -> List<MarkerSurvey> {
   claim are_later_surveys(result, loops, markers, date)
 
-  names = Set.of(loops.map(survey => survey.marker)).keys().sorted()
+  names = Set.of(loops.map(upload => upload.marker)).keys().sorted()
   prove names.strictly_sorted((a, b) => a < b)
-  prove every survey in loops { names.has(survey.marker) }
-  prove every name in names { loops.any(survey => survey.marker == name) }
+  prove every upload in loops { names.has(upload.marker) }
+  prove every name in names { loops.any(upload => upload.marker == name) }
 
   var listed = List<MarkerSurvey>()
   for at, name in names {
@@ -376,7 +376,7 @@ fn report_on(
   pier: Pier,
   at: Size,
   histories: [History],
-  sorted: SortedLoops,
+  screened: ScreenedLoops,
   markers: Map<Name, Marker>,
   date: Date,
   criteria: Criteria,
@@ -388,7 +388,7 @@ fn report_on(
   }
 
   claim if result.assessment.verdict == :stable {
-    has_no_later_visit(result.history, sorted.rejected_visits_to(pier.id), date)
+    has_no_later_visit(result.history, screened.rejected_visits_to(pier.id), date)
   }
 
   claim if result.assessment.verdict == :stable {
@@ -396,7 +396,7 @@ fn report_on(
   }
 
   history = histories[at]
-  rejected_visits = sorted.rejected_visits_to(pier.id)
+  rejected_visits = screened.rejected_visits_to(pier.id)
   assessment = stability.assess(history, pier.loads, rejected_visits, markers, date, criteria)
 
   // A stable pier's last observation is on the last of the days that it was judged by.
@@ -429,7 +429,7 @@ fn report_on(
 // **A correction is never movement.** The whole report is what it would have been had the corrected
 // survey's figure been right from the start.
 pub proof fn a_correction_gives_the_right_report(
-  surveys: Surveys,
+  viaduct: Viaduct,
   corrected: Map<Name, Marker>,
   right: Map<Name, Marker>,
   name: Name,
@@ -442,8 +442,8 @@ pub proof fn a_correction_gives_the_right_report(
   require right.has(name)
     and right[name].revisions == corrected[name].revisions_if_right(correction)
   require every other: Name { other == name or right.get(other) == corrected.get(other) }
-  claim if build(surveys, corrected, date, tolerance, criteria) returns report {
-    if build(surveys, right, date, tolerance, criteria) returns right_report {
+  claim if build(viaduct, corrected, date, tolerance, criteria) returns report {
+    if build(viaduct, right, date, tolerance, criteria) returns right_report {
       report == right_report
     }
   }
@@ -458,5 +458,5 @@ pub proof fn a_correction_gives_the_right_report(
     markers.a_correction_keeps_the_last_survey(corrected[name], right[name], correction, day)
   }
 
-  same_heights_give_same_report(surveys, corrected, right, date, tolerance, criteria)
+  same_heights_give_same_report(viaduct, corrected, right, date, tolerance, criteria)
 }

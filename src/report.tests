@@ -14,7 +14,7 @@ const criteria = Criteria {
 const piers: List<Pier> = [Pier { id: "P1", loads: [] }, Pier { id: "P2", loads: [] }]
 
 // Makes a loop from BM1 to P1, to P2 and back, which is 750 m long.
-fn round(id: Name, on: Int, rises: [Height; 3]) -> Loop {
+fn loop_of(id: Name, on: Int, rises: [Height; 3]) -> Loop {
   legs: List<Leg> = [
     Leg { to: "P1", rise: rises[0], length: 250 },
     Leg { to: "P2", rise: rises[1], length: 250 },
@@ -28,7 +28,7 @@ fn report_of(loops: [Loop], unreadable: [Rejection] = []) -> Report {
   marker = Marker.of([Revision { number: 1, kind: :survey, surveyed: day(0), height: 5000 }])
     else panic("one survey is consistent")
   build(
-    Surveys { piers, loops, unreadable },
+    Viaduct { piers, loops, unreadable },
     Map.of(loops, each => (each.marker, marker)),
     day(20),
     4,
@@ -41,7 +41,7 @@ fn heights(pier: PierReport) -> List<Millimeters> {
 }
 
 test "adjusted loops become each pier's history, trend and difference" {
-  report = report_of([round("L2", 15, [100.1, 47.1, -146.9]), round("L1", 0, [100, 50, -150])])
+  report = report_of([loop_of("L2", 15, [100.1, 47.1, -146.9]), loop_of("L1", 0, [100, 50, -150])])
   [p1, p2] = report.piers else panic("there are two piers")
   expect heights(p1) == [5100, 5100] and heights(p2) == [5150, 5147]
   expect p1.assessment.verdict == :stable and p2.assessment.verdict == :moving
@@ -53,11 +53,11 @@ test "adjusted loops become each pier's history, trend and difference" {
 
 test "a rejected loop is listed, and gives no observations" {
   report = report_of([
-    round("open", 1, [100, 50, -140]),
-    round("early", -1, [100, 50, -150]),
-    round("late", 21, [100, 50, -150]),
-    round("twice", 2, [100, 50, -150]),
-    round("twice", 2, [101, 50, -151]),
+    loop_of("open", 1, [100, 50, -140]),
+    loop_of("early", -1, [100, 50, -150]),
+    loop_of("late", 21, [100, 50, -150]),
+    loop_of("twice", 2, [100, 50, -150]),
+    loop_of("twice", 2, [101, 50, -151]),
   ])
   expect report.rejections == [
     Rejection { loop_id: "open", reason: :faulty(:misclosed(10, 3.46)) },
@@ -69,21 +69,21 @@ test "a rejected loop is listed, and gives no observations" {
 }
 
 test "a loop that's uploaded twice is used once" {
-  report = report_of([round("L1", 20, [100, 50, -150]), round("L1", 20, [100, 50, -150])])
+  report = report_of([loop_of("L1", 20, [100, 50, -150]), loop_of("L1", 20, [100, 50, -150])])
   expect report.accepted_loops == 1 and report.rejections.is_empty()
   expect heights(report.piers[0]) == [5100]
 }
 
 test "a turning point is passed over, and a point with an unknown name is listed" {
-  var survey = round("L1", 0, [100, 50, -150])
-  survey.legs[0].to = each(none, Name("p1"))
-  report = report_of([survey])
+  var upload = loop_of("L1", 0, [100, 50, -150])
+  upload.legs[0].to = each(none, Name("p1"))
+  report = report_of([upload])
   expect heights(report.piers[0]).is_empty() and heights(report.piers[1]) == [5150]
-  expect report.unknown_points == survey.legs[..1].filter_map(leg => leg.to)
+  expect report.unknown_points == upload.legs[..1].filter_map(leg => leg.to)
 }
 
 test "a loop may pass another loop's marker, which isn't an unknown point" {
-  var passing = round("L1", 0, [100, 50, -150]), from_bm2 = round("L2", 0, [100, 50, -150])
+  var passing = loop_of("L1", 0, [100, 50, -150]), from_bm2 = loop_of("L2", 0, [100, 50, -150])
   passing.legs[0].to = "BM2"
   from_bm2.marker = "BM2"
   from_bm2.legs[2].to = "BM2"
@@ -103,14 +103,18 @@ test "no pier is observed by a loop that uses one as the marker" {
 
 // P1 and P2 are measured from each of BM1's two surveys, and once from BM2.
 fn report_with(bm1: [Revision]) -> Report {
-  var from_bm2 = Loop { ..round("L2", 5, [200, 50, -250]), marker: "BM2" }
+  var from_bm2 = Loop { ..loop_of("L2", 5, [200, 50, -250]), marker: "BM2" }
   from_bm2.legs[2].to = "BM2"
-  loops: List<Loop> = [round("L1", 0, [100, 50, -150]), from_bm2, round("L3", 15, [100, 49, -149])]
+  loops: List<Loop> = [
+    loop_of("L1", 0, [100, 50, -150]),
+    from_bm2,
+    loop_of("L3", 15, [100, 49, -149]),
+  ]
   bm2 = Revision { number: 1, kind: :survey, surveyed: day(0), height: 4900 }
   var markers = Map<Name, Marker>()
   markers["BM1"] = Marker.of(bm1) else panic("the revisions are consistent")
   markers["BM2"] = Marker.of([bm2]) else panic("one survey is consistent")
-  build(Surveys { piers, loops }, markers, day(20), 4, criteria)
+  build(Viaduct { piers, loops }, markers, day(20), 4, criteria)
 }
 
 test "a correction gives the report that the right figure would have" (heights: [Height; 3]) {
@@ -191,27 +195,27 @@ test "differences match a model that has only each day's first reading" (drawn: 
 type Flaw = sound | misclosed | open_ended | too_early | too_late | unreadable
 
 // There are few ids and heights, so uploads often share an id, and some of those are the same.
-data Upload { crew: Crew, flaw: Flaw, is_higher: Bool, is_from_a_pier: Bool }
+data Draft { crew: Crew, flaw: Flaw, is_higher: Bool, is_from_a_pier: Bool }
 
-fn Upload.marker(self) -> Name {
+fn Draft.marker(self) -> Name {
   if @is_from_a_pier { "P2" } else { "BM1" }
 }
 
-fn Upload.to_loop(self) -> Loop {
+fn Draft.to_loop(self) -> Loop {
   rise: Height = if @is_higher { 101 } else { 100 }
-  var survey = round("{@crew.name}", 20, [rise, 50, -50 - rise])
-  survey.marker = @marker()
-  if @is_from_a_pier { survey.legs[1].to = none }  // or it would pass its marker 150 mm out
-  survey.legs[2].to = @marker()
+  var upload = loop_of("{@crew.name}", 20, [rise, 50, -50 - rise])
+  upload.marker = @marker()
+  if @is_from_a_pier { upload.legs[1].to = none }  // or it would pass its marker 150 mm out
+  upload.legs[2].to = @marker()
   match @flaw {
     :sound | :unreadable => {}
-    :misclosed => survey.legs[2].rise += 10
-    :open_ended => survey.legs[2].to = none
-    :too_early => survey.date = day(-1)
-    :too_late => survey.date = day(21)
+    :misclosed => upload.legs[2].rise += 10
+    :open_ended => upload.legs[2].to = none
+    :too_early => upload.date = day(-1)
+    :too_late => upload.date = day(21)
   }
 
-  survey
+  upload
 }
 
 table reason_for(flaw: Flaw, marker: Str) -> screening.Reason? {
@@ -223,24 +227,24 @@ table reason_for(flaw: Flaw, marker: Str) -> screening.Reason? {
   :too_late             | _    => :after_report_date
 }
 
-test "each id is counted once, and is rejected for the right reason" (drawn: [Upload?; 5]) {
-  uploads = drawn.filter_map(each => each)
-  loops = uploads.filter(each => each.flaw != :unreadable).map(each => each.to_loop())
-  unreadable = uploads
+test "each id is counted once, and is rejected for the right reason" (drawn: [Draft?; 5]) {
+  drafts = drawn.filter_map(each => each)
+  loops = drafts.filter(each => each.flaw != :unreadable).map(each => each.to_loop())
+  unreadable = drafts
     .filter(each => each.flaw == :unreadable)
     .map(each => Rejection { loop_id: "{each.crew.name}", reason: :unreadable("") })
   report = report_of(loops, unreadable)
 
   var rejections = copy unreadable, used = List<Millimeters>()
   for crew in Crew.all {
-    with_id = uploads.filter(each => each.crew == crew)
-    upload = with_id.first_where(each => each.flaw != :unreadable) else continue
-    if with_id.any(other => other != upload) {
+    with_id = drafts.filter(each => each.crew == crew)
+    draft = with_id.first_where(each => each.flaw != :unreadable) else continue
+    if with_id.any(other => other != draft) {
       rejections.push(Rejection { loop_id: "{crew.name}", reason: :conflicting_uploads })
-    } else if reason_for(upload.flaw, upload.marker()) is some(reason) {
+    } else if reason_for(draft.flaw, draft.marker()) is some(reason) {
       rejections.push(Rejection { loop_id: "{crew.name}", reason })
     } else {
-      used.push(if upload.is_higher { 5101 } else { 5100 })
+      used.push(if draft.is_higher { 5101 } else { 5100 })
     }
   }
 
@@ -261,7 +265,7 @@ type Station = bm1 | bm2 | p1
 data Trip { number: LoopNumber, on: Fifth, from: Station, sunk: [Halves?; 2], is_misclosed: Bool }
 
 // Each station's surveys after day 0 find it to have sunk by so much.
-data Viaduct { trips: [Trip?; 4], surveys: [[Halves?; 5]; 3] }
+data SmallViaduct { trips: [Trip?; 4], marker_surveys: [[Halves?; 5]; 3] }
 
 fn below(height: Height, halves: Halves) -> Height { height - Millimeters.units(50 * halves) }
 
@@ -273,13 +277,13 @@ fn Trip.to_loop(self, id: Name) -> Loop {
     if sunk is some(halves) { points.push((piers[at].id, below(100, halves))) }
   }
 
-  var survey = closed_loop(id, day(5 * @on), @from.id(), points)
-  if @is_misclosed { survey.legs[0].rise += 10 }
-  survey
+  var upload = closed_loop(id, day(5 * @on), @from.id(), points)
+  if @is_misclosed { upload.legs[0].rise += 10 }
+  upload
 }
 
 // Both piers are also read on days 0 and 10, which by itself makes them stable.
-fn Viaduct.report(self, id_of: fn(LoopNumber) -> Name) -> Report {
+fn SmallViaduct.report(self, id_of: fn(LoopNumber) -> Name) -> Report {
   first = Trip { number: 0, on: 0, from: :bm1, sunk: [0, 0], is_misclosed: false }
   trips = [first, Trip { ..first, number: 1, on: 2 }] + @trips.filter_map(each => each)
   var markers = Map<Name, Marker>()
@@ -287,7 +291,7 @@ fn Viaduct.report(self, id_of: fn(LoopNumber) -> Name) -> Report {
     var revisions: List<Revision> = [
       Revision { number: 0, kind: :survey, surveyed: day(0), height: 5000 },
     ]
-    for at, sunk in @surveys[Int(station)] {
+    for at, sunk in @marker_surveys[Int(station)] {
       height = below(5000, sunk else continue)
       revisions.push(Revision { number: at + 1, kind: :survey, surveyed: day(5 * at + 5), height })
     }
@@ -296,14 +300,14 @@ fn Viaduct.report(self, id_of: fn(LoopNumber) -> Name) -> Report {
   }
 
   loops = trips.map(trip => trip.to_loop(id_of(trip.number)))
-  build(Surveys { piers, loops }, markers, day(20), 4, criteria)
+  build(Viaduct { piers, loops }, markers, day(20), 4, criteria)
 }
 
 fn verdicts(report: Report) -> List<stability.Verdict> {
   report.piers.map(pier => pier.assessment.verdict)
 }
 
-test "renaming loops changes no verdict" (viaduct: Viaduct, prefixes: [Crew; 6]) {
+test "renaming loops changes no verdict" (viaduct: SmallViaduct, prefixes: [Crew; 6]) {
   named = verdicts(viaduct.report(number => "L{number}"))
   expect verdicts(viaduct.report(number => "L{9 - number}")) == named
   expect verdicts(viaduct.report(number => "{prefixes[number].name}{number}")) == named

@@ -3,7 +3,7 @@ part of report
 
 // It's still the accepted loops' readings once they're sorted into a history.
 proof fn sorting_keeps_the_readings(
-  surveys: Surveys,
+  viaduct: Viaduct,
   readings: [Reading],
   in_order: [Reading],
   point: Name,
@@ -11,7 +11,7 @@ proof fn sorting_keeps_the_readings(
   date: Date,
   tolerance: Tolerance,
 ) {
-  require surveys.give_readings(readings, point, markers, date, tolerance)
+  require viaduct.give_readings(readings, point, markers, date, tolerance)
   require is_permutation(in_order, readings)
   require every day: Date {
     every id: Name {
@@ -19,15 +19,15 @@ proof fn sorting_keeps_the_readings(
     }
   }
 
-  claim surveys.give_readings(in_order, point, markers, date, tolerance)
+  claim viaduct.give_readings(in_order, point, markers, date, tolerance)
 
-  prove every survey in surveys.loops {
-    if surveys.accepts(survey, markers, date, tolerance) {
-      screening.from_loop(in_order, survey.id) == screening.from_loop(readings, survey.id)
+  prove every upload in viaduct.loops {
+    if viaduct.accepts(upload, markers, date, tolerance) {
+      screening.from_loop(in_order, upload.id) == screening.from_loop(readings, upload.id)
     }
   } by {
-    a_loop_has_one_date(readings, survey.date, survey.id)
-    a_loop_has_one_date(in_order, survey.date, survey.id)
+    a_loop_has_one_date(readings, upload.date, upload.id)
+    a_loop_has_one_date(in_order, upload.date, upload.id)
   }
 }
 
@@ -45,17 +45,17 @@ proof fn a_loop_has_one_date(readings: [Reading], day: Date, id: Name) {
 }
 
 proof fn every_observation_was_measured(
-  surveys: Surveys,
+  viaduct: Viaduct,
   history: History,
   pier: Name,
   markers: Map<Name, Marker>,
   date: Date,
   tolerance: Tolerance,
 ) {
-  require surveys.give_readings(history.readings(), pier, markers, date, tolerance)
+  require viaduct.give_readings(history.readings(), pier, markers, date, tolerance)
   claim every each in history.observations {
-    each.date() <= date and any survey in surveys.loops {
-      survey.date == each.date() and measures(survey, pier, tolerance)
+    each.date() <= date and any upload in viaduct.loops {
+      upload.date == each.date() and measures(upload, pier, tolerance)
     }
   } by {
     is_among_its_loops(history.readings(), each.reading)
@@ -81,7 +81,7 @@ spec fn was_observed_enough(
 }
 
 proof fn a_stable_pier_was_surveyed(
-  surveys: Surveys,
+  viaduct: Viaduct,
   pier: Pier,
   found: PierReport,
   markers: Map<Name, Marker>,
@@ -89,28 +89,28 @@ proof fn a_stable_pier_was_surveyed(
   tolerance: Tolerance,
   criteria: Criteria,
 ) {
-  require surveys.give_readings(found.history.readings(), pier.id, markers, date, tolerance)
+  require viaduct.give_readings(found.history.readings(), pier.id, markers, date, tolerance)
   require was_observed_enough(found, pier.loads, date, criteria)
   claim was_surveyed_enough(
-    pier, found.assessment.days_observed, surveys.loops, date, tolerance, criteria,
+    pier, found.assessment.days_observed, viaduct.loops, date, tolerance, criteria,
   )
 
-  every_observation_was_measured(surveys, found.history, pier.id, markers, date, tolerance)
+  every_observation_was_measured(viaduct, found.history, pier.id, markers, date, tolerance)
 }
 
 proof fn no_reading_is_from_a_pier(
-  surveys: Surveys,
+  viaduct: Viaduct,
   history: History,
   pier: Name,
   markers: Map<Name, Marker>,
   date: Date,
   tolerance: Tolerance,
 ) {
-  require surveys.give_readings(history.readings(), pier, markers, date, tolerance)
-  claim has_no_reading_from(history, surveys.piers)
+  require viaduct.give_readings(history.readings(), pier, markers, date, tolerance)
+  claim has_no_reading_from(history, viaduct.piers)
 
   prove every each in history.observations {
-    every other in surveys.piers { each.reading.marker != other.id }
+    every other in viaduct.piers { each.reading.marker != other.id }
   } by {
     is_among_its_loops(history.readings(), each.reading)
   }
@@ -124,37 +124,37 @@ spec fn has_no_later_visit(history: History, visits: [Date], date: Date) -> Bool
 
 // A loop that went to the pier either gave it a reading, or is among its rejected visits.
 proof fn no_loop_is_newer(
-  surveys: Surveys,
+  viaduct: Viaduct,
   pier: PierReport,
   rejected_visits: [Date],
   markers: Map<Name, Marker>,
   date: Date,
   tolerance: Tolerance,
 ) {
-  require surveys.give_readings(pier.history.readings(), pier.id, markers, date, tolerance)
-  require every survey in surveys.loops {
-    if survey.visits(pier.id) and not surveys.accepts(survey, markers, date, tolerance) {
-      rejected_visits.has(survey.date)
+  require viaduct.give_readings(pier.history.readings(), pier.id, markers, date, tolerance)
+  require every upload in viaduct.loops {
+    if upload.visits(pier.id) and not viaduct.accepts(upload, markers, date, tolerance) {
+      rejected_visits.has(upload.date)
     }
   }
 
   require has_no_later_visit(pier.history, rejected_visits, date)
-  claim is_up_to_date(pier, surveys.loops, date)
+  claim is_up_to_date(pier, viaduct.loops, date)
 
-  prove every survey in surveys.loops {
-    if survey.visits(pier.id) and surveys.accepts(survey, markers, date, tolerance) {
-      any each in pier.history.observations { each.date() == survey.date }
+  prove every upload in viaduct.loops {
+    if upload.visits(pier.id) and viaduct.accepts(upload, markers, date, tolerance) {
+      any each in pier.history.observations { each.date() == upload.date }
     }
   } by {
-    a_visit_gives_a_reading(pier.history, survey, pier.id)
+    a_visit_gives_a_reading(pier.history, upload, pier.id)
   }
 }
 
-proof fn a_visit_gives_a_reading(history: History, survey: Loop, pier: Name) {
-  require survey.visits(pier)
-  require screening.from_loop(history.readings(), survey.id)
-    == screening.sightings(survey, pier, survey.legs.size)
-  claim any each in history.observations { each.date() == survey.date }
+proof fn a_visit_gives_a_reading(history: History, upload: Loop, pier: Name) {
+  require upload.visits(pier)
+  require screening.from_loop(history.readings(), upload.id)
+    == screening.sightings(upload, pier, upload.legs.size)
+  claim any each in history.observations { each.date() == upload.date }
 }
 
 proof fn recent_markers_were_counted(
@@ -198,15 +198,15 @@ proof fn recent_markers_were_counted(
 
 spec fn Report.is_made_from(
   self,
-  screened: SortedLoops,
-  surveys: Surveys,
+  screened: ScreenedLoops,
+  viaduct: Viaduct,
   markers: Map<Name, Marker>,
 ) -> Bool {
   opaque
   @accepted_loops == screened.accepted
-    and @rejections == surveys.unreadable + screened.rejections
-    and @piers.size == surveys.piers.size
-    and every i, pier in surveys.piers {
+    and @rejections == viaduct.unreadable + screened.rejections
+    and @piers.size == viaduct.piers.size
+    and every i, pier in viaduct.piers {
       History.of(screened.readings_of(pier.id), markers) returns _
         and @piers[i].history == History.of(screened.readings_of(pier.id), markers)
     }
@@ -215,12 +215,12 @@ spec fn Report.is_made_from(
 proof fn same_names_give_same_unknown_points(
   by_a: [Name],
   by_b: [Name],
-  surveys: Surveys,
+  viaduct: Viaduct,
   a: Map<Name, Marker>,
   b: Map<Name, Marker>,
 ) {
   require every name: Name { a.has(name) == b.has(name) }
-  require are_unknown_points(by_a, surveys, a) and are_unknown_points(by_b, surveys, b)
+  require are_unknown_points(by_a, viaduct, a) and are_unknown_points(by_b, viaduct, b)
   claim by_a == by_b
 
   same_members_sorted(by_a, by_b, (x, y) => x < y)
@@ -229,15 +229,15 @@ proof fn same_names_give_same_unknown_points(
 proof fn same_heights_give_same_parts(
   by_a: Report,
   by_b: Report,
-  screened: SortedLoops,
-  surveys: Surveys,
+  screened: ScreenedLoops,
+  viaduct: Viaduct,
   a: Map<Name, Marker>,
   b: Map<Name, Marker>,
 ) {
   require have_same_heights(a, b)
-  require by_a.is_made_from(screened, surveys, a) and by_b.is_made_from(screened, surveys, b)
+  require by_a.is_made_from(screened, viaduct, a) and by_b.is_made_from(screened, viaduct, b)
   claim by_a.accepted_loops == by_b.accepted_loops and by_a.rejections == by_b.rejections
-  claim every i, pier in surveys.piers { by_a.piers[i].history == by_b.piers[i].history } by {
+  claim every i, pier in viaduct.piers { by_a.piers[i].history == by_b.piers[i].history } by {
     history.same_heights_give_same_history(screened.readings_of(pier.id), a, b)
   }
 }
@@ -259,7 +259,7 @@ proof fn same_last_surveys_give_same_list(
 }
 
 proof fn same_heights_give_same_report(
-  surveys: Surveys,
+  viaduct: Viaduct,
   a: Map<Name, Marker>,
   b: Map<Name, Marker>,
   date: Date,
@@ -267,26 +267,26 @@ proof fn same_heights_give_same_report(
   criteria: Criteria,
 ) {
   require have_same_heights(a, b) and have_same_last_surveys(a, b)
-  claim if build(surveys, a, date, tolerance, criteria) returns by_a {
-    if build(surveys, b, date, tolerance, criteria) returns by_b { by_a == by_b }
+  claim if build(viaduct, a, date, tolerance, criteria) returns by_a {
+    if build(viaduct, b, date, tolerance, criteria) returns by_b { by_a == by_b }
   }
 
-  if build(surveys, a, date, tolerance, criteria) returns by_a {
-    if build(surveys, b, date, tolerance, criteria) returns by_b {
-      screening.same_heights_give_same_screening(surveys, a, b, date, tolerance)
-      screened = screening.sort_out(surveys, a, date, tolerance)
-      same_heights_give_same_parts(by_a, by_b, screened, surveys, a, b)
-      same_names_give_same_unknown_points(by_a.unknown_points, by_b.unknown_points, surveys, a, b)
+  if build(viaduct, a, date, tolerance, criteria) returns by_a {
+    if build(viaduct, b, date, tolerance, criteria) returns by_b {
+      screening.same_heights_give_same_screening(viaduct, a, b, date, tolerance)
+      screened = screening.screen(viaduct, a, date, tolerance)
+      same_heights_give_same_parts(by_a, by_b, screened, viaduct, a, b)
+      same_names_give_same_unknown_points(by_a.unknown_points, by_b.unknown_points, viaduct, a, b)
       same_last_surveys_give_same_list(
-        by_a.later_marker_surveys, by_b.later_marker_surveys, surveys.loops, a, b, date,
+        by_a.later_marker_surveys, by_b.later_marker_surveys, viaduct.loops, a, b, date,
       )
-      prove every i in 0..surveys.piers.size {
+      prove every i in 0..viaduct.piers.size {
         by_a.piers[i].assessment == by_b.piers[i].assessment
       } by {
         stability.same_heights_give_same_assessment(
           by_a.piers[i].history,
-          surveys.piers[i].loads,
-          screened.rejected_visits_to(surveys.piers[i].id),
+          viaduct.piers[i].loads,
+          screened.rejected_visits_to(viaduct.piers[i].id),
           a,
           b,
           date,

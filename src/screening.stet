@@ -12,24 +12,24 @@ import ./units { Millimeters, Name }
 pub data Pier { id: Name, loads: List<Date> }
 pub Pier is Json
 
-// What the survey server holds. The piers are in their order along the line.
-pub data Surveys { piers: List<Pier>, loops: List<Loop>, unreadable: List<Rejection> = [] }
+// What the survey server holds of one viaduct. The piers are in their order along the line.
+pub data Viaduct { piers: List<Pier>, loops: List<Loop>, unreadable: List<Rejection> = [] }
 
-pub spec fn differ_only_in_loads(a: Surveys, b: Surveys) -> Bool {
+pub spec fn differ_only_in_loads(a: Viaduct, b: Viaduct) -> Bool {
   a.loops == b.loops
     and a.unreadable == b.unreadable
     and a.piers.map(pier => pier.id) == b.piers.map(pier => pier.id)
 }
 
 // Adds a load to every pier, if one is given. A pier keeps its own loads, since one may be later.
-pub fn Surveys.with_load(take self, load: Date?) -> Surveys {
+pub fn Viaduct.with_load(take self, load: Date?) -> Viaduct {
   claim differ_only_in_loads(self, result)
   claim every i, pier in @piers {
     result.piers[i].loads == if load is some(given) { pier.loads + [given] } else { pier.loads }
   }
 
   date = load else return self
-  Surveys { ..self, piers: @piers.map(pier => Pier { ..pier, loads: pier.loads + [date] }) }
+  Viaduct { ..self, piers: @piers.map(pier => Pier { ..pier, loads: pier.loads + [date] }) }
 }
 
 pub type Reason =
@@ -42,38 +42,38 @@ pub type Reason =
 
 pub data Rejection { loop_id: Name?, reason: Reason }
 
-pub type SortedLoops {
+pub type ScreenedLoops {
   readings: Map<Name, List<Reading>> = Map(),  // by point
   pub readonly accepted: Size = 0,
   pub readonly rejections: List<Rejection> = [],
   rejected_visits: Map<Name, List<Date>> = Map(),  // by point
 }
 
-pub fn SortedLoops.readings_of(self, point: Name) -> [Reading] {
+pub fn ScreenedLoops.readings_of(self, point: Name) -> [Reading] {
   if @readings.get(point) is some(readings) { readings } else { [] }
 }
 
 // Returns the dates of the rejected loops that went to the point.
-pub fn SortedLoops.rejected_visits_to(self, point: Name) -> [Date] {
+pub fn ScreenedLoops.rejected_visits_to(self, point: Name) -> [Date] {
   if @rejected_visits.get(point) is some(dates) { dates } else { [] }
 }
 
 // Whether the loop is to be used in a report for this date.
-pub spec fn Surveys.accepts(
+pub spec fn Viaduct.accepts(
   self,
-  survey: Loop,
+  upload: Loop,
   markers: Map<Name, Marker>,
   date: Date,
   tolerance: Tolerance,
 ) -> Bool {
   opaque
-  (every other in @loops { other.id != survey.id or other == survey })
-    and (every other in @unreadable { other.loop_id != survey.id })
-    and survey.date <= date
-    and leveling.closes(survey, tolerance)
-    and markers.get(survey.marker) is some(marker)
-    and marker.height_on(survey.date) is not none
-    and every pier in @piers { pier.id != survey.marker }
+  (every other in @loops { other.id != upload.id or other == upload })
+    and (every other in @unreadable { other.loop_id != upload.id })
+    and upload.date <= date
+    and leveling.closes(upload, tolerance)
+    and markers.get(upload.marker) is some(marker)
+    and marker.height_on(upload.date) is not none
+    and every pier in @piers { pier.id != upload.marker }
 }
 
 // A reading whose height has no limit, so that a claim can work one out.
@@ -90,25 +90,25 @@ pub spec fn sighting(reading: Reading) -> Sighting {
 
 // What the loop's first `count` legs say of a point, in order, once they're adjusted. They say
 // nothing of the loop's own marker.
-pub spec fn sightings(survey: Loop, point: Name, count: Int) -> [Sighting] {
+pub spec fn sightings(upload: Loop, point: Name, count: Int) -> [Sighting] {
   claim every each in result {
-    each.date == survey.date and each.loop_id == survey.id and each.marker == survey.marker
+    each.date == upload.date and each.loop_id == upload.id and each.marker == upload.marker
   }
 
   claim if result.size > 0 {
-    point != survey.marker and any leg in survey.legs { leg.to == point }
+    point != upload.marker and any leg in upload.legs { leg.to == point }
   }
 
-  claim if 0 <= count <= survey.legs.size and point != survey.marker {
-    every at in 0..count { survey.legs[at].to != point or result.size > 0 }
+  claim if 0 <= count <= upload.legs.size and point != upload.marker {
+    every at in 0..count { upload.legs[at].to != point or result.size > 0 }
   }
 
-  if not 0 < count <= survey.legs.size or point == survey.marker { return [] }
-  earlier = sightings(survey, point, count - 1)
-  if survey.legs[count - 1].to != point { return earlier }
-  above_marker = leveling.height_after(survey.legs, count)
+  if not 0 < count <= upload.legs.size or point == upload.marker { return [] }
+  earlier = sightings(upload, point, count - 1)
+  if upload.legs[count - 1].to != point { return earlier }
+  above_marker = leveling.height_after(upload.legs, count)
   earlier
-    + [Sighting { date: survey.date, loop_id: survey.id, marker: survey.marker, above_marker }]
+    + [Sighting { date: upload.date, loop_id: upload.id, marker: upload.marker, above_marker }]
 }
 
 // The readings that came from the loop with this id, in order.
@@ -117,7 +117,7 @@ pub spec fn from_loop(readings: [Reading], id: Name) -> [Sighting] {
 }
 
 // Whether these are all that the accepted loops say of the point, each once, and nothing else.
-pub spec fn Surveys.give_readings(
+pub spec fn Viaduct.give_readings(
   self,
   readings: [Reading],
   point: Name,
@@ -126,134 +126,134 @@ pub spec fn Surveys.give_readings(
   tolerance: Tolerance,
 ) -> Bool {
   (every reading in readings {
-    any survey in @loops {
-      survey.id == reading.loop_id and @accepts(survey, markers, date, tolerance)
+    any upload in @loops {
+      upload.id == reading.loop_id and @accepts(upload, markers, date, tolerance)
     }
   })
-    and every survey in @loops {
-      if @accepts(survey, markers, date, tolerance) {
-        from_loop(readings, survey.id) == sightings(survey, point, survey.legs.size)
+    and every upload in @loops {
+      if @accepts(upload, markers, date, tolerance) {
+        from_loop(readings, upload.id) == sightings(upload, point, upload.legs.size)
       }
     }
 }
 
 // `markers` must have the marker of every loop.
-pub fn sort_out(
-  surveys: Surveys,
+pub fn screen(
+  viaduct: Viaduct,
   markers: Map<Name, Marker>,
   date: Date,
   tolerance: Tolerance,
-) -> SortedLoops {
+) -> ScreenedLoops {
   // Every point gets just the accepted loops' readings, and just the other loops are rejected.
   claim every point: Name {
-    surveys.give_readings(result.readings_of(point), point, markers, date, tolerance)
+    viaduct.give_readings(result.readings_of(point), point, markers, date, tolerance)
   }
 
-  claim every survey in surveys.loops {
-    result.rejections.any(each => each.loop_id == survey.id)
-      == not surveys.accepts(survey, markers, date, tolerance)
+  claim every upload in viaduct.loops {
+    result.rejections.any(each => each.loop_id == upload.id)
+      == not viaduct.accepts(upload, markers, date, tolerance)
   }
 
   // A point's rejected visits are the dates of just those other loops that went to it.
   claim every point: Name {
     every day: Date {
-      result.rejected_visits_to(point).has(day) == any survey in surveys.loops {
-        survey.date == day
-          and survey.visits(point)
-          and not surveys.accepts(survey, markers, date, tolerance)
+      result.rejected_visits_to(point).has(day) == any upload in viaduct.loops {
+        upload.date == day
+          and upload.visits(point)
+          and not viaduct.accepts(upload, markers, date, tolerance)
       }
     }
   }
 
-  unreadable_ids = Set.of(surveys.unreadable.filter_map(each => each.loop_id))
-  pier_ids = Set.of(surveys.piers.map(pier => pier.id))
+  unreadable_ids = Set.of(viaduct.unreadable.filter_map(each => each.loop_id))
+  pier_ids = Set.of(viaduct.piers.map(pier => pier.id))
   prove every name: Name {
-    pier_ids.has(name) == surveys.piers.any(pier => pier.id == name)
+    pier_ids.has(name) == viaduct.piers.any(pier => pier.id == name)
   }
 
-  var sorted = SortedLoops {}
-  by_id = surveys.loops.group_by(survey => survey.id)
+  var screened = ScreenedLoops {}
+  by_id = viaduct.loops.group_by(upload => upload.id)
   for loop_id, uploads in by_id {
     // The claims hold of the ids that are done, and the others have left no trace.
-    invariant every survey in surveys.loops {
-      sorted.rejections.any(each => each.loop_id == survey.id)
-        == (not _rest.has(survey.id) and not surveys.accepts(survey, markers, date, tolerance))
+    invariant every upload in viaduct.loops {
+      screened.rejections.any(each => each.loop_id == upload.id)
+        == (not _rest.has(upload.id) and not viaduct.accepts(upload, markers, date, tolerance))
     }
 
     invariant every point: Name {
-      every reading in sorted.readings_of(point) {
-        not _rest.has(reading.loop_id) and any survey in surveys.loops {
-          survey.id == reading.loop_id and surveys.accepts(survey, markers, date, tolerance)
+      every reading in screened.readings_of(point) {
+        not _rest.has(reading.loop_id) and any upload in viaduct.loops {
+          upload.id == reading.loop_id and viaduct.accepts(upload, markers, date, tolerance)
         }
       }
     }
 
     invariant every point: Name {
-      every survey in surveys.loops {
-        if not _rest.has(survey.id) and surveys.accepts(survey, markers, date, tolerance) {
-          from_loop(sorted.readings_of(point), survey.id)
-            == sightings(survey, point, survey.legs.size)
+      every upload in viaduct.loops {
+        if not _rest.has(upload.id) and viaduct.accepts(upload, markers, date, tolerance) {
+          from_loop(screened.readings_of(point), upload.id)
+            == sightings(upload, point, upload.legs.size)
         }
       }
     }
 
     invariant every point: Name {
-      every day in sorted.rejected_visits_to(point) {
-        any survey in surveys.loops {
-          survey.date == day
-            and survey.visits(point)
-            and not surveys.accepts(survey, markers, date, tolerance)
+      every day in screened.rejected_visits_to(point) {
+        any upload in viaduct.loops {
+          upload.date == day
+            and upload.visits(point)
+            and not viaduct.accepts(upload, markers, date, tolerance)
         }
       }
     }
 
     invariant every point: Name {
-      every survey in surveys.loops {
-        if not _rest.has(survey.id)
-            and survey.visits(point)
-            and not surveys.accepts(survey, markers, date, tolerance) {
-          sorted.rejected_visits_to(point).has(survey.date)
+      every upload in viaduct.loops {
+        if not _rest.has(upload.id)
+            and upload.visits(point)
+            and not viaduct.accepts(upload, markers, date, tolerance) {
+          screened.rejected_visits_to(point).has(upload.date)
         }
       }
     }
 
-    prove uploads[0].id == loop_id and surveys.loops.has(uploads[0])
-    prove every survey in surveys.loops {
-      if survey.id == loop_id {
-        surveys.accepts(survey, markers, date, tolerance)
+    prove uploads[0].id == loop_id and viaduct.loops.has(uploads[0])
+    prove every upload in viaduct.loops {
+      if upload.id == loop_id {
+        viaduct.accepts(upload, markers, date, tolerance)
           == are_usable(uploads, unreadable_ids, pier_ids, markers, date, tolerance)
       }
     } by {
       uploads_stand_for_their_id(
-        surveys, survey, uploads, unreadable_ids, pier_ids, markers, date, tolerance,
+        viaduct, upload, uploads, unreadable_ids, pier_ids, markers, date, tolerance,
       )
     }
 
     points = accept(uploads, unreadable_ids, pier_ids, markers, date, tolerance) catch reason {
-      prove every survey in uploads {
-        surveys.loops.has(survey) and not surveys.accepts(survey, markers, date, tolerance)
+      prove every upload in uploads {
+        viaduct.loops.has(upload) and not viaduct.accepts(upload, markers, date, tolerance)
       }
 
-      prove every survey in surveys.loops { survey.id != loop_id or uploads.has(survey) }
-      sorted.rejections.push(Rejection { loop_id, reason })
-      sorted.add_rejected_visits(uploads)
+      prove every upload in viaduct.loops { upload.id != loop_id or uploads.has(upload) }
+      screened.rejections.push(Rejection { loop_id, reason })
+      screened.add_rejected_visits(uploads)
       continue
     }
 
-    spec before = sorted
+    spec before = screened
     spec added = points
-    sorted.add_loop(points)
+    screened.add_loop(points)
     prove every point: Name {
-      is_extended(sorted.readings_of(point), before.readings_of(point), uploads[0], point)
+      is_extended(screened.readings_of(point), before.readings_of(point), uploads[0], point)
     } by {
       adding_a_loop(before.readings_of(point), readings_at(added, point), uploads[0], point)
     }
   }
 
-  sorted
+  screened
 }
 
-fn SortedLoops.add_loop(edit self, take points: List<(Name, Reading)>) {
+fn ScreenedLoops.add_loop(edit self, take points: List<(Name, Reading)>) {
   claim @accepted == old @accepted + 1 and @rejections == old @rejections
   claim identical(@rejected_visits, old @rejected_visits)
   claim every point: Name {
@@ -270,8 +270,8 @@ fn SortedLoops.add_loop(edit self, take points: List<(Name, Reading)>) {
   }
 }
 
-fn SortedLoops.add_rejected_visits(edit self, uploads: [Loop]) {
-  claim identical(self, SortedLoops { ..old self, rejected_visits: @rejected_visits })
+fn ScreenedLoops.add_rejected_visits(edit self, uploads: [Loop]) {
+  claim identical(self, ScreenedLoops { ..old self, rejected_visits: @rejected_visits })
   claim every point: Name {
     every day: Date {
       @rejected_visits_to(point).has(day)
@@ -279,7 +279,7 @@ fn SortedLoops.add_rejected_visits(edit self, uploads: [Loop]) {
     }
   }
 
-  for done, survey in uploads {
+  for done, upload in uploads {
     invariant every point: Name {
       every day: Date {
         @rejected_visits_to(point).has(day)
@@ -289,19 +289,19 @@ fn SortedLoops.add_rejected_visits(edit self, uploads: [Loop]) {
     }
 
     spec before = self
-    for at, leg in survey.legs {
+    for at, leg in upload.legs {
       invariant every point: Name {
         every day: Date {
           @rejected_visits_to(point).has(day)
             == (before.rejected_visits_to(point).has(day)
-              or (day == survey.date
-                and point != survey.marker
-                and any i in 0..at { survey.legs[i].to == point }))
+              or (day == upload.date
+                and point != upload.marker
+                and any i in 0..at { upload.legs[i].to == point }))
         }
       }
 
-      if leg.to is some(point) and point != survey.marker {
-        @rejected_visits.get_or_insert(point, []).push(survey.date)
+      if leg.to is some(point) and point != upload.marker {
+        @rejected_visits.get_or_insert(point, []).push(upload.date)
       }
     }
   }
@@ -318,48 +318,48 @@ fn accept(
 ) -> List<(Name, Reading)> {
   require uploads.size > 0
   claim if succeeds {
-    every upload in uploads { leveling.closes(upload, tolerance) }
+    every each in uploads { leveling.closes(each, tolerance) }
   }
 
   claim succeeds == are_usable(uploads, unreadable_ids, pier_ids, markers, date, tolerance)
   claim if succeeds { are_readings_of(result, uploads[0], uploads[0].legs.size) }
 
-  survey = uploads[0]
-  if uploads.any(other => other != survey) or unreadable_ids.has(survey.id) {
+  upload = uploads[0]
+  if uploads.any(other => other != upload) or unreadable_ids.has(upload.id) {
     fail Reason.conflicting_uploads
   }
 
-  if survey.date > date { fail Reason.after_report_date }
-  rises = survey.adjust(tolerance) catch fault { fail Reason.faulty(fault) }
-  if markers[survey.marker].height_on(survey.date) is none {
-    fail Reason.no_marker_height(survey.marker)
+  if upload.date > date { fail Reason.after_report_date }
+  rises = upload.adjust(tolerance) catch fault { fail Reason.faulty(fault) }
+  if markers[upload.marker].height_on(upload.date) is none {
+    fail Reason.no_marker_height(upload.marker)
   }
 
   // A pier is what's being tested, so it can't be the reference.
-  if pier_ids.has(survey.marker) { fail Reason.marker_is_a_pier(survey.marker) }
+  if pier_ids.has(upload.marker) { fail Reason.marker_is_a_pier(upload.marker) }
 
-  readings_along(survey, rises)
+  readings_along(upload, rises)
 }
 
-fn readings_along(survey: Loop, rises: [Millimeters]) -> List<(Name, Reading)> {
-  proved require rises.size == survey.legs.size
+fn readings_along(upload: Loop, rises: [Millimeters]) -> List<(Name, Reading)> {
+  proved require rises.size == upload.legs.size
   proved require every count in 0..=rises.size {
-    rises[..count].sum(rise => rise.units) == leveling.height_after(survey.legs, count)
+    rises[..count].sum(rise => rise.units) == leveling.height_after(upload.legs, count)
   }
 
-  claim are_readings_of(result, survey, survey.legs.size)
+  claim are_readings_of(result, upload, upload.legs.size)
 
   var points = List<(Name, Reading)>(), above_marker: Millimeters = 0
-  for at, leg in survey.legs {
+  for at, leg in upload.legs {
     invariant above_marker.units == rises[..at].sum(rise => rise.units)
-    invariant are_readings_of(points, survey, at)
+    invariant are_readings_of(points, upload, at)
 
     above_marker += rises[at]
-    if leg.to is some(point) and point != survey.marker {
+    if leg.to is some(point) and point != upload.marker {
       reading = Reading {
-        date: survey.date,
-        loop_id: survey.id,
-        marker: survey.marker,
+        date: upload.date,
+        loop_id: upload.id,
+        marker: upload.marker,
         above_marker,
       }
 
@@ -372,33 +372,33 @@ fn readings_along(survey: Loop, rises: [Millimeters]) -> List<(Name, Reading)> {
 
 // Screening depends on nothing about a marker but its heights.
 pub proof fn same_heights_give_same_screening(
-  surveys: Surveys,
+  viaduct: Viaduct,
   a: Map<Name, Marker>,
   b: Map<Name, Marker>,
   date: Date,
   tolerance: Tolerance,
 ) {
   require have_same_heights(a, b)
-  claim if sort_out(surveys, a, date, tolerance) returns by_a {
-    if sort_out(surveys, b, date, tolerance) returns by_b { identical(by_a, by_b) }
+  claim if screen(viaduct, a, date, tolerance) returns by_a {
+    if screen(viaduct, b, date, tolerance) returns by_b { identical(by_a, by_b) }
   }
 
-  passes_agree(surveys, a, b, date, tolerance, sort_out.given(surveys, a, date, tolerance).passes())
+  passes_agree(viaduct, a, b, date, tolerance, screen.given(viaduct, a, date, tolerance).passes())
 }
 
 // Nor does it depend on the piers' loads.
 pub proof fn loads_change_no_screening(
-  a: Surveys,
-  b: Surveys,
+  a: Viaduct,
+  b: Viaduct,
   markers: Map<Name, Marker>,
   date: Date,
   tolerance: Tolerance,
 ) {
   require differ_only_in_loads(a, b)
-  claim if sort_out(a, markers, date, tolerance) returns by_a {
-    if sort_out(b, markers, date, tolerance) returns by_b { identical(by_a, by_b) }
+  claim if screen(a, markers, date, tolerance) returns by_a {
+    if screen(b, markers, date, tolerance) returns by_b { identical(by_a, by_b) }
   }
 
-  passes = sort_out.given(a, markers, date, tolerance).passes()
+  passes = screen.given(a, markers, date, tolerance).passes()
   passes_ignore_loads(a, b, markers, date, tolerance, passes)
 }

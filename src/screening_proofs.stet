@@ -1,7 +1,7 @@
 // The terms and lemmas that only screening.stet's own proofs use.
 part of screening
 
-// What `Surveys.accepts` comes to, for all the uploads that have one id.
+// What `Viaduct.accepts` comes to, for all the uploads that have one id.
 spec fn are_usable(
   uploads: [Loop],
   unreadable_ids: Set<Name>,
@@ -11,19 +11,19 @@ spec fn are_usable(
   tolerance: Tolerance,
 ) -> Bool {
   opaque
-  uploads.first() is some(survey)
-    and (every other in uploads { other == survey })
-    and not unreadable_ids.has(survey.id)
-    and survey.date <= date
-    and leveling.closes(survey, tolerance)
-    and markers.get(survey.marker) is some(marker)
-    and marker.height_on(survey.date) is not none
-    and not pier_ids.has(survey.marker)
+  uploads.first() is some(upload)
+    and (every other in uploads { other == upload })
+    and not unreadable_ids.has(upload.id)
+    and upload.date <= date
+    and leveling.closes(upload, tolerance)
+    and markers.get(upload.marker) is some(marker)
+    and marker.height_on(upload.date) is not none
+    and not pier_ids.has(upload.marker)
 }
 
 proof fn uploads_stand_for_their_id(
-  surveys: Surveys,
-  survey: Loop,
+  viaduct: Viaduct,
+  upload: Loop,
   uploads: [Loop],
   unreadable_ids: Set<Name>,
   pier_ids: Set<Name>,
@@ -31,16 +31,16 @@ proof fn uploads_stand_for_their_id(
   date: Date,
   tolerance: Tolerance,
 ) {
-  require surveys.loops.has(survey)
-  require uploads == surveys.loops.filter(other => other.id == survey.id)
-  require unreadable_ids.has(survey.id) == surveys.unreadable.any(each => each.loop_id == survey.id)
-  require pier_ids.has(survey.marker) == surveys.piers.any(pier => pier.id == survey.marker)
-  claim surveys.accepts(survey, markers, date, tolerance)
+  require viaduct.loops.has(upload)
+  require uploads == viaduct.loops.filter(other => other.id == upload.id)
+  require unreadable_ids.has(upload.id) == viaduct.unreadable.any(each => each.loop_id == upload.id)
+  require pier_ids.has(upload.marker) == viaduct.piers.any(pier => pier.id == upload.marker)
+  claim viaduct.accepts(upload, markers, date, tolerance)
     == are_usable(uploads, unreadable_ids, pier_ids, markers, date, tolerance)
 }
 
 spec fn has_visit(loops: [Loop], point: Name, day: Date) -> Bool {
-  any survey in loops { survey.date == day and survey.visits(point) }
+  any upload in loops { upload.date == day and upload.visits(point) }
 }
 
 spec fn readings_at(points: [(Name, Reading)], point: Name) -> [Reading] {
@@ -48,31 +48,31 @@ spec fn readings_at(points: [(Name, Reading)], point: Name) -> [Reading] {
 }
 
 // Whether these are the readings from the loop's first `count` legs.
-spec fn are_readings_of(points: [(Name, Reading)], survey: Loop, count: Int) -> Bool {
+spec fn are_readings_of(points: [(Name, Reading)], upload: Loop, count: Int) -> Bool {
   every point: Name {
-    readings_at(points, point).map(reading => sighting(reading)) == sightings(survey, point, count)
+    readings_at(points, point).map(reading => sighting(reading)) == sightings(upload, point, count)
   }
 }
 
 // Whether a point has gained just the loop's readings, and kept those from every other loop.
-spec fn is_extended(after: [Reading], before: [Reading], survey: Loop, point: Name) -> Bool {
-  (every reading in after { reading.loop_id == survey.id or before.has(reading) })
-    and from_loop(after, survey.id) == sightings(survey, point, survey.legs.size)
+spec fn is_extended(after: [Reading], before: [Reading], upload: Loop, point: Name) -> Bool {
+  (every reading in after { reading.loop_id == upload.id or before.has(reading) })
+    and from_loop(after, upload.id) == sightings(upload, point, upload.legs.size)
     and every id: Name {
-      id == survey.id or from_loop(after, id) == from_loop(before, id)
+      id == upload.id or from_loop(after, id) == from_loop(before, id)
     }
 }
 
-proof fn adding_a_loop(before: [Reading], added: [Reading], survey: Loop, point: Name) {
-  require every reading in before { reading.loop_id != survey.id }
-  require added.map(reading => sighting(reading)) == sightings(survey, point, survey.legs.size)
-  claim is_extended(before + added, before, survey, point)
+proof fn adding_a_loop(before: [Reading], added: [Reading], upload: Loop, point: Name) {
+  require every reading in before { reading.loop_id != upload.id }
+  require added.map(reading => sighting(reading)) == sightings(upload, point, upload.legs.size)
+  claim is_extended(before + added, before, upload, point)
 
   prove every i in 0..added.size {
-    sighting(added[i]) == sightings(survey, point, survey.legs.size)[i]
+    sighting(added[i]) == sightings(upload, point, upload.legs.size)[i]
   }
 
-  prove every reading in added { reading.loop_id == survey.id }
+  prove every reading in added { reading.loop_id == upload.id }
 }
 
 proof fn accepts_alike(
@@ -96,9 +96,9 @@ proof fn accepts_alike(
   }
 }
 
-// With the same heights, two runs of `sort_out` agree after each pass of its loop.
+// With the same heights, two runs of `screen` agree after each pass of its loop.
 proof fn passes_agree(
-  surveys: Surveys,
+  viaduct: Viaduct,
   a: Map<Name, Marker>,
   b: Map<Name, Marker>,
   date: Date,
@@ -106,11 +106,11 @@ proof fn passes_agree(
   passes: Int,
 ) {
   require have_same_heights(a, b)
-  claim if sort_out.given(surveys, a, date, tolerance).reaches(passes)
-      and sort_out.given(surveys, b, date, tolerance).reaches(passes) {
+  claim if screen.given(viaduct, a, date, tolerance).reaches(passes)
+      and screen.given(viaduct, b, date, tolerance).reaches(passes) {
     identical(
-      sort_out.given(surveys, a, date, tolerance).after(passes).sorted,
-      sort_out.given(surveys, b, date, tolerance).after(passes).sorted,
+      screen.given(viaduct, a, date, tolerance).after(passes).screened,
+      screen.given(viaduct, b, date, tolerance).after(passes).screened,
     )
   }
 
@@ -140,24 +140,24 @@ proof fn passes_agree(
     accepts_alike(uploads, ids, pier_ids, a, b, date, tolerance)  // and likewise for a rejection
   }
 
-  if passes > 0 { passes_agree(surveys, a, b, date, tolerance, passes - 1) }
+  if passes > 0 { passes_agree(viaduct, a, b, date, tolerance, passes - 1) }
 }
 
 // Likewise if only the loads differ.
 proof fn passes_ignore_loads(
-  a: Surveys,
-  b: Surveys,
+  a: Viaduct,
+  b: Viaduct,
   markers: Map<Name, Marker>,
   date: Date,
   tolerance: Tolerance,
   passes: Int,
 ) {
   require differ_only_in_loads(a, b)
-  claim if sort_out.given(a, markers, date, tolerance).reaches(passes)
-      and sort_out.given(b, markers, date, tolerance).reaches(passes) {
+  claim if screen.given(a, markers, date, tolerance).reaches(passes)
+      and screen.given(b, markers, date, tolerance).reaches(passes) {
     identical(
-      sort_out.given(a, markers, date, tolerance).after(passes).sorted,
-      sort_out.given(b, markers, date, tolerance).after(passes).sorted,
+      screen.given(a, markers, date, tolerance).after(passes).screened,
+      screen.given(b, markers, date, tolerance).after(passes).screened,
     )
   }
 

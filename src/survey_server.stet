@@ -3,7 +3,7 @@ import error
 import json { Json, RawJson }
 import web
 import ./leveling { Loop }
-import ./screening { Pier, Rejection, Surveys }
+import ./screening { Pier, Rejection, Viaduct }
 import ./units { Name }
 
 pub data SurveyServer { api: web.Client }
@@ -19,7 +19,7 @@ spec fn are_fit_to_judge(piers: [Pier]) -> Bool {
   piers.size > 0 and piers.all_distinct(pier => pier.id)
 }
 
-pub fn SurveyServer.fetch(self, viaduct: Str) -> Surveys {
+pub fn SurveyServer.fetch(self, viaduct_id: Str) -> Viaduct {
   // **Fetched in full.** No call failed, and the pages were read until one had no next.
   claim if succeeds { web.Client.get_json never failed }
   claim if succeeds {
@@ -35,37 +35,37 @@ pub fn SurveyServer.fetch(self, viaduct: Str) -> Surveys {
 
   claim if succeeds { are_fit_to_judge(result.piers) }
 
-  var surveys = Surveys { piers: [], loops: [] }
-  @for_each_upload(viaduct, upload => {
-    surveys.loops.push(upload.decode<Loop>()) catch e {
-      loop_id = json.try_decode<Identified>(upload.text())?.id
-      surveys.unreadable.push(Rejection { loop_id, reason: :unreadable("{e}") })
+  var viaduct = Viaduct { piers: [], loops: [] }
+  @for_each_upload(viaduct_id, raw => {
+    viaduct.loops.push(raw.decode<Loop>()) catch e {
+      loop_id = json.try_decode<Identified>(raw.text())?.id
+      viaduct.unreadable.push(Rejection { loop_id, reason: :unreadable("{e}") })
     }
   })
 
   // The piers come last, so that a load that's recorded while the pages are read isn't missed.
-  surveys.piers = @piers(viaduct)
-  surveys
+  viaduct.piers = @piers(viaduct_id)
+  viaduct
 }
 
-fn SurveyServer.for_each_upload(self, viaduct: Str, handle: fn(RawJson)) {
+fn SurveyServer.for_each_upload(self, viaduct_id: Str, handle: fn(RawJson)) {
   claim if succeeds {
     any web.Client.get_json<LoopPage>(_, _) returned sent { sent.next is none }
   }
 
-  var page = @api.get_json<LoopPage>("/viaducts/{viaduct}/loops"), cursors = Set<Name>()
+  var page = @api.get_json<LoopPage>("/viaducts/{viaduct_id}/loops"), cursors = Set<Name>()
   loop {
-    for upload in page.loops { handle(upload) }
+    for raw in page.loops { handle(raw) }
     cursor = page.next else return
     if not cursors.add(cursor) { fail error.other("the pages of loops go round in a circle") }
-    page = @api.get_json<LoopPage>("/viaducts/{viaduct}/loops?cursor={cursor}")
+    page = @api.get_json<LoopPage>("/viaducts/{viaduct_id}/loops?cursor={cursor}")
   }
 }
 
-fn SurveyServer.piers(self, viaduct: Str) -> List<Pier> {
+fn SurveyServer.piers(self, viaduct_id: Str) -> List<Pier> {
   claim if succeeds { are_fit_to_judge(result) }
 
-  PierList { piers, next } = @api.get_json<PierList>("/viaducts/{viaduct}/piers")
+  PierList { piers, next } = @api.get_json<PierList>("/viaducts/{viaduct_id}/piers")
   if next is not (none | some(:null)) { fail error.other("the list of piers has another page") }
 
   // Otherwise every pier would be stable.

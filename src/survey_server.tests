@@ -6,7 +6,7 @@ fn upload(id: Str, rise: Str) -> Text {
   "\{\"id\": \"{id}\", \"date\": \"2026-02-01\", \"marker\": \"BM1\", {legs}\}"
 }
 
-fn fetch_from(bodies: [Str]) -> Surveys {
+fn fetch_from(bodies: [Str]) -> Viaduct {
   var http = web.FakeHttp { replies: bodies.map(body => web.reply(200, body)) }
   server = SurveyServer { api: web.Client { site: web.site("https://survey.example") } }
   with Http = edit http { server.fetch("V1") }
@@ -18,29 +18,29 @@ fn failure_from(bodies: [Str]) -> Text {
 }
 
 test "every page is read, even after an empty one" {
-  surveys = fetch_from([
+  viaduct = fetch_from([
     "\{\"loops\": [{upload("L1", "1.25")}], \"next\": \"a\"\}",
     `{"loops": [], "next": "b"}`,
     "\{\"loops\": [{upload("L2", "-3")}], \"next\": null\}",
     one_pier,
   ])
-  expect surveys.loops.map(each => each.legs[0].rise) == [1.25, -3]
-  expect surveys.piers.size == 1 and surveys.unreadable.is_empty()
+  expect viaduct.loops.map(each => each.legs[0].rise) == [1.25, -3]
+  expect viaduct.piers.size == 1 and viaduct.unreadable.is_empty()
 }
 
 test "an upload that can't be read is rejected by itself" {
   bad = upload("L1", each("1.255", "10000000.01", "1e400", "null"))
-  surveys = fetch_from(["\{\"loops\": [{bad}, 7, {upload("L2", "1")}]\}", one_pier])
-  expect surveys.loops.size == 1
-  expect surveys.unreadable.map(each => each.loop_id) == [Name("L1"), none]
+  viaduct = fetch_from(["\{\"loops\": [{bad}, 7, {upload("L2", "1")}]\}", one_pier])
+  expect viaduct.loops.size == 1
+  expect viaduct.unreadable.map(each => each.loop_id) == [Name("L1"), none]
 }
 
 test "an upload that lacks a field is rejected, and nothing is made up for it" {
   field = each("id", "date", "marker", "legs", "rise_mm", "length_m")
   lacking = upload("L1", "1").replace("\"{field}\"", `"other"`)
-  surveys = fetch_from(["\{\"loops\": [{lacking}]\}", one_pier])
-  expect surveys.loops.is_empty()
-  expect surveys.unreadable[0].reason is :unreadable(why) and why.contains(field)
+  viaduct = fetch_from(["\{\"loops\": [{lacking}]\}", one_pier])
+  expect viaduct.loops.is_empty()
+  expect viaduct.unreadable[0].reason is :unreadable(why) and why.contains(field)
 }
 
 test "an answer with no list of loops isn't taken for the last page" {
@@ -93,13 +93,13 @@ fn name_read(place: Place, spelling: Str) -> Name? {
   }
 
   piers = one_pier.replace("P1", if place == :pier { spelling } else { "P1" })
-  surveys = fetch_from(["\{\"loops\": [{sent}]\}", piers]) catch _ { return none }
+  viaduct = fetch_from(["\{\"loops\": [{sent}]\}", piers]) catch _ { return none }
   match place {
-    :pier => surveys.piers[0].id
-    :loop_id => surveys.loops.first()?.id
-    :unreadable_id => surveys.unreadable[0].loop_id
-    :marker => surveys.loops.first()?.marker
-    :point => (try surveys.loops.first()).legs[0].to
+    :pier => viaduct.piers[0].id
+    :loop_id => viaduct.loops.first()?.id
+    :unreadable_id => viaduct.unreadable[0].loop_id
+    :marker => viaduct.loops.first()?.marker
+    :point => (try viaduct.loops.first()).legs[0].to
   }
 }
 

@@ -7,7 +7,7 @@ import ./history { History, Observation }
 import ./leveling { Loop, Tolerance }
 import ./markers { Marker }
 import ./report { PierReport }
-import ./screening { Sighting, Surveys }
+import ./screening { Sighting, Viaduct }
 import ./stability { Criteria, Movement }
 import ./units { Millimeters, Name }
 

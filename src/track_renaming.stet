@@ -2,8 +2,8 @@
 part of track
 
 pub proof fn renaming_changes_no_track(
-  a: Surveys,
-  b: Surveys,
+  a: Viaduct,
+  b: Viaduct,
   markers: Map<Name, Marker>,
   date: Date,
   tolerance: Tolerance,
@@ -86,12 +86,12 @@ spec fn match_by_loop(ours: History, theirs: History, a: [Loop], b: [Loop]) -> B
 }
 
 spec fn is_from_first(each: Observation, loops: [Loop], count: Int) -> Bool {
-  any i, survey in loops { i < count and survey.id == each.reading.loop_id }
+  any i, upload in loops { i < count and upload.id == each.reading.loop_id }
 }
 
 proof fn renaming_keeps_each_loop(
-  a: Surveys,
-  b: Surveys,
+  a: Viaduct,
+  b: Viaduct,
   ours: History,
   theirs: History,
   pier: Name,
@@ -106,13 +106,13 @@ proof fn renaming_keeps_each_loop(
   claim match_by_loop(ours, theirs, a.loops, b.loops)
 
   report.renaming_keeps_acceptance(a, b, markers, date, tolerance)
-  prove every i, survey in a.loops {
-    taken_in(ours, survey.id).map(each => point_of(each))
+  prove every i, upload in a.loops {
+    taken_in(ours, upload.id).map(each => point_of(each))
       == taken_in(theirs, b.loops[i].id).map(each => point_of(each))
   } by {
-    if a.accepts(survey, markers, date, tolerance) {
-      renaming_only_renames_sightings(survey, b.loops[i], pier, survey.legs.size)
-      same_sightings_give_same_points(ours, theirs, survey.id, b.loops[i].id, markers)
+    if a.accepts(upload, markers, date, tolerance) {
+      renaming_only_renames_sightings(upload, b.loops[i], pier, upload.legs.size)
+      same_sightings_give_same_points(ours, theirs, upload.id, b.loops[i].id, markers)
     }
   }
 }
@@ -121,15 +121,15 @@ spec fn differ_only_in_id(a: [Sighting], b: [Sighting]) -> Bool {
   a.size == b.size and every i, each in a { b[i] == Sighting { ..each, loop_id: b[i].loop_id } }
 }
 
-proof fn renaming_only_renames_sightings(survey: Loop, renamed: Loop, pier: Name, count: Int) {
-  require renamed == Loop { ..survey, id: renamed.id }
+proof fn renaming_only_renames_sightings(upload: Loop, renamed: Loop, pier: Name, count: Int) {
+  require renamed == Loop { ..upload, id: renamed.id }
   claim differ_only_in_id(
-    screening.sightings(survey, pier, count),
+    screening.sightings(upload, pier, count),
     screening.sightings(renamed, pier, count),
   )
 
   if count > 0 {
-    renaming_only_renames_sightings(survey, renamed, pier, count - 1)
+    renaming_only_renames_sightings(upload, renamed, pier, count - 1)
   }
 }
 

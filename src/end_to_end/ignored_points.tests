@@ -15,9 +15,9 @@ with scenarios, Peers = Servers {}
 test "a mistyped pier is listed though its loop is rejected" {
   with_servers(() => {
     serve_ready_span()
-    var survey = each(with_miss(july_loop("L8", 10, 495), 9), july_loop("L8", 21, 495))
-    survey.legs[0].to = "p1"
-    Peers.loops.push(survey)
+    var upload = each(with_miss(july_loop("L8", 10, 495), 9), july_loop("L8", 21, 495))
+    upload.legs[0].to = "p1"
+    Peers.loops.push(upload)
     run = run_on(july_20, "--track")
     expect_piers(run, ["stable 2025-12-01 7"; 2], exit_code: 0)
     expect run.stdout.contains("Loops: 7 accepted, 1 rejected.")
@@ -64,7 +64,7 @@ test "a pier doesn't get the readings of a point whose name is garbled different
   with_servers(() => {
     // 左1 and 右1, left and right, as Python passes them on from a file in GBK.
     (left, right) = (`"\udcd7\udcf31"`, `"\udcd3\udcd21"`)
-    Peers.raw_uploads = Peers.loops.map(survey => json.encode(survey).replace(`"P1"`, right))
+    Peers.raw_uploads = Peers.loops.map(upload => json.encode(upload).replace(`"P1"`, right))
     Peers.loops = []
     Peers.piers = [Pier { id: "P1", loads: [] }]
     Peers.first_pier_id = left

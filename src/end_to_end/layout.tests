@@ -50,7 +50,7 @@ test "the summary writes a thousand piers without a comma" {
     serve_monthly()
     Peers.piers = List.filled_by(1000, at => Pier { id: "P{at + 1}", loads: [] })
     points: List<(Name?, Height)> = Peers.piers.map(pier => (pier.id, 500))
-    Peers.loops = Peers.loops.map(survey => closed_loop(survey.id, survey.date, "BM1", points))
+    Peers.loops = Peers.loops.map(upload => closed_loop(upload.id, upload.date, "BM1", points))
     expect run_on(july_20).stdout.lines()[0]
       == "1000 of 1000 piers stable on 2026-07-20. Loops: 7 accepted, 0 rejected."
   })
@@ -67,7 +67,7 @@ test "one span is in the singular, and a stretch's names can't control the termi
   with_servers(() => {
     serve_sinking([flat, flat])
     Peers.piers[1].id = "\u{1b}[2J"
-    for edit survey in Peers.loops { survey.legs[1].to = "\u{1b}[2J" }
+    for edit upload in Peers.loops { upload.legs[1].to = "\u{1b}[2J" }
     run = run_on(june_20, "--track")
     expect run.stdout.lines()[1] == "1 of 1 span ready for track."
     expect part_of(run, 3) == ["P1 to \u{fffd}[2J"] and not run.stdout.contains("\u{1b}")

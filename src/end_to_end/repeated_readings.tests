@@ -31,7 +31,7 @@ const march_loops: List<Loop> = [
 // Serves `march_loops`, less those that are named in `without`, and then the `added` ones.
 fn serve_march(without: [Str] = [], added: [Loop] = []) {
   serve_piers(2, [])
-  Peers.loops = march_loops.filter(survey => not without.has(survey.id)) + added
+  Peers.loops = march_loops.filter(upload => not without.has(upload.id)) + added
 }
 
 // Checks P1's difference from P2, and P2's from P1, in the table and in JSON.
