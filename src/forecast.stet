@@ -28,9 +28,9 @@ type Point = (Date, Millimeters)
 data Curve { half_time: Int, to_come: F64, squared_misses: F64 }
 
 // The dates and heights of the readings that are dated after the load, or of all if there's none.
-pub spec fn readings_since(history: History, load: Date?) -> [(Date, Millimeters)] {
+pub spec fn readings_since(history: History, last_load: Date?) -> [(Date, Millimeters)] {
   history.observations
-    .filter(each => if load is some(loaded) { each.date() > loaded } else { true })
+    .filter(each => if last_load is some(load) { each.date() > load } else { true })
     .map(each => (each.date(), each.height))
 }
 
@@ -44,28 +44,28 @@ spec fn covers_four_days(points: [Point]) -> Bool {
   }
 }
 
-pub fn Forecast.of(history: History, latest_load: Date?) -> Forecast? {
+pub fn Forecast.of(history: History, last_load: Date?) -> Forecast? {
   // There's one just when the pier has had four surveys since the load.
-  claim (result is not none) == covers_four_days(readings_since(history, latest_load))
+  claim (result is not none) == covers_four_days(readings_since(history, last_load))
 
   // A sum of floats depends on its order, and a day's readings come in the order of their loops'
   // ids.
-  points = points_since(history, latest_load).sorted()
+  points = points_since(history, last_load).sorted()
   if not has_enough_surveys(points) { return none }
-  fit(points, latest_load else points[0].0)
+  fit(points, last_load else points[0].0)
 }
 
-fn points_since(history: History, load: Date?) -> List<Point> {
-  claim result == readings_since(history, load)
+fn points_since(history: History, last_load: Date?) -> List<Point> {
+  claim result == readings_since(history, last_load)
 
   history.observations
-    .filter(each => is_after(each.date(), load))
+    .filter(each => is_after(each.date(), last_load))
     .map(each => (each.date(), each.height))
 }
 
 // A reading on the day of a load may have come before it.
-fn is_after(date: Date, load: Date?) -> Bool {
-  if load is some(loaded) { loaded < date } else { true }
+fn is_after(date: Date, last_load: Date?) -> Bool {
+  if last_load is some(load) { load < date } else { true }
 }
 
 // The points are in order.
@@ -145,14 +145,14 @@ fn rounded(units: F64) -> Millimeters {
 
 // **Only readings since the load count.** The same dates and heights give the same forecast,
 // whatever order they're in, whichever loops they came from and whatever was read before.
-pub proof fn same_readings_give_same_forecast(a: History, b: History, load: Date?) {
-  require is_permutation(readings_since(a, load), readings_since(b, load))
-  claim if Forecast.of(a, load) returns from_a {
-    if Forecast.of(b, load) returns from_b { from_a == from_b }
+pub proof fn same_readings_give_same_forecast(a: History, b: History, last_load: Date?) {
+  require is_permutation(readings_since(a, last_load), readings_since(b, last_load))
+  claim if Forecast.of(a, last_load) returns from_a {
+    if Forecast.of(b, last_load) returns from_b { from_a == from_b }
   }
 
-  if points_since(a, load) returns ours {
-    if points_since(b, load) returns theirs {
+  if points_since(a, last_load) returns ours {
+    if points_since(b, last_load) returns theirs {
       permutation_sorted(ours.sorted(), theirs.sorted(), (x, y) => x < y)
     }
   }

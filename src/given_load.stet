@@ -15,7 +15,7 @@ spec fn is_last_load(last: Date?, pier: Pier, given: Date) -> Bool {
 pub spec fn counts_only_after(pier: PierReport, load: Date) -> Bool {
   (every day in pier.assessment.days_observed { load < day })
     and (every each in pier.assessment.recent { load < each.date() })
-    and every point in readings_since(pier.history, pier.latest_load) { load < point.0 }
+    and every point in readings_since(pier.history, pier.last_load) { load < point.0 }
 }
 
 // **Watched afresh.** No reading counts if it's dated on or before the given date, or any of the
@@ -24,15 +24,15 @@ pub proof fn a_given_load_starts_afresh(
   viaduct: Viaduct,
   given: Date,
   markers: Map<Name, Marker>,
-  date: Date,
+  report_date: Date,
   tolerance: Tolerance,
   criteria: Criteria,
 ) {
-  claim if viaduct.with_load(given) returns loaded {
-    if build(loaded, markers, date, tolerance, criteria) returns report {
+  claim if viaduct.with_load(given) returns with_given {
+    if build(with_given, markers, report_date, tolerance, criteria) returns report {
       report.piers.size == viaduct.piers.size and every i, pier in viaduct.piers {
         found = report.piers[i]
-        is_last_load(found.latest_load, pier, given)
+        is_last_load(found.last_load, pier, given)
           and counts_only_after(found, given)
           and (every load in pier.loads { counts_only_after(found, load) })
           and found.assessment.has_range_of_recent()
@@ -41,21 +41,21 @@ pub proof fn a_given_load_starts_afresh(
     }
   }
 
-  if viaduct.with_load(given) returns loaded {
-    if build(loaded, markers, date, tolerance, criteria) returns report {
-      prove every i, pier in loaded.piers {
+  if viaduct.with_load(given) returns with_given {
+    if build(with_given, markers, report_date, tolerance, criteria) returns report {
+      prove every i, pier in with_given.piers {
         every load in pier.loads {
           every day in report.piers[i].assessment.days_observed { load < day }
         }
       }
 
-      prove every i, pier in loaded.piers {
+      prove every i, pier in with_given.piers {
         every load in pier.loads {
           every each in report.piers[i].assessment.recent { load < each.date() }
         }
       }
 
-      prove every i, pier in loaded.piers {
+      prove every i, pier in with_given.piers {
         every load in pier.loads { counts_only_after(report.piers[i], load) }
       }
     }
@@ -76,13 +76,13 @@ pub proof fn a_given_load_changes_no_sinking(
   viaduct: Viaduct,
   given: Date?,
   markers: Map<Name, Marker>,
-  date: Date,
+  report_date: Date,
   tolerance: Tolerance,
   criteria: Criteria,
 ) {
-  claim if viaduct.with_load(given) returns loaded {
-    if build(viaduct, markers, date, tolerance, criteria) returns before {
-      if build(loaded, markers, date, tolerance, criteria) returns after {
+  claim if viaduct.with_load(given) returns with_given {
+    if build(viaduct, markers, report_date, tolerance, criteria) returns before {
+      if build(with_given, markers, report_date, tolerance, criteria) returns after {
         after.accepted_loops == before.accepted_loops
           and after.rejections == before.rejections
           and after.piers.size == before.piers.size
@@ -91,12 +91,12 @@ pub proof fn a_given_load_changes_no_sinking(
     }
   }
 
-  if viaduct.with_load(given) returns loaded {
-    if build(viaduct, markers, date, tolerance, criteria) returns before {
-      if build(loaded, markers, date, tolerance, criteria) returns after {
-        screening.loads_change_no_screening(viaduct, loaded, markers, date, tolerance)
-        screened = screening.screen(viaduct, markers, date, tolerance)
-        same_screening_gives_same_histories(before, after, screened, viaduct, loaded, markers)
+  if viaduct.with_load(given) returns with_given {
+    if build(viaduct, markers, report_date, tolerance, criteria) returns before {
+      if build(with_given, markers, report_date, tolerance, criteria) returns after {
+        screening.loads_change_no_screening(viaduct, with_given, markers, report_date, tolerance)
+        screened = screening.screen(viaduct, markers, report_date, tolerance)
+        same_screening_gives_same_histories(before, after, screened, viaduct, with_given, markers)
       }
     }
   }

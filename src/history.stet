@@ -34,18 +34,18 @@ pub spec fn History.is_last_from_its_marker(self, last: Observation) -> Bool {
 }
 
 // Whether a marker that the pier was read from since `start` has been this many units from where it
-// was at the last such reading, on some day from then through `today`.
+// was at the last such reading, on some day from then through `report_date`.
 pub spec fn History.has_marker_move(
   self,
   markers: Map<Name, Marker>,
   start: time.Date,
-  today: time.Date,
+  report_date: time.Date,
   move: Int,
 ) -> Bool {
   opaque
   any last in @observations {
     last.date() >= start and @is_last_from_its_marker(last) and any day: time.Date {
-      last.date() <= day <= today
+      last.date() <= day <= report_date
         and markers.get(last.reading.marker) is some(marker)
         and marker.move_between(last.date(), day) == move
     }
@@ -150,19 +150,20 @@ pub fn History.of(readings: [Reading], markers: Map<Name, Marker>) -> History {
 }
 
 // Of the markers that the pier was read from since `start`, returns the furthest that one has moved
-// between the pier's last reading from it and `today`. Earlier moves are in the readings already.
+// between the pier's last reading from it and `report_date`. Earlier moves are in the readings
+// already.
 pub fn History.marker_move(
   self,
   markers: Map<Name, Marker>,
   start: time.Date,
-  today: time.Date,
+  report_date: time.Date,
 ) -> Millimeters {
   claim every move: Int {
-    if @has_marker_move(markers, start, today, move) { move <= result.units }
+    if @has_marker_move(markers, start, report_date, move) { move <= result.units }
   }
 
   claim result >= 0
-  claim result == 0 or @has_marker_move(markers, start, today, result.units)
+  claim result == 0 or @has_marker_move(markers, start, report_date, result.units)
 
   var last_read = Map<Name, time.Date>()
   for at, each in @observations {
@@ -191,10 +192,10 @@ pub fn History.marker_move(
   var furthest: Millimeters = 0
   for name, date in last_read {
     invariant furthest >= 0
-    invariant furthest == 0 or @has_marker_move(markers, start, today, furthest.units)
+    invariant furthest == 0 or @has_marker_move(markers, start, report_date, furthest.units)
     invariant every done, read_on in last_read {
       every day: time.Date {
-        if not _rest.has(done) and read_on <= day <= today {
+        if not _rest.has(done) and read_on <= day <= report_date {
           markers.get(done) is some(marker)
             and marker.move_between(read_on, day) is some(move)
             and move <= furthest.units
@@ -202,7 +203,7 @@ pub fn History.marker_move(
       }
     }
 
-    furthest = max(furthest, markers[name].furthest_move(date, today))
+    furthest = max(furthest, markers[name].furthest_move(date, report_date))
   }
 
   furthest

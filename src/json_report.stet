@@ -59,10 +59,10 @@ RejectionJson is Json { writes_null = true }
 
 data MarkerSurveyJson is Json { marker: Name, surveyed: Date }
 
-pub fn encode(report: Report, track: Track?, loaded: Date?) -> Text {
+pub fn encode(report: Report, track: Track?, given_load: Date?) -> Text {
   json.encode(ReportJson {
     date: report.date,
-    loaded,
+    loaded: given_load,
     piers: List.filled_by(
       report.piers.size,
       at => pier_json(report.piers[at], track.map(plan => plan.forecasts[at])),
@@ -90,7 +90,7 @@ fn pier_json(pier: PierReport, forecast: Forecast??) -> PierJson {
   PierJson {
     id: pier.id,
     verdict: pier.assessment.verdict,
-    last_load: pier.latest_load,
+    last_load: pier.last_load,
     surveys_since_load: pier.assessment.days_observed.size,
     sunk_mm: pier.settlement,
     range_mm: pier.assessment.movement,

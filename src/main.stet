@@ -54,7 +54,7 @@ Options is cli.Cli {
 }
 
 // A pier is judged from its last load, so the earlier dates would change nothing.
-fn Options.latest_load(self) -> Date? {
+fn Options.given_load(self) -> Date? {
   claim (result is none) == @loaded.is_empty()
   claim if result is some(latest) {
     @loaded.has(latest) and @loaded.all(given => given <= latest)
@@ -113,14 +113,14 @@ fn client_for(url: Url) -> web.Client {
 fn make_report(options: Options) -> Report {
   // The report is made from just what the servers sent and the latest load that was given, by the
   // limits that were asked for.
-  claim before report.build(reported_on, known_markers, date, tolerance, criteria) {
+  claim before report.build(reported_on, known_markers, report_date, tolerance, criteria) {
     (any SurveyServer.fetch(_, viaduct_id) returned fetched {
-      viaduct_id == options.viaduct and fetched.with_load(options.latest_load()) == reported_on
+      viaduct_id == options.viaduct and fetched.with_load(options.given_load()) == reported_on
     })
       and (any MarkerServer.fetch(_, loops) returned fetched {
         loops == reported_on.loops and identical(fetched, known_markers)
       })
-      and (options.date is none or options.date == date)
+      and (options.date is none or options.date == report_date)
       and tolerance == options.tolerance
       and criteria.min_observations == options.min_surveys
       and criteria.min_days == options.min_days
@@ -150,13 +150,13 @@ fn make_report(options: Options) -> Report {
   }
 
   spec without_load = as_sent
-  viaduct = as_sent.with_load(options.latest_load())
-  date = options.date else today()
-  findings = report.build(viaduct, markers, date, options.tolerance, options.criteria())
+  viaduct = as_sent.with_load(options.given_load())
+  report_date = options.date else today()
+  findings = report.build(viaduct, markers, report_date, options.tolerance, options.criteria())
 
   // What's after the latest load is after the others too.
   prove every latest: Date {
-    if options.latest_load() == latest {
+    if options.given_load() == latest {
       every pier in findings.piers { report.counts_only_after(pier, latest) }
     }
   } by {
@@ -164,7 +164,7 @@ fn make_report(options: Options) -> Report {
       without_load,
       latest,
       markers,
-      date,
+      report_date,
       options.tolerance,
       options.criteria(),
     )
@@ -179,10 +179,10 @@ fn plan_track(findings: Report, options: Options) -> Track? {
 
 fn render(findings: Report, track: Track?, options: Options) -> Text {
   if options.json {
-    return json_report.encode(findings, track, options.latest_load())
+    return json_report.encode(findings, track, options.given_load())
   }
 
-  var text = text_report.summary(findings, track, options.latest_load())
+  var text = text_report.summary(findings, track, options.given_load())
   if options.history { text += text_report.histories(findings) }
   text + text_report.later_marker_surveys(findings)
 }

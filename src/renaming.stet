@@ -16,32 +16,34 @@ pub proof fn renaming_changes_no_verdict(
   a: Viaduct,
   b: Viaduct,
   markers: Map<Name, Marker>,
-  date: Date,
+  report_date: Date,
   tolerance: Tolerance,
   criteria: Criteria,
 ) {
   require is_renaming(a, b)
-  claim if build(a, markers, date, tolerance, criteria) returns by_a {
-    if build(b, markers, date, tolerance, criteria) returns by_b {
+  claim if build(a, markers, report_date, tolerance, criteria) returns by_a {
+    if build(b, markers, report_date, tolerance, criteria) returns by_b {
       every i, pier in by_a.piers { pier.assessment.verdict == by_b.piers[i].assessment.verdict }
     }
   }
 
-  if build(a, markers, date, tolerance, criteria) returns by_a {
-    if build(b, markers, date, tolerance, criteria) returns by_b {
+  if build(a, markers, report_date, tolerance, criteria) returns by_a {
+    if build(b, markers, report_date, tolerance, criteria) returns by_b {
       prove every i, pier in a.piers {
         by_a.piers[i].assessment.verdict == by_b.piers[i].assessment.verdict
       } by {
         ours = by_a.piers[i].history
         theirs = by_b.piers[i].history
-        our_visits = screening.screen(a, markers, date, tolerance).rejected_visits_to(pier.id)
-        their_visits = screening.screen(b, markers, date, tolerance).rejected_visits_to(pier.id)
-        renaming_keeps_readings(a, b, ours, theirs, pier.id, markers, date, tolerance)
-        renaming_keeps_readings(b, a, theirs, ours, pier.id, markers, date, tolerance)
-        renaming_keeps_rejected_visits(a, b, pier.id, markers, date, tolerance)
-        renaming_keeps_rejected_visits(b, a, pier.id, markers, date, tolerance)
+        our_visits =
+          screening.screen(a, markers, report_date, tolerance).rejected_visits_to(pier.id)
+        their_visits =
+          screening.screen(b, markers, report_date, tolerance).rejected_visits_to(pier.id)
+        renaming_keeps_readings(a, b, ours, theirs, pier.id, markers, report_date, tolerance)
+        renaming_keeps_readings(b, a, theirs, ours, pier.id, markers, report_date, tolerance)
+        renaming_keeps_rejected_visits(a, b, pier.id, markers, report_date, tolerance)
+        renaming_keeps_rejected_visits(b, a, pier.id, markers, report_date, tolerance)
         stability.same_readings_give_same_verdict(
-          ours, theirs, pier.loads, our_visits, their_visits, markers, date, criteria,
+          ours, theirs, pier.loads, our_visits, their_visits, markers, report_date, criteria,
         )
       }
     }
@@ -52,12 +54,13 @@ pub proof fn renaming_keeps_acceptance(
   a: Viaduct,
   b: Viaduct,
   markers: Map<Name, Marker>,
-  date: Date,
+  report_date: Date,
   tolerance: Tolerance,
 ) {
   require is_renaming(a, b)
   claim every i, upload in a.loops {
-    a.accepts(upload, markers, date, tolerance) == b.accepts(b.loops[i], markers, date, tolerance)
+    a.accepts(upload, markers, report_date, tolerance)
+      == b.accepts(b.loops[i], markers, report_date, tolerance)
   }
 }
 
@@ -66,17 +69,17 @@ proof fn renaming_keeps_rejected_visits(
   b: Viaduct,
   pier: Name,
   markers: Map<Name, Marker>,
-  date: Date,
+  report_date: Date,
   tolerance: Tolerance,
 ) {
   require is_renaming(a, b)
-  claim if screening.screen(a, markers, date, tolerance) returns by_a {
-    if screening.screen(b, markers, date, tolerance) returns by_b {
+  claim if screening.screen(a, markers, report_date, tolerance) returns by_a {
+    if screening.screen(b, markers, report_date, tolerance) returns by_b {
       every day in by_a.rejected_visits_to(pier) { by_b.rejected_visits_to(pier).has(day) }
     }
   }
 
-  renaming_keeps_acceptance(a, b, markers, date, tolerance)
+  renaming_keeps_acceptance(a, b, markers, report_date, tolerance)
 }
 
 proof fn renaming_keeps_sightings(upload: Loop, renamed: Loop, pier: Name, count: Int) {
@@ -96,18 +99,18 @@ proof fn renaming_keeps_readings(
   theirs: History,
   pier: Name,
   markers: Map<Name, Marker>,
-  date: Date,
+  report_date: Date,
   tolerance: Tolerance,
 ) {
   require is_renaming(a, b)
-  require a.give_readings(ours.readings(), pier, markers, date, tolerance)
-  require b.give_readings(theirs.readings(), pier, markers, date, tolerance)
+  require a.give_readings(ours.readings(), pier, markers, report_date, tolerance)
+  require b.give_readings(theirs.readings(), pier, markers, report_date, tolerance)
   claim theirs.has_readings_of(ours)
 
-  renaming_keeps_acceptance(a, b, markers, date, tolerance)
+  renaming_keeps_acceptance(a, b, markers, report_date, tolerance)
   prove every each in ours.observations {
     every i, upload in a.loops {
-      if upload.id == each.reading.loop_id and a.accepts(upload, markers, date, tolerance) {
+      if upload.id == each.reading.loop_id and a.accepts(upload, markers, report_date, tolerance) {
         theirs.readings().has(Reading { ..each.reading, loop_id: b.loops[i].id })
       }
     }

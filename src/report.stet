@@ -15,7 +15,7 @@ import ./units { Millimeters, Name }
 
 pub data PierReport {
   id: Name,
-  latest_load: Date?,
+  last_load: Date?,
   history: History,
   assessment: Assessment,
   settlement: Millimeters?,
@@ -43,16 +43,16 @@ spec fn was_surveyed_enough(
   pier: Pier,
   days: [Date],
   loops: [Loop],
-  date: Date,
+  report_date: Date,
   tolerance: Tolerance,
   criteria: Criteria,
 ) -> Bool {
   opaque
   days.size >= criteria.min_observations
     and days.strictly_sorted((a, b) => a < b)
-    and time.days_between(days[days.size - 1], date) <= criteria.max_age
+    and time.days_between(days[days.size - 1], report_date) <= criteria.max_age
     and every day in days {
-      day <= date
+      day <= report_date
         and (every load in pier.loads { load < day })
         and any upload in loops { upload.date == day and measures(upload, pier.id, tolerance) }
     }
@@ -69,19 +69,20 @@ spec fn has_no_reading_from(history: History, piers: [Pier]) -> Bool {
   }
 }
 
-spec fn is_up_to_date(pier: PierReport, loops: [Loop], date: Date) -> Bool {
+spec fn is_up_to_date(pier: PierReport, loops: [Loop], report_date: Date) -> Bool {
   opaque
   pier.history.observations.last() is some(last) and every upload in loops {
-    if upload.date <= date and upload.visits(pier.id) { upload.date <= last.date() }
+    if upload.date <= report_date and upload.visits(pier.id) { upload.date <= last.date() }
   }
 }
 
 // Whether the pier's recent readings stay within the limit of each other once you add the move of
-// any marker that they came from, between the pier's last reading from it and any day up to `date`.
+// any marker that they came from, between the pier's last reading from it and any day up to
+// `report_date`.
 spec fn stays_within_limit_with_markers(
   history: History,
   markers: Map<Name, Marker>,
-  date: Date,
+  report_date: Date,
   criteria: Criteria,
 ) -> Bool {
   opaque
@@ -89,7 +90,7 @@ spec fn stays_within_limit_with_markers(
     every day: Date {
       if is_recent(last, history, criteria)
           and history.is_last_from_its_marker(last)
-          and last.date() <= day <= date {
+          and last.date() <= day <= report_date {
         markers.get(last.reading.marker) is some(marker)
           and marker.move_between(last.date(), day) is some(move)
           and has_recent_range_within(history, criteria, criteria.max_movement.units - move)
@@ -130,25 +131,25 @@ spec fn are_unknown_points(listed: [Name], viaduct: Viaduct, markers: Map<Name, 
   }
 }
 
-// Whether these are just the loops' markers that have a survey after the date, each once with its
-// latest, in order of name.
+// Whether these are just the loops' markers that have a survey after the report's date, each once
+// with its latest, in order of name.
 spec fn are_later_surveys(
   listed: [MarkerSurvey],
   loops: [Loop],
   markers: Map<Name, Marker>,
-  date: Date,
+  report_date: Date,
 ) -> Bool {
   opaque
   listed.strictly_sorted((a, b) => a.marker < b.marker)
     and (every each in listed {
       loops.any(upload => upload.marker == each.marker)
-        and each.surveyed > date
+        and each.surveyed > report_date
         and markers.get(each.marker) is some(marker)
         and marker.was_last_surveyed_on(each.surveyed)
     })
     and every upload in loops {
       if markers.get(upload.marker) is some(marker)
-          and marker.revisions.any(revision => revision.surveyed > date) {
+          and marker.revisions.any(revision => revision.surveyed > report_date) {
         listed.any(each => each.marker == upload.marker)
       }
     }
@@ -158,14 +159,14 @@ spec fn are_later_surveys(
 pub fn build(
   viaduct: Viaduct,
   markers: Map<Name, Marker>,
-  date: Date,
+  report_date: Date,
   tolerance: Tolerance,
   criteria: Criteria,
 ) -> Report {
   // **The right readings.** A pier's history has each adjusted reading of it from the accepted
   // loops, once, and nothing else.
   claim every pier in result.piers {
-    viaduct.give_readings(pier.history.readings(), pier.id, markers, date, tolerance)
+    viaduct.give_readings(pier.history.readings(), pier.id, markers, report_date, tolerance)
       and pier.history.is_measured_from(markers)
   }
 
@@ -175,7 +176,7 @@ pub fn build(
   // **No loop goes missing.** Every other upload is listed as rejected, and no accepted one is.
   claim every upload in viaduct.loops {
     result.rejections.any(each => each.loop_id == upload.id)
-      == not viaduct.accepts(upload, markers, date, tolerance)
+      == not viaduct.accepts(upload, markers, report_date, tolerance)
   }
 
   claim every each in viaduct.unreadable { result.rejections.has(each) }
@@ -184,18 +185,20 @@ pub fn build(
   claim are_unknown_points(result.unknown_points, viaduct, markers)
 
   // **No marker's survey goes missing.** If one is too late to count, its marker is listed.
-  claim are_later_surveys(result.later_marker_surveys, viaduct.loops, markers, date)
+  claim are_later_surveys(result.later_marker_surveys, viaduct.loops, markers, report_date)
 
   // Each pier is judged by its own loads and rejected loops, and by the history that's reported for
   // it.
   claim result.piers.size == viaduct.piers.size
   claim every i, pier in viaduct.piers {
     found = result.piers[i]
-    visits = screening.screen(viaduct, markers, date, tolerance).rejected_visits_to(pier.id)
+    visits = screening.screen(viaduct, markers, report_date, tolerance).rejected_visits_to(pier.id)
     found.id == pier.id
-      and stability.assess(found.history, pier.loads, visits, markers, date, criteria) returns _
+      and stability.assess(
+        found.history, pier.loads, visits, markers, report_date, criteria,
+      ) returns _
       and found.assessment
-        == stability.assess(found.history, pier.loads, visits, markers, date, criteria)
+        == stability.assess(found.history, pier.loads, visits, markers, report_date, criteria)
   }
 
   // **Really surveyed.** Going by the uploads alone, a stable pier was visited by loops that closed
@@ -206,7 +209,7 @@ pub fn build(
         pier,
         result.piers[i].assessment.days_observed,
         viaduct.loops,
-        date,
+        report_date,
         tolerance,
         criteria,
       )
@@ -216,26 +219,30 @@ pub fn build(
   // **No failed survey is forgotten.** Every loop that went to a stable pier by the report's date,
   // whether it was accepted or not, is no newer than the pier's last observation.
   claim every pier in result.piers {
-    if pier.assessment.verdict == :stable { is_up_to_date(pier, viaduct.loops, date) }
+    if pier.assessment.verdict == :stable { is_up_to_date(pier, viaduct.loops, report_date) }
   }
 
   // **No sinking along with a marker.** A stable pier's range is still within the limit once you
   // add any move of any marker that it was read from in the recent period.
   claim every pier in result.piers {
     if pier.assessment.verdict == :stable {
-      stays_within_limit_with_markers(pier.history, markers, date, criteria)
+      stays_within_limit_with_markers(pier.history, markers, report_date, criteria)
     }
   }
 
   // Apart from its two lists of names, markers reach the report only through the screening, the
   // histories and the verdicts.
-  claim result.date == date
-    and screening.screen(viaduct, markers, date, tolerance) returns _
-    and result.is_made_from(screening.screen(viaduct, markers, date, tolerance), viaduct, markers)
+  claim result.date == report_date
+    and screening.screen(viaduct, markers, report_date, tolerance) returns _
+    and result.is_made_from(
+      screening.screen(viaduct, markers, report_date, tolerance),
+      viaduct,
+      markers,
+    )
 
   // The other figures come from the reported histories, so the rules in trends.stet hold of them.
   claim every i, pier in result.piers {
-    pier.latest_load == viaduct.piers[i].loads.max()
+    pier.last_load == viaduct.piers[i].loads.max()
       and pier.settlement == trends.settlement(pier.history)
       and pier.rate == trends.rate(pier.assessment.recent)
       and pier.versus_previous
@@ -253,10 +260,10 @@ pub fn build(
     trends.are_opposite(result.piers[i - 1].versus_next, result.piers[i].versus_previous)
   }
 
-  screened = screening.screen(viaduct, markers, date, tolerance)
+  screened = screening.screen(viaduct, markers, report_date, tolerance)
   histories = viaduct.piers.map(pier => History.of(screened.readings_of(pier.id), markers))
   prove every i, pier in viaduct.piers {
-    viaduct.give_readings(histories[i].readings(), pier.id, markers, date, tolerance)
+    viaduct.give_readings(histories[i].readings(), pier.id, markers, report_date, tolerance)
   } by {
     sorting_keeps_the_readings(
       viaduct,
@@ -264,14 +271,14 @@ pub fn build(
       histories[i].readings(),
       pier.id,
       markers,
-      date,
+      report_date,
       tolerance,
     )
   }
 
   piers = List.filled_by(
     viaduct.piers.size,
-    at => report_on(viaduct.piers[at], at, histories, screened, markers, date, criteria),
+    at => report_on(viaduct.piers[at], at, histories, screened, markers, report_date, criteria),
   )
   prove every i, pier in viaduct.piers {
     if piers[i].assessment.verdict == :stable {
@@ -279,39 +286,41 @@ pub fn build(
         pier,
         piers[i].assessment.days_observed,
         viaduct.loops,
-        date,
+        report_date,
         tolerance,
         criteria,
       )
     }
   } by {
-    a_stable_pier_was_surveyed(viaduct, pier, piers[i], markers, date, tolerance, criteria)
+    a_stable_pier_was_surveyed(viaduct, pier, piers[i], markers, report_date, tolerance, criteria)
   }
 
   prove every i, pier in viaduct.piers { has_no_reading_from(piers[i].history, viaduct.piers) } by {
-    no_reading_is_from_a_pier(viaduct, piers[i].history, pier.id, markers, date, tolerance)
+    no_reading_is_from_a_pier(viaduct, piers[i].history, pier.id, markers, report_date, tolerance)
   }
 
   prove every i, pier in viaduct.piers {
-    if piers[i].assessment.verdict == :stable { is_up_to_date(piers[i], viaduct.loops, date) }
+    if piers[i].assessment.verdict == :stable {
+      is_up_to_date(piers[i], viaduct.loops, report_date)
+    }
   } by {
     no_loop_is_newer(
       viaduct,
       piers[i],
       screened.rejected_visits_to(pier.id),
       markers,
-      date,
+      report_date,
       tolerance,
     )
   }
 
   Report {
-    date,
+    date: report_date,
     piers,
     accepted_loops: screened.accepted,
     rejections: viaduct.unreadable + screened.rejections,
     unknown_points: unknown_points(viaduct, markers),
-    later_marker_surveys: later_marker_surveys(viaduct.loops, markers, date),
+    later_marker_surveys: later_marker_surveys(viaduct.loops, markers, report_date),
   }
 }
 
@@ -338,9 +347,9 @@ fn unknown_points(viaduct: Viaduct, markers: Map<Name, Marker>) -> List<Name> {
 fn later_marker_surveys(
   loops: [Loop],
   markers: Map<Name, Marker>,
-  date: Date,
+  report_date: Date,
 ) -> List<MarkerSurvey> {
-  claim are_later_surveys(result, loops, markers, date)
+  claim are_later_surveys(result, loops, markers, report_date)
 
   names = Set.of(loops.map(upload => upload.marker)).keys().sorted()
   prove names.strictly_sorted((a, b) => a < b)
@@ -352,19 +361,19 @@ fn later_marker_surveys(
     invariant listed.strictly_sorted((a, b) => a.marker < b.marker)
     invariant every each in listed {
       names[..at].has(each.marker)
-        and each.surveyed > date
+        and each.surveyed > report_date
         and markers.get(each.marker) is some(marker)
         and marker.was_last_surveyed_on(each.surveyed)
     }
 
     invariant every done in names[..at] {
       if markers.get(done) is some(marker)
-          and marker.revisions.any(revision => revision.surveyed > date) {
+          and marker.revisions.any(revision => revision.surveyed > report_date) {
         listed.any(each => each.marker == done)
       }
     }
 
-    if markers[name].last_surveyed() is some(surveyed) and surveyed > date {
+    if markers[name].last_surveyed() is some(surveyed) and surveyed > report_date {
       listed.push(MarkerSurvey { marker: name, surveyed })
     }
   }
@@ -378,26 +387,27 @@ fn report_on(
   histories: [History],
   screened: ScreenedLoops,
   markers: Map<Name, Marker>,
-  date: Date,
+  report_date: Date,
   criteria: Criteria,
 ) -> PierReport {
   proved require at < histories.size and histories[at].is_measured_from(markers)
   claim result.history == histories[at]
   claim if result.assessment.verdict == :stable {
-    was_observed_enough(result, pier.loads, date, criteria)
+    was_observed_enough(result, pier.loads, report_date, criteria)
   }
 
   claim if result.assessment.verdict == :stable {
-    has_no_later_visit(result.history, screened.rejected_visits_to(pier.id), date)
+    has_no_later_visit(result.history, screened.rejected_visits_to(pier.id), report_date)
   }
 
   claim if result.assessment.verdict == :stable {
-    stays_within_limit_with_markers(result.history, markers, date, criteria)
+    stays_within_limit_with_markers(result.history, markers, report_date, criteria)
   }
 
   history = histories[at]
   rejected_visits = screened.rejected_visits_to(pier.id)
-  assessment = stability.assess(history, pier.loads, rejected_visits, markers, date, criteria)
+  assessment =
+    stability.assess(history, pier.loads, rejected_visits, markers, report_date, criteria)
 
   // A stable pier's last observation is on the last of the days that it was judged by.
   prove if assessment.verdict == :stable {
@@ -405,14 +415,14 @@ fn report_on(
   }
 
   prove if assessment.verdict == :stable {
-    stays_within_limit_with_markers(history, markers, date, criteria)
+    stays_within_limit_with_markers(history, markers, report_date, criteria)
   } by {
-    recent_markers_were_counted(history, assessment.days_observed, markers, date, criteria)
+    recent_markers_were_counted(history, assessment.days_observed, markers, report_date, criteria)
   }
 
   PierReport {
     id: pier.id,
-    latest_load: pier.loads.max(),
+    last_load: pier.loads.max(),
     history,
     assessment,
     settlement: trends.settlement(history),
@@ -434,7 +444,7 @@ pub proof fn a_correction_gives_the_right_report(
   right: Map<Name, Marker>,
   name: Name,
   correction: Revision,
-  date: Date,
+  report_date: Date,
   tolerance: Tolerance,
   criteria: Criteria,
 ) {
@@ -442,8 +452,8 @@ pub proof fn a_correction_gives_the_right_report(
   require right.has(name)
     and right[name].revisions == corrected[name].revisions_if_right(correction)
   require every other: Name { other == name or right.get(other) == corrected.get(other) }
-  claim if build(viaduct, corrected, date, tolerance, criteria) returns report {
-    if build(viaduct, right, date, tolerance, criteria) returns right_report {
+  claim if build(viaduct, corrected, report_date, tolerance, criteria) returns report {
+    if build(viaduct, right, report_date, tolerance, criteria) returns right_report {
       report == right_report
     }
   }
@@ -458,5 +468,5 @@ pub proof fn a_correction_gives_the_right_report(
     markers.a_correction_keeps_the_last_survey(corrected[name], right[name], correction, day)
   }
 
-  same_heights_give_same_report(viaduct, corrected, right, date, tolerance, criteria)
+  same_heights_give_same_report(viaduct, corrected, right, report_date, tolerance, criteria)
 }

@@ -8,10 +8,10 @@ proof fn sorting_keeps_the_readings(
   in_order: [Reading],
   point: Name,
   markers: Map<Name, Marker>,
-  date: Date,
+  report_date: Date,
   tolerance: Tolerance,
 ) {
-  require viaduct.give_readings(readings, point, markers, date, tolerance)
+  require viaduct.give_readings(readings, point, markers, report_date, tolerance)
   require is_permutation(in_order, readings)
   require every day: Date {
     every id: Name {
@@ -19,10 +19,10 @@ proof fn sorting_keeps_the_readings(
     }
   }
 
-  claim viaduct.give_readings(in_order, point, markers, date, tolerance)
+  claim viaduct.give_readings(in_order, point, markers, report_date, tolerance)
 
   prove every upload in viaduct.loops {
-    if viaduct.accepts(upload, markers, date, tolerance) {
+    if viaduct.accepts(upload, markers, report_date, tolerance) {
       screening.from_loop(in_order, upload.id) == screening.from_loop(readings, upload.id)
     }
   } by {
@@ -49,12 +49,12 @@ proof fn every_observation_was_measured(
   history: History,
   pier: Name,
   markers: Map<Name, Marker>,
-  date: Date,
+  report_date: Date,
   tolerance: Tolerance,
 ) {
-  require viaduct.give_readings(history.readings(), pier, markers, date, tolerance)
+  require viaduct.give_readings(history.readings(), pier, markers, report_date, tolerance)
   claim every each in history.observations {
-    each.date() <= date and any upload in viaduct.loops {
+    each.date() <= report_date and any upload in viaduct.loops {
       upload.date == each.date() and measures(upload, pier, tolerance)
     }
   } by {
@@ -66,14 +66,14 @@ proof fn every_observation_was_measured(
 spec fn was_observed_enough(
   found: PierReport,
   loads: [Date],
-  date: Date,
+  report_date: Date,
   criteria: Criteria,
 ) -> Bool {
   opaque
   days = found.assessment.days_observed
   days.size >= criteria.min_observations
     and days.strictly_sorted((a, b) => a < b)
-    and time.days_between(days[days.size - 1], date) <= criteria.max_age
+    and time.days_between(days[days.size - 1], report_date) <= criteria.max_age
     and every day in days {
       (every load in loads { load < day })
         and any each in found.history.observations { each.date() == day }
@@ -85,17 +85,17 @@ proof fn a_stable_pier_was_surveyed(
   pier: Pier,
   found: PierReport,
   markers: Map<Name, Marker>,
-  date: Date,
+  report_date: Date,
   tolerance: Tolerance,
   criteria: Criteria,
 ) {
-  require viaduct.give_readings(found.history.readings(), pier.id, markers, date, tolerance)
-  require was_observed_enough(found, pier.loads, date, criteria)
+  require viaduct.give_readings(found.history.readings(), pier.id, markers, report_date, tolerance)
+  require was_observed_enough(found, pier.loads, report_date, criteria)
   claim was_surveyed_enough(
-    pier, found.assessment.days_observed, viaduct.loops, date, tolerance, criteria,
+    pier, found.assessment.days_observed, viaduct.loops, report_date, tolerance, criteria,
   )
 
-  every_observation_was_measured(viaduct, found.history, pier.id, markers, date, tolerance)
+  every_observation_was_measured(viaduct, found.history, pier.id, markers, report_date, tolerance)
 }
 
 proof fn no_reading_is_from_a_pier(
@@ -103,10 +103,10 @@ proof fn no_reading_is_from_a_pier(
   history: History,
   pier: Name,
   markers: Map<Name, Marker>,
-  date: Date,
+  report_date: Date,
   tolerance: Tolerance,
 ) {
-  require viaduct.give_readings(history.readings(), pier, markers, date, tolerance)
+  require viaduct.give_readings(history.readings(), pier, markers, report_date, tolerance)
   claim has_no_reading_from(history, viaduct.piers)
 
   prove every each in history.observations {
@@ -116,10 +116,10 @@ proof fn no_reading_is_from_a_pier(
   }
 }
 
-spec fn has_no_later_visit(history: History, visits: [Date], date: Date) -> Bool {
+spec fn has_no_later_visit(history: History, visits: [Date], report_date: Date) -> Bool {
   opaque
   history.observations.last() is some(last)
-    and every day in visits { not last.date() < day <= date }
+    and every day in visits { not last.date() < day <= report_date }
 }
 
 // A loop that went to the pier either gave it a reading, or is among its rejected visits.
@@ -128,21 +128,21 @@ proof fn no_loop_is_newer(
   pier: PierReport,
   rejected_visits: [Date],
   markers: Map<Name, Marker>,
-  date: Date,
+  report_date: Date,
   tolerance: Tolerance,
 ) {
-  require viaduct.give_readings(pier.history.readings(), pier.id, markers, date, tolerance)
+  require viaduct.give_readings(pier.history.readings(), pier.id, markers, report_date, tolerance)
   require every upload in viaduct.loops {
-    if upload.visits(pier.id) and not viaduct.accepts(upload, markers, date, tolerance) {
+    if upload.visits(pier.id) and not viaduct.accepts(upload, markers, report_date, tolerance) {
       rejected_visits.has(upload.date)
     }
   }
 
-  require has_no_later_visit(pier.history, rejected_visits, date)
-  claim is_up_to_date(pier, viaduct.loops, date)
+  require has_no_later_visit(pier.history, rejected_visits, report_date)
+  claim is_up_to_date(pier, viaduct.loops, report_date)
 
   prove every upload in viaduct.loops {
-    if upload.visits(pier.id) and viaduct.accepts(upload, markers, date, tolerance) {
+    if upload.visits(pier.id) and viaduct.accepts(upload, markers, report_date, tolerance) {
       any each in pier.history.observations { each.date() == upload.date }
     }
   } by {
@@ -161,7 +161,7 @@ proof fn recent_markers_were_counted(
   history: History,
   days: [Date],
   markers: Map<Name, Marker>,
-  date: Date,
+  report_date: Date,
   criteria: Criteria,
 ) {
   require history.is_measured_from(markers)
@@ -171,8 +171,8 @@ proof fn recent_markers_were_counted(
     any each in history.observations { each.date() == day }
   }
 
-  require stability.holds_still_with_markers(history, days, markers, date, criteria)
-  claim stays_within_limit_with_markers(history, markers, date, criteria)
+  require stability.holds_still_with_markers(history, days, markers, report_date, criteria)
+  claim stays_within_limit_with_markers(history, markers, report_date, criteria)
 
   prove every i in 0..days.size - 1 {
     every each in history.observations {
@@ -185,11 +185,11 @@ proof fn recent_markers_were_counted(
 
   prove every last in history.observations {
     every day: Date {
-      if history.is_last_from_its_marker(last) and last.date() <= day <= date {
+      if history.is_last_from_its_marker(last) and last.date() <= day <= report_date {
         markers.get(last.reading.marker) is some(marker)
           and marker.move_between(last.date(), day) is some(move)
           and every start in days {
-            if start <= last.date() { history.has_marker_move(markers, start, date, move) }
+            if start <= last.date() { history.has_marker_move(markers, start, report_date, move) }
           }
       }
     }
@@ -248,11 +248,12 @@ proof fn same_last_surveys_give_same_list(
   loops: [Loop],
   a: Map<Name, Marker>,
   b: Map<Name, Marker>,
-  date: Date,
+  report_date: Date,
 ) {
   require every name: Name { a.has(name) == b.has(name) }
   require have_same_last_surveys(a, b)
-  require are_later_surveys(by_a, loops, a, date) and are_later_surveys(by_b, loops, b, date)
+  require are_later_surveys(by_a, loops, a, report_date)
+    and are_later_surveys(by_b, loops, b, report_date)
   claim by_a == by_b
 
   same_members_sorted(by_a, by_b, (x, y) => x.marker < y.marker)
@@ -262,23 +263,23 @@ proof fn same_heights_give_same_report(
   viaduct: Viaduct,
   a: Map<Name, Marker>,
   b: Map<Name, Marker>,
-  date: Date,
+  report_date: Date,
   tolerance: Tolerance,
   criteria: Criteria,
 ) {
   require have_same_heights(a, b) and have_same_last_surveys(a, b)
-  claim if build(viaduct, a, date, tolerance, criteria) returns by_a {
-    if build(viaduct, b, date, tolerance, criteria) returns by_b { by_a == by_b }
+  claim if build(viaduct, a, report_date, tolerance, criteria) returns by_a {
+    if build(viaduct, b, report_date, tolerance, criteria) returns by_b { by_a == by_b }
   }
 
-  if build(viaduct, a, date, tolerance, criteria) returns by_a {
-    if build(viaduct, b, date, tolerance, criteria) returns by_b {
-      screening.same_heights_give_same_screening(viaduct, a, b, date, tolerance)
-      screened = screening.screen(viaduct, a, date, tolerance)
+  if build(viaduct, a, report_date, tolerance, criteria) returns by_a {
+    if build(viaduct, b, report_date, tolerance, criteria) returns by_b {
+      screening.same_heights_give_same_screening(viaduct, a, b, report_date, tolerance)
+      screened = screening.screen(viaduct, a, report_date, tolerance)
       same_heights_give_same_parts(by_a, by_b, screened, viaduct, a, b)
       same_names_give_same_unknown_points(by_a.unknown_points, by_b.unknown_points, viaduct, a, b)
       same_last_surveys_give_same_list(
-        by_a.later_marker_surveys, by_b.later_marker_surveys, viaduct.loops, a, b, date,
+        by_a.later_marker_surveys, by_b.later_marker_surveys, viaduct.loops, a, b, report_date,
       )
       prove every i in 0..viaduct.piers.size {
         by_a.piers[i].assessment == by_b.piers[i].assessment
@@ -289,7 +290,7 @@ proof fn same_heights_give_same_report(
           screened.rejected_visits_to(viaduct.piers[i].id),
           a,
           b,
-          date,
+          report_date,
           criteria,
         )
       }

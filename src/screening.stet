@@ -22,13 +22,14 @@ pub spec fn differ_only_in_loads(a: Viaduct, b: Viaduct) -> Bool {
 }
 
 // Adds a load to every pier, if one is given. A pier keeps its own loads, since one may be later.
-pub fn Viaduct.with_load(take self, load: Date?) -> Viaduct {
+pub fn Viaduct.with_load(take self, given_load: Date?) -> Viaduct {
   claim differ_only_in_loads(self, result)
   claim every i, pier in @piers {
-    result.piers[i].loads == if load is some(given) { pier.loads + [given] } else { pier.loads }
+    result.piers[i].loads
+      == if given_load is some(given) { pier.loads + [given] } else { pier.loads }
   }
 
-  date = load else return self
+  date = given_load else return self
   Viaduct { ..self, piers: @piers.map(pier => Pier { ..pier, loads: pier.loads + [date] }) }
 }
 
@@ -63,13 +64,13 @@ pub spec fn Viaduct.accepts(
   self,
   upload: Loop,
   markers: Map<Name, Marker>,
-  date: Date,
+  report_date: Date,
   tolerance: Tolerance,
 ) -> Bool {
   opaque
   (every other in @loops { other.id != upload.id or other == upload })
     and (every other in @unreadable { other.loop_id != upload.id })
-    and upload.date <= date
+    and upload.date <= report_date
     and leveling.closes(upload, tolerance)
     and markers.get(upload.marker) is some(marker)
     and marker.height_on(upload.date) is not none
@@ -122,16 +123,16 @@ pub spec fn Viaduct.give_readings(
   readings: [Reading],
   point: Name,
   markers: Map<Name, Marker>,
-  date: Date,
+  report_date: Date,
   tolerance: Tolerance,
 ) -> Bool {
   (every reading in readings {
     any upload in @loops {
-      upload.id == reading.loop_id and @accepts(upload, markers, date, tolerance)
+      upload.id == reading.loop_id and @accepts(upload, markers, report_date, tolerance)
     }
   })
     and every upload in @loops {
-      if @accepts(upload, markers, date, tolerance) {
+      if @accepts(upload, markers, report_date, tolerance) {
         from_loop(readings, upload.id) == sightings(upload, point, upload.legs.size)
       }
     }
@@ -141,17 +142,17 @@ pub spec fn Viaduct.give_readings(
 pub fn screen(
   viaduct: Viaduct,
   markers: Map<Name, Marker>,
-  date: Date,
+  report_date: Date,
   tolerance: Tolerance,
 ) -> ScreenedLoops {
   // Every point gets just the accepted loops' readings, and just the other loops are rejected.
   claim every point: Name {
-    viaduct.give_readings(result.readings_of(point), point, markers, date, tolerance)
+    viaduct.give_readings(result.readings_of(point), point, markers, report_date, tolerance)
   }
 
   claim every upload in viaduct.loops {
     result.rejections.any(each => each.loop_id == upload.id)
-      == not viaduct.accepts(upload, markers, date, tolerance)
+      == not viaduct.accepts(upload, markers, report_date, tolerance)
   }
 
   // A point's rejected visits are the dates of just those other loops that went to it.
@@ -160,7 +161,7 @@ pub fn screen(
       result.rejected_visits_to(point).has(day) == any upload in viaduct.loops {
         upload.date == day
           and upload.visits(point)
-          and not viaduct.accepts(upload, markers, date, tolerance)
+          and not viaduct.accepts(upload, markers, report_date, tolerance)
       }
     }
   }
@@ -177,20 +178,21 @@ pub fn screen(
     // The claims hold of the ids that are done, and the others have left no trace.
     invariant every upload in viaduct.loops {
       screened.rejections.any(each => each.loop_id == upload.id)
-        == (not _rest.has(upload.id) and not viaduct.accepts(upload, markers, date, tolerance))
+        == (not _rest.has(upload.id)
+          and not viaduct.accepts(upload, markers, report_date, tolerance))
     }
 
     invariant every point: Name {
       every reading in screened.readings_of(point) {
         not _rest.has(reading.loop_id) and any upload in viaduct.loops {
-          upload.id == reading.loop_id and viaduct.accepts(upload, markers, date, tolerance)
+          upload.id == reading.loop_id and viaduct.accepts(upload, markers, report_date, tolerance)
         }
       }
     }
 
     invariant every point: Name {
       every upload in viaduct.loops {
-        if not _rest.has(upload.id) and viaduct.accepts(upload, markers, date, tolerance) {
+        if not _rest.has(upload.id) and viaduct.accepts(upload, markers, report_date, tolerance) {
           from_loop(screened.readings_of(point), upload.id)
             == sightings(upload, point, upload.legs.size)
         }
@@ -202,7 +204,7 @@ pub fn screen(
         any upload in viaduct.loops {
           upload.date == day
             and upload.visits(point)
-            and not viaduct.accepts(upload, markers, date, tolerance)
+            and not viaduct.accepts(upload, markers, report_date, tolerance)
         }
       }
     }
@@ -211,7 +213,7 @@ pub fn screen(
       every upload in viaduct.loops {
         if not _rest.has(upload.id)
             and upload.visits(point)
-            and not viaduct.accepts(upload, markers, date, tolerance) {
+            and not viaduct.accepts(upload, markers, report_date, tolerance) {
           screened.rejected_visits_to(point).has(upload.date)
         }
       }
@@ -220,18 +222,20 @@ pub fn screen(
     prove uploads[0].id == loop_id and viaduct.loops.has(uploads[0])
     prove every upload in viaduct.loops {
       if upload.id == loop_id {
-        viaduct.accepts(upload, markers, date, tolerance)
-          == are_usable(uploads, unreadable_ids, pier_ids, markers, date, tolerance)
+        viaduct.accepts(upload, markers, report_date, tolerance)
+          == are_usable(uploads, unreadable_ids, pier_ids, markers, report_date, tolerance)
       }
     } by {
       uploads_stand_for_their_id(
-        viaduct, upload, uploads, unreadable_ids, pier_ids, markers, date, tolerance,
+        viaduct, upload, uploads, unreadable_ids, pier_ids, markers, report_date, tolerance,
       )
     }
 
-    points = accept(uploads, unreadable_ids, pier_ids, markers, date, tolerance) catch reason {
+    points = accept(
+      uploads, unreadable_ids, pier_ids, markers, report_date, tolerance,
+    ) catch reason {
       prove every upload in uploads {
-        viaduct.loops.has(upload) and not viaduct.accepts(upload, markers, date, tolerance)
+        viaduct.loops.has(upload) and not viaduct.accepts(upload, markers, report_date, tolerance)
       }
 
       prove every upload in viaduct.loops { upload.id != loop_id or uploads.has(upload) }
@@ -313,7 +317,7 @@ fn accept(
   unreadable_ids: Set<Name>,
   pier_ids: Set<Name>,
   markers: Map<Name, Marker>,
-  date: Date,
+  report_date: Date,
   tolerance: Tolerance,
 ) -> List<(Name, Reading)> {
   require uploads.size > 0
@@ -321,7 +325,7 @@ fn accept(
     every each in uploads { leveling.closes(each, tolerance) }
   }
 
-  claim succeeds == are_usable(uploads, unreadable_ids, pier_ids, markers, date, tolerance)
+  claim succeeds == are_usable(uploads, unreadable_ids, pier_ids, markers, report_date, tolerance)
   claim if succeeds { are_readings_of(result, uploads[0], uploads[0].legs.size) }
 
   upload = uploads[0]
@@ -329,7 +333,7 @@ fn accept(
     fail Reason.conflicting_uploads
   }
 
-  if upload.date > date { fail Reason.after_report_date }
+  if upload.date > report_date { fail Reason.after_report_date }
   rises = upload.adjust(tolerance) catch fault { fail Reason.faulty(fault) }
   if markers[upload.marker].height_on(upload.date) is none {
     fail Reason.no_marker_height(upload.marker)
@@ -375,15 +379,22 @@ pub proof fn same_heights_give_same_screening(
   viaduct: Viaduct,
   a: Map<Name, Marker>,
   b: Map<Name, Marker>,
-  date: Date,
+  report_date: Date,
   tolerance: Tolerance,
 ) {
   require have_same_heights(a, b)
-  claim if screen(viaduct, a, date, tolerance) returns by_a {
-    if screen(viaduct, b, date, tolerance) returns by_b { identical(by_a, by_b) }
+  claim if screen(viaduct, a, report_date, tolerance) returns by_a {
+    if screen(viaduct, b, report_date, tolerance) returns by_b { identical(by_a, by_b) }
   }
 
-  passes_agree(viaduct, a, b, date, tolerance, screen.given(viaduct, a, date, tolerance).passes())
+  passes_agree(
+    viaduct,
+    a,
+    b,
+    report_date,
+    tolerance,
+    screen.given(viaduct, a, report_date, tolerance).passes(),
+  )
 }
 
 // Nor does it depend on the piers' loads.
@@ -391,14 +402,14 @@ pub proof fn loads_change_no_screening(
   a: Viaduct,
   b: Viaduct,
   markers: Map<Name, Marker>,
-  date: Date,
+  report_date: Date,
   tolerance: Tolerance,
 ) {
   require differ_only_in_loads(a, b)
-  claim if screen(a, markers, date, tolerance) returns by_a {
-    if screen(b, markers, date, tolerance) returns by_b { identical(by_a, by_b) }
+  claim if screen(a, markers, report_date, tolerance) returns by_a {
+    if screen(b, markers, report_date, tolerance) returns by_b { identical(by_a, by_b) }
   }
 
-  passes = screen.given(a, markers, date, tolerance).passes()
-  passes_ignore_loads(a, b, markers, date, tolerance, passes)
+  passes = screen.given(a, markers, report_date, tolerance).passes()
+  passes_ignore_loads(a, b, markers, report_date, tolerance, passes)
 }

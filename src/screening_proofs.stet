@@ -7,14 +7,14 @@ spec fn are_usable(
   unreadable_ids: Set<Name>,
   pier_ids: Set<Name>,
   markers: Map<Name, Marker>,
-  date: Date,
+  report_date: Date,
   tolerance: Tolerance,
 ) -> Bool {
   opaque
   uploads.first() is some(upload)
     and (every other in uploads { other == upload })
     and not unreadable_ids.has(upload.id)
-    and upload.date <= date
+    and upload.date <= report_date
     and leveling.closes(upload, tolerance)
     and markers.get(upload.marker) is some(marker)
     and marker.height_on(upload.date) is not none
@@ -28,15 +28,15 @@ proof fn uploads_stand_for_their_id(
   unreadable_ids: Set<Name>,
   pier_ids: Set<Name>,
   markers: Map<Name, Marker>,
-  date: Date,
+  report_date: Date,
   tolerance: Tolerance,
 ) {
   require viaduct.loops.has(upload)
   require uploads == viaduct.loops.filter(other => other.id == upload.id)
   require unreadable_ids.has(upload.id) == viaduct.unreadable.any(each => each.loop_id == upload.id)
   require pier_ids.has(upload.marker) == viaduct.piers.any(pier => pier.id == upload.marker)
-  claim viaduct.accepts(upload, markers, date, tolerance)
-    == are_usable(uploads, unreadable_ids, pier_ids, markers, date, tolerance)
+  claim viaduct.accepts(upload, markers, report_date, tolerance)
+    == are_usable(uploads, unreadable_ids, pier_ids, markers, report_date, tolerance)
 }
 
 spec fn has_visit(loops: [Loop], point: Name, day: Date) -> Bool {
@@ -81,17 +81,17 @@ proof fn accepts_alike(
   pier_ids: Set<Name>,
   a: Map<Name, Marker>,
   b: Map<Name, Marker>,
-  date: Date,
+  report_date: Date,
   tolerance: Tolerance,
 ) {
   require have_same_heights(a, b) and uploads.size > 0
-  claim if accept(uploads, unreadable_ids, pier_ids, a, date, tolerance) returns points {
-    accept(uploads, unreadable_ids, pier_ids, b, date, tolerance) returns others
+  claim if accept(uploads, unreadable_ids, pier_ids, a, report_date, tolerance) returns points {
+    accept(uploads, unreadable_ids, pier_ids, b, report_date, tolerance) returns others
       and identical(points, others)
   }
 
-  claim if accept(uploads, unreadable_ids, pier_ids, a, date, tolerance) fails reason {
-    accept(uploads, unreadable_ids, pier_ids, b, date, tolerance) fails other
+  claim if accept(uploads, unreadable_ids, pier_ids, a, report_date, tolerance) fails reason {
+    accept(uploads, unreadable_ids, pier_ids, b, report_date, tolerance) fails other
       and identical(reason, other)
   }
 }
@@ -101,46 +101,51 @@ proof fn passes_agree(
   viaduct: Viaduct,
   a: Map<Name, Marker>,
   b: Map<Name, Marker>,
-  date: Date,
+  report_date: Date,
   tolerance: Tolerance,
   passes: Int,
 ) {
   require have_same_heights(a, b)
-  claim if screen.given(viaduct, a, date, tolerance).reaches(passes)
-      and screen.given(viaduct, b, date, tolerance).reaches(passes) {
+  claim if screen.given(viaduct, a, report_date, tolerance).reaches(passes)
+      and screen.given(viaduct, b, report_date, tolerance).reaches(passes) {
     identical(
-      screen.given(viaduct, a, date, tolerance).after(passes).screened,
-      screen.given(viaduct, b, date, tolerance).after(passes).screened,
+      screen.given(viaduct, a, report_date, tolerance).after(passes).screened,
+      screen.given(viaduct, b, report_date, tolerance).after(passes).screened,
     )
   }
 
   prove every uploads: List<Loop> {
     every ids: Set<Name> {
       every pier_ids: Set<Name> {
-        if uploads.size > 0 and accept(uploads, ids, pier_ids, a, date, tolerance) returns points {
-          accept(uploads, ids, pier_ids, b, date, tolerance) returns others
+        if uploads.size > 0
+            and accept(uploads, ids, pier_ids, a, report_date, tolerance) returns points {
+          accept(uploads, ids, pier_ids, b, report_date, tolerance) returns others
             and identical(points, others)
         }
       }
     }
   } by {
-    accepts_alike(uploads, ids, pier_ids, a, b, date, tolerance)
+    accepts_alike(uploads, ids, pier_ids, a, b, report_date, tolerance)
   }
 
   prove every uploads: List<Loop> {
     every ids: Set<Name> {
       every pier_ids: Set<Name> {
-        if uploads.size > 0 and accept(uploads, ids, pier_ids, a, date, tolerance) fails reason {
-          accept(uploads, ids, pier_ids, b, date, tolerance) fails other
+        if uploads.size > 0
+            and accept(uploads, ids, pier_ids, a, report_date, tolerance) fails reason {
+          accept(uploads, ids, pier_ids, b, report_date, tolerance) fails other
             and identical(reason, other)
         }
       }
     }
   } by {
-    accepts_alike(uploads, ids, pier_ids, a, b, date, tolerance)  // and likewise for a rejection
+    // and likewise for a rejection
+    accepts_alike(uploads, ids, pier_ids, a, b, report_date, tolerance)
   }
 
-  if passes > 0 { passes_agree(viaduct, a, b, date, tolerance, passes - 1) }
+  if passes > 0 {
+    passes_agree(viaduct, a, b, report_date, tolerance, passes - 1)
+  }
 }
 
 // Likewise if only the loads differ.
@@ -148,20 +153,20 @@ proof fn passes_ignore_loads(
   a: Viaduct,
   b: Viaduct,
   markers: Map<Name, Marker>,
-  date: Date,
+  report_date: Date,
   tolerance: Tolerance,
   passes: Int,
 ) {
   require differ_only_in_loads(a, b)
-  claim if screen.given(a, markers, date, tolerance).reaches(passes)
-      and screen.given(b, markers, date, tolerance).reaches(passes) {
+  claim if screen.given(a, markers, report_date, tolerance).reaches(passes)
+      and screen.given(b, markers, report_date, tolerance).reaches(passes) {
     identical(
-      screen.given(a, markers, date, tolerance).after(passes).screened,
-      screen.given(b, markers, date, tolerance).after(passes).screened,
+      screen.given(a, markers, report_date, tolerance).after(passes).screened,
+      screen.given(b, markers, report_date, tolerance).after(passes).screened,
     )
   }
 
   if passes > 0 {
-    passes_ignore_loads(a, b, markers, date, tolerance, passes - 1)
+    passes_ignore_loads(a, b, markers, report_date, tolerance, passes - 1)
   }
 }

@@ -12,7 +12,7 @@ pub type Days = Int where it >= 0
 pub type Movement = Millimeters where it >= 0
 
 pub data Criteria {
-  min_observations: Observations,  // on different days, since the latest load
+  min_observations: Observations,  // on different days, since the last load
   min_days: Days,                  // from the first of those to the last
   steady_days: Days,               // the recent period, up to the last of them
   max_movement: Movement,          // from the highest reading in that period to the lowest
@@ -30,7 +30,7 @@ pub type Verdict =
 
 pub data Assessment {
   verdict: Verdict,
-  days_observed: List<Date>,  // since the latest load
+  days_observed: List<Date>,  // since the last load
   recent: List<Observation>,
   movement: Millimeters?,  // among the recent observations
 }
@@ -82,18 +82,18 @@ spec fn holds_still(history: History, days: [Date], steady_days: Days, limit: In
 }
 
 // Likewise, once you add the move of any marker that those readings came from, between the pier's
-// last reading from it and any day up to `today`.
+// last reading from it and any day up to `report_date`.
 pub spec fn holds_still_with_markers(
   history: History,
   days: [Date],
   markers: Map<Name, Marker>,
-  today: Date,
+  report_date: Date,
   criteria: Criteria,
 ) -> Bool {
   opaque
   any i in 0..days.size - 1 {
     days_between(days[i], days[days.size - 1]) >= criteria.steady_days and every move: Int {
-      if history.has_marker_move(markers, days[i], today, move) {
+      if history.has_marker_move(markers, days[i], report_date, move) {
         is_within_limit_since(history, days[i], criteria.max_movement.units - move)
       }
     }
@@ -108,13 +108,13 @@ spec fn is_within_limit_since(history: History, start: Date, limit: Int) -> Bool
   }
 }
 
-// README.md's table of verdicts, for a pier that was observed on these days since its latest load.
+// README.md's table of verdicts, for a pier that was observed on these days since its last load.
 spec fn verdict_due(
   history: History,
   days: [Date],
   rejected_visits: [Date],
   markers: Map<Name, Marker>,
-  today: Date,
+  report_date: Date,
   criteria: Criteria,
 ) -> Verdict {
   limit = criteria.max_movement.units
@@ -124,11 +124,11 @@ spec fn verdict_due(
     :watched_too_briefly
   } else if not holds_still(history, days, criteria.steady_days, limit) {
     :moving
-  } else if not holds_still_with_markers(history, days, markers, today, criteria) {
+  } else if not holds_still_with_markers(history, days, markers, report_date, criteria) {
     :marker_moved
-  } else if days_between(days[days.size - 1], today) > criteria.max_age {
+  } else if days_between(days[days.size - 1], report_date) > criteria.max_age {
     :overdue
-  } else if any visit in rejected_visits { days[days.size - 1] < visit <= today } {
+  } else if any visit in rejected_visits { days[days.size - 1] < visit <= report_date } {
     :resurvey_needed
   } else {
     :stable
@@ -142,7 +142,7 @@ pub fn assess(
   loads: [Date],
   rejected_visits: [Date],
   markers: Map<Name, Marker>,
-  today: Date,
+  report_date: Date,
   criteria: Criteria,
 ) -> Assessment {
   // **Enough observations.** A stable pier was observed on enough days after every one of its
@@ -153,7 +153,7 @@ pub fn assess(
   claim if result.verdict == :stable {
     days_between(days[0], days[days.size - 1]) >= criteria.min_days
       and days_between(days[0], days[days.size - 1]) >= criteria.steady_days
-      and days_between(days[days.size - 1], today) <= criteria.max_age
+      and days_between(days[days.size - 1], report_date) <= criteria.max_age
   }
 
   // **Not moving.** No two of a stable pier's recent observations are far apart, even with a
@@ -164,7 +164,7 @@ pub fn assess(
         if days_between(a.date(), days[days.size - 1]) <= criteria.steady_days
             and days_between(b.date(), days[days.size - 1]) <= criteria.steady_days {
           a.sunk - b.sunk <= criteria.max_movement and every move: Int {
-            if history.has_marker_move(markers, result.recent[0].date(), today, move) {
+            if history.has_marker_move(markers, result.recent[0].date(), report_date, move) {
               a.sunk.units - b.sunk.units + move <= criteria.max_movement.units
             }
           }
@@ -178,7 +178,8 @@ pub fn assess(
   claim result.has_range_of_recent()
 
   // **The right verdict.** So a pier that meets every criterion is called stable.
-  claim result.verdict == verdict_due(history, days, rejected_visits, markers, today, criteria)
+  claim result.verdict
+    == verdict_due(history, days, rejected_visits, markers, report_date, criteria)
 
   days_observed = days_since_loads(history, loads)
   start = start_of_recent(days_observed, criteria.steady_days) else return Assessment {
@@ -190,19 +191,19 @@ pub fn assess(
 
   recent = history.observations.filter(each => each.date() >= start)
   movement = movement_among(recent)
-  marker_move = history.marker_move(markers, start, today)
+  marker_move = history.marker_move(markers, start, report_date)
   prove if days_observed.size >= 2
       and span_long_enough(days_observed, criteria)
       and movement <= criteria.max_movement {
-    holds_still_with_markers(history, days_observed, markers, today, criteria)
+    holds_still_with_markers(history, days_observed, markers, report_date, criteria)
       == (movement + marker_move <= criteria.max_movement)
   } by {
     the_recent_period_decides(
-      history, days_observed, start, movement, marker_move, markers, today, criteria,
+      history, days_observed, start, movement, marker_move, markers, report_date, criteria,
     )
   }
 
-  verdict = judge(days_observed, movement, marker_move, rejected_visits, today, criteria)
+  verdict = judge(days_observed, movement, marker_move, rejected_visits, report_date, criteria)
   Assessment { verdict, days_observed, recent, movement }
 }
 
@@ -211,7 +212,7 @@ fn judge(
   movement: Millimeters,
   marker_move: Millimeters,
   rejected_visits: [Date],
-  today: Date,
+  report_date: Date,
   criteria: Criteria,
 ) -> Verdict {
   if days.size < criteria.min_observations { return :too_few_observations }
@@ -225,8 +226,8 @@ fn judge(
 
   // The pier may have gone with a marker, which no observation shows yet.
   if movement + marker_move > criteria.max_movement { return :marker_moved }
-  if days_between(last, today) > criteria.max_age { return :overdue }
-  if rejected_visits.any(visit => last < visit <= today) { return :resurvey_needed }
+  if days_between(last, report_date) > criteria.max_age { return :overdue }
+  if rejected_visits.any(visit => last < visit <= report_date) { return :resurvey_needed }
   :stable
 }
 
@@ -273,18 +274,20 @@ pub proof fn same_heights_give_same_assessment(
   rejected_visits: [Date],
   a: Map<Name, Marker>,
   b: Map<Name, Marker>,
-  today: Date,
+  report_date: Date,
   criteria: Criteria,
 ) {
   require have_same_heights(a, b)
-  claim if assess(history, loads, rejected_visits, a, today, criteria) returns by_a {
-    if assess(history, loads, rejected_visits, b, today, criteria) returns by_b { by_a == by_b }
+  claim if assess(history, loads, rejected_visits, a, report_date, criteria) returns by_a {
+    if assess(history, loads, rejected_visits, b, report_date, criteria) returns by_b {
+      by_a == by_b
+    }
   }
 
   prove every start: Date {
     every move: Int {
-      history.has_marker_move(a, start, today, move)
-        == history.has_marker_move(b, start, today, move)
+      history.has_marker_move(a, start, report_date, move)
+        == history.has_marker_move(b, start, report_date, move)
     }
   }
 }

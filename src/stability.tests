@@ -11,16 +11,16 @@ const criteria = Criteria {
 fn verdict(
   sinking: [(Int, Millimeters)],
   loads: [Int],
-  today: Int,
+  report_date: Int,
   shift: Millimeters = 0,
 ) -> Verdict {
-  markers = bm1(shift, today)
+  markers = bm1(shift, report_date)
   assess(
     history_of(sinking),
     loads.map(load => day(load)),
     [],
     markers,
-    day(today),
+    day(report_date),
     criteria,
   ).verdict
 }

@@ -9,7 +9,7 @@ proof fn the_recent_period_decides(
   movement: Millimeters,
   marker_move: Millimeters,
   markers: Map<Name, Marker>,
-  today: Date,
+  report_date: Date,
   criteria: Criteria,
 ) {
   require any i in 0..days.size - 1 { days[i] == start }
@@ -22,16 +22,17 @@ proof fn the_recent_period_decides(
   require not is_within_limit_since(history, start, movement.units - 1)
   require movement <= criteria.max_movement
   require every move: Int {
-    if history.has_marker_move(markers, start, today, move) { move <= marker_move.units }
+    if history.has_marker_move(markers, start, report_date, move) { move <= marker_move.units }
   }
 
-  require marker_move == 0 or history.has_marker_move(markers, start, today, marker_move.units)
-  claim holds_still_with_markers(history, days, markers, today, criteria)
+  require marker_move == 0
+    or history.has_marker_move(markers, start, report_date, marker_move.units)
+  claim holds_still_with_markers(history, days, markers, report_date, criteria)
     == (movement.units + marker_move.units <= criteria.max_movement.units)
 
   prove every earlier: Date {
     if earlier <= start and marker_move != 0 {
-      history.has_marker_move(markers, earlier, today, marker_move.units)
+      history.has_marker_move(markers, earlier, report_date, marker_move.units)
     }
   }
 }
@@ -44,25 +45,25 @@ pub proof fn same_readings_give_same_verdict(
   a_visits: [Date],
   b_visits: [Date],
   markers: Map<Name, Marker>,
-  today: Date,
+  report_date: Date,
   criteria: Criteria,
 ) {
   require a.has_readings_of(b) and b.has_readings_of(a)
   require a.is_measured_from(markers) and b.is_measured_from(markers)
   require every day: Date { a_visits.has(day) == b_visits.has(day) }
-  claim if assess(a, loads, a_visits, markers, today, criteria) returns by_a {
-    if assess(b, loads, b_visits, markers, today, criteria) returns by_b {
+  claim if assess(a, loads, a_visits, markers, report_date, criteria) returns by_a {
+    if assess(b, loads, b_visits, markers, report_date, criteria) returns by_b {
       by_a.verdict == by_b.verdict
     }
   }
 
-  if assess(a, loads, a_visits, markers, today, criteria) returns by_a {
-    if assess(b, loads, b_visits, markers, today, criteria) returns by_b {
+  if assess(a, loads, a_visits, markers, report_date, criteria) returns by_a {
+    if assess(b, loads, b_visits, markers, report_date, criteria) returns by_b {
       same_readings_give_same_days(a, b, loads, by_a.days_observed, by_b.days_observed)
-      same_readings_hold_still_alike(a, b, by_a.days_observed, markers, today, criteria)
-      same_readings_hold_still_alike(b, a, by_a.days_observed, markers, today, criteria)
-      prove verdict_due(a, by_a.days_observed, a_visits, markers, today, criteria)
-        == verdict_due(b, by_a.days_observed, b_visits, markers, today, criteria)
+      same_readings_hold_still_alike(a, b, by_a.days_observed, markers, report_date, criteria)
+      same_readings_hold_still_alike(b, a, by_a.days_observed, markers, report_date, criteria)
+      prove verdict_due(a, by_a.days_observed, a_visits, markers, report_date, criteria)
+        == verdict_due(b, by_a.days_observed, b_visits, markers, report_date, criteria)
     }
   }
 }
@@ -86,7 +87,7 @@ proof fn same_readings_hold_still_alike(
   b: History,
   days: [Date],
   markers: Map<Name, Marker>,
-  today: Date,
+  report_date: Date,
   criteria: Criteria,
 ) {
   require a.has_readings_of(b) and b.has_readings_of(a)
@@ -95,8 +96,8 @@ proof fn same_readings_hold_still_alike(
     holds_still(b, days, criteria.steady_days, criteria.max_movement.units)
   }
 
-  claim if holds_still_with_markers(a, days, markers, today, criteria) {
-    holds_still_with_markers(b, days, markers, today, criteria)
+  claim if holds_still_with_markers(a, days, markers, report_date, criteria) {
+    holds_still_with_markers(b, days, markers, report_date, criteria)
   }
 
   prove every theirs in b.observations {
@@ -107,8 +108,8 @@ proof fn same_readings_hold_still_alike(
 
   prove every start: Date {
     every move: Int {
-      if b.has_marker_move(markers, start, today, move) {
-        a.has_marker_move(markers, start, today, move)
+      if b.has_marker_move(markers, start, report_date, move) {
+        a.has_marker_move(markers, start, report_date, move)
       }
     }
   }

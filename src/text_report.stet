@@ -9,13 +9,12 @@ import ./stability { Verdict }
 import ./track { SpanVerdict, Track }
 import ./units { Millimeters }
 
-// `loaded` is the date of a load that was given by hand.
-pub fn summary(report: Report, track: Track?, loaded: Date?) -> Text {
+pub fn summary(report: Report, track: Track?, given_load: Date?) -> Text {
   noun = if report.piers.size == 1 { "pier" } else { "piers" }
   var text = "{report.stable_piers()} of {report.piers.size} {noun} stable on "
   text += "{report.date}. Loops: {report.accepted_loops} accepted, {report.rejections.size} rejected.\n"
   if track is some(plan) { text += span_count(plan) }
-  if loaded is some(date) { text += "A load on {date} was given by hand.\n" }
+  if given_load is some(date) { text += "A load on {date} was given by hand.\n" }
   text += "Figures are in mm, and sinking is positive.\n\n"
   text += pier_table(report.piers, track)
   if track is some(plan) {
@@ -46,7 +45,7 @@ fn pier_table(piers: [PierReport], track: Track?) -> Text {
     rows.push([
       pier.id,
       describe(pier.assessment.verdict),
-      pier.latest_load.map(date => date.text()) else "-",
+      pier.last_load.map(date => date.text()) else "-",
       "{pier.assessment.days_observed.size}",
       pier.history.observations.last().map(last => last.date().text()) else "-",
       figure(pier.settlement),

@@ -117,7 +117,7 @@ pub fn Track.of(piers: [PierReport], limits: Limits) -> Track {
   // Each pier has its own forecast, and each two neighbors have a span.
   claim result.forecasts.size == piers.size and result.spans.size == max(piers.size - 1, 0)
   claim every at, pier in piers {
-    result.forecasts[at] == Forecast.of(pier.history, pier.latest_load)
+    result.forecasts[at] == Forecast.of(pier.history, pier.last_load)
   }
 
   // **The right verdict.** So a span that meets every limit is called ready.
@@ -144,7 +144,7 @@ pub fn Track.of(piers: [PierReport], limits: Limits) -> Track {
     every at in stretch.first..stretch.last { is_safe_span(piers, result.forecasts, at, limits) }
   }
 
-  forecasts = piers.map(pier => Forecast.of(pier.history, pier.latest_load))
+  forecasts = piers.map(pier => Forecast.of(pier.history, pier.last_load))
   spans = List.filled_by(max(piers.size - 1, 0), at => {
     span_between(piers[at], piers[at + 1], forecasts[at], forecasts[at + 1], limits)
   })

@@ -47,7 +47,7 @@ test "the first verdict that applies is given" {
 fn pier(id: Name, verdict: Verdict, total: Int = 0) -> PierReport {
   PierReport {
     id,
-    latest_load: day(0),
+    last_load: day(0),
     history: history_of([100, 300, 400, 900].map(on => {
       (on, Millimeters.units(100 * total * on / (on + 100)))
     })),
@@ -61,7 +61,7 @@ fn pier(id: Name, verdict: Verdict, total: Int = 0) -> PierReport {
 
 test "a span has an Apart if both piers have forecasts, whatever their verdicts" {
   unstable = each(Verdict.all.filter(verdict => verdict != :stable))
-  reloaded = PierReport { ..pier("D", :stable), latest_load: day(100) }
+  reloaded = PierReport { ..pier("D", :stable), last_load: day(100) }
   piers = [pier("A", :stable, 10), pier("B", unstable, 40), pier("C", :stable, 20), reloaded]
   expect Track.of(piers, limits).spans == [
     Span { from: "A", to: "B", verdict: :pier_not_stable, apart: -3 },

@@ -5,28 +5,28 @@ pub proof fn renaming_changes_no_track(
   a: Viaduct,
   b: Viaduct,
   markers: Map<Name, Marker>,
-  date: Date,
+  report_date: Date,
   tolerance: Tolerance,
   criteria: Criteria,
   limits: Limits,
 ) {
   require report.is_renaming(a, b)
-  claim if report.build(a, markers, date, tolerance, criteria) returns by_a {
-    if report.build(b, markers, date, tolerance, criteria) returns by_b {
+  claim if report.build(a, markers, report_date, tolerance, criteria) returns by_a {
+    if report.build(b, markers, report_date, tolerance, criteria) returns by_b {
       if Track.of(by_a.piers, limits) returns ours {
         if Track.of(by_b.piers, limits) returns theirs { ours == theirs }
       }
     }
   }
 
-  if report.build(a, markers, date, tolerance, criteria) returns by_a {
-    if report.build(b, markers, date, tolerance, criteria) returns by_b {
-      report.renaming_changes_no_verdict(a, b, markers, date, tolerance, criteria)
+  if report.build(a, markers, report_date, tolerance, criteria) returns by_a {
+    if report.build(b, markers, report_date, tolerance, criteria) returns by_b {
+      report.renaming_changes_no_verdict(a, b, markers, report_date, tolerance, criteria)
       prove every i, pier in a.piers { are_alike(by_a.piers[i], by_b.piers[i]) } by {
         ours = by_a.piers[i].history
         theirs = by_b.piers[i].history
-        renaming_keeps_each_loop(a, b, ours, theirs, pier.id, markers, date, tolerance)
-        same_loops_give_same_readings(ours, theirs, a.loops, b.loops, by_a.piers[i].latest_load)
+        renaming_keeps_each_loop(a, b, ours, theirs, pier.id, markers, report_date, tolerance)
+        same_loops_give_same_readings(ours, theirs, a.loops, b.loops, by_a.piers[i].last_load)
       }
 
       like_piers_give_same_track(by_a.piers, by_b.piers, limits)
@@ -39,10 +39,10 @@ spec fn are_alike(a: PierReport, b: PierReport) -> Bool {
   opaque
   a.id == b.id
     and a.assessment.verdict == b.assessment.verdict
-    and a.latest_load == b.latest_load
+    and a.last_load == b.last_load
     and is_permutation(
-      readings_since(a.history, a.latest_load),
-      readings_since(b.history, a.latest_load),
+      readings_since(a.history, a.last_load),
+      readings_since(b.history, a.last_load),
     )
 }
 
@@ -55,7 +55,7 @@ proof fn like_piers_give_same_track(a: [PierReport], b: [PierReport], limits: Li
   if Track.of(a, limits) returns ours {
     if Track.of(b, limits) returns theirs {
       prove every i, pier in a { ours.forecasts[i] == theirs.forecasts[i] } by {
-        same_readings_give_same_forecast(pier.history, b[i].history, pier.latest_load)
+        same_readings_give_same_forecast(pier.history, b[i].history, pier.last_load)
       }
 
       prove ours.forecasts == theirs.forecasts
@@ -96,21 +96,21 @@ proof fn renaming_keeps_each_loop(
   theirs: History,
   pier: Name,
   markers: Map<Name, Marker>,
-  date: Date,
+  report_date: Date,
   tolerance: Tolerance,
 ) {
   require report.is_renaming(a, b)
-  require a.give_readings(ours.readings(), pier, markers, date, tolerance)
-  require b.give_readings(theirs.readings(), pier, markers, date, tolerance)
+  require a.give_readings(ours.readings(), pier, markers, report_date, tolerance)
+  require b.give_readings(theirs.readings(), pier, markers, report_date, tolerance)
   require ours.is_measured_from(markers) and theirs.is_measured_from(markers)
   claim match_by_loop(ours, theirs, a.loops, b.loops)
 
-  report.renaming_keeps_acceptance(a, b, markers, date, tolerance)
+  report.renaming_keeps_acceptance(a, b, markers, report_date, tolerance)
   prove every i, upload in a.loops {
     taken_in(ours, upload.id).map(each => point_of(each))
       == taken_in(theirs, b.loops[i].id).map(each => point_of(each))
   } by {
-    if a.accepts(upload, markers, date, tolerance) {
+    if a.accepts(upload, markers, report_date, tolerance) {
       renaming_only_renames_sightings(upload, b.loops[i], pier, upload.legs.size)
       same_sightings_give_same_points(ours, theirs, upload.id, b.loops[i].id, markers)
     }
@@ -200,12 +200,12 @@ proof fn same_loops_read_as_often(
 proof fn all_loops_give_the_readings(
   history: History,
   loops: [Loop],
-  load: Date?,
+  last_load: Date?,
   point: (Date, Millimeters),
 ) {
   require every each in history.observations { is_from_first(each, loops, loops.size) }
-  claim readings_since(history, load).count_of(point)
-    == if load is some(loaded) and point.0 <= loaded {
+  claim readings_since(history, last_load).count_of(point)
+    == if last_load is some(load) and point.0 <= load {
       0
     } else {
       times_read(history, loops, loops.size, point)
@@ -217,16 +217,17 @@ proof fn same_loops_give_same_readings(
   theirs: History,
   a: [Loop],
   b: [Loop],
-  load: Date?,
+  last_load: Date?,
 ) {
   require match_by_loop(ours, theirs, a, b)
-  claim is_permutation(readings_since(ours, load), readings_since(theirs, load))
+  claim is_permutation(readings_since(ours, last_load), readings_since(theirs, last_load))
 
   prove every point: (Date, Millimeters) {
-    readings_since(ours, load).count_of(point) == readings_since(theirs, load).count_of(point)
+    readings_since(ours, last_load).count_of(point)
+      == readings_since(theirs, last_load).count_of(point)
   } by {
     same_loops_read_as_often(ours, theirs, a, b, a.size, point)
-    all_loops_give_the_readings(ours, a, load, point)
-    all_loops_give_the_readings(theirs, b, load, point)
+    all_loops_give_the_readings(ours, a, last_load, point)
+    all_loops_give_the_readings(theirs, b, last_load, point)
   }
 }

@@ -142,13 +142,13 @@ test "a pier with no loads gets the given one too" {
 test "a load that's given for after the report leaves no surveys since" {
   with_servers(() => {
     serve_sinking([flat, settling, settling_more])
-    loaded = each("2026-07-01", "9999-12-31")
-    run = run_on(june_20, "--loaded {loaded}")
+    given = each("2026-07-01", "9999-12-31")
+    run = run_on(june_20, "--loaded {given}")
     expect run.exit_code == 1
       and part_of(run, 1) == [
-        "P1 too few surveys {loaded} 0 2026-06-10 0.00 - - - -6.40",
-        "P2 too few surveys {loaded} 0 2026-06-10 6.40 - - 6.40 -9.60",
-        "P3 too few surveys {loaded} 0 2026-06-10 16.00 - - 9.60 -",
+        "P1 too few surveys {given} 0 2026-06-10 0.00 - - - -6.40",
+        "P2 too few surveys {given} 0 2026-06-10 6.40 - - 6.40 -9.60",
+        "P3 too few surveys {given} 0 2026-06-10 16.00 - - 9.60 -",
       ]
   })
 }
