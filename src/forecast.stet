@@ -4,7 +4,7 @@ import time { Date, days_between }
 import ./history { History }
 import ./units { Millimeters }
 
-const min_surveys = 4
+const surveys_for_a_forecast = 4
 
 // The choices of H, which is the days that a pier takes to do half of its sinking.
 const half_times: [Int] = [5, 7, 10, 15, 20, 30, 45, 70, 100, 150, 200, 300, 450, 700, 1000]
@@ -22,7 +22,7 @@ pub data Forecast {
 
 // All that a forecast may know of a reading. It has the height and not `sunk`, which is measured
 // from a reading that may be from before the load.
-type Point = (Date, Millimeters)
+type Sample = (Date, Millimeters)
 
 // The curve that fits best for one H. Its figures are in units of 0.01 mm.
 data Curve { half_time: Int, to_come: F64, squared_misses: F64 }
@@ -34,11 +34,11 @@ pub spec fn readings_since(history: History, last_load: Date?) -> [(Date, Millim
     .map(each => (each.date(), each.height))
 }
 
-spec fn covers_four_days(points: [Point]) -> Bool {
-  any a in points {
-    any b in points {
-      any c in points {
-        any d in points { a.0 < b.0 < c.0 < d.0 }
+spec fn covers_four_days(samples: [Sample]) -> Bool {
+  any a in samples {
+    any b in samples {
+      any c in samples {
+        any d in samples { a.0 < b.0 < c.0 < d.0 }
       }
     }
   }
@@ -50,12 +50,12 @@ pub fn Forecast.of(history: History, last_load: Date?) -> Forecast? {
 
   // A sum of floats depends on its order, and a day's readings come in the order of their loops'
   // ids.
-  points = points_since(history, last_load).sorted()
-  if not has_enough_surveys(points) { return none }
-  fit(points, last_load else points[0].0)
+  samples = samples_since(history, last_load).sorted()
+  if not has_enough_surveys(samples) { return none }
+  fit(samples, last_load else samples[0].0)
 }
 
-fn points_since(history: History, last_load: Date?) -> List<Point> {
+fn samples_since(history: History, last_load: Date?) -> List<Sample> {
   claim result == readings_since(history, last_load)
 
   history.observations
@@ -68,35 +68,35 @@ fn is_after(date: Date, last_load: Date?) -> Bool {
   if last_load is some(load) { load < date } else { true }
 }
 
-// The points are in order.
-fn has_enough_surveys(points: [Point]) -> Bool {
-  proved require points.sorted((a, b) => a.0 < b.0)
-  claim result == covers_four_days(points)
+// The samples are in order.
+fn has_enough_surveys(samples: [Sample]) -> Bool {
+  proved require samples.sorted((a, b) => a.0 < b.0)
+  claim result == covers_four_days(samples)
 
   var days = List<Date>()
-  for at, point in points {
+  for at, sample in samples {
     invariant days.strictly_sorted((a, b) => a < b)
-    invariant days.last() == (if at > 0 { points[at - 1].0 } else { none })
+    invariant days.last() == (if at > 0 { samples[at - 1].0 } else { none })
     invariant every day in days {
-      any each in points { each.0 == day }
+      any each in samples { each.0 == day }
     }
 
-    invariant every i in 0..at { days.has(points[i].0) }
+    invariant every i in 0..at { days.has(samples[i].0) }
 
-    if days.last() != point.0 { days.push(point.0) }
+    if days.last() != sample.0 { days.push(sample.0) }
   }
 
-  prove if days.size >= 4 { covers_four_days(points) } by {
+  prove if days.size >= 4 { covers_four_days(samples) } by {
     prove days[0] < days[1] < days[2] < days[3]
   }
 
-  days.size >= min_surveys
+  days.size >= surveys_for_a_forecast
 }
 
-// The points are in order, and from several days. `start` is the day on which t is 0.
-fn fit(points: [Point], start: Date) -> Forecast {
-  days = points.map(point => days_between(start, point.0))
-  heights = centered(points.map(point => F64((point.1 - points[0].1).units)))
+// The samples are in order, and from several days. `start` is the day on which t is 0.
+fn fit(samples: [Sample], start: Date) -> Forecast {
+  days = samples.map(sample => days_between(start, sample.0))
+  heights = centered(samples.map(sample => F64((sample.1 - samples[0].1).units)))
   var best = fit_curve(days, heights, half_times[0])
   for half_time in half_times[1..] {
     curve = fit_curve(days, heights, half_time)
@@ -107,7 +107,7 @@ fn fit(points: [Point], start: Date) -> Forecast {
   Forecast {
     to_come: rounded(best.to_come),
     done: 100 * last / (last + best.half_time),
-    scatter: rounded((best.squared_misses / F64(points.size)).sqrt()),
+    scatter: rounded((best.squared_misses / F64(samples.size)).sqrt()),
   }
 }
 
@@ -151,8 +151,8 @@ pub proof fn same_readings_give_same_forecast(a: History, b: History, last_load:
     if Forecast.of(b, last_load) returns from_b { from_a == from_b }
   }
 
-  if points_since(a, last_load) returns ours {
-    if points_since(b, last_load) returns theirs {
+  if samples_since(a, last_load) returns ours {
+    if samples_since(b, last_load) returns theirs {
       permutation_sorted(ours.sorted(), theirs.sorted(), (x, y) => x < y)
     }
   }

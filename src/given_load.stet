@@ -13,9 +13,9 @@ spec fn is_last_load(last: Date?, pier: Pier, given: Date) -> Bool {
 // Whether its surveys, range and trend, and the readings that a forecast may use, are all from
 // after the date.
 pub spec fn counts_only_after(pier: PierReport, load: Date) -> Bool {
-  (every day in pier.assessment.days_observed { load < day })
+  (every day in pier.assessment.survey_days { load < day })
     and (every each in pier.assessment.recent { load < each.date() })
-    and every point in readings_since(pier.history, pier.last_load) { load < point.0 }
+    and every sample in readings_since(pier.history, pier.last_load) { load < sample.0 }
 }
 
 // **Watched afresh.** No reading counts if it's dated on or before the given date, or any of the
@@ -36,7 +36,7 @@ pub proof fn a_given_load_starts_afresh(
           and counts_only_after(found, given)
           and (every load in pier.loads { counts_only_after(found, load) })
           and found.assessment.has_range_of_recent()
-          and found.rate == trends.rate(found.assessment.recent)
+          and found.trend == trends.trend(found.assessment.recent)
       }
     }
   }
@@ -45,7 +45,7 @@ pub proof fn a_given_load_starts_afresh(
     if build(with_given, markers, report_date, tolerance, criteria) returns report {
       prove every i, pier in with_given.piers {
         every load in pier.loads {
-          every day in report.piers[i].assessment.days_observed { load < day }
+          every day in report.piers[i].assessment.survey_days { load < day }
         }
       }
 
@@ -65,7 +65,7 @@ pub proof fn a_given_load_starts_afresh(
 spec fn have_same_sinking(a: PierReport, b: PierReport) -> Bool {
   a.id == b.id
     and a.history == b.history
-    and a.settlement == b.settlement
+    and a.sunk == b.sunk
     and a.versus_previous == b.versus_previous
     and a.versus_next == b.versus_next
 }

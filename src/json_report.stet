@@ -77,7 +77,7 @@ pub fn encode(report: Report, track: Track?, given_load: Date?) -> Text {
       id: each.loop_id,
       reason: text_report.explain(each.reason),
     }),
-    unknown_points: report.unknown_points,
+    unknown_points: report.ignored_points,
     later_marker_surveys: report.later_marker_surveys.map(each => MarkerSurveyJson {
       marker: each.marker,
       surveyed: each.surveyed,
@@ -91,10 +91,10 @@ fn pier_json(pier: PierReport, forecast: Forecast??) -> PierJson {
     id: pier.id,
     verdict: pier.assessment.verdict,
     last_load: pier.last_load,
-    surveys_since_load: pier.assessment.days_observed.size,
-    sunk_mm: pier.settlement,
-    range_mm: pier.assessment.movement,
-    per_30_days_mm: pier.rate,
+    surveys_since_load: pier.assessment.survey_days.size,
+    sunk_mm: pier.sunk,
+    range_mm: pier.assessment.range,
+    per_30_days_mm: pier.trend,
     versus_previous_mm: pier.versus_previous,
     versus_next_mm: pier.versus_next,
     to_come_mm: forecast.map(asked => asked?.to_come),

@@ -14,11 +14,11 @@ import ./json_report
 import ./leveling { Tolerance }
 import ./marker_server { MarkerServer }
 import ./report { Report }
-import ./stability { Criteria, Days, Movement, Observations }
+import ./stability { Criteria, Days, SurveyCount }
 import ./survey_server { SurveyServer }
 import ./text_report
 import ./track { Limits, Track }
-import ./units { Name }
+import ./units { Allowance, Name }
 
 // Reports how a viaduct's piers are sinking, and which have stopped. Set SURVEY_URL and MARKER_URL.
 data Options {
@@ -28,16 +28,16 @@ data Options {
   date: Date?,                    // the report's date, if it isn't today in China
   loaded: List<Date>,             // the date of a load on every pier that the server doesn't list
   tolerance: Tolerance = 4,       // the error that's allowed in a loop of 1 km
-  min_surveys: Observations = 6,  // days of observations needed since the latest load
+  min_surveys: SurveyCount = 6,   // days of observations needed since the latest load
   min_days: Days = 180,           // days needed from the first of those to the last
   steady_days: Days = 90,         // the recent period, in which a pier must hold still
-  max_movement: Movement = 1.5,   // the range of heights that's allowed in that period
+  max_movement: Allowance = 1.5,  // the range of heights that's allowed in that period
   max_age: Days = 30,             // days allowed since the last observation
   track: Bool,                    // forecast sinking, and say which spans are ready for track
-  max_scatter: Movement?,         // for --track, a forecast's scatter (1.00 by default)
+  max_scatter: Allowance?,        // for --track, a forecast's scatter (1.00 by default)
   min_done: Percent?,             // for --track, the percent of sinking done (75 by default)
-  max_to_come: Movement?,         // for --track, a pier's sinking to come (15.00 by default)
-  max_apart: Movement?,           // for --track, neighbors' difference in that (5.00 by default)
+  max_to_come: Allowance?,        // for --track, a pier's sinking to come (15.00 by default)
+  max_apart: Allowance?,          // for --track, neighbors' difference in that (5.00 by default)
 }
   where track or max_scatter is none, "--max-scatter needs --track",
     track or min_done is none, "--min-done needs --track",
@@ -65,7 +65,7 @@ fn Options.given_load(self) -> Date? {
 
 fn Options.criteria(self) -> Criteria {
   Criteria {
-    min_observations: @min_surveys,
+    min_surveys: @min_surveys,
     min_days: @min_days,
     steady_days: @steady_days,
     max_movement: @max_movement,
@@ -122,7 +122,7 @@ fn make_report(options: Options) -> Report {
       })
       and (options.date is none or options.date == report_date)
       and tolerance == options.tolerance
-      and criteria.min_observations == options.min_surveys
+      and criteria.min_surveys == options.min_surveys
       and criteria.min_days == options.min_days
       and criteria.steady_days == options.steady_days
       and criteria.max_movement == options.max_movement

@@ -18,8 +18,8 @@ pub data PierReport {
   last_load: Date?,
   history: History,
   assessment: Assessment,
-  settlement: Millimeters?,
-  rate: Millimeters?,
+  sunk: Millimeters?,
+  trend: Millimeters?,
   versus_previous: Millimeters?,
   versus_next: Millimeters?,
 }
@@ -31,7 +31,7 @@ pub data Report {
   piers: List<PierReport>,
   accepted_loops: Size,
   rejections: List<Rejection>,
-  unknown_points: List<Name>,  // these are neither piers nor markers, so they may be typing errors
+  ignored_points: List<Name>,  // these are neither piers nor markers, so they may be typing errors
   later_marker_surveys: List<MarkerSurvey>,  // these don't count, but may have mistyped dates
 }
 
@@ -48,7 +48,7 @@ spec fn was_surveyed_enough(
   criteria: Criteria,
 ) -> Bool {
   opaque
-  days.size >= criteria.min_observations
+  days.size >= criteria.min_surveys
     and days.strictly_sorted((a, b) => a < b)
     and time.days_between(days[days.size - 1], report_date) <= criteria.max_age
     and every day in days {
@@ -121,7 +121,7 @@ spec fn is_recent(each: Observation, history: History, criteria: Criteria) -> Bo
 
 // Whether these are just the points that a leg goes to and that are neither piers nor markers, each
 // once and in order.
-spec fn are_unknown_points(listed: [Name], viaduct: Viaduct, markers: Map<Name, Marker>) -> Bool {
+spec fn are_ignored_points(listed: [Name], viaduct: Viaduct, markers: Map<Name, Marker>) -> Bool {
   opaque
   listed.strictly_sorted((a, b) => a < b) and every point: Name {
     listed.has(point)
@@ -182,7 +182,7 @@ pub fn build(
   claim every each in viaduct.unreadable { result.rejections.has(each) }
 
   // **No point goes missing.** One that's ignored is listed, even if its loop is rejected.
-  claim are_unknown_points(result.unknown_points, viaduct, markers)
+  claim are_ignored_points(result.ignored_points, viaduct, markers)
 
   // **No marker's survey goes missing.** If one is too late to count, its marker is listed.
   claim are_later_surveys(result.later_marker_surveys, viaduct.loops, markers, report_date)
@@ -207,7 +207,7 @@ pub fn build(
     if result.piers[i].assessment.verdict == :stable {
       was_surveyed_enough(
         pier,
-        result.piers[i].assessment.days_observed,
+        result.piers[i].assessment.survey_days,
         viaduct.loops,
         report_date,
         tolerance,
@@ -243,8 +243,8 @@ pub fn build(
   // The other figures come from the reported histories, so the rules in trends.stet hold of them.
   claim every i, pier in result.piers {
     pier.last_load == viaduct.piers[i].loads.max()
-      and pier.settlement == trends.settlement(pier.history)
-      and pier.rate == trends.rate(pier.assessment.recent)
+      and pier.sunk == trends.sunk(pier.history)
+      and pier.trend == trends.trend(pier.assessment.recent)
       and pier.versus_previous
         == (if i > 0 { trends.difference(pier.history, result.piers[i - 1].history) } else { none })
       and pier.versus_next
@@ -284,7 +284,7 @@ pub fn build(
     if piers[i].assessment.verdict == :stable {
       was_surveyed_enough(
         pier,
-        piers[i].assessment.days_observed,
+        piers[i].assessment.survey_days,
         viaduct.loops,
         report_date,
         tolerance,
@@ -319,13 +319,13 @@ pub fn build(
     piers,
     accepted_loops: screened.accepted,
     rejections: viaduct.unreadable + screened.rejections,
-    unknown_points: unknown_points(viaduct, markers),
+    ignored_points: ignored_points(viaduct, markers),
     later_marker_surveys: later_marker_surveys(viaduct.loops, markers, report_date),
   }
 }
 
-fn unknown_points(viaduct: Viaduct, markers: Map<Name, Marker>) -> List<Name> {
-  claim are_unknown_points(result, viaduct, markers)
+fn ignored_points(viaduct: Viaduct, markers: Map<Name, Marker>) -> List<Name> {
+  claim are_ignored_points(result, viaduct, markers)
 
   var points = Set<Name>()
   for done, upload in viaduct.loops {
@@ -411,13 +411,13 @@ fn report_on(
 
   // A stable pier's last observation is on the last of the days that it was judged by.
   prove if assessment.verdict == :stable {
-    history.observations.last()?.date() == assessment.days_observed.last()
+    history.observations.last()?.date() == assessment.survey_days.last()
   }
 
   prove if assessment.verdict == :stable {
     stays_within_limit_with_markers(history, markers, report_date, criteria)
   } by {
-    recent_markers_were_counted(history, assessment.days_observed, markers, report_date, criteria)
+    recent_markers_were_counted(history, assessment.survey_days, markers, report_date, criteria)
   }
 
   PierReport {
@@ -425,8 +425,8 @@ fn report_on(
     last_load: pier.loads.max(),
     history,
     assessment,
-    settlement: trends.settlement(history),
-    rate: trends.rate(assessment.recent),
+    sunk: trends.sunk(history),
+    trend: trends.trend(assessment.recent),
     versus_previous: if at > 0 { trends.difference(history, histories[at - 1]) } else { none },
     versus_next: if at + 1 < histories.size {
       trends.difference(history, histories[at + 1])

@@ -4,7 +4,7 @@ import ./markers { Revision }
 import ./units { Height }
 
 const criteria = Criteria {
-  min_observations: 2,
+  min_surveys: 2,
   min_days: 10,
   steady_days: 10,
   max_movement: 1,
@@ -45,7 +45,7 @@ test "adjusted loops become each pier's history, trend and difference" {
   [p1, p2] = report.piers else panic("there are two piers")
   expect heights(p1) == [5100, 5100] and heights(p2) == [5150, 5147]
   expect p1.assessment.verdict == :stable and p2.assessment.verdict == :moving
-  expect p2.settlement == 3 and p2.rate == 6
+  expect p2.sunk == 3 and p2.trend == 6
   expect (p1.versus_previous, p1.versus_next) == (none, -3)
   expect (p2.versus_previous, p2.versus_next) == (3, none)
   expect report.accepted_loops == 2 and report.stable_piers() == 1
@@ -79,16 +79,16 @@ test "a turning point is passed over, and a point with an unknown name is listed
   upload.legs[0].to = each(none, Name("p1"))
   report = report_of([upload])
   expect heights(report.piers[0]).is_empty() and heights(report.piers[1]) == [5150]
-  expect report.unknown_points == upload.legs[..1].filter_map(leg => leg.to)
+  expect report.ignored_points == upload.legs[..1].filter_map(leg => leg.to)
 }
 
-test "a loop may pass another loop's marker, which isn't an unknown point" {
+test "a loop may pass another loop's marker, which isn't an ignored point" {
   var passing = loop_of("L1", 0, [100, 50, -150]), from_bm2 = loop_of("L2", 0, [100, 50, -150])
   passing.legs[0].to = "BM2"
   from_bm2.marker = "BM2"
   from_bm2.legs[2].to = "BM2"
-  expect report_of([passing]).unknown_points == ["BM2"]
-  expect report_of([passing, from_bm2]).unknown_points.is_empty()
+  expect report_of([passing]).ignored_points == ["BM2"]
+  expect report_of([passing, from_bm2]).ignored_points.is_empty()
 }
 
 test "no pier is observed by a loop that uses one as the marker" {

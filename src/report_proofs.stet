@@ -70,8 +70,8 @@ spec fn was_observed_enough(
   criteria: Criteria,
 ) -> Bool {
   opaque
-  days = found.assessment.days_observed
-  days.size >= criteria.min_observations
+  days = found.assessment.survey_days
+  days.size >= criteria.min_surveys
     and days.strictly_sorted((a, b) => a < b)
     and time.days_between(days[days.size - 1], report_date) <= criteria.max_age
     and every day in days {
@@ -92,7 +92,7 @@ proof fn a_stable_pier_was_surveyed(
   require viaduct.give_readings(found.history.readings(), pier.id, markers, report_date, tolerance)
   require was_observed_enough(found, pier.loads, report_date, criteria)
   claim was_surveyed_enough(
-    pier, found.assessment.days_observed, viaduct.loops, report_date, tolerance, criteria,
+    pier, found.assessment.survey_days, viaduct.loops, report_date, tolerance, criteria,
   )
 
   every_observation_was_measured(viaduct, found.history, pier.id, markers, report_date, tolerance)
@@ -212,7 +212,7 @@ spec fn Report.is_made_from(
     }
 }
 
-proof fn same_names_give_same_unknown_points(
+proof fn same_names_give_same_ignored_points(
   by_a: [Name],
   by_b: [Name],
   viaduct: Viaduct,
@@ -220,7 +220,7 @@ proof fn same_names_give_same_unknown_points(
   b: Map<Name, Marker>,
 ) {
   require every name: Name { a.has(name) == b.has(name) }
-  require are_unknown_points(by_a, viaduct, a) and are_unknown_points(by_b, viaduct, b)
+  require are_ignored_points(by_a, viaduct, a) and are_ignored_points(by_b, viaduct, b)
   claim by_a == by_b
 
   same_members_sorted(by_a, by_b, (x, y) => x < y)
@@ -277,7 +277,7 @@ proof fn same_heights_give_same_report(
       screening.same_heights_give_same_screening(viaduct, a, b, report_date, tolerance)
       screened = screening.screen(viaduct, a, report_date, tolerance)
       same_heights_give_same_parts(by_a, by_b, screened, viaduct, a, b)
-      same_names_give_same_unknown_points(by_a.unknown_points, by_b.unknown_points, viaduct, a, b)
+      same_names_give_same_ignored_points(by_a.ignored_points, by_b.ignored_points, viaduct, a, b)
       same_last_surveys_give_same_list(
         by_a.later_marker_surveys, by_b.later_marker_surveys, viaduct.loops, a, b, report_date,
       )

@@ -1,44 +1,46 @@
 // Decides whether a pier has stopped moving.
 part stability_proofs
 
+import json { Json }
 import time { Date, days_between }
 import ./history { History, Observation }
 import ./markers { Marker, have_same_heights }
-import ./units { Millimeters, Name }
+import ./units { Allowance, Millimeters, Name }
 
-// It takes two days' observations to see any movement.
-pub type Observations = Int where it >= 2
+// A pier's survey is a day on which it was read. It takes two to see any movement.
+pub type SurveyCount = Int where it >= 2
 pub type Days = Int where it >= 0
-pub type Movement = Millimeters where it >= 0
 
 pub data Criteria {
-  min_observations: Observations,  // on different days, since the last load
-  min_days: Days,                  // from the first of those to the last
-  steady_days: Days,               // the recent period, up to the last of them
-  max_movement: Movement,          // from the highest reading in that period to the lowest
-  max_age: Days,                   // of the last observation
+  min_surveys: SurveyCount,  // since the last load
+  min_days: Days,            // from the first of those to the last
+  steady_days: Days,         // the recent period, up to the last of them
+  max_movement: Allowance,   // from the highest reading in that period to the lowest
+  max_age: Days,             // of the last survey
 }
 
 pub type Verdict =
   | stable
-  | too_few_observations
+  | too_few_surveys
   | watched_too_briefly
   | moving
   | marker_moved
   | overdue
   | resurvey_needed
 
+pub Verdict is Json { too_few_surveys as "too_few_observations" }
+
 pub data Assessment {
   verdict: Verdict,
-  days_observed: List<Date>,  // since the last load
+  survey_days: List<Date>,  // since the last load
   recent: List<Observation>,
-  movement: Millimeters?,  // among the recent observations
+  range: Millimeters?,  // among the recent observations
 }
 
-// Whether the movement is the greatest difference between two of the recent observations.
+// Whether the range is the greatest difference between two of the recent observations.
 pub spec fn Assessment.has_range_of_recent(self) -> Bool {
   opaque
-  range = @movement else return @recent.size == 0
+  range = @range else return @recent.size == 0
   (every a in @recent {
     every b in @recent { a.sunk.units - b.sunk.units <= range.units }
   })
@@ -52,7 +54,7 @@ spec fn is_after_every_load(date: Date, loads: [Date]) -> Bool {
 }
 
 // Whether these are the days on which the pier was observed after all of its loads, each once.
-spec fn lists_days_observed(days: [Date], history: History, loads: [Date]) -> Bool {
+spec fn lists_survey_days(days: [Date], history: History, loads: [Date]) -> Bool {
   (every j in 0..days.size {
     every i in 0..j { days[i] < days[j] }
   })
@@ -118,8 +120,8 @@ spec fn verdict_due(
   criteria: Criteria,
 ) -> Verdict {
   limit = criteria.max_movement.units
-  if days.size < criteria.min_observations {
-    :too_few_observations
+  if days.size < criteria.min_surveys {
+    :too_few_surveys
   } else if not span_long_enough(days, criteria) {
     :watched_too_briefly
   } else if not holds_still(history, days, criteria.steady_days, limit) {
@@ -145,11 +147,11 @@ pub fn assess(
   report_date: Date,
   criteria: Criteria,
 ) -> Assessment {
-  // **Enough observations.** A stable pier was observed on enough days after every one of its
+  // **Enough surveys.** A stable pier was observed on enough days after every one of its
   // loads, for long enough, and lately.
-  spec days = result.days_observed
-  claim lists_days_observed(days, history, loads)
-  claim (result.verdict == :too_few_observations) == (days.size < criteria.min_observations)
+  spec days = result.survey_days
+  claim lists_survey_days(days, history, loads)
+  claim (result.verdict == :too_few_surveys) == (days.size < criteria.min_surveys)
   claim if result.verdict == :stable {
     days_between(days[0], days[days.size - 1]) >= criteria.min_days
       and days_between(days[0], days[days.size - 1]) >= criteria.steady_days
@@ -181,51 +183,47 @@ pub fn assess(
   claim result.verdict
     == verdict_due(history, days, rejected_visits, markers, report_date, criteria)
 
-  days_observed = days_since_loads(history, loads)
-  start = start_of_recent(days_observed, criteria.steady_days) else return Assessment {
-    verdict: :too_few_observations,
-    days_observed,
-    recent: [],
-    movement: none,
-  }
+  survey_days = days_since_loads(history, loads)
+  start = start_of_recent(survey_days, criteria.steady_days)
+    else return Assessment { verdict: :too_few_surveys, survey_days, recent: [], range: none }
 
   recent = history.observations.filter(each => each.date() >= start)
-  movement = movement_among(recent)
+  range = range_among(recent)
   marker_move = history.marker_move(markers, start, report_date)
-  prove if days_observed.size >= 2
-      and span_long_enough(days_observed, criteria)
-      and movement <= criteria.max_movement {
-    holds_still_with_markers(history, days_observed, markers, report_date, criteria)
-      == (movement + marker_move <= criteria.max_movement)
+  prove if survey_days.size >= 2
+      and span_long_enough(survey_days, criteria)
+      and range <= criteria.max_movement {
+    holds_still_with_markers(history, survey_days, markers, report_date, criteria)
+      == (range + marker_move <= criteria.max_movement)
   } by {
     the_recent_period_decides(
-      history, days_observed, start, movement, marker_move, markers, report_date, criteria,
+      history, survey_days, start, range, marker_move, markers, report_date, criteria,
     )
   }
 
-  verdict = judge(days_observed, movement, marker_move, rejected_visits, report_date, criteria)
-  Assessment { verdict, days_observed, recent, movement }
+  verdict = judge(survey_days, range, marker_move, rejected_visits, report_date, criteria)
+  Assessment { verdict, survey_days, recent, range }
 }
 
 fn judge(
   days: [Date],
-  movement: Millimeters,
+  range: Millimeters,
   marker_move: Millimeters,
   rejected_visits: [Date],
   report_date: Date,
   criteria: Criteria,
 ) -> Verdict {
-  if days.size < criteria.min_observations { return :too_few_observations }
+  if days.size < criteria.min_surveys { return :too_few_surveys }
 
   last = days[days.size - 1]
   if days_between(days[0], last) < max(criteria.min_days, criteria.steady_days) {
     return :watched_too_briefly
   }
 
-  if movement > criteria.max_movement { return :moving }
+  if range > criteria.max_movement { return :moving }
 
   // The pier may have gone with a marker, which no observation shows yet.
-  if movement + marker_move > criteria.max_movement { return :marker_moved }
+  if range + marker_move > criteria.max_movement { return :marker_moved }
   if days_between(last, report_date) > criteria.max_age { return :overdue }
   if rejected_visits.any(visit => last < visit <= report_date) { return :resurvey_needed }
   :stable
@@ -233,7 +231,7 @@ fn judge(
 
 // An observation on the day of a load may have come before it, so it doesn't count.
 fn days_since_loads(history: History, loads: [Date]) -> List<Date> {
-  claim lists_days_observed(result, history, loads)
+  claim lists_survey_days(result, history, loads)
 
   var days = List<Date>()
   for each in history.observations {
@@ -252,7 +250,7 @@ fn start_of_recent(days: [Date], steady_days: Days) -> Date? {
   days[..days.size - 1].last_where(day => days_between(day, last) >= steady_days) else days[0]
 }
 
-fn movement_among(observations: [Observation]) -> Millimeters {
+fn range_among(observations: [Observation]) -> Millimeters {
   require observations.size > 0
   claim every a in observations {
     every b in observations { a.sunk - b.sunk <= result }

@@ -1,7 +1,7 @@
 import ./fixtures { bm1, day, history_of }
 
 const criteria = Criteria {
-  min_observations: 3,
+  min_surveys: 3,
   min_days: 6,
   steady_days: 3,
   max_movement: 1,
@@ -33,21 +33,21 @@ test "a pier that just meets every criterion is stable" {
 }
 
 test "a pier that just misses one is not" {
-  expect verdict([(1, 0), (7, 0)], [0], 9) == :too_few_observations
+  expect verdict([(1, 0), (7, 0)], [0], 9) == :too_few_surveys
   expect verdict([(2, 0), (4, 8), (7, 9)], [0], 9) == :watched_too_briefly
   expect verdict([(1, 0), (4, 8), (7, 9.01)], [0], 9) == :moving
   expect verdict(settled, [0], 10) == :overdue
-  expect verdict([], [0], 9) == :too_few_observations
+  expect verdict([], [0], 9) == :too_few_surveys
 }
 
 test "only observations after the latest load count, wherever it's listed" {
-  expect verdict(settled, [1], 9) == :too_few_observations
-  expect verdict(settled, [0, 5, 0], 9) == :too_few_observations
-  expect verdict(settled, [0, 90_000], 9) == :too_few_observations
+  expect verdict(settled, [1], 9) == :too_few_surveys
+  expect verdict(settled, [0, 5, 0], 9) == :too_few_surveys
+  expect verdict(settled, [0, 90_000], 9) == :too_few_surveys
 }
 
 test "several readings on one day are one observation" {
-  expect verdict([(1, 0), (7, 0), (7, 0), (7, 0)], [0], 9) == :too_few_observations
+  expect verdict([(1, 0), (7, 0), (7, 0), (7, 0)], [0], 9) == :too_few_surveys
 }
 
 test "rising, swinging back and disagreeing on a day are all movement" {

@@ -6,7 +6,7 @@ proof fn the_recent_period_decides(
   history: History,
   days: [Date],
   start: Date,
-  movement: Millimeters,
+  range: Millimeters,
   marker_move: Millimeters,
   markers: Map<Name, Marker>,
   report_date: Date,
@@ -18,9 +18,9 @@ proof fn the_recent_period_decides(
     if days_between(days[i], days[days.size - 1]) >= criteria.steady_days { days[i] <= start }
   }
 
-  require is_within_limit_since(history, start, movement.units)
-  require not is_within_limit_since(history, start, movement.units - 1)
-  require movement <= criteria.max_movement
+  require is_within_limit_since(history, start, range.units)
+  require not is_within_limit_since(history, start, range.units - 1)
+  require range <= criteria.max_movement
   require every move: Int {
     if history.has_marker_move(markers, start, report_date, move) { move <= marker_move.units }
   }
@@ -28,7 +28,7 @@ proof fn the_recent_period_decides(
   require marker_move == 0
     or history.has_marker_move(markers, start, report_date, marker_move.units)
   claim holds_still_with_markers(history, days, markers, report_date, criteria)
-    == (movement.units + marker_move.units <= criteria.max_movement.units)
+    == (range.units + marker_move.units <= criteria.max_movement.units)
 
   prove every earlier: Date {
     if earlier <= start and marker_move != 0 {
@@ -59,11 +59,11 @@ pub proof fn same_readings_give_same_verdict(
 
   if assess(a, loads, a_visits, markers, report_date, criteria) returns by_a {
     if assess(b, loads, b_visits, markers, report_date, criteria) returns by_b {
-      same_readings_give_same_days(a, b, loads, by_a.days_observed, by_b.days_observed)
-      same_readings_hold_still_alike(a, b, by_a.days_observed, markers, report_date, criteria)
-      same_readings_hold_still_alike(b, a, by_a.days_observed, markers, report_date, criteria)
-      prove verdict_due(a, by_a.days_observed, a_visits, markers, report_date, criteria)
-        == verdict_due(b, by_a.days_observed, b_visits, markers, report_date, criteria)
+      same_readings_give_same_days(a, b, loads, by_a.survey_days, by_b.survey_days)
+      same_readings_hold_still_alike(a, b, by_a.survey_days, markers, report_date, criteria)
+      same_readings_hold_still_alike(b, a, by_a.survey_days, markers, report_date, criteria)
+      prove verdict_due(a, by_a.survey_days, a_visits, markers, report_date, criteria)
+        == verdict_due(b, by_a.survey_days, b_visits, markers, report_date, criteria)
     }
   }
 }
@@ -76,7 +76,7 @@ proof fn same_readings_give_same_days(
   b_days: [Date],
 ) {
   require a.has_readings_of(b) and b.has_readings_of(a)
-  require lists_days_observed(a_days, a, loads) and lists_days_observed(b_days, b, loads)
+  require lists_survey_days(a_days, a, loads) and lists_survey_days(b_days, b, loads)
   claim a_days == b_days
 
   same_members_sorted(a_days, b_days, (x, y) => x < y)

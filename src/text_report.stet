@@ -27,8 +27,8 @@ pub fn summary(report: Report, track: Track?, given_load: Date?) -> Text {
     text += "\nRejected loops:\n{unicode.format_table(rows, [])}"
   }
 
-  if not report.unknown_points.is_empty() {
-    text += "\nIgnored points that aren't piers: {replace_control_chars(report.unknown_points.join(", "))}\n"
+  if not report.ignored_points.is_empty() {
+    text += "\nIgnored points that aren't piers: {replace_control_chars(report.ignored_points.join(", "))}\n"
   }
 
   text
@@ -46,11 +46,11 @@ fn pier_table(piers: [PierReport], track: Track?) -> Text {
       pier.id,
       describe(pier.assessment.verdict),
       pier.last_load.map(date => date.text()) else "-",
-      "{pier.assessment.days_observed.size}",
+      "{pier.assessment.survey_days.size}",
       pier.history.observations.last().map(last => last.date().text()) else "-",
-      figure(pier.settlement),
-      figure(pier.assessment.movement),
-      figure(pier.rate),
+      figure(pier.sunk),
+      figure(pier.assessment.range),
+      figure(pier.trend),
       figure(pier.versus_previous),
       figure(pier.versus_next),
     ])
@@ -140,13 +140,13 @@ pub fn later_marker_surveys(report: Report) -> Text {
 fn figure(amount: Millimeters?) -> Text { amount.map(known => known.text()) else "-" }
 
 table describe(verdict: Verdict) -> Str {
-  :stable               => "stable"
-  :too_few_observations => "too few surveys"
-  :watched_too_briefly  => "watched too briefly"
-  :moving               => "moving"
-  :marker_moved         => "marker moved"
-  :overdue              => "survey overdue"
-  :resurvey_needed      => "resurvey needed"
+  :stable              => "stable"
+  :too_few_surveys     => "too few surveys"
+  :watched_too_briefly => "watched too briefly"
+  :moving              => "moving"
+  :marker_moved        => "marker moved"
+  :overdue             => "survey overdue"
+  :resurvey_needed     => "resurvey needed"
 }
 
 table describe_span(verdict: SpanVerdict) -> Str {

@@ -8,17 +8,17 @@ import ./leveling { Loop, Tolerance }
 import ./markers { Marker }
 import ./report { PierReport }
 import ./screening { Sighting, Viaduct }
-import ./stability { Criteria, Movement }
-import ./units { Millimeters, Name }
+import ./stability { Criteria }
+import ./units { Allowance, Millimeters, Name }
 
 // A pier with no more than this to come needn't be any percentage done.
 const negligible: Millimeters = 2
 
 pub data Limits {
-  max_scatter: Movement,
+  max_scatter: Allowance,
   min_done: Percent,
-  max_to_come: Movement,
-  max_apart: Movement,
+  max_to_come: Allowance,
+  max_apart: Allowance,
 }
 
 pub type SpanVerdict = ready | pier_not_stable | poor_fit | too_early | too_much_to_come | uneven

@@ -51,9 +51,9 @@ fn pier(id: Name, verdict: Verdict, total: Int = 0) -> PierReport {
     history: history_of([100, 300, 400, 900].map(on => {
       (on, Millimeters.units(100 * total * on / (on + 100)))
     })),
-    assessment: Assessment { verdict, days_observed: [], recent: [], movement: none },
-    settlement: none,
-    rate: none,
+    assessment: Assessment { verdict, survey_days: [], recent: [], range: none },
+    sunk: none,
+    trend: none,
     versus_previous: none,
     versus_next: none,
   }

@@ -64,7 +64,7 @@ proof fn like_piers_give_same_track(a: [PierReport], b: [PierReport], limits: Li
   }
 }
 
-spec fn point_of(each: Observation) -> (Date, Millimeters) { (each.date(), each.height) }
+spec fn sample_of(each: Observation) -> (Date, Millimeters) { (each.date(), each.height) }
 
 spec fn taken_in(history: History, id: Name) -> [Observation] {
   history.observations.filter(each => each.reading.loop_id == id)
@@ -80,8 +80,8 @@ spec fn match_by_loop(ours: History, theirs: History, a: [Loop], b: [Loop]) -> B
     and (every each in ours.observations { is_from_first(each, a, a.size) })
     and (every each in theirs.observations { is_from_first(each, b, b.size) })
     and every i in 0..a.size {
-      taken_in(ours, a[i].id).map(each => point_of(each))
-        == taken_in(theirs, b[i].id).map(each => point_of(each))
+      taken_in(ours, a[i].id).map(each => sample_of(each))
+        == taken_in(theirs, b[i].id).map(each => sample_of(each))
     }
 }
 
@@ -107,12 +107,12 @@ proof fn renaming_keeps_each_loop(
 
   report.renaming_keeps_acceptance(a, b, markers, report_date, tolerance)
   prove every i, upload in a.loops {
-    taken_in(ours, upload.id).map(each => point_of(each))
-      == taken_in(theirs, b.loops[i].id).map(each => point_of(each))
+    taken_in(ours, upload.id).map(each => sample_of(each))
+      == taken_in(theirs, b.loops[i].id).map(each => sample_of(each))
   } by {
     if a.accepts(upload, markers, report_date, tolerance) {
       renaming_only_renames_sightings(upload, b.loops[i], pier, upload.legs.size)
-      same_sightings_give_same_points(ours, theirs, upload.id, b.loops[i].id, markers)
+      same_sightings_give_same_samples(ours, theirs, upload.id, b.loops[i].id, markers)
     }
   }
 }
@@ -144,7 +144,7 @@ proof fn sightings_are_observations(observations: [Observation], id: Name) {
   }
 }
 
-proof fn same_sightings_give_same_points(
+proof fn same_sightings_give_same_samples(
   ours: History,
   theirs: History,
   our_id: Name,
@@ -156,26 +156,33 @@ proof fn same_sightings_give_same_points(
     screening.from_loop(ours.readings(), our_id),
     screening.from_loop(theirs.readings(), their_id),
   )
-  claim taken_in(ours, our_id).map(each => point_of(each))
-    == taken_in(theirs, their_id).map(each => point_of(each))
+  claim taken_in(ours, our_id).map(each => sample_of(each))
+    == taken_in(theirs, their_id).map(each => sample_of(each))
 
   sightings_are_observations(ours.observations, our_id)
   sightings_are_observations(theirs.observations, their_id)
 }
 
 // How often the first `count` loops gave this date and height.
-spec fn times_read(history: History, loops: [Loop], count: Int, point: (Date, Millimeters)) -> Int {
-  history.observations.count(each => point_of(each) == point and is_from_first(each, loops, count))
+spec fn times_read(
+  history: History,
+  loops: [Loop],
+  count: Int,
+  sample: (Date, Millimeters),
+) -> Int {
+  history.observations.count(
+    each => sample_of(each) == sample and is_from_first(each, loops, count)
+  )
 }
 
-proof fn one_more_loop(history: History, loops: [Loop], at: Int, point: (Date, Millimeters)) {
+proof fn one_more_loop(history: History, loops: [Loop], at: Int, sample: (Date, Millimeters)) {
   require 0 <= at < loops.size
-  claim times_read(history, loops, at + 1, point)
-    == times_read(history, loops, at, point)
+  claim times_read(history, loops, at + 1, sample)
+    == times_read(history, loops, at, sample)
       + if any i in 0..at { loops[i].id == loops[at].id } {
         0
       } else {
-        taken_in(history, loops[at].id).map(each => point_of(each)).count_of(point)
+        taken_in(history, loops[at].id).map(each => sample_of(each)).count_of(sample)
       }
 }
 
@@ -185,15 +192,15 @@ proof fn same_loops_read_as_often(
   a: [Loop],
   b: [Loop],
   count: Int,
-  point: (Date, Millimeters),
+  sample: (Date, Millimeters),
 ) {
   require match_by_loop(ours, theirs, a, b) and 0 <= count <= a.size
-  claim times_read(ours, a, count, point) == times_read(theirs, b, count, point)
+  claim times_read(ours, a, count, sample) == times_read(theirs, b, count, sample)
 
   if count > 0 {
-    same_loops_read_as_often(ours, theirs, a, b, count - 1, point)
-    one_more_loop(ours, a, count - 1, point)
-    one_more_loop(theirs, b, count - 1, point)
+    same_loops_read_as_often(ours, theirs, a, b, count - 1, sample)
+    one_more_loop(ours, a, count - 1, sample)
+    one_more_loop(theirs, b, count - 1, sample)
   }
 }
 
@@ -201,14 +208,14 @@ proof fn all_loops_give_the_readings(
   history: History,
   loops: [Loop],
   last_load: Date?,
-  point: (Date, Millimeters),
+  sample: (Date, Millimeters),
 ) {
   require every each in history.observations { is_from_first(each, loops, loops.size) }
-  claim readings_since(history, last_load).count_of(point)
-    == if last_load is some(load) and point.0 <= load {
+  claim readings_since(history, last_load).count_of(sample)
+    == if last_load is some(load) and sample.0 <= load {
       0
     } else {
-      times_read(history, loops, loops.size, point)
+      times_read(history, loops, loops.size, sample)
     }
 }
 
@@ -222,12 +229,12 @@ proof fn same_loops_give_same_readings(
   require match_by_loop(ours, theirs, a, b)
   claim is_permutation(readings_since(ours, last_load), readings_since(theirs, last_load))
 
-  prove every point: (Date, Millimeters) {
-    readings_since(ours, last_load).count_of(point)
-      == readings_since(theirs, last_load).count_of(point)
+  prove every sample: (Date, Millimeters) {
+    readings_since(ours, last_load).count_of(sample)
+      == readings_since(theirs, last_load).count_of(sample)
   } by {
-    same_loops_read_as_often(ours, theirs, a, b, a.size, point)
-    all_loops_give_the_readings(ours, a, last_load, point)
-    all_loops_give_the_readings(theirs, b, last_load, point)
+    same_loops_read_as_often(ours, theirs, a, b, a.size, sample)
+    all_loops_give_the_readings(ours, a, last_load, sample)
+    all_loops_give_the_readings(theirs, b, last_load, sample)
   }
 }

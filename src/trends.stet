@@ -6,7 +6,7 @@ import ./units { Millimeters }
 
 // Returns the sinking in 30 days, along the least-squares line through the observations. It's
 // negative for a pier that's rising, and none unless they're from at least two days.
-pub fn rate(observations: [Observation]) -> Millimeters? {
+pub fn trend(observations: [Observation]) -> Millimeters? {
   first = try observations.first()
   var sum_x: i128 = 0, sum_y: i128 = 0, sum_xx: i128 = 0, sum_xy: i128 = 0
   for each in observations {
@@ -25,7 +25,7 @@ pub fn rate(observations: [Observation]) -> Millimeters? {
 }
 
 // Returns how far the pier had sunk by its latest day.
-pub fn settlement(history: History) -> Millimeters? {
+pub fn sunk(history: History) -> Millimeters? {
   claim if history.observations.last() is some(last) {
     result == history.first_on(last.date())
   } else {

@@ -1,29 +1,31 @@
 import ./fixtures { history_of }
 
-fn rate_of(sinking: [(Int, Millimeters)]) -> Millimeters? { rate(history_of(sinking).observations) }
-
-test "the rate is for 30 days, and is negative for a pier that's rising" {
-  expect rate_of([(0, 0), (10, 1), (45, 4.5)]) == 3
-  expect rate_of([(0, 0), (60, -1)]) == -0.5
+fn trend_of(sinking: [(Int, Millimeters)]) -> Millimeters? {
+  trend(history_of(sinking).observations)
 }
 
-test "the rate follows all of the observations, and not just the ends" {
-  expect rate_of([(0, 0), (30, 3), (60, 0), (90, 0)]) == -0.3
+test "the trend is for 30 days, and is negative for a pier that's rising" {
+  expect trend_of([(0, 0), (10, 1), (45, 4.5)]) == 3
+  expect trend_of([(0, 0), (60, -1)]) == -0.5
 }
 
-test "one day gives no rate" {
-  expect rate_of([]) is none
-  expect rate_of([(5, 0), (5, 1)]) is none
+test "the trend follows all of the observations, and not just the ends" {
+  expect trend_of([(0, 0), (30, 3), (60, 0), (90, 0)]) == -0.3
+}
+
+test "one day gives no trend" {
+  expect trend_of([]) is none
+  expect trend_of([(5, 0), (5, 1)]) is none
 }
 
 test "a half is rounded away from zero" {
-  expect rate_of([(0, 0), (60, 0.01)]) == 0.01
-  expect rate_of([(0, 0), (60, -0.01)]) == -0.01
+  expect trend_of([(0, 0), (60, 0.01)]) == 0.01
+  expect trend_of([(0, 0), (60, -0.01)]) == -0.01
 }
 
-test "a day's first observation stands for it in the settlement" {
-  expect settlement(history_of([(0, 0), (0, 0.2), (9, 4), (9, 4.2)])) == 4
-  expect settlement(history_of([])) is none
+test "a day's first observation stands for it in Sunk" {
+  expect sunk(history_of([(0, 0), (0, 0.2), (9, 4), (9, 4.2)])) == 4
+  expect sunk(history_of([])) is none
 }
 
 test "neighbors are compared over the time that they share" {

@@ -3,6 +3,9 @@
 // The measuring unit is 0.01 mm, so every height is a whole number of units.
 pub type Millimeters = Decimal(2)
 
+// The most that an option allows of a figure, ignoring its sign.
+pub type Allowance = Millimeters where it >= 0
+
 // A height, or a difference of two. No ground is 10 km from sea level.
 pub type Height = Millimeters where -10_000_000 <= it <= 10_000_000
 

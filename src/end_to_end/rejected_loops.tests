@@ -44,7 +44,7 @@ const missed_runs: List<([Height; 4], Text)> = [
 
 // ## The reasons
 
-test "rejected loops and unknown points are listed, and change no figure" {
+test "rejected loops and ignored points are listed, and change no figure" {
   with_servers(() => {
     var stray = usual_loop(421, 7)
     stray.legs[0].to = "p1"
