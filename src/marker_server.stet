@@ -5,11 +5,11 @@ import tasks
 import web
 import ./leveling { Loop }
 import ./markers { Marker, Revision }
+import ./paging { has_another_page }
 import ./units { Name }
 
 pub data MarkerServer { api: web.Client }
 
-// Any `next` but null means that there's another page, whatever its type.
 data RevisionList is Json { revisions: List<Revision>, next: json.Tree? }
 
 // Returns the marker of every loop. Each is fetched just once, so that a correction that's
@@ -35,7 +35,7 @@ fn MarkerServer.marker(self, name: Name) -> Marker {
     fail error.with_context(e, "marker {name}")
   }
 
-  if list.next is not (none | some(:null)) {
+  if has_another_page(list.next) {
     fail error.other("the list of revisions for marker {name} has another page")
   }
 

@@ -3,12 +3,12 @@ import error
 import json { Json, RawJson }
 import web
 import ./leveling { Loop }
+import ./paging { has_another_page }
 import ./screening { Pier, Rejection, Viaduct }
 import ./units { Name }
 
 pub data SurveyServer { api: web.Client }
 
-// Any `next` but null means that there's another page, whatever its type.
 data PierList is Json { piers: List<Pier>, next: json.Tree? }
 
 // Each loop is decoded by itself, so that one surveyor's bad upload can't hold up the report.
@@ -66,7 +66,7 @@ fn SurveyServer.piers(self, viaduct_id: Str) -> List<Pier> {
   claim if succeeds { are_fit_to_judge(result) }
 
   PierList { piers, next } = @api.get_json<PierList>("/viaducts/{viaduct_id}/piers")
-  if next is not (none | some(:null)) { fail error.other("the list of piers has another page") }
+  if has_another_page(next) { fail error.other("the list of piers has another page") }
 
   // Otherwise every pier would be stable.
   if piers.is_empty() { fail error.other("the viaduct has no piers") }
