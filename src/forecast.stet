@@ -48,10 +48,16 @@ pub fn Forecast.of(history: History, last_load: Date?) -> Forecast? {
   // There's one just when the pier has had four surveys since the load.
   claim (result is not none) == covers_four_days(readings_since(history, last_load))
 
+  days = history.survey_days(last_load)
+  prove if days.size >= 4 { covers_four_days(readings_since(history, last_load)) } by {
+    prove days[0] < days[1] < days[2] < days[3]
+  }
+
+  if days.size < surveys_for_a_forecast { return none }
+
   // A sum of floats depends on its order, and a day's readings come in the order of their loops'
   // ids.
   samples = samples_since(history, last_load).sorted()
-  if not has_enough_surveys(samples) { return none }
   fit(samples, last_load else samples[0].0)
 }
 
@@ -59,38 +65,8 @@ fn samples_since(history: History, last_load: Date?) -> List<Sample> {
   claim result == readings_since(history, last_load)
 
   history.observations
-    .filter(each => is_after(each.date(), last_load))
+    .filter(each => each.is_since(last_load))
     .map(each => (each.date(), each.height))
-}
-
-// A reading on the day of a load may have come before it.
-fn is_after(date: Date, last_load: Date?) -> Bool {
-  if last_load is some(load) { load < date } else { true }
-}
-
-// The samples are in order.
-fn has_enough_surveys(samples: [Sample]) -> Bool {
-  proved require samples.sorted((a, b) => a.0 < b.0)
-  claim result == covers_four_days(samples)
-
-  var days = List<Date>()
-  for at, sample in samples {
-    invariant days.strictly_sorted((a, b) => a < b)
-    invariant days.last() == (if at > 0 { samples[at - 1].0 } else { none })
-    invariant every day in days {
-      any each in samples { each.0 == day }
-    }
-
-    invariant every i in 0..at { days.has(samples[i].0) }
-
-    if days.last() != sample.0 { days.push(sample.0) }
-  }
-
-  prove if days.size >= 4 { covers_four_days(samples) } by {
-    prove days[0] < days[1] < days[2] < days[3]
-  }
-
-  days.size >= surveys_for_a_forecast
 }
 
 // The samples are in order, and from several days. `start` is the day on which t is 0.
@@ -150,6 +126,9 @@ pub proof fn same_readings_give_same_forecast(a: History, b: History, last_load:
   claim if Forecast.of(a, last_load) returns from_a {
     if Forecast.of(b, last_load) returns from_b { from_a == from_b }
   }
+
+  prove covers_four_days(readings_since(a, last_load))
+    == covers_four_days(readings_since(b, last_load))
 
   if samples_since(a, last_load) returns ours {
     if samples_since(b, last_load) returns theirs {

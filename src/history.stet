@@ -13,6 +13,11 @@ pub data Observation { reading: Reading, height: Millimeters, sunk: Millimeters 
 
 pub fn Observation.date(self) -> time.Date { @reading.date }
 
+// An observation on the day of a load may have come before it, so it doesn't count.
+pub fn Observation.is_since(self, last_load: time.Date?) -> Bool {
+  if last_load is some(load) { load < @date() } else { true }
+}
+
 // A pier's observations, oldest first. A day may have several.
 pub type History { pub readonly observations: List<Observation> }
   claim every j in 0..@observations.size {
@@ -147,6 +152,25 @@ pub fn History.of(readings: [Reading], markers: Map<Name, Marker>) -> History {
   }
 
   History { observations }
+}
+
+// Returns the days on which the pier was observed since its last load, each once and in order.
+pub fn History.survey_days(self, last_load: time.Date?) -> List<time.Date> {
+  claim result.strictly_sorted((a, b) => a < b)
+  claim every day in result {
+    any each in @observations { each.date() == day and each.is_since(last_load) }
+  }
+
+  claim every each in @observations {
+    if each.is_since(last_load) { result.has(each.date()) }
+  }
+
+  var days = List<time.Date>()
+  for each in @observations {
+    if each.is_since(last_load) and days.last() != each.date() { days.push(each.date()) }
+  }
+
+  days
 }
 
 // Of the markers that the pier was read from since `start`, returns the furthest that one has moved

@@ -183,7 +183,8 @@ pub fn assess(
   claim result.verdict
     == verdict_due(history, days, rejected_visits, markers, report_date, criteria)
 
-  survey_days = days_since_loads(history, loads)
+  survey_days = history.survey_days(loads.max())
+  prove lists_survey_days(survey_days, history, loads)
   start = start_of_recent(survey_days, criteria.steady_days)
     else return Assessment { verdict: :too_few_surveys, survey_days, recent: [], range: none }
 
@@ -227,20 +228,6 @@ fn judge(
   if days_between(last, report_date) > criteria.max_age { return :overdue }
   if rejected_visits.any(visit => last < visit <= report_date) { return :resurvey_needed }
   :stable
-}
-
-// An observation on the day of a load may have come before it, so it doesn't count.
-fn days_since_loads(history: History, loads: [Date]) -> List<Date> {
-  claim lists_survey_days(result, history, loads)
-
-  var days = List<Date>()
-  for each in history.observations {
-    if loads.all(load => load < each.date()) and days.last() != each.date() {
-      days.push(each.date())
-    }
-  }
-
-  days
 }
 
 // The recent period reaches back to an observation that's at least `steady_days` before the last,
