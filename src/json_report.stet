@@ -5,7 +5,6 @@ import ./forecast { Forecast }
 import ./history { Observation }
 import ./report { PierReport, Report }
 import ./stability { Verdict }
-import ./text_report
 import ./track { Span, SpanVerdict, Track }
 import ./units { Millimeters, Name }
 
@@ -75,7 +74,7 @@ pub fn encode(report: Report, track: Track?, given_load: Date?) -> Text {
     accepted_loops: report.accepted_loops,
     rejected_loops: report.rejections.map(each => RejectionJson {
       id: each.loop_id,
-      reason: text_report.explain(each.reason),
+      reason: each.reason.explain(),
     }),
     unknown_points: report.ignored_points,
     later_marker_surveys: report.later_marker_surveys.map(each => MarkerSurveyJson {

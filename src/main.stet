@@ -179,12 +179,10 @@ fn plan_track(findings: Report, options: Options) -> Track? {
 
 fn render(findings: Report, track: Track?, options: Options) -> Text {
   if options.json {
-    return json_report.encode(findings, track, options.given_load())
+    json_report.encode(findings, track, options.given_load())
+  } else {
+    text_report.render(findings, track, options.given_load(), with_histories: options.history)
   }
-
-  var text = text_report.summary(findings, track, options.given_load())
-  if options.history { text += text_report.histories(findings) }
-  text + text_report.later_marker_surveys(findings)
 }
 
 spec fn are_all_stable(findings: Report) -> Bool {

@@ -41,6 +41,22 @@ pub type Reason =
   | marker_is_a_pier(marker: Name)
   | faulty(Fault)
 
+// These words follow the loop's id, both in the table and in JSON.
+pub fn Reason.explain(self) -> Text {
+  match self {
+    :unreadable(why) => "can't be read: {why}"
+    :conflicting_uploads => "different loops were uploaded with this id"
+    :after_report_date => "is dated after the report"
+    :no_marker_height(marker) => "marker {marker} has no published height for that date"
+    :marker_is_a_pier(marker) => "its marker {marker} is one of the piers"
+    :faulty(:not_a_loop) => "doesn't go out and back to its marker"
+    :faulty(:misclosed(error, allowed)) =>
+      "misses its starting height by {error} mm, and {allowed} mm is allowed"
+    :faulty(:run_misclosed(error, allowed, last_leg)) =>
+      "misses its starting height by {error} mm at leg {last_leg}, and {allowed} mm is allowed"
+  }
+}
+
 pub data Rejection { loop_id: Name?, reason: Reason }
 
 pub type ScreenedLoops {

@@ -4,83 +4,37 @@ import time { Date }
 import unicode
 import ./forecast { Forecast }
 import ./report { PierReport, Report }
-import ./screening { Reason }
 import ./stability { Verdict }
-import ./track { SpanVerdict, Track }
+import ./track { Span, SpanVerdict, Track }
 import ./units { Millimeters }
 
-pub fn summary(report: Report, track: Track?, given_load: Date?) -> Text {
-  noun = if report.piers.size == 1 { "pier" } else { "piers" }
-  var text = "{report.stable_piers()} of {report.piers.size} {noun} stable on "
-  text += "{report.date}. Loops: {report.accepted_loops} accepted, {report.rejections.size} rejected.\n"
+// A part that has nothing to say is empty. Those below the opening lines start with a blank line.
+pub fn render(report: Report, track: Track?, given_load: Date?, with_histories: Bool) -> Text {
+  var text = pier_count(report)
   if track is some(plan) { text += span_count(plan) }
   if given_load is some(date) { text += "A load on {date} was given by hand.\n" }
-  text += "Figures are in mm, and sinking is positive.\n\n"
+  text += "Figures are in mm, and sinking is positive.\n"
+
   text += pier_table(report.piers, track)
   if track is some(plan) {
-    text += span_table(plan) + ready_stretches(plan, report.piers)
+    text += span_table(plan.spans) + ready_stretches(plan, report.piers)
   }
 
-  if not report.rejections.is_empty() {
-    rows: List<List<Text>> =
-      report.rejections.map(each => [each.loop_id else "(no id)", explain(each.reason)])
-    text += "\nRejected loops:\n{unicode.format_table(rows, [])}"
+  text += rejected_loops(report)
+  text += ignored_points(report)
+  if with_histories {
+    for pier in report.piers { text += history_table(pier) }
   }
 
-  if not report.ignored_points.is_empty() {
-    text += "\nIgnored points that aren't piers: {replace_control_chars(report.ignored_points.join(", "))}\n"
-  }
-
-  text
+  text + later_marker_surveys(report)
 }
 
-fn pier_table(piers: [PierReport], track: Track?) -> Text {
-  var rows: List<List<Text>> = [
-    [
-      "Pier", "Verdict", "Last load", "Surveys", "Last survey", "Sunk", "Range", "Per 30d",
-      "Vs prev", "Vs next",
-    ],
-  ]
-  for pier in piers {
-    rows.push([
-      pier.id,
-      describe(pier.assessment.verdict),
-      pier.last_load.map(date => date.text()) else "-",
-      "{pier.assessment.survey_days.size}",
-      pier.history.observations.last().map(last => last.date().text()) else "-",
-      figure(pier.sunk),
-      figure(pier.assessment.range),
-      figure(pier.trend),
-      figure(pier.versus_previous),
-      figure(pier.versus_next),
-    ])
-  }
+// ## The parts
 
-  if track is some(plan) {
-    rows[0].append(["To come", "Done", "Scatter"])
-    for at, forecast in plan.forecasts { rows[at + 1].append(forecast_cells(forecast)) }
-  }
-
-  unicode.format_table(rows, [
-    :left,
-    :left,
-    :left,
-    :right,
-    :left,
-    :right,
-    :right,
-    :right,
-    :right,
-    :right,
-    :right,
-    :right,
-    :right,
-  ])
-}
-
-fn forecast_cells(forecast: Forecast?) -> List<Text> {
-  known = forecast else return ["-", "-", "-"]
-  [known.to_come.text(), "{known.done}", known.scatter.text()]
+fn pier_count(report: Report) -> Text {
+  noun = if report.piers.size == 1 { "pier" } else { "piers" }
+  "{report.stable_piers()} of {report.piers.size} {noun} stable on {report.date}. "
+    + "Loops: {report.accepted_loops} accepted, {report.rejections.size} rejected.\n"
 }
 
 fn span_count(track: Track) -> Text {
@@ -88,13 +42,38 @@ fn span_count(track: Track) -> Text {
   "{track.ready_spans()} of {track.spans.size} {noun} ready for track.\n"
 }
 
-fn span_table(track: Track) -> Text {
-  var rows: List<List<Text>> = [["From", "To", "Verdict", "Apart"]]
-  for span in track.spans {
-    rows.push([span.from, span.to, describe_span(span.verdict), figure(span.apart)])
-  }
+fn pier_table(piers: [PierReport], track: Track?) -> Text {
+  var columns: List<Column> = [
+    left("Pier", piers.map(pier => pier.id)),
+    left("Verdict", piers.map(pier => describe(pier.assessment.verdict))),
+    left("Last load", piers.map(pier => date_or_dash(pier.last_load))),
+    right("Surveys", piers.map(pier => "{pier.assessment.survey_days.size}")),
+    left("Last survey", piers.map(pier => date_or_dash(pier.history.observations.last()?.date()))),
+    right("Sunk", piers.map(pier => figure(pier.sunk))),
+    right("Range", piers.map(pier => figure(pier.assessment.range))),
+    right("Per 30d", piers.map(pier => figure(pier.trend))),
+    right("Vs prev", piers.map(pier => figure(pier.versus_previous))),
+    right("Vs next", piers.map(pier => figure(pier.versus_next))),
+  ]
+  if track is some(plan) { columns.append(forecast_columns(plan.forecasts)) }
+  "\n" + format_columns(columns)
+}
 
-  "\n" + unicode.format_table(rows, [:left, :left, :left, :right])
+fn forecast_columns(forecasts: [Forecast?]) -> List<Column> {
+  [
+    right("To come", forecasts.map(forecast => figure(forecast?.to_come))),
+    right("Done", forecasts.map(forecast => forecast.map(known => "{known.done}") else "-")),
+    right("Scatter", forecasts.map(forecast => figure(forecast?.scatter))),
+  ]
+}
+
+fn span_table(spans: [Span]) -> Text {
+  "\n" + format_columns([
+    left("From", spans.map(span => span.from)),
+    left("To", spans.map(span => span.to)),
+    left("Verdict", spans.map(span => describe_span(span.verdict))),
+    right("Apart", spans.map(span => figure(span.apart))),
+  ])
 }
 
 fn ready_stretches(track: Track, piers: [PierReport]) -> Text {
@@ -107,35 +86,61 @@ fn ready_stretches(track: Track, piers: [PierReport]) -> Text {
   text
 }
 
-// Lists every observation, a pier at a time.
-pub fn histories(report: Report) -> Text {
-  var text = ""
-  for pier in report.piers {
-    var rows: List<List<Text>> = [["Date", "Loop", "Marker", "Height", "Sunk"]]
-    for each in pier.history.observations {
-      reading = each.reading
-      rows.push([
-        reading.date.text(),
-        reading.loop_id,
-        reading.marker,
-        each.height.text(),
-        each.sunk.text(),
-      ])
-    }
-
-    text += "\nHistory of {replace_control_chars(pier.id)}:\n"
-    text += unicode.format_table(rows, [:left, :left, :left, :right, :right])
-  }
-
-  text
+fn rejected_loops(report: Report) -> Text {
+  if report.rejections.is_empty() { return "" }
+  rows: List<List<Text>> =
+    report.rejections.map(each => [each.loop_id else "(no id)", each.reason.explain()])
+  "\nRejected loops:\n{unicode.format_table(rows, [])}"
 }
 
-// The report ends with this, even after the histories.
-pub fn later_marker_surveys(report: Report) -> Text {
+fn ignored_points(report: Report) -> Text {
+  if report.ignored_points.is_empty() { return "" }
+  listed = report.ignored_points.join(", ")
+  "\nIgnored points that aren't piers: {replace_control_chars(listed)}\n"
+}
+
+fn history_table(pier: PierReport) -> Text {
+  observations = pier.history.observations
+  "\nHistory of {replace_control_chars(pier.id)}:\n" + format_columns([
+    left("Date", observations.map(each => each.date().text())),
+    left("Loop", observations.map(each => each.reading.loop_id)),
+    left("Marker", observations.map(each => each.reading.marker)),
+    right("Height", observations.map(each => each.height.text())),
+    right("Sunk", observations.map(each => each.sunk.text())),
+  ])
+}
+
+fn later_marker_surveys(report: Report) -> Text {
   if report.later_marker_surveys.is_empty() { return "" }
   listed = report.later_marker_surveys.map(each => "{each.marker} ({each.surveyed})").join(", ")
   "\nMarkers that were surveyed after the report's date: {replace_control_chars(listed)}\n"
 }
+
+// ## Columns and cells
+
+data Column { heading: Text, alignment: unicode.Align, cells: List<Text> }
+
+fn left(heading: Str, take cells: List<Text>) -> Column {
+  Column { heading, alignment: :left, cells }
+}
+
+fn right(heading: Str, take cells: List<Text>) -> Column {
+  Column { heading, alignment: :right, cells }
+}
+
+// Every column has the same number of cells.
+fn format_columns(take columns: List<Column>) -> Text {
+  alignments = columns.map(column => column.alignment)
+  var rows = List.filled_by(columns[0].cells.size + 1, _ => List<Text>())
+  for column in take columns {
+    rows[0].push(take column.heading)
+    for at, cell in take column.cells { rows[at + 1].push(cell) }
+  }
+
+  unicode.format_table(rows, alignments)
+}
+
+fn date_or_dash(date: Date?) -> Text { date.map(known => known.text()) else "-" }
 
 fn figure(amount: Millimeters?) -> Text { amount.map(known => known.text()) else "-" }
 
@@ -156,19 +161,4 @@ table describe_span(verdict: SpanVerdict) -> Str {
   :too_early        => "too early"
   :too_much_to_come => "too much to come"
   :uneven           => "uneven"
-}
-
-pub fn explain(reason: Reason) -> Text {
-  match reason {
-    :unreadable(why) => "can't be read: {why}"
-    :conflicting_uploads => "different loops were uploaded with this id"
-    :after_report_date => "is dated after the report"
-    :no_marker_height(marker) => "marker {marker} has no published height for that date"
-    :marker_is_a_pier(marker) => "its marker {marker} is one of the piers"
-    :faulty(:not_a_loop) => "doesn't go out and back to its marker"
-    :faulty(:misclosed(error, allowed)) =>
-      "misses its starting height by {error} mm, and {allowed} mm is allowed"
-    :faulty(:run_misclosed(error, allowed, last_leg)) =>
-      "misses its starting height by {error} mm at leg {last_leg}, and {allowed} mm is allowed"
-  }
 }

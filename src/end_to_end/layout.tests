@@ -45,7 +45,7 @@ test "a report with every part has them in this order" {
   })
 }
 
-test "the summary writes a thousand piers without a comma" {
+test "the count writes a thousand piers without a comma" {
   with_servers(() => {
     serve_monthly()
     Peers.piers = List.filled_by(1000, at => Pier { id: "P{at + 1}", loads: [] })
@@ -56,7 +56,7 @@ test "the summary writes a thousand piers without a comma" {
   })
 }
 
-test "the summary of one pier is in the singular" {
+test "the count of one pier is in the singular" {
   with_servers(() => {
     Peers.piers.truncate(1)
     expect run_command("V1").stdout.starts_with("1 of 1 pier stable on ")
