@@ -94,6 +94,8 @@ pub proof fn a_given_load_changes_no_sinking(
   if viaduct.with_load(given) returns with_given {
     if build(viaduct, markers, report_date, tolerance, criteria) returns before {
       if build(with_given, markers, report_date, tolerance, criteria) returns after {
+        each_figure_has_its_source(before, viaduct, markers, report_date, tolerance, criteria)
+        each_figure_has_its_source(after, with_given, markers, report_date, tolerance, criteria)
         screening.loads_change_no_screening(viaduct, with_given, markers, report_date, tolerance)
         screened = screening.screen(viaduct, markers, report_date, tolerance)
         same_screening_gives_same_histories(before, after, screened, viaduct, with_given, markers)

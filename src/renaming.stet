@@ -29,6 +29,8 @@ pub proof fn renaming_changes_no_verdict(
 
   if build(a, markers, report_date, tolerance, criteria) returns by_a {
     if build(b, markers, report_date, tolerance, criteria) returns by_b {
+      each_history_has_the_right_readings(by_a, a, markers, report_date, tolerance, criteria)
+      each_history_has_the_right_readings(by_b, b, markers, report_date, tolerance, criteria)
       prove every i, pier in a.piers {
         by_a.piers[i].assessment.verdict == by_b.piers[i].assessment.verdict
       } by {

@@ -62,25 +62,8 @@ proof fn every_observation_was_measured(
   }
 }
 
-// Like `was_surveyed_enough`, but going by the pier's history.
-spec fn was_observed_enough(
-  found: PierReport,
-  loads: [Date],
-  report_date: Date,
-  criteria: Criteria,
-) -> Bool {
-  opaque
-  days = found.assessment.survey_days
-  days.size >= criteria.min_surveys
-    and days.strictly_sorted((a, b) => a < b)
-    and time.days_between(days[days.size - 1], report_date) <= criteria.max_age
-    and every day in days {
-      (every load in loads { load < day })
-        and any each in found.history.observations { each.date() == day }
-    }
-}
-
-proof fn a_stable_pier_was_surveyed(
+// What the verdict says of a pier's history holds of the uploads too.
+proof fn what_stable_means(
   viaduct: Viaduct,
   pier: Pier,
   found: PierReport,
@@ -90,12 +73,24 @@ proof fn a_stable_pier_was_surveyed(
   criteria: Criteria,
 ) {
   require viaduct.give_readings(found.history.readings(), pier.id, markers, report_date, tolerance)
-  require was_observed_enough(found, pier.loads, report_date, criteria)
-  claim was_surveyed_enough(
-    pier, found.assessment.survey_days, viaduct.loops, report_date, tolerance, criteria,
-  )
+  require found.history.is_measured_from(markers) and found.assessment.verdict == :stable
 
+  spec screened = screening.screen(viaduct, markers, report_date, tolerance)
+
+  require found.is_judged_as(pier, screened, markers, report_date, criteria)
+
+  spec days = found.assessment.survey_days
+  claim was_surveyed_enough(pier, days, viaduct.loops, report_date, tolerance, criteria)
+  claim is_up_to_date(found, viaduct.loops, report_date)
+  claim stays_within_limit_with_markers(found.history, markers, report_date, criteria)
+
+  // Its last observation is on the last of the days that it was judged by.
+  prove found.history.observations.last()?.date() == days.last()
+
+  visits = screened.rejected_visits_to(pier.id)
   every_observation_was_measured(viaduct, found.history, pier.id, markers, report_date, tolerance)
+  no_loop_is_newer(viaduct, found, visits, markers, report_date, tolerance)
+  recent_markers_were_counted(found.history, days, markers, report_date, criteria)
 }
 
 proof fn no_reading_is_from_a_pier(
@@ -196,22 +191,6 @@ proof fn recent_markers_were_counted(
   }
 }
 
-spec fn Report.is_made_from(
-  self,
-  screened: ScreenedLoops,
-  viaduct: Viaduct,
-  markers: Map<Name, Marker>,
-) -> Bool {
-  opaque
-  @accepted_loops == screened.accepted
-    and @rejections == viaduct.unreadable + screened.rejections
-    and @piers.size == viaduct.piers.size
-    and every i, pier in viaduct.piers {
-      History.of(screened.readings_of(pier.id), markers) returns _
-        and @piers[i].history == History.of(screened.readings_of(pier.id), markers)
-    }
-}
-
 proof fn same_names_give_same_ignored_points(
   by_a: [Name],
   by_b: [Name],
@@ -274,6 +253,8 @@ proof fn same_heights_give_same_report(
 
   if build(viaduct, a, report_date, tolerance, criteria) returns by_a {
     if build(viaduct, b, report_date, tolerance, criteria) returns by_b {
+      each_figure_has_its_source(by_a, viaduct, a, report_date, tolerance, criteria)
+      each_figure_has_its_source(by_b, viaduct, b, report_date, tolerance, criteria)
       screening.same_heights_give_same_screening(viaduct, a, b, report_date, tolerance)
       screened = screening.screen(viaduct, a, report_date, tolerance)
       same_heights_give_same_parts(by_a, by_b, screened, viaduct, a, b)

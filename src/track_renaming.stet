@@ -21,6 +21,8 @@ pub proof fn renaming_changes_no_track(
 
   if report.build(a, markers, report_date, tolerance, criteria) returns by_a {
     if report.build(b, markers, report_date, tolerance, criteria) returns by_b {
+      report.each_history_has_the_right_readings(by_a, a, markers, report_date, tolerance, criteria)
+      report.each_history_has_the_right_readings(by_b, b, markers, report_date, tolerance, criteria)
       report.renaming_changes_no_verdict(a, b, markers, report_date, tolerance, criteria)
       prove every i, pier in a.piers { are_alike(by_a.piers[i], by_b.piers[i]) } by {
         ours = by_a.piers[i].history
