@@ -1,5 +1,5 @@
 // Puts a viaduct's loops and the markers together, into a report on every pier.
-part report_proofs, renaming, given_load
+part report_proofs, given_load
 
 import time { Date }
 import ./forecast { readings_since }

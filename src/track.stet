@@ -1,5 +1,5 @@
 // Decides which spans between a report's piers are ready for track.
-part track_renaming
+part renaming_proofs
 
 import time { Date }
 import ./forecast { Forecast, Percent, readings_since, same_readings_give_same_forecast }
