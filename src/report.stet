@@ -1,5 +1,5 @@
 // Puts a viaduct's loops and the markers together, into a report on every pier.
-part report_proofs, given_load
+part report_proofs, correction_proofs, given_load_proofs
 
 import time { Date }
 import ./forecast { readings_since }
@@ -357,7 +357,9 @@ pub proof fn a_correction_gives_the_right_report(
     markers.a_correction_keeps_the_last_survey(corrected[name], right[name], correction, day)
   }
 
-  same_heights_give_same_report(viaduct, corrected, right, report_date, tolerance, criteria)
+  same_heights_and_last_surveys_give_same_report(
+    viaduct, corrected, right, report_date, tolerance, criteria,
+  )
 }
 
 // ## The terms that those claims use

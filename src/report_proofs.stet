@@ -191,90 +191,22 @@ proof fn recent_markers_were_counted(
   }
 }
 
-proof fn same_names_give_same_ignored_points(
-  by_a: [Name],
-  by_b: [Name],
-  viaduct: Viaduct,
-  a: Map<Name, Marker>,
-  b: Map<Name, Marker>,
-) {
-  require every name: Name { a.has(name) == b.has(name) }
-  require are_ignored_points(by_a, viaduct, a) and are_ignored_points(by_b, viaduct, b)
-  claim by_a == by_b
-
-  same_members_sorted(by_a, by_b, (x, y) => x < y)
-}
-
-proof fn same_heights_give_same_parts(
+// The histories and the loops' fates depend neither on the piers' loads, nor on anything about a
+// marker but its heights.
+proof fn same_loops_and_heights_give_same_histories(
   by_a: Report,
   by_b: Report,
+  a: Viaduct,
+  b: Viaduct,
+  a_markers: Map<Name, Marker>,
+  b_markers: Map<Name, Marker>,
   screened: ScreenedLoops,
-  viaduct: Viaduct,
-  a: Map<Name, Marker>,
-  b: Map<Name, Marker>,
 ) {
-  require have_same_heights(a, b)
-  require by_a.is_made_from(screened, viaduct, a) and by_b.is_made_from(screened, viaduct, b)
+  require screening.differ_only_in_loads(a, b) and have_same_heights(a_markers, b_markers)
+  require by_a.is_made_from(screened, a, a_markers) and by_b.is_made_from(screened, b, b_markers)
   claim by_a.accepted_loops == by_b.accepted_loops and by_a.rejections == by_b.rejections
-  claim every i, pier in viaduct.piers { by_a.piers[i].history == by_b.piers[i].history } by {
-    history.same_heights_give_same_history(screened.readings_of(pier.id), a, b)
-  }
-}
-
-proof fn same_last_surveys_give_same_list(
-  by_a: [MarkerSurvey],
-  by_b: [MarkerSurvey],
-  loops: [Loop],
-  a: Map<Name, Marker>,
-  b: Map<Name, Marker>,
-  report_date: Date,
-) {
-  require every name: Name { a.has(name) == b.has(name) }
-  require have_same_last_surveys(a, b)
-  require are_later_surveys(by_a, loops, a, report_date)
-    and are_later_surveys(by_b, loops, b, report_date)
-  claim by_a == by_b
-
-  same_members_sorted(by_a, by_b, (x, y) => x.marker < y.marker)
-}
-
-proof fn same_heights_give_same_report(
-  viaduct: Viaduct,
-  a: Map<Name, Marker>,
-  b: Map<Name, Marker>,
-  report_date: Date,
-  tolerance: Tolerance,
-  criteria: Criteria,
-) {
-  require have_same_heights(a, b) and have_same_last_surveys(a, b)
-  claim if build(viaduct, a, report_date, tolerance, criteria) returns by_a {
-    if build(viaduct, b, report_date, tolerance, criteria) returns by_b { by_a == by_b }
-  }
-
-  if build(viaduct, a, report_date, tolerance, criteria) returns by_a {
-    if build(viaduct, b, report_date, tolerance, criteria) returns by_b {
-      each_figure_has_its_source(by_a, viaduct, a, report_date, tolerance, criteria)
-      each_figure_has_its_source(by_b, viaduct, b, report_date, tolerance, criteria)
-      screening.same_heights_give_same_screening(viaduct, a, b, report_date, tolerance)
-      screened = screening.screen(viaduct, a, report_date, tolerance)
-      same_heights_give_same_parts(by_a, by_b, screened, viaduct, a, b)
-      same_names_give_same_ignored_points(by_a.ignored_points, by_b.ignored_points, viaduct, a, b)
-      same_last_surveys_give_same_list(
-        by_a.later_marker_surveys, by_b.later_marker_surveys, viaduct.loops, a, b, report_date,
-      )
-      prove every i in 0..viaduct.piers.size {
-        by_a.piers[i].assessment == by_b.piers[i].assessment
-      } by {
-        stability.same_heights_give_same_assessment(
-          by_a.piers[i].history,
-          viaduct.piers[i].loads,
-          screened.rejected_visits_to(viaduct.piers[i].id),
-          a,
-          b,
-          report_date,
-          criteria,
-        )
-      }
-    }
+  claim every i, pier in a.piers { by_a.piers[i].history == by_b.piers[i].history } by {
+    prove b.piers[i].id == pier.id
+    history.same_heights_give_same_history(screened.readings_of(pier.id), a_markers, b_markers)
   }
 }

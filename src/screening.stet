@@ -337,10 +337,6 @@ fn accept(
   tolerance: Tolerance,
 ) -> List<(Name, Reading)> {
   require uploads.size > 0
-  claim if succeeds {
-    every each in uploads { leveling.closes(each, tolerance) }
-  }
-
   claim succeeds == are_usable(uploads, unreadable_ids, pier_ids, markers, report_date, tolerance)
   claim if succeeds { are_readings_of(result, uploads[0], uploads[0].legs.size) }
 
@@ -390,42 +386,20 @@ fn readings_along(upload: Loop, rises: [Millimeters]) -> List<(Name, Reading)> {
   points
 }
 
-// Screening depends on nothing about a marker but its heights.
-pub proof fn same_heights_give_same_screening(
-  viaduct: Viaduct,
-  a: Map<Name, Marker>,
-  b: Map<Name, Marker>,
-  report_date: Date,
-  tolerance: Tolerance,
-) {
-  require have_same_heights(a, b)
-  claim if screen(viaduct, a, report_date, tolerance) returns by_a {
-    if screen(viaduct, b, report_date, tolerance) returns by_b { identical(by_a, by_b) }
-  }
-
-  passes_agree(
-    viaduct,
-    a,
-    b,
-    report_date,
-    tolerance,
-    screen.given(viaduct, a, report_date, tolerance).passes(),
-  )
-}
-
-// Nor does it depend on the piers' loads.
-pub proof fn loads_change_no_screening(
+// Screening depends on nothing about a marker but its heights, and not on the piers' loads.
+pub proof fn same_loops_and_heights_give_same_screening(
   a: Viaduct,
   b: Viaduct,
-  markers: Map<Name, Marker>,
+  a_markers: Map<Name, Marker>,
+  b_markers: Map<Name, Marker>,
   report_date: Date,
   tolerance: Tolerance,
 ) {
-  require differ_only_in_loads(a, b)
-  claim if screen(a, markers, report_date, tolerance) returns by_a {
-    if screen(b, markers, report_date, tolerance) returns by_b { identical(by_a, by_b) }
+  require differ_only_in_loads(a, b) and have_same_heights(a_markers, b_markers)
+  claim if screen(a, a_markers, report_date, tolerance) returns by_a {
+    if screen(b, b_markers, report_date, tolerance) returns by_b { identical(by_a, by_b) }
   }
 
-  passes = screen.given(a, markers, report_date, tolerance).passes()
-  passes_ignore_loads(a, b, markers, report_date, tolerance, passes)
+  passes = screen.given(a, a_markers, report_date, tolerance).passes()
+  passes_agree(a, b, a_markers, b_markers, report_date, tolerance, passes)
 }

@@ -96,21 +96,22 @@ proof fn accepts_alike(
   }
 }
 
-// With the same heights, two runs of `screen` agree after each pass of its loop.
+// With the same loops and heights, two runs of `screen` agree after each pass of its loop.
 proof fn passes_agree(
-  viaduct: Viaduct,
-  a: Map<Name, Marker>,
-  b: Map<Name, Marker>,
+  a: Viaduct,
+  b: Viaduct,
+  a_markers: Map<Name, Marker>,
+  b_markers: Map<Name, Marker>,
   report_date: Date,
   tolerance: Tolerance,
   passes: Int,
 ) {
-  require have_same_heights(a, b)
-  claim if screen.given(viaduct, a, report_date, tolerance).reaches(passes)
-      and screen.given(viaduct, b, report_date, tolerance).reaches(passes) {
+  require differ_only_in_loads(a, b) and have_same_heights(a_markers, b_markers)
+  claim if screen.given(a, a_markers, report_date, tolerance).reaches(passes)
+      and screen.given(b, b_markers, report_date, tolerance).reaches(passes) {
     identical(
-      screen.given(viaduct, a, report_date, tolerance).after(passes).screened,
-      screen.given(viaduct, b, report_date, tolerance).after(passes).screened,
+      screen.given(a, a_markers, report_date, tolerance).after(passes).screened,
+      screen.given(b, b_markers, report_date, tolerance).after(passes).screened,
     )
   }
 
@@ -118,55 +119,32 @@ proof fn passes_agree(
     every ids: Set<Name> {
       every pier_ids: Set<Name> {
         if uploads.size > 0
-            and accept(uploads, ids, pier_ids, a, report_date, tolerance) returns points {
-          accept(uploads, ids, pier_ids, b, report_date, tolerance) returns others
+            and accept(uploads, ids, pier_ids, a_markers, report_date, tolerance) returns points {
+          accept(uploads, ids, pier_ids, b_markers, report_date, tolerance) returns others
             and identical(points, others)
         }
       }
     }
   } by {
-    accepts_alike(uploads, ids, pier_ids, a, b, report_date, tolerance)
+    accepts_alike(uploads, ids, pier_ids, a_markers, b_markers, report_date, tolerance)
   }
 
   prove every uploads: List<Loop> {
     every ids: Set<Name> {
       every pier_ids: Set<Name> {
         if uploads.size > 0
-            and accept(uploads, ids, pier_ids, a, report_date, tolerance) fails reason {
-          accept(uploads, ids, pier_ids, b, report_date, tolerance) fails other
+            and accept(uploads, ids, pier_ids, a_markers, report_date, tolerance) fails reason {
+          accept(uploads, ids, pier_ids, b_markers, report_date, tolerance) fails other
             and identical(reason, other)
         }
       }
     }
   } by {
     // and likewise for a rejection
-    accepts_alike(uploads, ids, pier_ids, a, b, report_date, tolerance)
+    accepts_alike(uploads, ids, pier_ids, a_markers, b_markers, report_date, tolerance)
   }
 
   if passes > 0 {
-    passes_agree(viaduct, a, b, report_date, tolerance, passes - 1)
-  }
-}
-
-// Likewise if only the loads differ.
-proof fn passes_ignore_loads(
-  a: Viaduct,
-  b: Viaduct,
-  markers: Map<Name, Marker>,
-  report_date: Date,
-  tolerance: Tolerance,
-  passes: Int,
-) {
-  require differ_only_in_loads(a, b)
-  claim if screen.given(a, markers, report_date, tolerance).reaches(passes)
-      and screen.given(b, markers, report_date, tolerance).reaches(passes) {
-    identical(
-      screen.given(a, markers, report_date, tolerance).after(passes).screened,
-      screen.given(b, markers, report_date, tolerance).after(passes).screened,
-    )
-  }
-
-  if passes > 0 {
-    passes_ignore_loads(a, b, markers, report_date, tolerance, passes - 1)
+    passes_agree(a, b, a_markers, b_markers, report_date, tolerance, passes - 1)
   }
 }

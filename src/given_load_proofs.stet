@@ -96,26 +96,14 @@ pub proof fn a_given_load_changes_no_sinking(
       if build(with_given, markers, report_date, tolerance, criteria) returns after {
         each_figure_has_its_source(before, viaduct, markers, report_date, tolerance, criteria)
         each_figure_has_its_source(after, with_given, markers, report_date, tolerance, criteria)
-        screening.loads_change_no_screening(viaduct, with_given, markers, report_date, tolerance)
+        screening.same_loops_and_heights_give_same_screening(
+          viaduct, with_given, markers, markers, report_date, tolerance,
+        )
         screened = screening.screen(viaduct, markers, report_date, tolerance)
-        same_screening_gives_same_histories(before, after, screened, viaduct, with_given, markers)
+        same_loops_and_heights_give_same_histories(
+          before, after, viaduct, with_given, markers, markers, screened,
+        )
       }
     }
-  }
-}
-
-proof fn same_screening_gives_same_histories(
-  by_a: Report,
-  by_b: Report,
-  screened: ScreenedLoops,
-  a: Viaduct,
-  b: Viaduct,
-  markers: Map<Name, Marker>,
-) {
-  require screening.differ_only_in_loads(a, b)
-  require by_a.is_made_from(screened, a, markers) and by_b.is_made_from(screened, b, markers)
-  claim by_a.accepted_loops == by_b.accepted_loops and by_a.rejections == by_b.rejections
-  claim every i, pier in a.piers { by_a.piers[i].history == by_b.piers[i].history } by {
-    prove b.piers[i].id == pier.id
   }
 }
