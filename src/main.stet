@@ -154,7 +154,7 @@ fn make_report(options: Options) -> Report {
   report_date = options.date else today()
   findings = report.build(viaduct, markers, report_date, options.tolerance, options.criteria())
 
-  // What's after the latest load is after the others too.
+  // What's after the latest given load is after the others too.
   prove every latest: Date {
     if options.given_load() == latest {
       every pier in findings.piers { report.counts_only_after(pier, latest) }

@@ -41,8 +41,8 @@ pub proof fn renaming_changes_no_verdict(
         their_visits =
           screening.screen(b, markers, report_date, tolerance).rejected_visits_to(pier.id)
         renaming_keeps_readings(a, b, ours, theirs, pier.id, markers, report_date, tolerance)
-        same_loops_give_each_reading(ours, theirs, a.loops, b.loops)
-        same_loops_give_each_reading(theirs, ours, b.loops, a.loops)
+        same_loops_give_each_reading(ours, theirs, a.loops, b.loops)  // none is lost
+        same_loops_give_each_reading(theirs, ours, b.loops, a.loops)  // and none is gained
         renaming_keeps_rejected_visits(a, b, pier.id, markers, report_date, tolerance)
         renaming_keeps_rejected_visits(b, a, pier.id, markers, report_date, tolerance)
         stability.same_readings_give_same_verdict(
@@ -341,7 +341,6 @@ proof fn like_piers_give_same_track(a: [PierReport], b: [PierReport], limits: Li
         same_readings_give_same_forecast(pier.history, b[i].history, pier.last_load)
       }
 
-      prove ours.forecasts == theirs.forecasts
       prove ours.spans == theirs.spans
     }
   }

@@ -206,7 +206,6 @@ proof fn same_loops_and_heights_give_same_histories(
   require by_a.is_made_from(screened, a, a_markers) and by_b.is_made_from(screened, b, b_markers)
   claim by_a.accepted_loops == by_b.accepted_loops and by_a.rejections == by_b.rejections
   claim every i, pier in a.piers { by_a.piers[i].history == by_b.piers[i].history } by {
-    prove b.piers[i].id == pier.id
     history.same_heights_give_same_history(screened.readings_of(pier.id), a_markers, b_markers)
   }
 }

@@ -191,6 +191,11 @@ pub fn assess(
   recent = history.observations.filter(each => each.date() >= start)
   range = range_among(recent)
   marker_move = history.marker_move(markers, start, report_date)
+  prove if survey_days.size >= 2 and span_long_enough(survey_days, criteria) {
+    holds_still(history, survey_days, criteria.steady_days, criteria.max_movement.units)
+      == (range <= criteria.max_movement)
+  }
+
   prove if survey_days.size >= 2
       and span_long_enough(survey_days, criteria)
       and range <= criteria.max_movement {

@@ -40,7 +40,7 @@ test "a pier that just misses one is not" {
   expect verdict([], [0], 9) == :too_few_surveys
 }
 
-test "only observations after the latest load count, wherever it's listed" {
+test "only observations after the last load count, wherever it's listed" {
   expect verdict(settled, [1], 9) == :too_few_surveys
   expect verdict(settled, [0, 5, 0], 9) == :too_few_surveys
   expect verdict(settled, [0, 90_000], 9) == :too_few_surveys

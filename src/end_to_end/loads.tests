@@ -49,7 +49,7 @@ test "a loop on the day of the load changes no forecast and no span" {
   })
 }
 
-test "a forecast starts from the latest load, or with none, from the first reading" {
+test "a forecast starts from the last load, or with none, from the first reading" {
   with_servers(() => {
     serve_sinking([flat, settling, settling_more])
     Peers.piers[1].loads = [after_load(100), after_load(0)]
