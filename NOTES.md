@@ -22,8 +22,8 @@
 
 **Loops and names**
 - A loop that's uploaded twice is used once.
-- A run is checked by itself, even if it has just one leg. Two runs in a row aren't checked together, unless they're the whole loop.
-- A loop is only said to have a pier for its marker if there's no other reason to reject it. So the marker server is asked for that pier too.
+- A run is checked even if it has just one leg. Two runs in a row aren't checked together, unless they're the whole loop.
+- If a loop has a pier for its marker, the marker server is asked for that pier too.
 - Names are compared exactly, and loop ids sort as text, so L10 comes before L9.
 - A name can't be read if it has a garbled character: U+FFFD, or half a surrogate pair. A loop with such a name in it is rejected, and if it's a pier's id or a page's `next`, there's no report.
 
