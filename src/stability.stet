@@ -189,7 +189,18 @@ pub fn assess(
     else return Assessment { verdict: :too_few_surveys, survey_days, recent: [], range: none }
 
   recent = history.observations.filter(each => each.date() >= start)
+
+  // The recent period has every observation that the claim on movement is about.
+  prove recent[0].date() == start
+  prove every a in history.observations {
+    if span_long_enough(survey_days, criteria)
+        and days_between(a.date(), survey_days[survey_days.size - 1]) <= criteria.steady_days {
+      a.date() >= start
+    }
+  }
+
   range = range_among(recent)
+  prove is_within_limit_since(history, start, range.units)
   marker_move = history.marker_move(markers, start, report_date)
   prove if survey_days.size >= 2 and span_long_enough(survey_days, criteria) {
     holds_still(history, survey_days, criteria.steady_days, criteria.max_movement.units)
