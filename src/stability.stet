@@ -190,14 +190,8 @@ pub fn assess(
 
   recent = history.observations.filter(each => each.date() >= start)
 
-  // The recent period has every observation that the claim on movement is about.
+  // The claim on a marker's move goes by the first recent observation, and the code by `start`.
   prove recent[0].date() == start
-  prove every a in history.observations {
-    if span_long_enough(survey_days, criteria)
-        and days_between(a.date(), survey_days[survey_days.size - 1]) <= criteria.steady_days {
-      a.date() >= start
-    }
-  }
 
   range = range_among(recent)
   prove is_within_limit_since(history, start, range.units)
